@@ -1,0 +1,40 @@
+// Expressions, which say how a script computes a number.
+import ./code { Instruction }
+import ./numbers { Op }
+
+// An expression belongs to the script whose constants it uses.
+pub type Expr { internal code: List<Instruction> }
+
+// Whatever can stand for a number in a script. A plain Int is fixed, so no drag changes it.
+pub trait Operand { expr(take self) -> Expr }
+
+pub Expr is Operand {
+  fn expr(take self) -> Expr { self }
+}
+
+pub Int is Operand {
+  fn expr(take self) -> Expr { Expr { code: [:literal(self)] } }
+}
+
+// Lets an expression begin with a fixed number, as in `fixed(100).minus(margin)`.
+pub fn fixed(number: Int) -> Expr { number.expr() }
+
+pub fn Expr.plus(take self, take other: any Operand) -> Expr { @combine(:add, other.expr()) }
+pub fn Expr.minus(take self, take other: any Operand) -> Expr { @combine(:subtract, other.expr()) }
+pub fn Expr.times(take self, take other: any Operand) -> Expr { @combine(:multiply, other.expr()) }
+
+// Divides, and rounds down.
+pub fn Expr.over(take self, take other: any Operand) -> Expr { @combine(:divide, other.expr()) }
+
+// The remainder that `over` leaves. It has the divisor's sign.
+pub fn Expr.mod(take self, take other: any Operand) -> Expr { @combine(:remainder, other.expr()) }
+
+pub fn Expr.min(take self, take other: any Operand) -> Expr { @combine(:min, other.expr()) }
+pub fn Expr.max(take self, take other: any Operand) -> Expr { @combine(:max, other.expr()) }
+
+fn Expr.combine(take self, op: Op, other: Expr) -> Expr {
+  var code = take @code
+  code.extend(other.code)
+  code.push(:apply(op))
+  Expr { code }
+}

@@ -1,0 +1,29 @@
+// The machine's numbers, and the arithmetic on them.
+
+// Every constant, intermediate result and coordinate is a whole number of 32 bits.
+pub type Number = i32
+
+pub const smallest: Int = -(1 << 31)
+pub const largest: Int = (1 << 31) - 1
+
+// Division rounds down, and a remainder has its divisor's sign.
+pub type Op = add | subtract | multiply | divide | remainder | min | max
+
+// Returns none for a division by zero, or a result that isn't a Number.
+pub inline fn Op.apply(self, left: Number, right: Number) -> Number? {
+  a = Int(left)
+  b = Int(right)
+  if b == 0 and @is_division() { return none }
+
+  Number.of(match self {
+    :add => a + b
+    :subtract => a - b
+    :multiply => a * b
+    :divide => a.floor_div(b)
+    :remainder => a.floor_mod(b)
+    :min => min(a, b)
+    :max => max(a, b)
+  })
+}
+
+pub fn Op.is_division(self) -> Bool { self is :divide | :remainder }

@@ -1,0 +1,21 @@
+// What a script draws.
+import ./numbers { Number }
+
+pub type Edge = left | top | right | bottom
+
+// A box, in which y grows downward. `label` is a position in its script's labels.
+pub data Shape { label: u32, left: Number, top: Number, right: Number, bottom: Number }
+
+pub fn Shape.at(self, edge: Edge) -> Number {
+  match edge {
+    :left => @left
+    :top => @top
+    :right => @right
+    :bottom => @bottom
+  }
+}
+
+pub fn Shape.width(self) -> Int { Int(@right) - @left }
+pub fn Shape.height(self) -> Int { Int(@bottom) - @top }
+
+pub fn Shape.is_inside_out(self) -> Bool { @right < @left or @bottom < @top }

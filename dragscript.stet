@@ -10,6 +10,8 @@ import ./machine/shapes
 
 pub type Number = numbers.Number
 pub type Expr = expr.Expr
+pub type Condition = expr.Condition
+pub type Variable = expr.Variable
 pub trait Operand = expr.Operand
 pub type Script = script.Script
 pub type Constant = script.Constant

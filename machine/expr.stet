@@ -1,15 +1,28 @@
 // Expressions, which say how a script computes a number.
-import ./code { Instruction }
+import ./code { Instruction, Position }
 import ./numbers { Op }
 
 // An expression belongs to the script whose constants it uses.
 pub type Expr { internal code: List<Instruction> }
+
+// A comparison, on which a script can branch.
+pub type Condition { internal test: Expr }
+
+// A number that a script can change as it runs, such as a cursor.
+pub type Variable { internal slot: Position }
+
+// Stands for whatever the variable holds when the expression is used.
+pub fn Variable.get(self) -> Expr { Expr { code: [:load(@slot)] } }
 
 // Whatever can stand for a number in a script. A plain Int is fixed, so no drag changes it.
 pub trait Operand { expr(take self) -> Expr }
 
 pub Expr is Operand {
   fn expr(take self) -> Expr { self }
+}
+
+pub Variable is Operand {
+  fn expr(take self) -> Expr { @get() }
 }
 
 pub Int is Operand {
@@ -31,6 +44,20 @@ pub fn Expr.mod(take self, take other: any Operand) -> Expr { @combine(:remainde
 
 pub fn Expr.min(take self, take other: any Operand) -> Expr { @combine(:min, other.expr()) }
 pub fn Expr.max(take self, take other: any Operand) -> Expr { @combine(:max, other.expr()) }
+
+pub fn Expr.less_than(take self, take other: any Operand) -> Condition {
+  Condition { test: @combine(:less, other.expr()) }
+}
+
+pub fn Expr.greater_than(take self, take other: any Operand) -> Condition {
+  other.expr().less_than(self)
+}
+
+pub fn Expr.equal_to(take self, take other: any Operand) -> Condition {
+  Condition { test: @combine(:equal, other.expr()) }
+}
+
+pub fn Condition.negated(take self) -> Condition { @test.equal_to(0) }
 
 fn Expr.combine(take self, op: Op, other: Expr) -> Expr {
   var code = take @code

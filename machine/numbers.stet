@@ -6,8 +6,8 @@ pub type Number = i32
 pub const smallest: Int = -(1 << 31)
 pub const largest: Int = (1 << 31) - 1
 
-// Division rounds down, and a remainder has its divisor's sign.
-pub type Op = add | subtract | multiply | divide | remainder | min | max
+// Division rounds down, and a remainder has its divisor's sign. A comparison gives 1 or 0.
+pub type Op = add | subtract | multiply | divide | remainder | min | max | less | equal
 
 // Returns none for a division by zero, or a result that isn't a Number.
 pub inline fn Op.apply(self, left: Number, right: Number) -> Number? {
@@ -23,6 +23,8 @@ pub inline fn Op.apply(self, left: Number, right: Number) -> Number? {
     :remainder => a.floor_mod(b)
     :min => min(a, b)
     :max => max(a, b)
+    :less => Int(a < b)
+    :equal => Int(a == b)
   })
 }
 

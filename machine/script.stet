@@ -1,6 +1,6 @@
 // Builds a layout script, a call at a time.
-import ./code { Instruction }
-import ./expr { Expr, Operand }
+import ./code { Instruction, Loop, Position }
+import ./expr { Condition, Expr, Operand, Variable }
 
 // A named number that a drag may rewrite.
 pub data Constant { name: Text, value: Int }
@@ -8,16 +8,21 @@ pub data Constant { name: Text, value: Int }
 // Nothing is computed while a script is built, so its faults only show when it's run.
 pub type Script {
   pub readonly constants: List<Constant> = [],
-  internal code: List<Instruction> = [],
   pub readonly labels: List<Text> = [],
+  internal code: List<Instruction> = [],
+  // For each slot, whether the block that declared it is still being built.
+  internal in_scope: List<Bool> = [],
+  internal max_passes: Size,
 }
 
-pub fn Script.new() -> Script { Script {} }
+// `max_passes` limits the passes that a run makes through all of its loops together. Without it, a
+// drag that tried a huge count would never come back.
+pub fn Script.new(max_passes: Size = 1_000_000) -> Script { Script { max_passes } }
 
 // Declares a constant. No other constant in the script may have its name.
 pub fn Script.constant(edit self, name: Str, value: Int) -> Expr {
   @constants.push(Constant { name, value })
-  Expr { code: [:constant(@constants.size - 1)] }
+  Expr { code: [:constant(Position(@constants.size - 1))] }
 }
 
 // Draws a shape that fills a box. The label is yours, and says what to paint there.
@@ -33,17 +38,95 @@ pub fn Script.draw(
   @compute(y.expr())
   @compute(width.expr())
   @compute(height.expr())
-  @code.push(:draw(u32(@labels.size)))
+  @code.push(:draw(Position(@labels.size)))
   @labels.push(label)
+}
+
+// Declares a variable, which lasts until the end of the enclosing loop body or branch.
+pub fn Script.variable(edit self, take start: any Operand) -> Variable {
+  @compute(start.expr())
+  slot = @add_slot()
+  @code.push(:store(slot))
+  Variable { slot }
+}
+
+pub fn Script.assign(edit self, variable: Variable, take value: any Operand) {
+  @check_scope(variable.slot)
+  @compute(value.expr())
+  @code.push(:store(variable.slot))
+}
+
+// Runs what `body` adds `count` times, or not at all if that's negative. `body` is called once,
+// with an expression for the number of the pass, which starts at 0.
+pub fn Script.repeat(edit self, take count: any Operand, body: fn(edit Script, Expr)) {
+  @compute(count.expr())
+  slot = @add_slot()
+  _ = @add_slot()
+  entry = @leave_gap()
+  body(edit self, Variable { slot }.get())
+  @code.push(:next_pass(Loop { slot, target: entry + 1 }))
+  @code[entry] = :enter_loop(Loop { slot, target: @here() })
+  @in_scope[slot..].fill(false)
+}
+
+// Runs what `body` adds only if the condition holds.
+pub fn Script.when(edit self, condition: Condition, body: fn(edit Script)) {
+  @compute(condition.test)
+  branch = @leave_gap()
+  @add_block(body)
+  @code[branch] = :jump_unless(@here())
+}
+
+// Runs what `body` adds if the condition holds, and what `otherwise` adds if it doesn't.
+pub fn Script.either(
+  edit self,
+  condition: Condition,
+  body: fn(edit Script),
+  otherwise: fn(edit Script),
+) {
+  @compute(condition.test)
+  branch = @leave_gap()
+  @add_block(body)
+  exit = @leave_gap()
+  @code[branch] = :jump_unless(@here())
+  @add_block(otherwise)
+  @code[exit] = :jump(@here())
+}
+
+fn Script.add_block(edit self, body: fn(edit Script)) {
+  first_slot = @in_scope.size
+  body(edit self)
+  @in_scope[first_slot..].fill(false)
+}
+
+fn Script.add_slot(edit self) -> Position {
+  @in_scope.push(true)
+  Position(@in_scope.size - 1)
+}
+
+fn Script.here(self) -> Position { Position(@code.size) }
+
+// Makes room for a jump whose target isn't known yet.
+fn Script.leave_gap(edit self) -> Position {
+  gap = @here()
+  @code.push(:jump(gap + 1))
+  gap
 }
 
 // Adds the code that leaves an expression's value on the stack.
 fn Script.compute(edit self, expr: Expr) {
   for instruction in expr.code {
+    if instruction is :load(slot) { @check_scope(slot) }
     if instruction is :constant(position) and position >= @constants.size {
       panic("the expression uses another script's constant")
     }
   }
 
   @code.extend(expr.code)
+}
+
+fn Script.check_scope(self, slot: Position) {
+  if @in_scope.get(slot) != true {
+    panic("a variable is used outside the block that declared it")
+  }
 }

@@ -1,8 +1,9 @@
-// Runs a script's code.
+// Runs a script's code, and traces its numbers.
 import ./code { Loop }
 import ./numbers { Number, Op }
 import ./script { Script }
 import ./shapes { Shape }
+import ./trace { Recorder, Trace, Traced, no_node }
 
 // Why a script couldn't run to its end. `negative_size` has the shape's place in the drawing order,
 // and `too_many_passes` has the limit.
@@ -19,65 +20,94 @@ pub Fault is Shown {
   }
 }
 
-type Machine {
-  stack: List<Number> = [],
-  slots: List<Number>,
-  shapes: List<Shape> = [],
-  passes: Int = 0,
+pub data Drawing { shapes: List<Shape>, trace: Trace }
+
+// Returns what a script draws, given a value for each constant.
+pub fn run(script: Script, constants: [Number]) -> Drawing fails Fault {
+  var machine = Machine.new(script, Recorder.new(constants))
+  machine.execute(script, List.filled_by(constants.size, i => Traced {
+    value: constants[i],
+    node: u32(i),
+  }))
+
+  Drawing { shapes: take machine.shapes, trace: take machine.recorder.trace }
 }
 
-// Returns the shapes that a script draws, given a value for each constant.
-pub fn run(script: Script, constants: [Number]) -> List<Shape> fails Fault {
-  var machine = Machine { slots: List.filled(script.in_scope.size, Number(0)) }, next = 0
+type Machine {
+  stack: List<Traced> = [],
+  slots: List<Traced>,
+  shapes: List<Shape> = [],
+  passes: Int = 0,
+  recorder: Recorder,
+}
+
+fn Machine.new(script: Script, take recorder: Recorder) -> Machine {
+  Machine { slots: List.filled(script.in_scope.size, Traced { value: 0 }), recorder }
+}
+
+fn Machine.execute(edit self, script: Script, constants: [Traced]) {
+  var next = 0
   while script.code.get(next) is some(instruction) {
     next += 1
     match instruction {
-      :literal(number) => machine.stack.push(Number.of(number) else fail Fault.out_of_range)
-      :constant(position) => machine.stack.push(constants[position])
-      :load(slot) => machine.stack.push(machine.slots[slot])
-      :store(slot) => machine.slots[slot] = machine.pop()
+      :literal(n) => @stack.push(Traced { value: Number.of(n) else fail Fault.out_of_range })
+      :constant(position) => @stack.push(constants[position])
+      :load(slot) => @stack.push(@slots[slot])
+      :store(slot) => @slots[slot] = @pop()
       :apply(op) => {
-        right = machine.pop()
-        left = machine.pop()
-        machine.stack.push(apply(op, left, right))
+        right = @pop()
+        left = @pop()
+        @stack.push(@apply(op, left, right))
       }
-      :draw(label) => machine.draw(label)
+      :draw(label) => @draw(label)
       :jump(target) => next = target
-      :jump_unless(target) => if machine.pop() == 0 { next = target }
-      :enter_loop(jump) => if not machine.enter_loop(jump, script.max_passes) { next = jump.target }
-      :next_pass(jump) => if machine.next_pass(jump) { next = jump.target }
+      :jump_unless(target) => if @pop_to_steer() == 0 { next = target }
+      :enter_loop(jump) => if not @enter_loop(jump, script.max_passes) { next = jump.target }
+      :next_pass(jump) => if @next_pass(jump) { next = jump.target }
     }
   }
-
-  take machine.shapes
 }
 
 // Returns whether there's a pass to make. All of the passes are counted now, so that a loop that's
 // too long costs no time.
 fn Machine.enter_loop(edit self, entered: Loop, max_passes: Size) -> Bool {
-  count = @pop()
+  count = @pop_to_steer()
   if count <= 0 { return false }
   @passes += count
   if @passes > max_passes { fail Fault.too_many_passes(max_passes) }
-  @slots[entered.slot] = 0
-  @slots[entered.slot + 1] = count
+  @slots[entered.slot] = Traced { value: 0 }
+  @slots[entered.slot + 1] = Traced { value: count }
   true
 }
 
 // Returns whether there's another pass to make.
 fn Machine.next_pass(edit self, current: Loop) -> Bool {
-  @slots[current.slot] += 1
-  @slots[current.slot] < @slots[current.slot + 1]
+  @slots[current.slot].value += 1
+  @slots[current.slot].value < @slots[current.slot + 1].value
 }
 
-fn Machine.pop(edit self) -> Number {
+inline fn Machine.pop(edit self) -> Traced {
   @stack.pop() else panic("a script pushes each number that it pops")
 }
 
-fn apply(op: Op, left: Number, right: Number) -> Number {
-  op.apply(left, right) else {
-    fail if op.is_division() and right == 0 { Fault.division_by_zero } else { Fault.out_of_range }
+// Pops a number that decides what the script does next.
+fn Machine.pop_to_steer(edit self) -> Number {
+  number = @pop()
+  @recorder.record_steering(number)
+  number.value
+}
+
+inline fn Machine.apply(edit self, op: Op, left: Traced, right: Traced) -> Traced {
+  value = op.apply(left.value, right.value) else {
+    fail if op.is_division() and right.value == 0 {
+      Fault.division_by_zero
+    } else {
+      Fault.out_of_range
+    }
   }
+
+  if left.node == no_node and right.node == no_node { return Traced { value } }
+  Traced { value, node: @recorder.record(op, left, right, value) }
 }
 
 fn Machine.draw(edit self, label: u32) {
@@ -85,14 +115,17 @@ fn Machine.draw(edit self, label: u32) {
   width = @pop()
   top = @pop()
   left = @pop()
+  right = @apply(:add, left, width)
+  bottom = @apply(:add, top, height)
   shape = Shape {
     label,
-    left,
-    top,
-    right: apply(:add, left, width),
-    bottom: apply(:add, top, height),
+    left: left.value,
+    top: top.value,
+    right: right.value,
+    bottom: bottom.value,
   }
 
   if shape.is_inside_out() { fail Fault.negative_size(@shapes.size) }
   @shapes.push(shape)
+  @recorder.record_shape([left, top, right, bottom])
 }

@@ -8,7 +8,9 @@ fn as_drawn(layout: Layout, shape: Shape) -> Drawn {
   Drawn { label: layout.label(shape), edges: [shape.left, shape.top, shape.right, shape.bottom] }
 }
 
-fn all_drawn(layout: Layout) -> List<Drawn> { layout.shapes.map(shape => as_drawn(layout, shape)) }
+fn all_drawn(layout: Layout) -> List<Drawn> {
+  layout.shapes().map(shape => as_drawn(layout, shape))
+}
 
 test "a script draws what the model draws, and faults when it does" (seed: Int) {
   var rng = random.new(seed)

@@ -43,14 +43,14 @@ test "a branch follows its condition" {
   )
 
   layout = Layout.new(script)
-  labels = layout.shapes.map(shape => layout.label(shape)).join(" ")
+  labels = layout.shapes().map(shape => layout.label(shape)).join(" ")
   expect labels == ["less unequal", "equal", "greater unequal"][n - 4]
 }
 
 test "a branch that isn't taken can't fault" {
   var script = Script.new()
   script.when(fixed(1).less_than(0), (edit s) => s.draw("never", fixed(1).over(0), 0, 0, 0))
-  expect Layout.new(script).shapes.is_empty()
+  expect Layout.new(script).shapes().is_empty()
 }
 
 fn three_by_three(max_passes: Size) -> Layout {
@@ -60,7 +60,7 @@ fn three_by_three(max_passes: Size) -> Layout {
 }
 
 test "max_passes covers all of the loops together" {
-  expect three_by_three(12).shapes.size == 9
+  expect three_by_three(12).shapes().size == 9
   expect three_by_three(11) fails Fault.too_many_passes(11)
 }
 

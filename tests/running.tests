@@ -4,7 +4,7 @@ import ./helpers { picture }
 fn value_of(expr: Expr) -> Int {
   var script = Script.new()
   script.draw("dot", expr, 0, 0, 0)
-  Layout.new(script).shapes[0].left
+  Layout.new(script).shapes()[0].left
 }
 
 test "a script draws its shapes in order" {
@@ -16,7 +16,7 @@ test "a script draws its shapes in order" {
   expect picture(Layout.new(script)) == ["banner 0,0 600x100", "logo 260,10 80x80"]
 }
 
-test "an empty script draws nothing" { expect Layout.new(Script.new()).shapes.is_empty() }
+test "an empty script draws nothing" { expect Layout.new(Script.new()).shapes().is_empty() }
 
 expect value_of(fixed(7).plus(2).times(-3).minus(1)) == -28
 expect value_of(fixed(7).min(2)) == 2 and value_of(fixed(7).max(2)) == 7

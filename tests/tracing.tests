@@ -1,0 +1,51 @@
+import dragscript { Layout, Problem, Script, fixed }
+
+test "an edge is explained from its constants" {
+  var script = Script.new()
+  width = script.constant("width", 600)
+  _ = script.constant("unused", 1)
+  logo = script.constant("logo", 80)
+  script.draw("logo", width.minus(logo).over(2), fixed(4).plus(6), logo, logo)
+  layout = Layout.new(script)
+  expect layout.explain(0, :right) == [
+    "width = 600",
+    "logo = 80",
+    "#1 = width - logo = 520",
+    "#2 = #1 / 2 = 260",
+    "#3 = #2 + logo = 340",
+  ]
+
+  expect layout.explain(0, :top) == ["10"]
+  expect layout.explain(each(-1, 1), :top) fails Problem.no_such_shape(_)
+}
+
+test "a grid's trace grows with its rows and columns, and not with its cells" {
+  var script = Script.new()
+  size = script.constant("size", 10)
+  script.repeat(100, (edit rows, row) => {
+    rows.repeat(
+      100,
+      (edit s, column) => s.draw("cell", size.times(column), size.times(row), size, size),
+    )
+  })
+
+  layout = Layout.new(script)
+  expect layout.shapes().size == 10_000
+
+  // Rows and columns share the same literal, product and sum.
+  expect layout.trace_size() == 1 + 3 * 100
+}
+
+test "a number that's used twice at each step is traced once" {
+  var script = Script.new()
+  x = script.variable(script.constant("start", 0))
+  script.repeat(500, (edit body, _) => body.assign(x, x.get().plus(x)))
+  script.draw("dot", x, 0, 0, 0)
+  expect Layout.new(script).explain(0, :left).size == 501
+}
+
+test "two constants with the same value are traced apart" {
+  var script = Script.new()
+  script.draw("dot", script.constant("x", 5).plus(5), script.constant("y", 5).plus(5), 0, 0)
+  expect Layout.new(script).explain(0, :top) == ["y = 5", "#1 = y + 5 = 10"]
+}

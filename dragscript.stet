@@ -24,30 +24,52 @@ pub type Fault = run.Fault
 pub fn fixed(number: Int) -> Expr { expr.fixed(number) }
 
 // Why a call was refused.
-pub type Problem = duplicate_constant(Text) | no_such_shape(Int)
+pub type Problem =
+  | duplicate_constant(Text)
+  | no_such_constant(Text)
+  | no_such_shape(Int)
+  | locked(Text)
 
 Problem is Shown {
   fn text(self) -> Text {
     match self {
       :duplicate_constant(name) => "two constants are named {name}"
+      :no_such_constant(name) => "there is no constant named {name}"
       :no_such_shape(shape) => "there is no shape {shape}"
+      :locked(name) => "{name} is locked"
     }
   }
 }
 
-// A script, together with what it draws.
-pub type Layout { source: Script, drawing: Drawing }
+// A script, the values that its constants have now, and what it draws with those. A copy shares the
+// script and the drawing, so it's a cheap way to keep a version for undo, or to start a variant.
+pub type Layout {
+  source: Frozen<Script>,
+  pub readonly constants: List<Constant>,
+  drawing: Frozen<Drawing>,
+}
+  // Locked constants never change.
+  claim every pub method {
+    @constants.size == old @constants.size and every i, before in old @constants {
+      @constants[i].name == before.name
+        and (not before.is_locked or @constants[i].value == before.value)
+    }
+  }
 
 // Runs a script.
 pub fn Layout.new(take source: Script) -> Layout fails Problem | Fault {
-  var names = Set<Text>(), values = List<Number>()
+  var names = Set<Text>()
   for constant in source.constants {
     if names.has(constant.name) { fail Problem.duplicate_constant(constant.name) }
     names.add(constant.name)
-    values.push(Number.of(constant.value) else fail Fault.out_of_range)
   }
 
-  Layout { drawing: run.run(source, values), source }
+  drawing = Frozen.of(run.run(source, values_of(source.constants)))
+  Layout { constants: source.constants, source: Frozen.of(source), drawing }
+}
+
+fn values_of(constants: [Constant]) -> List<Number> {
+  constants.map(constant => Number.of(constant.value) else fail Fault.out_of_range)
 }
 
 // Returns the shapes in the order in which they were drawn. Other calls name a shape by its place
@@ -65,3 +87,36 @@ pub fn Layout.explain(self, shape: Int, edge: Edge) -> List<Text> fails Problem 
 
 // Returns the number of nodes in the trace, which all of the shapes share.
 pub fn Layout.trace_size(self) -> Size { @drawing.trace.nodes.size }
+
+// Keeps a constant at its value, until it's unlocked.
+pub fn Layout.lock(edit self, name: Str) fails Problem {
+  claim if succeeds { @constants.any(each => each.name == name and each.is_locked) }
+
+  @constants[@position_of(name)].is_locked = true
+}
+
+pub fn Layout.unlock(edit self, name: Str) fails Problem {
+  @constants[@position_of(name)].is_locked = false
+}
+
+// Gives a constant a new value, and reruns the script. Unlike a drag, this may add or remove
+// shapes.
+pub fn Layout.set(edit self, name: Str, value: Int) fails Problem | Fault {
+  claim if fails { identical(self, old self) }
+
+  position = @position_of(name)
+  @drawing = Frozen.of(@draw_with(position, value))
+  @constants[position].value = value
+}
+
+// Returns what the script would draw if one constant were changed.
+fn Layout.draw_with(self, position: Size, value: Int) -> Drawing {
+  if @constants[position].is_locked { fail Problem.locked(@constants[position].name) }
+  var values = values_of(@constants)
+  values[position] = Number.of(value) else fail Fault.out_of_range
+  run.run(@source.value, values)
+}
+
+fn Layout.position_of(self, name: Str) -> Size {
+  @constants.find_where(constant => constant.name == name) else fail Problem.no_such_constant(name)
+}

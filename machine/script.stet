@@ -2,8 +2,8 @@
 import ./code { Instruction, Loop, Position }
 import ./expr { Condition, Expr, Operand, Variable }
 
-// A named number that a drag may rewrite.
-pub data Constant { name: Text, value: Int }
+// A named number that a drag may rewrite, unless it's locked.
+pub data Constant { name: Text, value: Int, is_locked: Bool }
 
 // Nothing is computed while a script is built, so its faults only show when it's run.
 pub type Script {
@@ -20,8 +20,8 @@ pub type Script {
 pub fn Script.new(max_passes: Size = 1_000_000) -> Script { Script { max_passes } }
 
 // Declares a constant. No other constant in the script may have its name.
-pub fn Script.constant(edit self, name: Str, value: Int) -> Expr {
-  @constants.push(Constant { name, value })
+pub fn Script.constant(edit self, name: Str, value: Int, is_locked: Bool = false) -> Expr {
+  @constants.push(Constant { name, value, is_locked })
   Expr { code: [:constant(Position(@constants.size - 1))] }
 }
 

@@ -4,6 +4,7 @@ import ./numbers { Number, Op }
 import ./script { Script }
 import ./shapes { Shape }
 import ./trace { Recorder, Trace, Traced, no_node }
+import ./users { Users }
 
 // Why a script couldn't run to its end. `negative_size` has the shape's place in the drawing order,
 // and `too_many_passes` has the limit.
@@ -20,29 +21,44 @@ pub Fault is Shown {
   }
 }
 
-pub data Drawing { shapes: List<Shape>, trace: Trace }
+pub data Drawing { shapes: List<Shape>, trace: Trace, users: Users }
 
 // Returns what a script draws, given a value for each constant.
 pub fn run(script: Script, constants: [Number]) -> Drawing fails Fault {
-  var machine = Machine.new(script, Recorder.new(constants))
+  var machine = Machine.new(script, Recorder.new(constants), expected_shapes: none)
   machine.execute(script, List.filled_by(constants.size, i => Traced {
     value: constants[i],
     node: u32(i),
   }))
 
-  Drawing { shapes: take machine.shapes, trace: take machine.recorder.trace }
+  trace = take machine.recorder.trace
+  Drawing { shapes: take machine.shapes, users: Users.new(trace), trace }
 }
 
+// Runs a script without tracing it. Returns none unless it draws `count` shapes.
+pub fn rerun(script: Script, constants: [Number], count: Size) -> List<Shape>? fails Fault {
+  var machine = Machine.new(script, Recorder.new([]), expected_shapes: count)
+  machine.shapes.reserve(count)
+  machine.execute(script, constants.map(value => Traced { value }))
+  if machine.shapes.size == count { take machine.shapes } else { none }
+}
+
+// Only a rerun has `expected_shapes`. It stops as soon as it has drawn more than that.
 type Machine {
   stack: List<Traced> = [],
   slots: List<Traced>,
   shapes: List<Shape> = [],
+  expected_shapes: Size?,
   passes: Int = 0,
   recorder: Recorder,
 }
 
-fn Machine.new(script: Script, take recorder: Recorder) -> Machine {
-  Machine { slots: List.filled(script.in_scope.size, Traced { value: 0 }), recorder }
+fn Machine.new(script: Script, take recorder: Recorder, expected_shapes: Size?) -> Machine {
+  Machine {
+    slots: List.filled(script.in_scope.size, Traced { value: 0 }),
+    expected_shapes,
+    recorder,
+  }
 }
 
 fn Machine.execute(edit self, script: Script, constants: [Traced]) {
@@ -59,7 +75,10 @@ fn Machine.execute(edit self, script: Script, constants: [Traced]) {
         left = @pop()
         @stack.push(@apply(op, left, right))
       }
-      :draw(label) => @draw(label)
+      :draw(label) => {
+        @draw(label)
+        if @expected_shapes is some(count) and @shapes.size > count { return }
+      }
       :jump(target) => next = target
       :jump_unless(target) => if @pop_to_steer() == 0 { next = target }
       :enter_loop(jump) => if not @enter_loop(jump, script.max_passes) { next = jump.target }
@@ -127,5 +146,5 @@ fn Machine.draw(edit self, label: u32) {
 
   if shape.is_inside_out() { fail Fault.negative_size(@shapes.size) }
   @shapes.push(shape)
-  @recorder.record_shape([left, top, right, bottom])
+  if @expected_shapes is none { @recorder.record_shape([left, top, right, bottom]) }
 }

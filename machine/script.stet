@@ -9,6 +9,7 @@ pub data Constant { name: Text, value: Int, is_locked: Bool }
 pub type Script {
   pub readonly constants: List<Constant> = [],
   pub readonly labels: List<Text> = [],
+  label_positions: Map<Text, Position> = Map(),
   internal code: List<Instruction> = [],
   // For each slot, whether the block that declared it is still being built.
   internal in_scope: List<Bool> = [],
@@ -38,8 +39,12 @@ pub fn Script.draw(
   @compute(y.expr())
   @compute(width.expr())
   @compute(height.expr())
-  @code.push(:draw(Position(@labels.size)))
-  @labels.push(label)
+
+  // Shapes with the same label get the same position, so that a branch that swaps one for another
+  // in the same place doesn't count as a change.
+  position = @label_positions.get_or_insert(label, Position(@labels.size))
+  if position == @labels.size { @labels.push(label) }
+  @code.push(:draw(position))
 }
 
 // Declares a variable, which lasts until the end of the enclosing loop body or branch.

@@ -2,6 +2,8 @@
 
 pub module
 
+import ./drag/drag
+import ./drag/offers
 import ./machine/explain
 import ./machine/expr
 import ./machine/numbers
@@ -18,7 +20,15 @@ pub type Script = script.Script
 pub type Constant = script.Constant
 pub type Shape = shapes.Shape
 pub type Edge = shapes.Edge
+pub type Shift = shapes.Shift
 pub type Fault = run.Fault
+pub type Drag = drag.Drag
+pub type Grip = drag.Grip
+pub type Effort = drag.Effort
+pub type Offers = offers.Offers
+pub type Edit = offers.Edit
+pub type Refusal = offers.Refusal
+pub type Reason = offers.Reason
 
 // Lets an expression begin with a fixed number, as in `fixed(100).minus(margin)`.
 pub fn fixed(number: Int) -> Expr { expr.fixed(number) }
@@ -87,6 +97,12 @@ pub fn Layout.explain(self, shape: Int, edge: Edge) -> List<Text> fails Problem 
 
 // Returns the number of nodes in the trace, which all of the shapes share.
 pub fn Layout.trace_size(self) -> Size { @drawing.trace.nodes.size }
+
+// Starts to drag an edge. Call `move_to` on the result each time that the pointer moves.
+pub fn Layout.grab(self, shape: Int, edge: Edge, effort: Effort = Effort {}) -> Drag fails Problem {
+  from = @drawing.shapes.get(shape) else fail Problem.no_such_shape(shape)
+  drag.start(@source, @drawing, @constants, Grip { shape: u32(shape), edge, from }, effort)
+}
 
 // Keeps a constant at its value, until it's unlocked.
 pub fn Layout.lock(edit self, name: Str) fails Problem {

@@ -1,8 +1,24 @@
-import dragscript { Layout }
+import dragscript { Layout, Script }
 
 // Lists each shape as its label, x, y, width and height.
 pub fn picture(layout: Layout) -> List<Text> {
   layout.shapes().map(shape => {
     "{layout.label(shape)} {shape.left},{shape.top} {shape.width()}x{shape.height()}"
   })
+}
+
+// A logo, a title beside it, and three tiles below. Its shapes are numbered in that order.
+pub fn banner() -> Layout {
+  var script = Script.new()
+  margin = script.constant("margin", 20)
+  logo = script.constant("logo", 80)
+  gap = script.constant("gap", 10)
+  title = script.constant("title", 300)
+  script.draw("logo", margin, margin, logo, logo)
+  script.draw("title", margin.plus(logo).plus(gap), margin, title, 40)
+  script.repeat(
+    3,
+    (edit row, i) => row.draw("tile", margin.plus(gap.plus(50).times(i)), 150, 50, 50),
+  )
+  Layout.new(script)
 }

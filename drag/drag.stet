@@ -1,0 +1,120 @@
+// Follows one edge as a designer moves it.
+//
+// The search proposes values for each constant, and a replay decides. So an edit is right even if
+// the search isn't, and a slip in the search can only lose an offer.
+import ../machine/numbers { Number }
+import ../machine/run { Drawing }
+import ../machine/script { Constant, Script }
+import ../machine/shapes { Edge, Shape, Shift }
+import ./formula { Formula, formulas_for }
+import ./offers { Edit, Offers, Reason, Refusal, rank }
+import ./replay { Replay }
+import ./search { Search }
+
+// Limits the work that one move spends on each constant. Most need a few windows and one try.
+// - `max_windows`: how many ranges of values the search may look at.
+// - `max_tries`: how many of the values that it finds may be replayed and turned down.
+pub data Effort { max_windows: Size = 2_000, max_tries: Size = 32 }
+
+// A constant that the edge came from.
+data Handle { constant: Constant, formula: Formula }
+
+// The edge that's being dragged. `from` is its shape as it was before the drag.
+pub data Grip { shape: u32, edge: Edge, from: Shape }
+
+// A drag keeps the layout as it was when the edge was grabbed, and never changes it.
+pub type Drag { pub readonly grip: Grip, handles: List<Handle>, effort: Effort, replay: Replay }
+
+// Does the work that's the same for every move.
+pub fn start(
+  take script: Frozen<Script>,
+  take drawing: Frozen<Drawing>,
+  constants: [Constant],
+  grip: Grip,
+  effort: Effort,
+) -> Drag {
+  var handles = List<Handle>()
+  for formula in take formulas_for(drawing.trace, drawing.trace.edges[grip.shape][Int(grip.edge)]) {
+    handles.push(Handle { constant: constants[formula.constant], formula })
+  }
+
+  Drag { grip, handles, effort, replay: Replay.new(script, drawing) }
+}
+
+// Returns the edits that put the edge at a position, with at most one for each constant.
+pub fn Drag.move_to(edit self, position: Int) -> Offers {
+  var edits = List<Edit>(), refusals = List<Refusal>()
+  for handle in @handles {
+    match take nearest_edit(handle, @grip, position, @effort, edit @replay) {
+      :offered(found) => edits.push(found)
+      :refused(refusal) => refusals.push(refusal)
+    }
+  }
+
+  rank(edit edits, @grip.from)
+  Offers { edits, refusals }
+}
+
+type Verdict = offered(Edit) | refused(Refusal)
+
+// Tries the values that the trace says would do, nearest first, until one really does.
+fn nearest_edit(
+  handle: Handle,
+  grip: Grip,
+  position: Int,
+  effort: Effort,
+  edit replay: Replay,
+) -> Verdict {
+  constant = handle.constant
+  if constant.is_locked {
+    return :refused(Refusal { constant: constant.name, reason: :locked })
+  }
+
+  var search = Search.new(Number(constant.value), position, effort.max_windows)
+  var refusal = Refusal { constant: constant.name, reason: :no_value }, tries = 0
+  loop {
+    value = match search.next(handle.formula) {
+      :no_more => return :refused(refusal)
+      :value(found) if tries < effort.max_tries => found
+      :value(_) | :gave_up => return :refused(Refusal { ..refusal, gave_up: true })
+    }
+
+    reason: Reason = match take replay.outcome(handle.formula.constant, value) {
+      :faults => :faults
+      :changes_shape_count => :changes_shape_count
+      :shifts(shifts) => {
+        var others = shifts
+        dragged = grip.take_from(edit others)
+        if grip.has_landed(dragged.to, position) {
+          return :offered(Edit {
+            constant: constant.name,
+            from: constant.value,
+            to: value,
+            dragged,
+            others,
+          })
+        }
+
+        :misses
+      }
+    }
+
+    if tries == 0 { refusal.reason = reason }
+    tries += 1
+  }
+}
+
+// Removes and returns the dragged shape's own shift. If there's none, the shape stays where it was.
+fn Grip.take_from(self, edit shifts: List<Shift>) -> Shift {
+  at = shifts.partition_point(shift => shift.shape < @shape)
+  if shifts.get(at)?.shape == @shape {
+    shifts.remove(at)
+  } else {
+    Shift { shape: @shape, to: @from }
+  }
+}
+
+// On another path, a different shape may be drawn in the dragged one's turn, which doesn't count.
+fn Grip.has_landed(self, shape: Shape, position: Int) -> Bool {
+  shape.at(@edge) == position and shape.label == @from.label
+}

@@ -1,0 +1,132 @@
+import dragscript { Edge, Effort, Layout, Problem, Script, fixed }
+import ./helpers { banner }
+
+// Lists the edits in order, each with the other shapes that it shifts, and then the refusals.
+fn offers(
+  layout: Layout,
+  shape: Int,
+  edge: Edge,
+  position: Int,
+  effort: Effort = Effort {},
+) -> List<Text> {
+  var drag = layout.grab(shape, edge, effort)
+  answer = drag.move_to(position)
+  edits =
+    answer.edits.map(each => "{each.constant}={each.to} {each.others.map(shift => shift.shape)}")
+  edits + answer.refusals.map(each => {
+    "{each.constant}: {each.reason}{if each.gave_up { ", gave up" } else { "" }}"
+  })
+}
+
+test "edits that disturb fewer other shapes rank first" {
+  expect offers(banner(), 1, :right, 415)
+    == ["title=305 []", "logo=85 [0]", "gap=15 [3, 4]", "margin=25 [0, 2, 3, 4]"]
+}
+
+test "a locked constant is never offered" {
+  var layout = banner()
+  layout.lock("logo")
+  layout.lock("margin")
+  expect offers(layout, 1, :left, 115) == ["gap=15 [3, 4]", "margin: locked", "logo: locked"]
+}
+
+test "a position between two whole values of a constant is refused, and not rounded" {
+  expect offers(banner(), 4, :left, 142) == ["gap=11 [1, 3]", "margin=22 [0, 1, 2, 3]"]
+  expect offers(banner(), 4, :left, 141) == ["margin=21 [0, 1, 2, 3]", "gap: no_value"]
+}
+
+test "an edge that no constant feeds has no offers" {
+  expect offers(banner(), 2, :top, 151).is_empty()
+}
+
+test "a drag back to the start offers to leave each constant alone" {
+  expect offers(banner(), 0, :right, 100) == ["margin=20 []", "logo=80 []"]
+}
+
+test "a shape is never turned inside out" {
+  expect offers(banner(), 0, :right, 10) == ["margin=-70 [1, 2, 3, 4]", "logo: faults"]
+}
+
+test "a position that's out of range has no edits" {
+  far = each(1 << 31, Int.max_value(), Int.min_value())
+  expect offers(banner(), 0, :left, far) == ["margin: no_value"]
+}
+
+test "only a shape that exists can be grabbed" {
+  expect banner().grab(each(-1, 5), :left) fails Problem.no_such_shape(_)
+}
+
+test "in a tie, a resize beats a slide, and then the smaller change wins" {
+  var script = Script.new()
+  x = script.constant("x", 10)
+  extra = script.constant("extra", 0)
+  half = script.constant("half", 50)
+  script.draw("box", x.times(4), 0, half.times(2).plus(extra), 10)
+  expect offers(Layout.new(script), 0, :right, 148) == ["half=54 []", "extra=8 []", "x=12 []"]
+}
+
+test "a shape that uses the constant but ends up where it was isn't disturbed" {
+  var script = Script.new()
+  x = script.constant("x", 10)
+  script.draw("box", x, 0, 5, 5)
+  script.draw("held", x.max(50), 0, 5, 5)
+  expect offers(Layout.new(script), 0, :left, 50) == ["x=50 []"]
+  expect offers(Layout.new(script), 0, :left, 51) == ["x=51 [1]"]
+}
+
+test "an edit that changes the number of shapes is never offered" {
+  var script = Script.new()
+  width = script.constant("width", 210)
+  script.draw("band", 0, 0, width, 10)
+  script.repeat(width.over(50), (edit s, i) => s.draw("stripe", i.times(50), 0, 25, 10))
+  layout = Layout.new(script)
+  expect offers(layout, 0, :right, 249) == ["width=249 []"]
+  expect offers(layout, 0, :right, each(199, 250)) == ["width: changes_shape_count"]
+  expect offers(layout, 0, :right, 2_000_000_000) == ["width: faults"]
+}
+
+test "a loop may lose a pass if another gains one" {
+  var script = Script.new()
+  score = script.constant("score", 3)
+  script.draw("bar", 0, 0, score.times(10), 5)
+  script.repeat(score, (edit s, i) => s.draw("star", i.times(10), 10, 8, 8))
+  script.repeat(
+    fixed(5).minus(score),
+    (edit s, i) => s.draw("dot", i.plus(score).times(10), 10, 8, 8),
+  )
+  layout = Layout.new(script)
+  expect offers(layout, 0, :right, 40) == ["score=4 [4]"]
+  expect offers(layout, 0, :right, 60) == ["score: changes_shape_count"]
+}
+
+test "a branch may flip, as long as the same edge lands" {
+  var script = Script.new()
+  size = script.constant("size", 90)
+  is_small = size.less_than(100)
+  script.draw("frame", 0, 0, size, 10)
+  script.either(
+    is_small,
+    (edit s) => s.draw("text", size, 0, 9, 9),
+    (edit s) => s.draw("text", 0, 20, 9, 9),
+  )
+  script.either(
+    is_small,
+    (edit s) => s.draw("icon", size, 0, 9, 9),
+    (edit s) => s.draw("logo", size, 0, 9, 9),
+  )
+  layout = Layout.new(script)
+  expect offers(layout, 0, :right, 100) == ["size=100 [1, 2]"]
+  expect offers(layout, each(1, 2), :left, 100) == ["size: misses"]
+}
+
+test "if the nearest value won't do, the next is tried, as far as the effort allows" {
+  var script = Script.new()
+  n = script.constant("n", 11)
+  script.draw("box", n.over(10), 0, 5, 5)
+  script.when(n.mod(10).less_than(3), (edit s) => s.draw("badge", 0, 0, 1, 1))
+  layout = Layout.new(script)
+  expect offers(layout, 0, :left, 0) == ["n=2 []"]
+  expect offers(layout, 0, :left, 0, Effort { max_tries: 8 }) == ["n=2 []"]
+  expect offers(layout, 0, :left, 0, Effort { max_tries: 7 }) == ["n: changes_shape_count, gave up"]
+  expect offers(layout, 0, :left, 0, Effort { max_windows: 1 }) == ["n: no_value, gave up"]
+}

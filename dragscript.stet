@@ -39,6 +39,7 @@ pub type Problem =
   | no_such_constant(Text)
   | no_such_shape(Int)
   | locked(Text)
+  | stale_edit
 
 Problem is Shown {
   fn text(self) -> Text {
@@ -47,6 +48,7 @@ Problem is Shown {
       :no_such_constant(name) => "there is no constant named {name}"
       :no_such_shape(shape) => "there is no shape {shape}"
       :locked(name) => "{name} is locked"
+      :stale_edit => "the layout has changed, and the edit would no longer do what it says"
     }
   }
 }
@@ -102,6 +104,29 @@ pub fn Layout.trace_size(self) -> Size { @drawing.trace.nodes.size }
 pub fn Layout.grab(self, shape: Int, edge: Edge, effort: Effort = Effort {}) -> Drag fails Problem {
   from = @drawing.shapes.get(shape) else fail Problem.no_such_shape(shape)
   drag.start(@source, @drawing, @constants, Grip { shape: u32(shape), edge, from }, effort)
+}
+
+// Returns the shapes as an edit says that they'll be, for drawing during a drag. Nothing is run.
+pub fn Layout.preview(self, offer: Edit) -> List<Shape> fails Problem {
+  var shown = copy @drawing.shapes
+  for shift in offer.others { place(edit shown, shift) }
+  place(edit shown, offer.dragged)
+  shown
+}
+
+fn place(edit shown: [Shape], shift: Shift) {
+  if shift.shape >= shown.size { fail Problem.no_such_shape(shift.shape) }
+  shown[shift.shape] = shift.to
+}
+
+// Makes an edit, and reruns the script. If another change has come between the grab and now, the
+// rerun may not draw what the edit promised, and then the edit is refused.
+pub fn Layout.apply(edit self, offer: Edit) fails Problem | Fault {
+  position = @position_of(offer.constant)
+  drawing = @draw_with(position, offer.to)
+  if drawing.shapes != @preview(offer) { fail Problem.stale_edit }
+  @drawing = Frozen.of(drawing)
+  @constants[position].value = offer.to
 }
 
 // Keeps a constant at its value, until it's unlocked.

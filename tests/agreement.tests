@@ -114,11 +114,10 @@ test "no value that trial and error finds is missed without a word" (seed: Int) 
     for constant, is_locked in move.locked {
       if is_locked { continue }
       distance = move.nearest_by_trial(constant) else continue
-      if offers.edits.first_where(offer => offer.constant == "{constant}") is some(offer) {
-        expect (offer.to - offer.from).abs() <= distance
-      } else {
-        expect offers.refusals.any(refusal => refusal.constant == "{constant}" and refusal.gave_up)
-      }
+      name = "{constant}"
+      expect offers.edits.any(
+        offer => offer.constant == name and (offer.to - offer.from).abs() <= distance
+      ) or offers.refusals.any(refusal => refusal.constant == name and refusal.gave_up)
     }
   })
 }

@@ -1,0 +1,24 @@
+// Drags an edge in the largest loop that a script may have by default. The edge's trace is a
+// million steps deep, so this also shows that nothing recurses along it.
+import dragscript { Layout, Script }
+
+const count = 1_000_000
+
+fn main() {
+  var script = Script.new()
+  x = script.variable(script.constant("start", 0))
+  gap = script.constant("gap", 4)
+  script.repeat(count, (edit row, _) => {
+    row.draw("bar", x, 0, 0, 10)
+    row.assign(x, x.get().plus(gap))
+  })
+
+  var layout = Layout.new(script), drag = layout.grab(count - 1, :left)
+  target = 5 * (count - 1)
+  offers = drag.move_to(target)
+  found = offers.edits.map(each => (each.constant, each.to, each.others.size))
+  if found != [("gap", 5, count - 2), ("start", count - 1, count - 1)] { panic("wrong offers") }
+
+  layout.apply(offers.edits[0])
+  if layout.shapes()[count - 1].left != target { panic("the edge isn't where it was put") }
+}

@@ -60,6 +60,12 @@ pub type Layout {
   pub readonly constants: List<Constant>,
   drawing: Frozen<Drawing>,
 }
+  // Only `unlock` takes a lock off.
+  claim every pub method except [unlock] {
+    @constants.size == old @constants.size
+      and every i, before in old @constants { not before.is_locked or @constants[i].is_locked }
+  }
+
   // Locked constants never change.
   claim every pub method {
     @constants.size == old @constants.size and every i, before in old @constants {
@@ -102,6 +108,10 @@ pub fn Layout.trace_size(self) -> Size { @drawing.trace.nodes.size }
 
 // Starts to drag an edge. Call `move_to` on the result each time that the pointer moves.
 pub fn Layout.grab(self, shape: Int, edge: Edge, effort: Effort = Effort {}) -> Drag fails Problem {
+  claim fails == not 0 <= shape < @shapes().size
+  claim if succeeds { result.grip.shape == shape and result.grip.edge == edge }
+  claim if succeeds { result.has_only(@constants) }
+
   from = @drawing.shapes.get(shape) else fail Problem.no_such_shape(shape)
   drag.start(@source, @drawing, @constants, Grip { shape: u32(shape), edge, from }, effort)
 }
@@ -109,7 +119,16 @@ pub fn Layout.grab(self, shape: Int, edge: Edge, effort: Effort = Effort {}) -> 
 // Returns the shapes as an edit says that they'll be, for drawing during a drag. Nothing is run.
 pub fn Layout.preview(self, offer: Edit) -> List<Shape> fails Problem {
   var shown = copy @drawing.shapes
-  for shift in offer.others { place(edit shown, shift) }
+  for done, shift in offer.others {
+    invariant shown.size == @drawing.shapes.size
+    invariant every shape in 0..shown.size {
+      shown[shape] == @drawing.shapes[shape]
+        or offer.others[..done].any(each => each.shape == shape)
+    }
+
+    place(edit shown, shift)
+  }
+
   place(edit shown, offer.dragged)
   shown
 }
@@ -122,6 +141,25 @@ fn place(edit shown: [Shape], shift: Shift) {
 // Makes an edit, and reruns the script. If another change has come between the grab and now, the
 // rerun may not draw what the edit promised, and then the edit is refused.
 pub fn Layout.apply(edit self, offer: Edit) fails Problem | Fault {
+  claim if fails { identical(self, old self) }
+  claim if succeeds {
+    @constants.any(each => each.name == offer.constant and each.value == offer.to)
+  }
+
+  claim if succeeds {
+    @shapes() == run.run(@source.value, values_of(@constants)).shapes
+  }
+
+  claim if succeeds { @shapes().size == (old self).shapes().size }
+  claim if succeeds { @shapes().get(offer.dragged.shape) == offer.dragged.to }
+  claim if succeeds {
+    every shape in 0..@shapes().size {
+      shape == offer.dragged.shape
+        or offer.others.any(shift => shift.shape == shape)
+        or @shapes()[shape] == (old self).shapes()[shape]
+    }
+  }
+
   position = @position_of(offer.constant)
   drawing = @draw_with(position, offer.to)
   if drawing.shapes != @preview(offer) { fail Problem.stale_edit }

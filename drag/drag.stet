@@ -25,6 +25,11 @@ pub data Grip { shape: u32, edge: Edge, from: Shape }
 // A drag keeps the layout as it was when the edge was grabbed, and never changes it.
 pub type Drag { pub readonly grip: Grip, handles: List<Handle>, effort: Effort, replay: Replay }
 
+// Whether each constant that the drag may offer is one of these, with the same value and lock.
+pub spec fn Drag.has_only(self, constants: [Constant]) -> Bool {
+  every handle in @handles { constants.has(handle.constant) }
+}
+
 // Does the work that's the same for every move.
 pub fn start(
   take script: Frozen<Script>,
@@ -43,6 +48,19 @@ pub fn start(
 
 // Returns the edits that put the edge at a position, with at most one for each constant.
 pub fn Drag.move_to(edit self, position: Int) -> Offers {
+  claim result.edits.size + result.refusals.size == @handles.size
+  claim every offer in result.edits {
+    offer.dragged.shape == @grip.shape and offer.dragged.to.at(@grip.edge) == position
+  }
+
+  claim every offer in result.edits {
+    @handles.any(handle => handle.constant.name == offer.constant and not handle.constant.is_locked)
+  }
+
+  claim every i in 1..result.edits.size {
+    result.edits[i - 1].others.size <= result.edits[i].others.size
+  }
+
   var edits = List<Edit>(), refusals = List<Refusal>()
   for handle in @handles {
     match take nearest_edit(handle, @grip, position, @effort, edit @replay) {

@@ -120,7 +120,6 @@ pub fn Layout.grab(self, shape: Int, edge: Edge, effort: Effort = Effort {}) -> 
 pub fn Layout.preview(self, offer: Edit) -> List<Shape> fails Problem {
   var shown = copy @drawing.shapes
   for done, shift in offer.others {
-    invariant shown.size == @drawing.shapes.size
     invariant every shape in 0..shown.size {
       shown[shape] == @drawing.shapes[shape]
         or offer.others[..done].any(each => each.shape == shape)

@@ -48,6 +48,7 @@ pub fn start(
 
 // Returns the edits that put the edge at a position, with at most one for each constant.
 pub fn Drag.move_to(edit self, position: Int) -> Offers {
+  claim @grip == old @grip and identical(@handles, old @handles)
   claim result.edits.size + result.refusals.size == @handles.size
   claim every offer in result.edits {
     offer.dragged.shape == @grip.shape and offer.dragged.to.at(@grip.edge) == position

@@ -37,3 +37,6 @@ test "a change that's refused leaves the layout as it was" {
   expect layout.lock("rows") fails Problem.no_such_constant("rows")
   expect layout.constants == columns().constants and layout.shapes() == columns().shapes()
 }
+
+expect "{Problem.locked("width")}" == "width is locked"
+expect "{Fault.too_many_passes(9)}" == "the script's loops make more than max_passes (9) passes"

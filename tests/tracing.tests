@@ -49,3 +49,14 @@ test "two constants with the same value are traced apart" {
   script.draw("dot", script.constant("x", 5).plus(5), script.constant("y", 5).plus(5), 0, 0)
   expect Layout.new(script).explain(0, :top) == ["y = 5", "#1 = y + 5 = 10"]
 }
+
+test "each operation has its own symbol" {
+  var script = Script.new()
+  script.draw("dot", script.constant("x", 7).times(3).mod(8).min(4).max(1), 0, 0, 0)
+  expect Layout.new(script).explain(0, :left)[1..] == [
+    "#1 = x * 3 = 21",
+    "#2 = #1 mod 8 = 5",
+    "#3 = #2 min 4 = 4",
+    "#4 = #3 max 1 = 4",
+  ]
+}

@@ -3,7 +3,8 @@
 ## Open questions
 - SPEC.md says that layout programs are "built by calls". That's read as calls to this package, so there's no text syntax. A part that's used twice is a function of the program that builds the script.
 - May one edit change several constants? Here it changes one, after "rewrite the right constant".
-- Which shape is "the same shape" after a rerun? Here it's the one at the same place in the drawing order.
+- Which shape is "the same shape" after a rerun? Here it's the one at the same place in the drawing order. If another label is drawn in the dragged shape's place, the edit isn't offered.
+- Should a drag look down branches that the script didn't take? It doesn't, since it solves the trace of the run that's on screen. A value that it finds there is still offered if it flips a branch and the edge lands.
 
 ## Rules that must always hold
 1. When I take an offered edit and rerun the script, the edge that I dragged is exactly where I put it.
@@ -11,5 +12,16 @@
 3. The edits that disturb fewer other shapes come first.
 4. I'm never offered an edit that adds or removes a shape.
 5. An edit lists exactly the other shapes that it shifts, and where they end up.
-6. If changing one constant in the edge's trace would do, I'm offered it, or told that the search gave up.
+6. If changing one constant would do, with no loop or branch going another way, I'm offered it, or told that the search gave up.
 7. The offers keep up with my hand.
+
+## Other rules
+- Each constant gets at most one edit, which has the working value that's nearest to its present one. Of two that are equally near, the lower wins.
+- Among edits that disturb equally many shapes, the one that moves fewer of the dragged shape's edges comes first, then the smaller change, and then the constant that was declared first.
+- A shape is disturbed if an edge or its label would be different. Using the constant isn't enough.
+- A move to where the edge already is offers each unlocked constant in its trace, at its present value.
+- An edit that would make the script fault isn't offered, so a drag never turns a shape inside out. A size of zero is allowed.
+- A drag sees the constants and locks as they were at the grab, and `apply` sees them as they are now.
+- A loop reads its count once, and makes no pass if it's negative.
+- Two constants in a script can't share a name.
+- An expression belongs to the script that made it. In another script that has enough constants, it silently means that script's.

@@ -1,0 +1,171 @@
+// The plain version of a drag, which the tuned one has to match in every answer, down to when it
+// gives up. It searches afresh on each move, and reruns the whole script for each value.
+import ../machine/numbers { Number, Op, largest, smallest }
+import ../machine/plain_run { Run, rerun, trace_run }
+import ../machine/script { Constant, Script }
+import ../machine/shapes { Edge, Shift }
+import ./band { Band, Range }
+import ./drag { Effort }
+import ./offers { Edit, Offers, Reason, Refusal }
+
+// Stands for `scale * term + offset`. Term 0 is the constant, and term n + 1 is step n's result.
+data Linear { term: Int, scale: Number, offset: Number }
+
+data Step { op: Op, left: Linear, right: Linear }
+data Formula { constant: Int, steps: List<Step>, answer: Linear }
+
+fn formula_for(run: Run, ancestry: [Int], constant: Int) -> Formula {
+  var forms = Map<Int, Linear>(), steps = List<Step>()
+  for id in ancestry {
+    var form = Linear { term: 0, scale: 0, offset: run.values[id] }
+    if id == constant { form = Linear { term: 0, scale: 1, offset: 0 } }
+    if run.nodes[id] is :computed(op, left, right) {
+      step = Step { op, left: forms[left], right: forms[right] }
+      if step.left.scale != 0 or step.right.scale != 0 {
+        form = step.folded() else {
+          steps.push(step)
+          Linear { term: steps.size, scale: 1, offset: 0 }
+        }
+      }
+    }
+
+    forms[id] = form
+  }
+
+  Formula { constant, steps, answer: forms[ancestry[ancestry.size - 1]] }
+}
+
+fn Step.folded(self) -> Linear? {
+  (a, b) = (@left, @right)
+  has_fixed_side = a.scale == 0 or b.scale == 0
+  if not has_fixed_side and a.term != b.term { return none }
+
+  (scale, offset) = match @op {
+    :add => (Int(a.scale) + b.scale, Int(a.offset) + b.offset)
+    :subtract => (Int(a.scale) - b.scale, Int(a.offset) - b.offset)
+    :multiply if has_fixed_side => {
+      (Int(a.scale) * b.offset + Int(b.scale) * a.offset, Int(a.offset) * b.offset)
+    }
+    else => return none
+  }
+
+  term = if a.scale == 0 { b.term } else { a.term }
+  Linear { term, scale: try Number.of(scale), offset: try Number.of(offset) }
+}
+
+fn Formula.band(self, window: Range) -> Band? {
+  var terms: List<Band> = [Band.sweep(window)]
+  for step in @steps {
+    left = try step.left.band(terms)
+    terms.push(try left.apply(step.op, try step.right.band(terms)))
+  }
+
+  @answer.band(terms)
+}
+
+fn Linear.band(self, terms: [Band]) -> Band? {
+  if @scale == 0 { return Band.fixed(@offset) }
+  if @scale == 1 and @offset == 0 { return terms[@term] }
+  terms[@term].stretched(@scale, @offset)
+}
+
+// Returns the values that the formula says would do, nearest first, and whether it gave up. It
+// stops at one more than may be tried.
+fn Formula.solve(self, start: Int, target: Int, effort: Effort) -> (List<Int>, Bool) {
+  var windows: List<Range> = [Range { least: start, most: largest }], found = List<Int>()
+  if start > smallest { windows.push(Range { least: smallest, most: start - 1 }) }
+  for _ in 0..effort.max_windows {
+    nearest = windows.find_min_by(each => (max(each.least - start, start - each.most), each.least))
+    window = windows.swap_remove(nearest else break)
+    band = @band(window) else continue
+    rest = band.narrow(window, target) else continue
+    if window.width() == 0 {
+      if found.size == effort.max_tries { return (found, true) }
+      found.push(window.least)
+    } else if rest.width() <= window.width() / 2 {
+      windows.push(rest)
+    } else {
+      middle = rest.least + rest.width() / 2
+      windows.extend([Range { ..rest, most: middle }, Range { ..rest, least: middle + 1 }])
+    }
+  }
+
+  (found, not windows.is_empty())
+}
+
+pub type PlainDrag {
+  script: Script,
+  constants: List<Constant>,
+  run: Run,
+  shape: Int,
+  edge: Edge,
+  formulas: List<Formula>,
+}
+
+pub fn PlainDrag.new(script: Script, constants: [Constant], shape: Int, edge: Edge) -> PlainDrag {
+  run = trace_run(script, constants.map(constant => Number(constant.value)))
+  ancestry = run.ancestry(run.edges[shape][Int(edge)])
+  formulas = ancestry.filter(id => id < constants.size).map(id => formula_for(run, ancestry, id))
+  PlainDrag { script, constants, run, shape, edge, formulas }
+}
+
+pub fn PlainDrag.move_to(self, position: Int, effort: Effort) -> Offers {
+  var edits = List<Edit>(), refusals = List<Refusal>()
+  for formula in @formulas {
+    match @verdict(formula, position, effort) {
+      :offered(found) => edits.push(found)
+      :refused(refusal) => refusals.push(refusal)
+    }
+  }
+
+  from = @run.shapes[@shape]
+  edits.sort_by(each => {
+    moved_edges = Edge.all.count(edge => each.dragged.to.at(edge) != from.at(edge))
+    (each.others.size, moved_edges, (each.to - each.from).abs())
+  })
+
+  Offers { edits, refusals }
+}
+
+type Verdict = offered(Edit) | refused(Refusal)
+
+fn PlainDrag.verdict(self, formula: Formula, position: Int, effort: Effort) -> Verdict {
+  constant = @constants[formula.constant]
+  if constant.is_locked {
+    return :refused(Refusal { constant: constant.name, reason: :locked })
+  }
+
+  (values, gave_up) = formula.solve(constant.value, position, effort)
+  var reasons = List<Reason>()
+  for value in values {
+    var constants = @constants.map(each => Number(each.value))
+    constants[formula.constant] = Number(value)
+    after = rerun(@script, constants, @run.shapes.size) catch _ {
+      reasons.push(:faults)
+      continue
+    }
+
+    if after.size != @run.shapes.size {
+      reasons.push(:changes_shape_count)
+    } else if after[@shape].at(@edge) != position
+        or after[@shape].label != @run.shapes[@shape].label {
+      reasons.push(:misses)
+    } else {
+      var others = List<Shift>()
+      for i, to in after {
+        if i != @shape and to != @run.shapes[i] { others.push(Shift { shape: u32(i), to }) }
+      }
+
+      dragged = Shift { shape: u32(@shape), to: after[@shape] }
+      return :offered(Edit {
+        constant: constant.name,
+        from: constant.value,
+        to: value,
+        dragged,
+        others,
+      })
+    }
+  }
+
+  :refused(Refusal { constant: constant.name, reason: reasons.first() else :no_value, gave_up })
+}

@@ -1,0 +1,107 @@
+// Compares the tuned package with its plain version, answer for answer.
+import dragscript { Edge, Edit, Effort, Layout, Script }
+import random { Rng }
+import ../bench/sheet/sheet { Counts, Style, gesture, proof_sheet }
+import ../drag/plain_drag { PlainDrag }
+import ../machine/numbers { Number }
+import ../machine/plain_run { Run, trace_run }
+import ./generate { random_program }
+import ./patterns { random_script }
+
+// Says what went wrong, in place of the shapes.
+fn shapes_of_plain_run(script: Script) -> Text {
+  run = trace_run(script, script.constants.map(each => Number(each.value))) catch e { return "{e}" }
+  "{run.shapes}"
+}
+
+fn shapes_of_layout(script: Script) -> Text {
+  layout = Layout.new(script) catch e { return "{e}" }
+  "{layout.shapes()}"
+}
+
+test "a script draws what the plain run draws, or has the same fault" (seed: Int) {
+  var rng = random.new(seed)
+  for _ in 0..3 {
+    script = random_script(edit rng)
+    expect shapes_of_layout(script) == shapes_of_plain_run(script)
+  }
+}
+
+// The values of an edge's constants and steps, in the order in which they're explained.
+fn Run.explained(self, root: Int) -> List<Text> {
+  @ancestry(root)
+    .filter(id => id == root or @nodes[id] is not :literal(_))
+    .map(id => "{@values[id]}")
+}
+
+// Drags an edge with both versions, and then applies one of the last edits that were offered.
+fn expect_same_drag(
+  edit layout: Layout,
+  script: Script,
+  shape: Int,
+  edge: Edge,
+  positions: [Int],
+  effort: Effort,
+) {
+  plain = PlainDrag.new(script, layout.constants, shape, edge)
+  var drag = layout.grab(shape, edge, effort), last = List<Edit>()
+  for position in positions {
+    offers = drag.move_to(position)
+    expect offers == plain.move_to(position, effort)
+    if not offers.edits.is_empty() { last = offers.edits }
+  }
+
+  if last.is_empty() { return }
+  layout.apply(last[shape % last.size])
+  run = trace_run(script, layout.constants.map(constant => Number(constant.value)))
+  expect layout.shapes() == run.shapes and layout.trace_size() == run.nodes.size
+  expect layout.explain(shape, edge).map(line => "{line.words().last() else ""}")
+    == run.explained(run.edges[shape][Int(edge)])
+}
+
+fn expect_same_drags(script: Script, edit rng: Rng) {
+  var layout = Layout.new(script) catch _ { return }
+  for _ in 0..2 {
+    shape = rng.below(layout.shapes().size)
+    edge = Edge.all[rng.below(4)]
+    var positions: List<Int> = [layout.shapes()[shape].at(edge) + rng.between(-2, 2)]
+    for _ in 0..4 {
+      reach = [1, 3, 3, 3, 12, 60, 1 << 20, 1 << 31][rng.below(8)]
+      positions.push(positions[rng.below(positions.size)] + rng.between(-reach, reach))
+    }
+
+    effort = Effort {
+      max_windows: Size(if rng.chance(0.3) { rng.below(40) } else { 250 }),
+      max_tries: Size(rng.below(5) + Int(rng.chance(0.9))),
+    }
+
+    expect_same_drag(edit layout, script, shape, edge, positions, effort)
+  }
+}
+
+test "a drag in a random program gets the plain version's answers" (seed: Int) {
+  var rng = random.new(seed)
+  expect_same_drags(random_program(edit rng).script(), edit rng)
+}
+
+test "a drag in a script of common patterns gets the plain version's answers" (seed: Int) {
+  var rng = random.new(seed)
+  expect_same_drags(random_script(edit rng), edit rng)
+}
+
+test "a sitting with a small proof sheet gets the plain version's answers" {
+  set_time_limit(120s)
+  style = each(
+    Style {},
+    Style { has_nested_grids: true, is_pinned: true },
+    Style { has_branchless_wall: true },
+    Style { is_uneven: true, is_pinned: true },
+  )
+
+  script = proof_sheet(style, Counts { banners: 2, tiles: 30, cells: 40, items: 6, cards: 50 })
+  var layout = Layout.new(script), rng = random.new(1)
+  for n in 0..12 {
+    hand = gesture(layout, n, 6, edit rng)
+    expect_same_drag(edit layout, script, hand.shape, hand.edge, hand.positions, Effort {})
+  }
+}

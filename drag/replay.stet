@@ -2,6 +2,7 @@
 //
 // The change is pushed forward through the trace, so the cost follows the numbers that change, and
 // not the size of the drawing. Only if it reaches a loop's count or a branch is the script rerun.
+import ../machine/engine { Engine }
 import ../machine/numbers { Number }
 import ../machine/run { Drawing, rerun }
 import ../machine/script { Script }
@@ -37,6 +38,16 @@ pub fn Replay.outcome(edit self, constant: NodeId, value: Number) -> Outcome {
 
 fn Replay.outcome_of_rerun(self) -> Outcome {
   constants = @values[..@script.constants.size]
+  var engine = Engine.new(@drawing.program, constants, @drawing.shapes.size)
+  match engine.execute(@drawing.program.code) {
+    :finished if engine.shapes.size == @drawing.shapes.size => {
+      return :shifts(shifts_between(@drawing.shapes, engine.shapes))
+    }
+    :finished | :too_many_shapes => return :changes_shape_count
+    :faults => return :faults
+    :unsure => {}
+  }
+
   shapes = rerun(@script.value, constants, @drawing.shapes.size) catch _ { return :faults }
   :shifts(shifts_between(@drawing.shapes, shapes else return :changes_shape_count))
 }

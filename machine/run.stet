@@ -1,6 +1,8 @@
 // Runs a script's code, and traces its numbers.
 import ./code { Loop }
+import ./compile { compile }
 import ./numbers { Number, Op }
+import ./program { Program }
 import ./script { Script }
 import ./shapes { Shape }
 import ./trace { Recorder, Trace, Traced, no_node }
@@ -21,7 +23,7 @@ pub Fault is Shown {
   }
 }
 
-pub data Drawing { shapes: List<Shape>, trace: Trace, users: Users }
+pub data Drawing { program: Program, shapes: List<Shape>, trace: Trace, users: Users }
 
 // Returns what a script draws, given a value for each constant.
 pub fn run(script: Script, constants: [Number]) -> Drawing fails Fault {
@@ -32,7 +34,7 @@ pub fn run(script: Script, constants: [Number]) -> Drawing fails Fault {
   }))
 
   trace = take machine.recorder.trace
-  Drawing { shapes: take machine.shapes, users: Users.new(trace), trace }
+  Drawing { program: compile(script), shapes: take machine.shapes, users: Users.new(trace), trace }
 }
 
 // Runs a script without tracing it. Returns none unless it draws `count` shapes.

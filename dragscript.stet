@@ -4,10 +4,13 @@ pub module
 
 import ./drag/drag
 import ./drag/offers
+import ./machine/compile { compile }
+import ./machine/drawing { Drawing, Scene, draw }
 import ./machine/explain
 import ./machine/expr
 import ./machine/numbers
-import ./machine/run { Drawing }
+import ./machine/program { Program }
+import ./machine/run
 import ./machine/script
 import ./machine/shapes
 
@@ -57,6 +60,7 @@ Problem is Shown {
 // script and the drawing, so it's a cheap way to keep a version for undo, or to start a variant.
 pub type Layout {
   source: Frozen<Script>,
+  program: Frozen<Program>,
   pub readonly constants: List<Constant>,
   drawing: Frozen<Drawing>,
 }
@@ -82,8 +86,9 @@ pub fn Layout.new(take source: Script) -> Layout fails Problem | Fault {
     names.add(constant.name)
   }
 
-  drawing = Frozen.of(run.run(source, values_of(source.constants)))
-  Layout { constants: source.constants, source: Frozen.of(source), drawing }
+  program = Frozen.of(compile(source))
+  drawing = Frozen.of(draw(source, program.value, values_of(source.constants)))
+  Layout { constants: source.constants, source: Frozen.of(source), program, drawing }
 }
 
 fn values_of(constants: [Constant]) -> List<Number> {
@@ -113,7 +118,8 @@ pub fn Layout.grab(self, shape: Int, edge: Edge, effort: Effort = Effort {}) -> 
   claim if succeeds { result.has_only(@constants) }
 
   from = @drawing.shapes.get(shape) else fail Problem.no_such_shape(shape)
-  drag.start(@source, @drawing, @constants, Grip { shape: u32(shape), edge, from }, effort)
+  scene = Scene { script: @source, program: @program, drawing: @drawing }
+  drag.start(scene, @constants, Grip { shape: u32(shape), edge, from }, effort)
 }
 
 // Returns the shapes as an edit says that they'll be, for drawing during a drag. Nothing is run.
@@ -146,7 +152,7 @@ pub fn Layout.apply(edit self, offer: Edit) fails Problem | Fault {
   }
 
   claim if succeeds {
-    @shapes() == run.run(@source.value, values_of(@constants)).shapes
+    @shapes() == draw(@source.value, @program.value, values_of(@constants)).shapes
   }
 
   claim if succeeds { @shapes().size == (old self).shapes().size }
@@ -192,7 +198,7 @@ fn Layout.draw_with(self, position: Size, value: Int) -> Drawing {
   if @constants[position].is_locked { fail Problem.locked(@constants[position].name) }
   var values = values_of(@constants)
   values[position] = Number.of(value) else fail Fault.out_of_range
-  run.run(@source.value, values)
+  draw(@source.value, @program.value, values)
 }
 
 fn Layout.position_of(self, name: Str) -> Size {

@@ -2,12 +2,13 @@
 //
 // The search proposes values for each constant, and a replay decides. So an edit is right even if
 // the search isn't, and a slip in the search can only lose an offer.
+import ../machine/drawing { Scene }
 import ../machine/numbers { Number }
-import ../machine/run { Drawing }
-import ../machine/script { Constant, Script }
+import ../machine/script { Constant }
 import ../machine/shapes { Edge, Shape, Shift }
 import ./formula { Formula, formulas_for }
 import ./offers { Edit, Offers, Reason, Refusal, rank }
+import ./plan { Plan, Planner }
 import ./replay { Replay }
 import ./search { Search }
 
@@ -23,7 +24,16 @@ data Handle { constant: Constant, formula: Formula }
 pub data Grip { shape: u32, edge: Edge, from: Shape }
 
 // A drag keeps the layout as it was when the edge was grabbed, and never changes it.
-pub type Drag { pub readonly grip: Grip, handles: List<Handle>, effort: Effort, replay: Replay }
+pub type Drag {
+  pub readonly grip: Grip,
+  scene: Scene,
+  handles: List<Handle>,
+  effort: Effort,
+  // A handle's plan is made when its first value is tried.
+  plans: List<Plan?>,
+  planner: Planner,
+  replay: Replay,
+}
 
 // Whether each constant that the drag may offer is one of these, with the same value and lock.
 pub spec fn Drag.has_only(self, constants: [Constant]) -> Bool {
@@ -31,19 +41,16 @@ pub spec fn Drag.has_only(self, constants: [Constant]) -> Bool {
 }
 
 // Does the work that's the same for every move.
-pub fn start(
-  take script: Frozen<Script>,
-  take drawing: Frozen<Drawing>,
-  constants: [Constant],
-  grip: Grip,
-  effort: Effort,
-) -> Drag {
+pub fn start(take scene: Scene, constants: [Constant], grip: Grip, effort: Effort) -> Drag {
   var handles = List<Handle>()
-  for formula in take formulas_for(drawing.trace, drawing.trace.edges[grip.shape][Int(grip.edge)]) {
+  trace = scene.drawing.trace
+  for formula in take formulas_for(trace, trace.edges[grip.shape][Int(grip.edge)]) {
     handles.push(Handle { constant: constants[formula.constant], formula })
   }
 
-  Drag { grip, handles, effort, replay: Replay.new(script, drawing) }
+  plans = List<Plan?>.filled(handles.size, none)
+  replay = Replay.new(scene.drawing.value)
+  Drag { grip, scene, handles, effort, plans, planner: Planner.new(), replay }
 }
 
 // Returns the edits that put the edge at a position, with at most one for each constant.
@@ -63,8 +70,17 @@ pub fn Drag.move_to(edit self, position: Int) -> Offers {
   }
 
   var edits = List<Edit>(), refusals = List<Refusal>()
-  for handle in @handles {
-    match take nearest_edit(handle, @grip, position, @effort, edit @replay) {
+  for i, handle in @handles {
+    match take nearest_edit(
+      @scene,
+      handle,
+      @grip,
+      position,
+      @effort,
+      edit @plans[i],
+      edit @planner,
+      edit @replay,
+    ) {
       :offered(found) => edits.push(found)
       :refused(refusal) => refusals.push(refusal)
     }
@@ -78,10 +94,13 @@ type Verdict = offered(Edit) | refused(Refusal)
 
 // Tries the values that the trace says would do, nearest first, until one really does.
 fn nearest_edit(
+  scene: Scene,
   handle: Handle,
   grip: Grip,
   position: Int,
   effort: Effort,
+  edit plan: Plan?,
+  edit planner: Planner,
   edit replay: Replay,
 ) -> Verdict {
   constant = handle.constant
@@ -98,19 +117,24 @@ fn nearest_edit(
       :value(_) | :gave_up => return :refused(Refusal { ..refusal, gave_up: true })
     }
 
-    reason: Reason = match take replay.outcome(handle.formula.constant, value) {
+    if plan is none {
+      plan = planner.plan(scene.program.value, scene.drawing.value, handle.formula.constant)
+    }
+
+    some(planned) = plan else panic("the plan has just been made")
+    reason: Reason = match replay.outcome(scene, planned, value) {
       :faults => :faults
       :changes_shape_count => :changes_shape_count
-      :shifts(shifts) => {
-        var others = shifts
-        dragged = grip.take_from(edit others)
+      :draws => {
+        patch = replay.patch(scene.drawing.value)
+        dragged = Shift { shape: grip.shape, to: patch.shape(grip.shape) }
         if grip.has_landed(dragged.to, position) {
           return :offered(Edit {
             constant: constant.name,
             from: constant.value,
             to: value,
             dragged,
-            others,
+            others: patch.shifts(except: grip.shape),
           })
         }
 
@@ -120,16 +144,6 @@ fn nearest_edit(
 
     if tries == 0 { refusal.reason = reason }
     tries += 1
-  }
-}
-
-// Removes and returns the dragged shape's own shift. If there's none, the shape stays where it was.
-fn Grip.take_from(self, edit shifts: List<Shift>) -> Shift {
-  at = shifts.partition_point(shift => shift.shape < @shape)
-  if shifts.get(at)?.shape == @shape {
-    shifts.remove(at)
-  } else {
-    Shift { shape: @shape, to: @from }
   }
 }
 

@@ -1,112 +1,162 @@
-// Works out what a script would draw if one constant were changed, mostly without running it.
+// Works out what a script would draw if one constant were changed, by following a plan.
 //
-// The change is pushed forward through the trace, so the cost follows the numbers that change, and
-// not the size of the drawing. Only if it reaches a loop's count or a branch is the script rerun.
-import ../machine/engine { Engine }
+// The cost follows the parts of the script that change, and not the size of the drawing. In the
+// rare cases that a plan can't settle, such as numbers near the ends of their range, the script is
+// rerun.
+import ../machine/drawing { Drawing, Scene }
+import ../machine/engine { Engine, narrow }
 import ../machine/numbers { Number }
-import ../machine/run { Drawing, rerun }
-import ../machine/script { Script }
-import ../machine/shapes { Shape, Shift, shifts_between }
-import ../machine/trace { NodeId }
+import ../machine/program { Program, Span }
+import ../machine/run { rerun }
+import ../machine/slide { Offset, reach_of }
+import ./patch { Patch, Piece }
+import ./plan { Plan, Redraw, Slide }
 
-// `shifts` has every shape that would be different, in drawing order.
-pub type Outcome = shifts(List<Shift>) | changes_shape_count | faults
+// If the script `draws` as many shapes as before, the replay's patch says what they are.
+pub type Outcome = draws | changes_shape_count | faults
 
-// Between calls, `values` equals the trace's, `changed` is empty and `pending` is all zeros.
-// `pending` has a bit for each node or shape that uses a changed number and is yet to be visited.
+// Between calls, the engine's registers outside the blocks are the drawing's. The extra shapes and
+// passes are those that the blocks have made so far, beyond what they made before.
 pub type Replay {
-  script: Frozen<Script>,
-  drawing: Frozen<Drawing>,
-  values: List<Number>,
-  changed: List<NodeId> = [],
-  pending: List<u64>,
+  engine: Engine,
+  pieces: List<Piece> = [],
+  extra_shapes: Int = 0,
+  extra_passes: Int = 0,
+  is_misaligned: Bool = false,
 }
 
-pub fn Replay.new(take script: Frozen<Script>, take drawing: Frozen<Drawing>) -> Replay {
-  words = (drawing.trace.nodes.size + drawing.shapes.size).ceil_div(64)
-  Replay { script, values: drawing.trace.values, pending: List.filled(words, u64(0)), drawing }
+pub fn Replay.new(drawing: Drawing) -> Replay {
+  Replay { engine: Engine { registers: drawing.registers } }
 }
 
-pub fn Replay.outcome(edit self, constant: NodeId, value: Number) -> Outcome {
-  traced = propagate(@drawing.value, constant, value, edit @values, edit @changed, edit @pending)
-  outcome = traced else @outcome_of_rerun()
-  for id in @changed { @values[id] = @drawing.trace.values[id] }
-  @changed.clear()
-  @pending.fill(0)
+pub fn Replay.patch(self, drawing: Drawing) -> Patch {
+  Patch { drawing, pieces: @pieces, redrawn: @engine.shapes }
+}
+
+pub fn Replay.outcome(edit self, scene: Scene, plan: Plan, value: Number) -> Outcome {
+  @engine.shapes.clear()
+  @engine.is_in_doubt = false
+  @pieces.clear()
+  (@extra_shapes, @extra_passes, @is_misaligned) = (0, 0, false)
+  @engine.registers[plan.constant] = value
+  outcome = @follow(scene.program.value, scene.drawing.value, plan) else @rerun(scene)
+  for register in plan.written {
+    @engine.registers[register] = scene.drawing.registers[register]
+  }
+
   outcome
 }
 
-fn Replay.outcome_of_rerun(self) -> Outcome {
-  constants = @values[..@script.constants.size]
-  var engine = Engine.new(@drawing.program, constants, @drawing.shapes.size)
-  match engine.execute(@drawing.program.code) {
-    :finished if engine.shapes.size == @drawing.shapes.size => {
-      return :shifts(shifts_between(@drawing.shapes, engine.shapes))
+fn Replay.rerun(edit self, scene: Scene) -> Outcome {
+  constants = @engine.registers[..scene.script.constants.size]
+  count = scene.drawing.shapes.size
+  shapes = rerun(scene.script.value, constants, count) catch _ { return :faults }
+  @engine.shapes = shapes else return :changes_shape_count
+  @pieces = [Piece { shapes: Span { start: 0, end: u32(count) }, change: :redrawn(0) }]
+  :draws
+}
+
+// Why the tasks weren't all done. A rerun stops at its first extra shape, so it only meets a fault
+// if the shapes before that place don't outnumber the drawing's.
+type Stop = faults_before(u32) | faults | too_many_shapes | unsure
+
+// Returns none if only a rerun can tell.
+fn Replay.follow(edit self, program: Program, drawing: Drawing, plan: Plan) -> Outcome? {
+  var stop: Stop? = none
+  for task in plan.tasks {
+    stop = match task {
+      :redraw(redraw) => @redraw(plan, redraw)
+      :slide(slide) => @slide(drawing, slide)
+      :block(number) => @run_block(program, drawing, number)
     }
-    :finished | :too_many_shapes => return :changes_shape_count
+
+    if @engine.is_in_doubt { return none }
+    if stop is not none { break }
+  }
+
+  if stop is some(:unsure) { return none }
+  if stop is some(:faults) { return :faults }
+  if stop is some(:faults_before(shape)) {
+    return if shape + @extra_shapes <= drawing.shapes.size { :faults } else { none }
+  }
+
+  // Any other outcome has to rule out a fault in the parts that weren't run.
+  passes = drawing.marks[program.units.size].passes + @extra_passes
+  if passes > program.max_passes or not plan.is_in_reach(drawing.registers, @engine.registers) {
+    return none
+  }
+
+  if stop is not none or @extra_shapes != 0 { return :changes_shape_count }
+  if @is_misaligned { none } else { :draws }
+}
+
+fn Replay.redraw(edit self, plan: Plan, redraw: Redraw) -> Stop? {
+  at = u32(@engine.shapes.size)
+  @engine.max_shapes = Int.max_value()
+  if @engine.execute(plan.code[redraw.code.start..redraw.code.end]) is not :finished {
+    return :faults_before(redraw.before)
+  }
+
+  @add_redrawn(redraw.shapes, at)
+  none
+}
+
+fn Replay.add_redrawn(edit self, shapes: Span, at: u32) {
+  if shapes.start == shapes.end { return }
+  if edit @pieces.last() is some(last)
+      and last.change is :redrawn(_)
+      and last.shapes.end == shapes.start {
+    last.shapes.end = shapes.end
+  } else {
+    @pieces.push(Piece { shapes, change: :redrawn(at) })
+  }
+}
+
+fn Replay.slide(edit self, drawing: Drawing, slide: Slide) -> Stop? {
+  change = Int(@engine.registers[slide.leader]) - drawing.registers[slide.leader]
+  if change.abs() * reach_of(slide.offset) >= narrow { return :unsure }
+  var offset = slide.offset
+  for edit edge in offset { edge = Number(edge * change) }
+  @add_slid(drawing, slide.shapes, offset)
+}
+
+fn Replay.add_slid(edit self, drawing: Drawing, shapes: Span, offset: Offset) -> Stop? {
+  if offset == [0; 4] { return none }
+  (narrower, shorter) = (Int(offset[0]) - offset[2], Int(offset[1]) - offset[3])
+  if narrower > 0 or shorter > 0 {
+    for shape in drawing.shapes[shapes.start..shapes.end] {
+      if shape.width() < narrower or shape.height() < shorter { return :faults_before(shapes.end) }
+    }
+  }
+
+  @pieces.push(Piece { shapes, change: :slid(offset) })
+  none
+}
+
+fn Replay.run_block(edit self, program: Program, drawing: Drawing, number: u32) -> Stop? {
+  unit = program.units[number]
+  if program.list(unit.inputs).all(input => @engine.registers[input] == drawing.registers[input]) {
+    return none
+  }
+
+  (mark, next) = (drawing.marks[number], drawing.marks[number + 1])
+  if mark.is_in_doubt { return :unsure }
+  room = drawing.shapes.size - (mark.shapes + @extra_shapes)
+  if room < 0 { return :too_many_shapes }
+
+  at = @engine.shapes.size
+  passes_left = program.max_passes - (mark.passes + @extra_passes)
+  @engine.max_shapes = at + room
+  @engine.passes_left = passes_left
+  match @engine.execute(program.code_in(unit.code)) {
     :faults => return :faults
-    :unsure => {}
+    :too_many_shapes => return :too_many_shapes
+    :finished => {}
   }
 
-  shapes = rerun(@script.value, constants, @drawing.shapes.size) catch _ { return :faults }
-  :shifts(shifts_between(@drawing.shapes, shapes else return :changes_shape_count))
-}
-
-// Returns none if the script might take another path, which the trace knows nothing of.
-//
-// Nodes are visited in the order in which the run computed them. So a node that faults before any
-// steering node has changed is one that a rerun would reach too.
-fn propagate(
-  drawing: Drawing,
-  constant: NodeId,
-  value: Number,
-  edit values: [Number],
-  edit changed: List<NodeId>,
-  edit pending: [u64],
-) -> Outcome? {
-  nodes = drawing.trace.nodes[..]
-  var shifts = List<Shift>()
-  mark(edit pending, constant)
-  for word in constant / 64..pending.size {
-    while pending[word] != 0 {
-      id = word * 64 + pending[word].trailing_zeros()
-      pending[word] &= pending[word] - 1
-      if id >= nodes.size {
-        shift = shift_of(drawing, values, id - nodes.size)
-        if shift.to.is_inside_out() { return :faults }
-        shifts.push(shift)
-        continue
-      }
-
-      node = nodes[id]
-      now = if node.source is :computed(op) {
-        op.apply(values[node.left], values[node.right]) else return :faults
-      } else {
-        value
-      }
-
-      if now == values[id] { continue }
-      values[id] = now
-      changed.push(NodeId(id))
-      if node.steers { return none }
-      for user in drawing.users.of_node(id) { mark(edit pending, user) }
-    }
-  }
-
-  :shifts(shifts)
-}
-
-inline fn mark(edit pending: [u64], id: u32) { pending[id / 64] |= u64(1) << (id % 64) }
-
-inline fn shift_of(drawing: Drawing, values: [Number], shape: Int) -> Shift {
-  [left, top, right, bottom] = drawing.trace.edges[shape]
-  to = Shape {
-    label: drawing.shapes[shape].label,
-    left: values[left],
-    top: values[top],
-    right: values[right],
-    bottom: values[bottom],
-  }
-
-  Shift { shape: u32(shape), to }
+  @extra_passes += passes_left - @engine.passes_left - (next.passes - mark.passes)
+  @extra_shapes += @engine.shapes.size - at - (next.shapes - mark.shapes)
+  if @extra_shapes != 0 { @is_misaligned = true }
+  @add_redrawn(Span { start: mark.shapes, end: next.shapes }, u32(at))
+  none
 }

@@ -1,28 +1,40 @@
 import random
+import ../machine/compile { compile }
+import ../machine/drawing { draw }
 import ../machine/numbers { Number }
-import ../machine/run { run }
+import ../machine/plain_run
 import ../tests/generate { random_program }
+import ../machine/script { Script }
 import ../tests/model { Drawn }
+import ../tests/patterns { random_script }
+import ./plan { Planner }
+
+fn scene_of(script: Script) -> Scene {
+  program = compile(script)
+  drawing = draw(script, program, script.constants.map(constant => Number(constant.value)))
+  Scene { script: Frozen.of(script), program: Frozen.of(program), drawing: Frozen.of(drawing) }
+}
 
 test "a replay agrees with the model's rerun, however many came before it" (seed: Int) {
   var rng = random.new(seed)
   program = random_program(edit rng)
   before = model.draw(program.body, program.constants) else return
   source = program.script()
-  drawing = run(source, program.constants.map(value => Number(value)))
-  var replay = Replay.new(Frozen.of(source), Frozen.of(drawing))
+  scene = scene_of(source)
+  var replay = Replay.new(scene.drawing.value), planner = Planner.new()
   for _ in 0..30 {
     constant = rng.below(program.constants.size)
     var constants = copy program.constants
     constants[constant] += if rng.chance(0.1) { 2_000_000_000 } else { rng.between(-12, 12) }
     after = model.draw(program.body, constants)
-    match replay.outcome(u32(constant), Number(constants[constant])) {
+    plan = planner.plan(scene.program.value, scene.drawing.value, u32(constant))
+    match replay.outcome(scene, plan, Number(constants[constant])) {
       :faults => expect after is none
       // A rerun stops at the first extra shape, so it may not get as far as a fault.
       :changes_shape_count => expect after?.shapes.size != before.shapes.size
-      :shifts(shifts) => {
+      :draws => {
         var shapes = copy before.shapes
-        for shift in shifts {
+        for shift in replay.patch(scene.drawing.value).shifts(except: u32.max_value()) {
           to = shift.to
           moved = Drawn {
             label: source.labels[to.label],
@@ -36,5 +48,36 @@ test "a replay agrees with the model's rerun, however many came before it" (seed
         expect after?.shapes == shapes
       }
     }
+  }
+}
+
+test "a replay of common patterns has the plain rerun's outcome" (seed: Int) {
+  var rng = random.new(seed)
+  script = random_script(edit rng)
+  scene = scene_of(script) catch _ { return }
+  before = scene.drawing.shapes
+  var replay = Replay.new(scene.drawing.value), planner = Planner.new()
+  for _ in 0..20 {
+    constant = rng.below(script.constants.size)
+    var constants = script.constants.map(each => Number(each.value))
+    reach = [1, 3, 12, 12, 50, 1000, 1 << 22, 1 << 30][rng.below(8)]
+    constants[constant] += Number(rng.between(-reach, reach))
+    plan = planner.plan(scene.program.value, scene.drawing.value, u32(constant))
+    outcome = replay.outcome(scene, plan, constants[constant])
+    after = plain_run.rerun(script, constants, before.size) catch _ {
+      expect outcome is :faults
+      continue
+    }
+
+    expect outcome == if after.size == before.size { Outcome.draws } else { :changes_shape_count }
+    if outcome is not :draws { continue }
+
+    patch = replay.patch(scene.drawing.value)
+    except = u32(rng.below(before.size))
+    expect patch.shape(except) == after[except]
+    expect patch.shifts(except).map(shift => (Int(shift.shape), shift.to))
+      == List
+        .filled_by(after.size, i => (i, after[i]))
+        .filter(((i, to)) => i != except and to != before[i])
   }
 }

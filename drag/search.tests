@@ -1,5 +1,5 @@
 import ../machine/expr { Expr, fixed }
-import ../machine/run { run }
+import ../machine/run { trace_run }
 import ../machine/script { Script }
 import ./formula { formulas_for }
 
@@ -8,7 +8,7 @@ fn formula_of(start: Number, build: fn(edit Script, Expr) -> Expr) -> Formula {
   x = script.constant("x", start)
   edge = build(edit script, x)
   script.draw("dot", edge, 0, 0, 0)
-  traced = run(script, [start]).trace
+  traced = trace_run(script, [start])
   formulas_for(traced, traced.edges[0][0])[0]
 }
 

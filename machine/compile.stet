@@ -5,8 +5,9 @@
 // loop or a branch assigns to it. For the length of that block, it has a register as its home.
 import ./code { Instruction, Position }
 import ./numbers { Number, Op }
-import ./program { Branch, Compute, Depth, Draw, Loop, Move, Operation, Program, Register }
+import ./program { Branch, Compute, Depth, Draw, Loop, Move, Operation, Program, Register, Span }
 import ./script { Script }
+import ./units { divide }
 
 // A number, as the compiler knows it. It doesn't change inside any block that's deeper than
 // `depth`, and two with the same `id` are equal.
@@ -36,6 +37,7 @@ type Compiler {
   variables: List<Value> = [],
   stack: List<Entry> = [],
   blocks: List<Block>,
+  outermost: List<Span> = [],
   next_id: u32,
 }
 
@@ -54,11 +56,14 @@ pub fn compile(script: Script) -> Program {
     while compiler.blocks[compiler.depth()].end == at + 1 { compiler.close() }
   }
 
-  Program {
+  var program = Program {
     code: take compiler.blocks.swap_remove(0).code,
     registers: take compiler.registers,
     max_passes: script.max_passes,
   }
+
+  divide(edit program, compiler.outermost, script.constants.size)
+  program
 }
 
 fn Compiler.translate(edit self, code: [Instruction], at: Int) {
@@ -235,6 +240,7 @@ fn Compiler.close(edit self) {
   for slot in block.housed { @variables[slot].is_home = false }
 
   edit code = @blocks[@depth()].code
+  start = u32(code.size)
   code.extend(block.head)
   size = u32(block.code.size)
   match block.opening {
@@ -250,4 +256,9 @@ fn Compiler.close(edit self) {
 
   code.extend(block.code)
   if block.opening is :repeat(each) { code.push(:next_pass(Loop { ..each, size })) }
+  end = u32(code.size)
+  if @depth() == 0 {
+    @outermost.push(Span { start, end })
+    @computed.clear()  // If an early computation fails, only the next block is then in doubt.
+  }
 }

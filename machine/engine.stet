@@ -1,23 +1,38 @@
 // Runs a Program, without tracing it.
+import hint
 import ./numbers { Number }
 import ./program { Operation, Program }
 import ./shapes { Shape }
 
-// How a run ended. It's `unsure` if an early computation failed, which the script may not need.
-pub type Ending = finished | faults | too_many_shapes | unsure
+pub type Ending = finished | faults | too_many_shapes
 
-// A run stops as soon as it has more than `max_shapes` shapes.
+// A result is narrow if it's less than this far from zero, so that it would still be a Number if it
+// moved by less than this.
+pub const narrow: Int = 1 << 30
+
+// A run stops as soon as it has more than `max_shapes` shapes. `is_wide` is set by a result that
+// isn't narrow. `is_in_doubt` is set if an early computation fails, and the run then carries on,
+// but it's only right if the script didn't need that result.
 pub data Engine {
   registers: List<Number>,
   shapes: List<Shape> = [],
-  max_shapes: Int,
-  passes_left: Int,
+  max_shapes: Int = Int.max_value(),
+  passes_left: Int = 0,
+  is_wide: Bool = false,
+  is_in_doubt: Bool = false,
 }
 
-pub fn Engine.new(program: Program, constants: [Number], max_shapes: Int) -> Engine {
+pub fn Engine.new(program: Program, constants: [Number]) -> Engine {
   var registers = copy program.registers
   registers[..constants.size].copy_from(constants)
-  Engine { registers, max_shapes, passes_left: program.max_passes }
+  Engine { registers, passes_left: program.max_passes }
+}
+
+inline fn fit(result: Int, edit is_wide: Bool) -> Number? {
+  if -narrow < result < narrow { return Number(result) }
+  hint.cold_path()
+  is_wide = true
+  Number.of(result)
 }
 
 pub fn Engine.execute(edit self, code: [Operation]) -> Ending {
@@ -28,21 +43,34 @@ pub fn Engine.execute(edit self, code: [Operation]) -> Ending {
     next += 1
     match operation {
       :add(step) => {
-        registers[step.to] = registers[step.left].checked_add(registers[step.right]) else {
-          return if step.is_early { :unsure } else { :faults }
+        sum = Int(registers[step.left]) + registers[step.right]
+        registers[step.to] = fit(sum, edit @is_wide) else {
+          if not step.is_early { return :faults }
+          @is_in_doubt = true
+          0
         }
       }
       :compute(step) => {
-        registers[step.to] = step.op.apply(registers[step.left], registers[step.right]) else {
-          return if step.is_early { :unsure } else { :faults }
+        exact = step.op.exact(registers[step.left], registers[step.right]) else Int.max_value()
+        registers[step.to] = fit(exact, edit @is_wide) else {
+          if not step.is_early { return :faults }
+          @is_in_doubt = true
+          0
+        }
+      }
+      :follow(follow) => {
+        change = Int(registers[follow.leader]) - follow.leader_start
+        registers[follow.to] = Number.of(follow.start + follow.scale * change) else {
+          @is_in_doubt = true
+          0
         }
       }
       :move(move) => registers[move.to] = registers[move.from]
       :draw(draw) => {
         (left, top) = (registers[draw.x], registers[draw.y])
         (width, height) = (registers[draw.width], registers[draw.height])
-        right = left.checked_add(width) else return :faults
-        bottom = top.checked_add(height) else return :faults
+        right = fit(Int(left) + width, edit @is_wide) else return :faults
+        bottom = fit(Int(top) + height, edit @is_wide) else return :faults
         if (width | height) < 0 { return :faults }
         @shapes.push(Shape { label: draw.label, left, top, right, bottom })
         if @shapes.size > @max_shapes { return :too_many_shapes }

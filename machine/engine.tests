@@ -3,18 +3,19 @@ import ../tests/patterns { random_script }
 import ./compile { compile }
 import ./plain_run { rerun }
 
-test "compiled code ends as the plain run does, unless it says that it's unsure" (seed: Int) {
+test "compiled code ends as the plain run does, unless it's in doubt" (seed: Int) {
   var rng = random.new(seed)
   for _ in 0..4 {
     script = random_script(edit rng)
     program = compile(script)
     constants = script.constants.map(constant => Number(constant.value))
     max_shapes = rng.below(200)
-    var engine = Engine.new(program, constants, max_shapes)
-    match engine.execute(program.code) {
+    var engine = Engine { ..Engine.new(program, constants), max_shapes }
+    ending = engine.execute(program.code)
+    if engine.is_in_doubt { continue }
+    match ending {
       :finished | :too_many_shapes => expect rerun(script, constants, max_shapes) == engine.shapes
       :faults => expect rerun(script, constants, max_shapes) fails _
-      :unsure => {}
     }
   }
 }

@@ -11,21 +11,24 @@ pub type Op = add | subtract | multiply | divide | remainder | min | max | less 
 
 // Returns none for a division by zero, or a result that isn't a Number.
 pub inline fn Op.apply(self, left: Number, right: Number) -> Number? {
+  Number.of(try @exact(left, right))
+}
+
+// Returns none for a division by zero.
+pub inline fn Op.exact(self, left: Number, right: Number) -> Int? {
   a = Int(left)
   b = Int(right)
-  if b == 0 and @is_division() { return none }
-
-  Number.of(match self {
+  match self {
     :add => a + b
     :subtract => a - b
     :multiply => a * b
-    :divide => a.floor_div(b)
-    :remainder => a.floor_mod(b)
+    :divide => if b == 0 { none } else { a.floor_div(b) }
+    :remainder => if b == 0 { none } else { a.floor_mod(b) }
     :min => min(a, b)
     :max => max(a, b)
     :less => Int(a < b)
     :equal => Int(a == b)
-  })
+  }
 }
 
 pub fn Op.is_division(self) -> Bool { self is :divide | :remainder }

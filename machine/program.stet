@@ -25,11 +25,21 @@ pub data Branch { is_equality: Bool, wanted: Bool, left: Register, right: Regist
 // the operations of its body.
 pub data Loop { pass: Register, count: Register, size: u32 }
 
+// Sets `to` to `start + scale * (leader - leader_start)`. Only a drag's plans have these.
+pub data Follow {
+  to: Register,
+  start: Number,
+  scale: Number,
+  leader: Register,
+  leader_start: Number,
+}
+
 // Most arithmetic is addition, which has a case of its own to save a second dispatch.
 pub type Operation =
   | add(Compute)
   | compute(Compute)
   | move(Move)
+  | follow(Follow)
   | draw(Draw)
   | branch(Branch)
   | skip(u32)
@@ -37,5 +47,47 @@ pub type Operation =
   | next_pass(Loop)
   | fault  // The script has a literal here that isn't a Number.
 
-// `registers` has each literal's value, and zeros elsewhere.
-pub data Program { code: List<Operation>, registers: List<Number>, max_passes: Size }
+pub inline fn Operation.each_read(self, visit: fn(Register)) {
+  match self {
+    :add(step) | :compute(step) => for register in [step.left, step.right] { visit(register) }
+    :move(move) => visit(move.from)
+    :follow(follow) => visit(follow.leader)
+    :draw(draw) => for register in [draw.x, draw.y, draw.width, draw.height] { visit(register) }
+    :branch(branch) => for register in [branch.left, branch.right] { visit(register) }
+    :enter_loop(entered) => visit(entered.count)
+    :skip(_) | :next_pass(_) | :fault => {}
+  }
+}
+
+pub inline fn Operation.each_written(self, visit: fn(Register)) {
+  match self {
+    :add(step) | :compute(step) => visit(step.to)
+    :move(move) => visit(move.to)
+    :follow(follow) => visit(follow.to)
+    :enter_loop(entered) => for register in [entered.pass, entered.pass + 1] { visit(register) }
+    :draw(_) | :branch(_) | :skip(_) | :next_pass(_) | :fault => {}
+  }
+}
+
+// The positions from `start` up to `end`, in some list.
+pub data Span { start: u32, end: u32 }
+
+// A program is a row of units. A block is an outermost loop or branch, and any other unit is a few
+// of the operations between blocks. A block reads `inputs` from before it, and leaves `outputs`,
+// which are the variables that it assigns. Both are spans of the program's `listed`.
+pub data Unit { code: Span, is_block: Bool, inputs: Span, outputs: Span }
+
+// `registers` has each literal's value, and zeros elsewhere. `first_readers` has a unit for each
+// constant and `last_readers` has one for each register, outside which no unit reads it.
+pub data Program {
+  code: List<Operation>,
+  registers: List<Number>,
+  max_passes: Size,
+  units: List<Unit> = [],
+  listed: List<Register> = [],
+  first_readers: List<u32> = [],
+  last_readers: List<u32> = [],
+}
+
+pub inline fn Program.code_in(self, span: Span) -> [Operation] { @code[span.start..span.end] }
+pub inline fn Program.list(self, span: Span) -> [Register] { @listed[span.start..span.end] }

@@ -1,12 +1,9 @@
 // Runs a script's code, and traces its numbers.
 import ./code { Loop }
-import ./compile { compile }
 import ./numbers { Number, Op }
-import ./program { Program }
 import ./script { Script }
 import ./shapes { Shape }
 import ./trace { Recorder, Trace, Traced, no_node }
-import ./users { Users }
 
 // Why a script couldn't run to its end. `negative_size` has the shape's place in the drawing order,
 // and `too_many_passes` has the limit.
@@ -23,18 +20,15 @@ pub Fault is Shown {
   }
 }
 
-pub data Drawing { program: Program, shapes: List<Shape>, trace: Trace, users: Users }
-
-// Returns what a script draws, given a value for each constant.
-pub fn run(script: Script, constants: [Number]) -> Drawing fails Fault {
+// Traces a run, given a value for each constant.
+pub fn trace_run(script: Script, constants: [Number]) -> Trace fails Fault {
   var machine = Machine.new(script, Recorder.new(constants), expected_shapes: none)
   machine.execute(script, List.filled_by(constants.size, i => Traced {
     value: constants[i],
     node: u32(i),
   }))
 
-  trace = take machine.recorder.trace
-  Drawing { program: compile(script), shapes: take machine.shapes, users: Users.new(trace), trace }
+  take machine.recorder.trace
 }
 
 // Runs a script without tracing it. Returns none unless it draws `count` shapes.

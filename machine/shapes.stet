@@ -22,15 +22,3 @@ pub fn Shape.is_inside_out(self) -> Bool { @right < @left or @bottom < @top }
 
 // Says what the shape at one place in the drawing order becomes.
 pub data Shift { shape: u32, to: Shape }
-
-// Lists the shapes that differ, in drawing order.
-pub fn shifts_between(before: [Shape], after: [Shape]) -> List<Shift> {
-  require before.size == after.size
-
-  var shifts = List<Shift>()
-  for i, to in after {
-    if to != before[i] { shifts.push(Shift { shape: u32(i), to }) }
-  }
-
-  shifts
-}

@@ -1,0 +1,214 @@
+// Plans the least work that redraws a script when one of its constants changes.
+//
+// Most numbers don't depend on the constant. Most of the rest follow a leader, which means that
+// they move by a fixed multiple of its change, and a shape made of those only has to slide. The
+// constant is the first leader, and each number that has to be computed again is another.
+import ../machine/drawing { Drawing }
+import ../machine/engine { narrow }
+import ../machine/numbers { Number }
+import ../machine/program { Compute, Draw, Follow, Operation, Program, Register, Span }
+import ../machine/slide { Moving, Offset, change_of, offset_of, reach_of }
+
+// Runs a span of the plan's code, which draws `shapes` again. The operations that it came from are
+// all before the shape at `before`.
+pub data Redraw { code: Span, shapes: Span, before: u32 }
+
+// The shapes move by `offset` for each 1 that the leader does.
+pub data Slide { shapes: Span, leader: Register, offset: Offset }
+
+pub type Task = redraw(Redraw) | slide(Slide) | block(u32)
+
+// `reach` is the largest multiple by which anything follows the leader.
+pub data Leader { register: Register, reach: Int = 0 }
+
+// `written` has each register outside a block that the tasks may change.
+pub data Plan {
+  constant: Register,
+  tasks: List<Task> = [],
+  code: List<Operation> = [],
+  leaders: List<Leader> = [],
+  written: List<Register> = [],
+}
+
+// Says that a register follows one of the plan's leaders, unless its scale is zero. It `is_set` if
+// the plan has already put the new value in it.
+data Role { leader: u32 = 0, is_set: Bool = false }
+
+// `scales` and `roles` have an item for each register, and between plans, every scale is zero.
+pub type Planner { scales: List<Int> = [], roles: List<Role> = [], moving: List<Register> = [] }
+
+pub fn Planner.new() -> Planner { Planner {} }
+
+pub fn Planner.plan(edit self, program: Program, drawing: Drawing, constant: Register) -> Plan {
+  @scales.grow_to(program.registers.size, 0)
+  @roles.grow_to(program.registers.size, Role {})
+  var plan = Plan { constant }, number = Int(program.first_readers[constant]), last = 0, seen = 0
+  @lead(edit plan, constant)
+  while number < program.units.size {
+    for register in @moving[seen..] { last = max(last, Int(program.last_readers[register])) }
+    seen = @moving.size
+    if number > last { break }
+
+    if program.units[number].is_block {
+      @add_block(edit plan, program, drawing, number)
+    } else {
+      @add_stretch(edit plan, program, drawing, number)
+    }
+
+    number += 1
+  }
+
+  for register in @moving { @scales[register] = 0 }
+  @moving.clear()
+  plan.leaders.retain(leader => leader.reach > 0)
+  plan
+}
+
+fn Planner.add_stretch(
+  edit self,
+  edit plan: Plan,
+  program: Program,
+  drawing: Drawing,
+  number: Int,
+) {
+  mark = drawing.marks[number]
+  var shape = mark.shapes
+  for operation in program.code_in(program.units[number].code) {
+    var leaders = Leaders.nobody
+    operation.each_read(register => leaders = @with_leader(leaders, register))
+    is_planned = match leaders {
+      :nobody => true
+      :one(leader) if not mark.is_wide => match operation {
+        :add(step) | :compute(step) => @add_follower(edit plan, drawing, step, leader)
+        :draw(draw) => @add_slide(edit plan, draw, shape, leader)
+        else => false
+      }
+      else => false
+    }
+
+    if not is_planned {
+      operation.each_read(register => @set(edit plan, drawing, register, shape))
+      plan.add_operation(operation, shape)
+      operation.each_written(register => @lead(edit plan, register))
+    }
+
+    shape += u32(Int(operation is :draw(_)))
+  }
+}
+
+fn Planner.add_block(edit self, edit plan: Plan, program: Program, drawing: Drawing, number: Int) {
+  unit = program.units[number]
+  var leaders = Leaders.nobody
+  for register in program.list(unit.inputs) { leaders = @with_leader(leaders, register) }
+  if leaders is :nobody { return }
+
+  first = drawing.marks[number].shapes
+  for register in program.list(unit.inputs) { @set(edit plan, drawing, register, first) }
+  plan.tasks.push(:block(u32(number)))
+  for register in program.list(unit.outputs) { @lead(edit plan, register) }
+}
+
+// Whom some registers follow.
+type Leaders = nobody | one(u32) | several
+
+inline fn Planner.with_leader(self, leaders: Leaders, register: Register) -> Leaders {
+  if @scales[register] == 0 { return leaders }
+  leader = Leaders.one(@roles[register].leader)
+  if leaders is :nobody or leaders == leader { leader } else { :several }
+}
+
+fn Planner.lead(edit self, edit plan: Plan, register: Register) {
+  @follow(register, Role { leader: u32(plan.leaders.size), is_set: true }, 1)
+  plan.leaders.push(Leader { register })
+  plan.written.push(register)
+}
+
+fn Planner.follow(edit self, register: Register, role: Role, scale: Int) {
+  if scale == 0 { return }
+  @scales[register] = scale
+  @roles[register] = role
+  @moving.push(register)
+}
+
+// Returns false if the result doesn't follow the leader.
+fn Planner.add_follower(
+  edit self,
+  edit plan: Plan,
+  drawing: Drawing,
+  step: Compute,
+  leader: u32,
+) -> Bool {
+  left = Moving { change: @scales[step.left], value: drawing.registers[step.left] }
+  right = Moving { change: @scales[step.right], value: drawing.registers[step.right] }
+  scale = change_of(step.op, left, right) else return false
+  plan.widen(leader, scale.abs())
+  @follow(step.to, Role { leader }, scale)
+  true
+}
+
+// Returns false if the shape can't slide.
+fn Planner.add_slide(self, edit plan: Plan, draw: Draw, shape: u32, leader: u32) -> Bool {
+  offset = offset_of(draw, @scales) else return false
+  plan.add_slide(Span { start: shape, end: shape + 1 }, leader, offset)
+  true
+}
+
+// Has the plan put a follower's new value in its register, where code can read it.
+fn Planner.set(edit self, edit plan: Plan, drawing: Drawing, register: Register, shape: u32) {
+  if @scales[register] == 0 or replace(edit @roles[register].is_set, true) { return }
+  leader = plan.leaders[@roles[register].leader].register
+  follow = Follow {
+    to: register,
+    start: drawing.registers[register],
+    scale: Number(@scales[register]),
+    leader,
+    leader_start: drawing.registers[leader],
+  }
+
+  plan.add_operation(:follow(follow), shape)
+  plan.written.push(register)
+}
+
+fn Plan.widen(edit self, leader: u32, reach: Int) {
+  @leaders[leader].reach = max(@leaders[leader].reach, reach)
+}
+
+fn Plan.add_slide(edit self, shapes: Span, leader: u32, offset: Offset) {
+  @widen(leader, reach_of(offset))
+  slide = Slide { shapes, leader: @leaders[leader].register, offset }
+  if edit @tasks.last() is some(:slide(last))
+      and last.shapes.end == shapes.start
+      and last.leader == slide.leader
+      and last.offset == offset {
+    last.shapes.end = shapes.end
+  } else {
+    @tasks.push(:slide(slide))
+  }
+}
+
+// `shape` is the next that the script draws, which may be by this operation.
+fn Plan.add_operation(edit self, operation: Operation, shape: u32) {
+  is_draw = operation is :draw(_)
+  at = u32(@code.size)
+  @code.push(operation)
+  after = shape + u32(Int(is_draw))
+  if edit @tasks.last() is some(:redraw(last)) {
+    if last.shapes.start == last.shapes.end { last.shapes = Span { start: shape, end: shape } }
+    if not is_draw or last.shapes.end == shape {
+      last.code.end += 1
+      last.shapes.end += after - shape
+      last.before = after
+      return
+    }
+  }
+
+  code = Span { start: at, end: at + 1 }
+  @tasks.push(:redraw(Redraw { code, shapes: Span { start: shape, end: after }, before: after }))
+}
+
+// Whether every number that follows a leader is sure to fit, now that the leaders have moved.
+pub fn Plan.is_in_reach(self, before: [Number], now: [Number]) -> Bool {
+  @leaders.all(
+    each => (Int(now[each.register]) - before[each.register]).abs() * each.reach < narrow
+  )
+}

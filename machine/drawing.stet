@@ -1,0 +1,42 @@
+// What a run leaves behind: its shapes, its trace, and enough to rerun any part of it.
+import ./engine { Engine }
+import ./numbers { Number }
+import ./program { Program }
+import ./run { Fault, trace_run }
+import ./script { Script }
+import ./shapes { Shape }
+import ./trace { Trace }
+
+// How one of a program's units ran. The counts are of all that came before it. A block is in doubt
+// if an early computation that it might need has failed.
+pub data Mark { passes: Int, shapes: u32, is_wide: Bool = false, is_in_doubt: Bool = false }
+
+// `marks` has an item for each unit, and one more for the end.
+pub data Drawing { shapes: List<Shape>, registers: List<Number>, marks: List<Mark>, trace: Trace }
+
+// Returns what a script draws, given its compiled code and a value for each constant.
+pub fn draw(script: Script, program: Program, constants: [Number]) -> Drawing fails Fault {
+  trace = trace_run(script, constants)
+  var engine = Engine.new(program, constants), marks = List<Mark>()
+  engine.shapes.reserve_exact(trace.edges.size)
+  for unit in program.units {
+    mark = Mark { passes: program.max_passes - engine.passes_left, shapes: u32(engine.shapes.size) }
+    if engine.execute(program.code_in(unit.code)) is not :finished {
+      panic("compiled code only faults if the script does")
+    }
+
+    marks.push(Mark { ..mark, is_wide: engine.is_wide, is_in_doubt: engine.is_in_doubt })
+    engine.is_wide = false
+    if unit.is_block { engine.is_in_doubt = false }
+  }
+
+  marks.push(Mark {
+    passes: program.max_passes - engine.passes_left,
+    shapes: u32(engine.shapes.size),
+  })
+
+  Drawing { shapes: take engine.shapes, registers: take engine.registers, marks, trace }
+}
+
+// A drawing, with all that it came from. A copy shares everything.
+pub data Scene { script: Frozen<Script>, program: Frozen<Program>, drawing: Frozen<Drawing> }

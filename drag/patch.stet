@@ -4,14 +4,15 @@ import ../machine/program { Span }
 import ../machine/shapes { Shape, Shift }
 import ../machine/slide { Offset }
 
-// The shapes have all slid by an offset that isn't zero, or were drawn again, from some position in
-// a list of such shapes.
-pub type Change = slid(Offset) | redrawn(u32)
+pub type Change =
+  | slid(Offset)       // The offset isn't zero.
+  | slid_by_site(u32)  // The sites' offsets begin at this position in the patch's.
+  | redrawn(u32)       // The shapes begin at this position in the patch's.
 
 pub data Piece { shapes: Span, change: Change }
 
 // The pieces are in drawing order, and a shape that's in none of them stays as it is.
-pub data Patch { drawing: read Drawing, pieces: [Piece], redrawn: [Shape] }
+pub data Patch { drawing: read Drawing, pieces: [Piece], offsets: [Offset], redrawn: [Shape] }
 
 // Returns what one shape becomes.
 pub fn Patch.shape(self, shape: u32) -> Shape {
@@ -21,6 +22,7 @@ pub fn Patch.shape(self, shape: u32) -> Shape {
 
   match piece.change {
     :slid(offset) => slid(before, offset)
+    :slid_by_site(at) => slid(before, @offsets[at + @drawing.sites[shape]])
     :redrawn(at) => @redrawn[at + (shape - piece.shapes.start)]
   }
 }
@@ -47,6 +49,12 @@ fn Patch.add_shifts(self, edit shifts: List<Shift>, piece: Piece, start: u32, en
   match piece.change {
     :slid(offset) => for i, shape in shapes {
       shifts.push(Shift { shape: u32(start + i), to: slid(shape, offset) })
+    }
+    :slid_by_site(at) => for i, shape in shapes {
+      offset = @offsets[at + @drawing.sites[start + i]]
+      if offset != [0; 4] {
+        shifts.push(Shift { shape: u32(start + i), to: slid(shape, offset) })
+      }
     }
     :redrawn(at) => for i, to in @redrawn[at + (start - piece.shapes.start)..][..shapes.size] {
       if to != shapes[i] { shifts.push(Shift { shape: u32(start + i), to }) }

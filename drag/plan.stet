@@ -7,7 +7,9 @@ import ../machine/drawing { Drawing }
 import ../machine/engine { narrow }
 import ../machine/numbers { Number }
 import ../machine/program { Compute, Draw, Follow, Operation, Program, Register, Span }
-import ../machine/slide { Moving, Offset, change_of, offset_of, reach_of }
+import ../machine/slide {
+  Moving, Offset, add_offsets_by_site, change_of, offset_of, reach_of, slide_through,
+}
 
 // Runs a span of the plan's code, which draws `shapes` again. The operations that it came from are
 // all before the shape at `before`.
@@ -16,7 +18,11 @@ pub data Redraw { code: Span, shapes: Span, before: u32 }
 // The shapes move by `offset` for each 1 that the leader does.
 pub data Slide { shapes: Span, leader: Register, offset: Offset }
 
-pub type Task = redraw(Redraw) | slide(Slide) | block(u32)
+// The same for a block whose shapes don't all move alike. It has a span of the plan's offsets, with
+// one for each site.
+pub data SlideBySite { shapes: Span, leader: Register, offsets: Span }
+
+pub type Task = redraw(Redraw) | slide(Slide) | slide_by_site(SlideBySite) | block(u32)
 
 // `reach` is the largest multiple by which anything follows the leader.
 pub data Leader { register: Register, reach: Int = 0 }
@@ -26,6 +32,7 @@ pub data Plan {
   constant: Register,
   tasks: List<Task> = [],
   code: List<Operation> = [],
+  offsets: List<Offset> = [],
   leaders: List<Leader> = [],
   written: List<Register> = [],
 }
@@ -35,7 +42,7 @@ pub data Plan {
 data Role { leader: u32 = 0, is_set: Bool = false }
 
 // `scales` and `roles` have an item for each register, and between plans, every scale is zero.
-pub type Planner { scales: List<Int> = [], roles: List<Role> = [], moving: List<Register> = [] }
+pub type Planner { scales: List<Number> = [], roles: List<Role> = [], moving: List<Register> = [] }
 
 pub fn Planner.new() -> Planner { Planner {} }
 
@@ -103,6 +110,32 @@ fn Planner.add_block(edit self, edit plan: Plan, program: Program, drawing: Draw
   if leaders is :nobody { return }
 
   first = drawing.marks[number].shapes
+  code = program.code_in(unit.code)
+  if leaders is :one(leader)
+      and not drawing.marks[number].is_wide
+      and slide_through(code, 0, drawing.registers, edit @scales) is some(sliding) {
+    plan.widen(leader, sliding.reach)
+    shapes = Span { start: first, end: drawing.marks[number + 1].shapes }
+    if sliding.offset is some(offset) {
+      plan.add_slide(shapes, leader, offset)
+    } else {
+      start = u32(plan.offsets.size)
+      add_offsets_by_site(edit plan.offsets, code, @scales)
+      offsets = Span { start, end: u32(plan.offsets.size) }
+      plan.tasks.push(:slide_by_site(SlideBySite {
+        shapes,
+        leader: plan.leaders[leader].register,
+        offsets,
+      }))
+    }
+
+    for register in program.list(unit.outputs) {
+      @follow(register, Role { leader }, @scales[register])
+    }
+
+    return
+  }
+
   for register in program.list(unit.inputs) { @set(edit plan, drawing, register, first) }
   plan.tasks.push(:block(u32(number)))
   for register in program.list(unit.outputs) { @lead(edit plan, register) }
@@ -123,7 +156,7 @@ fn Planner.lead(edit self, edit plan: Plan, register: Register) {
   plan.written.push(register)
 }
 
-fn Planner.follow(edit self, register: Register, role: Role, scale: Int) {
+fn Planner.follow(edit self, register: Register, role: Role, scale: Number) {
   if scale == 0 { return }
   @scales[register] = scale
   @roles[register] = role
@@ -141,7 +174,7 @@ fn Planner.add_follower(
   left = Moving { change: @scales[step.left], value: drawing.registers[step.left] }
   right = Moving { change: @scales[step.right], value: drawing.registers[step.right] }
   scale = change_of(step.op, left, right) else return false
-  plan.widen(leader, scale.abs())
+  plan.widen(leader, Int(scale).abs())
   @follow(step.to, Role { leader }, scale)
   true
 }
@@ -160,7 +193,7 @@ fn Planner.set(edit self, edit plan: Plan, drawing: Drawing, register: Register,
   follow = Follow {
     to: register,
     start: drawing.registers[register],
-    scale: Number(@scales[register]),
+    scale: @scales[register],
     leader,
     leader_start: drawing.registers[leader],
   }

@@ -4,13 +4,14 @@
 // rare cases that a plan can't settle, such as numbers near the ends of their range, the script is
 // rerun.
 import ../machine/drawing { Drawing, Scene }
-import ../machine/engine { Engine, narrow }
+import ../machine/engine { Engine }
 import ../machine/numbers { Number }
-import ../machine/program { Program, Span }
+import ../machine/program { Program, Register, Span }
 import ../machine/run { rerun }
-import ../machine/slide { Offset, reach_of }
+import ../machine/shapes { Shape }
+import ../machine/slide { Offset, add_offsets_by_site, if_narrow, slide_through }
 import ./patch { Patch, Piece }
-import ./plan { Plan, Redraw, Slide }
+import ./plan { Plan, Redraw, Slide, SlideBySite }
 
 // If the script `draws` as many shapes as before, the replay's patch says what they are.
 pub type Outcome = draws | changes_shape_count | faults
@@ -19,24 +20,30 @@ pub type Outcome = draws | changes_shape_count | faults
 // passes are those that the blocks have made so far, beyond what they made before.
 pub type Replay {
   engine: Engine,
+  changes: List<Number>,
   pieces: List<Piece> = [],
+  offsets: List<Offset> = [],
   extra_shapes: Int = 0,
   extra_passes: Int = 0,
   is_misaligned: Bool = false,
 }
 
 pub fn Replay.new(drawing: Drawing) -> Replay {
-  Replay { engine: Engine { registers: drawing.registers } }
+  Replay {
+    engine: Engine { registers: drawing.registers },
+    changes: List.filled(drawing.registers.size, Number(0)),
+  }
 }
 
 pub fn Replay.patch(self, drawing: Drawing) -> Patch {
-  Patch { drawing, pieces: @pieces, redrawn: @engine.shapes }
+  Patch { drawing, pieces: @pieces, offsets: @offsets, redrawn: @engine.shapes }
 }
 
 pub fn Replay.outcome(edit self, scene: Scene, plan: Plan, value: Number) -> Outcome {
   @engine.shapes.clear()
   @engine.is_in_doubt = false
   @pieces.clear()
+  @offsets.clear()
   (@extra_shapes, @extra_passes, @is_misaligned) = (0, 0, false)
   @engine.registers[plan.constant] = value
   outcome = @follow(scene.program.value, scene.drawing.value, plan) else @rerun(scene)
@@ -67,7 +74,8 @@ fn Replay.follow(edit self, program: Program, drawing: Drawing, plan: Plan) -> O
     stop = match task {
       :redraw(redraw) => @redraw(plan, redraw)
       :slide(slide) => @slide(drawing, slide)
-      :block(number) => @run_block(program, drawing, number)
+      :slide_by_site(slide) => @slide_by_site(drawing, plan, slide)
+      :block(number) => @redo_block(program, drawing, number)
     }
 
     if @engine.is_in_doubt { return none }
@@ -112,33 +120,93 @@ fn Replay.add_redrawn(edit self, shapes: Span, at: u32) {
   }
 }
 
+inline fn Replay.change_in(self, drawing: Drawing, register: Register) -> Int {
+  Int(@engine.registers[register]) - drawing.registers[register]
+}
+
+inline fn scaled(offset: Offset, factor: Int) -> Offset? {
+  var result = offset
+  for edit edge in result { edge = try if_narrow(edge * factor) }
+  result
+}
+
 fn Replay.slide(edit self, drawing: Drawing, slide: Slide) -> Stop? {
-  change = Int(@engine.registers[slide.leader]) - drawing.registers[slide.leader]
-  if change.abs() * reach_of(slide.offset) >= narrow { return :unsure }
-  var offset = slide.offset
-  for edit edge in offset { edge = Number(edge * change) }
+  offset = scaled(slide.offset, @change_in(drawing, slide.leader)) else return :unsure
   @add_slid(drawing, slide.shapes, offset)
 }
 
+fn Replay.slide_by_site(edit self, drawing: Drawing, plan: Plan, slide: SlideBySite) -> Stop? {
+  change = @change_in(drawing, slide.leader)
+  if change == 0 { return none }
+  at = @offsets.size
+  for offset in plan.offsets[slide.offsets.start..slide.offsets.end] {
+    @offsets.push(scaled(offset, change) else return :unsure)
+  }
+
+  @add_slid_by_site(drawing, slide.shapes, at)
+}
+
+inline fn shrinks(offset: Offset) -> Bool { offset[2] < offset[0] or offset[3] < offset[1] }
+
+inline fn turns_inside_out(shape: Shape, offset: Offset) -> Bool {
+  shape.width() + offset[2] < offset[0] or shape.height() + offset[3] < offset[1]
+}
+
 fn Replay.add_slid(edit self, drawing: Drawing, shapes: Span, offset: Offset) -> Stop? {
-  if offset == [0; 4] { return none }
-  (narrower, shorter) = (Int(offset[0]) - offset[2], Int(offset[1]) - offset[3])
-  if narrower > 0 or shorter > 0 {
-    for shape in drawing.shapes[shapes.start..shapes.end] {
-      if shape.width() < narrower or shape.height() < shorter { return :faults_before(shapes.end) }
-    }
+  if offset == [0; 4] or shapes.start == shapes.end { return none }
+  if shrinks(offset)
+      and drawing.shapes[shapes.start..shapes.end].any(shape => turns_inside_out(shape, offset)) {
+    return :faults_before(shapes.end)
   }
 
   @pieces.push(Piece { shapes, change: :slid(offset) })
   none
 }
 
-fn Replay.run_block(edit self, program: Program, drawing: Drawing, number: u32) -> Stop? {
-  unit = program.units[number]
-  if program.list(unit.inputs).all(input => @engine.registers[input] == drawing.registers[input]) {
-    return none
+// The block's offsets are the last, and begin at `at`.
+fn Replay.add_slid_by_site(edit self, drawing: Drawing, shapes: Span, at: Int) -> Stop? {
+  offsets = @offsets[at..]
+  if offsets.any(offset => shrinks(offset)) {
+    for shape in shapes.start..shapes.end {
+      if turns_inside_out(drawing.shapes[shape], offsets[drawing.sites[shape]]) {
+        return :faults_before(shapes.end)
+      }
+    }
   }
 
+  @pieces.push(Piece { shapes, change: :slid_by_site(u32(at)) })
+  none
+}
+
+// A block that couldn't be planned to slide often still does, when few of its inputs really move.
+fn Replay.redo_block(edit self, program: Program, drawing: Drawing, number: u32) -> Stop? {
+  unit = program.units[number]
+  var has_moved = false
+  for input in program.list(unit.inputs) {
+    change = if_narrow(@change_in(drawing, input)) else return @run_block(program, drawing, number)
+    @changes[input] = change
+    has_moved = has_moved | (change != 0)
+  }
+
+  if not has_moved { return none }
+  if drawing.marks[number].is_wide { return @run_block(program, drawing, number) }
+  code = program.code_in(unit.code)
+  sliding = slide_through(code, 0, drawing.registers, edit @changes)
+    else return @run_block(program, drawing, number)
+
+  for output in program.list(unit.outputs) {
+    @engine.registers[output] = drawing.registers[output] + @changes[output]
+  }
+
+  shapes = Span { start: drawing.marks[number].shapes, end: drawing.marks[number + 1].shapes }
+  if sliding.offset is some(offset) { return @add_slid(drawing, shapes, offset) }
+  at = @offsets.size
+  add_offsets_by_site(edit @offsets, code, @changes)
+  @add_slid_by_site(drawing, shapes, at)
+}
+
+fn Replay.run_block(edit self, program: Program, drawing: Drawing, number: u32) -> Stop? {
+  unit = program.units[number]
   (mark, next) = (drawing.marks[number], drawing.marks[number + 1])
   if mark.is_in_doubt { return :unsure }
   room = drawing.shapes.size - (mark.shapes + @extra_shapes)

@@ -159,6 +159,8 @@ fn Compiler.home_stored_by(self, next: Instruction?) -> Value? {
 }
 
 fn Compiler.compute(edit self, op: Op, left: Value, right: Value, home: Value?) -> Value {
+  // The steadier factor goes on the right, where a slide looks for it.
+  if op is :multiply and left.depth < right.depth { return @compute(op, right, left, home) }
   if @computed.get((op, left.id, right.id)) is some(known) { return known }
 
   // A branch is often there to keep a divisor from being zero, so the division stays inside it.
@@ -171,7 +173,16 @@ fn Compiler.compute(edit self, op: Op, left: Value, right: Value, home: Value?) 
 
   is_early = depth < @depth()
   to = if home is some(variable) and not is_early { variable } else { @fresh(depth) }
-  step = Compute { op, to: to.register, left: left.register, right: right.register, is_early }
+  step = Compute {
+    op,
+    is_early,
+    is_update: to.is_home,
+    to: to.register,
+    left: left.register,
+    right: right.register,
+    right_depth: right.depth,
+  }
+
   @blocks[depth].code.push(if op is :add { :add(step) } else { :compute(step) })
   if depth == earliest and not to.is_home {
     if @computed.size == remembered { @computed.clear() }
@@ -186,7 +197,7 @@ fn Compiler.store(edit self, slot: Position, value: Value) {
   variable = @variables[slot]
   if variable.is_home {
     if value.register != variable.register {
-      @emit(:move(Move { to: variable.register, from: value.register }))
+      @emit(:move(Move { to: variable.register, from: value.register, is_update: true }))
     }
 
     @variables[slot].id = @fresh_id()

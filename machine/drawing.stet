@@ -11,17 +11,25 @@ import ./trace { Trace }
 // if an early computation that it might need has failed.
 pub data Mark { passes: Int, shapes: u32, is_wide: Bool = false, is_in_doubt: Bool = false }
 
-// `marks` has an item for each unit, and one more for the end.
-pub data Drawing { shapes: List<Shape>, registers: List<Number>, marks: List<Mark>, trace: Trace }
+// `sites` says, for each shape, which operation of its unit drew it. `marks` has an item for each
+// unit, and one more for the end.
+pub data Drawing {
+  shapes: List<Shape>,
+  sites: List<u32>,
+  registers: List<Number>,
+  marks: List<Mark>,
+  trace: Trace,
+}
 
 // Returns what a script draws, given its compiled code and a value for each constant.
 pub fn draw(script: Script, program: Program, constants: [Number]) -> Drawing fails Fault {
   trace = trace_run(script, constants)
-  var engine = Engine.new(program, constants), marks = List<Mark>()
+  var engine = Engine.new(program, constants), marks = List<Mark>(), sites = List<u32>()
+  sites.reserve_exact(trace.edges.size)
   engine.shapes.reserve_exact(trace.edges.size)
   for unit in program.units {
     mark = Mark { passes: program.max_passes - engine.passes_left, shapes: u32(engine.shapes.size) }
-    if engine.execute(program.code_in(unit.code)) is not :finished {
+    if engine.record(program.code_in(unit.code), edit sites) is not :finished {
       panic("compiled code only faults if the script does")
     }
 
@@ -35,7 +43,7 @@ pub fn draw(script: Script, program: Program, constants: [Number]) -> Drawing fa
     shapes: u32(engine.shapes.size),
   })
 
-  Drawing { shapes: take engine.shapes, registers: take engine.registers, marks, trace }
+  Drawing { shapes: take engine.shapes, sites, registers: take engine.registers, marks, trace }
 }
 
 // A drawing, with all that it came from. A copy shares everything.

@@ -36,6 +36,15 @@ inline fn fit(result: Int, edit is_wide: Bool) -> Number? {
 }
 
 pub fn Engine.execute(edit self, code: [Operation]) -> Ending {
+  @run(code, _ => {})
+}
+
+// Also logs each shape's site, which is the position in `code` of the operation that drew it.
+pub fn Engine.record(edit self, code: [Operation], edit sites: List<u32>) -> Ending {
+  @run(code, site => sites.push(u32(site)))
+}
+
+inline fn Engine.run(edit self, code: [Operation], drew: fn(Int)) -> Ending {
   edit registers = @registers[..]
   var next = 0
   while next < code.size {
@@ -73,6 +82,7 @@ pub fn Engine.execute(edit self, code: [Operation]) -> Ending {
         bottom = fit(Int(top) + height, edit @is_wide) else return :faults
         if (width | height) < 0 { return :faults }
         @shapes.push(Shape { label: draw.label, left, top, right, bottom })
+        drew(next - 1)
         if @shapes.size > @max_shapes { return :too_many_shapes }
       }
       :branch(branch) => {

@@ -11,10 +11,19 @@ pub type Register = u32
 pub type Depth = u32
 
 // Sets `to` to `left op right`. One that `is_early` was moved out of a loop or a branch, so the
-// script may never need it, and it's no fault of the script's if it fails.
-pub data Compute { op: Op, to: Register, left: Register, right: Register, is_early: Bool }
+// script may never need it, and it's no fault of the script's if it fails. No block that's deeper
+// than `right_depth` changes `right`. It's an update if `to` is a variable's home that has a value.
+pub data Compute {
+  op: Op,
+  is_early: Bool,
+  is_update: Bool,
+  to: Register,
+  left: Register,
+  right: Register,
+  right_depth: Depth,
+}
 
-pub data Move { to: Register, from: Register }
+pub data Move { to: Register, from: Register, is_update: Bool = false }
 
 pub data Draw { label: u32, x: Register, y: Register, width: Register, height: Register }
 

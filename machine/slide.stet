@@ -3,17 +3,17 @@
 // Each rule here is linear. If it holds for some changes, it holds for any whole multiple of them.
 import ./engine { narrow }
 import ./numbers { Number, Op }
-import ./program { Draw }
+import ./program { Depth, Draw, Operation, Register }
 
 // How far each edge of a shape moves, in the order of `Edge`.
 pub type Offset = [Number; 4]
 
 // An operand that moves by `change`. It has a `value` only if that's the same at every use.
-pub data Moving { change: Int, value: Number? = none }
+pub data Moving { change: Number, value: Number? = none }
 
 // Returns none unless the result moves by a narrow amount, which is the same at every use.
-pub inline fn change_of(op: Op, left: Moving, right: Moving) -> Int? {
-  (a, b) = (left.change, right.change)
+pub inline fn change_of(op: Op, left: Moving, right: Moving) -> Number? {
+  (a, b) = (Int(left.change), Int(right.change))
   if a == 0 and b == 0 { return 0 }
 
   change = match op {
@@ -30,19 +30,95 @@ pub inline fn change_of(op: Op, left: Moving, right: Moving) -> Int? {
     else => return none
   }
 
-  if -narrow < change < narrow { change } else { none }
+  if_narrow(change)
+}
+
+pub inline fn if_narrow(change: Int) -> Number? {
+  if -narrow < change < narrow { Number(change) } else { none }
 }
 
 // Returns none unless each edge moves by a narrow amount.
-pub inline fn offset_of(draw: Draw, changes: [Int]) -> Offset? {
+pub inline fn offset_of(draw: Draw, changes: [Number]) -> Offset? {
   (x, y) = (changes[draw.x], changes[draw.y])
-  edges = [x, y, x + changes[draw.width], y + changes[draw.height]]
-  if edges.any(edge => edge.abs() >= narrow) { return none }
-  [Number(edges[0]), Number(edges[1]), Number(edges[2]), Number(edges[3])]
+  [x, y, try if_narrow(Int(x) + changes[draw.width]), try if_narrow(Int(y) + changes[draw.height])]
 }
 
 pub inline fn reach_of(offset: Offset) -> Int {
   var reach = 0
   for edge in offset { reach = max(reach, Int(edge).abs()) }
   reach
+}
+
+// `offset` is how each shape moves, unless they differ. Nothing moves further than `reach`.
+pub data Sliding { reach: Int, offset: Offset? }
+
+// Says whether some code would take the same path if its inputs moved, with each of its registers
+// moving by the same amount all the way through. It reads the inputs' changes from `changes`, and
+// writes the other registers' there. The code has `depth` blocks around it, and `values` has the
+// registers that those leave alone.
+pub fn slide_through(
+  code: [Operation],
+  depth: Depth,
+  values: [Number],
+  edit changes: [Number],
+) -> Sliding? {
+  var reach = 0, shared: Offset = [0; 4], draws = 0, is_shared = true
+  for operation in code {
+    match operation {
+      :add(step) | :compute(step) => {
+        right = Moving {
+          change: changes[step.right],
+          value: if step.right_depth <= depth { values[step.right] } else { none },
+        }
+
+        change = try change_of(step.op, Moving { change: changes[step.left] }, right)
+        if not settle(edit changes, step.to, change, step.is_update) { return none }
+        reach = max(reach, Int(change).abs())
+      }
+      :move(move) => if not settle(edit changes, move.to, changes[move.from], move.is_update) {
+        return none
+      }
+      :draw(draw) => {
+        offset = try offset_of(draw, changes)
+        reach = max(reach, reach_of(offset))
+        if draws > 0 and offset != shared { is_shared = false }
+        shared = offset
+        draws += 1
+      }
+      :branch(branch) => if changes[branch.left] != changes[branch.right] { return none }
+      :enter_loop(entered) => {
+        if changes[entered.count] != 0 { return none }
+        (changes[entered.pass], changes[entered.pass + 1]) = (0, 0)
+      }
+      :follow(_) => return none
+      :skip(_) | :next_pass(_) | :fault => {}
+    }
+  }
+
+  Sliding { reach, offset: if is_shared { shared } else { none } }
+}
+
+// Returns false if a variable would move by two different amounts.
+inline fn settle(
+  edit changes: [Number],
+  register: Register,
+  change: Number,
+  is_update: Bool,
+) -> Bool {
+  if is_update { return changes[register] == change }
+  changes[register] = change
+  true
+}
+
+// Adds an offset for each operation of some code that slides. Only a draw's isn't zero.
+pub fn add_offsets_by_site(edit offsets: List<Offset>, code: [Operation], changes: [Number]) {
+  for operation in code {
+    offsets.push(
+      if operation is :draw(draw) {
+        offset_of(draw, changes) else panic("the code slides")
+      } else {
+        [0; 4]
+      }
+    )
+  }
 }

@@ -3,6 +3,7 @@
 pub module
 
 import ./drag/drag
+import ./drag/grip
 import ./drag/offers
 import ./machine/compile { compile }
 import ./machine/drawing { Drawing, Scene, draw }
@@ -26,8 +27,8 @@ pub type Edge = shapes.Edge
 pub type Shift = shapes.Shift
 pub type Fault = run.Fault
 pub type Drag = drag.Drag
-pub type Grip = drag.Grip
-pub type Effort = drag.Effort
+pub type Grip = grip.Grip
+pub type Effort = grip.Effort
 pub type Offers = offers.Offers
 pub type Edit = offers.Edit
 pub type Refusal = offers.Refusal

@@ -26,6 +26,9 @@ pub fn Band.sweep(window: Range) -> Band {
   Band { range: window, lines: padded(F64(window.width()), start, start) }
 }
 
+// A flat band says no more than its range does.
+pub fn Band.is_flat(self) -> Bool { @lines.rise == 0.0 }
+
 // Returns none only if the operation faults all across the window. If both operands are fixed, the
 // answer is exact.
 pub fn Band.apply(self, op: Op, other: Band) -> Band? {
@@ -69,7 +72,7 @@ pub fn Band.stretched(self, scale: Number, offset: Number) -> Band? {
 // Solves the lines for `target`, and returns the part of the window where the number may equal it.
 pub fn Band.narrow(self, window: Range, target: Int) -> Range? {
   if not @range.has(target) { return none }
-  if @lines.rise == 0.0 { return window }
+  if @is_flat() { return window }
 
   width = window.width()
   a = (F64(target) - @lines.high) / @lines.rise * F64(width)

@@ -84,9 +84,29 @@ inline fn Step.folded(self) -> Linear? {
   Linear { term, scale: try Number.of(scale), offset: try Number.of(offset) }
 }
 
+// Whether the answer is a multiple of the constant, plus an offset, and does depend on it.
+pub fn Formula.is_line(self) -> Bool { @steps.is_empty() and @answer.scale != 0 }
+
+// Returns the one value, if any, at which a line is at the target.
+pub fn Formula.crossing(self, target: Int) -> Number? {
+  require @is_line()
+
+  distance = Int(try Number.of(target)) - @answer.offset
+  if @answer.scale == 1 { return Number.of(distance) }
+  if distance % @answer.scale == 0 { Number.of(distance / @answer.scale) } else { none }
+}
+
+// Scratch space for a formula's terms.
+pub data Terms { bands: List<Band> = [], values: List<Number> = [] }
+
 // Bounds the formula's answer while its constant is in a window. Returns none only if it faults all
-// across the window. `terms` is scratch space.
-pub fn Formula.band(self, window: Range, edit terms: List<Band>) -> Band? {
+// across the window.
+pub fn Formula.band(self, window: Range, edit scratch: Terms) -> Band? {
+  if window.width() == 0 {
+    return Band.fixed(try @at(Number(window.least), edit scratch.values))
+  }
+
+  edit terms = scratch.bands
   terms.clear()
   terms.push(Band.sweep(window))
   for step in @steps {
@@ -95,6 +115,20 @@ pub fn Formula.band(self, window: Range, edit terms: List<Band>) -> Band? {
   }
 
   @answer.band(terms)
+}
+
+fn Formula.at(self, value: Number, edit terms: List<Number>) -> Number? {
+  terms.clear()
+  terms.push(value)
+  for step in @steps {
+    terms.push(try step.op.apply(try step.left.at(terms), try step.right.at(terms)))
+  }
+
+  @answer.at(terms)
+}
+
+inline fn Linear.at(self, terms: [Number]) -> Number? {
+  Number.of(Int(@scale) * terms[@term] + @offset)
 }
 
 fn Linear.band(self, terms: [Band]) -> Band? {

@@ -5,7 +5,7 @@ import ../machine/plain_run { Run, rerun, trace_run }
 import ../machine/script { Constant, Script }
 import ../machine/shapes { Edge, Shift }
 import ./band { Band, Range }
-import ./drag { Effort }
+import ./grip { Effort }
 import ./offers { Edit, Offers, Reason, Refusal }
 
 // Stands for `scale * term + offset`. Term 0 is the constant, and term n + 1 is step n's result.

@@ -28,18 +28,19 @@ pub type Replay {
   is_misaligned: Bool = false,
 }
 
-pub fn Replay.new(drawing: Drawing) -> Replay {
-  Replay {
-    engine: Engine { registers: drawing.registers },
-    changes: List.filled(drawing.registers.size, Number(0)),
-  }
-}
+// Use it with only one drawing.
+pub fn Replay.new() -> Replay { Replay { engine: Engine { registers: [] }, changes: [] } }
 
 pub fn Replay.patch(self, drawing: Drawing) -> Patch {
   Patch { drawing, pieces: @pieces, offsets: @offsets, redrawn: @engine.shapes }
 }
 
 pub fn Replay.outcome(edit self, scene: Scene, plan: Plan, value: Number) -> Outcome {
+  if @engine.registers.is_empty() {
+    @engine.registers = scene.drawing.registers
+    @changes = List.filled(scene.drawing.registers.size, Number(0))
+  }
+
   @engine.shapes.clear()
   @engine.is_in_doubt = false
   @pieces.clear()

@@ -21,7 +21,7 @@ test "a replay agrees with the model's rerun, however many came before it" (seed
   before = model.draw(program.body, program.constants) else return
   source = program.script()
   scene = scene_of(source)
-  var replay = Replay.new(scene.drawing.value), planner = Planner.new()
+  var replay = Replay.new(), planner = Planner.new()
   for _ in 0..30 {
     constant = rng.below(program.constants.size)
     var constants = copy program.constants
@@ -56,7 +56,7 @@ test "a replay of common patterns has the plain rerun's outcome" (seed: Int) {
   script = random_script(edit rng)
   scene = scene_of(script) catch _ { return }
   before = scene.drawing.shapes
-  var replay = Replay.new(scene.drawing.value), planner = Planner.new()
+  var replay = Replay.new(), planner = Planner.new()
   for _ in 0..20 {
     constant = rng.below(script.constants.size)
     var constants = script.constants.map(each => Number(each.value))

@@ -3,59 +3,76 @@
 // It starts with every Number. A window of them is dropped if its band misses the target, narrowed
 // to where the band's lines cross it, and cut in half if that didn't gain much.
 import ../machine/numbers { Number, largest, smallest }
-import ./band { Band, Range }
-import ./formula { Formula }
+import ./band { Range }
+import ./bands { Bands, Place, above, below, nowhere }
+import ./formula { Formula, Terms }
 
 pub type Found = value(Number) | no_more | gave_up
 
-// `windows` has every value that's neither been ruled out nor returned. None of them straddles
-// `start`.
+data Window { range: Range, place: Place }
+
+// The windows have every value that's neither been ruled out nor returned. `lower` has those below
+// `start` and `upper` has the rest, each with its nearest last. So far, the search would have gone
+// the same way for any target in `alike`.
 pub type Search {
-  start: Number,
-  target: Int,
-  windows_left: Size,
-  windows: Heap<Range> = Heap(),
-  terms: List<Band> = [],
+  start: Number = 0,
+  target: Int = 0,
+  windows_left: Size = 0,
+  lower: List<Window> = [],
+  upper: List<Window> = [],
+  pub readonly alike: Range = Range { least: 0, most: 0 },
+  terms: Terms = Terms {},
 }
 
-// The search gives up once it has looked at `max_windows` windows.
-pub fn Search.new(start: Number, target: Int, max_windows: Size) -> Search {
-  var search = Search { start, target, windows_left: max_windows }
-  if start > smallest { search.keep(Range { least: smallest, most: start - 1 }) }
-  search.keep(Range { least: start, most: largest })
-  search
-}
+pub fn Search.new() -> Search { Search {} }
 
-// Pass the same formula on every call.
-pub fn Search.next(edit self, formula: Formula) -> Found {
-  start = @start
-  while @windows_left > 0 {
-    window = @windows.pop((a, b) => is_nearer(a, b, start)) else return :no_more
-    @windows_left -= 1
-    band = formula.band(window, edit @terms) else continue
-    rest = band.narrow(window, @target) else continue
-    if window.width() == 0 { return :value(Number(window.least)) }
-
-    if rest.width() <= window.width() / 2 {
-      @keep(rest)
-    } else {
-      middle = rest.least + rest.width() / 2
-      @keep(Range { ..rest, most: middle })
-      @keep(Range { ..rest, least: middle + 1 })
-    }
+// Starts again. The search gives up once it has looked at `max_windows` windows.
+pub fn Search.begin(edit self, start: Number, target: Int, max_windows: Size) {
+  (@start, @target, @windows_left) = (start, target, max_windows)
+  @alike = Range { least: Int.min_value(), most: Int.max_value() }
+  @lower.clear()
+  @upper.clear()
+  if start > smallest {
+    @lower.push(Window { range: Range { least: smallest, most: start - 1 }, place: below })
   }
 
-  if @windows.is_empty() { :no_more } else { :gave_up }
+  @upper.push(Window { range: Range { least: start, most: largest }, place: above })
 }
 
-fn Search.keep(edit self, window: Range) {
-  start = @start
-  @windows.push(window, (a, b) => is_nearer(a, b, start))
+// Pass the same formula on every call, with bands that have only been used with it and this start.
+pub fn Search.next(edit self, formula: Formula, edit bands: Bands) -> Found {
+  while @windows_left > 0 {
+    is_lower = @is_lower_next()
+    edit side = if is_lower { @lower } else { @upper }
+    Window { range, place } = side.pop() else return :no_more
+    @windows_left -= 1
+    rest = bands.narrow(formula, range, place, @target, edit @alike, edit @terms) else continue
+    if range.width() == 0 { return :value(Number(range.least)) }
+
+    if rest.width() <= range.width() / 2 {
+      side.push(Window { range: rest, place: nowhere })
+      continue
+    }
+
+    middle = rest.least + rest.width() / 2
+    places = bands.halves(if rest == range { place } else { nowhere })
+    low = Window { range: Range { ..rest, most: middle }, place: places.0 }
+    high = Window { range: Range { ..rest, least: middle + 1 }, place: places.1 }
+    side.push(if is_lower { low } else { high })
+    side.push(if is_lower { high } else { low })
+  }
+
+  if @lower.is_empty() and @upper.is_empty() { :no_more } else { :gave_up }
 }
 
 // Of two windows that are equally near, the lower comes first.
-fn is_nearer(a: Range, b: Range, start: Number) -> Bool {
-  (distance(a, start), a.least) < (distance(b, start), b.least)
+inline fn Search.is_lower_next(self) -> Bool {
+  lower = @lower.last() else return false
+  upper = @upper.last() else return true
+  @start - lower.range.most <= upper.range.least - @start
 }
 
-fn distance(window: Range, start: Number) -> Int { max(window.least - start, start - window.most) }
+// A search can't give up on a sloping line within this many windows. Only one window of each size
+// can hold the crossing, so it looks at no more than two for each of a Number's bits, and its first
+// two.
+pub const enough_for_a_line = 68

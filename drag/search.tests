@@ -14,9 +14,10 @@ fn formula_of(start: Number, build: fn(edit Script, Expr) -> Expr) -> Formula {
 
 // Lists up to four answers, and then how the search ended, if it did.
 fn answers(formula: Formula, start: Number, target: Int, max_windows: Size = 2000) -> Text {
-  var search = Search.new(start, target, max_windows), found = List<Text>()
+  var search = Search.new(), bands = Bands.new(), found = List<Text>()
+  search.begin(start, target, max_windows)
   while found.size < 4 {
-    match search.next(formula) {
+    match search.next(formula, edit bands) {
       :value(value) => found.push("{value}")
       :no_more => return found.join(" ") + "."
       :gave_up => return found.join(" ") + "?"
@@ -81,4 +82,18 @@ test "a long chain of sums is solved in three windows" {
 test "a chain whose scale is too large to fold is still solved" {
   expect solve(0, 0, x => x.times(100_000).times(100_000)) == "0."
   expect solve(70_000, 100_000, x => x.minus(70_000).times(100_000)) == "70001."
+}
+
+test "a line's crossing is what a search would find, without giving up" (
+  start: Number,
+  scale: Number,
+  offset: Number,
+  target: Number,
+) {
+  if scale == 0 { return }
+  formula = formula_of(0, (edit _, x) => x.times(Int(scale)).plus(Int(offset)))
+  for goal in [Int(target), Int(offset) + 3 * Int(scale)] {
+    expected = if formula.crossing(goal) is some(value) { "{value}." } else { "." }
+    expect answers(formula, start, goal, enough_for_a_line) == expected
+  }
 }

@@ -1,0 +1,120 @@
+// Finds the nearest value of one constant that puts the dragged edge at a position.
+//
+// The search proposes values, and a replay decides. So an edit is right even if the search isn't,
+// and a slip in the search can only lose an offer.
+import ../machine/drawing { Scene }
+import ../machine/numbers { Number }
+import ./band { Range }
+import ./bands { Bands }
+import ./formula { Formula }
+import ./grip { Effort, Grip }
+import ./offers { Reason }
+import ./plan { Plan, Planner }
+import ./replay { Replay }
+import ./search { Search, enough_for_a_line }
+
+// If a value `lands`, it was the last that the workspace replayed.
+pub type Verdict = lands(Number) | refused(Reason, Bool)
+
+// What stays the same all through a drag.
+pub data Setting { scene: Scene, grip: Grip, effort: Effort }
+
+// Scratch space, which any number of solvers can use in turn.
+pub type Workspace { search: Search, planner: Planner, pub readonly replay: Replay }
+
+pub fn Workspace.new() -> Workspace {
+  Workspace { search: Search.new(), planner: Planner.new(), replay: Replay.new() }
+}
+
+data Settled { positions: Range, verdict: Verdict }
+
+// What a drag has learned about one constant. A hand goes back over its tracks, so the verdicts
+// that took some work are kept, in order of position. The plan is made when the first value is
+// tried.
+pub type Solver { bands: Bands, plan: Plan? = none, settled: List<Settled> = [] }
+
+pub fn Solver.new() -> Solver { Solver { bands: Bands.new() } }
+
+// Pass the same setting and formula on every call.
+pub fn Solver.solve(
+  edit self,
+  setting: Setting,
+  formula: Formula,
+  position: Int,
+  edit workspace: Workspace,
+) -> Verdict {
+  at = @settled.partition_point(each => each.positions.most < position)
+  if @settled.get(at) is some(known) and known.positions.has(position) {
+    :lands(value) = known.verdict else return known.verdict
+    if @objection(setting, formula, value, position, edit workspace) is not none {
+      panic("a value that has landed once lands again")
+    }
+
+    return :lands(value)
+  }
+
+  var positions = Range { least: position, most: position }
+  verdict: Verdict = if formula.is_line() and setting.effort.max_windows >= enough_for_a_line {
+    value = formula.crossing(position) else return :refused(:no_value, false)
+    if setting.effort.max_tries == 0 { return :refused(:no_value, true) }
+    reason = @objection(setting, formula, value, position, edit workspace) else return :lands(value)
+    :refused(reason, false)
+  } else {
+    found = @search(setting, formula, position, edit workspace)
+    positions = workspace.search.alike
+    found
+  }
+
+  // Two ranges of positions that are searched alike are the same, or else are apart.
+  @settled.insert(at, Settled { positions, verdict })
+  verdict
+}
+
+// Tries the values that the trace says would do, nearest first, until one really does.
+fn Solver.search(
+  edit self,
+  setting: Setting,
+  formula: Formula,
+  position: Int,
+  edit workspace: Workspace,
+) -> Verdict {
+  start = setting.scene.drawing.registers[formula.constant]
+  workspace.search.begin(start, position, setting.effort.max_windows)
+  var nearest = Reason.no_value, tries = 0
+  loop {
+    value = match workspace.search.next(formula, edit @bands) {
+      :no_more => return :refused(nearest, false)
+      :value(found) if tries < setting.effort.max_tries => found
+      :value(_) | :gave_up => return :refused(nearest, true)
+    }
+
+    reason = @objection(setting, formula, value, position, edit workspace) else return :lands(value)
+    if tries == 0 { nearest = reason }
+    tries += 1
+  }
+}
+
+// Replays a value, and returns what's wrong with it, if anything is.
+fn Solver.objection(
+  edit self,
+  setting: Setting,
+  formula: Formula,
+  value: Number,
+  position: Int,
+  edit workspace: Workspace,
+) -> Reason? {
+  Setting { scene, grip, .. } = setting
+  if @plan is none {
+    @plan = workspace.planner.plan(scene.program.value, scene.drawing.value, formula.constant)
+  }
+
+  some(plan) = @plan else panic("the plan has just been made")
+  match workspace.replay.outcome(scene, plan, value) {
+    :faults => :faults
+    :changes_shape_count => :changes_shape_count
+    :draws => {
+      dragged = workspace.replay.patch(scene.drawing.value).shape(grip.shape)
+      if grip.has_landed(dragged, position) { none } else { :misses }
+    }
+  }
+}

@@ -5,6 +5,7 @@ import ../machine/shapes { Shift }
 import ./formula { Formula, formulas_for }
 import ./grip { Effort, Grip }
 import ./offers { Edit, Offers, Refusal, rank }
+import ./patch { Sources }
 import ./solver { Setting, Solver, Workspace }
 
 // A constant that the edge came from.
@@ -18,6 +19,7 @@ pub type Drag {
   handles: List<Handle>,
   solvers: List<Solver>,
   workspace: Workspace,
+  sources: Sources,
 }
 
 // Whether each constant that the drag may offer is one of these, with the same value and lock.
@@ -40,6 +42,7 @@ pub fn start(take scene: Scene, constants: [Constant], grip: Grip, effort: Effor
     handles,
     solvers,
     workspace: Workspace.new(),
+    sources: Sources.new(),
   }
 }
 
@@ -60,8 +63,17 @@ pub fn Drag.move_to(edit self, position: Int) -> Offers {
   }
 
   var edits = List<Edit>(), refusals = List<Refusal>()
+  @sources.clear()
   for i, handle in @handles {
-    match take answer(@setting, handle, position, edit @solvers[i], edit @workspace) {
+    match take answer(
+      @setting,
+      handle,
+      position,
+      edit @solvers[i],
+      edit @workspace,
+      edits,
+      edit @sources,
+    ) {
       :offered(found) => edits.push(found)
       :refused(refusal) => refusals.push(refusal)
     }
@@ -79,6 +91,8 @@ fn answer(
   position: Int,
   edit solver: Solver,
   edit workspace: Workspace,
+  earlier: [Edit],
+  edit sources: Sources,
 ) -> Answer {
   constant = handle.constant
   if constant.is_locked {
@@ -95,7 +109,7 @@ fn answer(
         from: constant.value,
         to: value,
         dragged: Shift { shape, to: patch.shape(shape) },
-        others: patch.shifts(except: shape),
+        others: patch.shifts(shape, earlier, edit sources),
       })
     }
   }

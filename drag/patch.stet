@@ -1,8 +1,10 @@
 // Describes how a drawing would change, in far less space than a list of its shifts.
+import hint
 import ../machine/drawing { Drawing }
 import ../machine/program { Span }
 import ../machine/shapes { Shape, Shift }
 import ../machine/slide { Offset }
+import ./offers { Edit }
 
 pub type Change =
   | slid(Offset)       // The offset isn't zero.
@@ -27,38 +29,126 @@ pub fn Patch.shape(self, shape: u32) -> Shape {
   }
 }
 
-// Lists the shapes that would be different, but for one.
-pub fn Patch.shifts(self, except: u32) -> List<Shift> {
+// Where the shifts of some shapes that slid can be found, in the `others` of one of a move's edits.
+data Source { shapes: Span, edit_at: u32, shift_at: u32 }
+
+// The edits of one move tend to slide the same shapes by the same offset, and it's several times
+// faster to copy their shifts than to make them again. This has the longest run for each offset.
+pub type Sources { longest: Map<Offset, Source> = Map() }
+
+pub fn Sources.new() -> Sources { Sources {} }
+pub fn Sources.clear(edit self) { @longest.clear() }
+
+// A run that's shorter than this isn't worth looking for.
+const worth_copying = 24
+
+// Lists the shapes that would be different, but for one. `earlier` has the edits that `sources`
+// refers to, which left out the same shape, and the result has to become the next one's `others`.
+pub fn Patch.shifts(self, except: u32, earlier: [Edit], edit sources: Sources) -> List<Shift> {
   var shifts = List<Shift>()
-  shifts.reserve_exact(@pieces.sum(piece => Int(piece.shapes.end - piece.shapes.start)))
+  shifts.reserve_exact(@pieces.sum(piece => Int(piece.shapes.size())))
   for piece in @pieces {
-    Span { start, end } = piece.shapes
-    if start <= except < end {
-      @add_shifts(edit shifts, piece, start, except)
-      @add_shifts(edit shifts, piece, except + 1, end)
-    } else {
-      @add_shifts(edit shifts, piece, start, end)
+    var shapes = piece.shapes
+    if shapes.size() >= worth_copying and piece.change is :slid(offset) {
+      here = Source { shapes, edit_at: u32(earlier.size), shift_at: u32(shifts.size) }
+      edit source = sources.longest.get_or_insert(offset, here)
+      shared = Span {
+        start: max(shapes.start, source.shapes.start),
+        end: min(shapes.end, source.shapes.end),
+      }
+
+      if source.edit_at < earlier.size and shared.start < shared.end {
+        @add_span(edit shifts, piece, Span { ..shapes, end: shared.start }, except)
+        first = source.shift_at + count_without(Span { ..source.shapes, end: shared.start }, except)
+        shifts.extend(earlier[source.edit_at].others[first..][..count_without(shared, except)])
+        shapes.start = shared.end
+      }
+
+      if here.shapes.size() > source.shapes.size() { source = here }
     }
+
+    @add_span(edit shifts, piece, shapes, except)
   }
 
   shifts
 }
 
-fn Patch.add_shifts(self, edit shifts: List<Shift>, piece: Piece, start: u32, end: u32) {
-  shapes = @drawing.shapes[start..end]
+fn count_without(shapes: Span, except: u32) -> u32 { shapes.size() - u32(Int(shapes.has(except))) }
+
+inline fn Patch.add_span(self, edit shifts: List<Shift>, piece: Piece, shapes: Span, except: u32) {
+  var rest = shapes
+  if shapes.has(except) {
+    @add_shifts(edit shifts, piece, Span { ..shapes, end: except })
+    rest.start = except + 1
+  }
+
+  if rest.start < rest.end { @add_shifts(edit shifts, piece, rest) }
+}
+
+fn Patch.add_shifts(self, edit shifts: List<Shift>, piece: Piece, span: Span) {
+  before = @drawing.shapes[span.start..span.end]
   match piece.change {
-    :slid(offset) => for i, shape in shapes {
-      shifts.push(Shift { shape: u32(start + i), to: slid(shape, offset) })
+    :slid(offset) => add_slid(edit shifts, span.start, before, offset)
+    :slid_by_site(at) => {
+      add_slid_by_site(
+        edit shifts,
+        span.start,
+        before,
+        @drawing.sites[span.start..span.end],
+        @offsets[at..],
+      )
     }
-    :slid_by_site(at) => for i, shape in shapes {
-      offset = @offsets[at + @drawing.sites[start + i]]
-      if offset != [0; 4] {
-        shifts.push(Shift { shape: u32(start + i), to: slid(shape, offset) })
-      }
+    :redrawn(at) => {
+      add_changed(
+        edit shifts,
+        span.start,
+        before,
+        @redrawn[at + (span.start - piece.shapes.start)..][..before.size],
+      )
     }
-    :redrawn(at) => for i, to in @redrawn[at + (start - piece.shapes.start)..][..shapes.size] {
-      if to != shapes[i] { shifts.push(Shift { shape: u32(start + i), to }) }
+  }
+}
+
+// Each of these three loops has a function of its own, so that its numbers stay in registers.
+fn add_slid(edit shifts: List<Shift>, first: u32, before: [Shape], offset: Offset) {
+  require first + before.size <= u32.max_value()
+
+  hint.no_inline()
+  if offset[0] == 0 and offset[2] == 0 {
+    for i, shape in before {
+      shifts.push(Shift { shape: u32(first + i), to: slid(shape, [0, offset[1], 0, offset[3]]) })
     }
+  } else {
+    for i, shape in before {
+      shifts.push(Shift { shape: u32(first + i), to: slid(shape, offset) })
+    }
+  }
+}
+
+fn add_slid_by_site(
+  edit shifts: List<Shift>,
+  first: u32,
+  before: [Shape],
+  sites: [u32],
+  offsets: [Offset],
+) {
+  require first + before.size <= u32.max_value(), sites.size == before.size
+
+  hint.no_inline()
+  for i, shape in before {
+    offset = offsets[sites[i]]
+    if (offset[0] | offset[1] | offset[2] | offset[3]) != 0 {
+      shifts.push(Shift { shape: u32(first + i), to: slid(shape, offset) })
+    }
+  }
+}
+
+fn add_changed(edit shifts: List<Shift>, first: u32, before: [Shape], after: [Shape]) {
+  require first + before.size <= u32.max_value(), after.size == before.size
+
+  hint.no_inline()
+  for i, to in after {
+    if to != before[i] { shifts.push(Shift { shape: u32(first + i), to }) }
   }
 }
 

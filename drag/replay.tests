@@ -5,9 +5,16 @@ import ../machine/numbers { Number }
 import ../machine/plain_run
 import ../tests/generate { random_program }
 import ../machine/script { Script }
+import ../machine/shapes { Shift }
 import ../tests/model { Drawn }
 import ../tests/patterns { random_script }
+import ./patch { Sources }
 import ./plan { Planner }
+
+fn Patch.all_shifts(self, except: u32) -> List<Shift> {
+  var sources = Sources.new()
+  @shifts(except, [], edit sources)
+}
 
 fn scene_of(script: Script) -> Scene {
   program = compile(script)
@@ -34,7 +41,7 @@ test "a replay agrees with the model's rerun, however many came before it" (seed
       :changes_shape_count => expect after?.shapes.size != before.shapes.size
       :draws => {
         var shapes = copy before.shapes
-        for shift in replay.patch(scene.drawing.value).shifts(except: u32.max_value()) {
+        for shift in replay.patch(scene.drawing.value).all_shifts(except: u32.max_value()) {
           to = shift.to
           moved = Drawn {
             label: source.labels[to.label],
@@ -75,7 +82,7 @@ test "a replay of common patterns has the plain rerun's outcome" (seed: Int) {
     patch = replay.patch(scene.drawing.value)
     except = u32(rng.below(before.size))
     expect patch.shape(except) == after[except]
-    expect patch.shifts(except).map(shift => (Int(shift.shape), shift.to))
+    expect patch.all_shifts(except).map(shift => (Int(shift.shape), shift.to))
       == List
         .filled_by(after.size, i => (i, after[i]))
         .filter(((i, to)) => i != except and to != before[i])

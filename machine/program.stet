@@ -81,6 +81,9 @@ pub inline fn Operation.each_written(self, visit: fn(Register)) {
 // The positions from `start` up to `end`, in some list.
 pub data Span { start: u32, end: u32 }
 
+pub fn Span.size(self) -> u32 { @end - @start }
+pub fn Span.has(self, position: u32) -> Bool { @start <= position < @end }
+
 // A program is a row of units. A block is an outermost loop or branch, and any other unit is a few
 // of the operations between blocks. A block reads `inputs` from before it, and leaves `outputs`,
 // which are the variables that it assigns. Both are spans of the program's `listed`.

@@ -2,14 +2,16 @@
 import hint
 import ../machine/drawing { Drawing }
 import ../machine/program { Span }
+import ../machine/repeats { Repeat }
 import ../machine/shapes { Shape, Shift }
-import ../machine/slide { Offset }
+import ../machine/slide { Offset, scaled, slid }
 import ./offers { Edit }
 
 pub type Change =
   | slid(Offset)       // The offset isn't zero.
   | slid_by_site(u32)  // The sites' offsets begin at this position in the patch's.
   | redrawn(u32)       // The shapes begin at this position in the patch's.
+  | repeated(Repeat)
 
 pub data Piece { shapes: Span, change: Change }
 
@@ -25,6 +27,11 @@ pub fn Patch.shape(self, shape: u32) -> Shape {
   match piece.change {
     :slid(offset) => slid(before, offset)
     :slid_by_site(at) => slid(before, @offsets[at + @drawing.sites[shape]])
+    :repeated(repeat) => {
+      (at, size) = (Int(shape - piece.shapes.start), Int(repeat.period.size()))
+      offset = scaled(repeat.offset, at / size + 1) else panic("a repeat stays narrow")
+      slid(@redrawn[repeat.period.start + at % size], offset)
+    }
     :redrawn(at) => @redrawn[at + (shape - piece.shapes.start)]
   }
 }
@@ -98,6 +105,17 @@ fn Patch.add_shifts(self, edit shifts: List<Shift>, piece: Piece, span: Span) {
         @offsets[at..],
       )
     }
+    :repeated(repeat) => {
+      period = @redrawn[repeat.period.start..repeat.period.end]
+      add_repeated(
+        edit shifts,
+        span.start,
+        before,
+        period,
+        repeat.offset,
+        span.start - piece.shapes.start,
+      )
+    }
     :redrawn(at) => {
       add_changed(
         edit shifts,
@@ -109,7 +127,7 @@ fn Patch.add_shifts(self, edit shifts: List<Shift>, piece: Piece, span: Span) {
   }
 }
 
-// Each of these three loops has a function of its own, so that its numbers stay in registers.
+// Each of these loops has a function of its own, so that its numbers stay in registers.
 fn add_slid(edit shifts: List<Shift>, first: u32, before: [Shape], offset: Offset) {
   require first + before.size <= u32.max_value()
 
@@ -152,12 +170,28 @@ fn add_changed(edit shifts: List<Shift>, first: u32, before: [Shape], after: [Sh
   }
 }
 
-inline fn slid(shape: Shape, offset: Offset) -> Shape {
-  Shape {
-    label: shape.label,
-    left: shape.left + offset[0],
-    top: shape.top + offset[1],
-    right: shape.right + offset[2],
-    bottom: shape.bottom + offset[3],
+fn add_repeated(
+  edit shifts: List<Shift>,
+  first: u32,
+  before: [Shape],
+  period: [Shape],
+  step: Offset,
+  skipped: Int,
+) {
+  require first + before.size <= u32.max_value()
+
+  hint.no_inline()
+  var done = 0, from = skipped % period.size, times = skipped / period.size
+  while done < before.size {
+    times += 1
+    offset = scaled(step, times) else panic("a repeat stays narrow")
+    count = min(period.size - from, before.size - done)
+    old_shapes = before[done..][..count]
+    for i, shape in period[from..][..count] {
+      to = slid(shape, offset)
+      if to != old_shapes[i] { shifts.push(Shift { shape: u32(first + done + i), to }) }
+    }
+
+    (done, from) = (done + count, 0)
   }
 }

@@ -4,8 +4,7 @@
 // they move by a fixed multiple of its change, and a shape made of those only has to slide. The
 // constant is the first leader, and each number that has to be computed again is another.
 import ../machine/drawing { Drawing }
-import ../machine/engine { narrow }
-import ../machine/numbers { Number }
+import ../machine/numbers { Number, narrow }
 import ../machine/program { Compute, Draw, Follow, Operation, Program, Register, Span }
 import ../machine/slide {
   Moving, Offset, add_offsets_by_site, change_of, offset_of, reach_of, slide_through,

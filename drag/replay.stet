@@ -4,23 +4,25 @@
 // rare cases that a plan can't settle, such as numbers near the ends of their range, the script is
 // rerun.
 import ../machine/drawing { Drawing, Scene }
-import ../machine/engine { Engine }
+import ../machine/engine { Sheet, execute }
 import ../machine/numbers { Number }
 import ../machine/program { Program, Register, Span }
+import ../machine/repeats { Watcher }
 import ../machine/run { rerun }
 import ../machine/shapes { Shape }
-import ../machine/slide { Offset, add_offsets_by_site, if_narrow, slide_through }
+import ../machine/slide { Offset, add_offsets_by_site, if_narrow, scaled, shrinks, slide_through }
 import ./patch { Patch, Piece }
 import ./plan { Plan, Redraw, Slide, SlideBySite }
 
 // If the script `draws` as many shapes as before, the replay's patch says what they are.
 pub type Outcome = draws | changes_shape_count | faults
 
-// Between calls, the engine's registers outside the blocks are the drawing's. The extra shapes and
+// Between calls, the registers outside the blocks are the drawing's. The extra shapes and
 // passes are those that the blocks have made so far, beyond what they made before.
 pub type Replay {
-  engine: Engine,
-  changes: List<Number>,
+  registers: List<Number> = [],
+  sheet: Sheet = Sheet {},
+  watcher: Watcher = Watcher {},
   pieces: List<Piece> = [],
   offsets: List<Offset> = [],
   extra_shapes: Int = 0,
@@ -29,37 +31,35 @@ pub type Replay {
 }
 
 // Use it with only one drawing.
-pub fn Replay.new() -> Replay { Replay { engine: Engine { registers: [] }, changes: [] } }
+pub fn Replay.new() -> Replay { Replay {} }
 
 pub fn Replay.patch(self, drawing: Drawing) -> Patch {
-  Patch { drawing, pieces: @pieces, offsets: @offsets, redrawn: @engine.shapes }
+  Patch { drawing, pieces: @pieces, offsets: @offsets, redrawn: @sheet.shapes }
 }
 
 pub fn Replay.outcome(edit self, scene: Scene, plan: Plan, value: Number) -> Outcome {
-  if @engine.registers.is_empty() {
-    @engine.registers = scene.drawing.registers
-    @changes = List.filled(scene.drawing.registers.size, Number(0))
+  if @registers.is_empty() {
+    @registers = scene.drawing.registers
+    @watcher.changes = List.filled(scene.drawing.registers.size, Number(0))
   }
 
-  @engine.shapes.clear()
-  @engine.is_in_doubt = false
+  @sheet.shapes.clear()
+  @sheet.is_in_doubt = false
   @pieces.clear()
   @offsets.clear()
   (@extra_shapes, @extra_passes, @is_misaligned) = (0, 0, false)
-  @engine.registers[plan.constant] = value
+  @registers[plan.constant] = value
   outcome = @follow(scene.program.value, scene.drawing.value, plan) else @rerun(scene)
-  for register in plan.written {
-    @engine.registers[register] = scene.drawing.registers[register]
-  }
+  for register in plan.written { @registers[register] = scene.drawing.registers[register] }
 
   outcome
 }
 
 fn Replay.rerun(edit self, scene: Scene) -> Outcome {
-  constants = @engine.registers[..scene.script.constants.size]
+  constants = @registers[..scene.script.constants.size]
   count = scene.drawing.shapes.size
   shapes = rerun(scene.script.value, constants, count) catch _ { return :faults }
-  @engine.shapes = shapes else return :changes_shape_count
+  @sheet.shapes = shapes else return :changes_shape_count
   @pieces = [Piece { shapes: Span { start: 0, end: u32(count) }, change: :redrawn(0) }]
   :draws
 }
@@ -73,13 +73,13 @@ fn Replay.follow(edit self, program: Program, drawing: Drawing, plan: Plan) -> O
   var stop: Stop? = none
   for task in plan.tasks {
     stop = match task {
-      :redraw(redraw) => @redraw(plan, redraw)
+      :redraw(redraw) => @redraw(program, plan, redraw)
       :slide(slide) => @slide(drawing, slide)
       :slide_by_site(slide) => @slide_by_site(drawing, plan, slide)
       :block(number) => @redo_block(program, drawing, number)
     }
 
-    if @engine.is_in_doubt { return none }
+    if @sheet.is_in_doubt { return none }
     if stop is not none { break }
   }
 
@@ -91,7 +91,7 @@ fn Replay.follow(edit self, program: Program, drawing: Drawing, plan: Plan) -> O
 
   // Any other outcome has to rule out a fault in the parts that weren't run.
   passes = drawing.marks[program.units.size].passes + @extra_passes
-  if passes > program.max_passes or not plan.is_in_reach(drawing.registers, @engine.registers) {
+  if passes > program.max_passes or not plan.is_in_reach(drawing.registers, @registers) {
     return none
   }
 
@@ -99,10 +99,11 @@ fn Replay.follow(edit self, program: Program, drawing: Drawing, plan: Plan) -> O
   if @is_misaligned { none } else { :draws }
 }
 
-fn Replay.redraw(edit self, plan: Plan, redraw: Redraw) -> Stop? {
-  at = u32(@engine.shapes.size)
-  @engine.max_shapes = Int.max_value()
-  if @engine.execute(plan.code[redraw.code.start..redraw.code.end]) is not :finished {
+fn Replay.redraw(edit self, program: Program, plan: Plan, redraw: Redraw) -> Stop? {
+  code = plan.code[redraw.code.start..redraw.code.end]
+  at = u32(@sheet.shapes.size)
+  @sheet.max_shapes = Int.max_value()
+  if execute(program, code, edit @registers, edit @sheet, edit @watcher) is not :finished {
     return :faults_before(redraw.before)
   }
 
@@ -122,13 +123,7 @@ fn Replay.add_redrawn(edit self, shapes: Span, at: u32) {
 }
 
 inline fn Replay.change_in(self, drawing: Drawing, register: Register) -> Int {
-  Int(@engine.registers[register]) - drawing.registers[register]
-}
-
-inline fn scaled(offset: Offset, factor: Int) -> Offset? {
-  var result = offset
-  for edit edge in result { edge = try if_narrow(edge * factor) }
-  result
+  Int(@registers[register]) - drawing.registers[register]
 }
 
 fn Replay.slide(edit self, drawing: Drawing, slide: Slide) -> Stop? {
@@ -146,8 +141,6 @@ fn Replay.slide_by_site(edit self, drawing: Drawing, plan: Plan, slide: SlideByS
 
   @add_slid_by_site(drawing, slide.shapes, at)
 }
-
-inline fn shrinks(offset: Offset) -> Bool { offset[2] < offset[0] or offset[3] < offset[1] }
 
 inline fn turns_inside_out(shape: Shape, offset: Offset) -> Bool {
   shape.width() + offset[2] < offset[0] or shape.height() + offset[3] < offset[1]
@@ -185,24 +178,24 @@ fn Replay.redo_block(edit self, program: Program, drawing: Drawing, number: u32)
   var has_moved = false
   for input in program.list(unit.inputs) {
     change = if_narrow(@change_in(drawing, input)) else return @run_block(program, drawing, number)
-    @changes[input] = change
+    @watcher.changes[input] = change
     has_moved = has_moved | (change != 0)
   }
 
   if not has_moved { return none }
   if drawing.marks[number].is_wide { return @run_block(program, drawing, number) }
   code = program.code_in(unit.code)
-  sliding = slide_through(code, 0, drawing.registers, edit @changes)
+  sliding = slide_through(code, 0, drawing.registers, edit @watcher.changes)
     else return @run_block(program, drawing, number)
 
   for output in program.list(unit.outputs) {
-    @engine.registers[output] = drawing.registers[output] + @changes[output]
+    @registers[output] = drawing.registers[output] + @watcher.changes[output]
   }
 
   shapes = Span { start: drawing.marks[number].shapes, end: drawing.marks[number + 1].shapes }
   if sliding.offset is some(offset) { return @add_slid(drawing, shapes, offset) }
   at = @offsets.size
-  add_offsets_by_site(edit @offsets, code, @changes)
+  add_offsets_by_site(edit @offsets, code, @watcher.changes)
   @add_slid_by_site(drawing, shapes, at)
 }
 
@@ -213,19 +206,35 @@ fn Replay.run_block(edit self, program: Program, drawing: Drawing, number: u32) 
   room = drawing.shapes.size - (mark.shapes + @extra_shapes)
   if room < 0 { return :too_many_shapes }
 
-  at = @engine.shapes.size
+  at = @sheet.shapes.size
   passes_left = program.max_passes - (mark.passes + @extra_passes)
-  @engine.max_shapes = at + room
-  @engine.passes_left = passes_left
-  match @engine.execute(program.code_in(unit.code)) {
+  @sheet.max_shapes = at + room
+  (@sheet.passes_left, @sheet.is_wide, @sheet.drift, @sheet.skipped) = (passes_left, false, 0, none)
+  match execute(program, program.code_in(unit.code), edit @registers, edit @sheet, edit @watcher) {
     :faults => return :faults
     :too_many_shapes => return :too_many_shapes
     :finished => {}
   }
 
-  @extra_passes += passes_left - @engine.passes_left - (next.passes - mark.passes)
-  @extra_shapes += @engine.shapes.size - at - (next.shapes - mark.shapes)
+  @extra_passes += passes_left - @sheet.passes_left - (next.passes - mark.passes)
+  @extra_shapes += @sheet.shapes.size
+    - at
+    + (@sheet.skipped?.count else 0)
+    - (next.shapes - mark.shapes)
   if @extra_shapes != 0 { @is_misaligned = true }
-  @add_redrawn(Span { start: mark.shapes, end: next.shapes }, u32(at))
+  if @is_misaligned { return none }
+
+  var rest = Span { start: mark.shapes, end: next.shapes }, rest_at = u32(at)
+  if @sheet.skipped is some(skipped) {
+    start = rest.start + (skipped.repeat.period.end - rest_at)
+    @add_redrawn(Span { ..rest, end: start }, rest_at)
+    (rest.start, rest_at) = (start + skipped.count, skipped.repeat.period.end)
+    @pieces.push(Piece {
+      shapes: Span { start, end: rest.start },
+      change: :repeated(skipped.repeat),
+    })
+  }
+
+  @add_redrawn(rest, rest_at)
   none
 }

@@ -5,7 +5,10 @@
 // loop or a branch assigns to it. For the length of that block, it has a register as its home.
 import ./code { Instruction, Position }
 import ./numbers { Number, Op }
-import ./program { Branch, Compute, Depth, Draw, Loop, Move, Operation, Program, Register, Span }
+import ./program {
+  Branch, Compute, Depth, Draw, EnterLoop, Move, NextPass, Operation, Program, Register, Span,
+  state_size,
+}
 import ./script { Script }
 import ./units { divide }
 
@@ -16,7 +19,7 @@ data Value { register: Register, id: u32, depth: Depth = 0, is_home: Bool = fals
 // A comparison only ever feeds a branch, perhaps by way of `negated`.
 type Entry = number(Value) | test(Branch)
 
-type Opening = script | branch(Branch) | otherwise(Branch, List<Operation>) | repeat(Loop)
+type Opening = script | branch(Branch) | otherwise(Branch, List<Operation>) | repeat(EnterLoop)
 
 // A block that's being compiled, which closes at `end` in the stack code. `assigned` has the slots
 // of the outer variables that it changes, and `housed` has those that it gave a home. `head` is
@@ -117,8 +120,8 @@ fn Compiler.translate(edit self, code: [Instruction], at: Int) {
     }
     :enter_loop(entered) => {
       count = @pop().register
-      pass = Register(@registers.size)
-      @open(:repeat(Loop { pass, count, size: 0 }), code[at..entered.target], entered.target)
+      state = Register(@registers.size)
+      @open(:repeat(EnterLoop { state, count, size: 0 }), code[at..entered.target], entered.target)
     }
     :next_pass(_) => {}
   }
@@ -217,6 +220,7 @@ fn Compiler.open(edit self, opening: Opening, body: [Instruction], end: Position
   depth = @depth() + 1
   if opening is :repeat(_) {
     for _ in 0..2 { @variables.push(@fresh(depth, is_home: true)) }
+    @registers.grow_by(state_size - 2, 0)
   }
 
   for instruction in body {
@@ -262,11 +266,14 @@ fn Compiler.close(edit self) {
       code.extend(first_arm)
       code.push(:skip(size))
     }
-    :repeat(each) => code.push(:enter_loop(Loop { ..each, size }))
+    :repeat(each) => code.push(:enter_loop(EnterLoop { ..each, size }))
   }
 
   code.extend(block.code)
-  if block.opening is :repeat(each) { code.push(:next_pass(Loop { ..each, size })) }
+  if block.opening is :repeat(EnterLoop { state, .. }) {
+    code.push(:next_pass(NextPass { state, size, left: state, right: state }))
+  }
+
   end = u32(code.size)
   if @depth() == 0 {
     @outermost.push(Span { start, end })

@@ -1,5 +1,5 @@
 // What a run leaves behind: its shapes, its trace, and enough to rerun any part of it.
-import ./engine { Engine }
+import ./engine { Sheet, record }
 import ./numbers { Number }
 import ./program { Program }
 import ./run { Fault, trace_run }
@@ -24,26 +24,27 @@ pub data Drawing {
 // Returns what a script draws, given its compiled code and a value for each constant.
 pub fn draw(script: Script, program: Program, constants: [Number]) -> Drawing fails Fault {
   trace = trace_run(script, constants)
-  var engine = Engine.new(program, constants), marks = List<Mark>(), sites = List<u32>()
+  var registers = program.start(constants), sheet = Sheet { passes_left: program.max_passes }
+  var marks = List<Mark>(), sites = List<u32>()
   sites.reserve_exact(trace.edges.size)
-  engine.shapes.reserve_exact(trace.edges.size)
+  sheet.shapes.reserve_exact(trace.edges.size)
   for unit in program.units {
-    mark = Mark { passes: program.max_passes - engine.passes_left, shapes: u32(engine.shapes.size) }
-    if engine.record(program.code_in(unit.code), edit sites) is not :finished {
+    mark = Mark { passes: program.max_passes - sheet.passes_left, shapes: u32(sheet.shapes.size) }
+    if record(program.code_in(unit.code), edit registers, edit sheet, edit sites) is not :finished {
       panic("compiled code only faults if the script does")
     }
 
-    marks.push(Mark { ..mark, is_wide: engine.is_wide, is_in_doubt: engine.is_in_doubt })
-    engine.is_wide = false
-    if unit.is_block { engine.is_in_doubt = false }
+    marks.push(Mark { ..mark, is_wide: sheet.is_wide, is_in_doubt: sheet.is_in_doubt })
+    sheet.is_wide = false
+    if unit.is_block { sheet.is_in_doubt = false }
   }
 
   marks.push(Mark {
-    passes: program.max_passes - engine.passes_left,
-    shapes: u32(engine.shapes.size),
+    passes: program.max_passes - sheet.passes_left,
+    shapes: u32(sheet.shapes.size),
   })
 
-  Drawing { shapes: take engine.shapes, sites, registers: take engine.registers, marks, trace }
+  Drawing { shapes: take sheet.shapes, sites, registers, marks, trace }
 }
 
 // A drawing, with all that it came from. A copy shares everything.

@@ -1,31 +1,29 @@
 // Runs a Program, without tracing it.
 import hint
-import ./numbers { Number }
-import ./program { Operation, Program }
+import ./numbers { Number, narrow }
+import ./program {
+  NextPass, Operation, Program, marked_gap, next_look, pass_count, pass_number, state_size,
+}
+import ./repeats { Skipped, Watcher, no_gap, no_look, shortest_watched }
 import ./shapes { Shape }
 
 pub type Ending = finished | faults | too_many_shapes
 
-// A result is narrow if it's less than this far from zero, so that it would still be a Number if it
-// moved by less than this.
-pub const narrow: Int = 1 << 30
-
-// A run stops as soon as it has more than `max_shapes` shapes. `is_wide` is set by a result that
-// isn't narrow. `is_in_doubt` is set if an early computation fails, and the run then carries on,
-// but it's only right if the script didn't need that result.
-pub data Engine {
-  registers: List<Number>,
+// What a run has drawn, and how far it may go.
+pub data Sheet {
   shapes: List<Shape> = [],
+  // An outermost loop doesn't list the shapes of the passes that it skips.
+  skipped: Skipped? = none,
+  // A run stops as soon as it has listed more shapes than this.
   max_shapes: Int = Int.max_value(),
   passes_left: Int = 0,
+  // Whether a result hasn't been narrow. Those of passes that were skipped may be `drift` further
+  // out.
   is_wide: Bool = false,
+  drift: Int = 0,
+  // Whether an early computation has failed. The run then carries on, but it's only right if the
+  // script didn't need that result.
   is_in_doubt: Bool = false,
-}
-
-pub fn Engine.new(program: Program, constants: [Number]) -> Engine {
-  var registers = copy program.registers
-  registers[..constants.size].copy_from(constants)
-  Engine { registers, passes_left: program.max_passes }
 }
 
 inline fn fit(result: Int, edit is_wide: Bool) -> Number? {
@@ -35,42 +33,79 @@ inline fn fit(result: Int, edit is_wide: Bool) -> Number? {
   Number.of(result)
 }
 
-pub fn Engine.execute(edit self, code: [Operation]) -> Ending {
-  @run(code, _ => {})
+// Runs one of a program's blocks, or code that has no loops, and skips the passes that repeat.
+pub fn execute(
+  program: Program,
+  code: [Operation],
+  edit registers: [Number],
+  edit sheet: Sheet,
+  edit watcher: Watcher,
+) -> Ending {
+  hint.no_inline()
+  run(
+    code,
+    edit registers,
+    edit sheet,
+    true,
+    _ => {},
+    (current, end, edit values, edit drawn) => {
+      watcher.look(program, code[end - current.size..end], current, edit values, edit drawn)
+    },
+  )
 }
 
-// Also logs each shape's site, which is the position in `code` of the operation that drew it.
-pub fn Engine.record(edit self, code: [Operation], edit sites: List<u32>) -> Ending {
-  @run(code, site => sites.push(u32(site)))
+// Runs every pass, and logs each shape's site, which is the position in `code` of the operation
+// that drew it.
+pub fn record(
+  code: [Operation],
+  edit registers: [Number],
+  edit sheet: Sheet,
+  edit sites: List<u32>,
+) -> Ending {
+  hint.no_inline()
+  run(
+    code,
+    edit registers,
+    edit sheet,
+    false,
+    site => sites.push(u32(site)),
+    (_, _, edit _, edit _) => {},
+  )
 }
 
-inline fn Engine.run(edit self, code: [Operation], drew: fn(Int)) -> Ending {
-  edit registers = @registers[..]
-  var next = 0
+inline fn run(
+  code: [Operation],
+  edit registers: [Number],
+  edit sheet: Sheet,
+  watches: Bool,
+  drew: fn(Int),
+  look: fn(NextPass, Int, edit [Number], edit Sheet),
+) -> Ending {
+  var next: Size = 0
   while next < code.size {
     operation = code[next]
     next += 1
     match operation {
       :add(step) => {
         sum = Int(registers[step.left]) + registers[step.right]
-        registers[step.to] = fit(sum, edit @is_wide) else {
+        registers[step.to] = fit(sum, edit sheet.is_wide) else {
           if not step.is_early { return :faults }
-          @is_in_doubt = true
+          sheet.is_in_doubt = true
           0
         }
       }
       :compute(step) => {
         exact = step.op.exact(registers[step.left], registers[step.right]) else Int.max_value()
-        registers[step.to] = fit(exact, edit @is_wide) else {
+        registers[step.to] = fit(exact, edit sheet.is_wide) else {
           if not step.is_early { return :faults }
-          @is_in_doubt = true
+          sheet.is_in_doubt = true
           0
         }
       }
       :follow(follow) => {
         change = Int(registers[follow.leader]) - follow.leader_start
         registers[follow.to] = Number.of(follow.start + follow.scale * change) else {
-          @is_in_doubt = true
+          sheet.is_in_doubt = true
           0
         }
       }
@@ -78,12 +113,12 @@ inline fn Engine.run(edit self, code: [Operation], drew: fn(Int)) -> Ending {
       :draw(draw) => {
         (left, top) = (registers[draw.x], registers[draw.y])
         (width, height) = (registers[draw.width], registers[draw.height])
-        right = fit(Int(left) + width, edit @is_wide) else return :faults
-        bottom = fit(Int(top) + height, edit @is_wide) else return :faults
+        right = fit(Int(left) + width, edit sheet.is_wide) else return :faults
+        bottom = fit(Int(top) + height, edit sheet.is_wide) else return :faults
         if (width | height) < 0 { return :faults }
-        @shapes.push(Shape { label: draw.label, left, top, right, bottom })
+        sheet.shapes.push(Shape { label: draw.label, left, top, right, bottom })
         drew(next - 1)
-        if @shapes.size > @max_shapes { return :too_many_shapes }
+        if sheet.shapes.size > sheet.max_shapes { return :too_many_shapes }
       }
       :branch(branch) => {
         (left, right) = (registers[branch.left], registers[branch.right])
@@ -98,15 +133,25 @@ inline fn Engine.run(edit self, code: [Operation], drew: fn(Int)) -> Ending {
           continue
         }
 
-        @passes_left -= count
-        if @passes_left < 0 { return :faults }
-        registers[entered.pass] = 0
-        registers[entered.pass + 1] = count
+        sheet.passes_left -= count
+        if sheet.passes_left < 0 { return :faults }
+        edit state = registers[entered.state..][..state_size]
+        (state[pass_number], state[pass_count], state[marked_gap]) = (0, count, no_gap)
+        state[next_look] = if count >= shortest_watched { entered.first_look } else { no_look }
       }
       :next_pass(current) => {
-        pass = registers[current.pass] + 1
-        registers[current.pass] = pass
-        if pass < registers[current.pass + 1] { next -= current.size + 1 }
+        gap = Int(registers[current.left]) - registers[current.right]
+        edit state = registers[current.state..][..state_size]
+        state[pass_number] += 1
+        if state[pass_number] >= state[pass_count] { continue }
+        if watches and (gap == state[marked_gap] or state[pass_number] == state[next_look]) {
+          look(current, next - 1, edit registers, edit sheet)
+          if registers[current.state + pass_number] == registers[current.state + pass_count] {
+            continue
+          }
+        }
+
+        next -= current.size + 1
       }
       :fault => return :faults
     }

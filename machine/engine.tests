@@ -10,11 +10,12 @@ test "compiled code ends as the plain run does, unless it's in doubt" (seed: Int
     program = compile(script)
     constants = script.constants.map(constant => Number(constant.value))
     max_shapes = rng.below(200)
-    var engine = Engine { ..Engine.new(program, constants), max_shapes }
-    ending = engine.execute(program.code)
-    if engine.is_in_doubt { continue }
+    var registers = program.start(constants), sites = List<u32>()
+    var sheet = Sheet { max_shapes, passes_left: program.max_passes }
+    ending = record(program.code, edit registers, edit sheet, edit sites)
+    if sheet.is_in_doubt { continue }
     match ending {
-      :finished | :too_many_shapes => expect rerun(script, constants, max_shapes) == engine.shapes
+      :finished | :too_many_shapes => expect rerun(script, constants, max_shapes) == sheet.shapes
       :faults => expect rerun(script, constants, max_shapes) fails _
     }
   }

@@ -6,6 +6,10 @@ pub type Number = i32
 pub const smallest: Int = -(1 << 31)
 pub const largest: Int = (1 << 31) - 1
 
+// A number is narrow if it's less than this far from zero. It's then still a Number if it moves by
+// a narrow amount.
+pub const narrow: Int = 1 << 30
+
 // Division rounds down, and a remainder has its divisor's sign. A comparison gives 1 or 0.
 pub type Op = add | subtract | multiply | divide | remainder | min | max | less | equal
 

@@ -30,9 +30,20 @@ pub data Draw { label: u32, x: Register, y: Register, width: Register, height: R
 // Skips some operations, unless the comparison comes out as `wanted`.
 pub data Branch { is_equality: Bool, wanted: Bool, left: Register, right: Register, skip: u32 }
 
-// A loop keeps its pass number in `pass`, and its count in the register after that. `size` counts
-// the operations of its body.
-pub data Loop { pass: Register, count: Register, size: u32 }
+// A loop has four registers, from `state`, which these are added to. The last two are for finding
+// where it begins to repeat itself.
+pub const pass_number = 0
+pub const pass_count = 1
+pub const next_look = 2
+pub const marked_gap = 3
+pub const state_size = 4
+
+// `size` counts the operations of the loop's body.
+pub data EnterLoop { state: Register, count: Register, size: u32, first_look: Number = 1 }
+
+// A loop can only repeat itself when the gap between `left` and `right` does. `number` is its place
+// in the program's loops.
+pub data NextPass { state: Register, size: u32, left: Register, right: Register, number: u32 = 0 }
 
 // Sets `to` to `start + scale * (leader - leader_start)`. Only a drag's plans have these.
 pub data Follow {
@@ -52,14 +63,22 @@ pub type Operation =
   | draw(Draw)
   | branch(Branch)
   | skip(u32)
-  | enter_loop(Loop)
-  | next_pass(Loop)
+  | enter_loop(EnterLoop)
+  | next_pass(NextPass)
   | fault  // The script has a literal here that isn't a Number.
 
+// An update counts as reading the variable that it assigns.
 pub inline fn Operation.each_read(self, visit: fn(Register)) {
   match self {
-    :add(step) | :compute(step) => for register in [step.left, step.right] { visit(register) }
-    :move(move) => visit(move.from)
+    :add(step) | :compute(step) => {
+      visit(step.left)
+      visit(step.right)
+      if step.is_update { visit(step.to) }
+    }
+    :move(move) => {
+      visit(move.from)
+      if move.is_update { visit(move.to) }
+    }
     :follow(follow) => visit(follow.leader)
     :draw(draw) => for register in [draw.x, draw.y, draw.width, draw.height] { visit(register) }
     :branch(branch) => for register in [branch.left, branch.right] { visit(register) }
@@ -73,7 +92,7 @@ pub inline fn Operation.each_written(self, visit: fn(Register)) {
     :add(step) | :compute(step) => visit(step.to)
     :move(move) => visit(move.to)
     :follow(follow) => visit(follow.to)
-    :enter_loop(entered) => for register in [entered.pass, entered.pass + 1] { visit(register) }
+    :enter_loop(entered) => for i in 0..state_size { visit(entered.state + u32(i)) }
     :draw(_) | :branch(_) | :skip(_) | :next_pass(_) | :fault => {}
   }
 }
@@ -89,6 +108,9 @@ pub fn Span.has(self, position: u32) -> Bool { @start <= position < @end }
 // which are the variables that it assigns. Both are spans of the program's `listed`.
 pub data Unit { code: Span, is_block: Bool, inputs: Span, outputs: Span }
 
+// `inputs` has what a loop's body reads from before it or from its last pass.
+pub data Loop { inputs: Span, depth: Depth }
+
 // `registers` has each literal's value, and zeros elsewhere. `first_readers` has a unit for each
 // constant and `last_readers` has one for each register, outside which no unit reads it.
 pub data Program {
@@ -96,9 +118,17 @@ pub data Program {
   registers: List<Number>,
   max_passes: Size,
   units: List<Unit> = [],
+  loops: List<Loop> = [],
   listed: List<Register> = [],
   first_readers: List<u32> = [],
   last_readers: List<u32> = [],
+}
+
+// Returns the registers as they are at the start of a run.
+pub fn Program.start(self, constants: [Number]) -> List<Number> {
+  var registers = copy @registers
+  registers[..constants.size].copy_from(constants)
+  registers
 }
 
 pub inline fn Program.code_in(self, span: Span) -> [Operation] { @code[span.start..span.end] }

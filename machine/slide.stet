@@ -1,12 +1,31 @@
 // Works out how far results move when their operands do, without computing them again.
 //
 // Each rule here is linear. If it holds for some changes, it holds for any whole multiple of them.
-import ./engine { narrow }
-import ./numbers { Number, Op }
-import ./program { Depth, Draw, Operation, Register }
+import ./numbers { Number, Op, narrow }
+import ./program { Depth, Draw, Operation, Register, pass_count, pass_number }
+import ./shapes { Shape }
 
 // How far each edge of a shape moves, in the order of `Edge`.
 pub type Offset = [Number; 4]
+
+pub inline fn slid(shape: Shape, offset: Offset) -> Shape {
+  Shape {
+    label: shape.label,
+    left: shape.left + offset[0],
+    top: shape.top + offset[1],
+    right: shape.right + offset[2],
+    bottom: shape.bottom + offset[3],
+  }
+}
+
+pub inline fn shrinks(offset: Offset) -> Bool { offset[2] < offset[0] or offset[3] < offset[1] }
+
+// Returns none unless each edge moves by a narrow amount.
+pub inline fn scaled(offset: Offset, factor: Int) -> Offset? {
+  var result = offset
+  for edit edge in result { edge = try if_narrow(edge * factor) }
+  result
+}
 
 // An operand that moves by `change`. It has a `value` only if that's the same at every use.
 pub data Moving { change: Number, value: Number? = none }
@@ -88,7 +107,8 @@ pub fn slide_through(
       :branch(branch) => if changes[branch.left] != changes[branch.right] { return none }
       :enter_loop(entered) => {
         if changes[entered.count] != 0 { return none }
-        (changes[entered.pass], changes[entered.pass + 1]) = (0, 0)
+        changes[entered.state + pass_number] = 0
+        changes[entered.state + pass_count] = 0
       }
       :follow(_) => return none
       :skip(_) | :next_pass(_) | :fault => {}

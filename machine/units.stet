@@ -1,5 +1,7 @@
 // Divides a program into units, and indexes which of them read each register.
-import ./program { Program, Register, Span, Unit }
+import ./program {
+  Depth, EnterLoop, Loop, NextPass, Operation, Program, Register, Span, Unit, pass_count,
+}
 
 // A drag starts work at a unit's start, so a short one wastes less.
 const longest_stretch = 32
@@ -8,6 +10,7 @@ const longest_stretch = 32
 pub fn divide(edit program: Program, blocks: [Span], constant_count: Size) {
   var at: u32 = 0, is_seen = List.filled(program.registers.size, false)
   for block in blocks {
+    add_loops(edit program, block, edit is_seen)
     add_stretches(edit program, Span { start: at, end: block.start })
     inputs = list_inputs(edit program, block, edit is_seen)
     program.units.push(Unit {
@@ -43,6 +46,58 @@ fn add_stretches(edit program: Program, span: Span) {
     code = Span { start: u32(start), end: u32(min(start + longest_stretch, Int(span.end))) }
     program.units.push(Unit { code, is_block: false, inputs: nothing, outputs: nothing })
   }
+}
+
+// Gives each loop in a block what it needs to find where it repeats itself.
+fn add_loops(edit program: Program, block: Span, edit is_seen: [Bool]) {
+  var ends = List<u32>()  // Where each loop or branch that's open ends.
+  for at in block.start..block.end {
+    while ends.last() == at { _ = ends.pop() }
+    match program.code[at] {
+      :branch(branch) => ends.push(at + 1 + branch.skip)
+      :skip(count) => ends[ends.size - 1] += count
+      :enter_loop(entered) => {
+        body = Span { start: at + 1, end: at + 1 + entered.size }
+        :next_pass(current) =
+          program.code[body.end] else panic("a loop's body is followed by its end")
+        number = u32(program.loops.size)
+        inputs = list_inputs(edit program, body, edit is_seen)
+        program.loops.push(Loop { inputs, depth: Depth(ends.size) })
+        ends.push(body.end + 1)
+
+        code = program.code_in(body)
+        compared = first_comparison(code)
+
+        // A remainder is measured from a register that stays put.
+        (left, right) = compared
+          else ((first_remainder(code) else entered.state + pass_count), entered.state + pass_count)
+        program.code[body.end] = :next_pass(NextPass { ..current, left, right, number })
+
+        // A first pass that compares is often like no other, as when a row has yet to wrap.
+        if compared is not none {
+          program.code[at] = :enter_loop(EnterLoop { ..entered, first_look: 2 })
+        }
+      }
+      else => {}
+    }
+  }
+}
+
+fn first_comparison(code: [Operation]) -> (Register, Register)? {
+  for operation in code {
+    if operation is :branch(branch) { return (branch.left, branch.right) }
+    if operation is :compute(step) and step.op is :min | :max { return (step.left, step.right) }
+  }
+
+  none
+}
+
+fn first_remainder(code: [Operation]) -> Register? {
+  for operation in code {
+    if operation is :compute(step) and step.op is :remainder { return step.to }
+  }
+
+  none
 }
 
 // Lists the registers that some code reads or assigns, and doesn't make for itself. `is_seen` is

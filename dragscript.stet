@@ -14,6 +14,7 @@ import ./machine/program { Program }
 import ./machine/run
 import ./machine/script
 import ./machine/shapes
+import ./machine/trace { Trace }
 
 pub type Number = numbers.Number
 pub type Expr = expr.Expr
@@ -64,6 +65,7 @@ pub type Layout {
   program: Frozen<Program>,
   pub readonly constants: List<Constant>,
   drawing: Frozen<Drawing>,
+  trace: Frozen<Trace>,
 }
   // Only `unlock` takes a lock off.
   claim every pub method except [unlock] {
@@ -88,8 +90,10 @@ pub fn Layout.new(take source: Script) -> Layout fails Problem | Fault {
   }
 
   program = Frozen.of(compile(source))
-  drawing = Frozen.of(draw(source, program.value, values_of(source.constants)))
-  Layout { constants: source.constants, source: Frozen.of(source), program, drawing }
+  values = values_of(source.constants)
+  drawing = Frozen.of(draw(source, program.value, values))
+  trace = Frozen.of(run.trace_run(source, values, drawing.shapes.size))
+  Layout { constants: source.constants, source: Frozen.of(source), program, drawing, trace }
 }
 
 fn values_of(constants: [Constant]) -> List<Number> {
@@ -105,12 +109,12 @@ pub fn Layout.label(self, shape: Shape) -> Str { @source.labels[shape.label] }
 
 // Says how an edge came from the constants, with a line for each constant and each step.
 pub fn Layout.explain(self, shape: Int, edge: Edge) -> List<Text> fails Problem {
-  edges = @drawing.trace.edges.get(shape) else fail Problem.no_such_shape(shape)
-  explain.explain(@source, @drawing.trace, edges[Int(edge)])
+  edges = @trace.edges.get(shape) else fail Problem.no_such_shape(shape)
+  explain.explain(@source, @trace.value, @drawing.registers, edges[Int(edge)])
 }
 
 // Returns the number of nodes in the trace, which all of the shapes share.
-pub fn Layout.trace_size(self) -> Size { @drawing.trace.nodes.size }
+pub fn Layout.trace_size(self) -> Size { @trace.nodes.size }
 
 // Starts to drag an edge. Call `move_to` on the result each time that the pointer moves.
 pub fn Layout.grab(self, shape: Int, edge: Edge, effort: Effort = Effort {}) -> Drag fails Problem {
@@ -120,7 +124,7 @@ pub fn Layout.grab(self, shape: Int, edge: Edge, effort: Effort = Effort {}) -> 
 
   from = @drawing.shapes.get(shape) else fail Problem.no_such_shape(shape)
   scene = Scene { script: @source, program: @program, drawing: @drawing }
-  drag.start(scene, @constants, Grip { shape: u32(shape), edge, from }, effort)
+  drag.start(scene, @trace.value, @constants, Grip { shape: u32(shape), edge, from }, effort)
 }
 
 // Returns the shapes as an edit says that they'll be, for drawing during a drag. Nothing is run.
@@ -169,6 +173,7 @@ pub fn Layout.apply(edit self, offer: Edit) fails Problem | Fault {
   position = @position_of(offer.constant)
   drawing = @draw_with(position, offer.to)
   if drawing.shapes != @preview(offer) { fail Problem.stale_edit }
+  @trace = @trace_of(drawing)
   @drawing = Frozen.of(drawing)
   @constants[position].value = offer.to
 }
@@ -190,7 +195,9 @@ pub fn Layout.set(edit self, name: Str, value: Int) fails Problem | Fault {
   claim if fails { identical(self, old self) }
 
   position = @position_of(name)
-  @drawing = Frozen.of(@draw_with(position, value))
+  drawing = @draw_with(position, value)
+  @trace = @trace_of(drawing)
+  @drawing = Frozen.of(drawing)
   @constants[position].value = value
 }
 
@@ -200,6 +207,12 @@ fn Layout.draw_with(self, position: Size, value: Int) -> Drawing {
   var values = values_of(@constants)
   values[position] = Number.of(value) else fail Fault.out_of_range
   draw(@source.value, @program.value, values)
+}
+
+// A run that takes the same path as the last one has the same trace.
+fn Layout.trace_of(self, drawing: Drawing) -> Frozen<Trace> {
+  if drawing.path == @drawing.path { return @trace }
+  Frozen.of(run.trace_run(@source.value, drawing.registers[..@constants.size], drawing.shapes.size))
 }
 
 fn Layout.position_of(self, name: Str) -> Size {

@@ -2,6 +2,7 @@
 import ../machine/drawing { Scene }
 import ../machine/script { Constant }
 import ../machine/shapes { Shift }
+import ../machine/trace { Trace }
 import ./formula { Formula, formulas_for }
 import ./grip { Effort, Grip }
 import ./offers { Edit, Offers, Refusal, rank }
@@ -28,10 +29,19 @@ pub spec fn Drag.has_only(self, constants: [Constant]) -> Bool {
 }
 
 // Does the work that's the same for every move.
-pub fn start(take scene: Scene, constants: [Constant], grip: Grip, effort: Effort) -> Drag {
+pub fn start(
+  take scene: Scene,
+  trace: Trace,
+  constants: [Constant],
+  grip: Grip,
+  effort: Effort,
+) -> Drag {
   var handles = List<Handle>()
-  trace = scene.drawing.trace
-  for formula in take formulas_for(trace, trace.edges[grip.shape][Int(grip.edge)]) {
+  for formula in take formulas_for(
+    trace,
+    scene.drawing.registers,
+    trace.edges[grip.shape][Int(grip.edge)],
+  ) {
     handles.push(Handle { constant: constants[formula.constant], formula })
   }
 

@@ -3,7 +3,7 @@
 // Sums and multiples are folded as they're met. So a cursor that has been advanced by `gap` ten
 // thousand times becomes `10000 * gap + start`, and costs no more to solve than one step would.
 import ../machine/numbers { Number, Op }
-import ../machine/trace { NodeId, Trace }
+import ../machine/trace { Link, NodeId, Trace }
 import ./band { Band, Range }
 
 // Stands for `scale * term + offset`. Term 0 is the constant, and term n + 1 is step n's result.
@@ -16,37 +16,20 @@ data Step { op: Op, left: Linear, right: Linear }
 pub type Formula { pub readonly constant: NodeId, steps: List<Step>, answer: Linear }
 
 // Returns a formula for each constant that the node came from, in the constants' order.
-pub fn formulas_for(trace: Trace, root: NodeId) -> List<Formula> {
-  ancestry = trace.ancestry(root)
-  var links = List<Link>(), position_of = List.filled(Int(root) + 1, u32(0))
-  for at, id in ancestry {
-    position_of[id] = u32(at)
-    node = trace.nodes[id]
-    if node.source is :computed(op) {
-      links.push(Link {
-        op,
-        left: position_of[node.left],
-        right: position_of[node.right],
-        at: u32(at),
-      })
-    }
-  }
-
-  unchanged = ancestry.map(id => Linear { term: 0, scale: 0, offset: trace.values[id] })
-  var formulas = List<Formula>()
-  for at, id in ancestry {
+pub fn formulas_for(trace: Trace, constants: [Number], root: NodeId) -> List<Formula> {
+  ancestry = trace.ancestry(root, constants)
+  unchanged = ancestry.values.map(offset => Linear { term: 0, scale: 0, offset })
+  var formulas = List<Formula>(), forms = copy unchanged
+  for at, id in ancestry.ids {
     if trace.nodes[id].source is not :constant { break }
-    var forms = copy unchanged
+    forms.copy_from(unchanged)
     forms[at] = whole_term(0)
-    steps = reduce(links, edit forms)
+    steps = reduce(ancestry.links, edit forms)
     formulas.push(Formula { constant: id, steps, answer: forms[forms.size - 1] })
   }
 
   formulas
 }
-
-// A computed node. It and its operands are given by their positions in the ancestry.
-data Link { op: Op, left: u32, right: u32, at: u32 }
 
 // Gives each node that varies its form, and returns the steps that couldn't be folded.
 fn reduce(links: [Link], edit forms: [Linear]) -> List<Step> {

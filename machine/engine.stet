@@ -54,13 +54,16 @@ pub fn execute(
   )
 }
 
-// Runs every pass, and logs each shape's site, which is the position in `code` of the operation
-// that drew it.
+// `sites` has, for each shape, the position in the code of the operation that drew it. `path` has
+// each branch's choice and each loop's count.
+pub data Journal { sites: List<u32> = [], path: List<u8> = [] }
+
+// Runs every pass, and keeps a journal.
 pub fn record(
   code: [Operation],
   edit registers: [Number],
   edit sheet: Sheet,
-  edit sites: List<u32>,
+  edit journal: Journal,
 ) -> Ending {
   hint.no_inline()
   run(
@@ -68,17 +71,23 @@ pub fn record(
     edit registers,
     edit sheet,
     false,
-    site => sites.push(u32(site)),
+    event => match event {
+      :drew(site) => journal.sites.push(u32(site))
+      :chose(holds) => journal.path.push(u8(Int(holds)))
+      :counted(count) => journal.path.put_le32(u32(max(count, 0)))
+    },
     (_, _, edit _, edit _) => {},
   )
 }
+
+type Event = drew(Int) | chose(Bool) | counted(Number)
 
 inline fn run(
   code: [Operation],
   edit registers: [Number],
   edit sheet: Sheet,
   watches: Bool,
-  drew: fn(Int),
+  note: fn(Event),
   look: fn(NextPass, Int, edit [Number], edit Sheet),
 ) -> Ending {
   var next: Size = 0
@@ -117,17 +126,19 @@ inline fn run(
         bottom = fit(Int(top) + height, edit sheet.is_wide) else return :faults
         if (width | height) < 0 { return :faults }
         sheet.shapes.push(Shape { label: draw.label, left, top, right, bottom })
-        drew(next - 1)
+        note(:drew(next - 1))
         if sheet.shapes.size > sheet.max_shapes { return :too_many_shapes }
       }
       :branch(branch) => {
         (left, right) = (registers[branch.left], registers[branch.right])
         holds = if branch.is_equality { left == right } else { left < right }
+        note(:chose(holds))
         if holds != branch.wanted { next += branch.skip }
       }
       :skip(count) => next += count
       :enter_loop(entered) => {
         count = registers[entered.count]
+        note(:counted(count))
         if count <= 0 {
           next += entered.size + 1
           continue

@@ -10,9 +10,9 @@ test "compiled code ends as the plain run does, unless it's in doubt" (seed: Int
     program = compile(script)
     constants = script.constants.map(constant => Number(constant.value))
     max_shapes = rng.below(200)
-    var registers = program.start(constants), sites = List<u32>()
+    var registers = program.start(constants), journal = Journal {}
     var sheet = Sheet { max_shapes, passes_left: program.max_passes }
-    ending = record(program.code, edit registers, edit sheet, edit sites)
+    ending = record(program.code, edit registers, edit sheet, edit journal)
     if sheet.is_in_doubt { continue }
     match ending {
       :finished | :too_many_shapes => expect rerun(script, constants, max_shapes) == sheet.shapes

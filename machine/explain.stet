@@ -1,15 +1,16 @@
 // Writes part of a trace out for a person to read.
-import ./numbers { Op }
+import ./numbers { Number, Op }
 import ./script { Script }
 import ./trace { NodeId, Trace }
 
 // Returns a line for each constant and each step that a node came from. A step that's used twice is
 // written once, since a trace that was spelled out as one formula could double with each step.
-pub fn explain(script: Script, trace: Trace, root: NodeId) -> List<Text> {
+pub fn explain(script: Script, trace: Trace, constants: [Number], root: NodeId) -> List<Text> {
   var lines = List<Text>(), names = Map<NodeId, Text>(), steps = 0
-  for id in trace.ancestry(root) {
+  ancestry = trace.ancestry(root, constants)
+  for at, id in ancestry.ids {
     node = trace.nodes[id]
-    value = trace.values[id]
+    value = ancestry.values[at]
     match node.source {
       :literal => {
         names[id] = "{value}"

@@ -1,4 +1,5 @@
-// Runs a script's code, and traces its numbers.
+// Runs a script's own code, a step at a time. That's slower than its compiled code, but it traces
+// the numbers in the order in which the script computes them, and meets the first fault first.
 import ./code { Loop }
 import ./numbers { Number, Op }
 import ./script { Script }
@@ -20,99 +21,141 @@ pub Fault is Shown {
   }
 }
 
-// Traces a run, given a value for each constant.
-pub fn trace_run(script: Script, constants: [Number]) -> Trace fails Fault {
-  var machine = Machine.new(script, Recorder.new(constants), expected_shapes: none)
-  machine.execute(script, List.filled_by(constants.size, i => Traced {
-    value: constants[i],
-    node: u32(i),
-  }))
+// Traces a run, given a value for each constant. `shape_count` says how much room to set aside.
+pub fn trace_run(script: Script, constants: [Number], shape_count: Size = 0) -> Trace fails Fault {
+  var recorder = Recorder.new(constants.size, shape_count)
+  traced = List.filled_by(constants.size, i => Traced { value: constants[i], node: u32(i) })
+  execute(script, traced, edit recorder, (edit kept, _, edges) => {
+    kept.record_shape(edges)
+    true
+  })
 
-  take machine.recorder.trace
+  recorder.finish()
 }
 
-// Runs a script without tracing it. Returns none unless it draws `count` shapes.
+// Fails if the script does.
+pub fn check(script: Script, constants: [Number]) fails Fault {
+  run_untraced(script, constants, _ => true)
+}
+
+// Returns none unless the script draws `count` shapes. It stops as soon as it has drawn more.
 pub fn rerun(script: Script, constants: [Number], count: Size) -> List<Shape>? fails Fault {
-  var machine = Machine.new(script, Recorder.new([]), expected_shapes: count)
-  machine.shapes.reserve(count)
-  machine.execute(script, constants.map(value => Traced { value }))
-  if machine.shapes.size == count { take machine.shapes } else { none }
+  var shapes = List<Shape>()
+  shapes.reserve_exact(count + 1)
+  run_untraced(script, constants, shape => {
+    shapes.push(shape)
+    shapes.size <= count
+  })
+
+  if shapes.size == count { shapes } else { none }
 }
 
-// Only a rerun has `expected_shapes`. It stops as soon as it has drawn more than that.
-type Machine {
-  stack: List<Traced> = [],
-  slots: List<Traced>,
-  shapes: List<Shape> = [],
-  expected_shapes: Size?,
-  passes: Int = 0,
-  recorder: Recorder,
+fn run_untraced(script: Script, constants: [Number], drew: fn(Shape) -> Bool) {
+  var recorder = Recorder.new(0, 0)
+  execute(
+    script,
+    constants.map(value => Traced { value }),
+    edit recorder,
+    (edit _, label, edges) => {
+      [left, top, right, bottom] = edges
+      drew(Shape {
+        label,
+        left: left.value,
+        top: top.value,
+        right: right.value,
+        bottom: bottom.value,
+      })
+    },
+  )
 }
 
-fn Machine.new(script: Script, take recorder: Recorder, expected_shapes: Size?) -> Machine {
-  Machine {
-    slots: List.filled(script.in_scope.size, Traced { value: 0 }),
-    expected_shapes,
-    recorder,
-  }
-}
-
-fn Machine.execute(edit self, script: Script, constants: [Traced]) {
-  var next = 0
-  while script.code.get(next) is some(instruction) {
+// `drew` is given each shape's label and edges, and returns whether to go on.
+inline fn execute(
+  script: Script,
+  constants: [Traced],
+  edit recorder: Recorder,
+  drew: fn(edit Recorder, u32, [Traced; 4]) -> Bool,
+) {
+  var slots = List.filled(script.in_scope.size, Traced { value: 0 })
+  var stack = List.filled(script.deepest_stack, Traced { value: 0 })
+  code = script.code[..]
+  var next: Size = 0, height = 0, passes = 0, shapes = 0
+  while next < code.size {
+    instruction = code[next]
     next += 1
     match instruction {
-      :literal(n) => @stack.push(Traced { value: Number.of(n) else fail Fault.out_of_range })
-      :constant(position) => @stack.push(constants[position])
-      :load(slot) => @stack.push(@slots[slot])
-      :store(slot) => @slots[slot] = @pop()
+      :literal(n) => {
+        stack[height] = Traced { value: Number.of(n) else fail Fault.out_of_range }
+        height += 1
+      }
+      :constant(position) => {
+        stack[height] = constants[position]
+        height += 1
+      }
+      :load(slot) => {
+        stack[height] = slots[slot]
+        height += 1
+      }
+      :store(slot) => {
+        height -= 1
+        slots[slot] = stack[height]
+      }
       :apply(op) => {
-        right = @pop()
-        left = @pop()
-        @stack.push(@apply(op, left, right))
+        height -= 1
+        stack[height - 1] = apply(op, stack[height - 1], stack[height], edit recorder)
       }
       :draw(label) => {
-        @draw(label)
-        if @expected_shapes is some(count) and @shapes.size > count { return }
+        height -= 4
+        box = stack[height..][..4]
+        right = apply(:add, box[0], box[2], edit recorder)
+        bottom = apply(:add, box[1], box[3], edit recorder)
+        if box[2].value < 0 or box[3].value < 0 { fail Fault.negative_size(shapes) }
+        shapes += 1
+        if not drew(edit recorder, label, [box[0], box[1], right, bottom]) { return }
       }
       :jump(target) => next = target
-      :jump_unless(target) => if @pop_to_steer() == 0 { next = target }
-      :enter_loop(jump) => if not @enter_loop(jump, script.max_passes) { next = jump.target }
-      :next_pass(jump) => if @next_pass(jump) { next = jump.target }
+      :jump_unless(target) => {
+        height -= 1
+        if stack[height].value == 0 { next = target }
+      }
+      :enter_loop(entered) => {
+        height -= 1
+        if not enter_loop(
+          entered,
+          stack[height].value,
+          edit slots,
+          edit passes,
+          script.max_passes,
+        ) {
+          next = entered.target
+        }
+      }
+      :next_pass(current) => {
+        slots[current.slot].value += 1
+        if slots[current.slot].value < slots[current.slot + 1].value { next = current.target }
+      }
     }
   }
 }
 
 // Returns whether there's a pass to make. All of the passes are counted now, so that a loop that's
 // too long costs no time.
-fn Machine.enter_loop(edit self, entered: Loop, max_passes: Size) -> Bool {
-  count = @pop_to_steer()
+inline fn enter_loop(
+  entered: Loop,
+  count: Number,
+  edit slots: [Traced],
+  edit passes: Int,
+  max_passes: Size,
+) -> Bool {
   if count <= 0 { return false }
-  @passes += count
-  if @passes > max_passes { fail Fault.too_many_passes(max_passes) }
-  @slots[entered.slot] = Traced { value: 0 }
-  @slots[entered.slot + 1] = Traced { value: count }
+  passes += count
+  if passes > max_passes { fail Fault.too_many_passes(max_passes) }
+  slots[entered.slot] = Traced { value: 0 }
+  slots[entered.slot + 1] = Traced { value: count }
   true
 }
 
-// Returns whether there's another pass to make.
-fn Machine.next_pass(edit self, current: Loop) -> Bool {
-  @slots[current.slot].value += 1
-  @slots[current.slot].value < @slots[current.slot + 1].value
-}
-
-inline fn Machine.pop(edit self) -> Traced {
-  @stack.pop() else panic("a script pushes each number that it pops")
-}
-
-// Pops a number that decides what the script does next.
-fn Machine.pop_to_steer(edit self) -> Number {
-  number = @pop()
-  @recorder.record_steering(number)
-  number.value
-}
-
-inline fn Machine.apply(edit self, op: Op, left: Traced, right: Traced) -> Traced {
+inline fn apply(op: Op, left: Traced, right: Traced, edit recorder: Recorder) -> Traced {
   value = op.apply(left.value, right.value) else {
     fail if op.is_division() and right.value == 0 {
       Fault.division_by_zero
@@ -122,25 +165,5 @@ inline fn Machine.apply(edit self, op: Op, left: Traced, right: Traced) -> Trace
   }
 
   if left.node == no_node and right.node == no_node { return Traced { value } }
-  Traced { value, node: @recorder.record(op, left, right, value) }
-}
-
-fn Machine.draw(edit self, label: u32) {
-  height = @pop()
-  width = @pop()
-  top = @pop()
-  left = @pop()
-  right = @apply(:add, left, width)
-  bottom = @apply(:add, top, height)
-  shape = Shape {
-    label,
-    left: left.value,
-    top: top.value,
-    right: right.value,
-    bottom: bottom.value,
-  }
-
-  if shape.is_inside_out() { fail Fault.negative_size(@shapes.size) }
-  @shapes.push(shape)
-  if @expected_shapes is none { @recorder.record_shape([left, top, right, bottom]) }
+  Traced { value, node: recorder.record(op, left, right) }
 }

@@ -13,6 +13,8 @@ pub type Script {
   internal code: List<Instruction> = [],
   // For each slot, whether the block that declared it is still being built.
   internal in_scope: List<Bool> = [],
+  // No statement has more numbers than this on the stack.
+  internal deepest_stack: Size = 0,
   internal max_passes: Size,
 }
 
@@ -127,6 +129,8 @@ fn Script.compute(edit self, expr: Expr) {
     }
   }
 
+  // Half of an expression's instructions push a number, and a shape has three before its last.
+  @deepest_stack = max(@deepest_stack, Size(expr.code.size / 2 + 4))
   @code.extend(expr.code)
 }
 

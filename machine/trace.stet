@@ -3,7 +3,6 @@
 // A trace is one graph for the whole drawing. A computation that's repeated, whether by another
 // pass of a loop or by another expression, gets the node that it had the first time. Arithmetic on
 // fixed numbers leaves only its result.
-import bitset { BitSet }
 import ./numbers { Number, Op }
 
 // A node comes after its operands, in the order in which the run first computed it. The constants
@@ -12,23 +11,59 @@ pub type NodeId = u32
 
 pub type Source = constant | literal | computed(Op)
 
-// `left` and `right` are a computed node's operands. A node `steers` if the run used it as a loop's
-// count or a branch's condition. While none of those change, the trace is all that a rerun would
-// do.
-pub data Node { source: Source, steers: Bool = false, left: NodeId = 0, right: NodeId = 0 }
+// `left` and `right` are a computed node's operands. A literal has its bits in `left`.
+pub data Node { source: Source, left: NodeId = 0, right: NodeId = 0 }
 
-// `values` has an item for each node, and `edges` has one for each shape, in the order of `Edge`.
-pub data Trace { nodes: List<Node> = [], values: List<Number> = [], edges: List<[NodeId; 4]> = [] }
+// `edges` has an item for each shape, in the order of `Edge`. A trace has no values but its
+// literals', so it stays true for as long as the script keeps to the same path.
+pub data Trace { nodes: List<Node> = [], edges: List<[NodeId; 4]> = [] }
 
-// Works backward from a node, and returns it and all that it came from, in the trace's order.
-pub fn Trace.ancestry(self, root: NodeId) -> List<NodeId> {
-  var found = BitSet.new(), waiting: List<NodeId> = [root]
+// A computed node. It and its operands are given by their positions in an ancestry.
+pub data Link { op: Op, left: u32, right: u32, at: u32 }
+
+// A node and all that it came from, in the trace's order, each with its value.
+pub data Ancestry { ids: List<NodeId> = [], values: List<Number> = [], links: List<Link> = [] }
+
+// Works backward from a node. `constants` has to begin with values at which the run has this trace.
+pub fn Trace.ancestry(self, root: NodeId, constants: [Number]) -> Ancestry {
+  var words = List.filled(root / 64 + 1, u64(0)), waiting: List<NodeId> = [root]
   while waiting.pop() is some(id) {
-    node = @nodes[id]
-    if found.add(id) and node.source is :computed(_) { waiting.extend([node.left, node.right]) }
+    bit = u64(1) << (id % 64)
+    if (words[id / 64] & bit) != 0 { continue }
+    words[id / 64] |= bit
+    if @nodes[id].source is :computed(_) { waiting.extend([@nodes[id].left, @nodes[id].right]) }
   }
 
-  found.iter().map(id => NodeId(id))
+  // A node's position is the number of bits that are set before its own.
+  var found = Ancestry {}, counts = List<u32>()
+  for number, word in words {
+    counts.push(u32(found.ids.size))
+    var bits = word
+    while bits != 0 {
+      id = NodeId(number * 64 + bits.trailing_zeros())
+      bits &= bits - 1
+      node = @nodes[id]
+      value = match node.source {
+        :constant => constants[id]
+        :literal => Number.wrap(node.left)
+        :computed(op) => {
+          left = position_of(node.left, words, counts)
+          right = position_of(node.right, words, counts)
+          found.links.push(Link { op, left, right, at: u32(found.ids.size) })
+          op.apply(found.values[left], found.values[right]) else panic("the run had no fault")
+        }
+      }
+
+      found.ids.push(id)
+      found.values.push(value)
+    }
+  }
+
+  found
+}
+
+inline fn position_of(id: NodeId, words: [u64], counts: [u32]) -> u32 {
+  counts[id / 64] + u32((words[id / 64] & ((u64(1) << (id % 64)) - 1)).count_ones())
 }
 
 // A number in a running script. It has no node until a constant has had a part in it.
@@ -36,80 +71,90 @@ internal data Traced { value: Number, node: NodeId = no_node }
 
 internal const no_node: NodeId = 0xffff_ffff
 
-// Builds a trace. `table` is a hash table of its nodes, with linear probing, that's at most half
-// full. It holds only their ids, since the trace has their keys.
-internal type Recorder { internal trace: Trace, table: List<NodeId> }
-
-internal fn Recorder.new(constants: [Number]) -> Recorder {
-  trace = Trace { nodes: constants.map(_ => Node { source: :constant }), values: copy constants }
-  var recorder = Recorder { trace, table: [] }
-  recorder.grow_table()
-  recorder
+// Builds a trace, and finds each node that it already has.
+//
+// Most nodes are the first that's made from the newer of their operands, so that's where they're
+// kept, in `first_uses`, which is likely to be in the cache. The rest are in `table`, a hash table
+// with linear probing that's at most half full. It holds only their ids, since the trace has their
+// keys.
+internal type Recorder {
+  trace: Trace,
+  first_uses: List<NodeId>,
+  table: List<NodeId>,
+  table_load: Int = 0,
 }
 
-// Returns the node for `value`, which came from applying `op`.
-internal fn Recorder.record(
-  edit self,
-  op: Op,
-  left: Traced,
-  right: Traced,
-  value: Number,
-) -> NodeId {
-  @intern(Node { source: :computed(op), left: @node_of(left), right: @node_of(right) }, value)
+internal fn Recorder.new(constant_count: Size, shape_count: Size) -> Recorder {
+  var trace = Trace { nodes: List.filled(constant_count, Node { source: :constant }) }
+  trace.edges.reserve_exact(shape_count)
+  table = List.filled(64 << min(shape_count / 16, 1023).bit_width(), no_node)
+  Recorder { trace, first_uses: List.filled(constant_count, no_node), table }
 }
 
-internal fn Recorder.record_shape(edit self, edges: [Traced; 4]) {
+internal fn Recorder.finish(take self) -> Trace {
+  var trace = take @trace
+  trace.nodes.shrink_to_fit()
+  trace
+}
+
+// Returns the node for the result of applying `op`.
+internal inline fn Recorder.record(edit self, op: Op, left: Traced, right: Traced) -> NodeId {
+  node = Node { source: :computed(op), left: @node_of(left), right: @node_of(right) }
+  newer = max(node.left, node.right)
+  first = @first_uses[newer]
+  if first == no_node {
+    @first_uses[newer] = NodeId(@trace.nodes.size)
+    return @add(node)
+  }
+
+  if @trace.nodes[first] == node { first } else { @intern(node) }
+}
+
+internal inline fn Recorder.record_shape(edit self, edges: [Traced; 4]) {
   nodes = [@node_of(edges[0]), @node_of(edges[1]), @node_of(edges[2]), @node_of(edges[3])]
   @trace.edges.push(nodes)
 }
 
-internal fn Recorder.record_steering(edit self, number: Traced) {
-  if number.node != no_node { @trace.nodes[number.node].steers = true }
-}
-
-fn Recorder.node_of(edit self, number: Traced) -> NodeId {
+inline fn Recorder.node_of(edit self, number: Traced) -> NodeId {
   if number.node != no_node { return number.node }
-
-  // A literal's bits go in `left`, which sets it apart from the others in the table.
-  @intern(Node { source: :literal, left: u32.wrap(number.value) }, number.value)
+  @intern(Node { source: :literal, left: u32.wrap(number.value) })
 }
 
-fn Recorder.intern(edit self, node: Node, value: Number) -> NodeId {
-  slot = @slot_for(node)
-  if @table[slot] != no_node { return @table[slot] }
-
-  id = NodeId(@trace.nodes.size)
+inline fn Recorder.add(edit self, node: Node) -> NodeId {
   @trace.nodes.push(node)
-  @trace.values.push(value)
-  @table[slot] = id
-  if @trace.nodes.size > @table.size / 2 { @grow_table() }
-  id
+  @first_uses.push(no_node)
+  NodeId(@trace.nodes.size - 1)
 }
 
-// Returns the slot that has a node like this one, or else the empty slot where it belongs.
-fn Recorder.slot_for(self, node: Node) -> Int {
+fn Recorder.intern(edit self, node: Node) -> NodeId {
   mask = @table.size - 1
   var slot = hash(node) & mask
   while @table[slot] != no_node {
-    other = @trace.nodes[@table[slot]]
-    if other.left == node.left and other.right == node.right and other.source == node.source {
-      break
-    }
-
+    if @trace.nodes[@table[slot]] == node { return @table[slot] }
     slot = (slot + 1) & mask
   }
 
-  slot
+  id = @add(node)
+  @table[slot] = id
+  @table_load += 1
+  if @table_load > @table.size / 2 { @grow_table() }
+  id
 }
 
 fn Recorder.grow_table(edit self) {
-  @table = List.filled(max(2 << @trace.nodes.size.bit_width(), 256), no_node)
-  for id, node in @trace.nodes {
-    if node.source is not :constant { @table[@slot_for(node)] = NodeId(id) }
+  var table = List.filled(@table.size * 2, no_node)
+  mask = table.size - 1
+  for id in @table {
+    if id == no_node { continue }
+    var slot = hash(@trace.nodes[id]) & mask
+    while table[slot] != no_node { slot = (slot + 1) & mask }
+    table[slot] = id
   }
+
+  @table = table
 }
 
-fn hash(node: Node) -> Int {
+inline fn hash(node: Node) -> Int {
   kind: u64 = if node.source is :computed(op) { u64(Int(op)) + 1 } else { 0 }
   mixed = (((u64(node.left) << 32) | u64(node.right)) +% (kind << 58)) *% 0x9e37_79b9_7f4a_7c15
   Int(((mixed ^ (mixed >> 32)) *% 0x9e37_79b9_7f4a_7c15) >> 32)

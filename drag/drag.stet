@@ -3,29 +3,26 @@ import ../machine/drawing { Scene }
 import ../machine/script { Constant }
 import ../machine/shapes { Shift }
 import ../machine/trace { Trace }
-import ./formula { Formula, formulas_for }
+import ./formula { formulas_for }
 import ./grip { Effort, Grip }
+import ./listing { Listing }
 import ./offers { Edit, Offers, Refusal, rank }
-import ./patch { Sources }
 import ./solver { Setting, Solver, Workspace }
 
-// A constant that the edge came from.
-data Handle { constant: Constant, formula: Formula }
-
-// A drag keeps the layout as it was when the edge was grabbed, and never changes it. It has a
-// solver for each handle.
+// A drag keeps the layout as it was when the edge was grabbed, and never changes it. Its handles
+// are the constants that the edge came from, and it has a solver for each.
 pub type Drag {
   pub readonly grip: Grip,
   setting: Setting,
-  handles: List<Handle>,
+  handles: List<Constant>,
   solvers: List<Solver>,
   workspace: Workspace,
-  sources: Sources,
+  listing: Listing,
 }
 
 // Whether each constant that the drag may offer is one of these, with the same value and lock.
 pub spec fn Drag.has_only(self, constants: [Constant]) -> Bool {
-  every handle in @handles { constants.has(handle.constant) }
+  every handle in @handles { constants.has(handle) }
 }
 
 // Does the work that's the same for every move.
@@ -36,23 +33,20 @@ pub fn start(
   grip: Grip,
   effort: Effort,
 ) -> Drag {
-  var handles = List<Handle>()
-  for formula in take formulas_for(
-    trace,
-    scene.drawing.registers,
-    trace.edges[grip.shape][Int(grip.edge)],
-  ) {
-    handles.push(Handle { constant: constants[formula.constant], formula })
+  var handles = List<Constant>(), solvers = List<Solver>()
+  root = trace.edges[grip.shape][Int(grip.edge)]
+  for formula in take formulas_for(trace, scene.drawing.registers, root) {
+    handles.push(constants[formula.constant])
+    solvers.push(Solver.new(formula))
   }
 
-  solvers = handles.map(_ => Solver.new())
   Drag {
     grip,
     setting: Setting { scene, grip, effort },
     handles,
     solvers,
     workspace: Workspace.new(),
-    sources: Sources.new(),
+    listing: Listing.new(),
   }
 }
 
@@ -65,7 +59,7 @@ pub fn Drag.move_to(edit self, position: Int) -> Offers {
   }
 
   claim every offer in result.edits {
-    @handles.any(handle => handle.constant.name == offer.constant and not handle.constant.is_locked)
+    @handles.any(handle => handle.name == offer.constant and not handle.is_locked)
   }
 
   claim every i in 1..result.edits.size {
@@ -73,53 +67,57 @@ pub fn Drag.move_to(edit self, position: Int) -> Offers {
   }
 
   var edits = List<Edit>(), refusals = List<Refusal>()
-  @sources.clear()
+  @listing.clear()
   for i, handle in @handles {
     match take answer(
       @setting,
       handle,
+      @grip,
       position,
       edit @solvers[i],
       edit @workspace,
-      edits,
-      edit @sources,
+      edit @listing,
     ) {
       :offered(found) => edits.push(found)
       :refused(refusal) => refusals.push(refusal)
     }
   }
 
+  @listing.finish()
+  for i, edit offer in edits { offer.others = @listing.take_list(i) }
   rank(edit edits, @grip.from)
   Offers { edits, refusals }
 }
 
 type Answer = offered(Edit) | refused(Refusal)
 
+// An edit's other shapes are left in the listing.
 fn answer(
   setting: Setting,
-  handle: Handle,
+  constant: Constant,
+  grip: Grip,
   position: Int,
   edit solver: Solver,
   edit workspace: Workspace,
-  earlier: [Edit],
-  edit sources: Sources,
+  edit listing: Listing,
 ) -> Answer {
-  constant = handle.constant
   if constant.is_locked {
     return :refused(Refusal { constant: constant.name, reason: :locked })
   }
 
-  match solver.solve(setting, handle.formula, position, edit workspace) {
+  match solver.solve(setting, position, edit workspace) {
     :refused(reason, gave_up) => :refused(Refusal { constant: constant.name, reason, gave_up })
     :lands(value) => {
-      shape = setting.grip.shape
       patch = workspace.replay.patch(setting.scene.drawing.value)
+      dragged = Shift { shape: grip.shape, to: patch.shape(grip.shape) }
+      if not grip.has_landed(dragged.to, position) { panic("a solver only finds values that land") }
+      listing.add(patch, except: grip.shape)
       :offered(Edit {
         constant: constant.name,
         from: constant.value,
         to: value,
-        dragged: Shift { shape, to: patch.shape(shape) },
-        others: patch.shifts(shape, earlier, edit sources),
+        dragged,
+        others: [],
       })
     }
   }

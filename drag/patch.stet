@@ -5,7 +5,6 @@ import ../machine/program { Span }
 import ../machine/repeats { Repeat }
 import ../machine/shapes { Shape, Shift }
 import ../machine/slide { Offset, scaled, slid }
-import ./offers { Edit }
 
 pub type Change =
   | slid(Offset)       // The offset isn't zero.
@@ -36,53 +35,14 @@ pub fn Patch.shape(self, shape: u32) -> Shape {
   }
 }
 
-// Where the shifts of some shapes that slid can be found, in the `others` of one of a move's edits.
-data Source { shapes: Span, edit_at: u32, shift_at: u32 }
-
-// The edits of one move tend to slide the same shapes by the same offset, and it's several times
-// faster to copy their shifts than to make them again. This has the longest run for each offset.
-pub type Sources { longest: Map<Offset, Source> = Map() }
-
-pub fn Sources.new() -> Sources { Sources {} }
-pub fn Sources.clear(edit self) { @longest.clear() }
-
-// A run that's shorter than this isn't worth looking for.
-const worth_copying = 24
-
-// Lists the shapes that would be different, but for one. `earlier` has the edits that `sources`
-// refers to, which left out the same shape, and the result has to become the next one's `others`.
-pub fn Patch.shifts(self, except: u32, earlier: [Edit], edit sources: Sources) -> List<Shift> {
-  var shifts = List<Shift>()
-  shifts.reserve_exact(@pieces.sum(piece => Int(piece.shapes.size())))
-  for piece in @pieces {
-    var shapes = piece.shapes
-    if shapes.size() >= worth_copying and piece.change is :slid(offset) {
-      here = Source { shapes, edit_at: u32(earlier.size), shift_at: u32(shifts.size) }
-      edit source = sources.longest.get_or_insert(offset, here)
-      shared = Span {
-        start: max(shapes.start, source.shapes.start),
-        end: min(shapes.end, source.shapes.end),
-      }
-
-      if source.edit_at < earlier.size and shared.start < shared.end {
-        @add_span(edit shifts, piece, Span { ..shapes, end: shared.start }, except)
-        first = source.shift_at + count_without(Span { ..source.shapes, end: shared.start }, except)
-        shifts.extend(earlier[source.edit_at].others[first..][..count_without(shared, except)])
-        shapes.start = shared.end
-      }
-
-      if here.shapes.size() > source.shapes.size() { source = here }
-    }
-
-    @add_span(edit shifts, piece, shapes, except)
-  }
-
-  shifts
-}
-
-fn count_without(shapes: Span, except: u32) -> u32 { shapes.size() - u32(Int(shapes.has(except))) }
-
-inline fn Patch.add_span(self, edit shifts: List<Shift>, piece: Piece, shapes: Span, except: u32) {
+// Adds the shifts of some of a piece's shapes, but for one.
+pub inline fn Patch.add_span(
+  self,
+  edit shifts: List<Shift>,
+  piece: Piece,
+  shapes: Span,
+  except: u32,
+) {
   var rest = shapes
   if shapes.has(except) {
     @add_shifts(edit shifts, piece, Span { ..shapes, end: except })

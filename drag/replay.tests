@@ -8,12 +8,14 @@ import ../machine/script { Script }
 import ../machine/shapes { Shift }
 import ../tests/model { Drawn }
 import ../tests/patterns { random_script }
-import ./patch { Sources }
+import ./listing { Listing }
 import ./plan { Planner }
 
 fn Patch.all_shifts(self, except: u32) -> List<Shift> {
-  var sources = Sources.new()
-  @shifts(except, [], edit sources)
+  var listing = Listing.new()
+  listing.add(self, except)
+  listing.finish()
+  listing.take_list(0)
 }
 
 fn scene_of(script: Script) -> Scene {

@@ -31,22 +31,21 @@ data Settled { positions: Range, verdict: Verdict }
 // What a drag has learned about one constant. A hand goes back over its tracks, so the verdicts
 // that took some work are kept, in order of position. The plan is made when the first value is
 // tried.
-pub type Solver { bands: Bands, plan: Plan? = none, settled: List<Settled> = [] }
+pub type Solver { formula: Formula, bands: Bands, plan: Plan? = none, settled: List<Settled> = [] }
 
-pub fn Solver.new() -> Solver { Solver { bands: Bands.new() } }
+pub fn Solver.new(take formula: Formula) -> Solver { Solver { formula, bands: Bands.new() } }
 
-// Pass the same setting and formula on every call.
+// Pass the same setting on every call.
 pub fn Solver.solve(
   edit self,
   setting: Setting,
-  formula: Formula,
   position: Int,
   edit workspace: Workspace,
 ) -> Verdict {
   at = @settled.partition_point(each => each.positions.most < position)
   if @settled.get(at) is some(known) and known.positions.has(position) {
     :lands(value) = known.verdict else return known.verdict
-    if @objection(setting, formula, value, position, edit workspace) is not none {
+    if @objection(setting, value, position, edit workspace) is not none {
       panic("a value that has landed once lands again")
     }
 
@@ -54,13 +53,13 @@ pub fn Solver.solve(
   }
 
   var positions = Range { least: position, most: position }
-  verdict: Verdict = if formula.is_line() and setting.effort.max_windows >= enough_for_a_line {
-    value = formula.crossing(position) else return :refused(:no_value, false)
+  verdict: Verdict = if @formula.is_line() and setting.effort.max_windows >= enough_for_a_line {
+    value = @formula.crossing(position) else return :refused(:no_value, false)
     if setting.effort.max_tries == 0 { return :refused(:no_value, true) }
-    reason = @objection(setting, formula, value, position, edit workspace) else return :lands(value)
+    reason = @objection(setting, value, position, edit workspace) else return :lands(value)
     :refused(reason, false)
   } else {
-    found = @search(setting, formula, position, edit workspace)
+    found = @search(setting, position, edit workspace)
     positions = workspace.search.alike
     found
   }
@@ -71,24 +70,18 @@ pub fn Solver.solve(
 }
 
 // Tries the values that the trace says would do, nearest first, until one really does.
-fn Solver.search(
-  edit self,
-  setting: Setting,
-  formula: Formula,
-  position: Int,
-  edit workspace: Workspace,
-) -> Verdict {
-  start = setting.scene.drawing.registers[formula.constant]
+fn Solver.search(edit self, setting: Setting, position: Int, edit workspace: Workspace) -> Verdict {
+  start = setting.scene.drawing.registers[@formula.constant]
   workspace.search.begin(start, position, setting.effort.max_windows)
   var nearest = Reason.no_value, tries = 0
   loop {
-    value = match workspace.search.next(formula, edit @bands) {
+    value = match workspace.search.next(@formula, edit @bands) {
       :no_more => return :refused(nearest, false)
       :value(found) if tries < setting.effort.max_tries => found
       :value(_) | :gave_up => return :refused(nearest, true)
     }
 
-    reason = @objection(setting, formula, value, position, edit workspace) else return :lands(value)
+    reason = @objection(setting, value, position, edit workspace) else return :lands(value)
     if tries == 0 { nearest = reason }
     tries += 1
   }
@@ -98,14 +91,13 @@ fn Solver.search(
 fn Solver.objection(
   edit self,
   setting: Setting,
-  formula: Formula,
   value: Number,
   position: Int,
   edit workspace: Workspace,
 ) -> Reason? {
   Setting { scene, grip, .. } = setting
   if @plan is none {
-    @plan = workspace.planner.plan(scene.program.value, scene.drawing.value, formula.constant)
+    @plan = workspace.planner.plan(scene.program.value, scene.drawing.value, @formula.constant)
   }
 
   some(plan) = @plan else panic("the plan has just been made")

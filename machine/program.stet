@@ -101,6 +101,12 @@ pub inline fn Operation.each_written(self, visit: fn(Register)) {
 pub data Span { start: u32, end: u32 }
 
 pub fn Span.size(self) -> u32 { @end - @start }
+
+pub fn Span.overlap(self, other: Span) -> Span {
+  start = max(@start, other.start)
+  Span { start, end: max(start, min(@end, other.end)) }
+}
+
 pub fn Span.has(self, position: u32) -> Bool { @start <= position < @end }
 
 // A program is a row of units. A block is an outermost loop or branch, and any other unit is a few

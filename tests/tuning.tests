@@ -105,3 +105,16 @@ test "a sitting with a small proof sheet gets the plain version's answers" {
     expect_same_drag(edit layout, script, hand.shape, hand.edge, hand.positions, Effort {})
   }
 }
+
+test "edits that slide thousands of the same shapes get the plain version's answers" {
+  var script = Script.new()
+  y = script.variable(0)
+  for n in 0..30 {
+    script.assign(y, y.get().plus(script.constant("gap{n * 7 % 30}", 5)))
+    script.repeat(if n == 29 { 2500 } else { n * 3 }, (edit row, i) => row.draw("dot", i, y, 1, 1))
+  }
+
+  var layout = Layout.new(script)
+  shape = each(100, 3000)
+  expect_same_drag(edit layout, script, shape, :top, [layout.shapes()[shape].top + 2], Effort {})
+}

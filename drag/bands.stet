@@ -1,8 +1,8 @@
 // Keeps the bands that a formula has had, since a band doesn't depend on where the pointer is, and
 // one move's search looks at much the same windows as the last one's.
 //
-// The windows form two trees, one on each side of the constant's value, in which a window's
-// children are its halves. A window that was narrowed for one target is in neither, and isn't kept.
+// The windows form trees, in which a window's children are its halves. There's one on each side of
+// the constant's value, and one for each window that has been narrowed.
 import ../machine/numbers { Number }
 import ./band { Band, Range }
 import ./formula { Formula, Terms }
@@ -20,12 +20,27 @@ type Known = unknown | faults | flat(Number, Number) | sloped(u32)
 // `halves` is the place of the lower half, which the upper follows.
 data Entry { known: Known = :unknown, halves: Place = nowhere }
 
-pub type Bands { entries: List<Entry> = [], sloped: List<Band> = [] }
+pub type Bands {
+  entries: List<Entry> = [],
+  sloped: List<Band> = [],
+  narrowed: Map<(Number, Number), Place> = Map(),
+}
 
 // Past this many windows, more aren't kept. That's far more than a drag by hand looks at.
 const max_entries = 1 << 16
 
+// A narrowed window may not come up again, so it's only kept for a formula of this many steps.
+const worth_keeping = 8
+
 pub fn Bands.new() -> Bands { Bands {} }
+
+// Returns the place of a window that isn't half of another.
+pub fn Bands.place_of(edit self, formula: Formula, window: Range) -> Place {
+  if formula.size() < worth_keeping or @entries.size >= max_entries { return nowhere }
+  place = @narrowed.get_or_insert((Number(window.least), Number(window.most)), Place(@entries.size))
+  if place == @entries.size { @entries.push(Entry {}) }
+  place
+}
 
 // Returns the places of a window's lower and upper halves.
 pub inline fn Bands.halves(edit self, place: Place) -> (Place, Place) {

@@ -67,6 +67,8 @@ inline fn Step.folded(self) -> Linear? {
   Linear { term, scale: try Number.of(scale), offset: try Number.of(offset) }
 }
 
+pub fn Formula.size(self) -> Size { @steps.size }
+
 // Whether the answer is a multiple of the constant, plus an offset, and does depend on it.
 pub fn Formula.is_line(self) -> Bool { @steps.is_empty() and @answer.scale != 0 }
 

@@ -4,7 +4,7 @@
 // to where the band's lines cross it, and cut in half if that didn't gain much.
 import ../machine/numbers { Number, largest, smallest }
 import ./band { Range }
-import ./bands { Bands, Place, above, below, nowhere }
+import ./bands { Bands, Place, above, below }
 import ./formula { Formula, Terms }
 
 pub type Found = value(Number) | no_more | gave_up
@@ -49,13 +49,14 @@ pub fn Search.next(edit self, formula: Formula, edit bands: Bands) -> Found {
     rest = bands.narrow(formula, range, place, @target, edit @alike, edit @terms) else continue
     if range.width() == 0 { return :value(Number(range.least)) }
 
+    rest_place = if rest == range { place } else { bands.place_of(formula, rest) }
     if rest.width() <= range.width() / 2 {
-      side.push(Window { range: rest, place: nowhere })
+      side.push(Window { range: rest, place: rest_place })
       continue
     }
 
     middle = rest.least + rest.width() / 2
-    places = bands.halves(if rest == range { place } else { nowhere })
+    places = bands.halves(rest_place)
     low = Window { range: Range { ..rest, most: middle }, place: places.0 }
     high = Window { range: Range { ..rest, least: middle + 1 }, place: places.1 }
     side.push(if is_lower { low } else { high })

@@ -141,17 +141,26 @@ fn add_repeated(
   require first + before.size <= u32.max_value()
 
   hint.no_inline()
-  var done = 0, from = skipped % period.size, times = skipped / period.size
-  while done < before.size {
-    times += 1
-    offset = scaled(step, times) else panic("a repeat stays narrow")
-    count = min(period.size - from, before.size - done)
-    old_shapes = before[done..][..count]
-    for i, shape in period[from..][..count] {
-      to = slid(shape, offset)
-      if to != old_shapes[i] { shifts.push(Shift { shape: u32(first + done + i), to }) }
+  var offset = scaled(step, skipped / period.size + 1) else panic("a repeat stays narrow")
+  if period is [only] {
+    var to = slid(only, offset)
+    for i, shape in before {
+      if i > 0 { to = slid(to, step) }
+      if to != shape { shifts.push(Shift { shape: u32(first + i), to }) }
     }
 
-    (done, from) = (done + count, 0)
+    return
+  }
+
+  var from = skipped % period.size
+  for i, shape in before {
+    if from == period.size {
+      from = 0
+      for k in 0..4 { offset[k] += step[k] }
+    }
+
+    to = slid(period[from], offset)
+    from += 1
+    if to != shape { shifts.push(Shift { shape: u32(first + i), to }) }
   }
 }

@@ -209,7 +209,8 @@ fn Replay.run_block(edit self, program: Program, drawing: Drawing, number: u32) 
   at = @sheet.shapes.size
   passes_left = program.max_passes - (mark.passes + @extra_passes)
   @sheet.max_shapes = at + room
-  (@sheet.passes_left, @sheet.is_wide, @sheet.drift, @sheet.skipped) = (passes_left, false, 0, none)
+  (@sheet.passes_left, @sheet.is_wide, @sheet.drift) = (passes_left, false, 0)
+  @sheet.skipped.clear()
   match execute(program, program.code_in(unit.code), edit @registers, edit @sheet, edit @watcher) {
     :faults => return :faults
     :too_many_shapes => return :too_many_shapes
@@ -219,13 +220,14 @@ fn Replay.run_block(edit self, program: Program, drawing: Drawing, number: u32) 
   @extra_passes += passes_left - @sheet.passes_left - (next.passes - mark.passes)
   @extra_shapes += @sheet.shapes.size
     - at
-    + (@sheet.skipped?.count else 0)
+    + @sheet.skipped.sum(each => Int(each.count))
     - (next.shapes - mark.shapes)
   if @extra_shapes != 0 { @is_misaligned = true }
   if @is_misaligned { return none }
 
   var rest = Span { start: mark.shapes, end: next.shapes }, rest_at = u32(at)
-  if @sheet.skipped is some(skipped) {
+  for i in 0..@sheet.skipped.size {
+    skipped = @sheet.skipped[i]
     start = rest.start + (skipped.repeat.period.end - rest_at)
     @add_redrawn(Span { ..rest, end: start }, rest_at)
     (rest.start, rest_at) = (start + skipped.count, skipped.repeat.period.end)

@@ -89,13 +89,7 @@ fn Compiler.translate(edit self, code: [Instruction], at: Int) {
       @stack.push(
         if op is :less | :equal {
           is_equality = op is :equal
-          :test(Branch {
-            is_equality,
-            wanted: true,
-            left: left.register,
-            right: right.register,
-            skip: 0,
-          })
+          :test(Branch { is_equality, wanted: true, left: left.register, right: right.register })
         } else {
           :number(@compute(op, left, right, @home_stored_by(code.get(at + 1))))
         }
@@ -110,7 +104,8 @@ fn Compiler.translate(edit self, code: [Instruction], at: Int) {
     :jump_unless(target) => {
       some(:test(test)) = @stack.pop() else panic("a branch follows its comparison")
       end = if code[target - 1] is :jump(exit) { exit } else { target }
-      @open(:branch(test), code[at..end], end)
+      gap = @fresh(@depth()).register
+      @open(:branch(Branch { ..test, gap }), code[at..end], end)
     }
     :jump(_) => {
       edit block = @blocks[@depth()]

@@ -13,7 +13,7 @@ pub type Ending = finished | faults | too_many_shapes
 pub data Sheet {
   shapes: List<Shape> = [],
   // An outermost loop doesn't list the shapes of the passes that it skips.
-  skipped: Skipped? = none,
+  skipped: List<Skipped> = [],
   // A run stops as soon as it has listed more shapes than this.
   max_shapes: Int = Int.max_value(),
   passes_left: Int = 0,
@@ -130,8 +130,9 @@ inline fn run(
         if sheet.shapes.size > sheet.max_shapes { return :too_many_shapes }
       }
       :branch(branch) => {
-        (left, right) = (registers[branch.left], registers[branch.right])
-        holds = if branch.is_equality { left == right } else { left < right }
+        gap = Int(registers[branch.left]) - registers[branch.right]
+        registers[branch.gap] = fit(gap, edit sheet.is_wide) else 0
+        holds = branch.holds(gap)
         note(:chose(holds))
         if holds != branch.wanted { next += branch.skip }
       }

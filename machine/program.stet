@@ -27,8 +27,20 @@ pub data Move { to: Register, from: Register, is_update: Bool = false }
 
 pub data Draw { label: u32, x: Register, y: Register, width: Register, height: Register }
 
-// Skips some operations, unless the comparison comes out as `wanted`.
-pub data Branch { is_equality: Bool, wanted: Bool, left: Register, right: Register, skip: u32 }
+// Skips some operations, unless the comparison comes out as `wanted`. It leaves `left - right` in
+// `gap`, which says how near it came to going the other way.
+pub data Branch {
+  is_equality: Bool,
+  wanted: Bool,
+  left: Register,
+  right: Register,
+  gap: Register = 0,
+  skip: u32 = 0,
+}
+
+pub inline fn Branch.holds(self, gap: Int) -> Bool {
+  if @is_equality { gap == 0 } else { gap < 0 }
+}
 
 // A loop has four registers, from `state`, which these are added to. The last two are for finding
 // where it begins to repeat itself.
@@ -93,7 +105,8 @@ pub inline fn Operation.each_written(self, visit: fn(Register)) {
     :move(move) => visit(move.to)
     :follow(follow) => visit(follow.to)
     :enter_loop(entered) => for i in 0..state_size { visit(entered.state + u32(i)) }
-    :draw(_) | :branch(_) | :skip(_) | :next_pass(_) | :fault => {}
+    :branch(branch) => visit(branch.gap)
+    :draw(_) | :skip(_) | :next_pass(_) | :fault => {}
   }
 }
 
@@ -114,8 +127,9 @@ pub fn Span.has(self, position: u32) -> Bool { @start <= position < @end }
 // which are the variables that it assigns. Both are spans of the program's `listed`.
 pub data Unit { code: Span, is_block: Bool, inputs: Span, outputs: Span }
 
-// `inputs` has what a loop's body reads from before it or from its last pass.
-pub data Loop { inputs: Span, depth: Depth }
+// `inputs` has what a loop's body reads from before it or from its last pass. It `can_stride` if it
+// watches a branch's gap, and has no loop inside it.
+pub data Loop { inputs: Span, depth: Depth, can_stride: Bool }
 
 // `registers` has each literal's value, and zeros elsewhere. `first_readers` has a unit for each
 // constant and `last_readers` has one for each register, outside which no unit reads it.

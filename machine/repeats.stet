@@ -3,12 +3,15 @@
 // A row of tiles is the row above it, moved down. To see that, the loop's inputs are marked after
 // one pass, and compared after a later one. If the body slides by their changes, then the passes
 // between the two are a period, and each period that follows is the one before it, slid once more.
+//
+// Within a row, each tile is the one before it, moved along. That's a stride: a period of one pass,
+// which only lasts until a branch goes another way.
 import ./engine { Sheet }
 import ./numbers { Number, narrow }
 import ./program {
   NextPass, Operation, Program, Span, marked_gap, next_look, pass_count, pass_number,
 }
-import ./slide { Offset, if_narrow, shrinks, slid, slide_through }
+import ./slide { Offset, if_narrow, shrinks, slid, slide_through, times_on_its_side }
 
 // The shapes of a period, which are in a sheet's list, come again and again, moved each time.
 pub data Repeat { period: Span, offset: Offset }
@@ -19,6 +22,9 @@ pub const no_look: Number = -1
 
 // A loop that's shorter than this isn't worth watching.
 pub const shortest_watched = 6
+
+// Nor is a stride of fewer passes worth working out.
+const shortest_stride = 8
 
 // The state of a loop after some pass.
 data Mark {
@@ -42,59 +48,76 @@ pub fn Watcher.look(
   edit sheet: Sheet,
 ) {
   watched = program.loops[current.number]
-  inputs = program.list(watched.inputs)
   @marks.grow_to(watched.depth + 1, Mark {})
   edit mark = @marks[watched.depth]
-  pass = registers[current.state + pass_number]
+  at = Int(current.state)
+  (pass, marked) = (registers[at + pass_number], registers[at + marked_gap])
   gap = Number.of(Int(registers[current.left]) - registers[current.right]) else no_gap
-  if gap != no_gap and gap == registers[current.state + marked_gap] {
-    if skip_periods(program, body, current, mark, edit @changes, edit registers, edit sheet) {
-      registers[current.state + marked_gap] = no_gap
-      registers[current.state + next_look] = no_look
-      return
+  var is_due = pass == registers[at + next_look]
+  if marked != no_gap and gap == marked {
+    if skip(program, body, current, mark, :periods, edit @changes, edit registers, edit sheet) {
+      // Less than a period is left, in which there may be a stride.
+      (registers[at + marked_gap], registers[at + next_look]) = (no_gap, no_look)
+      is_due = watched.can_stride
+        and registers[at + pass_count] - registers[at + pass_number] > shortest_stride
+    } else {
+      mark.tries_left -= 1
+      if mark.tries_left == 0 { registers[at + marked_gap] = no_gap }
     }
-
-    mark.tries_left -= 1
-    if mark.tries_left == 0 { registers[current.state + marked_gap] = no_gap }
   }
 
-  if pass != registers[current.state + next_look] { return }
+  if not is_due { return }
 
   // A loop may take a while to settle, so it's marked again, less and less often.
-  registers[current.state + marked_gap] = gap
-  registers[current.state + next_look] = Number.of(Int(pass) * 64) else no_look
-  (mark.pass, mark.shapes, mark.passes_left) = (pass, sheet.shapes.size, sheet.passes_left)
-  mark.tries_left = if current.left == current.right { 1 } else { 3 + Int(pass).bit_width() }
+  now = Int(registers[at + pass_number])
+  registers[at + next_look] = Number.of(now * 32) else no_look
+  if watched.can_stride and marked != no_gap and now == mark.pass + 1 {
+    if times_on_its_side(registers[current.left], Int(gap) - marked) >= shortest_stride {
+      _ = skip(program, body, current, mark, :stride, edit @changes, edit registers, edit sheet)
+    }
+
+    return
+  }
+
+  if watched.can_stride { registers[at + next_look] = Number.of(now + 1) else no_look }
+  registers[at + marked_gap] = gap
+  (mark.pass, mark.shapes, mark.passes_left) = (now, sheet.shapes.size, sheet.passes_left)
+  mark.tries_left = if current.left == current.right { 1 } else { 3 + now.bit_width() }
   mark.inputs.clear()
-  for input in inputs { mark.inputs.push(registers[input]) }
+  for input in program.list(watched.inputs) { mark.inputs.push(registers[input]) }
 }
 
-// Returns false if the passes since the mark aren't a period. It stops short of any fault, and
-// leaves that for the engine to meet.
-fn skip_periods(
+type Skip = periods | stride
+
+// Returns false if the passes since the mark don't repeat. It stops short of any fault, and leaves
+// that for the engine to meet.
+fn skip(
   program: Program,
   body: [Operation],
   current: NextPass,
   mark: Mark,
+  kind: Skip,
   edit changes: [Number],
   edit registers: [Number],
   edit sheet: Sheet,
 ) -> Bool {
   watched = program.loops[current.number]
   inputs = program.list(watched.inputs)
-  pass = Int(registers[current.state + pass_number])
+  at = Int(current.state)
+  (pass, count) = (Int(registers[at + pass_number]), Int(registers[at + pass_count]))
   period = pass - mark.pass
   if sheet.is_wide or period <= 0 { return false }
   for i, input in inputs {
     changes[input] = if_narrow(Int(registers[input]) - mark.inputs[i]) else return false
   }
 
-  sliding = slide_through(body, watched.depth, registers, edit changes) else return false
+  sliding = slide_through(body, watched.depth, registers, edit changes, has_gaps: kind is :stride)
+    else return false
   offset = sliding.offset else return false
   if shrinks(offset) { return false }
 
   (shapes, passes) = (sheet.shapes.size - mark.shapes, mark.passes_left - sheet.passes_left)
-  var times = (registers[current.state + pass_count] - pass) / period
+  var times = min((count - pass) / period, sliding.most_times)
   times = most_within(times, shapes, sheet.max_shapes - sheet.shapes.size)
   times = most_within(times, passes, sheet.passes_left)
   times = most_within(times, sliding.reach, narrow - 1 - sheet.drift)
@@ -103,12 +126,14 @@ fn skip_periods(
     registers[input] = Number(registers[input] + times * changes[input])
   }
 
-  registers[current.state + pass_number] = Number(pass + times * period)
+  registers[at + pass_number] = Number(pass + times * period)
   sheet.passes_left -= times * passes
   sheet.drift += times * sliding.reach
-  if watched.depth > 0 {
-    for at in mark.shapes..mark.shapes + times * shapes {
-      sheet.shapes.push(slid(sheet.shapes[at], offset))
+
+  // The shapes have to be listed if they may be part of a longer period.
+  if watched.depth > 0 or (kind is :stride and count - (pass + times) > times) {
+    for from in mark.shapes..mark.shapes + times * shapes {
+      sheet.shapes.push(slid(sheet.shapes[from], offset))
     }
   } else if times * shapes > 0 {
     repeat = Repeat {
@@ -116,8 +141,9 @@ fn skip_periods(
       offset,
     }
 
-    sheet.skipped = Skipped { repeat, count: u32(times * shapes) }
+    sheet.skipped.push(Skipped { repeat, count: u32(times * shapes) })
     sheet.max_shapes -= times * shapes
+    registers[at + marked_gap] = no_gap
   }
 
   true

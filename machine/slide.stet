@@ -68,21 +68,29 @@ pub inline fn reach_of(offset: Offset) -> Int {
   reach
 }
 
-// `offset` is how each shape moves, unless they differ. Nothing moves further than `reach`.
-pub data Sliding { reach: Int, offset: Offset? }
+// `offset` is how each shape moves, unless they differ. Nothing moves further than `reach`. The
+// inputs can move by up to `most_times` their changes before a branch goes another way.
+pub data Sliding { reach: Int, offset: Offset?, most_times: Int }
 
 // Says whether some code would take the same path if its inputs moved, with each of its registers
 // moving by the same amount all the way through. It reads the inputs' changes from `changes`, and
 // writes the other registers' there. The code has `depth` blocks around it, and `values` has the
 // registers that those leave alone.
+//
+// With `has_gaps`, the code has no loops, and `values` has the gaps that its branches left when it
+// was last run. Only the path that it took then matters, and a branch's two sides may move apart.
 pub fn slide_through(
   code: [Operation],
   depth: Depth,
   values: [Number],
   edit changes: [Number],
+  has_gaps: Bool = false,
 ) -> Sliding? {
-  var reach = 0, shared: Offset = [0; 4], draws = 0, is_shared = true
-  for operation in code {
+  var reach = 0, shared: Offset = [0; 4], draws = 0, is_shared = true, most_times = Int.max_value()
+  var next: Size = 0
+  while next < code.size {
+    operation = code[next]
+    next += 1
     match operation {
       :add(step) | :compute(step) => {
         right = Moving {
@@ -104,18 +112,34 @@ pub fn slide_through(
         shared = offset
         draws += 1
       }
-      :branch(branch) => if changes[branch.left] != changes[branch.right] { return none }
+      :branch(branch) => {
+        drift = Int(changes[branch.left]) - changes[branch.right]
+        if has_gaps {
+          most_times = min(most_times, times_on_its_side(values[branch.gap], drift))
+          if branch.holds(values[branch.gap]) != branch.wanted { next += branch.skip }
+        } else if drift != 0 {
+          return none
+        }
+      }
+      :skip(count) => if has_gaps { next += count }
       :enter_loop(entered) => {
         if changes[entered.count] != 0 { return none }
         changes[entered.state + pass_number] = 0
         changes[entered.state + pass_count] = 0
       }
       :follow(_) => return none
-      :skip(_) | :next_pass(_) | :fault => {}
+      :next_pass(_) | :fault => {}
     }
   }
 
-  Sliding { reach, offset: if is_shared { shared } else { none } }
+  Sliding { reach, offset: if is_shared { shared } else { none }, most_times }
+}
+
+// Returns how many times a gap can move by `drift`, and stay on the same side of zero.
+pub fn times_on_its_side(gap: Number, drift: Int) -> Int {
+  if drift == 0 { return Int.max_value() }
+  if gap == 0 { return 0 }
+  if (gap < 0) == (drift < 0) { Int.max_value() } else { (Int(gap).abs() - 1) / drift.abs() }
 }
 
 // Returns false if a variable would move by two different amounts.

@@ -1,6 +1,7 @@
 // Divides a program into units, and indexes which of them read each register.
+import ./numbers { Number }
 import ./program {
-  Depth, EnterLoop, Loop, NextPass, Operation, Program, Register, Span, Unit, pass_count,
+  Compute, Depth, EnterLoop, Loop, NextPass, Program, Register, Span, Unit, pass_count,
 }
 
 // A drag starts work at a unit's start, so a short one wastes less.
@@ -57,47 +58,48 @@ fn add_loops(edit program: Program, block: Span, edit is_seen: [Bool]) {
       :branch(branch) => ends.push(at + 1 + branch.skip)
       :skip(count) => ends[ends.size - 1] += count
       :enter_loop(entered) => {
-        body = Span { start: at + 1, end: at + 1 + entered.size }
-        :next_pass(current) =
-          program.code[body.end] else panic("a loop's body is followed by its end")
-        number = u32(program.loops.size)
-        inputs = list_inputs(edit program, body, edit is_seen)
-        program.loops.push(Loop { inputs, depth: Depth(ends.size) })
-        ends.push(body.end + 1)
-
-        code = program.code_in(body)
-        compared = first_comparison(code)
-
-        // A remainder is measured from a register that stays put.
-        (left, right) = compared
-          else ((first_remainder(code) else entered.state + pass_count), entered.state + pass_count)
-        program.code[body.end] = :next_pass(NextPass { ..current, left, right, number })
-
-        // A first pass that compares is often like no other, as when a row has yet to wrap.
-        if compared is not none {
-          program.code[at] = :enter_loop(EnterLoop { ..entered, first_look: 2 })
-        }
+        add_loop(edit program, at, entered, Depth(ends.size), edit is_seen)
+        ends.push(at + entered.size + 2)
       }
       else => {}
     }
   }
 }
 
-fn first_comparison(code: [Operation]) -> (Register, Register)? {
-  for operation in code {
-    if operation is :branch(branch) { return (branch.left, branch.right) }
-    if operation is :compute(step) and step.op is :min | :max { return (step.left, step.right) }
+fn add_loop(
+  edit program: Program,
+  at: u32,
+  entered: EnterLoop,
+  depth: Depth,
+  edit is_seen: [Bool],
+) {
+  body = Span { start: at + 1, end: at + 1 + entered.size }
+  inputs = list_inputs(edit program, body, edit is_seen)
+  code = program.code_in(body)
+  comparison =
+    code.first_where(each => each is :branch(_) | :compute(Compute { op: :min | :max, .. }))
+  remainder = code.first_where(each => each is :compute(Compute { op: :remainder, .. }))
+
+  // What has no other side is measured from a register that stays put.
+  still = entered.state + pass_count
+  (left, right) = match comparison else remainder {
+    some(:branch(branch)) => (branch.gap, still)
+    some(:compute(step)) => if step.op is :remainder {
+      (step.to, still)
+    } else {
+      (step.left, step.right)
+    }
+    else => (still, still)
   }
 
-  none
-}
-
-fn first_remainder(code: [Operation]) -> Register? {
-  for operation in code {
-    if operation is :compute(step) and step.op is :remainder { return step.to }
-  }
-
-  none
+  // A first pass that compares is often like no other, as when a row has yet to wrap.
+  first_look: Number = if comparison is none { 1 } else { 2 }
+  can_stride = comparison is some(:branch(_)) and not code.any(each => each is :enter_loop(_))
+  number = u32(program.loops.size)
+  program.loops.push(Loop { inputs, depth, can_stride })
+  program.code[at] = :enter_loop(EnterLoop { ..entered, first_look })
+  program.code[body.end] =
+    :next_pass(NextPass { state: entered.state, size: entered.size, left, right, number })
 }
 
 // Lists the registers that some code reads or assigns, and doesn't make for itself. `is_seen` is

@@ -157,7 +157,8 @@ pub fn Layout.apply(edit self, offer: Edit) fails Problem | Fault {
   }
 
   claim if succeeds {
-    @shapes() == draw(@source.value, @program.value, values_of(@constants)).shapes
+    @shapes()
+      == draw(@source.value, @program.value, values_of(@constants), (old self).shapes().size).shapes
   }
 
   claim if succeeds { @shapes().size == (old self).shapes().size }
@@ -173,8 +174,7 @@ pub fn Layout.apply(edit self, offer: Edit) fails Problem | Fault {
   position = @position_of(offer.constant)
   drawing = @draw_with(position, offer.to)
   if drawing.shapes != @preview(offer) { fail Problem.stale_edit }
-  @trace = @trace_of(drawing)
-  @drawing = Frozen.of(drawing)
+  @show(drawing)
   @constants[position].value = offer.to
 }
 
@@ -195,9 +195,7 @@ pub fn Layout.set(edit self, name: Str, value: Int) fails Problem | Fault {
   claim if fails { identical(self, old self) }
 
   position = @position_of(name)
-  drawing = @draw_with(position, value)
-  @trace = @trace_of(drawing)
-  @drawing = Frozen.of(drawing)
+  @show(@draw_with(position, value))
   @constants[position].value = value
 }
 
@@ -206,13 +204,24 @@ fn Layout.draw_with(self, position: Size, value: Int) -> Drawing {
   if @constants[position].is_locked { fail Problem.locked(@constants[position].name) }
   var values = values_of(@constants)
   values[position] = Number.of(value) else fail Fault.out_of_range
-  draw(@source.value, @program.value, values)
+  draw(@source.value, @program.value, values, @drawing.shapes.size)
 }
 
-// A run that takes the same path as the last one has the same trace.
-fn Layout.trace_of(self, drawing: Drawing) -> Frozen<Trace> {
-  if drawing.path == @drawing.path { return @trace }
-  Frozen.of(run.trace_run(@source.value, drawing.registers[..@constants.size], drawing.shapes.size))
+fn Layout.show(edit self, take drawing: Drawing) {
+  // A run that takes the same path as the last one has the same trace.
+  is_same_path = drawing.path == @drawing.path
+  @drawing = Frozen.of(drawing)
+  if is_same_path { return }
+
+  // The old trace goes first, so that the new one can have its memory.
+  node_count = @trace.nodes.size + @trace.nodes.size / 8
+  @trace = Frozen.of(Trace {})
+  values = @drawing.registers[..@constants.size]
+  traced = run.trace_run(@source.value, values, @drawing.shapes.size, Size(node_count)) catch _ {
+    panic("the script has just run without a fault")
+  }
+
+  @trace = Frozen.of(traced)
 }
 
 fn Layout.position_of(self, name: Str) -> Size {

@@ -10,6 +10,6 @@ pub data Effort { max_windows: Size = 2_000, max_tries: Size = 32 }
 pub data Grip { shape: u32, edge: Edge, from: Shape }
 
 // On another path, a different shape may be drawn in the dragged one's turn, which doesn't count.
-pub fn Grip.has_landed(self, shape: Shape, position: Int) -> Bool {
+internal fn Grip.has_landed(self, shape: Shape, position: Int) -> Bool {
   shape.at(@edge) == position and shape.label == @from.label
 }

@@ -39,7 +39,8 @@ pub fn Listing.clear(edit self) {
 pub fn Listing.add(edit self, patch: Patch, except: u32) {
   place = u32(@lists.size)
   var shifts = List<Shift>()
-  shifts.reserve_exact(patch.pieces.sum(piece => Int(piece.shapes.size())))
+  most = patch.pieces.sum(piece => Int(piece.shapes.size()))
+  shifts.reserve_exact(most)
   for number, piece in patch.pieces {
     var shapes = piece.shapes
     if shapes.size() >= worth_copying and piece.change is :slid(offset) {
@@ -71,6 +72,8 @@ pub fn Listing.add(edit self, patch: Patch, except: u32) {
     patch.add_span(edit shifts, piece, shapes, except)
   }
 
+  // Most of what was drawn again may have come out the same.
+  if shifts.size < most / 2 { shifts.shrink_to_fit() }
   @lists.push(shifts)
 }
 

@@ -65,6 +65,7 @@ pub fn compile(script: Script) -> Program {
     max_passes: script.max_passes,
   }
 
+  program.code.shrink_to_fit()
   divide(edit program, compiler.outermost, script.constants.size)
   program
 }

@@ -20,10 +20,14 @@ pub data Drawing {
   marks: List<Mark>,
 }
 
-// Returns what a script draws, given its compiled code and a value for each constant.
-pub fn draw(script: Script, program: Program, constants: [Number]) -> Drawing fails Fault {
+// Returns what a script draws, given its compiled code and a value for each constant. `shape_count`
+// says how much room to set aside.
+pub fn draw(script: Script, program: Program, constants: [Number], shape_count: Size = 0) -> Drawing
+    fails Fault {
   var registers = program.start(constants), sheet = Sheet { passes_left: program.max_passes }
   var marks = List<Mark>(), journal = Journal {}, is_in_doubt = false
+  sheet.shapes.reserve_exact(shape_count)
+  journal.sites.reserve_exact(shape_count)
   marks.reserve_exact(program.units.size + 1)
   for unit in program.units {
     mark = mark_of(program, sheet)
@@ -41,6 +45,8 @@ pub fn draw(script: Script, program: Program, constants: [Number]) -> Drawing fa
 
   if is_in_doubt { check(script, constants) }
   marks.push(mark_of(program, sheet))
+  sheet.shapes.shrink_to_fit()
+  journal.sites.shrink_to_fit()
   Journal { sites, path } = take journal
   Drawing { shapes: take sheet.shapes, sites, path, registers, marks }
 }

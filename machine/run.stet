@@ -21,9 +21,14 @@ pub Fault is Shown {
   }
 }
 
-// Traces a run, given a value for each constant. `shape_count` says how much room to set aside.
-pub fn trace_run(script: Script, constants: [Number], shape_count: Size = 0) -> Trace fails Fault {
-  var recorder = Recorder.new(constants.size, shape_count)
+// Traces a run, given a value for each constant. The counts say how much room to set aside.
+pub fn trace_run(
+  script: Script,
+  constants: [Number],
+  shape_count: Size = 0,
+  node_count: Size = 0,
+) -> Trace fails Fault {
+  var recorder = Recorder.new(constants.size, shape_count, node_count)
   traced = List.filled_by(constants.size, i => Traced { value: constants[i], node: u32(i) })
   execute(script, traced, edit recorder, (edit kept, _, edges) => {
     kept.record_shape(edges)
@@ -51,7 +56,7 @@ pub fn rerun(script: Script, constants: [Number], count: Size) -> List<Shape>? f
 }
 
 fn run_untraced(script: Script, constants: [Number], drew: fn(Shape) -> Bool) {
-  var recorder = Recorder.new(0, 0)
+  var recorder = Recorder.new(0, 0, 0)
   execute(
     script,
     constants.map(value => Traced { value }),

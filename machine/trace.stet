@@ -84,11 +84,14 @@ internal type Recorder {
   table_load: Int = 0,
 }
 
-internal fn Recorder.new(constant_count: Size, shape_count: Size) -> Recorder {
+internal fn Recorder.new(constant_count: Size, shape_count: Size, node_count: Size) -> Recorder {
   var trace = Trace { nodes: List.filled(constant_count, Node { source: :constant }) }
   trace.edges.reserve_exact(shape_count)
+  trace.nodes.reserve_exact(node_count)
+  var first_uses = List.filled(constant_count, no_node)
+  first_uses.reserve_exact(node_count)
   table = List.filled(64 << min(shape_count / 16, 1023).bit_width(), no_node)
-  Recorder { trace, first_uses: List.filled(constant_count, no_node), table }
+  Recorder { trace, first_uses, table }
 }
 
 internal fn Recorder.finish(take self) -> Trace {

@@ -84,7 +84,7 @@ fn Planner.add_stretch(
     operation.each_read(register => leaders = @with_leader(leaders, register))
     is_planned = match leaders {
       :nobody => true
-      :one(leader) if not mark.is_wide => match operation {
+      :one(leader) if mark.wide.is_empty() => match operation {
         :add(step) | :compute(step) => @add_follower(edit plan, drawing, step, leader)
         :draw(draw) => @add_slide(edit plan, draw, shape, leader)
         else => false
@@ -111,8 +111,8 @@ fn Planner.add_block(edit self, edit plan: Plan, program: Program, drawing: Draw
   first = drawing.marks[number].shapes
   code = program.code_in(unit.code)
   if leaders is :one(leader)
-      and not drawing.marks[number].is_wide
-      and slide_through(code, 0, drawing.registers, edit @scales) is some(sliding) {
+      and slide_through(code, 0, drawing.registers, edit @scales) is some(sliding)
+      and drawing.marks[number].lets_slide(@scales) {
     plan.widen(leader, sliding.reach)
     shapes = Span { start: first, end: drawing.marks[number + 1].shapes }
     if sliding.offset is some(offset) {

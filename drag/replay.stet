@@ -183,10 +183,13 @@ fn Replay.redo_block(edit self, program: Program, drawing: Drawing, number: u32)
   }
 
   if not has_moved { return none }
-  if drawing.marks[number].is_wide { return @run_block(program, drawing, number) }
   code = program.code_in(unit.code)
   sliding = slide_through(code, 0, drawing.registers, edit @watcher.changes)
     else return @run_block(program, drawing, number)
+
+  if not drawing.marks[number].lets_slide(@watcher.changes) {
+    return @run_block(program, drawing, number)
+  }
 
   for output in program.list(unit.outputs) {
     @registers[output] = drawing.registers[output] + @watcher.changes[output]

@@ -27,6 +27,7 @@ type Opening = script | branch(Branch) | otherwise(Branch, List<Operation>) | re
 data Block {
   opening: Opening,
   end: Position,
+  count: u32? = none,  // The id of a loop's count, unless that's a literal.
   assigned: List<Position> = [],
   housed: List<Position> = [],
   head: List<Operation> = [],
@@ -115,9 +116,14 @@ fn Compiler.translate(edit self, code: [Instruction], at: Int) {
       @renew_assigned(@depth())
     }
     :enter_loop(entered) => {
-      count = @pop().register
+      count = @pop()
       state = Register(@registers.size)
-      @open(:repeat(EnterLoop { state, count, size: 0 }), code[at..entered.target], entered.target)
+      @open(
+        :repeat(EnterLoop { state, count: count.register, size: 0 }),
+        code[at..entered.target],
+        entered.target,
+      )
+      if @registers[count.register] == 0 { @blocks[@depth()].count = count.id }
     }
     :next_pass(_) => {}
   }
@@ -161,6 +167,13 @@ fn Compiler.compute(edit self, op: Op, left: Value, right: Value, home: Value?) 
   // The steadier factor goes on the right, where a slide looks for it.
   if op is :multiply and left.depth < right.depth { return @compute(op, right, left, home) }
   if @computed.get((op, left.id, right.id)) is some(known) { return known }
+
+  // Inside a loop, its count is at least 1. Saying so lets a division by it be done before the
+  // loop.
+  if op.is_division() and right.depth < @depth() and @blocks.any(block => block.count == right.id) {
+    divisor = @compute(:max, right, @literal(1), none)
+    return @compute(op, left, divisor, home)
+  }
 
   // A branch is often there to keep a divisor from being zero, so the division stays inside it.
   earliest = max(left.depth, right.depth)

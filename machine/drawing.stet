@@ -1,14 +1,19 @@
 // What a run leaves behind: its shapes, and enough to rerun any part of it.
 import ./engine { Journal, Sheet, record }
 import ./numbers { Number }
-import ./program { Program }
+import ./program { Program, Register }
 import ./run { Fault, check }
 import ./script { Script }
 import ./shapes { Shape }
 
 // How one of a program's units ran. The counts are of all that came before it. A block is in doubt
-// if an early computation that it might need has failed.
-pub data Mark { passes: Int, shapes: u32, is_wide: Bool = false, is_in_doubt: Bool = false }
+// if an early computation that it might need has failed. The unit can't slide if that would move
+// one of its `wide` registers.
+pub data Mark { passes: Int, shapes: u32, wide: List<Register> = [], is_in_doubt: Bool = false }
+
+pub fn Mark.lets_slide(self, changes: [Number]) -> Bool {
+  @wide.all(register => changes[register] == 0)
+}
 
 // `sites` says, for each shape, which operation of its unit drew it. Two runs with the same `path`
 // have the same trace. `marks` has an item for each unit, and one more for the end.
@@ -37,9 +42,9 @@ pub fn draw(script: Script, program: Program, constants: [Number], shape_count: 
       panic("compiled code only faults if the script does")
     }
 
-    marks.push(Mark { ..mark, is_wide: sheet.is_wide, is_in_doubt: sheet.is_in_doubt })
+    marks.push(Mark { ..mark, wide: journal.wide.keys(), is_in_doubt: sheet.is_in_doubt })
     is_in_doubt = is_in_doubt or sheet.is_in_doubt
-    sheet.is_wide = false
+    journal.wide.clear()
     if unit.is_block { sheet.is_in_doubt = false }
   }
 
@@ -47,7 +52,7 @@ pub fn draw(script: Script, program: Program, constants: [Number], shape_count: 
   marks.push(mark_of(program, sheet))
   sheet.shapes.shrink_to_fit()
   journal.sites.shrink_to_fit()
-  Journal { sites, path } = take journal
+  Journal { sites, path, .. } = take journal
   Drawing { shapes: take sheet.shapes, sites, path, registers, marks }
 }
 

@@ -1,8 +1,9 @@
-// Runs a Program, without tracing it.
+// Runs a Program, Register, without tracing it.
 import hint
 import ./numbers { Number, narrow }
 import ./program {
-  NextPass, Operation, Program, marked_gap, next_look, pass_count, pass_number, state_size,
+  NextPass, Operation, Program, Register, marked_gap, next_look, pass_count, pass_number,
+  state_size,
 }
 import ./repeats { Skipped, Watcher, no_gap, no_look, shortest_watched }
 import ./shapes { Shape }
@@ -26,10 +27,12 @@ pub data Sheet {
   is_in_doubt: Bool = false,
 }
 
-inline fn fit(result: Int, edit is_wide: Bool) -> Number? {
+// `sources` are the registers that would have to move for the result to.
+inline fn fit(result: Int, sources: [Register], edit is_wide: Bool, note: fn(Event)) -> Number? {
   if -narrow < result < narrow { return Number(result) }
   hint.cold_path()
   is_wide = true
+  for source in sources { note(:widened(source)) }
   Number.of(result)
 }
 
@@ -55,8 +58,9 @@ pub fn execute(
 }
 
 // `sites` has, for each shape, the position in the code of the operation that drew it. `path` has
-// each branch's choice and each loop's count.
-pub data Journal { sites: List<u32> = [], path: List<u8> = [] }
+// each branch's choice and each loop's count. A result that wasn't narrow stays put
+// as long as the `wide` registers do.
+pub data Journal { sites: List<u32> = [], path: List<u8> = [], wide: Set<Register> = Set() }
 
 // Runs every pass, and keeps a journal.
 pub fn record(
@@ -75,12 +79,13 @@ pub fn record(
       :drew(site) => journal.sites.push(u32(site))
       :chose(holds) => journal.path.push(u8(Int(holds)))
       :counted(count) => journal.path.put_le32(u32(max(count, 0)))
+      :widened(register) => journal.wide.add(register)
     },
     (_, _, edit _, edit _) => {},
   )
 }
 
-type Event = drew(Int) | chose(Bool) | counted(Number)
+type Event = drew(Int) | chose(Bool) | counted(Number) | widened(Register)
 
 inline fn run(
   code: [Operation],
@@ -97,7 +102,7 @@ inline fn run(
     match operation {
       :add(step) => {
         sum = Int(registers[step.left]) + registers[step.right]
-        registers[step.to] = fit(sum, edit sheet.is_wide) else {
+        registers[step.to] = fit(sum, [step.to], edit sheet.is_wide, note) else {
           if not step.is_early { return :faults }
           sheet.is_in_doubt = true
           0
@@ -105,7 +110,7 @@ inline fn run(
       }
       :compute(step) => {
         exact = step.op.exact(registers[step.left], registers[step.right]) else Int.max_value()
-        registers[step.to] = fit(exact, edit sheet.is_wide) else {
+        registers[step.to] = fit(exact, [step.to], edit sheet.is_wide, note) else {
           if not step.is_early { return :faults }
           sheet.is_in_doubt = true
           0
@@ -122,8 +127,10 @@ inline fn run(
       :draw(draw) => {
         (left, top) = (registers[draw.x], registers[draw.y])
         (width, height) = (registers[draw.width], registers[draw.height])
-        right = fit(Int(left) + width, edit sheet.is_wide) else return :faults
-        bottom = fit(Int(top) + height, edit sheet.is_wide) else return :faults
+        right =
+          fit(Int(left) + width, [draw.x, draw.width], edit sheet.is_wide, note) else return :faults
+        bottom = fit(Int(top) + height, [draw.y, draw.height], edit sheet.is_wide, note)
+          else return :faults
         if (width | height) < 0 { return :faults }
         sheet.shapes.push(Shape { label: draw.label, left, top, right, bottom })
         note(:drew(next - 1))
@@ -131,7 +138,7 @@ inline fn run(
       }
       :branch(branch) => {
         gap = Int(registers[branch.left]) - registers[branch.right]
-        registers[branch.gap] = fit(gap, edit sheet.is_wide) else 0
+        registers[branch.gap] = fit(gap, [], edit sheet.is_wide, note) else 0
         holds = branch.holds(gap)
         note(:chose(holds))
         if holds != branch.wanted { next += branch.skip }

@@ -118,3 +118,49 @@ test "edits that slide thousands of the same shapes get the plain version's answ
   shape = each(100, 3000)
   expect_same_drag(edit layout, script, shape, :top, [layout.shapes()[shape].top + 2], Effort {})
 }
+
+// Compares drags of every edge of the first and last shapes.
+fn expect_same_at_the_ends(script: Script) {
+  var layout = Layout.new(script)
+  shape = each(0, layout.shapes().size - 1)
+  edge = each(Edge.all)
+  from = Int(layout.shapes()[shape].at(edge))
+  positions = [1, -1, 2, 7, -30, 150, 400, 1 << 30, 1].map(change => from + change)
+  expect_same_drag(edit layout, script, shape, edge, positions, Effort {})
+}
+
+test "a division by zero only faults once it's reached" {
+  var script = Script.new()
+  n = script.constant("n", 0)
+  width = script.constant("width", 500)
+  script.draw("frame", n, 0, width, 1)
+  script.repeat(n, (edit s, i) => s.assign(s.variable(0), width.over(n).times(i)))
+  script.repeat(n.minus(5), (edit s, _) => s.assign(s.variable(0), width.over(n.mod(7))))
+  script.when(width.less_than(480), (edit s) => s.assign(s.variable(0), width.times(1 << 23)))
+  script.draw("dot", width.over(2), n, 1, 1)
+  expect_same_at_the_ends(script)
+}
+
+test "a loop with numbers near the end of their range only slides if those stay put" {
+  var script = Script.new()
+  x = script.constant("x", 5)
+  y = script.constant("y", 5)
+  seed = script.variable(1)
+  script.repeat(20, (edit s, i) => {
+    s.assign(seed, seed.get().times(16_807).mod(127_763))
+    s.assign(s.variable(0), y.plus(i).plus((1 << 31) - 100))
+    s.draw("dot", x.plus(seed.get().mod(100)), y, 1, 1)
+  })
+
+  expect_same_at_the_ends(script)
+}
+
+test "a loop whose shapes shrink or run out of range faults at the same pass" {
+  var script = Script.new()
+  size = script.constant("size", 60)
+  step = script.constant("step", 3)
+  script.draw("frame", step, 0, size, 1)
+  script.repeat(40, (edit s, i) => s.draw("ring", i, i, size.minus(i), 9))
+  script.repeat(40, (edit s, i) => s.draw("dot", step.times(200_000).times(i), 0, 1, 1))
+  expect_same_at_the_ends(script)
+}

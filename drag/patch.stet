@@ -1,5 +1,4 @@
 // Describes how a drawing would change, in far less space than a list of its shifts.
-import hint
 import ../machine/drawing { Drawing }
 import ../machine/program { Span }
 import ../machine/repeats { Repeat }
@@ -87,11 +86,9 @@ fn Patch.add_shifts(self, edit shifts: List<Shift>, piece: Piece, span: Span) {
   }
 }
 
-// Each of these loops has a function of its own, so that its numbers stay in registers.
 fn add_slid(edit shifts: List<Shift>, first: u32, before: [Shape], offset: Offset) {
   require first + before.size <= u32.max_value()
 
-  hint.no_inline()
   if offset[0] == 0 and offset[2] == 0 {
     for i, shape in before {
       shifts.push(Shift { shape: u32(first + i), to: slid(shape, [0, offset[1], 0, offset[3]]) })
@@ -112,7 +109,6 @@ fn add_slid_by_site(
 ) {
   require first + before.size <= u32.max_value(), sites.size == before.size
 
-  hint.no_inline()
   for i, shape in before {
     offset = offsets[sites[i]]
     if (offset[0] | offset[1] | offset[2] | offset[3]) != 0 {
@@ -124,7 +120,6 @@ fn add_slid_by_site(
 fn add_changed(edit shifts: List<Shift>, first: u32, before: [Shape], after: [Shape]) {
   require first + before.size <= u32.max_value(), after.size == before.size
 
-  hint.no_inline()
   for i, to in after {
     if to != before[i] { shifts.push(Shift { shape: u32(first + i), to }) }
   }
@@ -140,7 +135,6 @@ fn add_repeated(
 ) {
   require first + before.size <= u32.max_value()
 
-  hint.no_inline()
   var offset = scaled(step, skipped / period.size + 1) else panic("a repeat stays narrow")
   if period is [only] {
     var to = slid(only, offset)

@@ -165,15 +165,21 @@ fn Compiler.home_stored_by(self, next: Instruction?) -> Value? {
 
 fn Compiler.compute(edit self, op: Op, left: Value, right: Value, home: Value?) -> Value {
   // The steadier factor goes on the right, where a slide looks for it.
-  if op is :multiply and left.depth < right.depth { return @compute(op, right, left, home) }
-  if @computed.get((op, left.id, right.id)) is some(known) { return known }
+  if op is :multiply and left.depth < right.depth { return @place(op, right, left, home) }
 
   // Inside a loop, its count is at least 1. Saying so lets a division by it be done before the
   // loop.
   if op.is_division() and right.depth < @depth() and @blocks.any(block => block.count == right.id) {
-    divisor = @compute(:max, right, @literal(1), none)
-    return @compute(op, left, divisor, home)
+    divisor = @place(:max, right, @literal(1), none)
+    return @place(op, left, divisor, home)
   }
+
+  @place(op, left, right, home)
+}
+
+// Adds a computation to the outermost block that can have it, unless it's there already.
+fn Compiler.place(edit self, op: Op, left: Value, right: Value, home: Value?) -> Value {
+  if @computed.get((op, left.id, right.id)) is some(known) { return known }
 
   // A branch is often there to keep a divisor from being zero, so the division stays inside it.
   earliest = max(left.depth, right.depth)

@@ -1,5 +1,4 @@
 // Runs a Program, Register, without tracing it.
-import hint
 import ./numbers { Number, narrow }
 import ./program {
   NextPass, Operation, Program, Register, marked_gap, next_look, pass_count, pass_number,
@@ -30,7 +29,6 @@ pub data Sheet {
 // `sources` are the registers that would have to move for the result to.
 inline fn fit(result: Int, sources: [Register], edit is_wide: Bool, note: fn(Event)) -> Number? {
   if -narrow < result < narrow { return Number(result) }
-  hint.cold_path()
   is_wide = true
   for source in sources { note(:widened(source)) }
   Number.of(result)
@@ -44,7 +42,6 @@ pub fn execute(
   edit sheet: Sheet,
   edit watcher: Watcher,
 ) -> Ending {
-  hint.no_inline()
   run(
     code,
     edit registers,
@@ -69,7 +66,6 @@ pub fn record(
   edit sheet: Sheet,
   edit journal: Journal,
 ) -> Ending {
-  hint.no_inline()
   run(
     code,
     edit registers,

@@ -1,6 +1,5 @@
 // The plain version of a run, which the tuned one is compared with. It shares only the script's
 // code and the arithmetic with the package.
-import arrays
 import ./numbers { Number, Op }
 import ./run { Fault }
 import ./script { Script }
@@ -66,7 +65,15 @@ fn Machine.execute(edit self, script: Script, constants: [Traced], count: Int?) 
       }
       :draw(label) => {
         edges = @draw(label)
-        if count is none { @run.edges.push(arrays.map(edges, edge => @node_of(edge))) }
+        if count is none {
+          @run.edges.push([
+            @node_of(edges[0]),
+            @node_of(edges[1]),
+            @node_of(edges[2]),
+            @node_of(edges[3]),
+          ])
+        }
+
         if count is some(most) and @run.shapes.size > most { return }
       }
       :jump(target) => next = target

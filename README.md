@@ -83,20 +83,42 @@ settle every question, such as whether `2x mod 10` is ever 3, so `Effort` limits
 constant. A refusal has `gave_up` set if that ran out.
 
 ## Speed
-A move recomputes only the numbers that change, and reruns the script only if a loop's count or a
-branch changes. These are times for one move, from bench/main.stet, on one core.
+A move reruns only the parts of the script that depend on each constant. Shapes that only slide
+aren't computed again, and nor are the passes of a loop that repeat earlier ones. So much of a move's
+time goes into writing the shifts that it returns, at 24 bytes each.
+
+bench/sheet/main.stet times a designer's sitting with a proof sheet of 40 banners, 300 constants and
+10,000 shapes. That's 200 drags of 120 moves, with a preview after each move and an apply after each
+drag.
+
+| Sheet | Shifts in a move | Sitting | Memory |
+|-|-:|-:|-:|
+| Each banner follows the one above it | 94,000 | 4.5 s | 13 MB |
+| Each banner has a fixed place (`pinned`) | 7,000 | 1.3 s | 7 MB |
+| The same, with grids that are loops in loops (`pinned nested`) | 1,800 | 0.6 s | 5 MB |
+| Fixed places, and tiles and cards of uneven sizes (`pinned uneven`) | 7,000 | 3.1 s | 7 MB |
+| Fixed places, and a wall with no branch (`pinned branchless`) | 7,000 | 13 s | 9 MB |
+
+A move with more than about 60,000 shifts may use several cores to write them, and gets the same
+answers. The first row is for four cores, and takes 6 s on one. The rest use only one.
+
+These are times for one move, from bench/main.stet.
 
 | Script | 1,000 shapes | 100,000 shapes |
 |-|-:|-:|
-| A grid, where each of three edits shifts every cell | 0.03 ms | 5 ms |
-| A cursor that runs through every shape | 0.07 ms | 9 ms |
-| A branch that flips on every move | 0.03 ms | 5 ms |
-| Two constants for each shape, and one that they share | 0.06 ms | 7 ms |
-| A row in which the edge depends on a constant from every shape | 14 ms | too slow |
+| A grid, where each of three edits shifts every cell | 0.02 ms | 1.5 ms |
+| A cursor that runs through every shape | 0.01 ms | 1 ms |
+| A branch that flips on every move | 0.005 ms | 0.3 ms |
+| Two constants for each shape, and one that they share | 0.04 ms | 4 ms |
+| A row in which the edge depends on a constant from every shape | 1 ms | too slow |
 
-The last gives an edit for each shape, so its time grows with the square of their number. A full run,
-as in `Layout.new` or `apply`, takes 30 to 110 ms for 100,000 shapes. A trace takes about 30 bytes a
-node, with its index.
+The last gives an edit for each shape, so its time grows with the square of their number.
+`Layout.new` takes 10 to 90 ms for 100,000 shapes. `apply` and `set` only trace the script again if a
+loop's count or a branch has changed. A trace takes 12 bytes a node, and 16 for each shape.
+
+A loop that neither slides nor repeats is run whole, at about 30 ns a pass, even if the constant only
+matters in one of its passes. The whole script is rerun in a few rare cases, such as a change of a
+billion, or one loop gaining the shapes that another loses.
 
 ## What's proved
 - No call on a layout changes a locked constant, and only `unlock` takes a lock off.
@@ -116,6 +138,10 @@ These are compared with a plain interpreter, on random scripts (tests/agreement.
   shapes that it lists. So `apply` accepts it.
 - No value that trial and error finds on the script's present path is missed, unless the refusal
   says `gave_up`.
+
+The package's shortcuts are compared with a plain version that has none, on random scripts and small
+proof sheets (tests/tuning.tests). Every edit, refusal and fault has to be the same, down to when the
+search gives up. The two share their arithmetic, and the bounds in drag/band.stet.
 
 Nothing proves that the package can't panic. It panics on purpose if you use a variable outside its
 block, or a constant that the script doesn't have.

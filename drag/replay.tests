@@ -1,4 +1,4 @@
-import random
+import random { Rng }
 import ../machine/compile { compile }
 import ../machine/drawing { draw }
 import ../machine/numbers { Number }
@@ -8,6 +8,7 @@ import ../machine/script { Script }
 import ../machine/shapes { Shift }
 import ../tests/model { Drawn }
 import ../tests/patterns { random_script }
+import ../tests/wild { wild_program, wild_value }
 import ./listing { Listing }
 import ./plan { Planner }
 
@@ -60,17 +61,15 @@ test "a replay agrees with the model's rerun, however many came before it" (seed
   }
 }
 
-test "a replay of common patterns has the plain rerun's outcome" (seed: Int) {
-  var rng = random.new(seed)
-  script = random_script(edit rng)
+// Replays 20 values, one after another. `choose` is given a constant's value, and picks another.
+fn expect_plain_outcomes(script: Script, edit rng: Rng, choose: fn(Int, edit Rng) -> Int) {
   scene = scene_of(script) catch _ { return }
   before = scene.drawing.shapes
   var replay = Replay.new(), planner = Planner.new()
   for _ in 0..20 {
     constant = rng.below(script.constants.size)
     var constants = script.constants.map(each => Number(each.value))
-    reach = [1, 3, 12, 12, 50, 1000, 1 << 22, 1 << 30][rng.below(8)]
-    constants[constant] += Number(rng.between(-reach, reach))
+    constants[constant] = Number(choose(constants[constant], edit rng))
     plan = planner.plan(scene.program.value, scene.drawing.value, u32(constant))
     outcome = replay.outcome(scene, plan, constants[constant])
     after = plain_run.rerun(script, constants, before.size) catch _ {
@@ -88,5 +87,20 @@ test "a replay of common patterns has the plain rerun's outcome" (seed: Int) {
       == List
         .filled_by(after.size, i => (i, after[i]))
         .filter(((i, to)) => i != except and to != before[i])
+  }
+}
+
+test "a replay of common patterns has the plain rerun's outcome" (seed: Int) {
+  var rng = random.new(seed)
+  expect_plain_outcomes(random_script(edit rng), edit rng, (from, edit dice) => {
+    reach = [1, 3, 12, 12, 50, 1000, 1 << 22, 1 << 30][dice.below(8)]
+    from + dice.between(-reach, reach)
+  })
+}
+
+test "a replay of a wild program has the plain rerun's outcome" (seed: Int) {
+  var rng = random.new(seed)
+  for _ in 0..5 {
+    expect_plain_outcomes(wild_program(edit rng).script(), edit rng, wild_value)
   }
 }

@@ -3,6 +3,7 @@ import dragscript { Edge, Edit, Fault, Layout, Offers, Shape }
 import random { Rng }
 import ./generate { random_program }
 import ./model { Drawn, Picture, Program }
+import ./wild { wild_program }
 
 fn as_drawn(layout: Layout, shape: Shape) -> Drawn {
   Drawn { label: layout.label(shape), edges: [shape.left, shape.top, shape.right, shape.bottom] }
@@ -14,8 +15,8 @@ fn all_drawn(layout: Layout) -> List<Drawn> {
 
 test "a script draws what the model draws, and faults when it does" (seed: Int) {
   var rng = random.new(seed)
-  for _ in 0..10 {
-    program = random_program(edit rng)
+  for n in 0..20 {
+    program = if n < 10 { random_program(edit rng) } else { wild_program(edit rng) }
     if model.draw(program.body, program.constants) is some(expected) {
       expect all_drawn(Layout.new(program.script())) == expected.shapes
     } else {

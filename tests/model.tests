@@ -146,11 +146,15 @@ fn build_block(
           :unequal => a.equal_to(b).negated()
         }
 
-        script.either(
-          condition,
-          (edit s) => build_block(edit s, yes, constants, locals),
-          (edit s) => build_block(edit s, no, constants, locals),
-        )
+        if no.is_empty() {
+          script.when(condition, (edit s) => build_block(edit s, yes, constants, locals))
+        } else {
+          script.either(
+            condition,
+            (edit s) => build_block(edit s, yes, constants, locals),
+            (edit s) => build_block(edit s, no, constants, locals),
+          )
+        }
       }
     }
   }

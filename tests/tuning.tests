@@ -7,6 +7,7 @@ import ../machine/numbers { Number }
 import ../machine/plain_run { Run, trace_run }
 import ./generate { random_program }
 import ./patterns { random_script }
+import ./wild { wild_program }
 
 // Says what went wrong, in place of the shapes.
 fn shapes_of_plain_run(script: Script) -> Text {
@@ -87,6 +88,11 @@ test "a drag in a random program gets the plain version's answers" (seed: Int) {
 test "a drag in a script of common patterns gets the plain version's answers" (seed: Int) {
   var rng = random.new(seed)
   expect_same_drags(random_script(edit rng), edit rng)
+}
+
+test "a drag in a wild program gets the plain version's answers" (seed: Int) {
+  var rng = random.new(seed)
+  expect_same_drags(wild_program(edit rng).script(), edit rng)
 }
 
 test "a sitting with a small proof sheet gets the plain version's answers" {

@@ -14,7 +14,8 @@ import ./machine/program { Program }
 import ./machine/run
 import ./machine/script
 import ./machine/shapes
-import ./machine/trace { Trace }
+import ./machine/trace { Room, Trace }
+import ./machine/tracer { trace_along }
 
 pub type Number = numbers.Number
 pub type Expr = expr.Expr
@@ -90,9 +91,8 @@ pub fn Layout.new(take source: Script) -> Layout fails Problem | Fault {
   }
 
   program = Frozen.of(compile(source))
-  values = values_of(source.constants)
-  drawing = Frozen.of(draw(source, program.value, values))
-  trace = Frozen.of(run.trace_run(source, values, drawing.shapes.size))
+  drawing = Frozen.of(draw(source, program.value, values_of(source.constants)))
+  trace = Frozen.of(trace_along(source, drawing.path, Room { shapes: drawing.shapes.size }))
   Layout { constants: source.constants, source: Frozen.of(source), program, drawing, trace }
 }
 
@@ -110,7 +110,7 @@ pub fn Layout.label(self, shape: Shape) -> Str { @source.labels[shape.label] }
 // Says how an edge came from the constants, with a line for each constant and each step.
 pub fn Layout.explain(self, shape: Int, edge: Edge) -> List<Text> fails Problem {
   edges = @trace.edges.get(shape) else fail Problem.no_such_shape(shape)
-  explain.explain(@source, @trace.value, @drawing.registers, edges[Int(edge)])
+  explain.explain(@source, @trace.value, @drawing.constants, edges[Int(edge)])
 }
 
 // Returns the number of nodes in the trace, which all of the shapes share.
@@ -157,8 +157,7 @@ pub fn Layout.apply(edit self, offer: Edit) fails Problem | Fault {
   }
 
   claim if succeeds {
-    @shapes()
-      == draw(@source.value, @program.value, values_of(@constants), (old self).shapes().size).shapes
+    @shapes() == run.run(@source.value, values_of(@constants)).shapes
   }
 
   claim if succeeds { @shapes().size == (old self).shapes().size }
@@ -204,7 +203,7 @@ fn Layout.draw_with(self, position: Size, value: Int) -> Drawing {
   if @constants[position].is_locked { fail Problem.locked(@constants[position].name) }
   var values = values_of(@constants)
   values[position] = Number.of(value) else fail Fault.out_of_range
-  draw(@source.value, @program.value, values, @drawing.shapes.size)
+  draw(@source.value, @program.value, values)
 }
 
 fn Layout.show(edit self, take drawing: Drawing) {
@@ -214,14 +213,9 @@ fn Layout.show(edit self, take drawing: Drawing) {
   if is_same_path { return }
 
   // The old trace goes first, so that the new one can have its memory.
-  node_count = @trace.nodes.size + @trace.nodes.size / 8
+  room = Room { shapes: @drawing.shapes.size, nodes: Size(@trace.nodes.size * 9 / 8) }
   @trace = Frozen.of(Trace {})
-  values = @drawing.registers[..@constants.size]
-  traced = run.trace_run(@source.value, values, @drawing.shapes.size, Size(node_count)) catch _ {
-    panic("the script has just run without a fault")
-  }
-
-  @trace = Frozen.of(traced)
+  @trace = Frozen.of(trace_along(@source.value, @drawing.path, room))
 }
 
 fn Layout.position_of(self, name: Str) -> Size {

@@ -35,7 +35,7 @@ pub fn start(
 ) -> Drag {
   var handles = List<Constant>(), solvers = List<Solver>()
   root = trace.edges[grip.shape][Int(grip.edge)]
-  for formula in take formulas_for(trace, scene.drawing.registers, root) {
+  for formula in take formulas_for(trace, scene.drawing.constants, root) {
     handles.push(constants[formula.constant])
     solvers.push(Solver.new(formula))
   }

@@ -8,7 +8,7 @@ import ../machine/engine { Sheet, execute }
 import ../machine/numbers { Number }
 import ../machine/program { Program, Register, Span }
 import ../machine/repeats { Watcher }
-import ../machine/run { rerun }
+import ../machine/run { run }
 import ../machine/shapes { Shape }
 import ../machine/slide { Offset, add_offsets_by_site, if_narrow, scaled, shrinks, slide_through }
 import ./patch { Patch, Piece }
@@ -58,8 +58,9 @@ pub fn Replay.outcome(edit self, scene: Scene, plan: Plan, value: Number) -> Out
 fn Replay.rerun(edit self, scene: Scene) -> Outcome {
   constants = @registers[..scene.script.constants.size]
   count = scene.drawing.shapes.size
-  shapes = rerun(scene.script.value, constants, count) catch _ { return :faults }
-  @sheet.shapes = shapes else return :changes_shape_count
+  ran = run(scene.script.value, constants, max_shapes: count) catch _ { return :faults }
+  if ran.shapes.size != count { return :changes_shape_count }
+  @sheet.shapes = take ran.shapes
   @pieces = [Piece { shapes: Span { start: 0, end: u32(count) }, change: :redrawn(0) }]
   :draws
 }

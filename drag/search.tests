@@ -1,6 +1,7 @@
 import ../machine/expr { Expr, fixed }
-import ../machine/run { trace_run }
+import ../machine/run { run }
 import ../machine/script { Script }
+import ../machine/tracer { trace_along }
 import ./formula { formulas_for }
 
 fn formula_of(start: Number, build: fn(edit Script, Expr) -> Expr) -> Formula {
@@ -8,7 +9,7 @@ fn formula_of(start: Number, build: fn(edit Script, Expr) -> Expr) -> Formula {
   x = script.constant("x", start)
   edge = build(edit script, x)
   script.draw("dot", edge, 0, 0, 0)
-  traced = trace_run(script, [start])
+  traced = trace_along(script, run(script, [start]).path)
   formulas_for(traced, [start], traced.edges[0][0])[0]
 }
 

@@ -71,7 +71,7 @@ pub fn Solver.solve(
 
 // Tries the values that the trace says would do, nearest first, until one really does.
 fn Solver.search(edit self, setting: Setting, position: Int, edit workspace: Workspace) -> Verdict {
-  start = setting.scene.drawing.registers[@formula.constant]
+  start = setting.scene.drawing.constants[@formula.constant]
   workspace.search.begin(start, position, setting.effort.max_windows)
   var nearest = Reason.no_value, tries = 0
   loop {

@@ -2,7 +2,7 @@
 import ./engine { Journal, Sheet, record }
 import ./numbers { Number }
 import ./program { Program, Register }
-import ./run { Fault, check }
+import ./run { Fault, Run, run }
 import ./script { Script }
 import ./shapes { Shape }
 
@@ -15,45 +15,65 @@ pub fn Mark.lets_slide(self, changes: [Number]) -> Bool {
   @wide.all(register => changes[register] == 0)
 }
 
-// `sites` says, for each shape, which operation of its unit drew it. Two runs with the same `path`
-// have the same trace. `marks` has an item for each unit, and one more for the end.
+// `path` is the way that the script went, as in a `Run`. `sites` says, for each shape, which
+// operation of its unit drew it. `marks` has an item for each unit, and one more for the end.
 pub data Drawing {
+  constants: List<Number>,
   shapes: List<Shape>,
-  sites: List<u32>,
   path: List<u8>,
+  sites: List<u32>,
   registers: List<Number>,
   marks: List<Mark>,
 }
 
-// Returns what a script draws, given its compiled code and a value for each constant. `shape_count`
-// says how much room to set aside.
-pub fn draw(script: Script, program: Program, constants: [Number], shape_count: Size = 0) -> Drawing
-    fails Fault {
+// Returns what a script draws, given its compiled code and a value for each constant. The script's
+// own code says what that is, and the compiled code is run for what a drag needs.
+pub fn draw(script: Script, program: Program, take constants: List<Number>) -> Drawing fails Fault {
+  claim fails == (run(script, constants) fails _)
+  claim if succeeds { result.constants == constants }
+  claim if succeeds {
+    run(script, constants) == Run { shapes: result.shapes, path: result.path }
+  }
+
+  Run { shapes, path } = take run(script, constants)
   var registers = program.start(constants), sheet = Sheet { passes_left: program.max_passes }
-  var marks = List<Mark>(), journal = Journal {}, is_in_doubt = false
-  sheet.shapes.reserve_exact(shape_count)
-  journal.sites.reserve_exact(shape_count)
+  var journal = Journal {}
+  sheet.shapes.reserve_exact(shapes.size)
+  journal.sites.reserve_exact(shapes.size)
+  marks = record_units(program, edit registers, edit sheet, edit journal)
+  if sheet.shapes != shapes { panic("compiled code draws what the script does") }
+  Drawing {
+    constants,
+    shapes: take sheet.shapes,
+    path,
+    sites: take journal.sites,
+    registers,
+    marks,
+  }
+}
+
+fn record_units(
+  program: Program,
+  edit registers: [Number],
+  edit sheet: Sheet,
+  edit journal: Journal,
+) -> List<Mark> {
+  var marks = List<Mark>()
   marks.reserve_exact(program.units.size + 1)
   for unit in program.units {
     mark = mark_of(program, sheet)
     if record(program.code_in(unit.code), edit registers, edit sheet, edit journal)
         is not :finished {
-      check(script, constants)
       panic("compiled code only faults if the script does")
     }
 
     marks.push(Mark { ..mark, wide: journal.wide.keys(), is_in_doubt: sheet.is_in_doubt })
-    is_in_doubt = is_in_doubt or sheet.is_in_doubt
     journal.wide.clear()
     if unit.is_block { sheet.is_in_doubt = false }
   }
 
-  if is_in_doubt { check(script, constants) }
   marks.push(mark_of(program, sheet))
-  sheet.shapes.shrink_to_fit()
-  journal.sites.shrink_to_fit()
-  Journal { sites, path, .. } = take journal
-  Drawing { shapes: take sheet.shapes, sites, path, registers, marks }
+  marks
 }
 
 fn mark_of(program: Program, sheet: Sheet) -> Mark {

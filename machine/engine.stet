@@ -54,10 +54,9 @@ pub fn execute(
   )
 }
 
-// `sites` has, for each shape, the position in the code of the operation that drew it. `path` has
-// each branch's choice and each loop's count. A result that wasn't narrow stays put
-// as long as the `wide` registers do.
-pub data Journal { sites: List<u32> = [], path: List<u8> = [], wide: Set<Register> = Set() }
+// `sites` has, for each shape, the position in the code of the operation that drew it. A result
+// that wasn't narrow stays put as long as the `wide` registers do.
+pub data Journal { sites: List<u32> = [], wide: Set<Register> = Set() }
 
 // Runs every pass, and keeps a journal.
 pub fn record(
@@ -73,15 +72,13 @@ pub fn record(
     false,
     event => match event {
       :drew(site) => journal.sites.push(u32(site))
-      :chose(holds) => journal.path.push(u8(Int(holds)))
-      :counted(count) => journal.path.put_le32(u32(max(count, 0)))
       :widened(register) => journal.wide.add(register)
     },
     (_, _, edit _, edit _) => {},
   )
 }
 
-type Event = drew(Int) | chose(Bool) | counted(Number) | widened(Register)
+type Event = drew(Int) | widened(Register)
 
 inline fn run(
   code: [Operation],
@@ -135,14 +132,11 @@ inline fn run(
       :branch(branch) => {
         gap = Int(registers[branch.left]) - registers[branch.right]
         registers[branch.gap] = fit(gap, [], edit sheet.is_wide, note) else 0
-        holds = branch.holds(gap)
-        note(:chose(holds))
-        if holds != branch.wanted { next += branch.skip }
+        if branch.holds(gap) != branch.wanted { next += branch.skip }
       }
       :skip(count) => next += count
       :enter_loop(entered) => {
         count = registers[entered.count]
-        note(:counted(count))
         if count <= 0 {
           next += entered.size + 1
           continue

@@ -66,8 +66,12 @@ inline fn position_of(id: NodeId, words: [u64], counts: [u32]) -> u32 {
   counts[id / 64] + u32((words[id / 64] & ((u64(1) << (id % 64)) - 1)).count_ones())
 }
 
-// A number in a running script. It has no node until a constant has had a part in it.
-internal data Traced { value: Number, node: NodeId = no_node }
+// A number in a running script. It's `fixed`, and has no node, until a constant has had a part in
+// it.
+internal data Traced { fixed: Number = 0, node: NodeId = no_node }
+
+// How much room to set aside for a trace, which only affects how long it takes to make.
+pub data Room { shapes: Size = 0, nodes: Size = 0 }
 
 internal const no_node: NodeId = 0xffff_ffff
 
@@ -84,13 +88,13 @@ internal type Recorder {
   table_load: Int = 0,
 }
 
-internal fn Recorder.new(constant_count: Size, shape_count: Size, node_count: Size) -> Recorder {
+internal fn Recorder.new(constant_count: Size, room: Room) -> Recorder {
   var trace = Trace { nodes: List.filled(constant_count, Node { source: :constant }) }
-  trace.edges.reserve_exact(shape_count)
-  trace.nodes.reserve_exact(node_count)
+  trace.edges.reserve_exact(room.shapes)
+  trace.nodes.reserve_exact(room.nodes)
   var first_uses = List.filled(constant_count, no_node)
-  first_uses.reserve_exact(node_count)
-  table = List.filled(64 << min(shape_count / 16, 1023).bit_width(), no_node)
+  first_uses.reserve_exact(room.nodes)
+  table = List.filled(64 << min(room.shapes / 16, 1023).bit_width(), no_node)
   Recorder { trace, first_uses, table }
 }
 
@@ -120,7 +124,7 @@ internal inline fn Recorder.record_shape(edit self, edges: [Traced; 4]) {
 
 inline fn Recorder.node_of(edit self, number: Traced) -> NodeId {
   if number.node != no_node { return number.node }
-  @intern(Node { source: :literal, left: u32.wrap(number.value) })
+  @intern(Node { source: :literal, left: u32.wrap(number.fixed) })
 }
 
 inline fn Recorder.add(edit self, node: Node) -> NodeId {

@@ -5,13 +5,11 @@ pub module
 import ./drag/drag
 import ./drag/grip
 import ./drag/offers
-import ./machine/compile { compile }
-import ./machine/drawing { Drawing, Scene, draw }
 import ./machine/explain
 import ./machine/expr
 import ./machine/numbers
-import ./machine/program { Program }
 import ./machine/run
+import ./machine/scene { Scene }
 import ./machine/script
 import ./machine/shapes
 import ./machine/trace { Room, Trace }
@@ -61,13 +59,20 @@ Problem is Shown {
 
 // A script, the values that its constants have now, and what it draws with those. A copy shares the
 // script and the drawing, so it's a cheap way to keep a version for undo, or to start a variant.
-pub type Layout {
-  source: Frozen<Script>,
-  program: Frozen<Program>,
-  pub readonly constants: List<Constant>,
-  drawing: Frozen<Drawing>,
-  trace: Frozen<Trace>,
-}
+pub type Layout { pub readonly constants: List<Constant>, scene: Scene, trace: Frozen<Trace> }
+  // A name stands for one constant.
+  claim every j in 0..@constants.size {
+    every i in 0..j { @constants[i].name != @constants[j].name }
+  }
+
+  // The drawing is of the constants' present values.
+  claim are_values_of(@scene.drawing.constants, @constants)
+
+  // The trace is the one that tracing that path afresh would give.
+  claim any room: Room {
+    @trace.value == trace_along(@scene.script.value, @scene.drawing.path, room)
+  }
+
   // Only `unlock` takes a lock off.
   claim every pub method except [unlock] {
     @constants.size == old @constants.size
@@ -84,33 +89,50 @@ pub type Layout {
 
 // Runs a script.
 pub fn Layout.new(take source: Script) -> Layout fails Problem | Fault {
+  claim if succeeds {
+    result.constants == source.constants and identical(result.scene.script.value, source)
+  }
+
   var names = Set<Text>()
-  for constant in source.constants {
+  for done, constant in source.constants {
+    invariant every i in 0..done { names.has(source.constants[i].name) }
+    invariant every j in 0..done {
+      every i in 0..j { source.constants[i].name != source.constants[j].name }
+    }
+
     if names.has(constant.name) { fail Problem.duplicate_constant(constant.name) }
     names.add(constant.name)
   }
 
-  program = Frozen.of(compile(source))
-  drawing = Frozen.of(draw(source, program.value, values_of(source.constants)))
-  trace = Frozen.of(trace_along(source, drawing.path, Room { shapes: drawing.shapes.size }))
-  Layout { constants: source.constants, source: Frozen.of(source), program, drawing, trace }
+  constants = copy source.constants
+  scene = Scene.new(source, values_of(constants))
+  room = Room { shapes: scene.drawing.shapes.size }
+  trace = Frozen.of(trace_along(scene.script.value, scene.drawing.path, room))
+  Layout { constants, scene, trace }
+}
+
+spec fn are_values_of(values: [Number], constants: [Constant]) -> Bool {
+  values.size == constants.size and every i, constant in constants { values[i] == constant.value }
 }
 
 fn values_of(constants: [Constant]) -> List<Number> {
+  claim fails == constants.any(constant => Number.of(constant.value) is none)
+  claim if succeeds { are_values_of(result, constants) }
+
   constants.map(constant => Number.of(constant.value) else fail Fault.out_of_range)
 }
 
 // Returns the shapes in the order in which they were drawn. Other calls name a shape by its place
 // here.
-pub fn Layout.shapes(self) -> [Shape] { @drawing.shapes }
+pub fn Layout.shapes(self) -> [Shape] { @scene.drawing.shapes }
 
 // Returns the label that one of this layout's shapes was drawn with.
-pub fn Layout.label(self, shape: Shape) -> Str { @source.labels[shape.label] }
+pub fn Layout.label(self, shape: Shape) -> Str { @scene.script.labels[shape.label] }
 
 // Says how an edge came from the constants, with a line for each constant and each step.
 pub fn Layout.explain(self, shape: Int, edge: Edge) -> List<Text> fails Problem {
   edges = @trace.edges.get(shape) else fail Problem.no_such_shape(shape)
-  explain.explain(@source, @trace.value, @drawing.constants, edges[Int(edge)])
+  explain.explain(@scene.script, @trace.value, @scene.drawing.constants, edges[Int(edge)])
 }
 
 // Returns the number of nodes in the trace, which all of the shapes share.
@@ -122,17 +144,16 @@ pub fn Layout.grab(self, shape: Int, edge: Edge, effort: Effort = Effort {}) -> 
   claim if succeeds { result.grip.shape == shape and result.grip.edge == edge }
   claim if succeeds { result.has_only(@constants) }
 
-  from = @drawing.shapes.get(shape) else fail Problem.no_such_shape(shape)
-  scene = Scene { script: @source, program: @program, drawing: @drawing }
-  drag.start(scene, @trace.value, @constants, Grip { shape: u32(shape), edge, from }, effort)
+  from = @scene.drawing.shapes.get(shape) else fail Problem.no_such_shape(shape)
+  drag.start(@scene, @trace.value, @constants, Grip { shape: u32(shape), edge, from }, effort)
 }
 
 // Returns the shapes as an edit says that they'll be, for drawing during a drag. Nothing is run.
 pub fn Layout.preview(self, offer: Edit) -> List<Shape> fails Problem {
-  var shown = copy @drawing.shapes
+  var shown = copy @scene.drawing.shapes
   for done, shift in offer.others {
     invariant every shape in 0..shown.size {
-      shown[shape] == @drawing.shapes[shape]
+      shown[shape] == @scene.drawing.shapes[shape]
         or offer.others[..done].any(each => each.shape == shape)
     }
 
@@ -157,7 +178,7 @@ pub fn Layout.apply(edit self, offer: Edit) fails Problem | Fault {
   }
 
   claim if succeeds {
-    @shapes() == run.run(@source.value, values_of(@constants)).shapes
+    @shapes() == run.run(@scene.script.value, values_of(@constants)).shapes
   }
 
   claim if succeeds { @shapes().size == (old self).shapes().size }
@@ -171,10 +192,9 @@ pub fn Layout.apply(edit self, offer: Edit) fails Problem | Fault {
   }
 
   position = @position_of(offer.constant)
-  drawing = @draw_with(position, offer.to)
-  if drawing.shapes != @preview(offer) { fail Problem.stale_edit }
-  @show(drawing)
-  @constants[position].value = offer.to
+  scene = @draw_with(position, offer.to)
+  if scene.drawing.shapes != @preview(offer) { fail Problem.stale_edit }
+  @change(position, scene)
 }
 
 // Keeps a constant at its value, until it's unlocked.
@@ -194,28 +214,34 @@ pub fn Layout.set(edit self, name: Str, value: Int) fails Problem | Fault {
   claim if fails { identical(self, old self) }
 
   position = @position_of(name)
-  @show(@draw_with(position, value))
-  @constants[position].value = value
+  @change(position, @draw_with(position, value))
 }
 
 // Returns what the script would draw if one constant were changed.
-fn Layout.draw_with(self, position: Size, value: Int) -> Drawing {
+fn Layout.draw_with(self, position: Size, value: Int) -> Scene {
   if @constants[position].is_locked { fail Problem.locked(@constants[position].name) }
-  var values = values_of(@constants)
+  var values = copy @scene.drawing.constants
   values[position] = Number.of(value) else fail Fault.out_of_range
-  draw(@source.value, @program.value, values)
+  @scene.redrawn(values)
 }
 
-fn Layout.show(edit self, take drawing: Drawing) {
-  // A run that takes the same path as the last one has the same trace.
-  is_same_path = drawing.path == @drawing.path
-  @drawing = Frozen.of(drawing)
+// Takes on a scene in which one constant has a new value.
+fn Layout.change(edit self, position: Size, take scene: Scene) {
+  spec values = (old scene).drawing.constants
+
+  proved require identical(scene.script, @scene.script)
+  proved require position < @constants.size and values.size == @constants.size
+  proved require values == @scene.drawing.constants.with_item_at(position, values[position])
+
+  is_same_path = scene.drawing.path == @scene.drawing.path
+  @constants[position].value = scene.drawing.constants[position]
+  @scene = scene
   if is_same_path { return }
 
   // The old trace goes first, so that the new one can have its memory.
-  room = Room { shapes: @drawing.shapes.size, nodes: Size(@trace.nodes.size * 9 / 8) }
+  room = Room { shapes: @scene.drawing.shapes.size, nodes: Size(@trace.nodes.size * 9 / 8) }
   @trace = Frozen.of(Trace {})
-  @trace = Frozen.of(trace_along(@source.value, @drawing.path, room))
+  @trace = Frozen.of(trace_along(@scene.script.value, @scene.drawing.path, room))
 }
 
 fn Layout.position_of(self, name: Str) -> Size {

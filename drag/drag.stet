@@ -1,5 +1,5 @@
 // Follows one edge as a designer moves it.
-import ../machine/drawing { Scene }
+import ../machine/scene { Scene }
 import ../machine/script { Constant }
 import ../machine/shapes { Shift }
 import ../machine/trace { Trace }

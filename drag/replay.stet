@@ -3,12 +3,13 @@
 // The cost follows the parts of the script that change, and not the size of the drawing. In the
 // rare cases that a plan can't settle, such as numbers near the ends of their range, the script is
 // rerun.
-import ../machine/drawing { Drawing, Scene }
+import ../machine/drawing { Drawing }
 import ../machine/engine { Sheet, execute }
 import ../machine/numbers { Number }
 import ../machine/program { Program, Register, Span }
 import ../machine/repeats { Watcher }
 import ../machine/run { run }
+import ../machine/scene { Scene }
 import ../machine/shapes { Shape }
 import ../machine/slide { Offset, add_offsets_by_site, if_narrow, scaled, shrinks, slide_through }
 import ./patch { Patch, Piece }

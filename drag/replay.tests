@@ -1,6 +1,4 @@
 import random { Rng }
-import ../machine/compile { compile }
-import ../machine/drawing { draw }
 import ../machine/numbers { Number }
 import ../machine/plain_run
 import ../tests/generate { random_program }
@@ -20,9 +18,7 @@ fn Patch.all_shifts(self, except: u32) -> List<Shift> {
 }
 
 fn scene_of(script: Script) -> Scene {
-  program = compile(script)
-  drawing = draw(script, program, script.constants.map(constant => Number(constant.value)))
-  Scene { script: Frozen.of(script), program: Frozen.of(program), drawing: Frozen.of(drawing) }
+  Scene.new(script, script.constants.map(constant => Number(constant.value)))
 }
 
 test "a replay agrees with the model's rerun, however many came before it" (seed: Int) {

@@ -2,8 +2,8 @@
 //
 // The search proposes values, and a replay decides. So an edit is right even if the search isn't,
 // and a slip in the search can only lose an offer.
-import ../machine/drawing { Scene }
 import ../machine/numbers { Number }
+import ../machine/scene { Scene }
 import ./band { Range }
 import ./bands { Bands }
 import ./formula { Formula }

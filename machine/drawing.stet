@@ -79,6 +79,3 @@ fn record_units(
 fn mark_of(program: Program, sheet: Sheet) -> Mark {
   Mark { passes: program.max_passes - sheet.passes_left, shapes: u32(sheet.shapes.size) }
 }
-
-// A drawing, with all that it came from. A copy shares everything.
-pub data Scene { script: Frozen<Script>, program: Frozen<Program>, drawing: Frozen<Drawing> }

@@ -60,3 +60,19 @@ test "each operation has its own symbol" {
     "#4 = #3 max 1 = 4",
   ]
 }
+
+test "a trace follows its constants, whether or not the path changes" {
+  var script = Script.new()
+  n = script.constant("n", 1)
+  x = script.variable(0)
+  script.repeat(n.over(10), (edit s, _) => s.assign(x, x.get().plus(n)))
+  script.when(n.less_than(5), (edit s) => s.assign(x, n.times(2)))
+  script.draw("dot", x, 0, 0, 0)
+  var layout = Layout.new(script)
+  layout.set("n", 4)
+  expect layout.explain(0, :left) == ["n = 4", "#1 = n * 2 = 8"]
+  layout.set("n", 5)
+  expect layout.explain(0, :left) == ["0"]
+  layout.set("n", 20)
+  expect layout.explain(0, :left) == ["n = 20", "#1 = 0 + n = 20", "#2 = #1 + n = 40"]
+}

@@ -1,0 +1,43 @@
+// Keeps a drawing together with all that it came from.
+import ./compile { compile }
+import ./drawing { Drawing, draw }
+import ./numbers { Number }
+import ./program { Program }
+import ./run { Fault, Run, run }
+import ./script { Script }
+
+// A copy shares everything.
+pub type Scene {
+  pub readonly script: Frozen<Script>,
+  pub readonly program: Frozen<Program>,
+  pub readonly drawing: Frozen<Drawing>,
+}
+  // The shapes and the path are those of a direct run of the script.
+  claim run(@script.value, @drawing.constants)
+    == Run { shapes: @drawing.shapes, path: @drawing.path }
+
+  // Nothing that a drag reads is left over from another script, or from other values.
+  claim @program.value == compile(@script.value)
+  claim draw(@script.value, @program.value, @drawing.constants) == @drawing.value
+
+pub fn Scene.new(take source: Script, take constants: List<Number>) -> Scene fails Fault {
+  claim fails == (run(source, constants) fails _)
+  claim if succeeds {
+    identical(result.script.value, source) and result.drawing.constants == constants
+  }
+
+  script = Frozen.of(source)
+  program = Frozen.of(compile(script.value))
+  drawing = Frozen.of(draw(script.value, program.value, constants))
+  Scene { script, program, drawing }
+}
+
+// Draws the same script with other values.
+pub fn Scene.redrawn(self, take constants: List<Number>) -> Scene fails Fault {
+  claim fails == (run(@script.value, constants) fails _)
+  claim if succeeds {
+    identical(result.script, @script) and result.drawing.constants == constants
+  }
+
+  Scene { ..self, drawing: Frozen.of(draw(@script.value, @program.value, constants)) }
+}

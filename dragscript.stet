@@ -150,11 +150,31 @@ pub fn Layout.grab(self, shape: Int, edge: Edge, effort: Effort = Effort {}) -> 
 
 // Returns the shapes as an edit says that they'll be, for drawing during a drag. Nothing is run.
 pub fn Layout.preview(self, offer: Edit) -> List<Shape> fails Problem {
+  claim every after: List<Shape> {
+    if offer.describes(@shapes(), after) { succeeds and result == after }
+  }
+
+  claim if succeeds {
+    result.size == @shapes().size and result.get(offer.dragged.shape) == offer.dragged.to
+  }
+
+  claim if succeeds {
+    every shape in 0..result.size {
+      shape == offer.dragged.shape
+        or offer.others.any(shift => shift.shape == shape)
+        or result[shape] == @shapes()[shape]
+    }
+  }
+
   var shown = copy @scene.drawing.shapes
   for done, shift in offer.others {
+    invariant shown.size == @shapes().size
     invariant every shape in 0..shown.size {
-      shown[shape] == @scene.drawing.shapes[shape]
-        or offer.others[..done].any(each => each.shape == shape)
+      if offer.others[..done].any(each => each.shape == shape) {
+        offer.others[..done].any(each => each.shape == shape and each.to == shown[shape])
+      } else {
+        shown[shape] == @shapes()[shape]
+      }
     }
 
     place(edit shown, shift)
@@ -173,53 +193,92 @@ fn place(edit shown: [Shape], shift: Shift) {
 // rerun may not draw what the edit promised, and then the edit is refused.
 pub fn Layout.apply(edit self, offer: Edit) fails Problem | Fault {
   claim if fails { identical(self, old self) }
-  claim if succeeds {
-    @constants.any(each => each.name == offer.constant and each.value == offer.to)
-  }
-
+  claim if succeeds { @follows(old self, offer.constant, offer.to) }
   claim if succeeds {
     @shapes() == run.run(@scene.script.value, values_of(@constants)).shapes
   }
 
-  claim if succeeds { @shapes().size == (old self).shapes().size }
-  claim if succeeds { @shapes().get(offer.dragged.shape) == offer.dragged.to }
-  claim if succeeds {
-    every shape in 0..@shapes().size {
-      shape == offer.dragged.shape
-        or offer.others.any(shift => shift.shape == shape)
-        or @shapes()[shape] == (old self).shapes()[shape]
-    }
+  claim if succeeds { offer.describes((old self).shapes(), @shapes()) }
+
+  // An edit that's still true is accepted.
+  claim if (old self).redrawn(offer.constant, offer.to) returns scene
+      and offer.describes((old self).shapes(), scene.drawing.shapes) {
+    succeeds
   }
 
-  position = @position_of(offer.constant)
-  scene = @draw_with(position, offer.to)
-  if scene.drawing.shapes != @preview(offer) { fail Problem.stale_edit }
-  @change(position, scene)
+  scene = @redrawn(offer.constant, offer.to)
+  after = scene.drawing.shapes[..]
+
+  // A preview wouldn't show that an edit has two places for one shape.
+  if after != @preview(offer) or offer.others.any(shift => after.get(shift.shape) != shift.to) {
+    fail Problem.stale_edit
+  }
+
+  @change(@position_of(offer.constant), scene)
+}
+
+// Whether this is an earlier layout, with a new value for one constant and no other difference.
+spec fn Layout.follows(self, before: Layout, name: Str, value: Int) -> Bool {
+  identical(@scene.script, before.scene.script)
+    and before.constants.any(each => each.name == name)
+    and @constants.size == before.constants.size
+    and every i, was in before.constants {
+      @constants[i].name == was.name
+        and @constants[i].is_locked == was.is_locked
+        and @constants[i].value == if was.name == name { value } else { was.value }
+    }
 }
 
 // Keeps a constant at its value, until it's unlocked.
 pub fn Layout.lock(edit self, name: Str) fails Problem {
-  claim if succeeds { @constants.any(each => each.name == name and each.is_locked) }
+  claim fails == not (old @constants).any(each => each.name == name)
+  claim @has_lock(old self, name, true)
 
   @constants[@position_of(name)].is_locked = true
 }
 
 pub fn Layout.unlock(edit self, name: Str) fails Problem {
+  claim fails == not (old @constants).any(each => each.name == name)
+  claim @has_lock(old self, name, false)
+
   @constants[@position_of(name)].is_locked = false
+}
+
+// Whether this is an earlier layout, with one constant locked or unlocked and no other difference.
+spec fn Layout.has_lock(self, before: Layout, name: Str, is_locked: Bool) -> Bool {
+  identical(@scene, before.scene)
+    and @constants.size == before.constants.size
+    and every i, was in before.constants {
+      @constants[i] == if was.name == name { Constant { ..was, is_locked } } else { was }
+    }
 }
 
 // Gives a constant a new value, and reruns the script. Unlike a drag, this may add or remove
 // shapes.
 pub fn Layout.set(edit self, name: Str, value: Int) fails Problem | Fault {
   claim if fails { identical(self, old self) }
+  claim if succeeds { @follows(old self, name, value) }
+  claim if succeeds {
+    @shapes() == run.run(@scene.script.value, values_of(@constants)).shapes
+  }
 
-  position = @position_of(name)
-  @change(position, @draw_with(position, value))
+  claim succeeds == ((old self).redrawn(name, value) succeeds)
+
+  @change(@position_of(name), @redrawn(name, value))
 }
 
 // Returns what the script would draw if one constant were changed.
-fn Layout.draw_with(self, position: Size, value: Int) -> Scene {
-  if @constants[position].is_locked { fail Problem.locked(@constants[position].name) }
+fn Layout.redrawn(self, name: Str, value: Int) -> Scene fails Problem | Fault {
+  // It's only refused if the constant is missing or locked, or the script would fault.
+  claim every i, constant in @constants {
+    if constant.name == name and not constant.is_locked and Number.of(value) is some(number) {
+      fails
+        == (run.run(@scene.script.value, @scene.drawing.constants.with_item_at(i, number)) fails _)
+    }
+  }
+
+  position = @position_of(name)
+  if @constants[position].is_locked { fail Problem.locked(name) }
   var values = copy @scene.drawing.constants
   values[position] = Number.of(value) else fail Fault.out_of_range
   @scene.redrawn(values)

@@ -5,6 +5,19 @@ import ../machine/shapes { Edge, Shape, Shift }
 // other shape that would be different, in drawing order.
 pub data Edit { constant: Text, from: Int, to: Int, dragged: Shift, others: List<Shift> }
 
+// Whether the edit tells the truth about a change of the shapes: none is added or removed, each
+// that it names ends up where it says, and the rest stay as they were.
+pub spec fn Edit.describes(self, before: [Shape], after: [Shape]) -> Bool {
+  after.size == before.size
+    and after.get(@dragged.shape) == @dragged.to
+    and (every shift in @others { after.get(shift.shape) == shift.to })
+    and every shape in 0..after.size {
+      shape == @dragged.shape
+        or @others.any(shift => shift.shape == shape)
+        or after[shape] == before[shape]
+    }
+}
+
 // If values were tried, the reason is what was wrong with the nearest.
 pub type Reason =
   | locked

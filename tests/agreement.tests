@@ -2,16 +2,9 @@
 import dragscript { Edge, Edit, Fault, Layout, Offers, Shape }
 import random { Rng }
 import ./generate { random_program }
+import ./helpers { all_drawn, as_drawn }
 import ./model { Drawn, Picture, Program }
 import ./wild { wild_program }
-
-fn as_drawn(layout: Layout, shape: Shape) -> Drawn {
-  Drawn { label: layout.label(shape), edges: [shape.left, shape.top, shape.right, shape.bottom] }
-}
-
-fn all_drawn(layout: Layout) -> List<Drawn> {
-  layout.shapes().map(shape => as_drawn(layout, shape))
-}
 
 test "a script draws what the model draws, and faults when it does" (seed: Int) {
   var rng = random.new(seed)

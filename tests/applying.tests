@@ -1,4 +1,4 @@
-import dragscript { Edit, Layout, Problem, Script }
+import dragscript { Edit, Layout, Problem, Script, Shift }
 import ./helpers { banner, picture }
 
 // Drags the title's left edge from 110 to 115, and picks the edit of the gap.
@@ -67,4 +67,17 @@ test "an edit for a shape that the layout doesn't have is refused" {
   script.draw("box", script.constant("gap", 1), 0, 1, 1)
   var layout = Layout.new(script)
   expect layout.apply(wider_gap(banner())) fails Problem.no_such_shape(_)
+}
+
+test "an edit is refused unless it's right about every other shape" {
+  var layout = banner(), offer = wider_gap(layout)
+  wrong = Shift { ..offer.others[0], to: layout.shapes()[0] }
+  match each(0..4) {
+    0 => _ = offer.others.pop()
+    1 => offer.others[0] = wrong
+    2 => offer.others.insert(0, wrong)
+    else => offer.others.insert(0, Shift { ..wrong, shape: offer.dragged.shape })
+  }
+
+  expect layout.apply(offer) fails Problem.stale_edit
 }

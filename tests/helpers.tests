@@ -1,10 +1,20 @@
-import dragscript { Layout, Script }
+import dragscript { Layout, Script, Shape }
+import ./model { Drawn }
 
 // Lists each shape as its label, x, y, width and height.
 pub fn picture(layout: Layout) -> List<Text> {
   layout.shapes().map(shape => {
     "{layout.label(shape)} {shape.left},{shape.top} {shape.width()}x{shape.height()}"
   })
+}
+
+// Returns a shape as the model would draw it.
+pub fn as_drawn(layout: Layout, shape: Shape) -> Drawn {
+  Drawn { label: layout.label(shape), edges: [shape.left, shape.top, shape.right, shape.bottom] }
+}
+
+pub fn all_drawn(layout: Layout) -> List<Drawn> {
+  layout.shapes().map(shape => as_drawn(layout, shape))
 }
 
 // A logo, a title beside it, and three tiles below. Its shapes are numbered in that order.

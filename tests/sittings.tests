@@ -1,0 +1,84 @@
+// Has several designers work on one layout at once, and compares it with the model after each step.
+import dragscript { Drag, Edge, Edit, Layout }
+import random { Rng }
+import ./generate { random_program }
+import ./helpers { all_drawn, as_drawn }
+import ./model { Drawn, Program }
+
+// `program` has the constants' present values. The drags and edits may be from long ago.
+data Sitting {
+  layout: Layout,
+  program: Program,
+  locked: List<Bool>,
+  drags: List<Drag> = [],
+  edits: List<Edit> = [],
+}
+
+// Returns none if the constant is locked, or the program would fault.
+fn Sitting.shapes_with(self, constant: Int, value: Int) -> List<Drawn>? {
+  if @locked[constant] { return none }
+  var constants = copy @program.constants
+  constants[constant] = value
+  model.draw(@program.body, constants)?.shapes
+}
+
+fn Sitting.set(edit self, constant: Int, value: Int) {
+  if @shapes_with(constant, value) is none {
+    expect @layout.set("{constant}", value) fails _
+  } else {
+    @layout.set("{constant}", value)
+    @program.constants[constant] = value
+  }
+}
+
+fn Sitting.apply(edit self, offer: Edit) {
+  constant = offer.constant.to_int() else panic("the model's constants are numbered")
+  var promised = all_drawn(@layout), fits = true
+  for shift in offer.others + [offer.dragged] {
+    fits = fits and shift.shape < promised.size
+    if fits { promised[shift.shape] = as_drawn(@layout, shift.to) }
+  }
+
+  if fits and @shapes_with(constant, offer.to) == promised {
+    @layout.apply(offer)
+    @program.constants[constant] = offer.to
+  } else {
+    expect @layout.apply(offer) fails _
+  }
+}
+
+fn Sitting.step(edit self, edit rng: Rng) {
+  constant = rng.below(@locked.size)
+  match rng.below(9) {
+    0 => @set(constant, rng.between(-3, 30))
+    1 => {
+      @locked[constant] = rng.chance(0.4)
+      if @locked[constant] { @layout.lock("{constant}") } else { @layout.unlock("{constant}") }
+    }
+    2..=4 if not @drags.is_empty() => {
+      edit drag = @drags[rng.below(@drags.size)]
+      @edits.append(drag.move_to(drag.grip.from.at(drag.grip.edge) + rng.between(-6, 6)).edits)
+    }
+    5..=7 if not @edits.is_empty() => @apply(@edits.swap_remove(rng.below(@edits.size)))
+    else => @drags.push(@layout.grab(rng.below(@layout.shapes().size), Edge.all[rng.below(4)]))
+  }
+}
+
+test "a layout draws its constants after any steps, and takes just the edits that are still true" (
+  seed: Int,
+) {
+  var rng = random.new(seed)
+  program = random_program(edit rng)
+  layout = Layout.new(program.script()) catch _ { return }
+  var sitting = Sitting { layout, program, locked: program.constants.map(_ => false) }
+  for _ in 0..25 {
+    sitting.step(edit rng)
+    expect sitting.layout.constants.map(each => each.value) == sitting.program.constants
+    expect sitting.layout.constants.map(each => each.is_locked) == sitting.locked
+    expect model.draw(program.body, sitting.program.constants)?.shapes == all_drawn(sitting.layout)
+
+    afresh = Layout.new(sitting.program.script())
+    shape = rng.below(afresh.shapes().size)
+    expect sitting.layout.explain(shape, :right) == afresh.explain(shape, :right)
+  }
+}

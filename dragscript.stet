@@ -10,7 +10,7 @@ import ./machine/expr
 import ./machine/numbers
 import ./machine/run
 import ./machine/scene { Scene }
-import ./machine/script
+import ./machine/script { are_values_of, have_distinct_names }
 import ./machine/shapes
 import ./machine/trace { Room, Trace }
 import ./machine/tracer { trace_along }
@@ -61,9 +61,7 @@ Problem is Shown {
 // script and the drawing, so it's a cheap way to keep a version for undo, or to start a variant.
 pub type Layout { pub readonly constants: List<Constant>, scene: Scene, trace: Frozen<Trace> }
   // A name stands for one constant.
-  claim every j in 0..@constants.size {
-    every i in 0..j { @constants[i].name != @constants[j].name }
-  }
+  claim have_distinct_names(@constants)
 
   // The drawing is of the constants' present values.
   claim are_values_of(@scene.drawing.constants, @constants)
@@ -96,9 +94,7 @@ pub fn Layout.new(take source: Script) -> Layout fails Problem | Fault {
   var names = Set<Text>()
   for done, constant in source.constants {
     invariant every i in 0..done { names.has(source.constants[i].name) }
-    invariant every j in 0..done {
-      every i in 0..j { source.constants[i].name != source.constants[j].name }
-    }
+    invariant have_distinct_names(source.constants[..done])
 
     if names.has(constant.name) { fail Problem.duplicate_constant(constant.name) }
     names.add(constant.name)
@@ -109,10 +105,6 @@ pub fn Layout.new(take source: Script) -> Layout fails Problem | Fault {
   room = Room { shapes: scene.drawing.shapes.size }
   trace = Frozen.of(trace_along(scene.script.value, scene.drawing.path, room))
   Layout { constants, scene, trace }
-}
-
-spec fn are_values_of(values: [Number], constants: [Constant]) -> Bool {
-  values.size == constants.size and every i, constant in constants { values[i] == constant.value }
 }
 
 fn values_of(constants: [Constant]) -> List<Number> {
@@ -142,7 +134,7 @@ pub fn Layout.trace_size(self) -> Size { @trace.nodes.size }
 pub fn Layout.grab(self, shape: Int, edge: Edge, effort: Effort = Effort {}) -> Drag fails Problem {
   claim fails == not 0 <= shape < @shapes().size
   claim if succeeds { result.grip.shape == shape and result.grip.edge == edge }
-  claim if succeeds { result.has_only(@constants) }
+  claim if succeeds { drag.began_in(result, @scene, @constants) }
 
   from = @scene.drawing.shapes.get(shape) else fail Problem.no_such_shape(shape)
   drag.start(@scene, @trace.value, @constants, Grip { shape: u32(shape), edge, from }, effort)

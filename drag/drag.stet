@@ -1,6 +1,6 @@
 // Follows one edge as a designer moves it.
 import ../machine/scene { Scene }
-import ../machine/script { Constant }
+import ../machine/script { Constant, are_values_of, have_distinct_names }
 import ../machine/shapes { Shift }
 import ../machine/trace { Trace }
 import ./formula { formulas_for }
@@ -14,15 +14,34 @@ import ./solver { Setting, Solver, Workspace }
 pub type Drag {
   pub readonly grip: Grip,
   setting: Setting,
+  constants: ProofOnly<List<Constant>>,
   handles: List<Constant>,
   solvers: List<Solver>,
   workspace: Workspace,
   listing: Listing,
 }
+  claim @setting.grip == @grip
+  claim have_distinct_names(@constants)
+  claim are_values_of(@setting.scene.drawing.constants, @constants)
+  claim are_solvers_for(@solvers, @handles, @constants)
+  claim every pub method {
+    @grip == old @grip
+      and identical(@setting, old @setting)
+      and @constants == old @constants
+      and @handles == old @handles
+  }
 
-// Whether each constant that the drag may offer is one of these, with the same value and lock.
-pub spec fn Drag.has_only(self, constants: [Constant]) -> Bool {
-  every handle in @handles { constants.has(handle) }
+// Whether each solver is for its handle, and they're in the order of the constants.
+spec fn are_solvers_for(solvers: [Solver], handles: [Constant], constants: [Constant]) -> Bool {
+  solvers.size == handles.size and every j in 0..solvers.size {
+    constants.get(solvers[j].formula.constant) == handles[j]
+      and every i in 0..j { solvers[i].formula.constant < solvers[j].formula.constant }
+  }
+}
+
+// Whether the drag began in a layout with this scene, and these values and locks.
+pub spec fn began_in(drag: Drag, scene: Scene, constants: [Constant]) -> Bool {
+  identical(drag.setting.scene, scene) and drag.constants == constants
 }
 
 // Does the work that's the same for every move.
@@ -33,9 +52,17 @@ pub fn start(
   grip: Grip,
   effort: Effort,
 ) -> Drag {
+  proved require have_distinct_names(constants), are_values_of(scene.drawing.constants, constants)
+  claim result.grip == grip and began_in(result, scene, constants)
+
   var handles = List<Constant>(), solvers = List<Solver>()
   root = trace.edges[grip.shape][Int(grip.edge)]
-  for formula in take formulas_for(trace, scene.drawing.constants, root) {
+  formulas = formulas_for(trace, scene.drawing.constants, root)
+  spec all = formulas
+  for done, formula in take formulas {
+    invariant solvers.size == done and every i in 0..done { solvers[i].formula == all[i] }
+    invariant are_solvers_for(solvers, handles, constants)
+
     handles.push(constants[formula.constant])
     solvers.push(Solver.new(formula))
   }
@@ -43,6 +70,7 @@ pub fn start(
   Drag {
     grip,
     setting: Setting { scene, grip, effort },
+    constants: proof_only(constants),
     handles,
     solvers,
     workspace: Workspace.new(),
@@ -52,23 +80,33 @@ pub fn start(
 
 // Returns the edits that put the edge at a position, with at most one for each constant.
 pub fn Drag.move_to(edit self, position: Int) -> Offers {
-  claim @grip == old @grip and identical(@handles, old @handles)
   claim result.edits.size + result.refusals.size == @handles.size
   claim every offer in result.edits {
     offer.dragged.shape == @grip.shape and offer.dragged.to.at(@grip.edge) == position
   }
 
   claim every offer in result.edits {
-    @handles.any(handle => handle.name == offer.constant and not handle.is_locked)
+    @constants.any(
+      each => each.name == offer.constant and each.value == offer.from and not each.is_locked
+    )
   }
 
-  claim every i in 1..result.edits.size {
-    result.edits[i - 1].others.size <= result.edits[i].others.size
+  claim every j in 0..result.edits.size {
+    every i in 0..j { @ranks_above(result.edits[i], result.edits[j]) }
   }
 
   var edits = List<Edit>(), refusals = List<Refusal>()
   @listing.clear()
   for i, handle in @handles {
+    invariant are_solvers_for(@solvers, @handles, @constants)
+    invariant edits.size + refusals.size == i
+    invariant every offer in edits { is_offer(offer, @grip, position, @constants) }
+    invariant every offer in edits {
+      i == @solvers.size or place_of(offer, @constants) < @solvers[i].formula.constant
+    }
+
+    invariant are_in_order(edits, @constants)
+
     match take answer(
       @setting,
       handle,
@@ -89,6 +127,33 @@ pub fn Drag.move_to(edit self, position: Int) -> Offers {
   Offers { edits, refusals }
 }
 
+// Of two edits that are as gentle as each other, the constant that was declared first wins.
+spec fn Drag.ranks_above(self, first: Edit, second: Edit) -> Bool {
+  first.is_gentler_than(second, @grip.from)
+    or (not second.is_gentler_than(first, @grip.from)
+      and place_of(first, @constants) < place_of(second, @constants))
+}
+
+spec fn place_of(offer: Edit, constants: [Constant]) -> Int {
+  constants.find_where(each => each.name == offer.constant) else -1
+}
+
+spec fn are_in_order(edits: [Edit], constants: [Constant]) -> Bool {
+  every j in 0..edits.size {
+    every i in 0..j {
+      place_of(edits[i], constants) < place_of(edits[j], constants)
+    }
+  }
+}
+
+spec fn is_offer(offer: Edit, grip: Grip, position: Int, constants: [Constant]) -> Bool {
+  offer.dragged.shape == grip.shape
+    and offer.dragged.to.at(grip.edge) == position
+    and constants.any(
+      each => each.name == offer.constant and each.value == offer.from and not each.is_locked
+    )
+}
+
 type Answer = offered(Edit) | refused(Refusal)
 
 // An edit's other shapes are left in the listing.
@@ -101,6 +166,15 @@ fn answer(
   edit workspace: Workspace,
   edit listing: Listing,
 ) -> Answer {
+  claim solver.formula == old solver.formula
+  claim if result is :offered(offer) {
+    not constant.is_locked
+      and offer.constant == constant.name
+      and offer.from == constant.value
+      and offer.dragged.shape == grip.shape
+      and offer.dragged.to.at(grip.edge) == position
+  }
+
   if constant.is_locked {
     return :refused(Refusal { constant: constant.name, reason: :locked })
   }

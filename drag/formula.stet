@@ -17,10 +17,16 @@ pub type Formula { pub readonly constant: NodeId, steps: List<Step>, answer: Lin
 
 // Returns a formula for each constant that the node came from, in the constants' order.
 pub fn formulas_for(trace: Trace, constants: [Number], root: NodeId) -> List<Formula> {
+  claim every j in 0..result.size {
+    every i in 0..j { result[i].constant < result[j].constant }
+  }
+
   ancestry = trace.ancestry(root, constants)
   unchanged = ancestry.values.map(offset => Linear { term: 0, scale: 0, offset })
   var formulas = List<Formula>(), forms = copy unchanged
   for at, id in ancestry.ids {
+    invariant formulas.size == at and every i in 0..at { formulas[i].constant == ancestry.ids[i] }
+
     if trace.nodes[id].source is not :constant { break }
     forms.copy_from(unchanged)
     forms[at] = whole_term(0)

@@ -33,11 +33,44 @@ pub data Refusal { constant: Text, reason: Reason, gave_up: Bool = false }
 // Each constant in the edge's trace is in one of the lists. The best edit is first.
 pub data Offers { edits: List<Edit>, refusals: List<Refusal> }
 
+// Whether one edit has to come before another, whichever constants they change. `grabbed` is the
+// dragged shape as it was.
+pub spec fn Edit.is_gentler_than(self, other: Edit, grabbed: Shape) -> Bool {
+  if @others.size != other.others.size { return @others.size < other.others.size }
+  (moved, other_moved) = (edges_apart(@dragged.to, grabbed), edges_apart(other.dragged.to, grabbed))
+  if moved != other_moved { return moved < other_moved }
+  max(@to - @from, @from - @to) < max(other.to - other.from, other.from - other.to)
+}
+
+spec fn edges_apart(a: Shape, b: Shape) -> Int {
+  Int(a.left != b.left) + Int(a.top != b.top) + Int(a.right != b.right) + Int(a.bottom != b.bottom)
+}
+
 // Puts first the edits that disturb the fewest other shapes. Among those, it favors moving fewer of
 // the dragged shape's own edges, so that a resize beats a slide, and then the smaller change.
 pub fn rank(edit edits: List<Edit>, grabbed: Shape) {
+  claim is_permutation(edits, old edits)
+  claim every j in 0..edits.size {
+    every i in 0..j {
+      edits[i].is_gentler_than(edits[j], grabbed)
+        or (not edits[j].is_gentler_than(edits[i], grabbed)
+          and comes_before(edits[i], edits[j], old edits))
+    }
+  }
+
   edits.sort_by(each => {
-    moved_edges = Edge.all.count(edge => each.dragged.to.at(edge) != grabbed.at(edge))
-    (each.others.size, moved_edges, (each.to - each.from).abs())
+    (each.others.size, moved_edges(each.dragged.to, grabbed), (each.to - each.from).abs())
   })
+}
+
+pub spec fn comes_before(first: Edit, second: Edit, edits: [Edit]) -> Bool {
+  any j in 0..edits.size {
+    edits[j] == second and any i in 0..j { edits[i] == first }
+  }
+}
+
+fn moved_edges(shape: Shape, grabbed: Shape) -> Int {
+  claim result == edges_apart(shape, grabbed)
+
+  Edge.all.count(edge => shape.at(edge) != grabbed.at(edge))
 }

@@ -31,7 +31,12 @@ data Settled { positions: Range, verdict: Verdict }
 // What a drag has learned about one constant. A hand goes back over its tracks, so the verdicts
 // that took some work are kept, in order of position. The plan is made when the first value is
 // tried.
-pub type Solver { formula: Formula, bands: Bands, plan: Plan? = none, settled: List<Settled> = [] }
+pub type Solver {
+  pub readonly formula: Formula,
+  bands: Bands,
+  plan: Plan? = none,
+  settled: List<Settled> = [],
+}
 
 pub fn Solver.new(take formula: Formula) -> Solver { Solver { formula, bands: Bands.new() } }
 
@@ -42,6 +47,8 @@ pub fn Solver.solve(
   position: Int,
   edit workspace: Workspace,
 ) -> Verdict {
+  claim @formula == old @formula
+
   at = @settled.partition_point(each => each.positions.most < position)
   if @settled.get(at) is some(known) and known.positions.has(position) {
     :lands(value) = known.verdict else return known.verdict

@@ -1,9 +1,20 @@
 // Builds a layout script, a call at a time.
 import ./code { Instruction, Loop, Position }
 import ./expr { Condition, Expr, Operand, Variable }
+import ./numbers { Number }
 
 // A named number that a drag may rewrite, unless it's locked.
 pub data Constant { name: Text, value: Int, is_locked: Bool }
+
+pub spec fn have_distinct_names(constants: [Constant]) -> Bool {
+  every j in 0..constants.size {
+    every i in 0..j { constants[i].name != constants[j].name }
+  }
+}
+
+pub spec fn are_values_of(values: [Number], constants: [Constant]) -> Bool {
+  values.size == constants.size and every i, constant in constants { values[i] == constant.value }
+}
 
 // Nothing is computed while a script is built, so its faults only show when it's run.
 pub type Script {

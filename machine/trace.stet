@@ -24,8 +24,16 @@ pub data Link { op: Op, left: u32, right: u32, at: u32 }
 // A node and all that it came from, in the trace's order, each with its value.
 pub data Ancestry { ids: List<NodeId> = [], values: List<Number> = [], links: List<Link> = [] }
 
+pub spec fn is_rising(ids: [NodeId]) -> Bool {
+  every j in 0..ids.size {
+    every i in 0..j { ids[i] < ids[j] }
+  }
+}
+
 // Works backward from a node. `constants` has to begin with values at which the run has this trace.
 pub fn Trace.ancestry(self, root: NodeId, constants: [Number]) -> Ancestry {
+  claim is_rising(result.ids)
+
   var words = List.filled(root / 64 + 1, u64(0)), waiting: List<NodeId> = [root]
   while waiting.pop() is some(id) {
     bit = u64(1) << (id % 64)
@@ -37,9 +45,15 @@ pub fn Trace.ancestry(self, root: NodeId, constants: [Number]) -> Ancestry {
   // A node's position is the number of bits that are set before its own.
   var found = Ancestry {}, counts = List<u32>()
   for number, word in words {
+    invariant is_rising(found.ids) and every id in found.ids { id < number * 64 }
+
     counts.push(u32(found.ids.size))
     var bits = word
     while bits != 0 {
+      invariant is_rising(found.ids)
+      invariant every id in found.ids { id < number * 64 + bits.trailing_zeros() }
+
+      prove (bits & (bits - 1)).trailing_zeros() > bits.trailing_zeros() by bits
       id = NodeId(number * 64 + bits.trailing_zeros())
       bits &= bits - 1
       node = @nodes[id]

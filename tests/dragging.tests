@@ -65,6 +65,15 @@ test "in a tie, a resize beats a slide, and then the smaller change wins" {
   expect offers(Layout.new(script), 0, :right, 148) == ["half=54 []", "extra=8 []", "x=12 []"]
 }
 
+test "of two edits that are alike in every way, the constant that was declared first wins" {
+  var script = Script.new()
+  z = script.constant("z", 10)
+  a = script.constant("a", 30)
+  m = script.constant("m", 20)
+  script.draw("box", m.plus(a).minus(z), 0, 5, 5)
+  expect offers(Layout.new(script), 0, :left, 43) == ["z=7 []", "a=33 []", "m=23 []"]
+}
+
 test "a shape that uses the constant but ends up where it was isn't disturbed" {
   var script = Script.new()
   x = script.constant("x", 10)

@@ -3,7 +3,8 @@ import ../machine/drawing { Drawing }
 import ../machine/program { Span }
 import ../machine/repeats { Repeat }
 import ../machine/shapes { Shape, Shift }
-import ../machine/slide { Offset, scaled, slid }
+import ../machine/slide { Offset, is_slid, scaled, slid }
+import ./shifts { is_slid_run, no_shifts, shifts_between, shifts_join, slid_run_is_shifts }
 
 pub type Change =
   | slid(Offset)       // The offset isn't zero.
@@ -16,8 +17,53 @@ pub data Piece { shapes: Span, change: Change }
 // The pieces are in drawing order, and a shape that's in none of them stays as it is.
 pub data Patch { drawing: read Drawing, pieces: [Piece], offsets: [Offset], redrawn: [Shape] }
 
+// Whether the patch turns its drawing's shapes into these.
+pub spec fn Patch.gives(self, after: [Shape]) -> Bool {
+  after.size == @drawing.shapes.size
+    and (every j in 0..@pieces.size {
+      @is_right_about(@pieces[j], after)
+        and every i in 0..j { @pieces[i].shapes.end <= @pieces[j].shapes.start }
+    })
+    and every shape in 0..after.size {
+      after[shape] == @drawing.shapes[shape]
+        or @pieces.any(piece => piece.shapes.start <= shape < piece.shapes.end)
+    }
+}
+
+pub spec fn Patch.is_right_about(self, piece: Piece, after: [Shape]) -> Bool {
+  piece.shapes.start <= piece.shapes.end <= after.size
+    and after.size == @drawing.shapes.size
+    and piece.change != :slid([0; 4])
+    and every shape in piece.shapes.start..piece.shapes.end { @says(piece, shape, after[shape]) }
+}
+
+// Whether a piece says that one of its shapes becomes `to`.
+pub spec fn Patch.says(self, piece: Piece, shape: Int, to: Shape) -> Bool {
+  before = @drawing.shapes.get(shape) else return false
+  along = shape - piece.shapes.start
+  match piece.change {
+    :slid(offset) => is_slid(to, before, offset, 1)
+    :slid_by_site(at) => {
+      @drawing.sites.get(shape) is some(site)
+        and @offsets.get(at + site) is some(offset)
+        and is_slid(to, before, offset, 1)
+    }
+    :redrawn(at) => @redrawn.get(at + along) == to
+    :repeated(repeat) => {
+      size = Int(repeat.period.end) - repeat.period.start
+      size > 0
+        and @redrawn.get(repeat.period.start + along % size) is some(first)
+        and is_slid(to, first, repeat.offset, along / size + 1)
+    }
+  }
+}
+
 // Returns what one shape becomes.
 pub fn Patch.shape(self, shape: u32) -> Shape {
+  claim every after: List<Shape> {
+    if @gives(after) { after.get(shape) == result }
+  }
+
   before = @drawing.shapes[shape]
   piece = @pieces.get(@pieces.partition_point(each => each.shapes.end <= shape)) else return before
   if shape < piece.shapes.start { return before }
@@ -42,6 +88,18 @@ pub inline fn Patch.add_span(
   shapes: Span,
   except: u32,
 ) {
+  claim (old shifts).is_prefix_of(shifts)
+  claim every after: List<Shape> {
+    if @is_right_about(piece, after) and piece.shapes.holds(shapes) {
+      shifts
+        == old shifts + shifts_between(@drawing.shapes, after, shapes.start, shapes.end, except)
+    }
+  }
+
+  claim if piece.change is :slid(offset) and shapes.start <= shapes.end <= @drawing.shapes.size {
+    is_slid_run(shifts[old shifts.size..], @drawing.shapes, shapes, except, offset)
+  }
+
   var rest = shapes
   if shapes.has(except) {
     @add_shifts(edit shifts, piece, Span { ..shapes, end: except })
@@ -49,112 +107,258 @@ pub inline fn Patch.add_span(
   }
 
   if rest.start < rest.end { @add_shifts(edit shifts, piece, rest) }
+  prove every after: List<Shape> {
+    if shapes.has(except) {
+      shifts_between(@drawing.shapes, after, shapes.start, shapes.end, except)
+        == shifts_between(@drawing.shapes, after, shapes.start, except, except)
+          + shifts_between(@drawing.shapes, after, except + 1, shapes.end, except)
+    }
+  } by {
+    shifts_join(@drawing.shapes, after, shapes.start, except + 1, shapes.end, except)
+  }
 }
 
 fn Patch.add_shifts(self, edit shifts: List<Shift>, piece: Piece, span: Span) {
-  before = @drawing.shapes[span.start..span.end]
-  match piece.change {
-    :slid(offset) => add_slid(edit shifts, span.start, before, offset)
-    :slid_by_site(at) => {
-      add_slid_by_site(
-        edit shifts,
-        span.start,
-        before,
-        @drawing.sites[span.start..span.end],
-        @offsets[at..],
-      )
+  claim (old shifts).is_prefix_of(shifts) and span.start <= span.end <= @drawing.shapes.size
+  claim every after: List<Shape> {
+    every except: u32 {
+      if @is_right_about(piece, after) and piece.shapes.holds(span) and not span.has(except) {
+        shifts == old shifts + shifts_between(@drawing.shapes, after, span.start, span.end, except)
+      }
     }
+  }
+
+  claim if piece.change is :slid(offset) {
+    adds_slid(old shifts, shifts, @drawing.shapes, span, offset)
+  }
+
+  before = @drawing.shapes[..]
+  match piece.change {
+    :slid(offset) => add_slid(edit shifts, before, span, offset)
+    :slid_by_site(at) => add_slid_by_site(edit shifts, before, span, @drawing.sites, @offsets[at..])
     :repeated(repeat) => {
       period = @redrawn[repeat.period.start..repeat.period.end]
       add_repeated(
         edit shifts,
-        span.start,
         before,
+        span,
         period,
         repeat.offset,
         span.start - piece.shapes.start,
       )
     }
     :redrawn(at) => {
-      add_changed(
-        edit shifts,
-        span.start,
-        before,
-        @redrawn[at + (span.start - piece.shapes.start)..][..before.size],
-      )
+      add_changed(edit shifts, before, span, @redrawn[at + (span.start - piece.shapes.start)..])
     }
   }
 }
 
-fn add_slid(edit shifts: List<Shift>, first: u32, before: [Shape], offset: Offset) {
-  require first + before.size <= u32.max_value()
+// Whether `now` is `was`, and then the shifts of a span of shapes.
+spec fn adds(
+  was: [Shift],
+  now: [Shift],
+  before: [Shape],
+  after: [Shape],
+  start: Int,
+  end: Int,
+) -> Bool {
+  every except: u32 {
+    if not start <= except < end {
+      now == was + shifts_between(before, after, start, end, except)
+    }
+  }
+}
+
+spec fn adds_slid(was: [Shift], now: [Shift], before: [Shape], span: Span, offset: Offset) -> Bool {
+  span.end <= before.size
+    and now.size == was.size + span.end - span.start
+    and every i in was.size..now.size {
+      now[i].shape == span.start + i - was.size
+        and is_slid(now[i].to, before[now[i].shape], offset, 1)
+    }
+}
+
+fn add_slid(edit shifts: List<Shift>, before: [Shape], span: Span, offset: Offset) {
+  require span.start <= span.end <= before.size
+  claim (old shifts).is_prefix_of(shifts) and adds_slid(old shifts, shifts, before, span, offset)
 
   if offset[0] == 0 and offset[2] == 0 {
-    for i, shape in before {
-      shifts.push(Shift { shape: u32(first + i), to: slid(shape, [0, offset[1], 0, offset[3]]) })
+    for i, shape in before[span.start..span.end] {
+      invariant (old shifts).is_prefix_of(shifts)
+      invariant adds_slid(
+        old shifts,
+        shifts,
+        before,
+        Span { ..span, end: u32(span.start + i) },
+        offset,
+      )
+
+      shifts.push(Shift {
+        shape: u32(span.start + i),
+        to: slid(shape, [0, offset[1], 0, offset[3]]),
+      })
     }
   } else {
-    for i, shape in before {
-      shifts.push(Shift { shape: u32(first + i), to: slid(shape, offset) })
+    for i, shape in before[span.start..span.end] {
+      invariant (old shifts).is_prefix_of(shifts)
+      invariant adds_slid(
+        old shifts,
+        shifts,
+        before,
+        Span { ..span, end: u32(span.start + i) },
+        offset,
+      )
+
+      shifts.push(Shift { shape: u32(span.start + i), to: slid(shape, offset) })
     }
+  }
+}
+
+spec fn are_slid_by_site(
+  after: [Shape],
+  before: [Shape],
+  span: Span,
+  sites: [u32],
+  offsets: [Offset],
+) -> Bool {
+  every shape in span.start..span.end {
+    after.get(shape) is some(to)
+      and before.get(shape) is some(from)
+      and sites.get(shape) is some(site)
+      and offsets.get(site) is some(offset)
+      and is_slid(to, from, offset, 1)
   }
 }
 
 fn add_slid_by_site(
   edit shifts: List<Shift>,
-  first: u32,
   before: [Shape],
+  span: Span,
   sites: [u32],
   offsets: [Offset],
 ) {
-  require first + before.size <= u32.max_value(), sites.size == before.size
+  require span.start <= span.end <= before.size, sites.size == before.size
+  claim (old shifts).is_prefix_of(shifts)
+  claim every after: List<Shape> {
+    if are_slid_by_site(after, before, span, sites, offsets) {
+      adds(old shifts, shifts, before, after, span.start, span.end)
+    }
+  }
 
-  for i, shape in before {
-    offset = offsets[sites[i]]
+  for i, shape in before[span.start..span.end] {
+    invariant (old shifts).is_prefix_of(shifts)
+    invariant every after: List<Shape> {
+      if are_slid_by_site(after, before, span, sites, offsets) {
+        adds(old shifts, shifts, before, after, span.start, span.start + i)
+      }
+    }
+
+    offset = offsets[sites[span.start + i]]
     if (offset[0] | offset[1] | offset[2] | offset[3]) != 0 {
-      shifts.push(Shift { shape: u32(first + i), to: slid(shape, offset) })
+      shifts.push(Shift { shape: u32(span.start + i), to: slid(shape, offset) })
     }
   }
 }
 
-fn add_changed(edit shifts: List<Shift>, first: u32, before: [Shape], after: [Shape]) {
-  require first + before.size <= u32.max_value(), after.size == before.size
+spec fn are_redrawn(after: [Shape], span: Span, redrawn: [Shape]) -> Bool {
+  every shape in span.start..span.end { after.get(shape) == redrawn.get(shape - span.start) }
+}
 
-  for i, to in after {
-    if to != before[i] { shifts.push(Shift { shape: u32(first + i), to }) }
+fn add_changed(edit shifts: List<Shift>, before: [Shape], span: Span, redrawn: [Shape]) {
+  require span.start <= span.end <= before.size, span.end - span.start <= redrawn.size
+  claim (old shifts).is_prefix_of(shifts)
+  claim every after: List<Shape> {
+    if are_redrawn(after, span, redrawn) {
+      adds(old shifts, shifts, before, after, span.start, span.end)
+    }
+  }
+
+  for i, shape in before[span.start..span.end] {
+    invariant (old shifts).is_prefix_of(shifts)
+    invariant every after: List<Shape> {
+      if are_redrawn(after, span, redrawn) {
+        adds(old shifts, shifts, before, after, span.start, span.start + i)
+      }
+    }
+
+    if redrawn[i] != shape {
+      shifts.push(Shift { shape: u32(span.start + i), to: redrawn[i] })
+    }
+  }
+}
+
+// `skipped` counts the repeated shapes that come before the span.
+spec fn are_repeated(
+  after: [Shape],
+  span: Span,
+  period: [Shape],
+  step: Offset,
+  skipped: Size,
+) -> Bool {
+  period.size > 0 and every shape in span.start..span.end {
+    along = skipped + shape - span.start
+    after.get(shape) is some(to)
+      and is_slid(to, period[along % period.size], step, along / period.size + 1)
   }
 }
 
 fn add_repeated(
   edit shifts: List<Shift>,
-  first: u32,
   before: [Shape],
+  span: Span,
   period: [Shape],
   step: Offset,
-  skipped: Int,
+  skipped: Size,
 ) {
-  require first + before.size <= u32.max_value()
+  require span.start <= span.end <= before.size
+  claim (old shifts).is_prefix_of(shifts)
+  claim every after: List<Shape> {
+    if are_repeated(after, span, period, step, skipped) {
+      adds(old shifts, shifts, before, after, span.start, span.end)
+    }
+  }
 
   var offset = scaled(step, skipped / period.size + 1) else panic("a repeat stays narrow")
   if period is [only] {
     var to = slid(only, offset)
-    for i, shape in before {
+    for i, shape in before[span.start..span.end] {
+      invariant (old shifts).is_prefix_of(shifts) and is_slid(to, only, step, skipped + max(i, 1))
+      invariant every after: List<Shape> {
+        if are_repeated(after, span, period, step, skipped) {
+          adds(old shifts, shifts, before, after, span.start, span.start + i)
+        }
+      }
+
       if i > 0 { to = slid(to, step) }
-      if to != shape { shifts.push(Shift { shape: u32(first + i), to }) }
+      prove is_slid(to, only, step, skipped + i + 1)
+      if to != shape { shifts.push(Shift { shape: u32(span.start + i), to }) }
     }
 
     return
   }
 
   var from = skipped % period.size
-  for i, shape in before {
+  spec var times = skipped / period.size + 1
+  for i, shape in before[span.start..span.end] {
+    invariant (old shifts).is_prefix_of(shifts)
+    invariant 0 <= from <= period.size and skipped + i == (times - 1) * period.size + from
+    invariant every k in 0..4 { offset[k] == times * step[k] }
+    invariant every after: List<Shape> {
+      if are_repeated(after, span, period, step, skipped) {
+        adds(old shifts, shifts, before, after, span.start, span.start + i)
+      }
+    }
+
     if from == period.size {
       from = 0
       for k in 0..4 { offset[k] += step[k] }
+      spec times += 1
     }
 
     to = slid(period[from], offset)
+    prove from == (skipped + i) % period.size and times == (skipped + i) / period.size + 1
+    prove is_slid(to, period[from], step, times)
     from += 1
-    if to != shape { shifts.push(Shift { shape: u32(first + i), to }) }
+    if to != shape { shifts.push(Shift { shape: u32(span.start + i), to }) }
   }
 }

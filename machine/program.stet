@@ -122,6 +122,9 @@ pub fn Span.overlap(self, other: Span) -> Span {
 
 pub fn Span.has(self, position: u32) -> Bool { @start <= position < @end }
 
+// Whether another span is a part of this one.
+pub spec fn Span.holds(self, part: Span) -> Bool { @start <= part.start <= part.end <= @end }
+
 // A program is a row of units. A block is an outermost loop or branch, and any other unit is a few
 // of the operations between blocks. A block reads `inputs` from before it, and leaves `outputs`,
 // which are the variables that it assigns. Both are spans of the program's `listed`.

@@ -18,13 +18,26 @@ pub inline fn slid(shape: Shape, offset: Offset) -> Shape {
   }
 }
 
+// Whether a shape is another, moved by an offset some number of times.
+pub spec fn is_slid(to: Shape, from: Shape, offset: Offset, times: Int) -> Bool {
+  to.label == from.label
+    and to.left == from.left + times * offset[0]
+    and to.top == from.top + times * offset[1]
+    and to.right == from.right + times * offset[2]
+    and to.bottom == from.bottom + times * offset[3]
+}
+
 pub inline fn shrinks(offset: Offset) -> Bool { offset[2] < offset[0] or offset[3] < offset[1] }
 
 // Returns none unless each edge moves by a narrow amount.
 pub inline fn scaled(offset: Offset, factor: Int) -> Offset? {
-  var result = offset
-  for edit edge in result { edge = try if_narrow(edge * factor) }
-  result
+  claim if result is some(whole) {
+    every k in 0..4 { whole[k] == factor * offset[k] }
+  }
+
+  var moved = offset
+  for edit edge in moved { edge = try if_narrow(edge * factor) }
+  moved
 }
 
 // An operand that moves by `change`. It has a `value` only if that's the same at every use.

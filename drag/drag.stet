@@ -21,6 +21,7 @@ pub type Drag {
   listing: Listing,
 }
   claim @setting.grip == @grip
+  claim @listing.before == @setting.scene.drawing.shapes and @listing.except == @grip.shape
   claim have_distinct_names(@constants)
   claim are_values_of(@setting.scene.drawing.constants, @constants)
   claim are_solvers_for(@solvers, @handles, @constants)
@@ -67,6 +68,7 @@ pub fn start(
     solvers.push(Solver.new(formula))
   }
 
+  listing = Listing.new(scene.drawing.shapes, except: grip.shape)
   Drag {
     grip,
     setting: Setting { scene, grip, effort },
@@ -74,7 +76,7 @@ pub fn start(
     handles,
     solvers,
     workspace: Workspace.new(),
-    listing: Listing.new(),
+    listing,
   }
 }
 
@@ -96,7 +98,6 @@ pub fn Drag.move_to(edit self, position: Int) -> Offers {
   }
 
   var edits = List<Edit>(), refusals = List<Refusal>()
-  @listing.clear()
   for i, handle in @handles {
     invariant are_solvers_for(@solvers, @handles, @constants)
     invariant edits.size + refusals.size == i
@@ -121,8 +122,8 @@ pub fn Drag.move_to(edit self, position: Int) -> Offers {
     }
   }
 
-  @listing.finish()
-  for i, edit offer in edits { offer.others = @listing.take_list(i) }
+  var lists = @listing.finish()
+  for i, edit offer in edits { offer.others = lists[i].take() }
   rank(edit edits, @grip.from)
   Offers { edits, refusals }
 }
@@ -166,6 +167,8 @@ fn answer(
   edit workspace: Workspace,
   edit listing: Listing,
 ) -> Answer {
+  proved require listing.before == setting.scene.drawing.shapes
+  claim listing.before == old listing.before and listing.except == old listing.except
   claim solver.formula == old solver.formula
   claim if result is :offered(offer) {
     not constant.is_locked
@@ -185,7 +188,7 @@ fn answer(
       patch = workspace.replay.patch(setting.scene.drawing.value)
       dragged = Shift { shape: grip.shape, to: patch.shape(grip.shape) }
       if not grip.has_landed(dragged.to, position) { panic("a solver only finds values that land") }
-      listing.add(patch, except: grip.shape)
+      listing.add(patch)
       :offered(Edit {
         constant: constant.name,
         from: constant.value,

@@ -11,10 +11,9 @@ import ./listing { Listing }
 import ./plan { Planner }
 
 fn Patch.all_shifts(self, except: u32) -> List<Shift> {
-  var listing = Listing.new()
-  listing.add(self, except)
-  listing.finish()
-  listing.take_list(0)
+  var listing = Listing.new(@drawing.shapes, except)
+  listing.add(self)
+  listing.finish()[0]
 }
 
 fn scene_of(script: Script) -> Scene {

@@ -134,10 +134,15 @@ pub fn Layout.trace_size(self) -> Size { @trace.nodes.size }
 pub fn Layout.grab(self, shape: Int, edge: Edge, effort: Effort = Effort {}) -> Drag fails Problem {
   claim fails == not 0 <= shape < @shapes().size
   claim if succeeds { result.grip.shape == shape and result.grip.edge == edge }
-  claim if succeeds { drag.began_in(result, @scene, @constants) }
+  claim if succeeds { @is_grabbed_by(result) and result.replays_agree() }
 
   from = @scene.drawing.shapes.get(shape) else fail Problem.no_such_shape(shape)
   drag.start(@scene, @trace.value, @constants, Grip { shape: u32(shape), edge, from }, effort)
+}
+
+// Whether a drag began in this layout, or in one with the same script, values and locks.
+pub spec fn Layout.is_grabbed_by(self, held: Drag) -> Bool {
+  drag.began_in(held, @scene, @constants)
 }
 
 // Returns the shapes as an edit says that they'll be, for drawing during a drag. Nothing is run.

@@ -7,6 +7,7 @@ import ./formula { formulas_for }
 import ./grip { Effort, Grip }
 import ./listing { Listing }
 import ./offers { Edit, Offers, Refusal, rank }
+import ./shifts { shifts_are_exact, shifts_between }
 import ./solver { Setting, Solver, Workspace }
 
 // A drag keeps the layout as it was when the edge was grabbed, and never changes it. Its handles
@@ -22,6 +23,7 @@ pub type Drag {
 }
   claim @setting.grip == @grip
   claim @listing.before == @setting.scene.drawing.shapes and @listing.except == @grip.shape
+  claim @listing.whole.is_empty()
   claim have_distinct_names(@constants)
   claim are_values_of(@setting.scene.drawing.constants, @constants)
   claim are_solvers_for(@solvers, @handles, @constants)
@@ -45,6 +47,9 @@ pub spec fn began_in(drag: Drag, scene: Scene, constants: [Constant]) -> Bool {
   identical(drag.setting.scene, scene) and drag.constants == constants
 }
 
+// Whether each replay that the drag has made agreed with a rerun. Tests check that it always does.
+pub spec fn Drag.replays_agree(self) -> Bool { @workspace.replay.has_agreed(@setting.scene) }
+
 // Does the work that's the same for every move.
 pub fn start(
   take scene: Scene,
@@ -54,7 +59,7 @@ pub fn start(
   effort: Effort,
 ) -> Drag {
   proved require have_distinct_names(constants), are_values_of(scene.drawing.constants, constants)
-  claim result.grip == grip and began_in(result, scene, constants)
+  claim result.grip == grip and began_in(result, scene, constants) and result.replays_agree()
 
   var handles = List<Constant>(), solvers = List<Solver>()
   root = trace.edges[grip.shape][Int(grip.edge)]
@@ -97,6 +102,12 @@ pub fn Drag.move_to(edit self, position: Int) -> Offers {
     every i in 0..j { @ranks_above(result.edits[i], result.edits[j]) }
   }
 
+  // A rerun with an edit's value draws just what the edit says. So the edge lands, and no shape is
+  // added or removed.
+  claim if @replays_agree() {
+    every offer in result.edits { is_true(offer, @setting, @constants) }
+  }
+
   var edits = List<Edit>(), refusals = List<Refusal>()
   for i, handle in @handles {
     invariant are_solvers_for(@solvers, @handles, @constants)
@@ -107,6 +118,13 @@ pub fn Drag.move_to(edit self, position: Int) -> Offers {
     }
 
     invariant are_in_order(edits, @constants)
+    invariant @listing.before == old @listing.before and @listing.except == old @listing.except
+    invariant @listing.whole.size == edits.size
+    invariant if @workspace.replay.has_agreed(@setting.scene) {
+      every k, offer in edits {
+        is_true_with(offer, @listing.whole[k], @setting, place_of(offer, @constants))
+      }
+    }
 
     match take answer(
       @setting,
@@ -123,7 +141,20 @@ pub fn Drag.move_to(edit self, position: Int) -> Offers {
   }
 
   var lists = @listing.finish()
-  for i, edit offer in edits { offer.others = lists[i].take() }
+  spec (found, whole) = (edits, lists)
+  for i, edit offer in edits {
+    invariant lists.size == whole.size and every k in i..lists.size { lists[k] == whole[k] }
+    invariant every k in 0..i { edits[k] == Edit { ..found[k], others: whole[k] } }
+
+    offer.others = lists[i].take()
+  }
+
+  prove every offer in edits {
+    if @workspace.replay.has_agreed(@setting.scene) { is_true(offer, @setting, @constants) }
+  } by {
+    true_with_its_others(offer, @setting, @constants)
+  }
+
   rank(edit edits, @grip.from)
   Offers { edits, refusals }
 }
@@ -155,6 +186,31 @@ spec fn is_offer(offer: Edit, grip: Grip, position: Int, constants: [Constant]) 
     )
 }
 
+spec fn is_true(offer: Edit, setting: Setting, constants: [Constant]) -> Bool {
+  before = setting.scene.drawing.shapes
+  setting.scene.rerun(place_of(offer, constants), offer.to) is some(after)
+    and offer.describes(before, after)
+    and offer.lists_only_changes(before)
+}
+
+// Whether an edit of a constant would be true, with these as its other shapes.
+spec fn is_true_with(offer: Edit, others: [Shift], setting: Setting, constant: Int) -> Bool {
+  before = setting.scene.drawing.shapes
+  setting.scene.rerun(constant, offer.to) is some(after)
+    and after.size == before.size
+    and after.get(offer.dragged.shape) == offer.dragged.to
+    and others == shifts_between(before, after, 0, after.size, offer.dragged.shape)
+}
+
+proof fn true_with_its_others(offer: Edit, setting: Setting, constants: [Constant]) {
+  require is_true_with(offer, offer.others, setting, place_of(offer, constants))
+  claim is_true(offer, setting, constants)
+
+  if setting.scene.rerun(place_of(offer, constants), offer.to) is some(after) {
+    shifts_are_exact(setting.scene.drawing.shapes, after, after.size, offer.dragged.shape)
+  }
+}
+
 type Answer = offered(Edit) | refused(Refusal)
 
 // An edit's other shapes are left in the listing.
@@ -168,6 +224,16 @@ fn answer(
   edit listing: Listing,
 ) -> Answer {
   proved require listing.before == setting.scene.drawing.shapes
+  proved require listing.except == grip.shape and setting.grip == grip
+  claim (old listing.whole).is_prefix_of(listing.whole)
+  claim listing.whole.size == old listing.whole.size + Int(result is :offered(_))
+  claim if workspace.replay.has_agreed(setting.scene) {
+    (old workspace).replay.has_agreed(setting.scene)
+      and if result is :offered(offer) {
+        is_true_with(offer, listing.whole[listing.whole.size - 1], setting, solver.formula.constant)
+      }
+  }
+
   claim listing.before == old listing.before and listing.except == old listing.except
   claim solver.formula == old solver.formula
   claim if result is :offered(offer) {

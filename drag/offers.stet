@@ -18,6 +18,17 @@ pub spec fn Edit.describes(self, before: [Shape], after: [Shape]) -> Bool {
     }
 }
 
+// Whether the other shapes that it lists all change, and each is there once, in drawing order. If
+// it also `describes` a change, then `others.size` is the number of other shapes that are
+// disturbed.
+pub spec fn Edit.lists_only_changes(self, before: [Shape]) -> Bool {
+  every j, shift in @others {
+    shift.shape != @dragged.shape
+      and before.get(shift.shape) != shift.to
+      and every i in 0..j { @others[i].shape < shift.shape }
+  }
+}
+
 // If values were tried, the reason is what was wrong with the nearest.
 pub type Reason =
   | locked

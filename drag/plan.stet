@@ -46,6 +46,8 @@ pub type Planner { scales: List<Number> = [], roles: List<Role> = [], moving: Li
 pub fn Planner.new() -> Planner { Planner {} }
 
 pub fn Planner.plan(edit self, program: Program, drawing: Drawing, constant: Register) -> Plan {
+  claim result.constant == constant
+
   @scales.grow_to(program.registers.size, 0)
   @roles.grow_to(program.registers.size, Role {})
   var plan = Plan { constant }, number = Int(program.first_readers[constant]), last = 0, seen = 0

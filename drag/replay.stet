@@ -20,7 +20,10 @@ pub type Outcome = draws | changes_shape_count | faults
 
 // Between calls, the registers outside the blocks are the drawing's. The extra shapes and
 // passes are those that the blocks have made so far, beyond what they made before.
+//
+// `history` has each replay that it has made.
 pub type Replay {
+  history: ProofOnly<List<Replayed>> = proof_only([]),
   registers: List<Number> = [],
   sheet: Sheet = Sheet {},
   watcher: Watcher = Watcher {},
@@ -39,6 +42,12 @@ pub fn Replay.patch(self, drawing: Drawing) -> Patch {
 }
 
 pub fn Replay.outcome(edit self, scene: Scene, plan: Plan, value: Number) -> Outcome {
+  require plan.constant < scene.drawing.constants.size
+  tested claim result.agrees_with(scene.rerun(plan.constant, value), @patch(scene.drawing.value))
+  claim @has_agreed(scene)
+    == ((old self).has_agreed(scene)
+      and result.agrees_with(scene.rerun(plan.constant, value), @patch(scene.drawing.value)))
+
   if @registers.is_empty() {
     @registers = scene.drawing.registers
     @watcher.changes = List.filled(scene.drawing.registers.size, Number(0))
@@ -53,7 +62,44 @@ pub fn Replay.outcome(edit self, scene: Scene, plan: Plan, value: Number) -> Out
   outcome = @follow(scene.program.value, scene.drawing.value, plan) else @rerun(scene)
   for register in plan.written { @registers[register] = scene.drawing.registers[register] }
 
+  @history = proof_only(@history + [@replayed(outcome, plan.constant, value)])
   outcome
+}
+
+data Replayed {
+  constant: Register,
+  value: Number,
+  outcome: Outcome,
+  pieces: List<Piece>,
+  offsets: List<Offset>,
+  redrawn: List<Shape>,
+}
+
+spec fn Replay.replayed(self, outcome: Outcome, constant: Register, value: Number) -> Replayed {
+  Replayed { constant, value, outcome, pieces: @pieces, offsets: @offsets, redrawn: @sheet.shapes }
+}
+
+// Whether each replay so far has agreed with a rerun. That's only tested, so it's the condition of
+// what's proved about a drag's answers.
+pub spec fn Replay.has_agreed(self, scene: Scene) -> Bool {
+  every each in @history {
+    patch = Patch {
+      drawing: scene.drawing.value,
+      pieces: each.pieces,
+      offsets: each.offsets,
+      redrawn: each.redrawn,
+    }
+
+    each.outcome.agrees_with(scene.rerun(each.constant, each.value), patch)
+  }
+}
+
+pub spec fn Outcome.agrees_with(self, rerun: List<Shape>?, patch: Patch) -> Bool {
+  if self is :draws {
+    rerun is some(after) and patch.gives(after)
+  } else {
+    rerun?.size != patch.drawing.shapes.size
+  }
 }
 
 fn Replay.rerun(edit self, scene: Scene) -> Outcome {

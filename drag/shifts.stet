@@ -42,6 +42,27 @@ pub spec fn is_slid_run(
     }
 }
 
+pub proof fn shifts_are_exact(before: [Shape], after: [Shape], end: Int, except: Int) {
+  spec shifts = shifts_between(before, after, 0, end, except)
+
+  require 0 <= end <= after.size, after.size == before.size, end <= u32.max_value() + 1
+  decreases end
+
+  claim every j, shift in shifts {
+    shift.shape < end
+      and shift.shape != except
+      and shift.to == after[shift.shape]
+      and shift.to != before[shift.shape]
+      and every i in 0..j { shifts[i].shape < shift.shape }
+  }
+
+  claim every shape in 0..end {
+    shape == except or after[shape] == before[shape] or shifts.any(shift => shift.shape == shape)
+  }
+
+  if end > 0 { shifts_are_exact(before, after, end - 1, except) }
+}
+
 pub proof fn shifts_join(
   before: [Shape],
   after: [Shape],

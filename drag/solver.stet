@@ -19,11 +19,34 @@ pub type Verdict = lands(Number) | refused(Reason, Bool)
 // What stays the same all through a drag.
 pub data Setting { scene: Scene, grip: Grip, effort: Effort }
 
+// Whether a rerun with a new value draws as many shapes as before, and has the dragged edge at a
+// position.
+pub spec fn Setting.works(self, constant: Int, value: Int, position: Int) -> Bool {
+  @scene.rerun(constant, value) is some(after)
+    and after.size == @scene.drawing.shapes.size
+    and after.get(@grip.shape) is some(dragged)
+    and dragged.at(@grip.edge) == position
+    and dragged.label == @grip.from.label
+}
+
 // Scratch space, which any number of solvers can use in turn.
 pub type Workspace { search: Search, planner: Planner, pub readonly replay: Replay }
 
 pub fn Workspace.new() -> Workspace {
   Workspace { search: Search.new(), planner: Planner.new(), replay: Replay.new() }
+}
+
+// Whether a value works, and the last replay's patch is of that value.
+pub spec fn Workspace.shows(
+  self,
+  setting: Setting,
+  constant: Int,
+  value: Int,
+  position: Int,
+) -> Bool {
+  setting.works(constant, value, position)
+    and setting.scene.rerun(constant, value) is some(after)
+    and @replay.patch(setting.scene.drawing.value).gives(after)
 }
 
 data Settled { positions: Range, verdict: Verdict }
@@ -37,6 +60,7 @@ pub type Solver {
   plan: Plan? = none,
   settled: List<Settled> = [],
 }
+  claim if @plan is some(plan) { plan.constant == @formula.constant }
 
 pub fn Solver.new(take formula: Formula) -> Solver { Solver { formula, bands: Bands.new() } }
 
@@ -48,6 +72,12 @@ pub fn Solver.solve(
   edit workspace: Workspace,
 ) -> Verdict {
   claim @formula == old @formula
+  claim if workspace.replay.has_agreed(setting.scene) {
+    (old workspace).replay.has_agreed(setting.scene)
+      and if result is :lands(value) {
+        workspace.shows(setting, @formula.constant, value, position)
+      }
+  }
 
   at = @settled.partition_point(each => each.positions.most < position)
   if @settled.get(at) is some(known) and known.positions.has(position) {
@@ -78,6 +108,14 @@ pub fn Solver.solve(
 
 // Tries the values that the trace says would do, nearest first, until one really does.
 fn Solver.search(edit self, setting: Setting, position: Int, edit workspace: Workspace) -> Verdict {
+  claim @formula == old @formula
+  claim if workspace.replay.has_agreed(setting.scene) {
+    (old workspace).replay.has_agreed(setting.scene)
+      and if result is :lands(value) {
+        workspace.shows(setting, @formula.constant, value, position)
+      }
+  }
+
   start = setting.scene.drawing.constants[@formula.constant]
   workspace.search.begin(start, position, setting.effort.max_windows)
   var nearest = Reason.no_value, tries = 0
@@ -102,6 +140,16 @@ fn Solver.objection(
   position: Int,
   edit workspace: Workspace,
 ) -> Reason? {
+  claim identical(self, Solver { ..old self, plan: @plan })
+  claim if workspace.replay.has_agreed(setting.scene) {
+    (old workspace).replay.has_agreed(setting.scene)
+      and if result is none {
+        workspace.shows(setting, @formula.constant, value, position)
+      } else {
+        not setting.works(@formula.constant, value, position)
+      }
+  }
+
   Setting { scene, grip, .. } = setting
   if @plan is none {
     @plan = workspace.planner.plan(scene.program.value, scene.drawing.value, @formula.constant)

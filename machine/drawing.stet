@@ -30,7 +30,10 @@ pub data Drawing {
 // own code says what that is, and the compiled code is run for what a drag needs.
 pub fn draw(script: Script, program: Program, take constants: List<Number>) -> Drawing fails Fault {
   claim fails == (run(script, constants) fails _)
-  claim if succeeds { result.constants == constants }
+  claim if succeeds {
+    result.constants == constants and result.shapes.size <= u32.max_value()
+  }
+
   claim if succeeds {
     run(script, constants) == Run { shapes: result.shapes, path: result.path }
   }

@@ -5,6 +5,7 @@ import ./numbers { Number }
 import ./program { Program }
 import ./run { Fault, Run, run }
 import ./script { Script }
+import ./shapes { Shape }
 
 // A copy shares everything.
 pub type Scene {
@@ -15,6 +16,8 @@ pub type Scene {
   // The shapes and the path are those of a direct run of the script.
   claim run(@script.value, @drawing.constants)
     == Run { shapes: @drawing.shapes, path: @drawing.path }
+
+  claim @drawing.shapes.size <= u32.max_value()
 
   // Nothing that a drag reads is left over from another script, or from other values.
   claim @program.value == compile(@script.value)
@@ -40,4 +43,13 @@ pub fn Scene.redrawn(self, take constants: List<Number>) -> Scene fails Fault {
   }
 
   Scene { ..self, drawing: Frozen.of(draw(@script.value, @program.value, constants)) }
+}
+
+// Returns what a direct run draws if one constant is changed, or none if that faults. This is what
+// claims mean by a rerun.
+pub fn Scene.rerun(self, constant: Int, value: Int) -> List<Shape>? {
+  if not 0 <= constant < @drawing.constants.size { return none }
+  var constants = copy @drawing.constants
+  constants[constant] = try Number.of(value)
+  (run(@script.value, constants) catch _ { return none }).shapes
 }

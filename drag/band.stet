@@ -11,6 +11,9 @@ pub data Range { least: Int, most: Int }
 pub fn Range.has(self, n: Int) -> Bool { @least <= n <= @most }
 pub fn Range.width(self) -> Int { @most - @least }
 
+// Whether another range is a part of this one, and isn't empty.
+pub spec fn Range.holds(self, part: Range) -> Bool { @least <= part.least <= part.most <= @most }
+
 // At a fraction s of the way across the window, the number is from `low + rise * s` to
 // `high + rise * s`.
 type Lines { rise: F64, low: F64, high: F64 }
@@ -71,6 +74,10 @@ pub fn Band.stretched(self, scale: Number, offset: Number) -> Band? {
 
 // Solves the lines for `target`, and returns the part of the window where the number may equal it.
 pub fn Band.narrow(self, window: Range, target: Int) -> Range? {
+  claim if result is some(rest) {
+    @range.has(target) and (window.least > window.most or window.holds(rest))
+  }
+
   if not @range.has(target) { return none }
   if @is_flat() { return window }
 

@@ -70,7 +70,8 @@ pub fn start(
     invariant are_solvers_for(solvers, handles, constants)
 
     handles.push(constants[formula.constant])
-    solvers.push(Solver.new(formula))
+    value = scene.drawing.constants[formula.constant]
+    solvers.push(Solver.new(formula, value))
   }
 
   listing = Listing.new(scene.drawing.shapes, except: grip.shape)

@@ -78,26 +78,83 @@ pub fn Formula.size(self) -> Size { @steps.size }
 // Whether the answer is a multiple of the constant, plus an offset, and does depend on it.
 pub fn Formula.is_line(self) -> Bool { @steps.is_empty() and @answer.scale != 0 }
 
+// Where the formula puts the edge if its constant has a value, unless it faults.
+pub spec fn Formula.edge_at(self, value: Number) -> Number? {
+  @answer.of(try terms_of(@steps, value))
+}
+
+spec fn terms_of(steps: [Step], value: Number) -> [Number]? {
+  claim if result is some(terms) { terms.size == steps.size + 1 and terms[0] == value }
+
+  last = steps.last() else return [value]
+  terms = try terms_of(steps[..steps.size - 1], value)
+  terms + [try last.op.apply(try last.left.of(terms), try last.right.of(terms))]
+}
+
+spec fn Linear.of(self, terms: [Number]) -> Number? {
+  Number.of(Int(@scale) * (try terms.get(@term)) + @offset)
+}
+
 // Returns the one value, if any, at which a line is at the target.
 pub fn Formula.crossing(self, target: Int) -> Number? {
   require @is_line()
+  claim every value: Number {
+    if @edge_at(value) is some(edge) and edge == target { result == value }
+  }
 
   distance = Int(try Number.of(target)) - @answer.offset
   if @answer.scale == 1 { return Number.of(distance) }
   if distance % @answer.scale == 0 { Number.of(distance / @answer.scale) } else { none }
 }
 
-// Scratch space for a formula's terms.
-pub data Terms { bands: List<Band> = [], values: List<Number> = [] }
+// Scratch space for a formula's terms. `history` has each band that has been worked out in it.
+pub type Terms {
+  bands: List<Band> = [],
+  values: List<Number> = [],
+  history: ProofOnly<List<Bounded>> = proof_only([]),
+}
+
+data Bounded { formula: Formula, window: Range, band: Band? }
+
+pub fn Terms.new() -> Terms { Terms {} }
+
+// Whether each band so far has been sound. That rests on floats and is only tested, so it's the
+// condition of what's proved about the search.
+pub spec fn Terms.have_been_sound(self) -> Bool {
+  every each in @history { each.formula.is_within(each.window, each.band) }
+}
+
+// Whether a band leaves in each value of a window, when it's asked for the edge that the value
+// gives.
+pub spec fn Formula.is_within(self, window: Range, band: Band?) -> Bool {
+  every value: Number {
+    if window.has(value) and @edge_at(value) is some(edge) {
+      band is some(bounds) and bounds.narrow(window, edge) is some(rest) and rest.has(value)
+    }
+  }
+}
 
 // Bounds the formula's answer while its constant is in a window. Returns none only if it faults all
 // across the window.
 pub fn Formula.band(self, window: Range, edit scratch: Terms) -> Band? {
+  claim scratch.have_been_sound()
+    == ((old scratch).have_been_sound() and @is_within(window, result))
+
+  band = @bound(window, edit scratch.bands, edit scratch.values)
+  scratch.history = proof_only(scratch.history + [Bounded { formula: self, window, band }])
+  band
+}
+
+inline fn Formula.bound(
+  self,
+  window: Range,
+  edit terms: List<Band>,
+  edit values: List<Number>,
+) -> Band? {
   if window.width() == 0 {
-    return Band.fixed(try @at(Number(window.least), edit scratch.values))
+    return Band.fixed(try @at(Number(window.least), edit values))
   }
 
-  edit terms = scratch.bands
   terms.clear()
   terms.push(Band.sweep(window))
   for step in @steps {
@@ -109,13 +166,25 @@ pub fn Formula.band(self, window: Range, edit scratch: Terms) -> Band? {
 }
 
 fn Formula.at(self, value: Number, edit terms: List<Number>) -> Number? {
+  claim result == @edge_at(value)
+
   terms.clear()
   terms.push(value)
-  for step in @steps {
+  for done, step in @steps {
+    invariant terms_of(@steps[..done], value) == terms
+
+    proof stays_faulty(@steps, done + 1, value)
     terms.push(try step.op.apply(try step.left.at(terms), try step.right.at(terms)))
   }
 
   @answer.at(terms)
+}
+
+proof fn stays_faulty(steps: [Step], count: Int, value: Number) {
+  require 0 <= count <= steps.size
+  claim if terms_of(steps[..count], value) is none { terms_of(steps, value) is none }
+
+  if count < steps.size { stays_faulty(steps[..steps.size - 1], count, value) }
 }
 
 inline fn Linear.at(self, terms: [Number]) -> Number? {

@@ -62,7 +62,9 @@ pub type Solver {
 }
   claim if @plan is some(plan) { plan.constant == @formula.constant }
 
-pub fn Solver.new(take formula: Formula) -> Solver { Solver { formula, bands: Bands.new() } }
+pub fn Solver.new(take formula: Formula, start: Number) -> Solver {
+  Solver { formula, bands: Bands.new(start) }
+}
 
 // Pass the same setting on every call.
 pub fn Solver.solve(
@@ -116,10 +118,11 @@ fn Solver.search(edit self, setting: Setting, position: Int, edit workspace: Wor
       }
   }
 
-  start = setting.scene.drawing.constants[@formula.constant]
-  workspace.search.begin(start, position, setting.effort.max_windows)
+  workspace.search.begin(@bands, position, setting.effort.max_windows)
   var nearest = Reason.no_value, tries = 0
   loop {
+    invariant workspace.search.is_for(position, @bands)
+
     value = match workspace.search.next(@formula, edit @bands) {
       :no_more => return :refused(nearest, false)
       :value(found) if tries < setting.effort.max_tries => found

@@ -134,7 +134,9 @@ pub fn Layout.trace_size(self) -> Size { @trace.nodes.size }
 pub fn Layout.grab(self, shape: Int, edge: Edge, effort: Effort = Effort {}) -> Drag fails Problem {
   claim fails == not 0 <= shape < @shapes().size
   claim if succeeds { result.grip.shape == shape and result.grip.edge == edge }
-  claim if succeeds { @is_grabbed_by(result) and result.replays_agree() }
+  claim if succeeds {
+    @is_grabbed_by(result) and result.replays_agree() and result.bands_are_sound()
+  }
 
   from = @scene.drawing.shapes.get(shape) else fail Problem.no_such_shape(shape)
   drag.start(@scene, @trace.value, @constants, Grip { shape: u32(shape), edge, from }, effort)

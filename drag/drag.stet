@@ -1,14 +1,15 @@
 // Follows one edge as a designer moves it.
+import ../machine/numbers { Number }
 import ../machine/scene { Scene }
 import ../machine/script { Constant, are_values_of, have_distinct_names }
 import ../machine/shapes { Shift }
 import ../machine/trace { Trace }
-import ./formula { formulas_for }
+import ./formula { Formula, formulas_for }
 import ./grip { Effort, Grip }
 import ./listing { Listing }
 import ./offers { Edit, Offers, Refusal, rank }
 import ./shifts { shifts_are_exact, shifts_between }
-import ./solver { Setting, Solver, Workspace }
+import ./solver { Setting, Solver, Verdict, Workspace }
 
 // A drag keeps the layout as it was when the edge was grabbed, and never changes it. Its handles
 // are the constants that the edge came from, and it has a solver for each.
@@ -27,6 +28,7 @@ pub type Drag {
   claim have_distinct_names(@constants)
   claim are_values_of(@setting.scene.drawing.constants, @constants)
   claim are_solvers_for(@solvers, @handles, @constants)
+  claim if @workspace.is_trusted(@setting) { are_right_for(@solvers, @setting) }
   claim every pub method {
     @grip == old @grip
       and identical(@setting, old @setting)
@@ -42,6 +44,10 @@ spec fn are_solvers_for(solvers: [Solver], handles: [Constant], constants: [Cons
   }
 }
 
+spec fn are_right_for(solvers: [Solver], setting: Setting) -> Bool {
+  every solver in solvers { solver.is_right_for(setting) }
+}
+
 // Whether the drag began in a layout with this scene, and these values and locks.
 pub spec fn began_in(drag: Drag, scene: Scene, constants: [Constant]) -> Bool {
   identical(drag.setting.scene, scene) and drag.constants == constants
@@ -49,6 +55,9 @@ pub spec fn began_in(drag: Drag, scene: Scene, constants: [Constant]) -> Bool {
 
 // Whether each replay that the drag has made agreed with a rerun. Tests check that it always does.
 pub spec fn Drag.replays_agree(self) -> Bool { @workspace.replay.has_agreed(@setting.scene) }
+
+// Whether each band that its searches have used was sound. Tests check that too.
+pub spec fn Drag.bands_are_sound(self) -> Bool { @workspace.has_sound_bands() }
 
 // Does the work that's the same for every move.
 pub fn start(
@@ -59,25 +68,28 @@ pub fn start(
   effort: Effort,
 ) -> Drag {
   proved require have_distinct_names(constants), are_values_of(scene.drawing.constants, constants)
-  claim result.grip == grip and began_in(result, scene, constants) and result.replays_agree()
+  claim result.grip == grip
+    and began_in(result, scene, constants)
+    and result.replays_agree()
+    and result.bands_are_sound()
 
+  setting = Setting { scene, grip, effort }
+  drawing = setting.scene.drawing.value
   var handles = List<Constant>(), solvers = List<Solver>()
-  root = trace.edges[grip.shape][Int(grip.edge)]
-  formulas = formulas_for(trace, scene.drawing.constants, root)
+  formulas = formulas_for(trace, drawing.constants, trace.edges[grip.shape][Int(grip.edge)])
   spec all = formulas
   for done, formula in take formulas {
     invariant solvers.size == done and every i in 0..done { solvers[i].formula == all[i] }
-    invariant are_solvers_for(solvers, handles, constants)
+    invariant are_solvers_for(solvers, handles, constants) and are_right_for(solvers, setting)
 
     handles.push(constants[formula.constant])
-    value = scene.drawing.constants[formula.constant]
-    solvers.push(Solver.new(formula, value))
+    solvers.push(Solver.new(formula, setting))
   }
 
-  listing = Listing.new(scene.drawing.shapes, except: grip.shape)
+  listing = Listing.new(drawing.shapes, except: grip.shape)
   Drag {
     grip,
-    setting: Setting { scene, grip, effort },
+    setting,
     constants: proof_only(constants),
     handles,
     solvers,
@@ -109,6 +121,14 @@ pub fn Drag.move_to(edit self, position: Int) -> Offers {
     every offer in result.edits { is_true(offer, @setting, @constants) }
   }
 
+  // Each constant in the trace is offered at the nearest value that would do, unless it's locked,
+  // there's no such value, or the search says that it gave up.
+  claim if @replays_agree() and @bands_are_sound() {
+    every i, handle in @handles {
+      is_answered(handle, @solvers[i].formula, result.edits, result.refusals, @setting, position)
+    }
+  }
+
   var edits = List<Edit>(), refusals = List<Refusal>()
   for i, handle in @handles {
     invariant are_solvers_for(@solvers, @handles, @constants)
@@ -121,6 +141,12 @@ pub fn Drag.move_to(edit self, position: Int) -> Offers {
     invariant are_in_order(edits, @constants)
     invariant @listing.before == old @listing.before and @listing.except == old @listing.except
     invariant @listing.whole.size == edits.size
+    invariant if @workspace.is_trusted(@setting) {
+      are_right_for(@solvers, @setting) and every k in 0..i {
+        is_answered(@handles[k], @solvers[k].formula, edits, refusals, @setting, position)
+      }
+    }
+
     invariant if @workspace.replay.has_agreed(@setting.scene) {
       every k, offer in edits {
         is_true_with(offer, @listing.whole[k], @setting, place_of(offer, @constants))
@@ -212,6 +238,39 @@ proof fn true_with_its_others(offer: Edit, setting: Setting, constants: [Constan
   }
 }
 
+spec fn is_answered(
+  handle: Constant,
+  formula: Formula,
+  edits: [Edit],
+  refusals: [Refusal],
+  setting: Setting,
+  position: Int,
+) -> Bool {
+  edits.any(
+    offer => offer.constant == handle.name and is_nearest(offer.to, formula, setting, position)
+  ) or refusals.any(refusal => is_fair(refusal, handle, formula, setting, position))
+}
+
+spec fn is_nearest(value: Int, formula: Formula, setting: Setting, position: Int) -> Bool {
+  Number.of(value) is some(number)
+    and Verdict.lands(number).misses_nothing(formula, setting, position)
+}
+
+spec fn is_fair(
+  refusal: Refusal,
+  handle: Constant,
+  formula: Formula,
+  setting: Setting,
+  position: Int,
+) -> Bool {
+  refusal.constant == handle.name
+    and if handle.is_locked {
+      refusal.reason is :locked
+    } else {
+      Verdict.refused(refusal.reason, refusal.gave_up).misses_nothing(formula, setting, position)
+    }
+}
+
 type Answer = offered(Edit) | refused(Refusal)
 
 // An edit's other shapes are left in the listing.
@@ -226,6 +285,14 @@ fn answer(
 ) -> Answer {
   proved require listing.before == setting.scene.drawing.shapes
   proved require listing.except == grip.shape and setting.grip == grip
+  claim if workspace.has_sound_bands() { (old workspace).has_sound_bands() }
+  claim if workspace.is_trusted(setting) and (old solver).is_right_for(setting) {
+    solver.is_right_for(setting) and match result {
+      :offered(offer) => is_nearest(offer.to, solver.formula, setting, position)
+      :refused(refusal) => is_fair(refusal, constant, solver.formula, setting, position)
+    }
+  }
+
   claim (old listing.whole).is_prefix_of(listing.whole)
   claim listing.whole.size == old listing.whole.size + Int(result is :offered(_))
   claim if workspace.replay.has_agreed(setting.scene) {

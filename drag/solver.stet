@@ -11,7 +11,7 @@ import ./grip { Effort, Grip }
 import ./offers { Reason }
 import ./plan { Plan, Planner }
 import ./replay { Replay }
-import ./search { Search, enough_for_a_line }
+import ./search { Search, enough_for_a_line, is_nearer }
 
 // If a value `lands`, it was the last that the workspace replayed.
 pub type Verdict = lands(Number) | refused(Reason, Bool)
@@ -34,6 +34,44 @@ pub type Workspace { search: Search, planner: Planner, pub readonly replay: Repl
 
 pub fn Workspace.new() -> Workspace {
   Workspace { search: Search.new(), planner: Planner.new(), replay: Replay.new() }
+}
+
+pub spec fn Workspace.has_sound_bands(self) -> Bool { @search.terms.have_been_sound() }
+
+// Whether both of the things that are only tested have held so far.
+pub spec fn Workspace.is_trusted(self, setting: Setting) -> Bool {
+  @replay.has_agreed(setting.scene) and @has_sound_bands()
+}
+
+// Whether a value puts the edge at a position, both by its formula and in a rerun.
+pub spec fn Setting.would_do(self, formula: Formula, value: Number, position: Int) -> Bool {
+  formula.edge_at(value) is some(edge)
+    and edge == position
+    and @works(formula.constant, value, position)
+}
+
+// Whether a verdict misses nothing. A value is the nearest that would do, and a refusal means that
+// none would, unless it gave up. It never gives up on a line, given a little effort.
+pub spec fn Verdict.misses_nothing(
+  self,
+  formula: Formula,
+  setting: Setting,
+  position: Int,
+) -> Bool {
+  start = setting.scene.drawing.constants.get(formula.constant) else return false
+  match self {
+    :lands(found) => every value: Number {
+      value == found
+        or is_nearer(found, value, start)
+        or not setting.would_do(formula, value, position)
+    }
+    :refused(_, false) => every value: Number { not setting.would_do(formula, value, position) }
+    :refused(_, true) => {
+      not formula.is_line()
+        or setting.effort.max_windows < enough_for_a_line
+        or setting.effort.max_tries == 0
+    }
+  }
 }
 
 // Whether a value works, and the last replay's patch is of that value.
@@ -62,8 +100,24 @@ pub type Solver {
 }
   claim if @plan is some(plan) { plan.constant == @formula.constant }
 
-pub fn Solver.new(take formula: Formula, start: Number) -> Solver {
+pub fn Solver.new(take formula: Formula, setting: Setting) -> Solver {
+  claim result.formula == formula and result.is_right_for(setting)
+
+  start = setting.scene.drawing.constants[formula.constant]
   Solver { formula, bands: Bands.new(start) }
+}
+
+// Whether all that the solver has kept is true.
+pub spec fn Solver.is_right_for(self, setting: Setting) -> Bool {
+  setting.scene.drawing.constants.get(@formula.constant) == @bands.start
+    and @bands.are_right_for(@formula)
+    and every each in @settled { each.misses_nothing(@formula, setting) }
+}
+
+spec fn Settled.misses_nothing(self, formula: Formula, setting: Setting) -> Bool {
+  every position: Int {
+    if @positions.has(position) { @verdict.misses_nothing(formula, setting, position) }
+  }
 }
 
 // Pass the same setting on every call.
@@ -79,6 +133,11 @@ pub fn Solver.solve(
       and if result is :lands(value) {
         workspace.shows(setting, @formula.constant, value, position)
       }
+  }
+
+  claim if workspace.has_sound_bands() { (old workspace).has_sound_bands() }
+  claim if workspace.is_trusted(setting) and (old self).is_right_for(setting) {
+    @is_right_for(setting) and result.misses_nothing(@formula, setting, position)
   }
 
   at = @settled.partition_point(each => each.positions.most < position)
@@ -110,6 +169,7 @@ pub fn Solver.solve(
 
 // Tries the values that the trace says would do, nearest first, until one really does.
 fn Solver.search(edit self, setting: Setting, position: Int, edit workspace: Workspace) -> Verdict {
+  proved require not @formula.is_line() or setting.effort.max_windows < enough_for_a_line
   claim @formula == old @formula
   claim if workspace.replay.has_agreed(setting.scene) {
     (old workspace).replay.has_agreed(setting.scene)
@@ -118,10 +178,29 @@ fn Solver.search(edit self, setting: Setting, position: Int, edit workspace: Wor
       }
   }
 
+  claim @settled == old @settled and @bands.start == old @bands.start
+  claim if workspace.has_sound_bands() { (old workspace).has_sound_bands() }
+  claim if workspace.is_trusted(setting) and (old self).is_right_for(setting) {
+    @bands.are_right_for(@formula)
+      and Settled { positions: workspace.search.alike, verdict: result }.misses_nothing(
+        @formula, setting,
+      )
+  }
+
+  claim workspace.search.alike.has(position)
+
   workspace.search.begin(@bands, position, setting.effort.max_windows)
   var nearest = Reason.no_value, tries = 0
   loop {
-    invariant workspace.search.is_for(position, @bands)
+    invariant workspace.search.is_for(position, @bands) and @bands.start == old @bands.start
+    invariant if workspace.has_sound_bands() { (old workspace).has_sound_bands() }
+    invariant if workspace.is_trusted(setting) and (old self).is_right_for(setting) {
+      @bands.are_right_for(@formula) and every value: Number {
+        if @formula.edge_at(value) is some(edge) and workspace.search.alike.has(edge) {
+          workspace.search.is_waiting(value) or not setting.works(@formula.constant, value, edge)
+        }
+      }
+    }
 
     value = match workspace.search.next(@formula, edit @bands) {
       :no_more => return :refused(nearest, false)
@@ -144,6 +223,7 @@ fn Solver.objection(
   edit workspace: Workspace,
 ) -> Reason? {
   claim identical(self, Solver { ..old self, plan: @plan })
+  claim identical(workspace.search, old workspace.search)
   claim if workspace.replay.has_agreed(setting.scene) {
     (old workspace).replay.has_agreed(setting.scene)
       and if result is none {

@@ -13,7 +13,7 @@ import ./machine/scene { Scene }
 import ./machine/script { are_values_of, have_distinct_names }
 import ./machine/shapes
 import ./machine/trace { Room, Trace }
-import ./machine/tracer { trace_along }
+import ./machine/tracer { is_true_along, trace_along }
 
 pub type Number = numbers.Number
 pub type Expr = expr.Expr
@@ -66,7 +66,10 @@ pub type Layout { pub readonly constants: List<Constant>, scene: Scene, trace: F
   // The drawing is of the constants' present values.
   claim are_values_of(@scene.drawing.constants, @constants)
 
-  // The trace is the one that tracing that path afresh would give.
+  // The trace gives each edge, at these values and at any others that keep to the same path.
+  claim is_true_along(@trace.value, @scene.script.value, @scene.drawing.path)
+
+  // It's the one that tracing that path afresh would give.
   claim any room: Room {
     @trace.value == trace_along(@scene.script.value, @scene.drawing.path, room)
   }

@@ -20,7 +20,7 @@ pub fn Mark.lets_slide(self, changes: [Number]) -> Bool {
 pub data Drawing {
   constants: List<Number>,
   shapes: List<Shape>,
-  path: List<u8>,
+  path: List<Number>,
   sites: List<u32>,
   registers: List<Number>,
   marks: List<Mark>,

@@ -19,14 +19,14 @@ pub Fault is Shown {
   }
 }
 
-// `path` has a byte for each branch's choice, and four for each loop's count.
-pub data Run { shapes: List<Shape> = [], path: List<u8> = [] }
+// `path` has each branch's choice, as 1 or 0, and each loop's count.
+pub data Run { shapes: List<Shape> = [], path: List<Number> = [] }
 
 // Runs a script, given a value for each constant. It stops early if it has drawn more than
 // `max_shapes`.
 pub fn run(script: Script, constants: [Number], max_shapes: Int = Int.max_value()) -> Run
     fails Fault {
-  var shapes = List<Shape>(), path = List<u8>()
+  var shapes = List<Shape>(), path = List<Number>()
   var slots = List.filled(script.in_scope.size, Number(0))
   var stack = List.filled(script.deepest_stack, Number(0))
   code = script.code[..]
@@ -63,13 +63,13 @@ pub fn run(script: Script, constants: [Number], max_shapes: Int = Int.max_value(
       :jump(target) => next = target
       :jump_unless(target) => {
         height -= 1
-        path.push(u8(Int(stack[height] != 0)))
+        path.push(Number(Int(stack[height] != 0)))
         if stack[height] == 0 { next = target }
       }
       :enter_loop(entered) => {
         height -= 1
         count = max(stack[height], 0)
-        path.put_le32(u32(count))
+        path.push(count)
 
         // All of the passes are counted now, so that a loop that's too long costs no time.
         passes += count
@@ -85,6 +85,12 @@ pub fn run(script: Script, constants: [Number], max_shapes: Int = Int.max_value(
   }
 
   Run { shapes, path }
+}
+
+// Returns what a script draws, or none if it faults or leaves a path.
+pub fn shapes_along(script: Script, constants: [Number], path: [Number]) -> List<Shape>? {
+  ran = run(script, constants) catch _ { return none }
+  if ran.path == path { ran.shapes } else { none }
 }
 
 // `box` has an x, a y, a width and a height, and `place` is the shape's place in the drawing order.

@@ -3,17 +3,80 @@
 // It's never given the constants' values. So a trace can't depend on them, and stays true for as
 // long as the script keeps to that path.
 import ./numbers { Number, Op }
+import ./run as direct { run, shapes_along }
 import ./script { Script }
-import ./trace { Recorder, Room, Trace, Traced, no_node }
+import ./trace { Node, Recorder, Room, Trace, Traced, can_evaluate, no_node }
+
+// Whether a trace gives every edge, for all values of the constants that keep the script to a path.
+pub spec fn is_true_along(trace: Trace, script: Script, path: [Number]) -> Bool {
+  every constants: List<Number> {
+    if constants.size == script.constants.size
+        and shapes_along(script, constants, path) is some(shapes) {
+      trace.gives(constants, shapes)
+    }
+  }
+}
 
 // `path` has to come from a run of this script that had no fault.
-pub fn trace_along(script: Script, path: [u8], room: Room = Room {}) -> Trace {
+pub fn trace_along(script: Script, path: [Number], room: Room = Room {}) -> Trace {
+  claim is_true_along(result, script, path)
+
   var recorder = Recorder.new(script.constants.size, room)
   var slots = List.filled(script.in_scope.size, Traced {})
   var stack = List.filled(script.deepest_stack, Traced {})
   code = script.code[..]
   var next: Size = 0, height = 0, along = 0
+  spec var steps = 0
   while next < code.size {
+    // Any run that takes the path is at the same place, with the numbers that are traced here.
+    invariant steps >= 0
+    invariant every constants: List<Number> {
+      if takes(script, constants, path) {
+        run.given(script, constants).reaches(steps)
+          and next == run.given(script, constants).after(steps).next
+          and height == run.given(script, constants).after(steps).height
+          and along == run.given(script, constants).after(steps).path.size
+      }
+    }
+
+    invariant every constants: List<Number> {
+      if takes(script, constants, path) {
+        recorder.trace.gives(constants, run.given(script, constants).after(steps).shapes)
+      }
+    }
+
+    invariant every constants: List<Number> {
+      if takes(script, constants, path) {
+        come_to(
+          stack,
+          run.given(script, constants).after(steps).stack,
+          recorder.trace.nodes,
+          constants,
+        )
+      }
+    }
+
+    invariant every constants: List<Number> {
+      if takes(script, constants, path) {
+        come_to(
+          slots,
+          run.given(script, constants).after(steps).slots,
+          recorder.trace.nodes,
+          constants,
+        )
+      }
+    }
+
+    spec steps += 1
+    prove every constants: List<Number> {
+      if takes(script, constants, path) {
+        run.given(script, constants).reaches(steps)
+          and run.given(script, constants).after(steps).path.is_prefix_of(path)
+      }
+    } by {
+      path_only_grows(script, constants, path, steps)
+    }
+
     instruction = code[next]
     next += 1
     match instruction {
@@ -52,14 +115,15 @@ pub fn trace_along(script: Script, path: [u8], room: Room = Room {}) -> Trace {
       }
       :enter_loop(entered) => {
         height -= 1
-        count = Number(path.le32(along) else panic("the path has each loop's count"))
-        along += 4
+        count = path[along]
+        along += 1
         (slots[entered.slot], slots[entered.slot + 1]) = (Traced {}, Traced { fixed: count })
         if count == 0 { next = entered.target }
       }
       :next_pass(current) => {
-        slots[current.slot].fixed += 1
-        if slots[current.slot].fixed < slots[current.slot + 1].fixed { next = current.target }
+        pass = counted(slots[current.slot]) + 1
+        slots[current.slot] = Traced { fixed: pass }
+        if pass < counted(slots[current.slot + 1]) { next = current.target }
       }
     }
   }
@@ -67,7 +131,46 @@ pub fn trace_along(script: Script, path: [u8], room: Room = Room {}) -> Trace {
   recorder.finish()
 }
 
+inline fn counted(counter: Traced) -> Number {
+  if counter.node != no_node { panic("a script doesn't assign to a loop's counters") }
+  counter.fixed
+}
+
+spec fn takes(script: Script, constants: [Number], path: [Number]) -> Bool {
+  constants.size == script.constants.size and shapes_along(script, constants, path) is not none
+}
+
+proof fn path_only_grows(script: Script, constants: [Number], path: [Number], steps: Int) {
+  require shapes_along(script, constants, path) is not none,
+    run.given(script, constants).reaches(steps)
+  decreases run.given(script, constants).passes() - steps
+  claim run.given(script, constants).after(steps).path.is_prefix_of(path)
+
+  if steps < run.given(script, constants).passes() {
+    path_only_grows(script, constants, path, steps + 1)
+  }
+}
+
+spec fn come_to(traced: [Traced], numbers: [Number], nodes: [Node], constants: [Number]) -> Bool {
+  traced.size == numbers.size
+    and every i, each in traced { each.value(nodes, constants) == numbers[i] }
+}
+
 inline fn apply(op: Op, left: Traced, right: Traced, edit recorder: Recorder) -> Traced {
+  spec before = old recorder.trace.nodes
+
+  claim before.is_prefix_of(recorder.trace.nodes)
+    and recorder.trace.edges == old recorder.trace.edges
+  claim every constants: List<Number> {
+    if can_evaluate(before, constants)
+        and left.value(before, constants) is some(a)
+        and right.value(before, constants) is some(b)
+        and op.apply(a, b) is some(value) {
+      can_evaluate(recorder.trace.nodes, constants)
+        and result.value(recorder.trace.nodes, constants) == value
+    }
+  }
+
   if left.node == no_node and right.node == no_node {
     return Traced { fixed: op.apply(left.fixed, right.fixed) else panic("the run had no fault") }
   }

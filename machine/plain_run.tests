@@ -50,7 +50,7 @@ pub fn rerun(script: Script, constants: [Number], count: Int) -> List<Shape> fai
 }
 
 fn Machine.execute(edit self, script: Script, constants: [Traced], count: Int?) {
-  var next = 0, passes = 0, slots = List.filled(script.in_scope.size, Traced { value: 0 })
+  var next = 0, passes = 0, slots = List.filled(script.slots.size, Traced { value: 0 })
   while script.code.get(next) is some(instruction) {
     next += 1
     match instruction {

@@ -27,7 +27,7 @@ pub data Run { shapes: List<Shape> = [], path: List<Number> = [] }
 pub fn run(script: Script, constants: [Number], max_shapes: Int = Int.max_value()) -> Run
     fails Fault {
   var shapes = List<Shape>(), path = List<Number>()
-  var slots = List.filled(script.in_scope.size, Number(0))
+  var slots = List.filled(script.slots.size, Number(0))
   var stack = List.filled(script.deepest_stack, Number(0))
   code = script.code[..]
   var next: Size = 0, height = 0, passes = 0

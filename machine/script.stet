@@ -16,14 +16,16 @@ pub spec fn are_values_of(values: [Number], constants: [Constant]) -> Bool {
   values.size == constants.size and every i, constant in constants { values[i] == constant.value }
 }
 
+// A slot is `closed` once the block that declared it has been built.
+internal type Slot = variable | counter | closed
+
 // Nothing is computed while a script is built, so its faults only show when it's run.
 pub type Script {
   pub readonly constants: List<Constant> = [],
   pub readonly labels: List<Text> = [],
   label_positions: Map<Text, Position> = Map(),
   internal code: List<Instruction> = [],
-  // For each slot, whether the block that declared it is still being built.
-  internal in_scope: List<Bool> = [],
+  internal slots: List<Slot> = [],
   // No statement has more numbers than this on the stack.
   internal deepest_stack: Size = 0,
   internal max_passes: Size,
@@ -63,13 +65,14 @@ pub fn Script.draw(
 // Declares a variable, which lasts until the end of the enclosing loop body or branch.
 pub fn Script.variable(edit self, take start: any Operand) -> Variable {
   @compute(start.expr())
-  slot = @add_slot()
+  slot = @add_slot(:variable)
   @code.push(:store(slot))
   Variable { slot }
 }
 
 pub fn Script.assign(edit self, variable: Variable, take value: any Operand) {
   @check_scope(variable.slot)
+  if @slots[variable.slot] is :counter { panic("the variable is another script's") }
   @compute(value.expr())
   @code.push(:store(variable.slot))
 }
@@ -78,13 +81,13 @@ pub fn Script.assign(edit self, variable: Variable, take value: any Operand) {
 // with an expression for the number of the pass, which starts at 0.
 pub fn Script.repeat(edit self, take count: any Operand, body: fn(edit Script, Expr)) {
   @compute(count.expr())
-  slot = @add_slot()
-  _ = @add_slot()
+  slot = @add_slot(:counter)
+  _ = @add_slot(:counter)
   entry = @leave_gap()
   body(edit self, Variable { slot }.get())
   @code.push(:next_pass(Loop { slot, target: entry + 1 }))
   @code[entry] = :enter_loop(Loop { slot, target: @here() })
-  @in_scope[slot..].fill(false)
+  @slots[slot..].fill(:closed)
 }
 
 // Runs what `body` adds only if the condition holds.
@@ -112,14 +115,14 @@ pub fn Script.either(
 }
 
 fn Script.add_block(edit self, body: fn(edit Script)) {
-  first_slot = @in_scope.size
+  first_slot = @slots.size
   body(edit self)
-  @in_scope[first_slot..].fill(false)
+  @slots[first_slot..].fill(:closed)
 }
 
-fn Script.add_slot(edit self) -> Position {
-  @in_scope.push(true)
-  Position(@in_scope.size - 1)
+fn Script.add_slot(edit self, kind: Slot) -> Position {
+  @slots.push(kind)
+  Position(@slots.size - 1)
 }
 
 fn Script.here(self) -> Position { Position(@code.size) }
@@ -146,7 +149,7 @@ fn Script.compute(edit self, expr: Expr) {
 }
 
 fn Script.check_scope(self, slot: Position) {
-  if @in_scope.get(slot) != true {
+  if @slots.get(slot) is none | some(:closed) {
     panic("a variable is used outside the block that declared it")
   }
 }

@@ -22,7 +22,7 @@ pub fn trace_along(script: Script, path: [Number], room: Room = Room {}) -> Trac
   claim is_true_along(result, script, path)
 
   var recorder = Recorder.new(script.constants.size, room)
-  var slots = List.filled(script.in_scope.size, Traced {})
+  var slots = List.filled(script.slots.size, Traced {})
   var stack = List.filled(script.deepest_stack, Traced {})
   code = script.code[..]
   var next: Size = 0, height = 0, along = 0

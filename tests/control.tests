@@ -80,6 +80,15 @@ test "a variable can't be used after its block" {
   })
 }
 
+test "another script's variable can't be used to assign to a loop's counters" {
+  slot = each(0, 1)
+  expect_panic((edit script) => {
+    var other = Script.new()
+    foreign = [other.variable(0), other.variable(0)]
+    script.repeat(3, (edit body, _) => body.assign(foreign[slot], 1))
+  })
+}
+
 test "a constant that a script doesn't have is refused" {
   expect_panic((edit script) => {
     var other = Script.new()

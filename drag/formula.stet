@@ -3,7 +3,7 @@
 // Sums and multiples are folded as they're met. So a cursor that has been advanced by `gap` ten
 // thousand times becomes `10000 * gap + start`, and costs no more to solve than one step would.
 import ../machine/numbers { Number, Op }
-import ../machine/trace { Link, NodeId, Trace }
+import ../machine/trace { Ancestry, Node, NodeId, Trace, can_evaluate, value_of }
 import ./band { Band, Range }
 
 // Stands for `scale * term + offset`. Term 0 is the constant, and term n + 1 is step n's result.
@@ -21,26 +21,85 @@ pub fn formulas_for(trace: Trace, constants: [Number], root: NodeId) -> List<For
     every i in 0..j { result[i].constant < result[j].constant }
   }
 
+  claim if can_evaluate(trace.nodes, constants) {
+    account_for(result, trace.nodes, constants, root)
+  }
+
   ancestry = trace.ancestry(root, constants)
   unchanged = ancestry.values.map(offset => Linear { term: 0, scale: 0, offset })
   var formulas = List<Formula>(), forms = copy unchanged
   for at, id in ancestry.ids {
     invariant formulas.size == at and every i in 0..at { formulas[i].constant == ancestry.ids[i] }
+    invariant every formula in formulas { formula.is_true_of(trace.nodes, constants, root) }
 
-    if trace.nodes[id].source is not :constant { break }
+    if id >= constants.size { break }
+    if trace.nodes[id].source is not :constant { panic("a trace begins with its constants") }
     forms.copy_from(unchanged)
     forms[at] = whole_term(0)
-    steps = reduce(ancestry.links, edit forms)
-    formulas.push(Formula { constant: id, steps, answer: forms[forms.size - 1] })
+    steps = reduce(ancestry, at, edit forms)
+    formula = Formula { constant: id, steps, answer: forms[forms.size - 1] }
+    proof follows_its_nodes(formula, ancestry, at, trace.nodes, constants)
+    formulas.push(formula)
+  }
+
+  prove every constant in 0..constants.size {
+    formulas.any(formula => formula.constant == constant)
+      or is_unused(constant, trace.nodes, constants, root)
+  } by {
+    others_are_unused(constant, ancestry, ancestry.ids.size - 1, trace.nodes, constants)
   }
 
   formulas
 }
 
-// Gives each node that varies its form, and returns the steps that couldn't be folded.
-fn reduce(links: [Link], edit forms: [Linear]) -> List<Step> {
+// Whether each constant that makes a difference to a node has a formula, which says what it comes
+// to.
+pub spec fn account_for(
+  formulas: [Formula],
+  nodes: [Node],
+  constants: [Number],
+  root: NodeId,
+) -> Bool {
+  (every formula in formulas { formula.is_true_of(nodes, constants, root) })
+    and every constant in 0..constants.size {
+      formulas.any(formula => formula.constant == constant)
+        or is_unused(constant, nodes, constants, root)
+    }
+}
+
+pub spec fn Formula.is_true_of(self, nodes: [Node], constants: [Number], root: NodeId) -> Bool {
+  @constant < constants.size and every value: Number {
+    changed = constants.with_item_at(@constant, value)
+    if can_evaluate(nodes, changed) { @edge_at(value) == value_of(nodes, changed, root) }
+  }
+}
+
+pub spec fn is_unused(constant: Int, nodes: [Node], constants: [Number], root: NodeId) -> Bool {
+  0 <= constant < constants.size and every value: Number {
+    value_of(nodes, constants.with_item_at(constant, value), root)
+      == value_of(nodes, constants, root)
+  }
+}
+
+// Gives each node that varies its form, and returns the steps that couldn't be folded. The constant
+// is at `at` in the ancestry.
+fn reduce(ancestry: Ancestry, at: Int, edit forms: [Linear]) -> List<Step> {
+  proved require ancestry.is_linked() and forms.size == ancestry.values.size == ancestry.ids.size
+  proved require 0 <= at < forms.size and allows(ancestry, at, ancestry.values)
+  proved require every k, form in forms { form == first_form(ancestry, at, k) }
+  claim every values: List<Number> {
+    if allows(ancestry, at, values) { are_forms_of(values, forms, result, at, forms.size) }
+  }
+
   var steps = List<Step>()
-  for link in links {
+  for done, link in ancestry.links {
+    spec next = ancestry.links.get(done)?.at else forms.size
+
+    invariant every k in next..forms.size { forms[k] == first_form(ancestry, at, k) }
+    invariant every values: List<Number> {
+      if allows(ancestry, at, values) { are_forms_of(values, forms, steps, at, next) }
+    }
+
     step = Step { op: link.op, left: forms[link.left], right: forms[link.right] }
     if step.left.scale == 0 and step.right.scale == 0 { continue }
     forms[link.at] = step.folded() else {
@@ -52,10 +111,101 @@ fn reduce(links: [Link], edit forms: [Linear]) -> List<Step> {
   steps
 }
 
+spec fn first_form(ancestry: Ancestry, at: Int, k: Int) -> Linear {
+  require 0 <= k < ancestry.values.size
+
+  if k == at { whole_term(0) } else { Linear { term: 0, scale: 0, offset: ancestry.values[k] } }
+}
+
+// Whether an ancestry's nodes could have these values, if only the constant at `at` were changed.
+spec fn allows(ancestry: Ancestry, at: Int, values: [Number]) -> Bool {
+  values.size == ancestry.values.size
+    and (every link in ancestry.links {
+      link.at != at
+        and max(link.left, link.right) < link.at < values.size
+        and link.op.apply(values[link.left], values[link.right]) == values[link.at]
+    })
+    and every k, value in values {
+      k == at or value == ancestry.values[k] or ancestry.links.any(link => link.at == k)
+    }
+}
+
+// Whether the first few forms come to these values.
+spec fn are_forms_of(
+  values: [Number],
+  forms: [Linear],
+  steps: [Step],
+  at: Int,
+  count: Int,
+) -> Bool {
+  values.get(at) is some(value)
+    and terms_of(steps, value) is some(terms)
+    and count <= forms.size == values.size
+    and every k in 0..count { forms[k].of(terms) == values[k] }
+}
+
+proof fn follows_its_nodes(
+  formula: Formula,
+  ancestry: Ancestry,
+  at: Int,
+  nodes: [Node],
+  constants: [Number],
+) {
+  require ancestry.is_of(nodes, constants),
+    ancestry.ids.get(at) == formula.constant,
+    formula.constant < constants.size
+  require every values: List<Number> {
+    if allows(ancestry, at, values) { formula.edge_at(values[at]) == values.last() }
+  }
+
+  claim formula.is_true_of(nodes, constants, ancestry.ids[ancestry.ids.size - 1])
+
+  prove every value: Number {
+    changed = constants.with_item_at(formula.constant, value)
+    if can_evaluate(nodes, changed) {
+      formula.edge_at(value) == value_of(nodes, changed, ancestry.ids[ancestry.ids.size - 1])
+    }
+  } by {
+    values = ancestry.ids.map(
+      id => value_of(nodes, constants.with_item_at(formula.constant, value), id) else 0
+    )
+    prove allows(ancestry, at, values) and values[at] == value
+  }
+}
+
+proof fn others_are_unused(
+  constant: Int,
+  ancestry: Ancestry,
+  at: Int,
+  nodes: [Node],
+  constants: [Number],
+) {
+  require ancestry.is_of(nodes, constants),
+    0 <= constant < constants.size,
+    0 <= at < ancestry.ids.size
+  decreases at
+  claim ancestry.ids.any(id => id == constant)
+    or is_unused(constant, nodes, constants, ancestry.ids[at])
+
+  if ancestry.links.first_where(link => link.at == at) is some(link) {
+    others_are_unused(constant, ancestry, link.left, nodes, constants)
+    others_are_unused(constant, ancestry, link.right, nodes, constants)
+  }
+}
+
 fn whole_term(term: u32) -> Linear { Linear { term, scale: 1, offset: 0 } }
 
 // Returns none unless the step is linear in one term, with a scale and an offset that fit.
 inline fn Step.folded(self) -> Linear? {
+  claim every terms: List<Number> {
+    if result is some(form)
+        and @left.of(terms) is some(x)
+        and @right.of(terms) is some(y)
+        and @op.apply(x, y) is some(value) {
+      form.of(terms) == value
+    }
+  }
+
   (a, b) = (@left, @right)
   has_fixed_side = a.scale == 0 or b.scale == 0
   if not has_fixed_side and a.term != b.term { return none }

@@ -75,6 +75,29 @@ pub data Link { op: Op, left: u32, right: u32, at: u32 }
 // A node and all that it came from, in the trace's order, each with its value.
 pub data Ancestry { ids: List<NodeId> = [], values: List<Number> = [], links: List<Link> = [] }
 
+// Whether the values are those of the nodes, and each computed node has a link to its operands.
+pub spec fn Ancestry.is_of(self, nodes: [Node], constants: [Number]) -> Bool {
+  is_rising(@ids)
+    and @values.size == @ids.size
+    and @is_linked()
+    and (every at, id in @ids {
+      id < nodes.size
+        and value_of(nodes, constants, id) == @values[at]
+        and (nodes[id].source is not :computed(_) or @links.any(link => link.at == at))
+    })
+    and every link in @links {
+      nodes[@ids[link.at]]
+        == Node { source: :computed(link.op), left: @ids[link.left], right: @ids[link.right] }
+    }
+}
+
+// Whether the links are in order, each after its operands.
+pub spec fn Ancestry.is_linked(self) -> Bool {
+  every j, link in @links {
+    max(link.left, link.right) < link.at < @ids.size and every i in 0..j { @links[i].at < link.at }
+  }
+}
+
 pub spec fn is_rising(ids: [NodeId]) -> Bool {
   every j in 0..ids.size {
     every i in 0..j { ids[i] < ids[j] }
@@ -83,7 +106,7 @@ pub spec fn is_rising(ids: [NodeId]) -> Bool {
 
 // Works backward from a node. `constants` has to begin with values at which the run has this trace.
 pub fn Trace.ancestry(self, root: NodeId, constants: [Number]) -> Ancestry {
-  claim is_rising(result.ids)
+  claim result.is_of(@nodes, constants) and result.ids.last() == root
 
   var words = List.filled(root / 64 + 1, u64(0)), waiting: List<NodeId> = [root]
   while waiting.pop() is some(id) {
@@ -96,12 +119,12 @@ pub fn Trace.ancestry(self, root: NodeId, constants: [Number]) -> Ancestry {
   // A node's position is the number of bits that are set before its own.
   var found = Ancestry {}, counts = List<u32>()
   for number, word in words {
-    invariant is_rising(found.ids) and every id in found.ids { id < number * 64 }
+    invariant found.is_of(@nodes, constants) and every id in found.ids { id < number * 64 }
 
     counts.push(u32(found.ids.size))
     var bits = word
     while bits != 0 {
-      invariant is_rising(found.ids)
+      invariant found.is_of(@nodes, constants)
       invariant every id in found.ids { id < number * 64 + bits.trailing_zeros() }
 
       prove (bits & (bits - 1)).trailing_zeros() > bits.trailing_zeros() by bits
@@ -114,6 +137,10 @@ pub fn Trace.ancestry(self, root: NodeId, constants: [Number]) -> Ancestry {
         :computed(op) => {
           left = position_of(node.left, words, counts)
           right = position_of(node.right, words, counts)
+          if found.ids[left] != node.left or found.ids[right] != node.right {
+            panic("an ancestry has each node's operands")
+          }
+
           found.links.push(Link { op, left, right, at: u32(found.ids.size) })
           op.apply(found.values[left], found.values[right]) else panic("the run had no fault")
         }
@@ -124,6 +151,7 @@ pub fn Trace.ancestry(self, root: NodeId, constants: [Number]) -> Ancestry {
     }
   }
 
+  if found.ids.last() != root { panic("an ancestry ends with its own node") }
   found
 }
 

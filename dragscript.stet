@@ -64,6 +64,7 @@ pub type Layout { pub readonly constants: List<Constant>, scene: Scene, trace: F
   claim have_distinct_names(@constants)
 
   // The drawing is of the constants' present values.
+  claim @constants.size == @scene.script.constants.size
   claim are_values_of(@scene.drawing.constants, @constants)
 
   // The trace gives each edge, at these values and at any others that keep to the same path.

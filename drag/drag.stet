@@ -4,10 +4,12 @@ import ../machine/scene { Scene }
 import ../machine/script { Constant, are_values_of, have_distinct_names }
 import ../machine/shapes { Shift }
 import ../machine/trace { Trace }
+import ../machine/tracer { is_true_along }
 import ./formula { Formula, formulas_for }
 import ./grip { Effort, Grip }
 import ./listing { Listing }
 import ./offers { Edit, Offers, Refusal, rank }
+import ./search { is_nearer }
 import ./shifts { shifts_are_exact, shifts_between }
 import ./solver { Setting, Solver, Verdict, Workspace }
 
@@ -28,6 +30,7 @@ pub type Drag {
   claim have_distinct_names(@constants)
   claim are_values_of(@setting.scene.drawing.constants, @constants)
   claim are_solvers_for(@solvers, @handles, @constants)
+  claim leave_none_out(@solvers.map(solver => solver.formula), @setting)
   claim if @workspace.is_trusted(@setting) { are_right_for(@solvers, @setting) }
   claim every pub method {
     @grip == old @grip
@@ -41,6 +44,23 @@ spec fn are_solvers_for(solvers: [Solver], handles: [Constant], constants: [Cons
   solvers.size == handles.size and every j in 0..solvers.size {
     constants.get(solvers[j].formula.constant) == handles[j]
       and every i in 0..j { solvers[i].formula.constant < solvers[j].formula.constant }
+  }
+}
+
+// Whether the formulas give each position to which one constant can move the edge, on its path.
+spec fn leave_none_out(formulas: [Formula], setting: Setting) -> Bool {
+  Setting { scene, grip, .. } = setting
+  every constant in 0..scene.drawing.constants.size {
+    every value: Number {
+      if scene.keeps_path(constant, value)
+          and scene.rerun(constant, value) is some(after)
+          and after.get(grip.shape) is some(dragged) {
+        dragged.at(grip.edge) == grip.from.at(grip.edge)
+          or formulas.any(
+            each => each.constant == constant and each.edge_at(value) == dragged.at(grip.edge)
+          )
+      }
+    }
   }
 }
 
@@ -68,6 +88,9 @@ pub fn start(
   effort: Effort,
 ) -> Drag {
   proved require have_distinct_names(constants), are_values_of(scene.drawing.constants, constants)
+  proved require constants.size == scene.script.constants.size
+  proved require is_true_along(trace, scene.script.value, scene.drawing.path)
+  proved require scene.drawing.shapes.get(grip.shape) == grip.from
   claim result.grip == grip
     and began_in(result, scene, constants)
     and result.replays_agree()
@@ -78,6 +101,7 @@ pub fn start(
   var handles = List<Constant>(), solvers = List<Solver>()
   formulas = formulas_for(trace, drawing.constants, trace.edges[grip.shape][Int(grip.edge)])
   spec all = formulas
+  prove leave_none_out(all, setting)
   for done, formula in take formulas {
     invariant solvers.size == done and every i in 0..done { solvers[i].formula == all[i] }
     invariant are_solvers_for(solvers, handles, constants) and are_right_for(solvers, setting)
@@ -112,7 +136,10 @@ pub fn Drag.move_to(edit self, position: Int) -> Offers {
   }
 
   claim every j in 0..result.edits.size {
-    every i in 0..j { @ranks_above(result.edits[i], result.edits[j]) }
+    every i in 0..j {
+      @ranks_above(result.edits[i], result.edits[j])
+        and result.edits[i].constant != result.edits[j].constant
+    }
   }
 
   // A rerun with an edit's value draws just what the edit says. So the edge lands, and no shape is
@@ -129,9 +156,27 @@ pub fn Drag.move_to(edit self, position: Int) -> Offers {
     }
   }
 
+  // So if changing one constant would do, with no loop or branch going another way, it's offered at
+  // that value or a nearer one, unless the search says that it gave up.
+  claim if @replays_agree() and @bands_are_sound() and position != @grip.from.at(@grip.edge) {
+    every place, constant in @constants {
+      every value: Number {
+        if not constant.is_locked
+            and @setting.scene.keeps_path(place, value)
+            and @setting.works(place, value, position) {
+          result.edits.any(
+            offer => offer.constant == constant.name
+              and not is_nearer(value, offer.to, constant.value)
+          ) or result.refusals.any(refusal => refusal.constant == constant.name and refusal.gave_up)
+        }
+      }
+    }
+  }
+
   var edits = List<Edit>(), refusals = List<Refusal>()
   for i, handle in @handles {
     invariant are_solvers_for(@solvers, @handles, @constants)
+    invariant every k, solver in @solvers { solver.formula == (old @solvers)[k].formula }
     invariant edits.size + refusals.size == i
     invariant every offer in edits { is_offer(offer, @grip, position, @constants) }
     invariant every offer in edits {

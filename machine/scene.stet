@@ -3,7 +3,7 @@ import ./compile { compile }
 import ./drawing { Drawing, draw }
 import ./numbers { Number }
 import ./program { Program }
-import ./run { Fault, Run, run }
+import ./run { Fault, Run, run, shapes_along }
 import ./script { Script }
 import ./shapes { Shape }
 
@@ -17,6 +17,7 @@ pub type Scene {
   claim run(@script.value, @drawing.constants)
     == Run { shapes: @drawing.shapes, path: @drawing.path }
 
+  claim shapes_along(@script.value, @drawing.constants, @drawing.path) == @drawing.shapes
   claim @drawing.shapes.size <= u32.max_value()
 
   // Nothing that a drag reads is left over from another script, or from other values.
@@ -52,4 +53,11 @@ pub fn Scene.rerun(self, constant: Int, value: Int) -> List<Shape>? {
   var constants = copy @drawing.constants
   constants[constant] = try Number.of(value)
   (run(@script.value, constants) catch _ { return none }).shapes
+}
+
+// Whether no loop or branch would go another way if one constant were changed.
+pub spec fn Scene.keeps_path(self, constant: Int, value: Number) -> Bool {
+  0 <= constant < @drawing.constants.size
+    and shapes_along(@script.value, @drawing.constants.with_item_at(constant, value), @drawing.path)
+      is not none
 }

@@ -1,5 +1,5 @@
 // Compares the package with the plain model, on random programs.
-import dragscript { Edge, Edit, Fault, Layout, Offers, Shape }
+import dragscript { Edge, Edit, Fault, Layout, Number, Offers }
 import random { Rng }
 import ./generate { random_program }
 import ./helpers { all_drawn, as_drawn }
@@ -35,8 +35,7 @@ fn Move.rerun(self, constant: Int, value: Int) -> Picture? {
 }
 
 // Makes a few moves of a random edge, with some constants locked, and passes each one to `check`.
-fn random_moves(edit rng: Rng, check: fn(Layout, Move, Offers)) {
-  program = random_program(edit rng)
+fn random_moves(program: Program, edit rng: Rng, check: fn(Layout, Move, Offers)) {
   before = model.draw(program.body, program.constants) else return
   var layout = Layout.new(program.script()), locked = List<Bool>()
   for i in 0..program.constants.size {
@@ -79,22 +78,24 @@ test "every edit does just what it says when the model reruns it, and the gentle
   seed: Int,
 ) {
   var rng = random.new(seed)
-  for _ in 0..4 {
-    random_moves(edit rng, (layout, move, offers) => {
+  for n in 0..6 {
+    program = if n < 4 { random_program(edit rng) } else { wild_program(edit rng) }
+    random_moves(program, edit rng, (layout, move, offers) => {
       for offer in offers.edits { expect_kept_promise(layout, move, offer) }
       expect offers.edits.map(offer => offer.others.size).is_sorted()
     })
   }
 }
 
-// Tries each value within 40 of the constant's own, and returns the distance to the nearest that
+// Tries each value within 40 of the constant's own, and returns the change to the nearest that
 // puts the edge in place while the script keeps to its path.
 fn Move.nearest_by_trial(self, constant: Int) -> Int? {
   for distance in 1..=40 {
     for change in [-distance, distance] {
-      after = @rerun(constant, @program.constants[constant] + change) else continue
+      value = Number.of(@program.constants[constant] + change) else continue
+      after = @rerun(constant, value) else continue
       if after.path == @before.path and after.shapes[@shape].edges[@edge] == @position {
-        return distance
+        return change
       }
     }
   }
@@ -102,15 +103,19 @@ fn Move.nearest_by_trial(self, constant: Int) -> Int? {
   none
 }
 
+// Of two changes of the same size, the lower comes first.
+fn nearness(change: Int) -> (Int, Int) { (change.abs(), change) }
+
 test "no value that trial and error finds is missed without a word" (seed: Int) {
   var rng = random.new(seed)
-  random_moves(edit rng, (_, move, offers) => {
+  program = if each(true, false) { random_program(edit rng) } else { wild_program(edit rng) }
+  random_moves(program, edit rng, (_, move, offers) => {
     for constant, is_locked in move.locked {
       if is_locked { continue }
-      distance = move.nearest_by_trial(constant) else continue
+      change = move.nearest_by_trial(constant) else continue
       name = "{constant}"
       expect offers.edits.any(
-        offer => offer.constant == name and (offer.to - offer.from).abs() <= distance
+        offer => offer.constant == name and nearness(offer.to - offer.from) <= nearness(change)
       ) or offers.refusals.any(refusal => refusal.constant == name and refusal.gave_up)
     }
   })
@@ -120,7 +125,7 @@ test "no value that trial and error finds is missed without a word" (seed: Int) 
 test "the search seldom gives up" {
   var rng = random.new(1), edits = 0, given_up = 0
   for _ in 0..300 {
-    random_moves(edit rng, (_, _, offers) => {
+    random_moves(random_program(edit rng), edit rng, (_, _, offers) => {
       edits += offers.edits.size
       given_up += offers.refusals.count(refusal => refusal.gave_up)
     })

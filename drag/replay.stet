@@ -11,7 +11,9 @@ import ../machine/repeats { Watcher }
 import ../machine/run { run }
 import ../machine/scene { Scene }
 import ../machine/shapes { Shape }
-import ../machine/slide { Offset, add_offsets_by_site, if_narrow, scaled, shrinks, slide_through }
+import ../machine/slide {
+  Offset, add_offsets_by_site, if_narrow, is_slid, scaled, shrinks, slide_through,
+}
 import ./patch { Patch, Piece }
 import ./plan { Plan, Redraw, Slide, SlideBySite }
 
@@ -191,6 +193,12 @@ fn Replay.slide_by_site(edit self, drawing: Drawing, plan: Plan, slide: SlideByS
 }
 
 inline fn turns_inside_out(shape: Shape, offset: Offset) -> Bool {
+  claim every to: Shape {
+    if is_slid(to, shape, offset, 1) { result == to.is_inside_out() }
+  }
+
+  claim if result and not shape.is_inside_out() { shrinks(offset) }
+
   shape.width() + offset[2] < offset[0] or shape.height() + offset[3] < offset[1]
 }
 

@@ -20,6 +20,16 @@ pub inline fn Op.apply(self, left: Number, right: Number) -> Number? {
 
 // Returns none for a division by zero.
 pub inline fn Op.exact(self, left: Number, right: Number) -> Int? {
+  claim never panics
+  claim (result is none) == (@is_division() and right == 0)
+  claim if self is :divide and result is some(quotient) {
+    is_remainder(left - quotient * right, right)
+  }
+
+  claim if self is :remainder and result is some(rest) {
+    is_remainder(rest, right) and (left - rest) % right == 0
+  }
+
   a = Int(left)
   b = Int(right)
   match self {
@@ -34,5 +44,7 @@ pub inline fn Op.exact(self, left: Number, right: Number) -> Int? {
     :equal => Int(a == b)
   }
 }
+
+spec fn is_remainder(rest: Int, divisor: Int) -> Bool { 0 <= rest < divisor or divisor < rest <= 0 }
 
 pub fn Op.is_division(self) -> Bool { self is :divide | :remainder }

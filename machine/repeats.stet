@@ -149,9 +149,18 @@ fn skip(
   true
 }
 
+// Returns the most repeats, up to `times`, that fit in the room.
 inline fn most_within(times: Int, each: Int, room: Int) -> Int {
-  if times * each <= room { times } else { room / each }
+  require times >= 0, each >= 0, room >= 0
+  claim never panics
+  claim 0 <= result <= times and result * each <= room
+  claim result == times or (result + 1) * each > room
+
+  if i128(times) * each <= room { times } else { room / each }
 }
+
+// With a huge `max_passes`, the product doesn't fit in an Int.
+expect most_within(1 << 22, 1 << 44, 1 << 50) == 64
 
 // Some shapes that were left out of a sheet's list. They come straight after their period.
 pub data Skipped { repeat: Repeat, count: u32 }

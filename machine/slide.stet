@@ -43,8 +43,39 @@ pub inline fn scaled(offset: Offset, factor: Int) -> Offset? {
 // An operand that moves by `change`. It has a `value` only if that's the same at every use.
 pub data Moving { change: Number, value: Number? = none }
 
+// Whether an operand could go from one number to another, by moving some number of times.
+spec fn Moving.allows(self, from: Number, to: Number, times: Int) -> Bool {
+  to == from + times * @change and (@value is none or @value == from)
+}
+
+proof fn same_remainder(n: Number, times: Int, divisor: Int) {
+  require divisor != 0, Number.of(divisor) is not none
+  claim if Number.of(n + times * divisor) is some(moved) {
+    Int(moved).floor_mod(divisor) == Int(n).floor_mod(divisor)
+  }
+
+  if Number.of(n + times * divisor) is some(moved) {
+    prove Int(moved).floor_div(divisor) == Int(n).floor_div(divisor) + times
+  }
+}
+
+// Any two operands, before and after they've moved.
+spec data Slid { left: Number, right: Number, slid_left: Number, slid_right: Number, times: Int }
+
 // Returns none unless the result moves by a narrow amount, which is the same at every use.
 pub inline fn change_of(op: Op, left: Moving, right: Moving) -> Number? {
+  claim never panics
+  claim if result is some(change) { -narrow < change < narrow }
+  claim every each: Slid {
+    if result is some(change)
+        and left.allows(each.left, each.slid_left, each.times)
+        and right.allows(each.right, each.slid_right, each.times)
+        and op.exact(each.left, each.right) is some(before) {
+      op.exact(each.slid_left, each.slid_right) is some(after)
+        and after == before + each.times * change
+    }
+  }
+
   (a, b) = (Int(left.change), Int(right.change))
   if a == 0 and b == 0 { return 0 }
 
@@ -56,6 +87,14 @@ pub inline fn change_of(op: Op, left: Moving, right: Moving) -> Number? {
     :divide | :remainder if b == 0 => {
       divisor = Int(try right.value)
       if divisor == 0 or a % divisor != 0 { return none }
+      prove every each: Slid {
+        if each.slid_left == each.left + each.times * a {
+          Int(each.slid_left).floor_mod(divisor) == Int(each.left).floor_mod(divisor)
+        }
+      } by {
+        same_remainder(each.left, each.times * (a / divisor), divisor)
+      }
+
       if op is :divide { a / divisor } else { 0 }
     }
     :min | :max if a == b => a
@@ -71,11 +110,20 @@ pub inline fn if_narrow(change: Int) -> Number? {
 
 // Returns none unless each edge moves by a narrow amount.
 pub inline fn offset_of(draw: Draw, changes: [Number]) -> Offset? {
+  claim if result is some(offset) {
+    offset[0] == changes[draw.x]
+      and offset[2] - offset[0] == changes[draw.width]
+      and offset[1] == changes[draw.y]
+      and offset[3] - offset[1] == changes[draw.height]
+  }
+
   (x, y) = (changes[draw.x], changes[draw.y])
   [x, y, try if_narrow(Int(x) + changes[draw.width]), try if_narrow(Int(y) + changes[draw.height])]
 }
 
 pub inline fn reach_of(offset: Offset) -> Int {
+  claim every edge in offset { -result <= edge <= result }
+
   var reach = 0
   for edge in offset { reach = max(reach, Int(edge).abs()) }
   reach
@@ -150,10 +198,15 @@ pub fn slide_through(
 
 // Returns how many times a gap can move by `drift`, and stay on the same side of zero.
 pub fn times_on_its_side(gap: Number, drift: Int) -> Int {
+  claim result >= 0 and every times in 0..=result { sign_of(gap + times * drift) == sign_of(gap) }
+  claim result == Int.max_value() or sign_of(gap + (result + 1) * drift) != sign_of(gap)
+
   if drift == 0 { return Int.max_value() }
   if gap == 0 { return 0 }
   if (gap < 0) == (drift < 0) { Int.max_value() } else { (Int(gap).abs() - 1) / drift.abs() }
 }
+
+spec fn sign_of(n: Int) -> Int { Int(n > 0) - Int(n < 0) }
 
 // Returns false if a variable would move by two different amounts.
 inline fn settle(

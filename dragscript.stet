@@ -153,6 +153,7 @@ pub spec fn Layout.is_grabbed_by(self, held: Drag) -> Bool {
 
 // Returns the shapes as an edit says that they'll be, for drawing during a drag. Nothing is run.
 pub fn Layout.preview(self, offer: Edit) -> List<Shape> fails Problem {
+  claim never panics
   claim every after: List<Shape> {
     if offer.describes(@shapes(), after) { succeeds and result == after }
   }
@@ -234,6 +235,7 @@ spec fn Layout.follows(self, before: Layout, name: Str, value: Int) -> Bool {
 
 // Keeps a constant at its value, until it's unlocked.
 pub fn Layout.lock(edit self, name: Str) fails Problem {
+  claim never panics
   claim fails == not (old @constants).any(each => each.name == name)
   claim @has_lock(old self, name, true)
 
@@ -241,6 +243,7 @@ pub fn Layout.lock(edit self, name: Str) fails Problem {
 }
 
 pub fn Layout.unlock(edit self, name: Str) fails Problem {
+  claim never panics
   claim fails == not (old @constants).any(each => each.name == name)
   claim @has_lock(old self, name, false)
 

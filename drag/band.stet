@@ -5,26 +5,38 @@
 // value. So a band also keeps the number between two parallel lines, whose slopes can cancel.
 import ../machine/numbers { Number, Op, largest, smallest }
 
+must not panic
+
 // The whole numbers from `least` to `most`.
 pub data Range { least: Int, most: Int }
 
 pub fn Range.has(self, n: Int) -> Bool { @least <= n <= @most }
-pub fn Range.width(self) -> Int { @most - @least }
+
+pub fn Range.width(self) -> Int {
+  require smallest <= @least <= largest, smallest <= @most <= largest
+
+  @most - @least
+}
 
 // Whether another range is a part of this one, and isn't empty.
 pub spec fn Range.holds(self, part: Range) -> Bool { @least <= part.least <= part.most <= @most }
+
+// Whether it has only Numbers, and isn't empty.
+pub fn Range.is_window(self) -> Bool { smallest <= @least <= @most <= largest }
 
 // At a fraction s of the way across the window, the number is from `low + rise * s` to
 // `high + rise * s`.
 type Lines { rise: F64, low: F64, high: F64 }
 
 // A band says nothing of the values at which the script would fault.
-pub type Band { pub readonly range: Range, lines: Lines }
+pub type Band { pub readonly range: Range, lines: Lines } where range.is_window()
 
-pub fn Band.fixed(n: Int) -> Band { flat(Range { least: n, most: n }) }
+pub fn Band.fixed(n: Number) -> Band { flat(Range { least: n, most: n }) }
 
 // The band of the constant itself.
 pub fn Band.sweep(window: Range) -> Band {
+  require window.is_window()
+
   start = F64(window.least)
   Band { range: window, lines: padded(F64(window.width()), start, start) }
 }
@@ -74,9 +86,8 @@ pub fn Band.stretched(self, scale: Number, offset: Number) -> Band? {
 
 // Solves the lines for `target`, and returns the part of the window where the number may equal it.
 pub fn Band.narrow(self, window: Range, target: Int) -> Range? {
-  claim if result is some(rest) {
-    @range.has(target) and (window.least > window.most or window.holds(rest))
-  }
+  require window.is_window()
+  claim if result is some(rest) { @range.has(target) and window.holds(rest) }
 
   if not @range.has(target) { return none }
   if @is_flat() { return window }
@@ -96,13 +107,22 @@ pub fn Band.narrow(self, window: Range, target: Int) -> Range? {
 fn product(a: Band, b: Band) -> Band? {
   if b.range.width() == 0 { return a.stretched(Number(b.range.least), 0) }
   if a.range.width() == 0 { return b.stretched(Number(a.range.least), 0) }
-  range = corners(a.range, b.range, (x, y) => x * y)
-  meet(range, flat(range).lines)
+  range = products(a.range, b.range)
+  meet(range, level(range))
+}
+
+fn products(a: Range, b: Range) -> Range {
+  require a.is_window(), b.is_window()
+  claim every x in a.least..=a.most {
+    every y in b.least..=b.most { result.least <= x * y <= result.most }
+  }
+
+  corners(a, b, (x, y) => x * y)
 }
 
 fn quotient(a: Band, b: Band) -> Band? {
   range = try quotients(a.range, b.range)
-  if b.range.width() > 0 { return meet(range, flat(range).lines) }
+  if b.range.width() > 0 { return meet(range, level(range)) }
 
   divisor = F64(b.range.least)
   rounding = padded(0.0, (1.0 - divisor.abs()) / divisor.abs(), 0.0)
@@ -112,23 +132,70 @@ fn quotient(a: Band, b: Band) -> Band? {
 fn remainder(a: Band, b: Band) -> Band? {
   whole = try quotients(a.range, b.range)
   range = Range { least: min(0, b.range.least + 1), most: max(0, b.range.most - 1) }
-  if whole.width() > 0 { return flat(range) }
+  if whole.least < whole.most { return flat(range) }
   meet(range, a.lines.minus(b.lines.times(F64(whole.least))))
 }
 
 // Returns none if the divisor can only be zero.
 fn quotients(a: Range, divisor: Range) -> Range? {
+  require a.is_window(), divisor.is_window()
+  claim has_quotients(result, a, divisor)
+  claim if result is some(range) { smallest <= range.least <= range.most <= -smallest }
+
   negative = quotients_of_one_sign(a, Range { ..divisor, most: min(divisor.most, -1) })
   positive = quotients_of_one_sign(a, Range { ..divisor, least: max(divisor.least, 1) })
   if negative is some(n) and positive is some(p) { hull(n, p) } else { negative else positive }
 }
 
+spec fn has_quotients(range: Range?, a: Range, divisor: Range) -> Bool {
+  every x in a.least..=a.most {
+    every y in divisor.least..=divisor.most {
+      y == 0 or (range is some(bounds) and bounds.least <= x.floor_div(y) <= bounds.most)
+    }
+  }
+}
+
 fn quotients_of_one_sign(a: Range, divisor: Range) -> Range? {
-  if divisor.width() < 0 { none } else { corners(a, divisor, (x, y) => x.floor_div(y)) }
+  require a.is_window(), smallest <= divisor.least, divisor.most <= largest, not divisor.has(0)
+  claim has_quotients(result, a, divisor)
+  claim if result is some(range) { smallest <= range.least <= range.most <= -smallest }
+
+  prove every x in a.least..=a.most {
+    every y in divisor.least..=divisor.most { is_among_corners(x, y, a, divisor) }
+  } by {
+    follows_the_divisor(a.least, divisor.least, y, divisor.most)
+    follows_the_divisor(a.most, divisor.least, y, divisor.most)
+    follows_the_dividend(a.least, x, a.most, y)
+  }
+
+  if divisor.least > divisor.most { none } else { corners(a, divisor, (x, y) => x.floor_div(y)) }
+}
+
+spec fn is_among_corners(x: Int, y: Int, a: Range, b: Range) -> Bool {
+  y != 0
+    and b.least != 0
+    and b.most != 0
+    and is_between(x.floor_div(y), a.least.floor_div(y), a.most.floor_div(y))
+    and is_between(a.least.floor_div(y), a.least.floor_div(b.least), a.least.floor_div(b.most))
+    and is_between(a.most.floor_div(y), a.most.floor_div(b.least), a.most.floor_div(b.most))
+}
+
+spec fn is_between(n: Int, a: Int, b: Int) -> Bool { a <= n <= b or b <= n <= a }
+
+proof fn follows_the_dividend(least: Int, x: Int, most: Int, y: Int) {
+  require smallest <= least <= x <= most <= largest, smallest <= y <= largest, y != 0
+  claim is_between(x.floor_div(y), least.floor_div(y), most.floor_div(y))
+}
+
+proof fn follows_the_divisor(x: Int, least: Int, y: Int, most: Int) {
+  require smallest <= x <= largest, smallest <= least <= y <= most <= largest, least > 0 or most < 0
+  claim is_between(x.floor_div(y), x.floor_div(least), x.floor_div(most))
+
+  cases x >= 0, y > 0
 }
 
 // The range of a function that only rises or only falls as either argument grows.
-fn corners(a: Range, b: Range, f: fn(Int, Int) -> Int) -> Range {
+inline fn corners(a: Range, b: Range, f: fn(Int, Int) -> Int) -> Range {
   hull(
     spanning(f(a.least, b.least), f(a.least, b.most)),
     spanning(f(a.most, b.least), f(a.most, b.most)),
@@ -146,7 +213,13 @@ fn Band.is_at_most(self, other: Band) -> Bool {
 }
 
 fn flat(range: Range) -> Band {
-  Band { range, lines: Lines { rise: 0.0, low: F64(range.least), high: F64(range.most) } }
+  require range.is_window()
+
+  Band { range, lines: level(range) }
+}
+
+fn level(range: Range) -> Lines {
+  Lines { rise: 0.0, low: F64(range.least), high: F64(range.most) }
 }
 
 // Combines a range with lines. Returns none if no Number is inside both.

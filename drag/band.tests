@@ -50,7 +50,7 @@ test "slopes cancel, so the middle of a centered box is seen to stay put" {
 test "a band that always faults is none" {
   small = Band.sweep(Range { least: 1, most: 9 })
   expect small.apply(each(Op.divide, Op.remainder), Band.fixed(0)) is none
-  expect small.apply(:add, Band.fixed(largest)) is none
+  expect small.apply(:add, Band.fixed(Number(largest))) is none
 }
 
 test "rounding doesn't lose an answer, though 11.0 / 696.0 * 696.0 isn't 11" {

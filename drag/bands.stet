@@ -40,6 +40,10 @@ pub type Bands {
         and @windows.get(entry.halves + 1) == upper_half(@windows[place]))
   }
 
+  claim @sloped.size <= @entries.count(entry => entry.known is not :unknown)
+  claim every entry in @entries {
+    if entry.known is :sloped(at) { at < @sloped.size }
+  }
   claim every pub method {
     @start == old @start and (old @windows).is_prefix_of(@windows)
   }
@@ -92,6 +96,7 @@ pub fn Bands.new(start: Number) -> Bands {
 
 // Returns the place of a window that isn't half of another.
 pub fn Bands.place_of(edit self, formula: Formula, window: Range) -> Place {
+  proved require window.is_window()
   claim @is_place_of(result, window)
   claim if (old self).are_right_for(formula) { @are_right_for(formula) }
 
@@ -107,6 +112,7 @@ pub fn Bands.place_of(edit self, formula: Formula, window: Range) -> Place {
 
 // Returns the places of a window's lower and upper halves.
 pub inline fn Bands.halves(edit self, place: Place) -> (Place, Place) {
+  proved require place == nowhere or place < @windows.size
   claim if (old @windows).get(place) is some(window) {
     @is_place_of(result.0, lower_half(window)) and @is_place_of(result.1, upper_half(window))
   } else {
@@ -139,7 +145,7 @@ pub inline fn Bands.narrow(
   edit alike: Range,
   edit terms: Terms,
 ) -> Range? {
-  proved require @is_place_of(place, window) and window.least <= window.most and alike.has(target)
+  proved require @is_place_of(place, window) and window.is_window() and alike.has(target)
   claim (old alike).holds(alike) and alike.has(target)
   claim if result is some(rest) { window.holds(rest) }
   claim if terms.have_been_sound() { (old terms).have_been_sound() }
@@ -170,6 +176,9 @@ pub inline fn Bands.narrow(
 
 fn Bands.learn(edit self, formula: Formula, window: Range, place: Place, edit terms: Terms) {
   proved require @windows.get(place) == window
+    and window.is_window()
+    and @entries[place].known is :unknown
+  claim @entries[place].known is not :unknown
   claim @start == old @start and @windows == old @windows
   claim if terms.have_been_sound() {
     (old terms).have_been_sound()

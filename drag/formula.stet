@@ -14,6 +14,11 @@ data Step { op: Op, left: Linear, right: Linear }
 // A formula gives the edge's position wherever the trace does. It may also give one where a folded
 // step would overflow, which a replay finds.
 pub type Formula { pub readonly constant: NodeId, steps: List<Step>, answer: Linear }
+  claim use_earlier_terms(@steps) and @answer.term <= @steps.size
+
+spec fn use_earlier_terms(steps: [Step]) -> Bool {
+  every i, step in steps { step.left.term <= i and step.right.term <= i }
+}
 
 // Returns a formula for each constant that the node came from, in the constants' order.
 pub fn formulas_for(trace: Trace, constants: [Number], root: NodeId) -> List<Formula> {
@@ -87,6 +92,7 @@ fn reduce(ancestry: Ancestry, at: Int, edit forms: [Linear]) -> List<Step> {
   proved require ancestry.is_linked() and forms.size == ancestry.values.size == ancestry.ids.size
   proved require 0 <= at < forms.size and allows(ancestry, at, ancestry.values)
   proved require every k, form in forms { form == first_form(ancestry, at, k) }
+  claim use_earlier_terms(result) and every form in forms { form.term <= result.size }
   claim every values: List<Number> {
     if allows(ancestry, at, values) { are_forms_of(values, forms, result, at, forms.size) }
   }
@@ -95,6 +101,7 @@ fn reduce(ancestry: Ancestry, at: Int, edit forms: [Linear]) -> List<Step> {
   for done, link in ancestry.links {
     spec next = ancestry.links.get(done)?.at else forms.size
 
+    invariant use_earlier_terms(steps) and every form in forms { form.term <= steps.size }
     invariant every k in next..forms.size { forms[k] == first_form(ancestry, at, k) }
     invariant every values: List<Number> {
       if allows(ancestry, at, values) { are_forms_of(values, forms, steps, at, next) }
@@ -248,6 +255,7 @@ spec fn Linear.of(self, terms: [Number]) -> Number? {
 // Returns the one value, if any, at which a line is at the target.
 pub fn Formula.crossing(self, target: Int) -> Number? {
   require @is_line()
+  claim never panics
   claim every value: Number {
     if @edge_at(value) is some(edge) and edge == target { result == value }
   }
@@ -278,7 +286,7 @@ pub spec fn Terms.have_been_sound(self) -> Bool {
 // gives.
 pub spec fn Formula.is_within(self, window: Range, band: Band?) -> Bool {
   every value: Number {
-    if window.has(value) and @edge_at(value) is some(edge) {
+    if window.is_window() and window.has(value) and @edge_at(value) is some(edge) {
       band is some(bounds) and bounds.narrow(window, edge) is some(rest) and rest.has(value)
     }
   }
@@ -287,6 +295,8 @@ pub spec fn Formula.is_within(self, window: Range, band: Band?) -> Bool {
 // Bounds the formula's answer while its constant is in a window. Returns none only if it faults all
 // across the window.
 pub fn Formula.band(self, window: Range, edit scratch: Terms) -> Band? {
+  require window.is_window()
+  claim never panics
   claim scratch.have_been_sound()
     == ((old scratch).have_been_sound() and @is_within(window, result))
 

@@ -69,6 +69,7 @@ pub fn Search.new() -> Search { Search {} }
 
 // Starts again. The search gives up once it has looked at `max_windows` windows.
 pub fn Search.begin(edit self, bands: Bands, target: Int, max_windows: Size) {
+  claim never panics
   claim @is_for(target, bands) and identical(@terms, old @terms)
   claim every value: Number { @is_waiting(value) }
 
@@ -87,6 +88,8 @@ pub fn Search.begin(edit self, bands: Bands, target: Int, max_windows: Size) {
 // Pass the same formula on every call, with bands that have only been used with it.
 pub fn Search.next(edit self, formula: Formula, edit bands: Bands) -> Found {
   proved require @is_for(@target, bands)
+  claim never panics
+  claim terminates
   claim @is_for(old @target, bands)
     and bands.start == old bands.start
     and (old @alike).holds(@alike)

@@ -13,6 +13,8 @@ import ./search { is_nearer }
 import ./shifts { shifts_are_exact, shifts_between }
 import ./solver { Setting, Solver, Verdict, Workspace }
 
+part proofs/drag
+
 // A drag keeps the layout as it was when the edge was grabbed, and never changes it. Its handles
 // are the constants that the edge came from, and it has a solver for each.
 pub type Drag {
@@ -38,35 +40,6 @@ pub type Drag {
       and @constants == old @constants
       and @handles == old @handles
   }
-
-// Whether each solver is for its handle, and they're in the order of the constants.
-spec fn are_solvers_for(solvers: [Solver], handles: [Constant], constants: [Constant]) -> Bool {
-  solvers.size == handles.size and every j in 0..solvers.size {
-    constants.get(solvers[j].formula.constant) == handles[j]
-      and every i in 0..j { solvers[i].formula.constant < solvers[j].formula.constant }
-  }
-}
-
-// Whether the formulas give each position to which one constant can move the edge, on its path.
-spec fn leave_none_out(formulas: [Formula], setting: Setting) -> Bool {
-  Setting { scene, grip, .. } = setting
-  every constant in 0..scene.drawing.constants.size {
-    every value: Number {
-      if scene.keeps_path(constant, value)
-          and scene.rerun(constant, value) is some(after)
-          and after.get(grip.shape) is some(dragged) {
-        dragged.at(grip.edge) == grip.from.at(grip.edge)
-          or formulas.any(
-            each => each.constant == constant and each.edge_at(value) == dragged.at(grip.edge)
-          )
-      }
-    }
-  }
-}
-
-spec fn are_right_for(solvers: [Solver], setting: Setting) -> Bool {
-  every solver in solvers { solver.is_right_for(setting) }
-}
 
 // Whether the drag began in a layout with this scene, and these values and locks.
 pub spec fn began_in(drag: Drag, scene: Scene, constants: [Constant]) -> Bool {
@@ -242,45 +215,11 @@ spec fn place_of(offer: Edit, constants: [Constant]) -> Int {
   constants.find_where(each => each.name == offer.constant) else -1
 }
 
-spec fn are_in_order(edits: [Edit], constants: [Constant]) -> Bool {
-  every j in 0..edits.size {
-    every i in 0..j {
-      place_of(edits[i], constants) < place_of(edits[j], constants)
-    }
-  }
-}
-
-spec fn is_offer(offer: Edit, grip: Grip, position: Int, constants: [Constant]) -> Bool {
-  offer.dragged.shape == grip.shape
-    and offer.dragged.to.at(grip.edge) == position
-    and constants.any(
-      each => each.name == offer.constant and each.value == offer.from and not each.is_locked
-    )
-}
-
 spec fn is_true(offer: Edit, setting: Setting, constants: [Constant]) -> Bool {
   before = setting.scene.drawing.shapes
   setting.scene.rerun(place_of(offer, constants), offer.to) is some(after)
     and offer.describes(before, after)
     and offer.lists_only_changes(before)
-}
-
-// Whether an edit of a constant would be true, with these as its other shapes.
-spec fn is_true_with(offer: Edit, others: [Shift], setting: Setting, constant: Int) -> Bool {
-  before = setting.scene.drawing.shapes
-  setting.scene.rerun(constant, offer.to) is some(after)
-    and after.size == before.size
-    and after.get(offer.dragged.shape) == offer.dragged.to
-    and others == shifts_between(before, after, 0, after.size, offer.dragged.shape)
-}
-
-proof fn true_with_its_others(offer: Edit, setting: Setting, constants: [Constant]) {
-  require is_true_with(offer, offer.others, setting, place_of(offer, constants))
-  claim is_true(offer, setting, constants)
-
-  if setting.scene.rerun(place_of(offer, constants), offer.to) is some(after) {
-    shifts_are_exact(setting.scene.drawing.shapes, after, after.size, offer.dragged.shape)
-  }
 }
 
 spec fn is_answered(

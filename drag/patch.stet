@@ -6,6 +6,8 @@ import ../machine/shapes { Shape, Shift }
 import ../machine/slide { Offset, is_slid, scaled, slid }
 import ./shifts { is_slid_run, no_shifts, shifts_between, shifts_join, slid_run_is_shifts }
 
+part proofs/patch
+
 pub type Change =
   | slid(Offset)       // The offset isn't zero.
   | slid_by_site(u32)  // The sites' offsets begin at this position in the patch's.
@@ -153,31 +155,6 @@ fn Patch.add_shifts(self, edit shifts: List<Shift>, piece: Piece, span: Span) {
   }
 }
 
-// Whether `now` is `was`, and then the shifts of a span of shapes.
-spec fn adds(
-  was: [Shift],
-  now: [Shift],
-  before: [Shape],
-  after: [Shape],
-  start: Int,
-  end: Int,
-) -> Bool {
-  every except: u32 {
-    if not start <= except < end {
-      now == was + shifts_between(before, after, start, end, except)
-    }
-  }
-}
-
-spec fn adds_slid(was: [Shift], now: [Shift], before: [Shape], span: Span, offset: Offset) -> Bool {
-  span.end <= before.size
-    and now.size == was.size + span.end - span.start
-    and every i in was.size..now.size {
-      now[i].shape == span.start + i - was.size
-        and is_slid(now[i].to, before[now[i].shape], offset, 1)
-    }
-}
-
 fn add_slid(edit shifts: List<Shift>, before: [Shape], span: Span, offset: Offset) {
   require span.start <= span.end <= before.size
   claim (old shifts).is_prefix_of(shifts) and adds_slid(old shifts, shifts, before, span, offset)
@@ -214,22 +191,6 @@ fn add_slid(edit shifts: List<Shift>, before: [Shape], span: Span, offset: Offse
   }
 }
 
-spec fn are_slid_by_site(
-  after: [Shape],
-  before: [Shape],
-  span: Span,
-  sites: [u32],
-  offsets: [Offset],
-) -> Bool {
-  every shape in span.start..span.end {
-    after.get(shape) is some(to)
-      and before.get(shape) is some(from)
-      and sites.get(shape) is some(site)
-      and offsets.get(site) is some(offset)
-      and is_slid(to, from, offset, 1)
-  }
-}
-
 fn add_slid_by_site(
   edit shifts: List<Shift>,
   before: [Shape],
@@ -260,10 +221,6 @@ fn add_slid_by_site(
   }
 }
 
-spec fn are_redrawn(after: [Shape], span: Span, redrawn: [Shape]) -> Bool {
-  every shape in span.start..span.end { after.get(shape) == redrawn.get(shape - span.start) }
-}
-
 fn add_changed(edit shifts: List<Shift>, before: [Shape], span: Span, redrawn: [Shape]) {
   require span.start <= span.end <= before.size, span.end - span.start <= redrawn.size
   claim (old shifts).is_prefix_of(shifts)
@@ -284,21 +241,6 @@ fn add_changed(edit shifts: List<Shift>, before: [Shape], span: Span, redrawn: [
     if redrawn[i] != shape {
       shifts.push(Shift { shape: u32(span.start + i), to: redrawn[i] })
     }
-  }
-}
-
-// `skipped` counts the repeated shapes that come before the span.
-spec fn are_repeated(
-  after: [Shape],
-  span: Span,
-  period: [Shape],
-  step: Offset,
-  skipped: Size,
-) -> Bool {
-  period.size > 0 and every shape in span.start..span.end {
-    along = skipped + shape - span.start
-    after.get(shape) is some(to)
-      and is_slid(to, period[along % period.size], step, along / period.size + 1)
   }
 }
 

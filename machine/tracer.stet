@@ -7,6 +7,8 @@ import ./run as direct { run, shapes_along }
 import ./script { Script }
 import ./trace { Node, Recorder, Room, Trace, Traced, can_evaluate, no_node }
 
+part proofs/tracer
+
 // Whether a trace gives every edge, for all values of the constants that keep the script to a path.
 pub spec fn is_true_along(trace: Trace, script: Script, path: [Number]) -> Bool {
   every constants: List<Number> {
@@ -134,26 +136,6 @@ pub fn trace_along(script: Script, path: [Number], room: Room = Room {}) -> Trac
 inline fn counted(counter: Traced) -> Number {
   if counter.node != no_node { panic("a script doesn't assign to a loop's counters") }
   counter.fixed
-}
-
-spec fn takes(script: Script, constants: [Number], path: [Number]) -> Bool {
-  constants.size == script.constants.size and shapes_along(script, constants, path) is not none
-}
-
-proof fn path_only_grows(script: Script, constants: [Number], path: [Number], steps: Int) {
-  require shapes_along(script, constants, path) is not none,
-    run.given(script, constants).reaches(steps)
-  decreases run.given(script, constants).passes() - steps
-  claim run.given(script, constants).after(steps).path.is_prefix_of(path)
-
-  if steps < run.given(script, constants).passes() {
-    path_only_grows(script, constants, path, steps + 1)
-  }
-}
-
-spec fn come_to(traced: [Traced], numbers: [Number], nodes: [Node], constants: [Number]) -> Bool {
-  traced.size == numbers.size
-    and every i, each in traced { each.value(nodes, constants) == numbers[i] }
 }
 
 inline fn apply(op: Op, left: Traced, right: Traced, edit recorder: Recorder) -> Traced {

@@ -1,5 +1,6 @@
 import random { Rng }
-import ../machine/numbers { Number }
+import ../machine/expr { Expr, fixed }
+import ../machine/numbers { Number, largest, smallest }
 import ../machine/plain_run
 import ../tests/generate { random_program }
 import ../machine/script { Script }
@@ -56,32 +57,37 @@ test "a replay agrees with the model's rerun, however many came before it" (seed
   }
 }
 
+// Replays one value, and compares that with the plain rerun. The shifts leave out one shape.
+fn Replay.expect_plain_outcome(edit self, scene: Scene, plan: Plan, value: Number, except: u32) {
+  before = scene.drawing.shapes
+  var constants = copy scene.drawing.constants
+  constants[plan.constant] = value
+  outcome = @outcome(scene, plan, value)
+  after = plain_run.rerun(scene.script.value, constants, before.size) catch _ {
+    expect outcome is :faults
+    return
+  }
+
+  expect outcome == if after.size == before.size { Outcome.draws } else { :changes_shape_count }
+  if outcome is not :draws { return }
+
+  patch = @patch(scene.drawing.value)
+  expect patch.shape(except) == after[except]
+  expect patch.all_shifts(except).map(shift => (Int(shift.shape), shift.to))
+    == List
+      .filled_by(after.size, i => (i, after[i]))
+      .filter(((i, to)) => i != except and to != before[i])
+}
+
 // Replays 20 values, one after another. `choose` is given a constant's value, and picks another.
 fn expect_plain_outcomes(script: Script, edit rng: Rng, choose: fn(Int, edit Rng) -> Int) {
   scene = scene_of(script) catch _ { return }
-  before = scene.drawing.shapes
   var replay = Replay.new(), planner = Planner.new()
   for _ in 0..20 {
     constant = rng.below(script.constants.size)
-    var constants = script.constants.map(each => Number(each.value))
-    constants[constant] = Number(choose(constants[constant], edit rng))
+    value = Number(choose(script.constants[constant].value, edit rng))
     plan = planner.plan(scene.program.value, scene.drawing.value, u32(constant))
-    outcome = replay.outcome(scene, plan, constants[constant])
-    after = plain_run.rerun(script, constants, before.size) catch _ {
-      expect outcome is :faults
-      continue
-    }
-
-    expect outcome == if after.size == before.size { Outcome.draws } else { :changes_shape_count }
-    if outcome is not :draws { continue }
-
-    patch = replay.patch(scene.drawing.value)
-    except = u32(rng.below(before.size))
-    expect patch.shape(except) == after[except]
-    expect patch.all_shifts(except).map(shift => (Int(shift.shape), shift.to))
-      == List
-        .filled_by(after.size, i => (i, after[i]))
-        .filter(((i, to)) => i != except and to != before[i])
+    replay.expect_plain_outcome(scene, plan, value, u32(rng.below(scene.drawing.shapes.size)))
   }
 }
 
@@ -98,4 +104,114 @@ test "a replay of a wild program has the plain rerun's outcome" (seed: Int) {
   for _ in 0..5 {
     expect_plain_outcomes(wild_program(edit rng).script(), edit rng, wild_value)
   }
+}
+
+// Builds a script with one constant, and replays changes of every size to it, both up and down.
+fn expect_plain_sweep(start: Int, build: fn(edit Script, Expr)) {
+  var script = Script.new(max_passes: 1_000)
+  script.draw("first", 0, 0, 1, 1)
+  n = script.constant("n", start)
+  build(edit script, n)
+  scene = scene_of(script)
+  var replay = Replay.new(), planner = Planner.new(), change = 1
+  plan = planner.plan(scene.program.value, scene.drawing.value, 0)
+  while change < 1 << 32 {
+    for value in [start + change, start - change] {
+      if Number.of(value) is some(number) { replay.expect_plain_outcome(scene, plan, number, 0) }
+    }
+
+    change += 1 + change / 8 * Int(change >= 50)
+  }
+}
+
+test "a loop stops sliding when a number or an edge in it would run out of range" {
+  match each(0..6) {
+    0 => expect_plain_sweep(0, (edit script, n) => {
+      script.repeat(9, (edit s, i) => _ = s.variable(n.plus(i).plus(smallest + 100)))
+    })
+    1 => expect_plain_sweep(0, (edit script, n) => {
+      script.repeat(9, (edit s, i) => _ = s.variable(n.plus(i).times(1_000)))
+    })
+    2 => expect_plain_sweep(9, (edit script, n) => {
+      script.repeat(9, (edit s, i) => s.draw("wide", largest - 100, i, n, 1))
+    })
+    3 => expect_plain_sweep(9, (edit script, n) => {
+      script.repeat(9, (edit s, i) => s.draw("tall", i, largest - 100, 1, n))
+    })
+    4 => expect_plain_sweep(largest - 100, (edit script, n) => {
+      script.repeat(9, (edit s, i) => s.draw("far", n, i, 50, 1))
+    })
+    else => expect_plain_sweep(largest - 100, (edit script, n) => {
+      script.repeat(9, (edit s, i) => s.draw("low", i, n, 1, 50))
+    })
+  }
+}
+
+test "a shape whose edge would slide too far for each step of a constant is drawn again" {
+  expect_plain_sweep(0, (edit script, n) => {
+    script.draw("huge", n.times(600_000_000), 0, n.times(600_000_000), 1)
+  })
+}
+
+test "skipped passes stop short of a fault, and of an offset that's too large" {
+  match each(0..4) {
+    0 => expect_plain_sweep(1, (edit script, n) => {
+      script.repeat(40, (edit s, i) => s.draw("ring", 0, 0, fixed(200).minus(i.times(n)), 1))
+    })
+    1 => expect_plain_sweep(1, (edit script, n) => {
+      script.repeat(40, (edit s, i) => s.draw("bar", i.times(n), 0, i.times(n), 1))
+    })
+    2 => expect_plain_sweep(1, (edit script, n) => script.repeat(25, (edit rows, i) => {
+      rows.repeat(25, (edit s, j) => _ = s.variable(i.times(n).plus(850_000_000).plus(j.times(n))))
+    }))
+    else => expect_plain_sweep(1, (edit script, n) => {
+      x = script.variable(n)
+      script.repeat(20, (edit s, _) => {
+        s.assign(x, fixed(0).minus(x))
+        s.draw("dot", x, 0, 0, 0)
+      })
+    })
+  }
+}
+
+test "the passes of every loop count toward the limit, whether they're run, skipped or left alone" {
+  kind = each(0..4)
+  expect_plain_sweep(2, (edit script, n) => {
+    script.repeat(if kind == 0 { 0 } else { 960 }, (edit _, _) => {})
+    match kind {
+      0 => script.repeat(40, (edit s, _) => s.repeat(n, (edit _, _) => {}))
+      1 => script.repeat(n, (edit _, _) => {})
+      2 => {
+        script.repeat(n, (edit _, _) => {})
+        script.repeat(20, (edit _, _) => {})
+      }
+      else => {
+        // A rerun would meet the fault before it drew the extra shape.
+        script.repeat(n, (edit _, _) => {})
+        script.repeat(n.over(2), (edit s, i) => s.draw("dot", i, 0, 1, 1))
+      }
+    }
+  })
+}
+
+test "a loop doesn't stride past a branch that flips in the middle of an inner loop" {
+  expect_plain_sweep(15, (edit script, n) => script.repeat(40, (edit rows, i) => {
+    rows.when(i.less_than(100), (edit s) => s.draw("row", 0, i, 1, 1))
+    rows.repeat(
+      3,
+      (edit cells, j) => cells.either(
+        i.less_than(j.times(10).plus(n)),
+        (edit s) => s.draw("lit", j, i, 1, 1),
+        (edit s) => s.draw("dark", j, i, 1, 1),
+      ),
+    )
+  }))
+}
+
+test "a product that's too large faults in whichever branch first needs it" {
+  expect_plain_sweep(0, (edit script, n) => {
+    huge = fixed(100_000).times(100_000)
+    script.when(fixed(1).less_than(0), (edit s) => _ = s.variable(huge))
+    script.when(n.greater_than(5), (edit s) => _ = s.variable(huge))
+  })
 }

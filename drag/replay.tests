@@ -1,4 +1,5 @@
 import random { Rng }
+import ../bench/sheet/sheet { Counts, Style, proof_sheet }
 import ../machine/expr { Expr, fixed }
 import ../machine/numbers { Number, largest, smallest }
 import ../machine/plain_run
@@ -214,4 +215,35 @@ test "a product that's too large faults in whichever branch first needs it" {
     script.when(fixed(1).less_than(0), (edit s) => _ = s.variable(huge))
     script.when(n.greater_than(5), (edit s) => _ = s.variable(huge))
   })
+}
+
+// Adds 1 to each constant in turn, and counts the shapes that the replays had to work out.
+fn shapes_computed(script: Script) -> Int {
+  scene = scene_of(script)
+  var replay = Replay.new(), planner = Planner.new(), computed = 0
+  for constant, value in scene.drawing.constants {
+    plan = planner.plan(scene.program.value, scene.drawing.value, u32(constant))
+    _ = replay.outcome(scene, plan, value + 1)
+    computed += replay.sheet.shapes.size
+  }
+
+  computed
+}
+
+// A shortcut that's lost leaves the answers right, but the offers no longer keep up with a hand.
+test "a replay computes few of a proof sheet's shapes" {
+  set_time_limit(120s)
+  style = each(Style {}, Style { has_nested_grids: true })
+  script = proof_sheet(style, Counts { banners: 8, items: 20, cards: 400 })
+
+  // It's about 1,700, and rerunning the script each time would make it 110,000.
+  expect shapes_computed(script) < 2_000
+}
+
+test "a division that a branch keeps from being by zero doesn't cost a rerun" {
+  var script = Script.new()
+  count = script.constant("count", -1)
+  script.repeat(100, (edit s, i) => s.draw("dot", i, 0, 1, 1))
+  script.when(count.greater_than(0), (edit s) => _ = s.variable(fixed(600).over(count)))
+  expect shapes_computed(script) == 0
 }

@@ -118,7 +118,9 @@ fn expect_plain_sweep(start: Int, build: fn(edit Script, Expr)) {
   plan = planner.plan(scene.program.value, scene.drawing.value, 0)
   while change < 1 << 32 {
     for value in [start + change, start - change] {
-      if Number.of(value) is some(number) { replay.expect_plain_outcome(scene, plan, number, 0) }
+      for dragged in [0, scene.drawing.shapes.size - 1] {
+        replay.expect_plain_outcome(scene, plan, Number.of(value) else break, u32(dragged))
+      }
     }
 
     change += 1 + change / 8 * Int(change >= 50)

@@ -96,10 +96,7 @@ pub fn Layout.new(take source: Script) -> Layout fails Problem | Fault {
   }
 
   var names = Set<Text>()
-  for done, constant in source.constants {
-    invariant every i in 0..done { names.has(source.constants[i].name) }
-    invariant have_distinct_names(source.constants[..done])
-
+  for constant in source.constants {
     if names.has(constant.name) { fail Problem.duplicate_constant(constant.name) }
     names.add(constant.name)
   }
@@ -172,7 +169,6 @@ pub fn Layout.preview(self, offer: Edit) -> List<Shape> fails Problem {
 
   var shown = copy @scene.drawing.shapes
   for done, shift in offer.others {
-    invariant shown.size == @shapes().size
     invariant every shape in 0..shown.size {
       if offer.others[..done].any(each => each.shape == shape) {
         offer.others[..done].any(each => each.shape == shape and each.to == shown[shape])

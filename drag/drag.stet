@@ -149,7 +149,6 @@ pub fn Drag.move_to(edit self, position: Int) -> Offers {
   var edits = List<Edit>(), refusals = List<Refusal>()
   for i, handle in @handles {
     invariant are_solvers_for(@solvers, @handles, @constants)
-    invariant every k, solver in @solvers { solver.formula == (old @solvers)[k].formula }
     invariant edits.size + refusals.size == i
     invariant every offer in edits { is_offer(offer, @grip, position, @constants) }
     invariant every offer in edits {
@@ -157,7 +156,6 @@ pub fn Drag.move_to(edit self, position: Int) -> Offers {
     }
 
     invariant are_in_order(edits, @constants)
-    invariant @listing.before == old @listing.before and @listing.except == old @listing.except
     invariant @listing.whole.size == edits.size
     invariant if @workspace.is_trusted(@setting) {
       are_right_for(@solvers, @setting) and every k in 0..i {
@@ -188,7 +186,6 @@ pub fn Drag.move_to(edit self, position: Int) -> Offers {
   var lists = @listing.finish()
   spec (found, whole) = (edits, lists)
   for i, edit offer in edits {
-    invariant lists.size == whole.size and every k in i..lists.size { lists[k] == whole[k] }
     invariant every k in 0..i { edits[k] == Edit { ..found[k], others: whole[k] } }
 
     offer.others = lists[i].take()

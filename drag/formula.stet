@@ -33,6 +33,8 @@ pub fn formulas_for(trace: Trace, constants: [Number], root: NodeId) -> List<For
   var formulas = List<Formula>(), forms = copy unchanged
   for at, id in ancestry.ids {
     invariant formulas.size == at and every i in 0..at { formulas[i].constant == ancestry.ids[i] }
+
+    // Each formula so far says what the node comes to when its constant is changed.
     invariant every formula in formulas { formula.is_true_of(trace.nodes, constants, root) }
 
     if id >= constants.size { break }

@@ -76,6 +76,7 @@ pub fn Listing.add(edit self, patch: Patch) {
         )
     }
 
+    // The list is right as far as the end of the last piece.
     invariant has_listed(shifts, patch, number, except)
 
     spec was = shifts
@@ -176,10 +177,6 @@ pub fn Listing.finish(edit self) -> List<List<Shift>> {
     for edit each in unfinished { each.finish(lists) }
   } else {
     unfinished.parallel_each((_, edit each) => each.finish(lists))
-  }
-
-  prove unfinished.size == old @unfinished.size and every i, each in unfinished {
-    each.place == (old @unfinished)[i].place and each.shifts == (old @whole)[each.place]
   }
 
   spec finished = unfinished

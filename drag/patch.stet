@@ -161,15 +161,6 @@ fn add_slid(edit shifts: List<Shift>, before: [Shape], span: Span, offset: Offse
 
   if offset[0] == 0 and offset[2] == 0 {
     for i, shape in before[span.start..span.end] {
-      invariant (old shifts).is_prefix_of(shifts)
-      invariant adds_slid(
-        old shifts,
-        shifts,
-        before,
-        Span { ..span, end: u32(span.start + i) },
-        offset,
-      )
-
       shifts.push(Shift {
         shape: u32(span.start + i),
         to: slid(shape, [0, offset[1], 0, offset[3]]),
@@ -177,15 +168,6 @@ fn add_slid(edit shifts: List<Shift>, before: [Shape], span: Span, offset: Offse
     }
   } else {
     for i, shape in before[span.start..span.end] {
-      invariant (old shifts).is_prefix_of(shifts)
-      invariant adds_slid(
-        old shifts,
-        shifts,
-        before,
-        Span { ..span, end: u32(span.start + i) },
-        offset,
-      )
-
       shifts.push(Shift { shape: u32(span.start + i), to: slid(shape, offset) })
     }
   }
@@ -207,13 +189,6 @@ fn add_slid_by_site(
   }
 
   for i, shape in before[span.start..span.end] {
-    invariant (old shifts).is_prefix_of(shifts)
-    invariant every after: List<Shape> {
-      if are_slid_by_site(after, before, span, sites, offsets) {
-        adds(old shifts, shifts, before, after, span.start, span.start + i)
-      }
-    }
-
     offset = offsets[sites[span.start + i]]
     if (offset[0] | offset[1] | offset[2] | offset[3]) != 0 {
       shifts.push(Shift { shape: u32(span.start + i), to: slid(shape, offset) })
@@ -231,13 +206,6 @@ fn add_changed(edit shifts: List<Shift>, before: [Shape], span: Span, redrawn: [
   }
 
   for i, shape in before[span.start..span.end] {
-    invariant (old shifts).is_prefix_of(shifts)
-    invariant every after: List<Shape> {
-      if are_redrawn(after, span, redrawn) {
-        adds(old shifts, shifts, before, after, span.start, span.start + i)
-      }
-    }
-
     if redrawn[i] != shape {
       shifts.push(Shift { shape: u32(span.start + i), to: redrawn[i] })
     }
@@ -299,7 +267,6 @@ fn add_repeated(
 
     to = slid(period[from], offset)
     prove from == (skipped + i) % period.size and times == (skipped + i) / period.size + 1
-    prove is_slid(to, period[from], step, times)
     from += 1
     if to != shape { shifts.push(Shift { shape: u32(span.start + i), to }) }
   }

@@ -122,7 +122,6 @@ pub fn Search.next(edit self, formula: Formula, edit bands: Bands) -> Found {
     invariant @is_for(old @target, bands)
       and bands.start == old bands.start
       and (old @alike).holds(@alike)
-    invariant if @terms.have_been_sound() { (old @terms).have_been_sound() }
     invariant if @terms.have_been_sound() and (old bands).are_right_for(formula) {
       bands.are_right_for(formula) and every value: Number {
         if (old self).is_waiting(value)

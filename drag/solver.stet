@@ -192,8 +192,6 @@ fn Solver.search(edit self, setting: Setting, position: Int, edit workspace: Wor
   workspace.search.begin(@bands, position, setting.effort.max_windows)
   var nearest = Reason.no_value, tries = 0
   loop {
-    invariant workspace.search.is_for(position, @bands) and @bands.start == old @bands.start
-    invariant if workspace.has_sound_bands() { (old workspace).has_sound_bands() }
     invariant if workspace.is_trusted(setting) and (old self).is_right_for(setting) {
       @bands.are_right_for(@formula) and every value: Number {
         if @formula.edge_at(value) is some(edge) and workspace.search.alike.has(edge) {

@@ -124,10 +124,8 @@ pub fn Trace.ancestry(self, root: NodeId, constants: [Number]) -> Ancestry {
     counts.push(u32(found.ids.size))
     var bits = word
     while bits != 0 {
-      invariant found.is_of(@nodes, constants)
       invariant every id in found.ids { id < number * 64 + bits.trailing_zeros() }
 
-      prove (bits & (bits - 1)).trailing_zeros() > bits.trailing_zeros() by bits
       id = NodeId(number * 64 + bits.trailing_zeros())
       bits &= bits - 1
       node = @nodes[id]

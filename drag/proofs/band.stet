@@ -20,6 +20,4 @@ proof fn follows_the_dividend(least: Int, x: Int, most: Int, y: Int) {
 proof fn follows_the_divisor(x: Int, least: Int, y: Int, most: Int) {
   require smallest <= x <= largest, smallest <= least <= y <= most <= largest, least > 0 or most < 0
   claim is_between(x.floor_div(y), x.floor_div(least), x.floor_div(most))
-
-  cases x >= 0, y > 0
 }

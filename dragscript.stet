@@ -95,8 +95,19 @@ pub fn Layout.new(take source: Script) -> Layout fails Problem | Fault {
     result.constants == source.constants and identical(result.scene.script.value, source)
   }
 
+  // Any script that can be run is accepted.
+  claim if have_distinct_names(source.constants)
+      and values_of(source.constants) returns values
+      and run.run(source, values) succeeds {
+    succeeds
+  }
+
   var names = Set<Text>()
-  for constant in source.constants {
+  for done, constant in source.constants {
+    invariant every name: Text {
+      names.has(name) == source.constants[..done].any(each => each.name == name)
+    }
+
     if names.has(constant.name) { fail Problem.duplicate_constant(constant.name) }
     names.add(constant.name)
   }
@@ -119,7 +130,7 @@ fn values_of(constants: [Constant]) -> List<Number> {
 // here.
 pub fn Layout.shapes(self) -> [Shape] { @scene.drawing.shapes }
 
-// Returns the label that one of this layout's shapes was drawn with.
+// Returns the label that one of this layout's shapes was drawn with. It may panic for another's.
 pub fn Layout.label(self, shape: Shape) -> Str { @scene.script.labels[shape.label] }
 
 // Says how an edge came from the constants, with a line for each constant and each step.
@@ -134,7 +145,10 @@ pub fn Layout.trace_size(self) -> Size { @trace.nodes.size }
 // Starts to drag an edge. Call `move_to` on the result each time that the pointer moves.
 pub fn Layout.grab(self, shape: Int, edge: Edge, effort: Effort = Effort {}) -> Drag fails Problem {
   claim fails == not 0 <= shape < @shapes().size
-  claim if succeeds { result.grip.shape == shape and result.grip.edge == edge }
+  claim if succeeds {
+    result.grip.shape == shape and result.grip.edge == edge and result.effort() == effort
+  }
+
   claim if succeeds {
     @is_grabbed_by(result) and result.replays_agree() and result.bands_are_sound()
   }

@@ -46,6 +46,8 @@ pub spec fn began_in(drag: Drag, scene: Scene, constants: [Constant]) -> Bool {
   identical(drag.setting.scene, scene) and drag.constants == constants
 }
 
+pub spec fn Drag.effort(self) -> Effort { @setting.effort }
+
 // Whether each replay that the drag has made agreed with a rerun. Tests check that it always does.
 pub spec fn Drag.replays_agree(self) -> Bool { @workspace.replay.has_agreed(@setting.scene) }
 
@@ -65,6 +67,7 @@ pub fn start(
   proved require is_true_along(trace, scene.script.value, scene.drawing.path)
   proved require scene.drawing.shapes.get(grip.shape) == grip.from
   claim result.grip == grip
+    and result.effort() == effort
     and began_in(result, scene, constants)
     and result.replays_agree()
     and result.bands_are_sound()

@@ -16,6 +16,9 @@ import ./search { Search, enough_for_a_line, is_nearer }
 // If a value `lands`, it was the last that the workspace replayed.
 pub type Verdict = lands(Number) | refused(Reason, Bool)
 
+// The default effort is enough that a line is never given up on.
+claim Effort {}.max_windows >= enough_for_a_line and Effort {}.max_tries > 0
+
 // What stays the same all through a drag.
 pub data Setting { scene: Scene, grip: Grip, effort: Effort }
 

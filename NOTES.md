@@ -22,6 +22,7 @@
 - A move to where the edge already is offers each unlocked constant in its trace, at its present value.
 - An edit that would make the script fault isn't offered, so a drag never turns a shape inside out. A size of zero is allowed.
 - A drag sees the constants and locks as they were at the grab, and `apply` sees them as they are now.
+- `apply` refuses an edit that gives two different places for one shape.
 - A loop reads its count once, and makes no pass if it's negative.
 - Two constants in a script can't share a name.
-- An expression belongs to the script that made it. In another script that has enough constants, it silently means that script's.
+- An expression belongs to the script that made it. In another script that has enough constants, it silently means that script's. So does a variable, but assigning to one that would be a loop's counter panics.

@@ -100,7 +100,9 @@ drag.
 | Fixed places, and a wall with no branch (`pinned branchless`) | 7,000 | 13 s | 9 MB |
 
 A move with more than about 60,000 shifts may use several cores to write them, and gets the same
-answers. The first row is for four cores, and takes 6 s on one. The rest use only one.
+answers. The first row is for four cores, and takes 6 s on one. The rest use only one. The table
+leaves out the direct run that checks each `apply`, which adds 0.1 to 0.2 s to a sitting and nothing
+to a move.
 
 These are times for one move, from bench/main.stet.
 
@@ -113,7 +115,7 @@ These are times for one move, from bench/main.stet.
 | A row in which the edge depends on a constant from every shape | 1 ms | too slow |
 
 The last gives an edit for each shape, so its time grows with the square of their number.
-`Layout.new` takes 10 to 90 ms for 100,000 shapes. `apply` and `set` only trace the script again if a
+`Layout.new` takes 15 to 130 ms for 100,000 shapes. `apply` and `set` only trace the script again if a
 loop's count or a branch has changed. A trace takes 12 bytes a node, and 16 for each shape.
 
 A loop that neither slides nor repeats is run whole, at about 30 ns a pass, even if the constant only
@@ -121,27 +123,69 @@ matters in one of its passes. The whole script is rerun in a few rare cases, suc
 billion, or one loop gaining the shapes that another loses.
 
 ## What's proved
-- No call on a layout changes a locked constant, and only `unlock` takes a lock off.
-- A drag never offers a constant that was locked when the edge was grabbed.
-- Edits are in order of how many other shapes they list.
-- An `apply` that fails changes nothing.
+A *rerun* here is a direct run of the script's own code (machine/run.stet), with no compiler and no
+shortcut. Unless it says otherwise, each statement is about the calls that don't panic.
 
-These are checked on every call, and it's proved that the check can't be skipped:
-- Each offered edit shows the dragged edge at exactly the requested position.
-- `apply` only succeeds if a real rerun with the new value draws as many shapes as before, puts the
-  dragged shape where the edit showed it, and changes no shape that the edit didn't list.
+### Layouts
+- A layout's shapes are always those of a rerun with its constants' present values. The compiled
+  code isn't proved. `Layout.new`, `apply` and `set` check it against a rerun on every call, and
+  panic if the two differ.
+- Its trace always gives each of its edges, and goes on doing so for any values that keep the script
+  to the same path. Nothing in a layout is left over from earlier values.
+- No call changes a locked constant, and only `unlock` takes a lock off.
+- `apply` and `set` change the one constant that they name. `lock` and `unlock` change the one lock.
+  A call that fails changes nothing.
+- `set` accepts any value of an unlocked constant with which the script runs.
+- `apply` accepts an edit of an unlocked constant just if a rerun draws what it says: as many shapes
+  as before, each listed shape where the edit put it, and the rest as they were. That's checked on
+  every call. `preview` returns those same shapes.
+
+### Drags
+- A constant that was locked when the edge was grabbed is never offered, and none is offered twice.
+- Each edit shows the dragged edge at the requested position. That's checked on every call.
+- Edits are in order of how many other shapes they list, then of how many of the dragged shape's
+  edges they move, then of the size of the change, and then of the constants.
+
+The rest depends on two things that are only tested. One is that each *replay* agrees with a rerun.
+A replay is how a move works out what one value would draw. If they do agree:
+- A rerun with an offered value draws as many shapes as before, with the edge exactly where it was
+  put. So `apply` accepts the edit, if the layout hasn't changed since the grab (proved.stet).
+- An edit lists exactly the other shapes that change, each once, and where they end up. So the order
+  above is by shapes that are really disturbed. This covers the shifts that are copied between edits.
+
+The other is that the *bounds* which the search puts on a formula never leave out a true value. If
+both hold:
+- If an unlocked constant could take the edge to a new position, with no loop or branch going another
+  way, then it's offered at that value or a nearer one, or its refusal says `gave_up`. This covers
+  the bounds and the verdicts that are kept from move to move.
+- With the default effort, a move never gives up on a constant whose formula is a straight line.
+  That sums and multiples of a constant are seen to be one is only tested.
+
+### Panics
+`preview`, `lock` and `unlock` can't panic. Nor can the search of a formula (drag/search.stet), which
+always ends.
+Nothing proves that for building, compiling, running, tracing or replaying a script, or for listing
+shifts. So `Layout.new`, `grab`, `move_to`, `apply`, `set` and `explain` are only tested for panics.
+
+The package panics on purpose if you use a variable outside its block, or a constant that the script
+doesn't have. It may if you use another script's variable, or ask for the label of another layout's
+shape.
 
 ## What's only tested
-These are compared with a plain interpreter, on random scripts (tests/agreement.tests):
-- A script draws the right shapes.
-- An offered edit, when it's rerun, lands exactly, keeps the number of shapes, and shifts just the
-  shapes that it lists. So `apply` accepts it.
-- No value that trial and error finds on the script's present path is missed, unless the refusal
-  says `gave_up`.
-
-The package's shortcuts are compared with a plain version that has none, on random scripts and small
-proof sheets (tests/tuning.tests). Every edit, refusal and fault has to be the same, down to when the
-search gives up. The two share their arithmetic, and the bounds in drag/band.stet.
-
-Nothing proves that the package can't panic. It panics on purpose if you use a variable outside its
-block, or a constant that the script doesn't have.
+- **That a replay agrees with a rerun.** This takes in the compiler, the plans, slides, skipped passes
+  and strides. Their arithmetic is proved: how far a result moves when its operands do, how far a
+  stride can go before its branch flips, and how many passes fit. That they're put together rightly
+  is a `tested claim` in drag/replay.stet. It's tried on random scripts, and at each limit that stops
+  a shortcut (drag/replay.tests).
+- **That the bounds are sound** (drag/band.tests and drag/formula.tests). The whole-number ranges of
+  products and quotients are proved. The rest is in floats, or is combined with them.
+- **That a rerun does what the calls that built the script asked for.** It's compared with an
+  interpreter that shares no code with the package (tests/agreement.tests). So are offered edits, and
+  layouts that several designers change at once (tests/sittings.tests).
+- **That the search seldom gives up** on a formula that isn't a line, the reasons in refusals, and
+  what a move offers when the edge is already at the position. Every edit, refusal and fault is
+  compared with those of a plain version that has no shortcuts (tests/tuning.tests). The two share
+  their arithmetic and their bounds.
+- **That the offers keep up.** A test limits how many of a proof sheet's shapes the replays compute.
+  Times are only measured by hand.
+- The words that `explain` returns.

@@ -38,5 +38,18 @@ test "a change that's refused leaves the layout as it was" {
   expect layout.constants == columns().constants and layout.shapes() == columns().shapes()
 }
 
+test "an expression that's taken to another script keeps to the constant that it names" {
+  var wide = Script.new(), tall = Script.new()
+  margin = wide.constant("margin", 20)
+  _ = tall.constant("height", 600)
+  _ = tall.constant("margin", 8)
+  tall.draw("logo", margin, 0, 9, 9)
+  layout = Layout.new(tall)
+  expect picture(layout) == ["logo 8,0 9x9"]
+
+  var drag = layout.grab(0, :left)
+  expect drag.move_to(30).edits.map(each => each.constant) == ["margin"]
+}
+
 expect "{Problem.locked("width")}" == "width is locked"
 expect "{Fault.too_many_passes(9)}" == "the script's loops make more than max_passes (9) passes"

@@ -25,4 +25,5 @@
 - `apply` refuses an edit that gives two different places for one shape.
 - A loop reads its count once, and makes no pass if it's negative.
 - Two constants in a script can't share a name.
-- An expression belongs to the script that made it. In another script that has enough constants, it silently means that script's. So does a variable, but assigning to one that would be a loop's counter panics.
+- An expression knows a constant by its name. In another script it means that script's constant of the same name, and using it panics if there's none.
+- A variable belongs to the script that made it. In another script it may silently mean one of that script's, but assigning to one that would be a loop's counter panics.

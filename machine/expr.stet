@@ -1,9 +1,12 @@
 // Expressions, which say how a script computes a number.
-import ./code { Instruction, Position }
+import ./code { Position }
 import ./numbers { Op }
 
-// An expression belongs to the script whose constants it uses.
-pub type Expr { internal code: List<Instruction> }
+// An expression knows a constant by its name, so any script that has those constants can use it.
+pub type Expr { internal steps: List<Step> }
+
+// Each step becomes an instruction when a script uses the expression.
+internal type Step = literal(Int) | constant(Frozen<Text>) | load(Position) | apply(Op)
 
 // A comparison, on which a script can branch.
 pub type Condition { internal test: Expr }
@@ -12,7 +15,7 @@ pub type Condition { internal test: Expr }
 pub type Variable { internal slot: Position }
 
 // Stands for whatever the variable holds when the expression is used.
-pub fn Variable.get(self) -> Expr { Expr { code: [:load(@slot)] } }
+pub fn Variable.get(self) -> Expr { Expr { steps: [:load(@slot)] } }
 
 // Whatever can stand for a number in a script. A plain Int is fixed, so no drag changes it.
 pub trait Operand { expr(take self) -> Expr }
@@ -26,7 +29,7 @@ pub Variable is Operand {
 }
 
 pub Int is Operand {
-  fn expr(take self) -> Expr { Expr { code: [:literal(self)] } }
+  fn expr(take self) -> Expr { Expr { steps: [:literal(self)] } }
 }
 
 // Lets an expression begin with a fixed number, as in `fixed(100).minus(margin)`.
@@ -60,8 +63,8 @@ pub fn Expr.equal_to(take self, take other: any Operand) -> Condition {
 pub fn Condition.negated(take self) -> Condition { @test.equal_to(0) }
 
 fn Expr.combine(take self, op: Op, other: Expr) -> Expr {
-  var code = take @code
-  code.extend(other.code)
-  code.push(:apply(op))
-  Expr { code }
+  var steps = take @steps
+  steps.extend(other.steps)
+  steps.push(:apply(op))
+  Expr { steps }
 }

@@ -23,6 +23,7 @@ internal type Slot = variable | counter | closed
 pub type Script {
   pub readonly constants: List<Constant> = [],
   pub readonly labels: List<Text> = [],
+  constant_positions: Map<Text, Position> = Map(),
   label_positions: Map<Text, Position> = Map(),
   internal code: List<Instruction> = [],
   internal slots: List<Slot> = [],
@@ -37,8 +38,9 @@ pub fn Script.new(max_passes: Size = 1_000_000) -> Script { Script { max_passes 
 
 // Declares a constant. No other constant in the script may have its name.
 pub fn Script.constant(edit self, name: Str, value: Int, is_locked: Bool = false) -> Expr {
+  @constant_positions[name] = Position(@constants.size)
   @constants.push(Constant { name, value, is_locked })
-  Expr { code: [:constant(Position(@constants.size - 1))] }
+  Expr { steps: [:constant(Frozen.of(name))] }
 }
 
 // Draws a shape that fills a box. The label is yours, and says what to paint there.
@@ -136,16 +138,24 @@ fn Script.leave_gap(edit self) -> Position {
 
 // Adds the code that leaves an expression's value on the stack.
 fn Script.compute(edit self, expr: Expr) {
-  for instruction in expr.code {
-    if instruction is :load(slot) { @check_scope(slot) }
-    if instruction is :constant(position) and position >= @constants.size {
-      panic("the expression uses another script's constant")
+  for step in expr.steps {
+    match step {
+      :literal(n) => @code.push(:literal(n))
+      :constant(name) => {
+        position = @constant_positions.get(name.value)
+          else panic("the expression uses a constant that the script doesn't have")
+        @code.push(:constant(position))
+      }
+      :load(slot) => {
+        @check_scope(slot)
+        @code.push(:load(slot))
+      }
+      :apply(op) => @code.push(:apply(op))
     }
   }
 
   // Half of an expression's instructions push a number, and a shape has three before its last.
-  @deepest_stack = max(@deepest_stack, Size(expr.code.size / 2 + 4))
-  @code.extend(expr.code)
+  @deepest_stack = max(@deepest_stack, Size(expr.steps.size / 2 + 4))
 }
 
 fn Script.check_scope(self, slot: Position) {

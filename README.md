@@ -60,6 +60,9 @@ An `Expr` has `plus`, `minus`, `times`, `over` (which rounds down), `mod`, `min`
 `fixed(n)` makes one from an Int. `less_than`, `greater_than` and `equal_to` make a condition, which
 can be `negated()`.
 
+An `Expr` is a formula, so one that's made from a variable has whatever the variable holds where
+it's used. You can build on one as often as you like, as in `x = x.plus(width)`.
+
 A run fails with a `Fault` if a number doesn't fit, it divides by zero, a shape's size is negative,
 or its loops make more passes than `Script.new(max_passes)` allows. The default is a million.
 
@@ -117,6 +120,10 @@ These are times for one move, from bench/main.stet.
 The last gives an edit for each shape, so its time grows with the square of their number.
 `Layout.new` takes 15 to 130 ms for 100,000 shapes. `apply` and `set` only trace the script again if a
 loop's count or a branch has changed. A trace takes 12 bytes a node, and 16 for each shape.
+
+A script works a long `Expr` out once, and keeps the result until the end of the loop body or branch
+that it's in. If a variable is in it, that only lasts until the next `assign` or `repeat`. So use a
+`Variable` for a cursor that runs through thousands of blocks and is only used inside them.
 
 A loop that neither slides nor repeats is run whole, at about 30 ns a pass, even if the constant only
 matters in one of its passes. The whole script is rerun in a few rare cases, such as a change of a

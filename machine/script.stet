@@ -1,6 +1,6 @@
 // Builds a layout script, a call at a time.
 import ./code { Instruction, Loop, Position }
-import ./expr { Condition, Expr, Operand, Variable }
+import ./expr { Condition, Digest, Expr, Operand, Part, Step, Variable }
 import ./numbers { Number }
 
 // A named number that a drag may rewrite, unless it's locked.
@@ -17,7 +17,10 @@ pub spec fn are_values_of(values: [Number], constants: [Constant]) -> Bool {
 }
 
 // A slot is `closed` once the block that declared it has been built.
-internal type Slot = variable | counter | closed
+internal type Slot = variable | counter | part | closed
+
+// Where a part's result was put, and the script's count of `changes` at the time.
+data Kept { slot: Position, changes: Int }
 
 // Nothing is computed while a script is built, so its faults only show when it's run.
 pub type Script {
@@ -25,6 +28,10 @@ pub type Script {
   pub readonly labels: List<Text> = [],
   constant_positions: Map<Text, Position> = Map(),
   label_positions: Map<Text, Position> = Map(),
+  kept: Map<Digest, Kept> = Map(),
+  // Counts the places so far at which a variable may change. The start of a loop is one, since its
+  // body may go on to assign.
+  changes: Int = 0,
   internal code: List<Instruction> = [],
   internal slots: List<Slot> = [],
   // No statement has more numbers than this on the stack.
@@ -74,9 +81,10 @@ pub fn Script.variable(edit self, take start: any Operand) -> Variable {
 
 pub fn Script.assign(edit self, variable: Variable, take value: any Operand) {
   @check_scope(variable.slot)
-  if @slots[variable.slot] is :counter { panic("the variable is another script's") }
+  if @slots[variable.slot] is not :variable { panic("the variable is another script's") }
   @compute(value.expr())
   @code.push(:store(variable.slot))
+  @changes += 1
 }
 
 // Runs what `body` adds `count` times, or not at all if that's negative. `body` is called once,
@@ -86,6 +94,7 @@ pub fn Script.repeat(edit self, take count: any Operand, body: fn(edit Script, E
   slot = @add_slot(:counter)
   _ = @add_slot(:counter)
   entry = @leave_gap()
+  @changes += 1
   body(edit self, Variable { slot }.get())
   @code.push(:next_pass(Loop { slot, target: entry + 1 }))
   @code[entry] = :enter_loop(Loop { slot, target: @here() })
@@ -136,26 +145,64 @@ fn Script.leave_gap(edit self) -> Position {
   gap
 }
 
-// Adds the code that leaves an expression's value on the stack.
-fn Script.compute(edit self, expr: Expr) {
-  for step in expr.steps {
-    match step {
-      :literal(n) => @code.push(:literal(n))
-      :constant(name) => {
-        position = @constant_positions.get(name.value)
-          else panic("the expression uses a constant that the script doesn't have")
-        @code.push(:constant(position))
-      }
-      :load(slot) => {
-        @check_scope(slot)
-        @code.push(:load(slot))
-      }
-      :apply(op) => @code.push(:apply(op))
-    }
-  }
+// What's left to do for an expression. A part's result is kept once its steps have been added.
+type Work = add(Step) | keep(Frozen<Part>)
 
-  // Half of an expression's instructions push a number, and a shape has three before its last.
-  @deepest_stack = max(@deepest_stack, Size(expr.steps.size / 2 + 4))
+// Adds the code that leaves an expression's value on the stack. Parts can be nested too deeply for
+// a recursion.
+fn Script.compute(edit self, expr: Expr) {
+  var waiting = List<Work>(), height = 0
+  for step in reverse expr.steps { waiting.push(:add(step)) }
+  while waiting.pop() is some(work) {
+    instruction: Instruction = match work {
+      :add(:literal(n)) => :literal(n)
+      :add(:constant(name)) => :constant(@position_of(name.value))
+      :add(:load(slot)) => {
+        @check_scope(slot)
+        :load(slot)
+      }
+      :add(:apply(op)) => :apply(op)
+      :add(:part(part)) => {
+        slot = @slot_of(part.value) else {
+          waiting.push(:keep(part))
+          for step in reverse part.steps { waiting.push(:add(step)) }
+          continue
+        }
+
+        :load(slot)
+      }
+      :keep(part) => {
+        height -= 1
+        :load(@keep(part.value))
+      }
+    }
+
+    @code.push(instruction)
+    height += if instruction is :apply(_) { -1 } else { 1 }
+
+    // A shape has three numbers on the stack before its last.
+    @deepest_stack = max(@deepest_stack, Size(height + 3))
+  }
+}
+
+fn Script.position_of(self, constant: Str) -> Position {
+  @constant_positions.get(constant)
+    else panic("the expression uses a constant that the script doesn't have")
+}
+
+// Returns the slot that has a part's result, if it's sure to have it at this point of any run.
+fn Script.slot_of(self, part: Part) -> Position? {
+  kept = try @kept.get(part.digest)
+  is_stale = part.has_variable and kept.changes != @changes
+  if is_stale or @slots[kept.slot] is :closed { none } else { kept.slot }
+}
+
+// Pops a part's result into a new slot.
+fn Script.keep(edit self, part: Part) -> Position {
+  slot = @add_slot(:part)
+  @code.push(:store(slot))
+  @kept[part.digest] = Kept { slot, changes: @changes }
+  slot
 }
 
 fn Script.check_scope(self, slot: Position) {

@@ -34,6 +34,10 @@ pub type Drag {
   claim are_solvers_for(@solvers, @handles, @constants)
   claim leave_none_out(@solvers.map(solver => solver.formula), @setting)
   claim if @workspace.is_trusted(@setting) { are_right_for(@solvers, @setting) }
+
+  // A locked constant is never solved for, so it isn't worth a step.
+  claim every i, handle in @handles { not handle.is_locked or @solvers[i].formula.size() == 0 }
+
   claim every pub method {
     @grip == old @grip
       and identical(@setting, old @setting)

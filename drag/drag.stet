@@ -32,7 +32,7 @@ pub type Drag {
   claim have_distinct_names(@constants)
   claim are_values_of(@setting.scene.drawing.constants, @constants)
   claim are_solvers_for(@solvers, @handles, @constants)
-  claim leave_none_out(@solvers.map(solver => solver.formula), @setting)
+  claim leave_none_out(@solvers.map(solver => solver.formula), @setting, @constants)
   claim if @workspace.is_trusted(@setting) { are_right_for(@solvers, @setting) }
 
   // A locked constant is never solved for, so it isn't worth a step.
@@ -79,9 +79,10 @@ pub fn start(
   setting = Setting { scene, grip, effort }
   drawing = setting.scene.drawing.value
   var handles = List<Constant>(), solvers = List<Solver>()
-  formulas = formulas_for(trace, drawing.constants, trace.edges[grip.shape][Int(grip.edge)])
+  locked = constants.map(constant => constant.is_locked)
+  formulas = formulas_for(trace, drawing.constants, locked, trace.edges[grip.shape][Int(grip.edge)])
   spec all = formulas
-  prove leave_none_out(all, setting)
+  prove leave_none_out(all, setting, constants)
   for done, formula in take formulas {
     invariant solvers.size == done and every i in 0..done { solvers[i].formula == all[i] }
     invariant are_solvers_for(solvers, handles, constants) and are_right_for(solvers, setting)

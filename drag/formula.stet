@@ -18,14 +18,22 @@ data Step { op: Op, left: Linear, right: Linear }
 pub type Formula { pub readonly constant: NodeId, steps: List<Step>, answer: Linear }
   claim use_earlier_terms(@steps) and @answer.term <= @steps.size
 
-// Returns a formula for each constant that the node came from, in the constants' order.
-pub fn formulas_for(trace: Trace, constants: [Number], root: NodeId) -> List<Formula> {
+// Returns a formula for each constant that the node came from, in the constants' order. A locked
+// constant can only have its present value, so its formula is just the node's.
+pub fn formulas_for(
+  trace: Trace,
+  constants: [Number],
+  locked: [Bool],
+  root: NodeId,
+) -> List<Formula> {
+  require locked.size == constants.size
+  claim every formula in result { locked.get(formula.constant) == false or formula.size() == 0 }
   claim every j in 0..result.size {
     every i in 0..j { result[i].constant < result[j].constant }
   }
 
   claim if can_evaluate(trace.nodes, constants) {
-    account_for(result, trace.nodes, constants, root)
+    account_for(result, trace.nodes, constants, locked, root)
   }
 
   ancestry = trace.ancestry(root, constants)
@@ -35,10 +43,22 @@ pub fn formulas_for(trace: Trace, constants: [Number], root: NodeId) -> List<For
     invariant formulas.size == at and every i in 0..at { formulas[i].constant == ancestry.ids[i] }
 
     // Each formula so far says what the node comes to when its constant is changed.
-    invariant every formula in formulas { formula.is_true_of(trace.nodes, constants, root) }
+    invariant every formula in formulas {
+      formula.constant < locked.size
+        and if locked[formula.constant] {
+          formula.size() == 0
+        } else {
+          formula.is_true_of(trace.nodes, constants, root)
+        }
+    }
 
     if id >= constants.size { break }
     if trace.nodes[id].source is not :constant { panic("a trace begins with its constants") }
+    if locked[id] {
+      formulas.push(Formula { constant: id, steps: [], answer: unchanged[unchanged.size - 1] })
+      continue
+    }
+
     forms.copy_from(unchanged)
     forms[at] = whole_term(0)
     steps = reduce(ancestry, at, edit forms)
@@ -58,14 +78,17 @@ pub fn formulas_for(trace: Trace, constants: [Number], root: NodeId) -> List<For
 }
 
 // Whether each constant that makes a difference to a node has a formula, which says what it comes
-// to.
+// to unless the constant is locked.
 pub spec fn account_for(
   formulas: [Formula],
   nodes: [Node],
   constants: [Number],
+  locked: [Bool],
   root: NodeId,
 ) -> Bool {
-  (every formula in formulas { formula.is_true_of(nodes, constants, root) })
+  (every formula in formulas {
+    locked.get(formula.constant) == true or formula.is_true_of(nodes, constants, root)
+  })
     and every constant in 0..constants.size {
       formulas.any(formula => formula.constant == constant)
         or is_unused(constant, nodes, constants, root)

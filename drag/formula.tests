@@ -14,7 +14,7 @@ test "a formula's band leaves in each value that gives the edge" (seed: Int) {
   trace = trace_along(script, (run(script, constants) catch _ { return }).path)
   for _ in 0..4 {
     root = trace.edges[rng.below(trace.edges.size)][rng.below(4)]
-    for formula in formulas_for(trace, constants, root) {
+    for formula in formulas_for(trace, constants, constants.map(_ => false), root) {
       for _ in 0..6 {
         value = wild_value(constants[formula.constant], edit rng)
         edge = formula.at(Number(value), edit terms) else continue

@@ -10,7 +10,7 @@ fn formula_of(start: Number, build: fn(edit Script, Expr) -> Expr) -> Formula {
   edge = build(edit script, x)
   script.draw("dot", edge, 0, 0, 0)
   traced = trace_along(script, run(script, [start]).path)
-  formulas_for(traced, [start], traced.edges[0][0])[0]
+  formulas_for(traced, [start], [false], traced.edges[0][0])[0]
 }
 
 // Lists up to four answers, and then how the search ended, if it did.

@@ -9,12 +9,14 @@ spec fn are_solvers_for(solvers: [Solver], handles: [Constant], constants: [Cons
   }
 }
 
-// Whether the formulas give each position to which one constant can move the edge, on its path.
-spec fn leave_none_out(formulas: [Formula], setting: Setting) -> Bool {
+// Whether the formulas give each position to which one unlocked constant can move the edge, on its
+// path.
+spec fn leave_none_out(formulas: [Formula], setting: Setting, constants: [Constant]) -> Bool {
   Setting { scene, grip, .. } = setting
   every constant in 0..scene.drawing.constants.size {
     every value: Number {
-      if scene.keeps_path(constant, value)
+      if constants.get(constant)?.is_locked == false
+          and scene.keeps_path(constant, value)
           and scene.rerun(constant, value) is some(after)
           and after.get(grip.shape) is some(dragged) {
         dragged.at(grip.edge) == grip.from.at(grip.edge)

@@ -3,14 +3,16 @@
 ## Open questions
 - SPEC.md says that layout programs are "built by calls". That's read as calls to this package, so there's no text syntax. A part that's used twice is a function of the program that builds the script.
 - May one edit change several constants? Here it changes one, after "rewrite the right constant".
-- Which shape is "the same shape" after a rerun? Here it's the one at the same place in the drawing order. If another label is drawn in the dragged shape's place, the edit isn't offered.
-- Should a drag look down branches that the script didn't take? It doesn't, since it solves the trace of the run that's on screen. A value that it finds there is still offered if it flips a branch and the edge lands.
+- Which shape is "the same shape" after a rerun? Here it's the one at the same place in the drawing order. If another label is drawn in the dragged shape's place, the edit isn't offered. So an edit that drops a badge before a row of tiles and adds a ribbon after it is offered, with the next tile shown as the dragged one, and for the last tile it's refused. Following a shape instead would need each to have a lasting identity.
+- Should a drag look down branches that the script didn't take? It doesn't, since it solves the trace of the run that's on screen. A value that it finds there is still offered if it flips a branch and the edge lands. So if a box is at `w` below 100 and at `w + 10` from there on, a drag from 90 to 120 is refused as `misses`, though 110 would do.
+- Should a variable or a shape from another script be refused? Here either may silently mean one of this script's, so a box is drawn at the wrong variable, or `label` gives the wrong label. Telling them apart would need variables to have names, and shapes to carry their labels.
+- How many unlocked constants may one edge depend on? Each gets an edit with all of its shifts, so 1,000 keep up with a hand, and 10,000 take 80 ms a move and 1.2 GB. Offering only the best few edits would be a way to cut that.
 
 ## Rules that must always hold
 1. When I take an offered edit and rerun the script, the edge that I dragged is exactly where I put it.
 2. A constant that I locked never changes.
 3. The edits that disturb fewer other shapes come first.
-4. I'm never offered an edit that adds or removes a shape.
+4. I'm never offered an edit that changes the number of shapes.
 5. An edit lists exactly the other shapes that it shifts, and where they end up.
 6. If changing one constant would do, with no loop or branch going another way, I'm offered it, or told that the search gave up.
 7. The offers keep up with my hand.

@@ -83,7 +83,8 @@ so keep showing the last preview until the pointer reaches a position that has a
 
 The search handles any mix of the operations, and constants that are used many times. It can't
 settle every question, such as whether `2x mod 10` is ever 3, so `Effort` limits its work on each
-constant. A refusal has `gave_up` set if that ran out.
+constant. A refusal has `gave_up` set if that ran out. That's common for a constant such as a grid's
+number of columns, which both divides and multiplies.
 
 ## Speed
 A move reruns only the parts of the script that depend on each constant. Shapes that only slide
@@ -117,7 +118,9 @@ These are times for one move, from bench/main.stet.
 | Two constants for each shape, and one that they share | 0.04 ms | 4 ms |
 | A row in which the edge depends on a constant from every shape | 1 ms | too slow |
 
-The last gives an edit for each shape, so its time grows with the square of their number.
+The last gives an edit for each shape, so its time grows with the square of their number, unless
+their constants are locked. A drag's first move is slower than the rest: about 20 ms for that row,
+and half a second if each shape adds a `max`.
 `Layout.new` takes 15 to 130 ms for 100,000 shapes. `apply` and `set` only trace the script again if a
 loop's count or a branch has changed. A trace takes 12 bytes a node, and 16 for each shape.
 
@@ -188,11 +191,12 @@ shape.
   products and quotients are proved. The rest is in floats, or is combined with them.
 - **That a rerun does what the calls that built the script asked for.** It's compared with an
   interpreter that shares no code with the package (tests/agreement.tests). So are offered edits, and
-  layouts that several designers change at once (tests/sittings.tests).
+  layouts that several designers change at once (tests/sittings.tests). That takes in long expressions
+  that are used many times (tests/reuse.tests).
 - **That the search seldom gives up** on a formula that isn't a line, the reasons in refusals, and
   what a move offers when the edge is already at the position. Every edit, refusal and fault is
   compared with those of a plain version that has no shortcuts (tests/tuning.tests). The two share
   their arithmetic and their bounds.
-- **That the offers keep up.** A test limits how many of a proof sheet's shapes the replays compute.
-  Times are only measured by hand.
+- **That the offers keep up.** A test limits how many of a proof sheet's shapes the replays compute,
+  and another limits how large a script grows. Times are only measured by hand.
 - The words that `explain` returns.

@@ -6,7 +6,7 @@ import ./dragscript { Drag, Layout }
 pub fn drop_edge(edit layout: Layout, edit drag: Drag, position: Int, choice: Size) -> Bool {
   proved require layout.is_grabbed_by(drag)
 
-  // The edit is accepted, the edge lands, and no shape is added or removed.
+  // The edit is accepted, the edge lands, and the number of shapes stays the same.
   claim if drag.replays_agree() { succeeds }
   claim layout.shapes().size == (old layout).shapes().size
   claim if succeeds and result {

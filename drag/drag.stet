@@ -123,8 +123,8 @@ pub fn Drag.move_to(edit self, position: Int) -> Offers {
     }
   }
 
-  // A rerun with an edit's value draws just what the edit says. So the edge lands, and no shape is
-  // added or removed.
+  // A rerun with an edit's value draws just what the edit says. So the edge lands, and the number
+  // of shapes stays the same.
   claim if @replays_agree() {
     every offer in result.edits { is_true(offer, @setting, @constants) }
   }

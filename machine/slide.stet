@@ -48,6 +48,7 @@ spec fn Moving.allows(self, from: Number, to: Number, times: Int) -> Bool {
   to == from + times * @change and (@value is none or @value == from)
 }
 
+// Moving a number by whole divisors leaves its remainder alone, which is why a division can slide.
 proof fn same_remainder(n: Number, times: Int, divisor: Int) {
   require divisor != 0, Number.of(divisor) is not none
   claim if Number.of(n + times * divisor) is some(moved) {

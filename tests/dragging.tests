@@ -1,22 +1,5 @@
-import dragscript { Edge, Effort, Layout, Problem, Script, fixed }
-import ./helpers { banner }
-
-// Lists the edits in order, each with the other shapes that it shifts, and then the refusals.
-fn offers(
-  layout: Layout,
-  shape: Int,
-  edge: Edge,
-  position: Int,
-  effort: Effort = Effort {},
-) -> List<Text> {
-  var drag = layout.grab(shape, edge, effort)
-  answer = drag.move_to(position)
-  edits =
-    answer.edits.map(each => "{each.constant}={each.to} {each.others.map(shift => shift.shape)}")
-  edits + answer.refusals.map(each => {
-    "{each.constant}: {each.reason}{if each.gave_up { ", gave up" } else { "" }}"
-  })
-}
+import dragscript { Effort, Layout, Problem, Script, fixed }
+import ./helpers { banner, offers }
 
 test "edits that disturb fewer other shapes rank first" {
   expect offers(banner(), 1, :right, 415)

@@ -1,4 +1,4 @@
-import dragscript { Layout, Script, Shape }
+import dragscript { Edge, Effort, Layout, Script, Shape }
 import ./model { Drawn }
 
 // Lists each shape as its label, x, y, width and height.
@@ -15,6 +15,23 @@ pub fn as_drawn(layout: Layout, shape: Shape) -> Drawn {
 
 pub fn all_drawn(layout: Layout) -> List<Drawn> {
   layout.shapes().map(shape => as_drawn(layout, shape))
+}
+
+// Lists the edits in order, each with the other shapes that it shifts, and then the refusals.
+pub fn offers(
+  layout: Layout,
+  shape: Int,
+  edge: Edge,
+  position: Int,
+  effort: Effort = Effort {},
+) -> List<Text> {
+  var drag = layout.grab(shape, edge, effort)
+  answer = drag.move_to(position)
+  edits =
+    answer.edits.map(each => "{each.constant}={each.to} {each.others.map(shift => shift.shape)}")
+  edits + answer.refusals.map(each => {
+    "{each.constant}: {each.reason}{if each.gave_up { ", gave up" } else { "" }}"
+  })
 }
 
 // A logo, a title beside it, and three tiles below. Its shapes are numbered in that order.

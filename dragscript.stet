@@ -11,7 +11,7 @@ import ./machine/numbers
 import ./machine/run
 import ./machine/scene { Scene }
 import ./machine/script { are_values_of, have_distinct_names }
-import ./machine/shapes
+import ./machine/shapes { have_same_labels }
 import ./machine/trace { Room, Trace }
 import ./machine/tracer { is_true_along, trace_along }
 
@@ -213,6 +213,9 @@ pub fn Layout.apply(edit self, offer: Edit) fails Problem | Fault {
   }
 
   claim if succeeds { offer.describes((old self).shapes(), @shapes()) }
+
+  // No edit changes what's on the banner, whoever made it.
+  claim have_same_labels((old self).shapes(), @shapes())
 
   // An edit that's still true is accepted.
   claim if (old self).redrawn(offer.constant, offer.to) returns scene

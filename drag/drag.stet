@@ -2,7 +2,7 @@
 import ../machine/numbers { Number }
 import ../machine/scene { Scene }
 import ../machine/script { Constant, are_values_of, have_distinct_names }
-import ../machine/shapes { Shift }
+import ../machine/shapes { Shift, have_same_labels }
 import ../machine/trace { Trace }
 import ../machine/tracer { is_true_along }
 import ./formula { Formula, formulas_for }
@@ -123,8 +123,8 @@ pub fn Drag.move_to(edit self, position: Int) -> Offers {
     }
   }
 
-  // A rerun with an edit's value draws just what the edit says. So the edge lands, and the number
-  // of shapes stays the same.
+  // A rerun with an edit's value draws the same labels in the same order, and just what the edit
+  // says. So the edge lands.
   claim if @replays_agree() {
     every offer in result.edits { is_true(offer, @setting, @constants) }
   }
@@ -223,6 +223,7 @@ spec fn place_of(offer: Edit, constants: [Constant]) -> Int {
 spec fn is_true(offer: Edit, setting: Setting, constants: [Constant]) -> Bool {
   before = setting.scene.drawing.shapes
   setting.scene.rerun(place_of(offer, constants), offer.to) is some(after)
+    and have_same_labels(before, after)
     and offer.describes(before, after)
     and offer.lists_only_changes(before)
 }

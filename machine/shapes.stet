@@ -20,5 +20,10 @@ pub fn Shape.height(self) -> Int { Int(@bottom) - @top }
 
 pub fn Shape.is_inside_out(self) -> Bool { @right < @left or @bottom < @top }
 
+// Whether two drawings of one script have the same labels in the same order, and so as many shapes.
+pub spec fn have_same_labels(a: [Shape], b: [Shape]) -> Bool {
+  a.size == b.size and every i, shape in a { shape.label == b[i].label }
+}
+
 // Says what the shape at one place in the drawing order becomes.
 pub data Shift { shape: u32, to: Shape }

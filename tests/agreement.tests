@@ -3,7 +3,8 @@ import dragscript { Edge, Edit, Fault, Layout, Number, Offers }
 import random { Rng }
 import ./generate { random_program }
 import ./helpers { all_drawn, as_drawn }
-import ./model { Drawn, Picture, Program }
+import ./model { Drawn, Picture, Program, labels_of }
+import ./trades { trading_program }
 import ./wild { wild_program }
 
 test "a script draws what the model draws, and faults when it does" (seed: Int) {
@@ -57,7 +58,7 @@ fn expect_kept_promise(layout: Layout, move: Move, offer: Edit) {
   expect not move.locked[constant] and offer.from == move.program.constants[constant]
 
   after = move.rerun(constant, offer.to)?.shapes else panic("an offered edit faults")
-  expect after.size == move.before.shapes.size
+  expect labels_of(after) == labels_of(move.before.shapes)
   expect after[move.shape].edges[move.edge] == move.position
   expect offer.dragged.shape == move.shape
     and as_drawn(layout, offer.dragged.to) == after[move.shape]
@@ -78,8 +79,13 @@ test "every edit does just what it says when the model reruns it, and the gentle
   seed: Int,
 ) {
   var rng = random.new(seed)
-  for n in 0..6 {
-    program = if n < 4 { random_program(edit rng) } else { wild_program(edit rng) }
+  for n in 0..8 {
+    program = match n {
+      0..=3 => random_program(edit rng)
+      4 | 5 => wild_program(edit rng)
+      else => trading_program(edit rng)
+    }
+
     random_moves(program, edit rng, (layout, move, offers) => {
       for offer in offers.edits { expect_kept_promise(layout, move, offer) }
       expect offers.edits.map(offer => offer.others.size).is_sorted()
@@ -108,7 +114,12 @@ fn nearness(change: Int) -> (Int, Int) { (change.abs(), change) }
 
 test "no value that trial and error finds is missed without a word" (seed: Int) {
   var rng = random.new(seed)
-  program = if each(true, false) { random_program(edit rng) } else { wild_program(edit rng) }
+  program = match each(0..3) {
+    0 => random_program(edit rng)
+    1 => wild_program(edit rng)
+    else => trading_program(edit rng)
+  }
+
   random_moves(program, edit rng, (_, move, offers) => {
     for constant, is_locked in move.locked {
       if is_locked { continue }

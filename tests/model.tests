@@ -20,6 +20,8 @@ pub data Program { constants: List<Int>, body: List<Statement> }
 // The edges are the left, top, right and bottom.
 pub data Drawn { label: Text, edges: [Int; 4] }
 
+pub fn labels_of(shapes: [Drawn]) -> List<Text> { shapes.map(shape => shape.label) }
+
 // `path` has every loop's count and every branch's choice.
 pub data Picture { shapes: List<Drawn> = [], path: List<Int> = [], passes: Int = 0 }
 

@@ -1,9 +1,10 @@
 // Has several designers work on one layout at once, and compares it with the model after each step.
-import dragscript { Drag, Edge, Edit, Layout }
+import dragscript { Drag, Edge, Edit, Layout, Shift }
 import random { Rng }
 import ./generate { random_program }
 import ./helpers { all_drawn, as_drawn }
-import ./model { Drawn, Program }
+import ./model { Drawn, Program, labels_of }
+import ./trades { trading_program }
 
 // `program` has the constants' present values. The drags and edits may be from long ago.
 data Sitting {
@@ -39,7 +40,8 @@ fn Sitting.apply(edit self, offer: Edit) {
     if fits { promised[shift.shape] = as_drawn(@layout, shift.to) }
   }
 
-  if fits and @shapes_with(constant, offer.to) == promised {
+  keeps_labels = labels_of(promised) == labels_of(all_drawn(@layout))
+  if fits and keeps_labels and @shapes_with(constant, offer.to) == promised {
     @layout.apply(offer)
     @program.constants[constant] = offer.to
   } else {
@@ -47,9 +49,19 @@ fn Sitting.apply(edit self, offer: Edit) {
   }
 }
 
+// Applies an edit that no drag offered, and that lists every shape as a rerun would draw it.
+fn Sitting.apply_by_hand(edit self, constant: Int, to: Int) {
+  var changed = copy @layout
+  changed.set("{constant}", to) catch _ { return }
+  after = changed.shapes()
+  var others = List.filled_by(after.size, i => Shift { shape: u32(i), to: after[i] })
+  dragged = others.remove(0)
+  @apply(Edit { constant: "{constant}", from: @program.constants[constant], to, dragged, others })
+}
+
 fn Sitting.step(edit self, edit rng: Rng) {
   constant = rng.below(@locked.size)
-  match rng.below(9) {
+  match rng.below(10) {
     0 => @set(constant, rng.between(-3, 30))
     1 => {
       @locked[constant] = rng.chance(0.4)
@@ -60,6 +72,7 @@ fn Sitting.step(edit self, edit rng: Rng) {
       @edits.append(drag.move_to(drag.grip.from.at(drag.grip.edge) + rng.between(-6, 6)).edits)
     }
     5..=7 if not @edits.is_empty() => @apply(@edits.swap_remove(rng.below(@edits.size)))
+    8 => @apply_by_hand(constant, rng.between(-3, 30))
     else => @drags.push(@layout.grab(rng.below(@layout.shapes().size), Edge.all[rng.below(4)]))
   }
 }
@@ -68,7 +81,7 @@ test "a layout draws its constants after any steps, and takes just the edits tha
   seed: Int,
 ) {
   var rng = random.new(seed)
-  program = random_program(edit rng)
+  program = if each(true, false) { random_program(edit rng) } else { trading_program(edit rng) }
   layout = Layout.new(program.script()) catch _ { return }
   var sitting = Sitting { layout, program, locked: program.constants.map(_ => false) }
   for _ in 0..25 {

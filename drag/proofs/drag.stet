@@ -52,7 +52,7 @@ spec fn is_offer(offer: Edit, grip: Grip, position: Int, constants: [Constant]) 
 spec fn is_true_with(offer: Edit, others: [Shift], setting: Setting, constant: Int) -> Bool {
   before = setting.scene.drawing.shapes
   setting.scene.rerun(constant, offer.to) is some(after)
-    and after.size == before.size
+    and have_same_labels(before, after)
     and after.get(offer.dragged.shape) == offer.dragged.to
     and others == shifts_between(before, after, 0, after.size, offer.dragged.shape)
 }

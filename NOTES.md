@@ -3,7 +3,6 @@
 ## Open questions
 - SPEC.md says that layout programs are "built by calls". That's read as calls to this package, so there's no text syntax. A part that's used twice is a function of the program that builds the script.
 - May one edit change several constants? Here it changes one, after "rewrite the right constant".
-- Which shape is "the same shape" after a rerun? Here it's the one at the same place in the drawing order. If another label is drawn in the dragged shape's place, the edit isn't offered. So an edit that drops a badge before a row of tiles and adds a ribbon after it is offered, with the next tile shown as the dragged one, and for the last tile it's refused. Following a shape instead would need each to have a lasting identity.
 - Should a drag look down branches that the script didn't take? It doesn't, since it solves the trace of the run that's on screen. A value that it finds there is still offered if it flips a branch and the edge lands. So if a box is at `w` below 100 and at `w + 10` from there on, a drag from 90 to 120 is refused as `misses`, though 110 would do.
 - Should a variable or a shape from another script be refused? Here either may silently mean one of this script's, so a box is drawn at the wrong variable, or `label` gives the wrong label. Telling them apart would need variables to have names, and shapes to carry their labels.
 - How many unlocked constants may one edge depend on? Each gets an edit with all of its shifts, so 1,000 keep up with a hand, and 10,000 take 80 ms a move and 1.2 GB. Offering only the best few edits would be a way to cut that.
@@ -12,7 +11,7 @@
 1. When I take an offered edit and rerun the script, the edge that I dragged is exactly where I put it.
 2. A constant that I locked never changes.
 3. The edits that disturb fewer other shapes come first.
-4. I'm never offered an edit that changes the number of shapes.
+4. I'm never offered an edit that adds or removes a shape: a rerun draws the same labels in the same order.
 5. An edit lists exactly the other shapes that it shifts, and where they end up.
 6. If changing one constant would do, with no loop or branch going another way, I'm offered it, or told that the search gave up.
 7. The offers keep up with my hand.
@@ -20,11 +19,12 @@
 ## Other rules
 - Each constant gets at most one edit, which has the working value that's nearest to its present one. Of two that are equally near, the lower wins.
 - Among edits that disturb equally many shapes, the one that moves fewer of the dragged shape's edges comes first, then the smaller change, and then the constant that was declared first.
-- A shape is disturbed if an edge or its label would be different. Using the constant isn't enough.
+- A shape is disturbed if an edge would be different. Using the constant isn't enough.
 - A move to where the edge already is offers each unlocked constant in its trace, at its present value.
 - An edit that would make the script fault isn't offered, so a drag never turns a shape inside out. A size of zero is allowed.
 - A drag sees the constants and locks as they were at the grab, and `apply` sees them as they are now.
-- `apply` refuses an edit that gives two different places for one shape.
+- `apply` refuses, as stale, an edit that gives two different places for one shape, or whose rerun would change a label, even if the edit says so.
+- A value that's refused for its labels uses one of the drag's `max_tries`, like any other that doesn't work.
 - A loop reads its count once, and makes no pass if it's negative.
 - Two constants in a script can't share a name.
 - An expression knows a constant by its name. In another script it means that script's constant of the same name, and using it panics if there's none.

@@ -76,10 +76,29 @@ or its loops make more passes than `Script.new(max_passes)` allows. The default 
 | `grab(shape, edge, effort)` | Starts a `Drag`, which you can keep between events. |
 | `drag.move_to(position)` | Returns ranked `edits`, and `refusals` that say why the edge's other constants won't do. |
 | `preview(edit)` | Returns the shapes as they'd be, without running anything. |
-| `apply(edit)` | Makes the edit. It fails if the layout has changed so that the edit is no longer true. |
+| `apply(edit)` | Makes the edit. It fails if the layout has changed so that the edit is no longer true, or if the edit would change a label. |
 
 `edits` can be empty, as when every constant moves the edge two pixels at a time. Nothing is rounded,
 so keep showing the last preview until the pointer reaches a position that has an edit.
+
+A drag moves and resizes shapes, and never changes which are drawn. A shape is known by its place in
+the drawing order, and an edit is only offered if a rerun draws the same labels in the same order. A
+value that doesn't is passed over, so a farther one may be offered. To let a drag cross a branch,
+give both sides the same label. `set` may add, remove and swap shapes.
+
+Shapes with the same label can't be told apart. So one loop may still gain a tile that another loses,
+and the tile in the dragged one's place may then be a different one.
+
+A refusal's reason is the first of these that applies, to the nearest value that was tried.
+
+| Reason | What's wrong |
+|-|-|
+| `locked` | The constant is locked. |
+| `no_value` | No whole number was found that gives the position. |
+| `faults` | The run would fail. |
+| `changes_shape_count` | There would be more shapes, or fewer. A fault after the first extra shape isn't looked for. |
+| `changes_labels` | Some place in the drawing order would have another label, even the dragged shape's. |
+| `misses` | A loop or a branch would go another way, and the edge wouldn't be at the position. |
 
 The search handles any mix of the operations, and constants that are used many times. It can't
 settle every question, such as whether `2x mod 10` is ever 3, so `Effort` limits its work on each
@@ -129,8 +148,9 @@ that it's in. If a variable is in it, that only lasts until the next `assign` or
 `Variable` for a cursor that runs through thousands of blocks and is only used inside them.
 
 A loop that neither slides nor repeats is run whole, at about 30 ns a pass, even if the constant only
-matters in one of its passes. The whole script is rerun in a few rare cases, such as a change of a
-billion, or one loop gaining the shapes that another loses.
+matters in one of its passes. Labels are only compared if a loop or a branch that has more than one
+is run again, which takes under a nanosecond a shape. The whole script is rerun in a few rare cases,
+such as a change of a billion, or one loop gaining the shapes that another loses.
 
 ## What's proved
 A *rerun* here is a direct run of the script's own code (machine/run.stet), with no compiler and no
@@ -141,13 +161,14 @@ shortcut. Unless it says otherwise, each statement is about the calls that don't
   code isn't proved. `Layout.new`, `apply` and `set` check it against a rerun on every call, and
   panic if the two differ.
 - Its trace always gives each of its edges, and goes on doing so for any values that keep the script
-  to the same path. Nothing in a layout is left over from earlier values.
+  to the same path. Those values all draw the same labels. Nothing in a layout is left over from
+  earlier values.
 - No call changes a locked constant, and only `unlock` takes a lock off.
 - `apply` and `set` change the one constant that they name. `lock` and `unlock` change the one lock.
   A call that fails changes nothing.
 - `set` accepts any value of an unlocked constant with which the script runs.
-- `apply` accepts an edit of an unlocked constant just if a rerun draws what it says: as many shapes
-  as before, each listed shape where the edit put it, and the rest as they were. That's checked on
+- `apply` accepts an edit of an unlocked constant just if a rerun draws the same labels in the same
+  order, with each listed shape where the edit put it, and the rest as they were. That's checked on
   every call. `preview` returns those same shapes.
 
 ### Drags
@@ -158,8 +179,8 @@ shortcut. Unless it says otherwise, each statement is about the calls that don't
 
 The rest depends on two things that are only tested. One is that each *replay* agrees with a rerun.
 A replay is how a move works out what one value would draw. If they do agree:
-- A rerun with an offered value draws as many shapes as before, with the edge exactly where it was
-  put. So `apply` accepts the edit, if the layout hasn't changed since the grab (proved.stet).
+- A rerun with an offered value draws the same labels in the same order, with the edge exactly where
+  it was put. So `apply` accepts the edit, if the layout hasn't changed since the grab (proved.stet).
 - An edit lists exactly the other shapes that change, each once, and where they end up. So the order
   above is by shapes that are really disturbed. This covers the shifts that are copied between edits.
 
@@ -183,10 +204,11 @@ shape.
 
 ## What's only tested
 - **That a replay agrees with a rerun.** This takes in the compiler, the plans, slides, skipped passes
-  and strides. Their arithmetic is proved: how far a result moves when its operands do, how far a
-  stride can go before its branch flips, and how many passes fit. That they're put together rightly
-  is a `tested claim` in drag/replay.stet. It's tried on random scripts, and at each limit that stops
-  a shortcut (drag/replay.tests).
+  and strides, and how a replay sees that a label has changed. The shortcuts' arithmetic is proved:
+  how far a result moves when its operands do, how far a stride can go before its branch flips, and
+  how many passes fit. That they're put together rightly is a `tested claim` in drag/replay.stet.
+  It's tried on random scripts, some of which trade one shape for another, and at each limit that
+  stops a shortcut (drag/replay.tests).
 - **That the bounds are sound** (drag/band.tests and drag/formula.tests). The whole-number ranges of
   products and quotients are proved. The rest is in floats, or is combined with them.
 - **That a rerun does what the calls that built the script asked for.** It's compared with an

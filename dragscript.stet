@@ -13,7 +13,7 @@ import ./machine/scene { Scene }
 import ./machine/script { are_values_of, have_distinct_names }
 import ./machine/shapes { have_same_labels }
 import ./machine/trace { Room, Trace }
-import ./machine/tracer { is_true_along, trace_along }
+import ./machine/tracer { has_fixed_labels, is_true_along, trace_along }
 
 pub type Number = numbers.Number
 pub type Expr = expr.Expr
@@ -70,7 +70,10 @@ pub type Layout { pub readonly constants: List<Constant>, scene: Scene, trace: F
   // The trace gives each edge, at these values and at any others that keep to the same path.
   claim is_true_along(@trace.value, @scene.script.value, @scene.drawing.path)
 
-  // It's the one that tracing that path afresh would give.
+  // No values that keep to that path draw other labels.
+  claim has_fixed_labels(@scene.script.value, @scene.drawing.path)
+
+  // The trace is the one that tracing that path afresh would give.
   claim any room: Room {
     @trace.value == trace_along(@scene.script.value, @scene.drawing.path, room)
   }
@@ -204,7 +207,8 @@ fn place(edit shown: [Shape], shift: Shift) {
 }
 
 // Makes an edit, and reruns the script. If another change has come between the grab and now, the
-// rerun may not draw what the edit promised, and then the edit is refused.
+// rerun may not draw what the edit promised, and then the edit is refused. So is one that would
+// change a label.
 pub fn Layout.apply(edit self, offer: Edit) fails Problem | Fault {
   claim if fails { identical(self, old self) }
   claim if succeeds { @follows(old self, offer.constant, offer.to) }
@@ -217,9 +221,10 @@ pub fn Layout.apply(edit self, offer: Edit) fails Problem | Fault {
   // No edit changes what's on the banner, whoever made it.
   claim have_same_labels((old self).shapes(), @shapes())
 
-  // An edit that's still true is accepted.
+  // An edit that's still true, and changes no label, is accepted.
   claim if (old self).redrawn(offer.constant, offer.to) returns scene
-      and offer.describes((old self).shapes(), scene.drawing.shapes) {
+      and offer.describes((old self).shapes(), scene.drawing.shapes)
+      and have_same_labels((old self).shapes(), scene.drawing.shapes) {
     succeeds
   }
 
@@ -229,6 +234,10 @@ pub fn Layout.apply(edit self, offer: Edit) fails Problem | Fault {
   // A preview wouldn't show that an edit has two places for one shape.
   if after != @preview(offer) or offer.others.any(shift => after.get(shift.shape) != shift.to) {
     fail Problem.stale_edit
+  }
+
+  for i, shape in @shapes() {
+    if after[i].label != shape.label { fail Problem.stale_edit }
   }
 
   @change(@position_of(offer.constant), scene)
@@ -272,8 +281,8 @@ spec fn Layout.has_lock(self, before: Layout, name: Str, is_locked: Bool) -> Boo
     }
 }
 
-// Gives a constant a new value, and reruns the script. Unlike a drag, this may add or remove
-// shapes.
+// Gives a constant a new value, and reruns the script. Unlike a drag, this may add, remove or
+// swap shapes.
 pub fn Layout.set(edit self, name: Str, value: Int) fails Problem | Fault {
   claim if fails { identical(self, old self) }
   claim if succeeds { @follows(old self, name, value) }

@@ -41,8 +41,8 @@ fn branching(count: Int) -> Script {
   script.repeat(count, (edit s, i) => {
     s.either(
       i.less_than(level),
-      (edit lit) => lit.draw("lit", i.times(3), 0, 2, 10),
-      (edit dark) => dark.draw("dark", i.times(3), 0, 2, 10),
+      (edit lit) => lit.draw("lamp", i.times(3), 0, 2, 10),
+      (edit dark) => dark.draw("lamp", i.times(3), 0, 2, 4),
     )
   })
 

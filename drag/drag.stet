@@ -4,7 +4,7 @@ import ../machine/scene { Scene }
 import ../machine/script { Constant, are_values_of, have_distinct_names }
 import ../machine/shapes { Shift, have_same_labels }
 import ../machine/trace { Trace }
-import ../machine/tracer { is_true_along }
+import ../machine/tracer { has_fixed_labels, is_true_along }
 import ./formula { Formula, formulas_for }
 import ./grip { Effort, Grip }
 import ./listing { Listing }
@@ -34,6 +34,7 @@ pub type Drag {
   claim are_solvers_for(@solvers, @handles, @constants)
   claim leave_none_out(@solvers.map(solver => solver.formula), @setting, @constants)
   claim if @workspace.is_trusted(@setting) { are_right_for(@solvers, @setting) }
+  claim keeps_labels_on_its_path(@setting.scene)
 
   // A locked constant is never solved for, so it isn't worth a step.
   claim every i, handle in @handles { not handle.is_locked or @solvers[i].formula.size() == 0 }
@@ -69,6 +70,7 @@ pub fn start(
   proved require have_distinct_names(constants), are_values_of(scene.drawing.constants, constants)
   proved require constants.size == scene.script.constants.size
   proved require is_true_along(trace, scene.script.value, scene.drawing.path)
+  proved require has_fixed_labels(scene.script.value, scene.drawing.path)
   proved require scene.drawing.shapes.get(grip.shape) == grip.from
   claim result.grip == grip
     and result.effort() == effort
@@ -144,7 +146,9 @@ pub fn Drag.move_to(edit self, position: Int) -> Offers {
       every value: Number {
         if not constant.is_locked
             and @setting.scene.keeps_path(place, value)
-            and @setting.works(place, value, position) {
+            and @setting.scene.rerun(place, value) is some(after)
+            and after.get(@grip.shape) is some(dragged)
+            and dragged.at(@grip.edge) == position {
           result.edits.any(
             offer => offer.constant == constant.name
               and not is_nearer(value, offer.to, constant.value)
@@ -311,7 +315,7 @@ fn answer(
     :lands(value) => {
       patch = workspace.replay.patch(setting.scene.drawing.value)
       dragged = Shift { shape: grip.shape, to: patch.shape(grip.shape) }
-      if not grip.has_landed(dragged.to, position) { panic("a solver only finds values that land") }
+      if dragged.to.at(grip.edge) != position { panic("a solver only finds values that land") }
       listing.add(patch)
       :offered(Edit {
         constant: constant.name,

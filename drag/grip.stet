@@ -8,8 +8,3 @@ pub data Effort { max_windows: Size = 2_000, max_tries: Size = 32 }
 
 // The edge that's being dragged. `from` is its shape as it was before the drag.
 pub data Grip { shape: u32, edge: Edge, from: Shape }
-
-// On another path, a different shape may be drawn in the dragged one's turn, which doesn't count.
-internal fn Grip.has_landed(self, shape: Shape, position: Int) -> Bool {
-  shape.at(@edge) == position and shape.label == @from.label
-}

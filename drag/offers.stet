@@ -5,7 +5,7 @@ import ../machine/shapes { Edge, Shape, Shift }
 // other shape that would be different, in drawing order.
 pub data Edit { constant: Text, from: Int, to: Int, dragged: Shift, others: List<Shift> }
 
-// Whether the edit tells the truth about a change of the shapes: none is added or removed, each
+// Whether the edit tells the truth about a change of the shapes: there are as many as before, each
 // that it names ends up where it says, and the rest stay as they were.
 pub spec fn Edit.describes(self, before: [Shape], after: [Shape]) -> Bool {
   after.size == before.size
@@ -29,13 +29,15 @@ pub spec fn Edit.lists_only_changes(self, before: [Shape]) -> Bool {
   }
 }
 
-// If values were tried, the reason is what was wrong with the nearest.
+// If values were tried, the reason is what was wrong with the nearest. `faults` and
+// `changes_shape_count` come before `changes_labels`, which comes before `misses`.
 pub type Reason =
   | locked
   | no_value  // No whole number was found that gives the position.
   | changes_shape_count
   | faults  // The script would stop with a Fault.
   | misses  // The script would take another path, and the dragged edge wouldn't be at the position.
+  | changes_labels  // It would draw as many shapes as before, but another label in some place.
 
 // Says why a constant in the edge's trace has no edit. If `gave_up` is true, the drag's Effort ran
 // out first, and a value that works may yet exist.

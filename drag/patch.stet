@@ -82,6 +82,32 @@ pub fn Patch.shape(self, shape: u32) -> Shape {
   }
 }
 
+// Whether each shape has the label that it had.
+pub fn Patch.keeps_labels(self) -> Bool {
+  @pieces.all(piece => {
+    labels = @drawing.labels[piece.shapes.start..piece.shapes.end]
+    match piece.change {
+      :slid(_) | :slid_by_site(_) => true
+      :redrawn(at) => have_labels(@redrawn[at..][..labels.size], labels)
+
+      // The first repeat has to match, and the old labels have to go on repeating as it does.
+      :repeated(Repeat { period, .. }) => {
+        have_labels(@redrawn[period.start..period.end], labels[..period.size()])
+          and labels[period.size()..] == labels[..labels.size - period.size()]
+      }
+    }
+  })
+}
+
+// They nearly always match, so it's quicker not to stop at the first that doesn't.
+fn have_labels(shapes: [Shape], labels: [u32]) -> Bool {
+  require shapes.size == labels.size
+
+  var differences: u32 = 0
+  for i, shape in shapes { differences |= shape.label ^ labels[i] }
+  differences == 0
+}
+
 // Adds the shifts of some of a piece's shapes, but for one.
 pub inline fn Patch.add_span(
   self,

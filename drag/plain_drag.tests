@@ -147,8 +147,9 @@ fn PlainDrag.verdict(self, formula: Formula, position: Int, effort: Effort) -> V
 
     if after.size != @run.shapes.size {
       reasons.push(:changes_shape_count)
-    } else if after[@shape].at(@edge) != position
-        or after[@shape].label != @run.shapes[@shape].label {
+    } else if after.map(shape => shape.label) != @run.shapes.map(shape => shape.label) {
+      reasons.push(:changes_labels)
+    } else if after[@shape].at(@edge) != position {
       reasons.push(:misses)
     } else {
       var others = List<Shift>()

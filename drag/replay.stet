@@ -10,18 +10,19 @@ import ../machine/program { Program, Register, Span }
 import ../machine/repeats { Watcher }
 import ../machine/run { run }
 import ../machine/scene { Scene }
-import ../machine/shapes { Shape }
+import ../machine/shapes { Shape, have_same_labels }
 import ../machine/slide {
   Offset, add_offsets_by_site, if_narrow, is_slid, scaled, shrinks, slide_through,
 }
 import ./patch { Patch, Piece }
 import ./plan { Plan, Redraw, Slide, SlideBySite }
 
-// If the script `draws` as many shapes as before, the replay's patch says what they are.
-pub type Outcome = draws | changes_shape_count | faults
+// If the script `draws` the same labels as before, the replay's patch says what its shapes are.
+pub type Outcome = draws | changes_labels | changes_shape_count | faults
 
 // Between calls, the registers outside the blocks are the drawing's. The extra shapes and
-// passes are those that the blocks have made so far, beyond what they made before.
+// passes are those that the blocks have made so far, beyond what they made before. A label can
+// only change in a rerun, or in a block that's run again and has more than one.
 //
 // `history` has each replay that it has made.
 pub type Replay {
@@ -34,6 +35,7 @@ pub type Replay {
   extra_shapes: Int = 0,
   extra_passes: Int = 0,
   is_misaligned: Bool = false,
+  may_change_labels: Bool = false,
 }
 
 // Use it with only one drawing.
@@ -59,9 +61,13 @@ pub fn Replay.outcome(edit self, scene: Scene, plan: Plan, value: Number) -> Out
   @sheet.is_in_doubt = false
   @pieces.clear()
   @offsets.clear()
-  (@extra_shapes, @extra_passes, @is_misaligned) = (0, 0, false)
+  (@extra_shapes, @extra_passes, @is_misaligned, @may_change_labels) = (0, 0, false, false)
   @registers[plan.constant] = value
-  outcome = @follow(scene.program.value, scene.drawing.value, plan) else @rerun(scene)
+  var outcome = @follow(scene.program.value, scene.drawing.value, plan) else @rerun(scene)
+  if outcome is :draws and @may_change_labels and not @patch(scene.drawing.value).keeps_labels() {
+    outcome = :changes_labels
+  }
+
   for register in plan.written { @registers[register] = scene.drawing.registers[register] }
 
   @history = proof_only(@history + [@replayed(outcome, plan.constant, value)])
@@ -97,10 +103,13 @@ pub spec fn Replay.has_agreed(self, scene: Scene) -> Bool {
 }
 
 pub spec fn Outcome.agrees_with(self, rerun: List<Shape>?, patch: Patch) -> Bool {
-  if self is :draws {
-    rerun is some(after) and patch.gives(after)
-  } else {
-    rerun?.size != patch.drawing.shapes.size
+  before = patch.drawing.shapes
+  match self {
+    :draws => rerun is some(after) and have_same_labels(before, after) and patch.gives(after)
+    :changes_labels => {
+      rerun is some(after) and after.size == before.size and not have_same_labels(before, after)
+    }
+    :changes_shape_count | :faults => rerun?.size != before.size
   }
 }
 
@@ -111,6 +120,7 @@ fn Replay.rerun(edit self, scene: Scene) -> Outcome {
   if ran.shapes.size != count { return :changes_shape_count }
   @sheet.shapes = take ran.shapes
   @pieces = [Piece { shapes: Span { start: 0, end: u32(count) }, change: :redrawn(0) }]
+  @may_change_labels = true
   :draws
 }
 
@@ -283,6 +293,7 @@ fn Replay.run_block(edit self, program: Program, drawing: Drawing, number: u32) 
     - (next.shapes - mark.shapes)
   if @extra_shapes != 0 { @is_misaligned = true }
   if @is_misaligned { return none }
+  if unit.mixes_labels { @may_change_labels = true }
 
   var rest = Span { start: mark.shapes, end: next.shapes }, rest_at = u32(at)
   for i in 0..@sheet.skipped.size {

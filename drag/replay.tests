@@ -6,8 +6,9 @@ import ../machine/plain_run
 import ../tests/generate { random_program }
 import ../machine/script { Script }
 import ../machine/shapes { Shift }
-import ../tests/model { Drawn }
+import ../tests/model { Drawn, labels_of }
 import ../tests/patterns { random_script }
+import ../tests/trades { trading_program }
 import ../tests/wild { wild_program, wild_value }
 import ./listing { Listing }
 import ./plan { Planner }
@@ -24,7 +25,7 @@ fn scene_of(script: Script) -> Scene {
 
 test "a replay agrees with the model's rerun, however many came before it" (seed: Int) {
   var rng = random.new(seed)
-  program = random_program(edit rng)
+  program = if each(true, false) { random_program(edit rng) } else { trading_program(edit rng) }
   before = model.draw(program.body, program.constants) else return
   source = program.script()
   scene = scene_of(source)
@@ -39,6 +40,11 @@ test "a replay agrees with the model's rerun, however many came before it" (seed
       :faults => expect after is none
       // A rerun stops at the first extra shape, so it may not get as far as a fault.
       :changes_shape_count => expect after?.shapes.size != before.shapes.size
+      :changes_labels => {
+        expect after is some(drawn)
+          and drawn.shapes.size == before.shapes.size
+          and labels_of(drawn.shapes) != labels_of(before.shapes)
+      }
       :draws => {
         var shapes = copy before.shapes
         for shift in replay.patch(scene.drawing.value).all_shifts(except: u32.max_value()) {
@@ -52,7 +58,7 @@ test "a replay agrees with the model's rerun, however many came before it" (seed
           shapes[shift.shape] = moved
         }
 
-        expect after?.shapes == shapes
+        expect after?.shapes == shapes and labels_of(shapes) == labels_of(before.shapes)
       }
     }
   }
@@ -69,7 +75,15 @@ fn Replay.expect_plain_outcome(edit self, scene: Scene, plan: Plan, value: Numbe
     return
   }
 
-  expect outcome == if after.size == before.size { Outcome.draws } else { :changes_shape_count }
+  expect outcome
+    == if after.size != before.size {
+      Outcome.changes_shape_count
+    } else if after.map(shape => shape.label) != before.map(shape => shape.label) {
+      :changes_labels
+    } else {
+      :draws
+    }
+
   if outcome is not :draws { return }
 
   patch = @patch(scene.drawing.value)
@@ -105,6 +119,13 @@ test "a replay of a wild program has the plain rerun's outcome" (seed: Int) {
   for _ in 0..5 {
     expect_plain_outcomes(wild_program(edit rng).script(), edit rng, wild_value)
   }
+}
+
+test "a replay of a program that trades shapes has the plain rerun's outcome" (seed: Int) {
+  var rng = random.new(seed)
+  expect_plain_outcomes(trading_program(edit rng).script(), edit rng, (from, edit dice) => {
+    from + dice.between(-12, 12)
+  })
 }
 
 // Builds a script with one constant, and replays changes of every size to it, both up and down.
@@ -205,8 +226,21 @@ test "a loop doesn't stride past a branch that flips in the middle of an inner l
       (edit cells, j) => cells.either(
         i.less_than(j.times(10).plus(n)),
         (edit s) => s.draw("lit", j, i, 1, 1),
-        (edit s) => s.draw("dark", j, i, 1, 1),
+        (edit s) => s.draw(each("dark", "lit"), j, i, 1, 2),
       ),
+    )
+  }))
+}
+
+test "a label that changes is noticed in whichever pass it is, even one that's skipped" {
+  start = each(0, 1, 2, 3, 4, 20, 39, 40)
+  has_caption = each(false, true)
+  expect_plain_sweep(start, (edit script, n) => script.repeat(40, (edit row, i) => {
+    if has_caption { row.draw("caption", i, n, 1, 1) }
+    row.either(
+      if each(false, true) { i.less_than(n) } else { i.equal_to(n) },
+      (edit s) => s.draw("lit", i, 0, 1, 1),
+      (edit s) => s.draw("dark", i, 0, 1, 1),
     )
   }))
 }

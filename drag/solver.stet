@@ -4,6 +4,7 @@
 // and a slip in the search can only lose an offer.
 import ../machine/numbers { Number }
 import ../machine/scene { Scene }
+import ../machine/shapes { have_same_labels }
 import ./band { Range }
 import ./bands { Bands }
 import ./formula { Formula }
@@ -22,14 +23,13 @@ claim Effort {}.max_windows >= enough_for_a_line and Effort {}.max_tries > 0
 // What stays the same all through a drag.
 pub data Setting { scene: Scene, grip: Grip, effort: Effort }
 
-// Whether a rerun with a new value draws as many shapes as before, and has the dragged edge at a
+// Whether a rerun with a new value draws the same labels as before, and has the dragged edge at a
 // position.
 pub spec fn Setting.works(self, constant: Int, value: Int, position: Int) -> Bool {
   @scene.rerun(constant, value) is some(after)
-    and after.size == @scene.drawing.shapes.size
+    and have_same_labels(@scene.drawing.shapes, after)
     and after.get(@grip.shape) is some(dragged)
     and dragged.at(@grip.edge) == position
-    and dragged.label == @grip.from.label
 }
 
 // Scratch space, which any number of solvers can use in turn.
@@ -243,9 +243,10 @@ fn Solver.objection(
   match workspace.replay.outcome(scene, plan, value) {
     :faults => :faults
     :changes_shape_count => :changes_shape_count
+    :changes_labels => :changes_labels
     :draws => {
       dragged = workspace.replay.patch(scene.drawing.value).shape(grip.shape)
-      if grip.has_landed(dragged, position) { none } else { :misses }
+      if dragged.at(grip.edge) == position { none } else { :misses }
     }
   }
 }

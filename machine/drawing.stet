@@ -15,11 +15,13 @@ pub fn Mark.lets_slide(self, changes: [Number]) -> Bool {
   @wide.all(register => changes[register] == 0)
 }
 
-// `path` is the way that the script went, as in a `Run`. `sites` says, for each shape, which
-// operation of its unit drew it. `marks` has an item for each unit, and one more for the end.
+// `labels` has the shapes' labels side by side, where they're quick to compare. `path` is the way
+// that the script went, as in a `Run`. `sites` says, for each shape, which operation of its unit
+// drew it. `marks` has an item for each unit, and one more for the end.
 pub data Drawing {
   constants: List<Number>,
   shapes: List<Shape>,
+  labels: List<u32>,
   path: List<Number>,
   sites: List<u32>,
   registers: List<Number>,
@@ -48,6 +50,7 @@ pub fn draw(script: Script, program: Program, take constants: List<Number>) -> D
   Drawing {
     constants,
     shapes: take sheet.shapes,
+    labels: shapes.map(shape => shape.label),
     path,
     sites: take journal.sites,
     registers,

@@ -127,8 +127,15 @@ pub spec fn Span.holds(self, part: Span) -> Bool { @start <= part.start <= part.
 
 // A program is a row of units. A block is an outermost loop or branch, and any other unit is a few
 // of the operations between blocks. A block reads `inputs` from before it, and leaves `outputs`,
-// which are the variables that it assigns. Both are spans of the program's `listed`.
-pub data Unit { code: Span, is_block: Bool, inputs: Span, outputs: Span }
+// which are the variables that it assigns. Both are spans of the program's `listed`. A block
+// `mixes_labels` if its code has more than one.
+pub data Unit {
+  code: Span,
+  is_block: Bool,
+  inputs: Span,
+  outputs: Span,
+  mixes_labels: Bool = false,
+}
 
 // `inputs` has what a loop's body reads from before it or from its last pass. It `can_stride` if it
 // watches a branch's gap, and has no loop inside it.

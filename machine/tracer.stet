@@ -5,6 +5,7 @@
 import ./numbers { Number, Op }
 import ./run as direct { run, shapes_along }
 import ./script { Script }
+import ./shapes { Shape, have_same_labels }
 import ./trace { Node, Recorder, Room, Trace, Traced, can_evaluate, no_node }
 
 part proofs/tracer
@@ -19,9 +20,24 @@ pub spec fn is_true_along(trace: Trace, script: Script, path: [Number]) -> Bool 
   }
 }
 
+// Whether all values of the constants that keep the script to a path draw the same labels.
+pub spec fn has_fixed_labels(script: Script, path: [Number]) -> Bool {
+  every a: List<Number> {
+    every b: List<Number> {
+      if a.size == script.constants.size
+          and b.size == script.constants.size
+          and shapes_along(script, a, path) is some(first)
+          and shapes_along(script, b, path) is some(second) {
+        have_same_labels(first, second)
+      }
+    }
+  }
+}
+
 // `path` has to come from a run of this script that had no fault.
 pub fn trace_along(script: Script, path: [Number], room: Room = Room {}) -> Trace {
   claim is_true_along(result, script, path)
+  claim has_fixed_labels(script, path)
 
   var recorder = Recorder.new(script.constants.size, room)
   var slots = List.filled(script.slots.size, Traced {})
@@ -29,6 +45,7 @@ pub fn trace_along(script: Script, path: [Number], room: Room = Room {}) -> Trac
   code = script.code[..]
   var next: Size = 0, height = 0, along = 0
   spec var steps = 0
+  spec var labels = List<u32>()
   while next < code.size {
     // Any run that takes the path is at the same place, with the numbers that are traced here.
     invariant steps >= 0
@@ -69,6 +86,12 @@ pub fn trace_along(script: Script, path: [Number], room: Room = Room {}) -> Trac
       }
     }
 
+    invariant every constants: List<Number> {
+      if takes(script, constants, path) {
+        are_labels_of(labels, run.given(script, constants).after(steps).shapes)
+      }
+    }
+
     spec steps += 1
     prove every constants: List<Number> {
       if takes(script, constants, path) {
@@ -102,7 +125,8 @@ pub fn trace_along(script: Script, path: [Number], room: Room = Room {}) -> Trac
         height -= 1
         stack[height - 1] = apply(op, stack[height - 1], stack[height], edit recorder)
       }
-      :draw(_) => {
+      :draw(label) => {
+        spec labels = labels + [label]
         height -= 4
         box = stack[height..][..4]
         right = apply(:add, box[0], box[2], edit recorder)

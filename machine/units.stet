@@ -1,7 +1,7 @@
 // Divides a program into units, and indexes which of them read each register.
 import ./numbers { Number }
 import ./program {
-  Compute, Depth, EnterLoop, Loop, NextPass, Program, Register, Span, Unit, pass_count,
+  Compute, Depth, EnterLoop, Loop, NextPass, Operation, Program, Register, Span, Unit, pass_count,
 }
 
 // A drag starts work at a unit's start, so a short one wastes less.
@@ -19,6 +19,7 @@ pub fn divide(edit program: Program, blocks: [Span], constant_count: Size) {
       is_block: true,
       inputs,
       outputs: list_outputs(edit program, block),
+      mixes_labels: mixes_labels(program.code_in(block)),
     })
 
     at = block.end
@@ -39,6 +40,11 @@ pub fn divide(edit program: Program, blocks: [Span], constant_count: Size) {
 
   program.first_readers = first_readers
   program.last_readers = last_readers
+}
+
+fn mixes_labels(code: [Operation]) -> Bool {
+  some(:draw(first)) = code.first_where(each => each is :draw(_)) else return false
+  code.any(each => each is :draw(draw) and draw.label != first.label)
 }
 
 fn add_stretches(edit program: Program, span: Span) {

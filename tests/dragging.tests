@@ -77,21 +77,24 @@ test "an edit that changes the number of shapes is never offered" {
   expect offers(layout, 0, :right, 2_000_000_000) == ["width: faults"]
 }
 
-test "a loop may lose a pass if another gains one" {
+test "a loop may lose a pass if another gains one with the same label" {
+  unlit = each("star", "dot")
   var script = Script.new()
   score = script.constant("score", 3)
   script.draw("bar", 0, 0, score.times(10), 5)
   script.repeat(score, (edit s, i) => s.draw("star", i.times(10), 10, 8, 8))
   script.repeat(
     fixed(5).minus(score),
-    (edit s, i) => s.draw("dot", i.plus(score).times(10), 10, 8, 8),
+    (edit s, i) => s.draw(unlit, i.plus(score).times(10), 10, 4, 4),
   )
   layout = Layout.new(script)
-  expect offers(layout, 0, :right, 40) == ["score=4 [4]"]
+  expect offers(layout, 0, :right, 40)
+    == [if unlit == "star" { "score=4 [4]" } else { "score: changes_labels" }]
   expect offers(layout, 0, :right, 60) == ["score: changes_shape_count"]
 }
 
-test "a branch may flip, as long as the same edge lands" {
+// Two branches that flip when the frame's size reaches 100. The second draws an icon until then.
+fn flipping(large_label: Str) -> Layout {
   var script = Script.new()
   size = script.constant("size", 90)
   is_small = size.less_than(100)
@@ -104,11 +107,19 @@ test "a branch may flip, as long as the same edge lands" {
   script.either(
     is_small,
     (edit s) => s.draw("icon", size, 0, 9, 9),
-    (edit s) => s.draw("logo", size, 0, 9, 9),
+    (edit s) => s.draw(large_label, size, 0, 9, 9),
   )
-  layout = Layout.new(script)
-  expect offers(layout, 0, :right, 100) == ["size=100 [1, 2]"]
-  expect offers(layout, each(1, 2), :left, 100) == ["size: misses"]
+  Layout.new(script)
+}
+
+test "a branch may flip, as long as the same edge lands" {
+  expect offers(flipping("icon"), 0, :right, 100) == ["size=100 [1, 2]"]
+  expect offers(flipping("icon"), 1, :left, 100) == ["size: misses"]
+}
+
+test "a change of any label, even the dragged shape's, comes before a miss" {
+  expect offers(flipping("logo"), 0, :right, 100) == ["size: changes_labels"]
+  expect offers(flipping("logo"), each(1, 2), :left, 100) == ["size: changes_labels"]
 }
 
 test "if the nearest value won't do, the next is tried, as far as the effort allows" {

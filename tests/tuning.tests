@@ -7,6 +7,7 @@ import ../machine/numbers { Number }
 import ../machine/plain_run { Run, trace_run }
 import ./generate { random_program }
 import ./patterns { random_script }
+import ./trades { trading_program }
 import ./wild { wild_program }
 
 // Says what went wrong, in place of the shapes.
@@ -93,6 +94,11 @@ test "a drag in a script of common patterns gets the plain version's answers" (s
 test "a drag in a wild program gets the plain version's answers" (seed: Int) {
   var rng = random.new(seed)
   expect_same_drags(wild_program(edit rng).script(), edit rng)
+}
+
+test "a drag in a program that trades shapes gets the plain version's answers" (seed: Int) {
+  var rng = random.new(seed)
+  expect_same_drags(trading_program(edit rng).script(), edit rng)
 }
 
 test "a sitting with a small proof sheet gets the plain version's answers" {

@@ -28,6 +28,17 @@ spec fn leave_none_out(formulas: [Formula], setting: Setting, constants: [Consta
   }
 }
 
+// Whether a new value for one constant can only change a label by changing the path.
+spec fn keeps_labels_on_its_path(scene: Scene) -> Bool {
+  every constant in 0..scene.drawing.constants.size {
+    every value: Number {
+      if scene.keeps_path(constant, value) and scene.rerun(constant, value) is some(after) {
+        have_same_labels(scene.drawing.shapes, after)
+      }
+    }
+  }
+}
+
 spec fn are_right_for(solvers: [Solver], setting: Setting) -> Bool {
   every solver in solvers { solver.is_right_for(setting) }
 }

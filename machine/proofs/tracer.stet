@@ -20,3 +20,7 @@ spec fn come_to(traced: [Traced], numbers: [Number], nodes: [Node], constants: [
   traced.size == numbers.size
     and every i, each in traced { each.value(nodes, constants) == numbers[i] }
 }
+
+spec fn are_labels_of(labels: [u32], shapes: [Shape]) -> Bool {
+  labels.size == shapes.size and every i, shape in shapes { shape.label == labels[i] }
+}

@@ -1,11 +1,7 @@
 # Notes
 
 ## Open questions
-- SPEC.md says that layout programs are "built by calls". That's read as calls to this package, so there's no text syntax. A part that's used twice is a function of the program that builds the script.
-- May one edit change several constants? Here it changes one, after "rewrite the right constant".
-- Should a drag look down branches that the script didn't take? It doesn't, since it solves the trace of the run that's on screen. A value that it finds there is still offered if it flips a branch and the edge lands. So if a box is at `w` below 100 and at `w + 10` from there on, a drag from 90 to 120 is refused as `misses`, though 110 would do.
-- Should a variable or a shape from another script be refused? Here either may silently mean one of this script's, so a box is drawn at the wrong variable, or `label` gives the wrong label. Telling them apart would need variables to have names, and shapes to carry their labels.
-- How many unlocked constants may one edge depend on? Each gets an edit with all of its shifts, so 1,000 keep up with a hand, and 10,000 take 80 ms a move and 1.2 GB. Offering only the best few edits would be a way to cut that.
+None.
 
 ## Rules that must always hold
 1. When I take an offered edit and rerun the script, the edge that I dragged is exactly where I put it.
@@ -28,4 +24,4 @@
 - A loop reads its count once, and makes no pass if it's negative.
 - Two constants in a script can't share a name.
 - An expression knows a constant by its name. In another script it means that script's constant of the same name, and using it panics if there's none.
-- A variable belongs to the script that made it. In another script it may silently mean one of that script's, but assigning to one that would be a loop's counter panics.
+- Assigning to another script's variable panics if it would be a loop's counter in this one.

@@ -45,6 +45,9 @@ demo/main.stet paints a banner in the terminal and drags it. Build it with
 `stet build demo/main.stet -o tmp/demo`, and run `tmp/demo`.
 
 ## Scripts
+A script is built by calls, and has no text syntax. A part that's used twice is a function of the
+program that builds it.
+
 Numbers are whole, and have 32 bits. Wherever a script takes one, you can pass an `Expr`, a
 `Variable` or a plain Int. A plain Int is fixed, and only constants can be dragged.
 
@@ -78,8 +81,9 @@ or its loops make more passes than `Script.new(max_passes)` allows. The default 
 | `preview(edit)` | Returns the shapes as they'd be, without running anything. |
 | `apply(edit)` | Makes the edit. It fails if the layout has changed so that the edit is no longer true, or if the edit would change a label. |
 
-`edits` can be empty, as when every constant moves the edge two pixels at a time. Nothing is rounded,
-so keep showing the last preview until the pointer reaches a position that has an edit.
+An edit changes one constant. `edits` can be empty, as when every constant moves the edge two pixels
+at a time. Nothing is rounded, so keep showing the last preview until the pointer reaches a position
+that has an edit.
 
 A drag moves and resizes shapes, and never changes which are drawn. A shape is known by its place in
 the drawing order, and an edit is only offered if a rerun draws the same labels in the same order. A
@@ -88,6 +92,11 @@ give both sides the same label. `set` may add, remove and swap shapes.
 
 Shapes with the same label can't be told apart. So one loop may still gain a tile that another loses,
 and the tile in the dragged one's place may then be a different one.
+
+A drag doesn't look down branches that the script didn't take, since it solves the trace of the run
+that's on screen. A value that it finds there is still offered if it flips a branch, as long as the
+labels stay and the edge lands. So if a box is at `w` below 100 and at `w + 10` from there on, a drag
+from 90 to 120 is refused as `misses`, though 110 would do.
 
 A refusal's reason is the first of these that applies, to the nearest value that was tried.
 
@@ -138,8 +147,10 @@ These are times for one move, from bench/main.stet.
 | A row in which the edge depends on a constant from every shape | 1 ms | too slow |
 
 The last gives an edit for each shape, so its time grows with the square of their number, unless
-their constants are locked. A drag's first move is slower than the rest: about 20 ms for that row,
-and half a second if each shape adds a `max`.
+their constants are locked. An edge may depend on any number of unlocked constants: 1,000 keep up
+with a hand, and 10,000 take 80 ms a move and 1.2 GB. A drag's first move is slower than the rest:
+about 20 ms for the row of 1,000, and half a second if each shape adds a `max`.
+
 `Layout.new` takes 15 to 130 ms for 100,000 shapes. `apply` and `set` only trace the script again if a
 loop's count or a branch has changed. A trace takes 12 bytes a node, and 16 for each shape.
 
@@ -199,8 +210,8 @@ Nothing proves that for building, compiling, running, tracing or replaying a scr
 shifts. So `Layout.new`, `grab`, `move_to`, `apply`, `set` and `explain` are only tested for panics.
 
 The package panics on purpose if you use a variable outside its block, or a constant that the script
-doesn't have. It may if you use another script's variable, or ask for the label of another layout's
-shape.
+doesn't have. Using another script's variable, or asking for the label of another layout's shape, is
+the caller's mistake. It may panic, or it may silently give the wrong variable or label.
 
 ## What's only tested
 - **That a replay agrees with a rerun.** This takes in the compiler, the plans, slides, skipped passes

@@ -133,7 +133,8 @@ fn values_of(constants: [Constant]) -> List<Number> {
 // here.
 pub fn Layout.shapes(self) -> [Shape] { @scene.drawing.shapes }
 
-// Returns the label that one of this layout's shapes was drawn with. It may panic for another's.
+// Returns the label that one of this layout's shapes was drawn with. For another's, it may panic,
+// or return the wrong label.
 pub fn Layout.label(self, shape: Shape) -> Str { @scene.script.labels[shape.label] }
 
 // Says how an edge came from the constants, with a line for each constant and each step.

@@ -161,6 +161,8 @@ pub fn Drag.move_to(edit self, position: Int) -> Offers {
   var edits = List<Edit>(), refusals = List<Refusal>()
   for i, handle in @handles {
     invariant are_solvers_for(@solvers, @handles, @constants)
+
+    // Each handle so far has an answer, and each edit lands by an unlocked constant.
     invariant edits.size + refusals.size == i
     invariant every offer in edits { is_offer(offer, @grip, position, @constants) }
     invariant every offer in edits {

@@ -9,17 +9,25 @@ None.
 3. The edits that disturb fewer other shapes come first.
 4. I'm never offered an edit that adds or removes a shape: a rerun draws the same labels in the same order.
 5. An edit lists exactly the other shapes that it shifts, and where they end up.
-6. If changing one constant would do, with no loop or branch going another way, I'm offered it, or told that the search gave up.
+6. If changing one constant would do for an edge, with no loop or branch going another way, I'm offered it, or told that the search gave up.
 7. The offers keep up with my hand.
+8. When I take an offered edit and rerun the script, the corner or shape is exactly where I put it, and a shape that I moved whole keeps its size.
+9. An edit is made whole or not at all.
+10. If one constant or a searched pair would do for a corner or a whole shape, with no loop or branch going another way, I'm offered it, or a full list of better edits, or told that the search gave up.
 
 ## Other rules
 - Each constant gets at most one edit, which has the working value that's nearest to its present one. Of two that are equally near, the lower wins.
-- Among edits that disturb equally many shapes, the one that moves fewer of the dragged shape's edges comes first, then the smaller change, and then the constant that was declared first.
+- Among an edge's edits that disturb equally many shapes, the one that moves fewer of the dragged shape's edges comes first, then the smaller change, and then the constant that was declared first.
 - A shape is disturbed if an edge would be different. Using the constant isn't enough.
 - A move to where the edge already is offers each unlocked constant in its trace, at its present value.
+- Each pair gets at most one edit, which has the working values with the least total change. A tie goes to the lower value of the constant that was declared first, and then of the other.
+- A pair is judged only with both changes made, and is left out if either of its constants was found to do alone. If the search for one alone gave up, its pairs are still searched, and the answer says that it gave up.
+- A move to where a corner or a shape already is offers single constants at their present values, whatever the effort.
+- A constant that would do alone, but isn't among the best edits of a corner or a shape, is neither offered nor refused.
 - An edit that would make the script fault isn't offered, so a drag never turns a shape inside out. A size of zero is allowed.
 - A drag sees the constants and locks as they were at the grab, and `apply` sees them as they are now.
 - `apply` refuses, as stale, an edit that gives two different places for one shape, or whose rerun would change a label, even if the edit says so.
+- `apply_shape_edit` refuses the same edits, and one that gives a constant two different values.
 - A value that's refused for its labels uses one of the drag's `max_tries`, like any other that doesn't work.
 - A loop reads its count once, and makes no pass if it's negative.
 - Two constants in a script can't share a name.

@@ -1,8 +1,8 @@
-// Plans the least work that redraws a script when one of its constants changes.
+// Plans the least work that redraws a script when one of its constants changes, or two do.
 //
-// Most numbers don't depend on the constant. Most of the rest follow a leader, which means that
+// Most numbers don't depend on them. Most of the rest follow a leader, which means that
 // they move by a fixed multiple of its change, and a shape made of those only has to slide. The
-// constant is the first leader, and each number that has to be computed again is another.
+// constants are the first leaders, and each number that has to be computed again is another.
 import ../machine/drawing { Drawing }
 import ../machine/numbers { Number, narrow }
 import ../machine/program { Compute, Draw, Follow, Operation, Program, Register, Span }
@@ -26,9 +26,11 @@ pub type Task = redraw(Redraw) | slide(Slide) | slide_by_site(SlideBySite) | blo
 // `reach` is the largest multiple by which anything follows the leader.
 pub data Leader { register: Register, reach: Int = 0 }
 
-// `written` has each register outside a block that the tasks may change.
+// A plan for a pair has its second constant as `partner`. `written` has each register outside a
+// block that the tasks may change.
 pub data Plan {
   constant: Register,
+  partner: Register? = none,
   tasks: List<Task> = [],
   code: List<Operation> = [],
   offsets: List<Offset> = [],
@@ -45,13 +47,25 @@ pub type Planner { scales: List<Number> = [], roles: List<Role> = [], moving: Li
 
 pub fn Planner.new() -> Planner { Planner {} }
 
-pub fn Planner.plan(edit self, program: Program, drawing: Drawing, constant: Register) -> Plan {
-  claim result.constant == constant
+pub fn Planner.plan(
+  edit self,
+  program: Program,
+  drawing: Drawing,
+  constant: Register,
+  partner: Register? = none,
+) -> Plan {
+  claim result.constant == constant and result.partner == partner
 
   @scales.grow_to(program.registers.size, 0)
   @roles.grow_to(program.registers.size, Role {})
-  var plan = Plan { constant }, number = Int(program.first_readers[constant]), last = 0, seen = 0
+  var plan = Plan { constant, partner }, number = Int(program.first_readers[constant])
   @lead(edit plan, constant)
+  if partner is some(second) {
+    number = min(number, Int(program.first_readers[second]))
+    @lead(edit plan, second)
+  }
+
+  var last = 0, seen = 0
   while number < program.units.size {
     for register in @moving[seen..] { last = max(last, Int(program.last_readers[register])) }
     seen = @moving.size

@@ -1,4 +1,4 @@
-// Works out what a script would draw if one constant were changed, by following a plan.
+// Works out what a script would draw if a constant or two were changed, by following a plan.
 //
 // The cost follows the parts of the script that change, and not the size of the drawing. In the
 // rare cases that a plan can't settle, such as numbers near the ends of their range, the script is
@@ -9,7 +9,7 @@ import ../machine/numbers { Number }
 import ../machine/program { Program, Register, Span }
 import ../machine/repeats { Watcher }
 import ../machine/run { run }
-import ../machine/scene { Scene }
+import ../machine/scene { Assignment, Scene }
 import ../machine/shapes { Shape, have_same_labels }
 import ../machine/slide {
   Offset, add_offsets_by_site, if_narrow, is_slid, scaled, shrinks, slide_through,
@@ -45,12 +45,22 @@ pub fn Replay.patch(self, drawing: Drawing) -> Patch {
   Patch { drawing, pieces: @pieces, offsets: @offsets, redrawn: @sheet.shapes }
 }
 
-pub fn Replay.outcome(edit self, scene: Scene, plan: Plan, value: Number) -> Outcome {
-  require plan.constant < scene.drawing.constants.size
-  tested claim result.agrees_with(scene.rerun(plan.constant, value), @patch(scene.drawing.value))
+// `value` is for the plan's constant, and `also` is for its partner.
+pub fn Replay.outcome(
+  edit self,
+  scene: Scene,
+  plan: Plan,
+  value: Number,
+  also: Assignment? = none,
+) -> Outcome {
+  require plan.constant < scene.drawing.constants.size, also?.constant == plan.partner
+  tested claim result.agrees_with(
+    scene.rerun(plan.constant, value, also),
+    @patch(scene.drawing.value),
+  )
   claim @has_agreed(scene)
     == ((old self).has_agreed(scene)
-      and result.agrees_with(scene.rerun(plan.constant, value), @patch(scene.drawing.value)))
+      and result.agrees_with(scene.rerun(plan.constant, value, also), @patch(scene.drawing.value)))
 
   if @registers.is_empty() {
     @registers = scene.drawing.registers
@@ -63,6 +73,7 @@ pub fn Replay.outcome(edit self, scene: Scene, plan: Plan, value: Number) -> Out
   @offsets.clear()
   (@extra_shapes, @extra_passes, @is_misaligned, @may_change_labels) = (0, 0, false, false)
   @registers[plan.constant] = value
+  if also is some(second) { @registers[second.constant] = second.value }
   var outcome = @follow(scene.program.value, scene.drawing.value, plan) else @rerun(scene)
   if outcome is :draws and @may_change_labels and not @patch(scene.drawing.value).keeps_labels() {
     outcome = :changes_labels
@@ -70,21 +81,36 @@ pub fn Replay.outcome(edit self, scene: Scene, plan: Plan, value: Number) -> Out
 
   for register in plan.written { @registers[register] = scene.drawing.registers[register] }
 
-  @history = proof_only(@history + [@replayed(outcome, plan.constant, value)])
+  @history = proof_only(@history + [@replayed(outcome, plan.constant, value, also)])
   outcome
 }
 
 data Replayed {
   constant: Register,
   value: Number,
+  also: Assignment?,
   outcome: Outcome,
   pieces: List<Piece>,
   offsets: List<Offset>,
   redrawn: List<Shape>,
 }
 
-spec fn Replay.replayed(self, outcome: Outcome, constant: Register, value: Number) -> Replayed {
-  Replayed { constant, value, outcome, pieces: @pieces, offsets: @offsets, redrawn: @sheet.shapes }
+spec fn Replay.replayed(
+  self,
+  outcome: Outcome,
+  constant: Register,
+  value: Number,
+  also: Assignment?,
+) -> Replayed {
+  Replayed {
+    constant,
+    value,
+    also,
+    outcome,
+    pieces: @pieces,
+    offsets: @offsets,
+    redrawn: @sheet.shapes,
+  }
 }
 
 // Whether each replay so far has agreed with a rerun. That's only tested, so it's the condition of
@@ -98,7 +124,7 @@ pub spec fn Replay.has_agreed(self, scene: Scene) -> Bool {
       redrawn: each.redrawn,
     }
 
-    each.outcome.agrees_with(scene.rerun(each.constant, each.value), patch)
+    each.outcome.agrees_with(scene.rerun(each.constant, each.value, each.also), patch)
   }
 }
 

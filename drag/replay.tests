@@ -64,12 +64,20 @@ test "a replay agrees with the model's rerun, however many came before it" (seed
   }
 }
 
-// Replays one value, and compares that with the plain rerun. The shifts leave out one shape.
-fn Replay.expect_plain_outcome(edit self, scene: Scene, plan: Plan, value: Number, except: u32) {
+// Replays a value or two, and compares that with the plain rerun. The shifts leave out one shape.
+fn Replay.expect_plain_outcome(
+  edit self,
+  scene: Scene,
+  plan: Plan,
+  value: Number,
+  except: u32,
+  also: Assignment? = none,
+) {
   before = scene.drawing.shapes
   var constants = copy scene.drawing.constants
   constants[plan.constant] = value
-  outcome = @outcome(scene, plan, value)
+  if also is some(second) { constants[second.constant] = second.value }
+  outcome = @outcome(scene, plan, value, also)
   after = plain_run.rerun(scene.script.value, constants, before.size) catch _ {
     expect outcome is :faults
     return
@@ -94,7 +102,8 @@ fn Replay.expect_plain_outcome(edit self, scene: Scene, plan: Plan, value: Numbe
       .filter(((i, to)) => i != except and to != before[i])
 }
 
-// Replays 20 values, one after another. `choose` is given a constant's value, and picks another.
+// Replays 20 values, one after another, each alone and then with a second constant's. `choose` is
+// given a constant's value, and picks another.
 fn expect_plain_outcomes(script: Script, edit rng: Rng, choose: fn(Int, edit Rng) -> Int) {
   scene = scene_of(script) catch _ { return }
   var replay = Replay.new(), planner = Planner.new()
@@ -102,7 +111,17 @@ fn expect_plain_outcomes(script: Script, edit rng: Rng, choose: fn(Int, edit Rng
     constant = rng.below(script.constants.size)
     value = Number(choose(script.constants[constant].value, edit rng))
     plan = planner.plan(scene.program.value, scene.drawing.value, u32(constant))
-    replay.expect_plain_outcome(scene, plan, value, u32(rng.below(scene.drawing.shapes.size)))
+    except = u32(rng.below(scene.drawing.shapes.size))
+    replay.expect_plain_outcome(scene, plan, value, except)
+
+    partner = u32((constant + rng.between(1, script.constants.size - 1)) % script.constants.size)
+    also = Assignment {
+      constant: partner,
+      value: Number(choose(script.constants[partner].value, edit rng)),
+    }
+
+    both = planner.plan(scene.program.value, scene.drawing.value, u32(constant), partner)
+    replay.expect_plain_outcome(scene, both, value, except, also)
   }
 }
 

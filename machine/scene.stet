@@ -46,12 +46,20 @@ pub fn Scene.redrawn(self, take constants: List<Number>) -> Scene fails Fault {
   Scene { ..self, drawing: Frozen.of(draw(@script.value, @program.value, constants)) }
 }
 
-// Returns what a direct run draws if one constant is changed, or none if that faults. This is what
-// claims mean by a rerun.
-pub fn Scene.rerun(self, constant: Int, value: Int) -> List<Shape>? {
+// A new value for the constant at one position.
+pub data Assignment { constant: u32, value: Number }
+
+// Returns what a direct run draws if one constant is changed, and perhaps `also` another, or none
+// if that faults. This is what claims mean by a rerun.
+pub fn Scene.rerun(self, constant: Int, value: Int, also: Assignment? = none) -> List<Shape>? {
   if not 0 <= constant < @drawing.constants.size { return none }
   var constants = copy @drawing.constants
   constants[constant] = try Number.of(value)
+  if also is some(second) {
+    if second.constant >= constants.size { return none }
+    constants[second.constant] = second.value
+  }
+
   (run(@script.value, constants) catch _ { return none }).shapes
 }
 

@@ -4,7 +4,8 @@ pub module
 
 import ./drag/drag
 import ./drag/grip
-import ./drag/offers
+import ./drag/offers { are_true_shifts }
+import ./drag/shape_offers
 import ./machine/explain
 import ./machine/expr
 import ./machine/numbers
@@ -33,6 +34,8 @@ pub type Offers = offers.Offers
 pub type Edit = offers.Edit
 pub type Refusal = offers.Refusal
 pub type Reason = offers.Reason
+pub type ShapeEdit = shape_offers.ShapeEdit
+pub type Change = shape_offers.Change
 
 // Lets an expression begin with a fixed number, as in `fixed(100).minus(margin)`.
 pub fn fixed(number: Int) -> Expr { expr.fixed(number) }
@@ -185,11 +188,25 @@ pub fn Layout.preview(self, offer: Edit) -> List<Shape> fails Problem {
     }
   }
 
+  @shifted(offer.dragged, offer.others)
+}
+
+// The same, for an edit of a corner or a whole shape.
+pub fn Layout.preview_shape_edit(self, offer: ShapeEdit) -> List<Shape> fails Problem {
+  claim never panics
+  claim every after: List<Shape> {
+    if offer.describes(@shapes(), after) { succeeds and result == after }
+  }
+
+  @shifted(offer.dragged, offer.others)
+}
+
+fn Layout.shifted(self, dragged: Shift, others: [Shift]) -> List<Shape> fails Problem {
   var shown = copy @scene.drawing.shapes
-  for done, shift in offer.others {
+  for done, shift in others {
     invariant every shape in 0..shown.size {
-      if offer.others[..done].any(each => each.shape == shape) {
-        offer.others[..done].any(each => each.shape == shape and each.to == shown[shape])
+      if others[..done].any(each => each.shape == shape) {
+        others[..done].any(each => each.shape == shape and each.to == shown[shape])
       } else {
         shown[shape] == @shapes()[shape]
       }
@@ -198,7 +215,7 @@ pub fn Layout.preview(self, offer: Edit) -> List<Shape> fails Problem {
     place(edit shown, shift)
   }
 
-  place(edit shown, offer.dragged)
+  place(edit shown, dragged)
   shown
 }
 
@@ -230,18 +247,65 @@ pub fn Layout.apply(edit self, offer: Edit) fails Problem | Fault {
   }
 
   scene = @redrawn(offer.constant, offer.to)
-  after = scene.drawing.shapes[..]
+  @check_fresh(offer.dragged, offer.others, scene.drawing.shapes)
+  @change(scene)
+}
+
+// The same, for an edit of a corner or a whole shape. It makes all of the edit's changes, or none.
+pub fn Layout.apply_shape_edit(edit self, offer: ShapeEdit) fails Problem | Fault {
+  claim if fails { identical(self, old self) }
+  claim if succeeds { @has_taken(old self, offer) }
+  claim if succeeds {
+    @shapes() == run.run(@scene.script.value, values_of(@constants)).shapes
+  }
+
+  claim if succeeds { offer.describes((old self).shapes(), @shapes()) }
+  claim have_same_labels((old self).shapes(), @shapes())
+
+  // An edit that's still true, and changes no label, is accepted.
+  claim if (old self).redrawn_by(offer) returns scene
+      and offer.describes((old self).shapes(), scene.drawing.shapes)
+      and have_same_labels((old self).shapes(), scene.drawing.shapes) {
+    succeeds
+  }
+
+  scene = @redrawn_by(offer)
+  @check_fresh(offer.dragged, offer.others, scene.drawing.shapes)
+  @change(scene)
+}
+
+// Fails unless a rerun has drawn what an edit promised, with the same labels as now.
+fn Layout.check_fresh(self, dragged: Shift, others: [Shift], after: [Shape]) fails Problem {
+  claim succeeds
+    == (are_true_shifts(dragged, others, @shapes(), after) and have_same_labels(@shapes(), after))
 
   // A preview wouldn't show that an edit has two places for one shape.
-  if after != @preview(offer) or offer.others.any(shift => after.get(shift.shape) != shift.to) {
+  if after != @shifted(dragged, others) or others.any(shift => after.get(shift.shape) != shift.to) {
     fail Problem.stale_edit
   }
 
   for i, shape in @shapes() {
     if after[i].label != shape.label { fail Problem.stale_edit }
   }
+}
 
-  @change(@position_of(offer.constant), scene)
+// Whether this is an earlier layout, with each of an edit's changes and no other difference.
+spec fn Layout.has_taken(self, before: Layout, offer: ShapeEdit) -> Bool {
+  identical(@scene.script, before.scene.script)
+    and @has_value(offer.first)
+    and (if offer.second is some(second) { @has_value(second) })
+    and @constants.size == before.constants.size
+    and every i, was in before.constants {
+      is_named = was.name == offer.first.constant
+        or (offer.second is some(second) and was.name == second.constant)
+      @constants[i].name == was.name
+        and @constants[i].is_locked == was.is_locked
+        and (is_named or @constants[i].value == was.value)
+    }
+}
+
+spec fn Layout.has_value(self, change: Change) -> Bool {
+  @constants.any(each => each.name == change.constant and each.value == change.to)
 }
 
 // Whether this is an earlier layout, with a new value for one constant and no other difference.
@@ -293,7 +357,7 @@ pub fn Layout.set(edit self, name: Str, value: Int) fails Problem | Fault {
 
   claim succeeds == ((old self).redrawn(name, value) succeeds)
 
-  @change(@position_of(name), @redrawn(name, value))
+  @change(@redrawn(name, value))
 }
 
 // Returns what the script would draw if one constant were changed.
@@ -306,23 +370,40 @@ fn Layout.redrawn(self, name: Str, value: Int) -> Scene fails Problem | Fault {
     }
   }
 
-  position = @position_of(name)
-  if @constants[position].is_locked { fail Problem.locked(name) }
   var values = copy @scene.drawing.constants
-  values[position] = Number.of(value) else fail Fault.out_of_range
+  @assign(edit values, name, value)
   @scene.redrawn(values)
 }
 
-// Takes on a scene in which one constant has a new value.
-fn Layout.change(edit self, position: Size, take scene: Scene) {
+// Returns what the script would draw with all of an edit's changes.
+fn Layout.redrawn_by(self, offer: ShapeEdit) -> Scene fails Problem | Fault {
+  first = offer.first
+  var values = copy @scene.drawing.constants
+  @assign(edit values, first.constant, first.to)
+  if offer.second is some(second) {
+    @assign(edit values, second.constant, second.to)
+    if second.constant == first.constant and second.to != first.to { fail Problem.stale_edit }
+  }
+
+  @scene.redrawn(values)
+}
+
+// Changes an unlocked constant's value, in a copy of the values.
+fn Layout.assign(self, edit values: [Number], name: Str, value: Int) fails Problem | Fault {
+  position = @position_of(name)
+  if @constants[position].is_locked { fail Problem.locked(name) }
+  values[position] = Number.of(value) else fail Fault.out_of_range
+}
+
+// Takes on a scene in which some constants have new values.
+fn Layout.change(edit self, take scene: Scene) {
   spec values = (old scene).drawing.constants
 
   proved require identical(scene.script, @scene.script)
-  proved require position < @constants.size and values.size == @constants.size
-  proved require values == @scene.drawing.constants.with_item_at(position, values[position])
+  proved require values.size == @constants.size
 
   is_same_path = scene.drawing.path == @scene.drawing.path
-  @constants[position].value = scene.drawing.constants[position]
+  for i, edit constant in @constants { constant.value = scene.drawing.constants[i] }
   @scene = scene
   if is_same_path { return }
 

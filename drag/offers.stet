@@ -8,12 +8,21 @@ pub data Edit { constant: Text, from: Int, to: Int, dragged: Shift, others: List
 // Whether the edit tells the truth about a change of the shapes: there are as many as before, each
 // that it names ends up where it says, and the rest stay as they were.
 pub spec fn Edit.describes(self, before: [Shape], after: [Shape]) -> Bool {
+  are_true_shifts(@dragged, @others, before, after)
+}
+
+pub spec fn are_true_shifts(
+  dragged: Shift,
+  others: [Shift],
+  before: [Shape],
+  after: [Shape],
+) -> Bool {
   after.size == before.size
-    and after.get(@dragged.shape) == @dragged.to
-    and (every shift in @others { after.get(shift.shape) == shift.to })
+    and after.get(dragged.shape) == dragged.to
+    and (every shift in others { after.get(shift.shape) == shift.to })
     and every shape in 0..after.size {
-      shape == @dragged.shape
-        or @others.any(shift => shift.shape == shape)
+      shape == dragged.shape
+        or others.any(shift => shift.shape == shape)
         or after[shape] == before[shape]
     }
 }

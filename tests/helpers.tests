@@ -49,3 +49,12 @@ pub fn banner() -> Layout {
   )
   Layout.new(script)
 }
+
+pub fn captioned_photo() -> Layout {
+  var script = Script.new()
+  (x, y) = (script.constant("x", 20), script.constant("y", 30))
+  (w, h) = (script.constant("w", 100), script.constant("h", 50))
+  script.draw("photo", x, y, w, h)
+  script.draw("caption", x, y.plus(h).plus(5), 80, 10)
+  Layout.new(script)
+}

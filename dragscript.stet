@@ -1,10 +1,11 @@
-// Runs layout scripts, and turns a drag of a shape's edge into an edit of the script's constants.
+// Runs layout scripts, and turns a drag of a shape into an edit of the script's constants.
 
 pub module
 
 import ./drag/drag
 import ./drag/grip
 import ./drag/offers { are_true_shifts }
+import ./drag/shape_drag
 import ./drag/shape_offers
 import ./machine/explain
 import ./machine/expr
@@ -34,6 +35,10 @@ pub type Offers = offers.Offers
 pub type Edit = offers.Edit
 pub type Refusal = offers.Refusal
 pub type Reason = offers.Reason
+pub type ShapeDrag = shape_drag.ShapeDrag
+pub type Hold = grip.Hold
+pub type ShapeGrip = grip.ShapeGrip
+pub type ShapeOffers = shape_offers.ShapeOffers
 pub type ShapeEdit = shape_offers.ShapeEdit
 pub type Change = shape_offers.Change
 
@@ -162,6 +167,19 @@ pub fn Layout.grab(self, shape: Int, edge: Edge, effort: Effort = Effort {}) -> 
 
   from = @scene.drawing.shapes.get(shape) else fail Problem.no_such_shape(shape)
   drag.start(@scene, @trace.value, @constants, Grip { shape: u32(shape), edge, from }, effort)
+}
+
+// Starts to drag a corner or a whole shape. Each move returns up to `max_edits` edits.
+pub fn Layout.grab_shape(
+  self,
+  shape: Int,
+  hold: Hold,
+  max_edits: Size = 8,
+  effort: Effort = Effort {},
+) -> ShapeDrag fails Problem {
+  from = @scene.drawing.shapes.get(shape) else fail Problem.no_such_shape(shape)
+  held = ShapeGrip { shape: u32(shape), hold, from }
+  shape_drag.start(@scene, @trace.value, @constants, held, max_edits, effort)
 }
 
 // Whether a drag began in this layout, or in one with the same script, values and locks.

@@ -20,6 +20,12 @@ pub fn Range.width(self) -> Int {
   @most - @least
 }
 
+// Returns the numbers that are in both ranges, unless there are none.
+pub fn Range.overlap(self, other: Range) -> Range? {
+  both = Range { least: max(@least, other.least), most: min(@most, other.most) }
+  if both.least <= both.most { both } else { none }
+}
+
 // Whether another range is a part of this one, and isn't empty.
 pub spec fn Range.holds(self, part: Range) -> Bool { @least <= part.least <= part.most <= @most }
 

@@ -91,7 +91,7 @@ pub spec fn comes_before(first: Edit, second: Edit, edits: [Edit]) -> Bool {
   }
 }
 
-fn moved_edges(shape: Shape, grabbed: Shape) -> Int {
+pub fn moved_edges(shape: Shape, grabbed: Shape) -> Int {
   claim result == edges_apart(shape, grabbed)
 
   Edge.all.count(edge => shape.at(edge) != grabbed.at(edge))

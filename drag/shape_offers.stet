@@ -1,6 +1,6 @@
 // What a drag of a corner or a whole shape answers with.
 import ../machine/shapes { Shape, Shift }
-import ./offers { are_true_shifts }
+import ./offers { Refusal, are_true_shifts }
 
 // A new value for one constant.
 pub data Change { constant: Text, from: Int, to: Int }
@@ -17,3 +17,8 @@ pub fn ShapeEdit.changes(self) -> List<Change> {
 pub spec fn ShapeEdit.describes(self, before: [Shape], after: [Shape]) -> Bool {
   are_true_shifts(@dragged, @others, before, after)
 }
+
+// The best edit is first. A constant in a held edge's trace is refused if it wouldn't do alone, and
+// is in none of the edits. If `gave_up` is true, the drag's Effort ran out, and a better edit may
+// have been missed.
+pub data ShapeOffers { edits: List<ShapeEdit>, refusals: List<Refusal>, gave_up: Bool }

@@ -1,4 +1,4 @@
-import dragscript { Edge, Effort, Layout, Script, Shape }
+import dragscript { Edge, Effort, Hold, Layout, Refusal, Script, Shape }
 import ./model { Drawn }
 
 // Lists each shape as its label, x, y, width and height.
@@ -29,9 +29,32 @@ pub fn offers(
   answer = drag.move_to(position)
   edits =
     answer.edits.map(each => "{each.constant}={each.to} {each.others.map(shift => shift.shape)}")
-  edits + answer.refusals.map(each => {
-    "{each.constant}: {each.reason}{if each.gave_up { ", gave up" } else { "" }}"
+  edits + answer.refusals.map(in_words)
+}
+
+// The same for a corner or a whole shape, with a last line if the move gave up.
+pub fn shape_offers(
+  layout: Layout,
+  shape: Int,
+  hold: Hold,
+  x: Int,
+  y: Int,
+  effort: Effort = Effort {},
+) -> List<Text> {
+  var drag = layout.grab_shape(shape, hold, effort: effort)
+  answer = drag.move_to(x, y)
+  edits = answer.edits.map(each => {
+    changes = each.changes().map(change => "{change.constant}={change.to}")
+    "{changes.join(" ")} {each.others.map(shift => shift.shape)}"
   })
+
+  var lines = edits + answer.refusals.map(in_words)
+  if answer.gave_up { lines.push("gave up") }
+  lines
+}
+
+fn in_words(refusal: Refusal) -> Text {
+  "{refusal.constant}: {refusal.reason}{if refusal.gave_up { ", gave up" } else { "" }}"
 }
 
 // A logo, a title beside it, and three tiles below. Its shapes are numbered in that order.

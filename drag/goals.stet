@@ -1,0 +1,114 @@
+// Says what a move of a corner or a whole shape asks of the constants.
+//
+// A goal is a number in the trace, and the target that it has to come to. A corner has one for each
+// of its edges. A whole shape has its left, its top, its width and its height. That asks the same
+// as its four edges do, but a size has a shorter formula than a far edge, and its target never
+// moves.
+import ../machine/numbers { Number }
+import ../machine/trace { NodeId, Trace }
+import ./band { Range }
+import ./bands { Bands }
+import ./formula { Formula, Terms, formulas_for }
+import ./grip { ShapeGrip }
+
+// Has a bit for each goal.
+pub type GoalSet = u8
+
+fn only(goal: Int) -> GoalSet { GoalSet(1 << goal) }
+
+data Goal { present: Int, target: Int }
+
+// How one goal follows one constant, while the others keep their values.
+data Curve { goal: Int, formula: Formula, bands: Bands }
+
+// A constant that's in the traces of some `goals`. `start` is its present value. Its curves have
+// the shortest formula first, since that's the cheapest way to rule a window out.
+pub data Handle {
+  constant: u32,
+  start: Number,
+  is_locked: Bool,
+  goals: GoalSet = 0,
+  curves: List<Curve> = [],
+}
+
+// The handles are in the constants' order. `moving` has the goals that aren't at their targets.
+pub type Goals {
+  pub readonly handles: List<Handle>,
+  pub readonly moving: GoalSet = 0,
+  goals: List<Goal>,
+  terms: Terms = Terms.new(),
+}
+
+pub fn Goals.new(trace: Trace, constants: [Number], locked: [Bool], grip: ShapeGrip) -> Goals {
+  edges = trace.edges[grip.shape]
+  var roots: List<NodeId> = [edges[Int(grip.hold.across)], edges[Int(grip.hold.down)]]
+  if grip.hold is :whole {
+    roots.extend([size_in(trace, edges[2]), size_in(trace, edges[3])])
+  }
+
+  var found = Map<u32, Handle>(), goals = List<Goal>()
+  for goal, root in roots {
+    ancestry = trace.ancestry(root, constants)
+    present = Int(ancestry.values[ancestry.values.size - 1])
+    goals.push(Goal { present, target: present })
+    for formula in take formulas_for(trace, constants, locked, root) {
+      (constant, start) = (formula.constant, constants[formula.constant])
+      edit handle =
+        found.get_or_insert(constant, Handle { constant, start, is_locked: locked[constant] })
+      handle.goals |= only(goal)
+      handle.curves.push(Curve { goal, formula, bands: Bands.new(start) })
+    }
+  }
+
+  var handles = found.values()
+  handles.sort_by(handle => handle.constant)
+  for edit handle in handles { handle.curves.sort_by(curve => curve.formula.size()) }
+  Goals { handles, goals }
+}
+
+// A right or a bottom edge is traced as a position plus a size, unless both are fixed. Then the
+// edge stands in for the size, since no constant can move either.
+fn size_in(trace: Trace, far_edge: NodeId) -> NodeId {
+  node = trace.nodes[far_edge]
+  if node.source is :computed(:add) { node.right } else { far_edge }
+}
+
+// Sets the targets for a move to a point.
+pub fn Goals.aim(edit self, x: Int, y: Int) {
+  @moving = 0
+  for goal, target in [x, y] {
+    @goals[goal].target = target
+    if target != @goals[goal].present { @moving |= only(goal) }
+  }
+}
+
+// Returns a goal that's a straight line in a handle's constant, if one of `wanted` is.
+pub fn Goals.line(self, handle: Int, wanted: GoalSet) -> Line? {
+  curve = try @handles[handle].curves.first_where(
+    each => (wanted & only(each.goal)) != 0 and each.formula.is_line()
+  )
+  Line { crossing: curve.formula.crossing(@goals[curve.goal].target) }
+}
+
+// The one value, if any, at which a straight line is at its target.
+pub data Line { crossing: Number? }
+
+// Returns the part of a window where a handle's constant may meet each of its goals that's
+// `wanted`.
+pub fn Goals.narrow(edit self, handle: Int, wanted: GoalSet, window: Range) -> Range? {
+  require window.is_window()
+
+  // Each band is of the whole window, which is likelier to have been kept from an earlier move.
+  var rest = window
+  for edit curve in @handles[handle].curves {
+    if (wanted & only(curve.goal)) == 0 { continue }
+    target = @goals[curve.goal].target
+    place = curve.bands.place_of(curve.formula, window)
+    var alike = Range { least: target, most: target }
+    rest = try rest.overlap(
+      try curve.bands.narrow(curve.formula, window, place, target, edit alike, edit @terms)
+    )
+  }
+
+  rest
+}

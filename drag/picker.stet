@@ -1,0 +1,135 @@
+// Picks the values that put a corner or a whole shape at a point, and ranks each pick.
+//
+// As for an edge, a search proposes values and a replay decides.
+import ../machine/numbers { Number }
+import ../machine/scene { Assignment, Scene }
+import ./candidates { Candidates, Values }
+import ./goals { Goals }
+import ./grip { Effort, ShapeGrip }
+import ./offers { Reason, moved_edges }
+import ./trials { Trials }
+
+// One move of a drag.
+pub data Move { scene: read Scene, grip: ShapeGrip, effort: Effort, x: Int, y: Int }
+
+// The lower rank is the better. The fields are compared in turn, and the last two are the positions
+// of the constants.
+pub data Rank {
+  other_shapes: Int,
+  own_edges: Int,
+  is_pair: Bool,
+  other_edges: Int,
+  change: Int,
+  first: u32,
+  second: u32,
+}
+
+pub Rank is Ordered
+
+pub data Pick { values: Values, rank: Rank }
+
+// Why a constant wouldn't do alone.
+pub data Unfit { constant: u32, reason: Reason, gave_up: Bool }
+
+// Each handle has a pick of its own, or is unfit.
+pub data Picks { picks: List<Pick> = [], unfit: List<Unfit> = [], gave_up: Bool = false }
+
+type Verdict = lands(Pick) | refused(Reason, Bool)
+
+pub fn Move.picks(self, edit goals: Goals, edit trials: Trials) -> Picks {
+  goals.aim(@x, @y)
+  var found = Picks {}
+  for handle in 0..goals.handles.size {
+    match @solve_alone(handle, edit goals, edit trials) {
+      :lands(pick) => found.picks.push(pick)
+      :refused(reason, gave_up) => {
+        found.unfit.push(Unfit { constant: goals.handles[handle].constant, reason, gave_up })
+        found.gave_up = found.gave_up or gave_up
+      }
+    }
+  }
+
+  found
+}
+
+// Whether each held edge would be at a Number.
+fn Move.is_in_range(self) -> Bool {
+  (width, height) = if @grip.hold is :whole {
+    (@grip.from.width(), @grip.from.height())
+  } else {
+    (0, 0)
+  }
+
+  Number.of(@x) is not none
+    and Number.of(@x + width) is not none
+    and Number.of(@y) is not none
+    and Number.of(@y + height) is not none
+}
+
+fn Move.solve_alone(self, handle: Int, edit goals: Goals, edit trials: Trials) -> Verdict {
+  (constant, start, own) =
+    (goals.handles[handle].constant, goals.handles[handle].start, goals.handles[handle].goals)
+  if goals.handles[handle].is_locked { return :refused(:locked, false) }
+  if goals.moving == 0 {
+    return @judge(Values { first: Assignment { constant, value: start } }, edit trials)
+  }
+
+  if (goals.moving & ~own) != 0 or not @is_in_range() { return :refused(:no_value, false) }
+  var candidates = Candidates.alone(goals, handle, own, @effort.max_windows)
+  var tries_left = Int(@effort.max_tries)
+  @solve(edit candidates, edit tries_left, edit goals, edit trials)
+}
+
+// Tries the values that the trace says would do, nearest first, until some really do.
+fn Move.solve(
+  self,
+  edit candidates: Candidates,
+  edit tries_left: Int,
+  edit goals: Goals,
+  edit trials: Trials,
+) -> Verdict {
+  var nearest: Reason? = none
+  loop {
+    values = match candidates.next(edit goals) {
+      :no_more => return :refused(nearest else :no_value, false)
+      :values(found) if tries_left > 0 => found
+      :values(_) | :gave_up => return :refused(nearest else :no_value, true)
+    }
+
+    tries_left -= 1
+    verdict = @judge(values, edit trials)
+    :refused(reason, _) = verdict else return verdict
+    nearest = nearest else reason
+  }
+}
+
+fn Move.judge(self, values: Values, edit trials: Trials) -> Verdict {
+  match trials.outcome(@scene, values) {
+    :faults => return :refused(:faults, false)
+    :changes_shape_count => return :refused(:changes_shape_count, false)
+    :changes_labels => return :refused(:changes_labels, false)
+    :draws => {}
+  }
+
+  drawing = @scene.drawing.value
+  dragged = trials.replay.patch(drawing).shape(@grip.shape)
+  if not @grip.is_in_place(dragged, @x, @y) { return :refused(:misses, false) }
+
+  Values { first, second } = values
+  disturbed = trials.disturbance(drawing, except: @grip.shape)
+  rank = Rank {
+    other_shapes: disturbed.shapes,
+    own_edges: moved_edges(dragged, @grip.from),
+    is_pair: second is not none,
+    other_edges: disturbed.edges,
+    change: @size_of(first) + (second.map(each => @size_of(each)) else 0),
+    first: first.constant,
+    second: second?.constant else first.constant,
+  }
+
+  :lands(Pick { values, rank })
+}
+
+fn Move.size_of(self, change: Assignment) -> Int {
+  (Int(change.value) - @scene.drawing.constants[change.constant]).abs()
+}

@@ -1,28 +1,47 @@
-// Finds the new values of a constant that meet several goals at once, nearest first.
+// Finds the new values of one constant or two that meet several goals at once, with the least total
+// change first.
 //
 // As in an edge's search, a window of values is dropped, narrowed or cut in two. Here each goal's
-// band has a say in that.
+// band has a say in that. In a pair, the lead has goals that its partner has no part in, and those
+// give the lead's values. Each of them then opens windows for the partner, which has to meet the
+// rest. All of the windows wait in one queue.
 import ../machine/numbers { Number, largest, smallest }
 import ../machine/scene { Assignment }
 import ./band { Range }
-import ./goals { GoalSet, Goals, Line }
+import ./goals { GoalSet, Goals, Line, Shared }
 
 // New values for one constant or two, in the order in which they were declared.
 pub data Values { first: Assignment, second: Assignment? = none }
 
 pub type Found = values(Values) | no_more | gave_up
 
-// A window is all on one side of its constant's present value. No candidate in it comes before
-// `order`, which is a size of change and then the value.
-data Window { range: Range, order: (Int, Int) }
+// A window is all on one side of its constant's present value. It's the partner's if it's `given` a
+// value of the lead. No candidate in it comes before `order`, which is the total change and then
+// the values.
+data Window { range: Range, given: Int?, order: (Int, Int, Int) }
 
 fn comes_before(a: Window, b: Window) -> Bool { a.order < b.order }
 
-// `lead` is a position in the handles, and `own` has the goals that it has to meet.
+// A value of the lead, and what that makes of the goals that both constants have a part in.
+data Given { value: Number, shared: List<Shared> }
+
+// A position in the handles, and the goals that it has to meet by itself.
+data Party { handle: Int, constant: u32, start: Number, own: GoalSet }
+
+fn party(goals: Goals, handle: Int, own: GoalSet) -> Party {
+  Party {
+    handle,
+    constant: goals.handles[handle].constant,
+    start: goals.handles[handle].start,
+    own,
+  }
+}
+
 pub type Candidates {
-  lead: Int,
-  own: GoalSet,
+  lead: Party,
+  partner: Party? = none,
   pub readonly windows_left: Int,
+  givens: List<Given> = [],
   waiting: Heap<Window> = Heap(),
 }
 
@@ -33,53 +52,108 @@ pub fn Candidates.alone(
   wanted: GoalSet,
   max_windows: Int,
 ) -> Candidates {
-  var candidates = Candidates { lead: handle, own: wanted, windows_left: max_windows }
-  candidates.open(goals, goals.line(handle, wanted))
+  var candidates = Candidates { lead: party(goals, handle, wanted), windows_left: max_windows }
+  candidates.open(none, goals.line(handle, wanted))
   candidates
 }
 
+// Starts a search for values that change both of two handles, and meet all of their goals.
+pub fn Candidates.pair(goals: Goals, a: Int, b: Int, max_windows: Int) -> Candidates {
+  (of_a, of_b) = (goals.handles[a].goals, goals.handles[b].goals)
+  var lead = party(goals, a, of_a & ~of_b), partner = party(goals, b, of_b & ~of_a)
+  if partner.fitness(goals) > lead.fitness(goals) { swap(edit lead, edit partner) }
+  var candidates = Candidates { lead, partner, windows_left: max_windows }
+  candidates.open(none, goals.line(lead.handle, lead.own))
+  candidates
+}
+
+// The better lead has fewer values. A line has only one, and a goal that moves seldom has many.
+fn Party.fitness(self, goals: Goals) -> (Bool, Bool) {
+  (goals.line(@handle, @own) is not none, (@own & goals.moving) != 0)
+}
+
+fn Candidates.owner(self, given: Int?) -> Party {
+  if given is none { @lead } else { @partner else panic("only a partner is given a value") }
+}
+
 // Adds windows for all of a constant's values but its present one, or for where a line crosses.
-fn Candidates.open(edit self, goals: Goals, line: Line?) {
-  start = goals.handles[@lead].start
+fn Candidates.open(edit self, given: Int?, line: Line?) {
+  start = @owner(given).start
   if line is some(Line { crossing }) {
     if crossing is some(value) and value != start {
-      @add(goals, Range { least: value, most: value })
+      @add(given, Range { least: value, most: value })
     }
 
     return
   }
 
-  if start > smallest { @add(goals, Range { least: smallest, most: start - 1 }) }
-  if start < largest { @add(goals, Range { least: start + 1, most: largest }) }
+  if start > smallest { @add(given, Range { least: smallest, most: start - 1 }) }
+  if start < largest { @add(given, Range { least: start + 1, most: largest }) }
 }
 
-fn Candidates.add(edit self, goals: Goals, range: Range) {
-  start = goals.handles[@lead].start
+fn Candidates.add(edit self, given: Int?, range: Range) {
+  start = @owner(given).start
   nearest = Int(start).clamp(range.least, range.most)
-  @waiting.push(Window { range, order: ((nearest - start).abs(), nearest) }, comes_before)
+  change = (nearest - start).abs()
+  order = if given is some(at) {
+    Values { first, second } = @values(given, Number(nearest))
+    (
+      change + (Int(@givens[at].value) - @lead.start).abs(),
+      Int(first.value),
+      Int(second?.value else first.value),
+    )
+  } else {
+    // A partner has to change too, so none of a pair's candidates can tie with this.
+    (change, nearest, 0)
+  }
+
+  @waiting.push(Window { range, given, order }, comes_before)
+}
+
+fn Candidates.values(self, given: Int?, value: Number) -> Values {
+  own = Assignment { constant: @owner(given).constant, value }
+  lead = Assignment {
+    constant: @lead.constant,
+    value: @givens[given else return Values { first: own }].value,
+  }
+
+  if lead.constant < own.constant {
+    Values { first: lead, second: own }
+  } else {
+    Values { first: own, second: lead }
+  }
 }
 
 pub fn Candidates.next(edit self, edit goals: Goals) -> Found {
-  while @waiting.pop(comes_before) is some(Window { range, .. }) {
-    if @windows_left == 0 { return :gave_up }
+  while @windows_left > 0 and @waiting.pop(comes_before) is some(Window { range, given, .. }) {
     @windows_left -= 1
-    rest = goals.narrow(@lead, @own, range) else continue
+    owner = @owner(given)
+    shared = if given is some(at) { @givens[at].shared[..] } else { [] }
+    rest = goals.narrow(owner.handle, owner.own, shared, range) else continue
     if range.width() == 0 {
-      return :values(Values {
-        first: Assignment { constant: goals.handles[@lead].constant, value: Number(range.least) },
-      })
-    }
-
-    if rest.width() <= range.width() / 2 {
-      @add(goals, rest)
+      value = Number(range.least)
+      if given is not none or @partner is none { return :values(@values(given, value)) }
+      @give(goals, value)
+    } else if rest.width() <= range.width() / 2 {
+      @add(given, rest)
     } else {
-      middle = middle_of(rest, goals.handles[@lead].start)
-      @add(goals, Range { ..rest, most: middle })
-      @add(goals, Range { ..rest, least: middle + 1 })
+      middle = middle_of(rest, owner.start)
+      @add(given, Range { ..rest, most: middle })
+      @add(given, Range { ..rest, least: middle + 1 })
     }
   }
 
-  :no_more
+  if @waiting.is_empty() { :no_more } else { :gave_up }
+}
+
+// Opens the partner's windows for one value of the lead.
+fn Candidates.give(edit self, goals: Goals, value: Number) {
+  given = @givens.size
+  partner = @owner(given)
+  shared = goals.shared(partner.handle, @lead.handle, value) else return
+  line = goals.line(partner.handle, partner.own, shared)
+  @givens.push(Given { value, shared })
+  @open(given, line)
 }
 
 // Returns where a window's lower part ends. Most answers are near the present value, so this is the

@@ -141,6 +141,33 @@ fn reduce(ancestry: Ancestry, at: Int, edit forms: [Linear]) -> List<Step> {
   steps
 }
 
+// Returns an ancestry's formula for one of its constants, when another is `given` a new value. It's
+// none if that faults, whatever the constant is.
+pub fn formula_given(
+  ancestry: Ancestry,
+  constant: NodeId,
+  given: NodeId,
+  value: Number,
+) -> Formula? {
+  var forms = ancestry.values.map(offset => Linear { term: 0, scale: 0, offset })
+  var steps = List<Step>()
+  forms[ancestry.ids.partition_point(id => id < given)].offset = value
+  forms[ancestry.ids.partition_point(id => id < constant)] = whole_term(0)
+  for link in ancestry.links {
+    step = Step { op: link.op, left: forms[link.left], right: forms[link.right] }
+    forms[link.at] = if step.left.scale == 0 and step.right.scale == 0 {
+      Linear { term: 0, scale: 0, offset: try step.op.apply(step.left.offset, step.right.offset) }
+    } else {
+      step.folded() else {
+        steps.push(step)
+        whole_term(u32(steps.size))
+      }
+    }
+  }
+
+  Formula { constant, steps, answer: forms[forms.size - 1] }
+}
+
 fn whole_term(term: u32) -> Linear { Linear { term, scale: 1, offset: 0 } }
 
 // Returns none unless the step is linear in one term, with a scale and an offset that fit.

@@ -5,10 +5,10 @@
 // as its four edges do, but a size has a shorter formula than a far edge, and its target never
 // moves.
 import ../machine/numbers { Number }
-import ../machine/trace { NodeId, Trace }
+import ../machine/trace { Ancestry, NodeId, Trace }
 import ./band { Range }
 import ./bands { Bands }
-import ./formula { Formula, Terms, formulas_for }
+import ./formula { Formula, Terms, formula_given, formulas_for }
 import ./grip { ShapeGrip }
 
 // Has a bit for each goal.
@@ -16,7 +16,7 @@ pub type GoalSet = u8
 
 fn only(goal: Int) -> GoalSet { GoalSet(1 << goal) }
 
-data Goal { present: Int, target: Int }
+data Goal { ancestry: Ancestry, present: Int, target: Int }
 
 // How one goal follows one constant, while the others keep their values.
 data Curve { goal: Int, formula: Formula, bands: Bands }
@@ -50,7 +50,7 @@ pub fn Goals.new(trace: Trace, constants: [Number], locked: [Bool], grip: ShapeG
   for goal, root in roots {
     ancestry = trace.ancestry(root, constants)
     present = Int(ancestry.values[ancestry.values.size - 1])
-    goals.push(Goal { present, target: present })
+    goals.push(Goal { ancestry, present, target: present })
     for formula in take formulas_for(trace, constants, locked, root) {
       (constant, start) = (formula.constant, constants[formula.constant])
       edit handle =
@@ -82,20 +82,48 @@ pub fn Goals.aim(edit self, x: Int, y: Int) {
   }
 }
 
-// Returns a goal that's a straight line in a handle's constant, if one of `wanted` is.
-pub fn Goals.line(self, handle: Int, wanted: GoalSet) -> Line? {
-  curve = try @handles[handle].curves.first_where(
-    each => (wanted & only(each.goal)) != 0 and each.formula.is_line()
-  )
-  Line { crossing: curve.formula.crossing(@goals[curve.goal].target) }
+// How a goal follows one constant of a pair, once the other has a new value.
+pub data Shared { formula: Formula, target: Int }
+
+// Returns the goals that two handles share, as formulas of the first, when the other has a value.
+// It's none if one of them would fault, whatever the first is.
+pub fn Goals.shared(self, handle: Int, other: Int, value: Number) -> List<Shared>? {
+  (own, given) = (@handles[handle], @handles[other])
+  var shared = List<Shared>()
+  for number, goal in @goals {
+    if (own.goals & given.goals & only(number)) == 0 { continue }
+    formula = try formula_given(goal.ancestry, own.constant, given.constant, value)
+    shared.push(Shared { formula, target: goal.target })
+  }
+
+  shared
 }
 
 // The one value, if any, at which a straight line is at its target.
 pub data Line { crossing: Number? }
 
+// Returns a goal that's a straight line in a handle's constant, if one that's `wanted` or `shared`
+// is.
+pub fn Goals.line(self, handle: Int, wanted: GoalSet, shared: [Shared] = []) -> Line? {
+  for curve in @handles[handle].curves {
+    if (wanted & only(curve.goal)) != 0 and curve.formula.is_line() {
+      return Line { crossing: curve.formula.crossing(@goals[curve.goal].target) }
+    }
+  }
+
+  line = try shared.first_where(each => each.formula.is_line())
+  Line { crossing: line.formula.crossing(line.target) }
+}
+
 // Returns the part of a window where a handle's constant may meet each of its goals that's
-// `wanted`.
-pub fn Goals.narrow(edit self, handle: Int, wanted: GoalSet, window: Range) -> Range? {
+// `wanted`, and each that's `shared`.
+pub fn Goals.narrow(
+  edit self,
+  handle: Int,
+  wanted: GoalSet,
+  shared: [Shared],
+  window: Range,
+) -> Range? {
   require window.is_window()
 
   // Each band is of the whole window, which is likelier to have been kept from an earlier move.
@@ -108,6 +136,11 @@ pub fn Goals.narrow(edit self, handle: Int, wanted: GoalSet, window: Range) -> R
     rest = try rest.overlap(
       try curve.bands.narrow(curve.formula, window, place, target, edit alike, edit @terms)
     )
+  }
+
+  for each in shared {
+    band = try each.formula.band(window, edit @terms)
+    rest = try rest.overlap(try band.narrow(window, each.target))
   }
 
   rest

@@ -7,6 +7,7 @@ import ./candidates { Candidates, Values }
 import ./goals { Goals }
 import ./grip { Effort, ShapeGrip }
 import ./offers { Reason, moved_edges }
+import ./pairs { choose_pairs }
 import ./trials { Trials }
 
 // One move of a drag.
@@ -31,25 +32,48 @@ pub data Pick { values: Values, rank: Rank }
 // Why a constant wouldn't do alone.
 pub data Unfit { constant: u32, reason: Reason, gave_up: Bool }
 
-// Each handle has a pick of its own, or is unfit.
+// Each handle has a pick of its own, or is unfit. The other picks are pairs of unfit handles.
 pub data Picks { picks: List<Pick> = [], unfit: List<Unfit> = [], gave_up: Bool = false }
 
 type Verdict = lands(Pick) | refused(Reason, Bool)
 
 pub fn Move.picks(self, edit goals: Goals, edit trials: Trials) -> Picks {
   goals.aim(@x, @y)
-  var found = Picks {}
+  var found = Picks {}, free = List<Int>()
   for handle in 0..goals.handles.size {
     match @solve_alone(handle, edit goals, edit trials) {
       :lands(pick) => found.picks.push(pick)
       :refused(reason, gave_up) => {
         found.unfit.push(Unfit { constant: goals.handles[handle].constant, reason, gave_up })
         found.gave_up = found.gave_up or gave_up
+        if reason is not :locked { free.push(handle) }
       }
     }
   }
 
+  if @is_in_range() { @add_pairs(free, edit found, edit goals, edit trials) }
   found
+}
+
+// A move's pairs share this many times the effort that one constant gets, and no pair gets more
+// than a constant does.
+const pairs_share = 4
+
+fn Move.add_pairs(self, free: [Int], edit found: Picks, edit goals: Goals, edit trials: Trials) {
+  var windows_left = pairs_share * @effort.max_windows, tries_left = pairs_share * @effort.max_tries
+  pairs = choose_pairs(free, tries_left, @effort.max_windows, edit goals)
+  if pairs.is_partial { found.gave_up = true }
+  for (a, b) in pairs.list {
+    (windows, tries) = (min(windows_left, @effort.max_windows), min(tries_left, @effort.max_tries))
+    var candidates = Candidates.pair(goals, a, b, windows), unused_tries = tries
+    match @solve(edit candidates, edit unused_tries, edit goals, edit trials) {
+      :lands(pick) => found.picks.push(pick)
+      :refused(_, gave_up) => if gave_up { found.gave_up = true }
+    }
+
+    windows_left -= windows - candidates.windows_left
+    tries_left -= tries - unused_tries
+  }
 }
 
 // Whether each held edge would be at a Number.
@@ -80,7 +104,7 @@ fn Move.solve_alone(self, handle: Int, edit goals: Goals, edit trials: Trials) -
   @solve(edit candidates, edit tries_left, edit goals, edit trials)
 }
 
-// Tries the values that the trace says would do, nearest first, until some really do.
+// Tries the values that the trace says would do, with the least change first, until some really do.
 fn Move.solve(
   self,
   edit candidates: Candidates,

@@ -81,3 +81,11 @@ pub fn captioned_photo() -> Layout {
   script.draw("caption", x, y.plus(h).plus(5), 80, 10)
   Layout.new(script)
 }
+
+pub fn logo_and_headline() -> Layout {
+  var script = Script.new()
+  (margin, indent) = (script.constant("margin", 20), script.constant("indent", 30))
+  script.draw("logo", margin, margin, 20, 20)
+  script.draw("headline", margin.plus(indent), margin, 200, 40)
+  Layout.new(script)
+}

@@ -1,14 +1,6 @@
 // Drags corners and whole shapes.
 import dragscript { Effort, Hold, Layout, Problem, Script, fixed }
-import ./helpers { captioned_photo, shape_offers }
-
-fn logo_and_headline() -> Layout {
-  var script = Script.new()
-  (margin, indent) = (script.constant("margin", 20), script.constant("indent", 30))
-  script.draw("logo", margin, margin, 20, 20)
-  script.draw("headline", margin.plus(indent), margin, 200, 40)
-  Layout.new(script)
-}
+import ./helpers { captioned_photo, logo_and_headline, shape_offers }
 
 test "a shape that's moved along one axis keeps its size" {
   expect shape_offers(captioned_photo(), 0, :whole, 25, 30)

@@ -61,11 +61,11 @@ const pairs_share = 4
 
 fn Move.add_pairs(self, free: [Int], edit found: Picks, edit goals: Goals, edit trials: Trials) {
   var windows_left = pairs_share * @effort.max_windows, tries_left = pairs_share * @effort.max_tries
-  pairs = choose_pairs(free, tries_left, @effort.max_windows, edit goals)
+  pairs = choose_pairs(self, free, tries_left, edit goals, edit trials)
   if pairs.is_partial { found.gave_up = true }
-  for (a, b) in pairs.list {
+  for pair in pairs.list {
     (windows, tries) = (min(windows_left, @effort.max_windows), min(tries_left, @effort.max_tries))
-    var candidates = Candidates.pair(goals, a, b, windows), unused_tries = tries
+    var candidates = Candidates.pair(goals, pair.a, pair.b, windows), unused_tries = tries
     match @solve(edit candidates, edit unused_tries, edit goals, edit trials) {
       :lands(pick) => found.picks.push(pick)
       :refused(_, gave_up) => if gave_up { found.gave_up = true }
@@ -154,6 +154,6 @@ fn Move.judge(self, values: Values, edit trials: Trials) -> Verdict {
   :lands(Pick { values, rank })
 }
 
-fn Move.size_of(self, change: Assignment) -> Int {
+pub fn Move.size_of(self, change: Assignment) -> Int {
   (Int(change.value) - @scene.drawing.constants[change.constant]).abs()
 }

@@ -161,3 +161,34 @@ test "if the effort runs out among the pairs, a move says so, and returns what i
   expect all.edits.size == 9 and not all.gave_up
   expect some_of_them.edits.size == 4 and some_of_them.gave_up
 }
+
+// A hundred rows, and under them a hundred items. Each has a size of its own.
+fn rows_and_items() -> Layout {
+  var script = Script.new(), x = fixed(0), y = fixed(0)
+  heights = List.filled_by(100, n => script.constant("h{n}", 10))
+  widths = List.filled_by(100, n => script.constant("w{n}", 10))
+  for height in heights {
+    script.draw("row", 0, y, 500, height)
+    y = y.plus(height)
+  }
+
+  for width in widths {
+    script.draw("item", x, y, width, 10)
+    x = x.plus(width)
+  }
+
+  Layout.new(script)
+}
+
+test "the best of ten thousand pairs are found, and with enough effort that's sure" {
+  set_time_limit(120s)
+  is_sure = each(false, true)
+  effort = if is_sure { Effort { max_windows: 5_000, max_tries: 2_500 } } else { Effort {} }
+  var drag = rows_and_items().grab_shape(199, :whole, effort: effort)
+  offers = drag.move_to(995, 1007)
+  expect offers.edits.size == 8 and offers.gave_up != is_sure
+  for i, offer in offers.edits {
+    expect offer.changes().map(each => "{each.constant}={each.to}") == ["h99=17", "w{98 - i}=15"]
+    expect offer.others.map(shift => Int(shift.shape)) == List.filled_by(100, n => 99 + n)
+  }
+}

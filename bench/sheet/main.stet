@@ -56,13 +56,7 @@ fn sit(style: Style, edit tally: Tally) {
 
 fn main() {
   words = Env.args().map(word => "{word}")
-  style = Style {
-    has_nested_grids: words.has("nested"),
-    has_branchless_wall: words.has("branchless"),
-    is_uneven: words.has("uneven"),
-    is_pinned: words.has("pinned"),
-  }
-
+  style = Style.of(words)
   var tally = Tally {}
   sittings = words.filter_map(word => word.to_int()).first() else 1
   for _ in 0..sittings { sit(style, edit tally) }

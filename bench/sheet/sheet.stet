@@ -1,5 +1,5 @@
 // A proof sheet of banners, and a designer's sitting with it. It uses only what any caller can.
-import dragscript { Edge, Expr, Layout, Script, Variable, fixed }
+import dragscript { Edge, Expr, Hold, Layout, Script, Variable, fixed }
 import random { Rng }
 
 // The ways in which two authors might write the same sheet.
@@ -14,6 +14,15 @@ pub data Style {
   is_pinned: Bool = false,
 }
 
+pub fn Style.of(words: [Text]) -> Style {
+  Style {
+    has_nested_grids: words.has("nested"),
+    has_branchless_wall: words.has("branchless"),
+    is_uneven: words.has("uneven"),
+    is_pinned: words.has("pinned"),
+  }
+}
+
 pub data Counts {
   banners: Int = 40,
   tiles: Int = 90,
@@ -23,7 +32,7 @@ pub data Counts {
 }
 
 // The labels of each part of the sheet.
-const parts: List<List<Text>> = [
+pub const parts: List<List<Text>> = [
   ["logo", "headline", "button", "price", "legal"],
   ["photo", "copy", "rule"],
   ["tile"],
@@ -211,6 +220,30 @@ pub data Gesture { shape: Int, edge: Edge, positions: List<Int> }
 
 // Returns the designer's nth drag. The parts take turns, and the hand now and then turns back.
 pub fn gesture(layout: Layout, n: Int, moves: Int, edit rng: Rng) -> Gesture {
+  shape = shape_for(layout, n, edit rng)
+  edge = Edge.all[rng.below(4)]
+  Gesture { shape, edge, positions: wander(layout.shapes()[shape].at(edge), moves, edit rng) }
+}
+
+// A corner or a whole shape to grab, and each point that the pointer then reaches.
+pub data ShapeGesture { shape: Int, hold: Hold, points: List<(Int, Int)> }
+
+// The same for corners and whole shapes, half of each. One hand in four keeps to a line.
+pub fn shape_gesture(layout: Layout, n: Int, moves: Int, edit rng: Rng) -> ShapeGesture {
+  shape = shape_for(layout, n, edit rng)
+  hold = if rng.chance(0.5) { Hold.whole } else { Hold.all[rng.between(1, 4)] }
+  (x, y) = (layout.shapes()[shape].at(hold.across), layout.shapes()[shape].at(hold.down))
+  var xs = wander(x, moves, edit rng), ys = wander(y, moves, edit rng)
+  match rng.below(8) {
+    0 => xs.fill(x)
+    1 => ys.fill(y)
+    else => {}
+  }
+
+  ShapeGesture { shape, hold, points: List.filled_by(moves, i => (xs[i], ys[i])) }
+}
+
+fn shape_for(layout: Layout, n: Int, edit rng: Rng) -> Int {
   labels = parts[n % parts.size]
   shapes = layout.shapes()
   var shape = rng.below(shapes.size)
@@ -218,8 +251,11 @@ pub fn gesture(layout: Layout, n: Int, moves: Int, edit rng: Rng) -> Gesture {
     shape = rng.below(shapes.size)
   }
 
-  edge = Edge.all[rng.below(4)]
-  var position = Int(shapes[shape].at(edge)), direction = 2 * rng.below(2) - 1
+  shape
+}
+
+fn wander(from: Int, moves: Int, edit rng: Rng) -> List<Int> {
+  var position = from, direction = 2 * rng.below(2) - 1
   var positions = List<Int>()
   for _ in 0..moves {
     if rng.chance(0.05) { direction = -direction }
@@ -227,5 +263,5 @@ pub fn gesture(layout: Layout, n: Int, moves: Int, edit rng: Rng) -> Gesture {
     positions.push(position)
   }
 
-  Gesture { shape, edge, positions }
+  positions
 }

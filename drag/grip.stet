@@ -5,7 +5,7 @@ import ../machine/shapes { Edge, Shape }
 // - `max_windows`: how many ranges of values the search may look at.
 // - `max_tries`: how many of the values that it finds may be replayed and turned down.
 // A move of a corner or a whole shape also searches pairs of constants. Each has the same limits,
-// and all together have four times as much.
+// and all together have 16 times the windows and 4 times the tries.
 pub data Effort { max_windows: Size = 2_000, max_tries: Size = 32 }
 
 // The edge that's being dragged. `from` is its shape as it was before the drag.

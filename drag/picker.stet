@@ -55,25 +55,38 @@ pub fn Move.picks(self, edit goals: Goals, edit trials: Trials) -> Picks {
   found
 }
 
-// A move's pairs share this many times the effort that one constant gets, and no pair gets more
-// than a constant does.
-const pairs_share = 4
+// A move's pairs share this many times the effort that one constant gets.
+const share_of_windows = 16
+const share_of_tries = 4
 
 fn Move.add_pairs(self, free: [Int], edit found: Picks, edit goals: Goals, edit trials: Trials) {
-  var windows_left = pairs_share * @effort.max_windows, tries_left = pairs_share * @effort.max_tries
-  pairs = choose_pairs(self, free, tries_left, edit goals, edit trials)
-  if pairs.is_partial { found.gave_up = true }
-  for pair in pairs.list {
-    (windows, tries) = (min(windows_left, @effort.max_windows), min(tries_left, @effort.max_tries))
-    var candidates = Candidates.pair(goals, pair.a, pair.b, windows), unused_tries = tries
-    match @solve(edit candidates, edit unused_tries, edit goals, edit trials) {
-      :lands(pick) => found.picks.push(pick)
-      :refused(_, gave_up) => if gave_up { found.gave_up = true }
-    }
+  var windows_left = share_of_windows * @effort.max_windows
+  var tries_left = share_of_tries * @effort.max_tries
+  var pairs = choose_pairs(self, free, tries_left, edit goals, edit trials)
 
-    windows_left -= windows - candidates.windows_left
-    tries_left -= tries - unused_tries
+  // Each pair has one try at first, so that a few whose values keep failing can't use them all up.
+  for max_tries in [1, Int(@effort.max_tries)] {
+    for pair in pairs.list.take() {
+      (windows, tries) = (min(windows_left, @effort.max_windows), min(tries_left, max_tries))
+      if windows == 0 or tries == 0 {
+        found.gave_up = true
+        return
+      }
+
+      var candidates = Candidates.pair(goals, pair.a, pair.b, windows), unused_tries = tries
+      match @solve(edit candidates, edit unused_tries, edit goals, edit trials) {
+        :lands(pick) => found.picks.push(pick)
+        :refused(_, false) => {}
+        :refused(_, true) if candidates.windows_left > 0 => pairs.list.push(pair)
+        :refused(_, true) => found.gave_up = true
+      }
+
+      windows_left -= windows - candidates.windows_left
+      tries_left -= tries - unused_tries
+    }
   }
+
+  if pairs.is_partial or not pairs.list.is_empty() { found.gave_up = true }
 }
 
 // Whether each held edge would be at a Number.

@@ -192,3 +192,20 @@ test "the best of ten thousand pairs are found, and with enough effort that's su
     expect offer.others.map(shift => Int(shift.shape)) == List.filled_by(100, n => 99 + n)
   }
 }
+
+test "pairs whose values keep failing leave tries for the others" {
+  var script = Script.new(), x = fixed(0), y = fixed(0)
+  for n in 0..3 {
+    (across, down) = (script.constant("across{n}", 0), script.constant("down{n}", 0))
+    (x, y) = (x.plus(across.min(1)), y.plus(down.min(1)))
+  }
+
+  // Each of those works alone, and no two do.
+  script.draw("rest", 0, 0, fixed(1).minus(x).minus(y), 1)
+  (left, top) = (script.constant("left", 0), script.constant("top", 0))
+  for _ in 0..2 { script.draw("shadow", left, top, 1, 1) }
+  script.draw("dot", x.plus(left), y.plus(top), 1, 1)
+  var drag = Layout.new(script).grab_shape(3, :whole)
+  offers = drag.move_to(1, 1)
+  expect offers.edits.size == 7 and offers.gave_up
+}

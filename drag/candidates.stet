@@ -23,7 +23,7 @@ data Window { range: Range, given: Int?, order: (Int, Int, Int) }
 fn comes_before(a: Window, b: Window) -> Bool { a.order < b.order }
 
 // A value of the lead, and what that makes of the goals that both constants have a part in.
-data Given { value: Number, shared: List<Shared> }
+data Given { value: Number, shared: List<Shared>, is_vetted: Bool = false }
 
 // A position in the handles, and the goals that it has to meet by itself.
 data Party { handle: Int, constant: u32, start: Number, own: GoalSet }
@@ -37,11 +37,13 @@ fn party(goals: Goals, handle: Int, own: GoalSet) -> Party {
   }
 }
 
+// `last_given` is that of the last candidate.
 pub type Candidates {
   lead: Party,
   partner: Party? = none,
   pub readonly windows_left: Int,
   givens: List<Given> = [],
+  last_given: Int? = none,
   waiting: Heap<Window> = Heap(),
 }
 
@@ -132,6 +134,7 @@ pub fn Candidates.next(edit self, edit goals: Goals) -> Found {
     rest = goals.narrow(owner.handle, owner.own, shared, range) else continue
     if range.width() == 0 {
       value = Number(range.least)
+      @last_given = given
       if given is not none or @partner is none { return :values(@values(given, value)) }
       @give(goals, value)
     } else if rest.width() <= range.width() / 2 {
@@ -144,6 +147,22 @@ pub fn Candidates.next(edit self, edit goals: Goals) -> Found {
   }
 
   if @waiting.is_empty() { :no_more } else { :gave_up }
+}
+
+// Drops the candidates that have the same value of the lead as the last one had, if no value of the
+// partner could help. `is_hopeless` is given the lead's value and the partner's position. It's only
+// asked once for each value, and only if there's something to drop.
+pub fn Candidates.vet_lead(edit self, is_hopeless: fn(Assignment, u32) -> Bool) {
+  given = @last_given else return
+  if replace(edit @givens[given].is_vetted, true)
+      or not @waiting.unordered().any(window => window.given == given) {
+    return
+  }
+
+  lead = Assignment { constant: @lead.constant, value: @givens[given].value }
+  if is_hopeless(lead, @owner(given).constant) {
+    @waiting.retain(window => window.given != given, comes_before)
+  }
 }
 
 // Opens the partner's windows for one value of the lead.

@@ -1,6 +1,7 @@
 // Picks the values that put a corner or a whole shape at a point, and ranks each pick.
 //
 // As for an edge, a search proposes values and a replay decides.
+import ../machine/hopeless { is_hopeless }
 import ../machine/numbers { Number }
 import ../machine/scene { Assignment, Scene }
 import ./candidates { Candidates, Values }
@@ -137,7 +138,19 @@ fn Move.solve(
     verdict = @judge(values, edit trials)
     :refused(reason, _) = verdict else return verdict
     nearest = nearest else reason
+
+    // A partner that's under a `min` or a `max` may have endless values that meet its goals. They
+    // aren't worth trying if it's the lead that breaks the script.
+    if tries_left > 0 and reason is not :misses {
+      candidates.vet_lead((lead, partner) => @is_hopeless(lead, partner))
+    }
   }
+}
+
+fn Move.is_hopeless(self, lead: Assignment, partner: u32) -> Bool {
+  var constants = copy @scene.drawing.constants
+  constants[lead.constant] = lead.value
+  is_hopeless(@scene.script.value, constants, unknown: partner, @scene.drawing.labels)
 }
 
 fn Move.judge(self, values: Values, edit trials: Trials) -> Verdict {

@@ -209,3 +209,14 @@ test "pairs whose values keep failing leave tries for the others" {
   offers = drag.move_to(1, 1)
   expect offers.edits.size == 7 and offers.gave_up
 }
+
+test "a move doesn't give up on a constant that can't mend what the other breaks" {
+  var script = Script.new()
+  (x, floor) = (script.constant("x", 0), script.constant("floor", 5))
+  script.draw("dot", x, floor.max(20), 1, 1)
+  script.draw("rest", 0, 0, fixed(30).minus(x), floor.max(0))
+  script.when(x.less_than(10), (edit s) => s.draw("badge", 0, 0, 1, 1))
+  layout = Layout.new(script)
+  expect shape_offers(layout, 0, :whole, 40, 20) == ["x: faults", "floor: no_value"]
+  expect shape_offers(layout, 0, :whole, 15, 20) == ["x: changes_shape_count", "floor: no_value"]
+}

@@ -1,0 +1,34 @@
+import random
+import ../tests/generate { random_program }
+import ../tests/model { labels_of }
+import ../tests/trades { trading_program }
+import ../tests/wild { wild_program, wild_value }
+import ./run { run }
+
+test "no value of the unknown constant saves a script that's hopeless" (seed: Int) {
+  var rng = random.new(seed)
+  program = match each(0..3) {
+    0 => random_program(edit rng)
+    1 => wild_program(edit rng)
+    else => trading_program(edit rng)
+  }
+
+  before = model.draw(program.body, program.constants) else return
+  script = program.script()
+  labels =
+    run(script, program.constants.map(value => Number(value))).shapes.map(shape => shape.label)
+  for _ in 0..10 {
+    var constants = copy program.constants
+    (changed, unknown) = (rng.below(constants.size), rng.below(constants.size))
+    constants[changed] = wild_value(constants[changed], edit rng)
+    if not is_hopeless(script, constants.map(value => Number(value)), u32(unknown), labels) {
+      continue
+    }
+
+    for _ in 0..10 {
+      after = model.draw(program.body, constants)
+      expect after.map(drawn => labels_of(drawn.shapes)) != labels_of(before.shapes)
+      constants[unknown] = wild_value(program.constants[unknown], edit rng)
+    }
+  }
+}

@@ -65,10 +65,16 @@ fn Move.add_pairs(self, free: [Int], edit found: Picks, edit goals: Goals, edit 
   var tries_left = share_of_tries * @effort.max_tries
   var pairs = choose_pairs(self, free, tries_left, edit goals, edit trials)
 
-  // Each pair has one try at first, so that a few whose values keep failing can't use them all up.
-  for max_tries in [1, Int(@effort.max_tries)] {
+  // Each pair has a short turn first, so that a few hard ones can't starve the rest. Those that
+  // need more then start again.
+  short_turn = Effort {
+    max_windows: Size(min(windows_left.ceil_div(4 * max(pairs.list.size, 1)), @effort.max_windows)),
+    max_tries: 1,
+  }
+
+  for turn in [short_turn, @effort] {
     for pair in pairs.list.take() {
-      (windows, tries) = (min(windows_left, @effort.max_windows), min(tries_left, max_tries))
+      (windows, tries) = (min(windows_left, turn.max_windows), min(tries_left, turn.max_tries))
       if windows == 0 or tries == 0 {
         found.gave_up = true
         return
@@ -77,9 +83,7 @@ fn Move.add_pairs(self, free: [Int], edit found: Picks, edit goals: Goals, edit 
       var candidates = Candidates.pair(goals, pair.a, pair.b, windows), unused_tries = tries
       match @solve(edit candidates, edit unused_tries, edit goals, edit trials) {
         :lands(pick) => found.picks.push(pick)
-        :refused(_, false) => {}
-        :refused(_, true) if candidates.windows_left > 0 => pairs.list.push(pair)
-        :refused(_, true) => found.gave_up = true
+        :refused(_, gave_up) => if gave_up { pairs.list.push(pair) }
       }
 
       windows_left -= windows - candidates.windows_left

@@ -220,3 +220,15 @@ test "a move doesn't give up on a constant that can't mend what the other breaks
   expect shape_offers(layout, 0, :whole, 40, 20) == ["x: faults", "floor: no_value"]
   expect shape_offers(layout, 0, :whole, 15, 20) == ["x: changes_shape_count", "floor: no_value"]
 }
+
+test "pairs that the search can't settle leave windows for the others" {
+  var script = Script.new()
+  margin = script.constant("margin", 0)
+  var y = margin
+  for n in 0..20 { y = y.plus(script.constant("even{n}", 0).times(2).mod(10)) }
+  drop = script.constant("drop", 0)
+  script.draw("shadow", 0, drop, 1, 1)
+  script.draw("dot", margin, y.plus(drop), 1, 1)
+  offers = shape_offers(Layout.new(script), 1, :whole, 2, 5)
+  expect offers.first() == "margin=2 drop=3 [0]" and offers.last() == "gave up"
+}

@@ -7,7 +7,7 @@ import dragscript { Effort, Layout, ShapeEdit }
 import random
 import ../sheet/sheet { Style, parts, proof_sheet, shape_gesture }
 
-const drags = 120
+const drags = 240
 const moves = 120
 
 data Tally {
@@ -22,7 +22,7 @@ data Tally {
 }
 
 fn sit(style: Style, compares: Bool) -> List<Tally> {
-  var layout = Layout.new(proof_sheet(style))
+  layout = Layout.new(proof_sheet(style))
   var rng = random.new(7)
   var tallies = List.filled(parts.size, Tally {})
   for n in 0..drags {
@@ -54,7 +54,9 @@ fn sit(style: Style, compares: Bool) -> List<Tally> {
       if offers.edits.first() is some(offer) { best = offer }
     }
 
-    if best is some(offer) { layout.apply_shape_edit(offer) }
+    // Each drag begins with the same sheet, so that one build's edits can't change its later work.
+    var applied = copy layout
+    if best is some(offer) { applied.apply_shape_edit(offer) }
   }
 
   tallies

@@ -1,5 +1,5 @@
-// Drags an edge in the largest loop that a script may have by default. The edge's trace is a
-// million steps deep, so this also shows that nothing recurses along it.
+// Drags an edge and a whole shape in the largest loop that a script may have by default. The edge's
+// trace is a million steps deep, so this also shows that nothing recurses along it.
 import dragscript { Layout, Script }
 
 const count = 1_000_000
@@ -8,8 +8,9 @@ fn main() {
   var script = Script.new()
   x = script.variable(script.constant("start", 0))
   gap = script.constant("gap", 4)
+  top = script.constant("top", 0)
   script.repeat(count, (edit row, _) => {
-    row.draw("bar", x, 0, 0, 10)
+    row.draw("bar", x, top, 0, 10)
     row.assign(x, x.get().plus(gap))
   })
 
@@ -21,4 +22,13 @@ fn main() {
 
   layout.apply(offers.edits[0])
   if layout.shapes()[count - 1].left != target { panic("the edge isn't where it was put") }
+
+  var whole = layout.grab_shape(count - 1, :whole)
+  moved = whole.move_to(target + 7, 3)
+  pairs =
+    moved.edits.map(each => (each.first.constant, each.first.to, each.second?.to, each.others.size))
+  if pairs != [("start", 7, 3, count - 1)] or moved.gave_up { panic("wrong pairs") }
+
+  layout.apply_shape_edit(moved.edits[0])
+  if layout.shapes()[count - 1].top != 3 { panic("the shape isn't where it was put") }
 }

@@ -177,6 +177,14 @@ pub fn Layout.grab_shape(
   max_edits: Size = 8,
   effort: Effort = Effort {},
 ) -> ShapeDrag fails Problem {
+  claim fails == not 0 <= shape < @shapes().size
+  claim if succeeds {
+    result.grip.shape == shape and result.grip.hold == hold and result.grip.from == @shapes()[shape]
+  }
+
+  claim if succeeds { result.max_edits == max_edits and result.effort == effort }
+  claim if succeeds { @is_held_by(result) and result.replays_agree() }
+
   from = @scene.drawing.shapes.get(shape) else fail Problem.no_such_shape(shape)
   held = ShapeGrip { shape: u32(shape), hold, from }
   shape_drag.start(@scene, @trace.value, @constants, held, max_edits, effort)
@@ -185,6 +193,11 @@ pub fn Layout.grab_shape(
 // Whether a drag began in this layout, or in one with the same script, values and locks.
 pub spec fn Layout.is_grabbed_by(self, held: Drag) -> Bool {
   drag.began_in(held, @scene, @constants)
+}
+
+// The same, for a drag of a corner or a whole shape.
+pub spec fn Layout.is_held_by(self, held: ShapeDrag) -> Bool {
+  shape_drag.began_in(held, @scene, @constants)
 }
 
 // Returns the shapes as an edit says that they'll be, for drawing during a drag. Nothing is run.

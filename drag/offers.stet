@@ -31,10 +31,14 @@ pub spec fn are_true_shifts(
 // it also `describes` a change, then `others.size` is the number of other shapes that are
 // disturbed.
 pub spec fn Edit.lists_only_changes(self, before: [Shape]) -> Bool {
-  every j, shift in @others {
-    shift.shape != @dragged.shape
+  are_all_changes(@dragged, @others, before)
+}
+
+pub spec fn are_all_changes(dragged: Shift, others: [Shift], before: [Shape]) -> Bool {
+  every j, shift in others {
+    shift.shape != dragged.shape
       and before.get(shift.shape) != shift.to
-      and every i in 0..j { @others[i].shape < shift.shape }
+      and every i in 0..j { others[i].shape < shift.shape }
   }
 }
 

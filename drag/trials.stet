@@ -23,6 +23,12 @@ pub type Trials {
 pub fn Trials.new() -> Trials { Trials {} }
 
 pub fn Trials.outcome(edit self, scene: Scene, values: Values) -> Outcome {
+  claim if @replay.has_agreed(scene) {
+    rerun = scene.rerun(values.first.constant, values.first.value, values.second)
+    (old self).replay.has_agreed(scene)
+      and result.agrees_with(rerun, @replay.patch(scene.drawing.value))
+  }
+
   Values { first, second } = values
   key = (first.constant, second?.constant)
   if not @plans.has(key) {

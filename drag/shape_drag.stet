@@ -130,10 +130,8 @@ fn edits_of(
   var edits = List<ShapeEdit>()
   var listing = Listing.new(move.scene.drawing.shapes, except: move.grip.shape)
   for done, pick in picks {
-    invariant listing.before == move.scene.drawing.shapes and listing.except == move.grip.shape
     invariant edits.size == done and listing.whole.size == done
     invariant every k, offer in edits { makes(offer, picks[k].values, constants) }
-    invariant every offer in edits { is_offer(offer, move.grip, move.x, move.y, constants) }
     invariant if trials.replay.has_agreed(move.scene) {
       every k, offer in edits {
         draws(picks[k].values, offer.dragged, listing.whole[k], move.scene)
@@ -147,7 +145,6 @@ fn edits_of(
   spec (found, whole) = (edits, lists)
   for i, edit offer in edits {
     invariant every k in 0..i { edits[k] == ShapeEdit { ..found[k], others: whole[k] } }
-    invariant every k in i..edits.size { edits[k] == found[k] and lists[k] == whole[k] }
 
     offer.others = lists[i].take()
   }

@@ -1,5 +1,5 @@
 // Has several designers work on one layout at once, and compares it with the model after each step.
-import dragscript { Drag, Edge, Edit, Layout, Shift }
+import dragscript { Drag, Edge, Edit, Hold, Layout, ShapeDrag, ShapeEdit, Shift }
 import random { Rng }
 import ./generate { random_program }
 import ./helpers { all_drawn, as_drawn }
@@ -13,6 +13,8 @@ data Sitting {
   locked: List<Bool>,
   drags: List<Drag> = [],
   edits: List<Edit> = [],
+  shape_drags: List<ShapeDrag> = [],
+  shape_edits: List<ShapeEdit> = [],
 }
 
 // Returns none if the constant is locked, or the program would fault.
@@ -32,20 +34,61 @@ fn Sitting.set(edit self, constant: Int, value: Int) {
   }
 }
 
-fn Sitting.apply(edit self, offer: Edit) {
-  constant = offer.constant.to_int() else panic("the model's constants are numbered")
-  var promised = all_drawn(@layout), fits = true
-  for shift in offer.others + [offer.dragged] {
-    fits = fits and shift.shape < promised.size
-    if fits { promised[shift.shape] = as_drawn(@layout, shift.to) }
+// Returns the shapes after some shifts, unless one is of a missing shape or changes a label.
+fn Sitting.promised(self, shifts: [Shift]) -> List<Drawn>? {
+  var shapes = all_drawn(@layout)
+  for shift in shifts {
+    if shift.shape >= shapes.size { return none }
+    shapes[shift.shape] = as_drawn(@layout, shift.to)
   }
 
-  keeps_labels = labels_of(promised) == labels_of(all_drawn(@layout))
-  if fits and keeps_labels and @shapes_with(constant, offer.to) == promised {
+  if labels_of(shapes) == labels_of(all_drawn(@layout)) { shapes } else { none }
+}
+
+fn Sitting.apply(edit self, offer: Edit) {
+  constant = offer.constant.to_int() else panic("the model's constants are numbered")
+  if @promised(offer.others + [offer.dragged]) is some(shapes)
+      and @shapes_with(constant, offer.to) == shapes {
     @layout.apply(offer)
     @program.constants[constant] = offer.to
   } else {
     expect @layout.apply(offer) fails _
+  }
+}
+
+fn Sitting.apply_shape_edit(edit self, offer: ShapeEdit) {
+  var constants = copy @program.constants, is_locked = false
+  for change in offer.changes() {
+    constant = change.constant.to_int() else panic("the model's constants are numbered")
+    constants[constant] = change.to
+    is_locked = is_locked or @locked[constant]
+  }
+
+  if not is_locked
+      and @promised(offer.others + [offer.dragged]) is some(shapes)
+      and model.draw(@program.body, constants)?.shapes == shapes {
+    @layout.apply_shape_edit(offer)
+    @program.constants = constants
+  } else {
+    expect @layout.apply_shape_edit(offer) fails _
+  }
+}
+
+// A step by one of the designers who drag corners and whole shapes.
+fn Sitting.shape_step(edit self, edit rng: Rng) {
+  match rng.below(5) {
+    0 | 1 if not @shape_drags.is_empty() => {
+      edit drag = @shape_drags[rng.below(@shape_drags.size)]
+      x = drag.grip.from.at(drag.grip.hold.across) + rng.between(-3, 3)
+      y = drag.grip.from.at(drag.grip.hold.down) + rng.between(-3, 3)
+      @shape_edits.append(drag.move_to(x, y).edits)
+    }
+    2 | 3 if not @shape_edits.is_empty() => {
+      @apply_shape_edit(@shape_edits.swap_remove(rng.below(@shape_edits.size)))
+    }
+    else => @shape_drags.push(
+      @layout.grab_shape(rng.below(@layout.shapes().size), Hold.all[rng.below(5)])
+    )
   }
 }
 
@@ -86,6 +129,7 @@ test "a layout draws its constants after any steps, and takes just the edits tha
   var sitting = Sitting { layout, program, locked: program.constants.map(_ => false) }
   for _ in 0..25 {
     sitting.step(edit rng)
+    if rng.chance(0.5) { sitting.shape_step(edit rng) }
     expect sitting.layout.constants.map(each => each.value) == sitting.program.constants
     expect sitting.layout.constants.map(each => each.is_locked) == sitting.locked
     expect model.draw(program.body, sitting.program.constants)?.shapes == all_drawn(sitting.layout)

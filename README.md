@@ -3,6 +3,7 @@
 Layout scripts that you can drag. You build a script by calls, and the machine runs it and traces
 every number back to the script's constants. When a designer moves a shape's edge, it returns the
 edits of a constant that put the edge exactly there, each with the other shapes that it would shift.
+A corner or a whole shape can be dragged too, by one constant or two.
 
 Add it to a program with `stet add PATH/TO/THIS/FOLDER art/dragscript`.
 
@@ -81,7 +82,7 @@ or its loops make more passes than `Script.new(max_passes)` allows. The default 
 | `preview(edit)` | Returns the shapes as they'd be, without running anything. |
 | `apply(edit)` | Makes the edit. It fails if the layout has changed so that the edit is no longer true, or if the edit would change a label. |
 
-An edit changes one constant. `edits` can be empty, as when every constant moves the edge two pixels
+An edge's edit changes one constant. `edits` can be empty, as when every constant moves the edge two pixels
 at a time. Nothing is rounded, so keep showing the last preview until the pointer reaches a position
 that has an edit.
 
@@ -113,6 +114,59 @@ The search handles any mix of the operations, and constants that are used many t
 settle every question, such as whether `2x mod 10` is ever 3, so `Effort` limits its work on each
 constant. A refusal has `gave_up` set if that ran out. That's common for a constant such as a grid's
 number of columns, which both divides and multiplies.
+
+## Corners and whole shapes
+```stet
+// A photo is drawn at `x`, `y`, `w` and `h`, which are 20, 30, 100 and 50.
+var drag = layout.grab_shape(0, :bottom_right, max_edits: 2)
+offers = drag.move_to(130, 90)
+for offer in offers.edits {
+  Console.print(offer.changes().map(each => "{each.constant} = {each.to}").join(" with "))
+}
+
+if offers.edits.first() is some(best) { layout.apply_shape_edit(best) }
+```
+```text
+w = 110 with h = 60
+x = 30 with h = 60
+```
+
+| Call | What it does |
+|-|-|
+| `grab_shape(shape, hold, max_edits, effort)` | Starts a `ShapeDrag`. The `Hold` is `whole`, `top_left`, `top_right`, `bottom_left` or `bottom_right`. |
+| `drag.move_to(x, y)` | Returns the best `edits`, up to `max_edits` (eight by default), with `refusals` and `gave_up`. |
+| `preview_shape_edit(edit)` | Is like `preview`. |
+| `apply_shape_edit(edit)` | Is like `apply`. It makes all of the edit's changes, or none. |
+
+A corner holds the two edges that meet there, and the other two may move. A whole shape holds all
+four, so its top left corner goes to the point and its size stays.
+
+A `ShapeEdit` changes its `first` constant and perhaps a `second`, in the order declared, and
+`changes()` lists them. Both are unlocked, and come from the held edges' traces. A pair is judged
+only with both changes made, and is left out if either constant would do alone.
+
+**A pair is only searched if some held edge that has to move has one of the two in its trace, and
+not the other. Three constants are never searched.** So a shape at `a + b`, `a - b` can only be moved
+along a diagonal, and a move that finds nothing there doesn't say that it gave up. Nor does a move
+look down branches that the script didn't take, so each held edge has to reach its place by its trace.
+
+Edits rank by, in turn:
+1. fewer other shapes disturbed
+2. fewer of the dragged shape's edges moved
+3. one constant before two
+4. fewer of the other shapes' edges moved
+5. less total change
+6. the earlier first constant, and then the earlier second.
+
+A constant in a held edge's trace is refused if it wouldn't do alone, and is in none of the edits.
+The reasons are an edge's, and are about changing it alone. `no_value` means that no value was found
+that puts every held edge in place.
+
+`Effort` limits the work on each constant and on each pair. A move's pairs also share 16 times its
+`max_windows` and 4 times its `max_tries`, so by default up to 128 pairs are searched. Those whose
+constants disturb the least alone go first. If any of the effort runs out, the move sets `gave_up`,
+and returns the best that it found. On the three banners of a dozen constants in tests/banners.tests,
+that's 7 moves in 4,375.
 
 ## Speed
 A move reruns only the parts of the script that depend on each constant. Shapes that only slide
@@ -163,6 +217,36 @@ matters in one of its passes. Labels are only compared if a loop or a branch tha
 is run again, which takes under a nanosecond a shape. The whole script is rerun in a few rare cases,
 such as a change of a billion, or one loop gaining the shapes that another loses.
 
+### Corners and whole shapes
+bench/shapes/main.stet makes 40 drags of 120 moves in each part of the proof sheet, half of corners
+and half of whole shapes. These are for the sheet in which each banner follows the one above it, so
+that a shape may depend on nearly 300 constants.
+
+| Part | Median move | 99% are within | Slowest | Gave up | Same best edit | Same list |
+|-|-:|-:|-:|-:|-:|-:|
+| Centered and aligned boxes | 1.4 ms | 5 ms | 12 ms | 18% | 100% | 100% |
+| A split by percent | 0.1 ms | 2 ms | 18 ms | 2% | 100% | 99.8% |
+| Tiles that wrap | 1.4 ms | 6 ms | 11 ms | 21% | 99.8% | 99.6% |
+| Grids | 5 ms | 15 ms | 25 ms | 31% | 93% | 89% |
+| The strip of items | 1.2 ms | 7 ms | 13 ms | 82% | 100% | 100% |
+| The wall of cards | 3 ms | 9 ms | 15 ms | 12% | 99.8% | 98.8% |
+
+A move says that it gave up whenever a pair is left unsearched, though it has usually found the best.
+The last two columns compare every tenth move with one that has 50 times the windows and 625 times
+the tries.
+
+On the four sheets whose banners have fixed places, each part's median move is under 1 ms, and 99%
+are within 3 ms. They give up on 7.5% of moves in the strip, 1% in the grids and almost none
+elsewhere. A card's first move takes up to 30 ms if the cards are uneven, and 90 ms if the wall has no
+branch.
+
+The wall falls behind a hand if it's one of those two kinds and the banners also follow one another.
+Uneven cards then take 20 ms a move, and the other parts take twice as long as above. With no branch,
+99% of the wall's moves are within 11 ms, but the slowest took 0.7 s.
+
+A shape that depends on 200 constants in 10,000 pairs takes 0.1 ms a move. With 10,000 constants it's
+1.5 ms, after a first move of a second.
+
 ## What's proved
 A *rerun* here is a direct run of the script's own code (machine/run.stet), with no compiler and no
 shortcut. Unless it says otherwise, each statement is about the calls that don't panic.
@@ -176,13 +260,17 @@ shortcut. Unless it says otherwise, each statement is about the calls that don't
   earlier values.
 - No call changes a locked constant, and only `unlock` takes a lock off.
 - `apply` and `set` change the one constant that they name. `lock` and `unlock` change the one lock.
-  A call that fails changes nothing.
+  `apply_shape_edit` makes each of its edit's changes, and no other. A call that fails changes
+  nothing.
 - `set` accepts any value of an unlocked constant with which the script runs.
 - `apply` accepts an edit of an unlocked constant just if a rerun draws the same labels in the same
   order, with each listed shape where the edit put it, and the rest as they were. That's checked on
   every call. `preview` returns those same shapes.
+- `apply_shape_edit` only accepts an edit if a rerun with all of its changes draws the same labels in
+  the same order, and just what the edit says. That's checked on every call. `preview_shape_edit`
+  returns those same shapes.
 
-### Drags
+### Drags of an edge
 - A constant that was locked when the edge was grabbed is never offered, and none is offered twice.
 - Each edit shows the dragged edge at the requested position. That's checked on every call.
 - Edits are in order of how many other shapes they list, then of how many of the dragged shape's
@@ -203,11 +291,26 @@ both hold:
 - With the default effort, a move never gives up on a constant whose formula is a straight line.
   That sums and multiples of a constant are seen to be one is only tested.
 
+### Drags of a corner or a whole shape
+These are checked on every call:
+- Each edit shows the held edges in place, and a whole shape at its old size.
+- Its constants were unlocked at the grab, and are in the order declared.
+- Edits are in order of how many other shapes they list.
+
+There are no more edits than the caller asked for. And if each replay agrees with a rerun:
+- A rerun with all of an offered edit's values draws the same labels in the same order, with the
+  corner or the shape exactly where it was put. So `apply_shape_edit` accepts the edit, if the layout
+  hasn't changed since the grab (proved.stet).
+- An edit lists exactly the other shapes that change, each once, and where they end up.
+
+That says nothing of which edits are found, which is only tested.
+
 ### Panics
-`preview`, `lock` and `unlock` can't panic. Nor can the search of a formula (drag/search.stet), which
-always ends.
+`preview`, `preview_shape_edit`, `lock` and `unlock` can't panic. Nor can an edge's search of a
+formula (drag/search.stet), which always ends.
 Nothing proves that for building, compiling, running, tracing or replaying a script, or for listing
-shifts. So `Layout.new`, `grab`, `move_to`, `apply`, `set` and `explain` are only tested for panics.
+shifts. So `Layout.new`, `set`, `explain` and each way to grab, move and apply are only tested for
+panics.
 
 The package panics on purpose if you use a variable outside its block, or a constant that the script
 doesn't have. Using another script's variable, or asking for the label of another layout's shape, is
@@ -218,16 +321,21 @@ the caller's mistake. It may panic, or it may silently give the wrong variable o
   and strides, and how a replay sees that a label has changed. The shortcuts' arithmetic is proved:
   how far a result moves when its operands do, how far a stride can go before its branch flips, and
   how many passes fit. That they're put together rightly is a `tested claim` in drag/replay.stet.
-  It's tried on random scripts, some of which trade one shape for another, and at each limit that
-  stops a shortcut (drag/replay.tests).
+  It's tried on random scripts, some of which trade one shape for another, with one constant changed
+  and with two. With one, it's also tried at each limit that stops a shortcut (drag/replay.tests).
 - **That the bounds are sound** (drag/band.tests and drag/formula.tests). The whole-number ranges of
   products and quotients are proved. The rest is in floats, or is combined with them.
 - **That a rerun does what the calls that built the script asked for.** It's compared with an
   interpreter that shares no code with the package (tests/agreement.tests). So are offered edits, and
   layouts that several designers change at once (tests/sittings.tests). That takes in long expressions
   that are used many times (tests/reuse.tests).
-- **That the search seldom gives up** on a formula that isn't a line, the reasons in refusals, and
-  what a move offers when the edge is already at the position. Every edit, refusal and fault is
+- **That a corner or a whole shape is offered each constant and searched pair that would do,** at the
+  least total change, unless the list is full of better edits or the move gave up. So are the rest of
+  the ranking, and which constants are refused. They're compared with trial and error in that
+  interpreter (tests/shape_agreement.tests). The refusals' reasons, and which pairs go first when
+  there are too many, are only tried on examples.
+- **That an edge's search seldom gives up** on a formula that isn't a line, the reasons in refusals,
+  and what a move offers when the edge is already at the position. Every edit, refusal and fault is
   compared with those of a plain version that has no shortcuts (tests/tuning.tests). The two share
   their arithmetic and their bounds.
 - **That the offers keep up.** A test limits how many of a proof sheet's shapes the replays compute,

@@ -1,7 +1,7 @@
 # Notes
 
 ## Open questions
-None.
+- Should a minimum raise a locked constant? The ticket says that a constant below its new minimum is raised, but rule 2 says that a locked one never changes. Here the call fails as `locked` and changes nothing, so unlock the constant first. A minimum at or below its value is accepted, and one can always be taken off.
 
 ## Rules that must always hold
 1. When I take an offered edit and rerun the script, the edge that I dragged is exactly where I put it.
@@ -14,6 +14,8 @@ None.
 8. When I take an offered edit and rerun the script, the corner or shape is exactly where I put it, and a shape that I moved whole keeps its size.
 9. An edit is made whole or not at all.
 10. If one constant or a searched pair would do for a corner or a whole shape, with no loop or branch going another way, I'm offered it, or a full list of better edits, or told that the search gave up.
+11. A constant is never below its minimum.
+12. I'm never offered an edit that would take a constant below the minimum that it had when I grabbed. So in rules 6 and 10, such a value wouldn't do.
 
 ## Other rules
 - Each constant gets at most one edit, which has the working value that's nearest to its present one. Of two that are equally near, the lower wins.
@@ -25,7 +27,10 @@ None.
 - A move to where a corner or a shape already is offers single constants at their present values, whatever the effort.
 - A constant that would do alone, but isn't among the best edits of a corner or a shape, is neither offered nor refused.
 - An edit that would make the script fault isn't offered, so a drag never turns a shape inside out. A size of zero is allowed.
-- A drag sees the constants and locks as they were at the grab, and `apply` sees them as they are now.
+- A drag sees the constants, locks and minimums as they were at the grab, and `apply` sees them as they are now.
+- A value below a minimum uses none of a drag's effort, and is never the reason for a refusal. A constant that would only do alone below its minimum can still be in a pair.
+- A new value for a constant is refused as `locked` before `below_minimum`, and as `below_minimum` before it's found not to fit, to fault or to be stale. A pair's changes are checked in order.
+- Lowering a minimum, or taking it off, leaves the constant's value as it is.
 - `apply` refuses, as stale, an edit that gives two different places for one shape, or whose rerun would change a label, even if the edit says so.
 - `apply_shape_edit` refuses the same edits, and one that gives a constant two different values.
 - A value that's refused for its labels uses one of the drag's `max_tries`, like any other that doesn't work.

@@ -12,7 +12,7 @@ import ./machine/expr
 import ./machine/numbers
 import ./machine/run
 import ./machine/scene { Scene }
-import ./machine/script { are_values_of, have_distinct_names }
+import ./machine/script { are_values_of, have_distinct_names, meets_minimum }
 import ./machine/shapes { have_same_labels }
 import ./machine/trace { Room, Trace }
 import ./machine/tracer { has_fixed_labels, is_true_along, trace_along }
@@ -52,6 +52,7 @@ pub type Problem =
   | no_such_shape(Int)
   | locked(Text)
   | stale_edit
+  | below_minimum(Text, Number)  // It has the constant, and its minimum.
 
 Problem is Shown {
   fn text(self) -> Text {
@@ -61,6 +62,7 @@ Problem is Shown {
       :no_such_shape(shape) => "there is no shape {shape}"
       :locked(name) => "{name} is locked"
       :stale_edit => "the layout has changed, and the edit would no longer do what it says"
+      :below_minimum(name, minimum) => "{name} can't be below its minimum of {minimum}"
     }
   }
 }
@@ -70,6 +72,9 @@ Problem is Shown {
 pub type Layout { pub readonly constants: List<Constant>, scene: Scene, trace: Frozen<Trace> }
   // A name stands for one constant.
   claim have_distinct_names(@constants)
+
+  // A constant is never below its minimum.
+  claim every constant in @constants { meets_minimum(constant.value, constant) }
 
   // The drawing is of the constants' present values.
   claim @constants.size == @scene.script.constants.size
@@ -90,6 +95,12 @@ pub type Layout { pub readonly constants: List<Constant>, scene: Scene, trace: F
   claim every pub method except [unlock] {
     @constants.size == old @constants.size
       and every i, before in old @constants { not before.is_locked or @constants[i].is_locked }
+  }
+
+  // Only `set_minimum` and `remove_minimum` change a minimum.
+  claim every pub method except [set_minimum, remove_minimum] {
+    @constants.size == old @constants.size
+      and every i, before in old @constants { @constants[i].minimum == before.minimum }
   }
 
   // Locked constants never change.
@@ -377,6 +388,56 @@ spec fn Layout.has_lock(self, before: Layout, name: Str, is_locked: Bool) -> Boo
     }
 }
 
+// Returns a constant's minimum, if it has one.
+pub fn Layout.minimum(self, name: Str) -> Number? fails Problem {
+  claim never panics
+  claim fails == not @constants.any(each => each.name == name)
+  claim every each in @constants {
+    if each.name == name { succeeds and result == each.minimum }
+  }
+
+  @constants[@position_of(name)].minimum
+}
+
+// Keeps a constant at or above a minimum, in place of any that it had. If it's below that now, it's
+// raised as `set` would raise it, so the call fails if it's locked or the script would fault.
+pub fn Layout.set_minimum(edit self, name: Str, minimum: Int) fails Problem | Fault {
+  claim if fails { identical(self, old self) }
+  claim if succeeds {
+    Number.of(minimum) is some(least) and @has_minimum(old self, name, least)
+  }
+
+  claim succeeds
+    == (Number.of(minimum) is not none and (old @constants).any(each => {
+      each.name == name and (each.value >= minimum or (old self).redrawn(name, minimum) succeeds)
+    }))
+
+  position = @position_of(name)
+  least = Number.of(minimum) else fail Fault.out_of_range
+  if @constants[position].value < least { @change(@redrawn(name, least)) }
+  @constants[position].minimum = least
+}
+
+// Takes off a constant's minimum, if it has one.
+pub fn Layout.remove_minimum(edit self, name: Str) fails Problem {
+  claim never panics
+  claim fails == not (old @constants).any(each => each.name == name)
+  claim @has_minimum(old self, name, none)
+
+  @constants[@position_of(name)].minimum = none
+}
+
+// Whether this is an earlier layout with one constant's minimum changed, its value raised as far as
+// that takes, and no other difference.
+spec fn Layout.has_minimum(self, before: Layout, name: Str, minimum: Number?) -> Bool {
+  identical(@scene.script, before.scene.script)
+    and @constants.size == before.constants.size
+    and every i, was in before.constants {
+      value = if minimum is some(least) and was.value < least { Int(least) } else { was.value }
+      @constants[i] == if was.name == name { Constant { ..was, value, minimum } } else { was }
+    }
+}
+
 // Gives a constant a new value, and reruns the script. Unlike a drag, this may add, remove or
 // swap shapes.
 pub fn Layout.set(edit self, name: Str, value: Int) fails Problem | Fault {
@@ -393,11 +454,13 @@ pub fn Layout.set(edit self, name: Str, value: Int) fails Problem | Fault {
 
 // Returns what the script would draw if one constant were changed.
 fn Layout.redrawn(self, name: Str, value: Int) -> Scene fails Problem | Fault {
-  // It's only refused if the constant is missing or locked, or the script would fault.
+  // It's only refused if the constant is missing or locked, the value is below its minimum, or the
+  // script would fault.
   claim every i, constant in @constants {
     if constant.name == name and not constant.is_locked and Number.of(value) is some(number) {
       fails
-        == (run.run(@scene.script.value, @scene.drawing.constants.with_item_at(i, number)) fails _)
+        == (not meets_minimum(value, constant)
+          or run.run(@scene.script.value, @scene.drawing.constants.with_item_at(i, number)) fails _)
     }
   }
 
@@ -423,6 +486,10 @@ fn Layout.redrawn_by(self, offer: ShapeEdit) -> Scene fails Problem | Fault {
 fn Layout.assign(self, edit values: [Number], name: Str, value: Int) fails Problem | Fault {
   position = @position_of(name)
   if @constants[position].is_locked { fail Problem.locked(name) }
+  if @constants[position].minimum is some(minimum) and value < minimum {
+    fail Problem.below_minimum(name, minimum)
+  }
+
   values[position] = Number.of(value) else fail Fault.out_of_range
 }
 
@@ -432,6 +499,7 @@ fn Layout.change(edit self, take scene: Scene) {
 
   proved require identical(scene.script, @scene.script)
   proved require values.size == @constants.size
+  proved require every i, constant in @constants { meets_minimum(values[i], constant) }
 
   is_same_path = scene.drawing.path == @scene.drawing.path
   for i, edit constant in @constants { constant.value = scene.drawing.constants[i] }

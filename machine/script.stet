@@ -3,8 +3,12 @@ import ./code { Instruction, Loop, Position }
 import ./expr { Condition, Digest, Expr, Operand, Part, Step, Variable }
 import ./numbers { Number }
 
-// A named number that a drag may rewrite, unless it's locked.
-pub data Constant { name: Text, value: Int, is_locked: Bool }
+// A named number that a drag may rewrite, unless it's locked. Only a layout gives it a minimum.
+pub data Constant { name: Text, value: Int, is_locked: Bool, minimum: Number? = none }
+
+pub spec fn meets_minimum(value: Int, constant: Constant) -> Bool {
+  if constant.minimum is some(minimum) { value >= minimum }
+}
 
 pub spec fn have_distinct_names(constants: [Constant]) -> Bool {
   every j in 0..constants.size {
@@ -38,6 +42,7 @@ pub type Script {
   internal deepest_stack: Size = 0,
   internal max_passes: Size,
 }
+  claim every constant in @constants { constant.minimum is none }
 
 // `max_passes` limits the passes that a run makes through all of its loops together. Without it, a
 // drag that tried a huge count would never come back.

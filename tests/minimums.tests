@@ -1,0 +1,97 @@
+import dragscript { Fault, Layout, Number, Problem, Script, fixed }
+import ./helpers { captioned_photo, picture }
+
+// Shape 3 is the last tile, whose left edge is at 140.
+fn tiles() -> Layout {
+  var script = Script.new()
+  (margin, gap) = (script.constant("margin", 20), script.constant("gap", 10))
+  script.draw("logo", margin, 0, 80, 80)
+  script.repeat(3, (edit row, i) => {
+    row.draw("tile", margin.plus(gap.plus(50).times(i)), 100, 50, 50)
+  })
+
+  Layout.new(script)
+}
+
+fn values(layout: Layout) -> List<Int> { layout.constants.map(constant => constant.value) }
+
+test "a minimum raises a constant, which stays there, and leaves a copy as it was" {
+  var layout = tiles()
+  before = copy layout
+  layout.set_minimum("gap", 16)
+  expect values(layout) == [20, 16] and layout.shapes()[3].left == 152
+  expect layout.minimum("gap") == 16 and layout.minimum("margin") is none
+
+  layout.set_minimum("gap", 0)
+  expect values(layout) == [20, 16] and layout.minimum("gap") == 0
+  expect values(before) == [20, 10] and before.minimum("gap") is none
+
+  layout.remove_minimum("gap")
+  expect values(layout) == [20, 16] and layout.minimum("gap") is none
+  layout.set("gap", -1)
+}
+
+test "a minimum needs a constant, and has to fit in a number" {
+  var layout = tiles()
+  layout.set_minimum("gap", -2_147_483_648)
+  expect layout.set_minimum("gutter", 0) fails Problem.no_such_constant("gutter")
+  expect layout.remove_minimum("gutter") fails Problem.no_such_constant("gutter")
+  expect layout.minimum("gutter") fails Problem.no_such_constant("gutter")
+  expect layout.set_minimum("gap", each(2_147_483_648, -2_147_483_649)) fails Fault.out_of_range
+  expect values(layout) == [20, 10] and layout.minimum("gap") == -2_147_483_648
+}
+
+test "a minimum may add shapes, and changes nothing if the script would fault" {
+  var script = Script.new()
+  count = script.constant("count", 2)
+  script.repeat(count, (edit row, i) => row.draw("dot", i.times(20), 0, 10, 10))
+  script.draw("bar", 0, 20, fixed(100).minus(count.times(20)), 5)
+  var layout = Layout.new(script)
+  before = picture(layout)
+  expect layout.set_minimum("count", 6) fails Fault.negative_size(6)
+  expect values(layout) == [2] and layout.minimum("count") is none and picture(layout) == before
+
+  layout.set_minimum("count", 4)
+  expect picture(layout)
+    == ["dot 0,0 10x10", "dot 20,0 10x10", "dot 40,0 10x10", "dot 60,0 10x10", "bar 0,20 20x5"]
+}
+
+test "a locked constant takes any minimum that wouldn't raise it" {
+  var layout = tiles()
+  layout.lock("gap")
+  layout.set_minimum("gap", 10)
+  expect layout.set_minimum("gap", 11) fails Problem.locked("gap")
+  expect layout.set("gap", 9) fails Problem.locked("gap")
+  expect values(layout) == [20, 10] and layout.minimum("gap") == 10
+
+  layout.remove_minimum("gap")
+  expect layout.minimum("gap") is none and layout.constants[1].is_locked
+}
+
+test "a minimum that's given after the grab stops the edit from being applied, but not offered" {
+  var layout = tiles(), drag = layout.grab(3, :left)
+  layout.set_minimum("gap", 5)
+  offer = drag.move_to(124).edits[0]
+  expect offer.constant == "gap" and offer.to == 2
+  expect layout.apply(offer) fails Problem.below_minimum("gap", 5)
+  expect layout.set("gap", each(4, Int.min_value())) fails Problem.below_minimum("gap", 5)
+  expect values(layout) == [20, 10] and layout.shapes() == tiles().shapes()
+
+  layout.set("gap", 5)
+  expect values(layout) == [20, 5]
+}
+
+test "if either of a pair is now below its minimum, neither changes" {
+  var layout = captioned_photo(), drag = layout.grab_shape(0, :bottom_right)
+  (name, minimum) = each(("w", Number(95)), ("h", Number(41)))
+  layout.set_minimum(name, minimum)
+  offer = drag.move_to(110, 70).edits[0]
+  expect layout.apply_shape_edit(offer) fails Problem.below_minimum(name, minimum)
+  expect values(layout) == [20, 30, 100, 50] and layout.shapes() == captioned_photo().shapes()
+
+  layout.remove_minimum(name)
+  layout.apply_shape_edit(offer)
+  expect values(layout) == [20, 30, 90, 40]
+}
+
+expect "{Problem.below_minimum("gap", 5)}" == "gap can't be below its minimum of 5"

@@ -201,7 +201,7 @@ pub fn Layout.grab_shape(
   shape_drag.start(@scene, @trace.value, @constants, held, max_edits, effort)
 }
 
-// Whether a drag began in this layout, or in one with the same script, values and locks.
+// Whether a drag began in this layout, or in one with the same script, values, locks and minimums.
 pub spec fn Layout.is_grabbed_by(self, held: Drag) -> Bool {
   drag.began_in(held, @scene, @constants)
 }

@@ -3,7 +3,7 @@
 //
 // The windows form trees, in which a window's children are its halves. There's one on each side of
 // the constant's value, and one for each window that has been narrowed.
-import ../machine/numbers { Number, largest, smallest }
+import ../machine/numbers { Number, largest }
 import ./band { Band, Range }
 import ./formula { Formula, Terms }
 
@@ -20,16 +20,19 @@ type Known = unknown | faults | flat(Number, Number) | sloped(u32)
 // `halves` is the place of the lower half, which the upper follows.
 data Entry { known: Known = :unknown, halves: Place = nowhere }
 
-// `start` is the constant's value, and `windows` has each place's window.
+// `start` is the constant's value, and `least` is the least that it may have. `windows` has each
+// place's window.
 pub type Bands {
   pub readonly start: Number,
+  pub readonly least: Number,
   pub readonly windows: ProofOnly<List<Range>>,
   entries: List<Entry>,
   sloped: List<Band> = [],
   narrowed: Map<(Number, Number), Place> = Map(),
 }
+  claim @least <= @start
   claim @windows.size == @entries.size and 2 <= @entries.size <= max_entries + 1
-  claim @windows[below] == Range { least: smallest, most: @start - 1 }
+  claim @windows[below] == Range { least: @least, most: @start - 1 }
   claim @windows[above] == Range { least: @start, most: largest }
   claim every ends, place in @narrowed {
     @windows.get(place) == Range { least: ends.0, most: ends.1 }
@@ -45,7 +48,7 @@ pub type Bands {
     if entry.known is :sloped(at) { at < @sloped.size }
   }
   claim every pub method {
-    @start == old @start and (old @windows).is_prefix_of(@windows)
+    @start == old @start and @least == old @least and (old @windows).is_prefix_of(@windows)
   }
 
 pub spec fn lower_half(window: Range) -> Range { Range { ..window, most: middle_of(window) } }
@@ -82,14 +85,15 @@ const max_entries = 1 << 16
 // A narrowed window may not come up again, so it's only kept for a formula of this many steps.
 const worth_keeping = 8
 
-pub fn Bands.new(start: Number) -> Bands {
-  claim result.start == start and every formula: Formula { result.are_right_for(formula) }
+pub fn Bands.new(start: Number, least: Number) -> Bands {
+  require least <= start
+  claim result.start == start and result.least == least
+  claim every formula: Formula { result.are_right_for(formula) }
 
   Bands {
     start,
-    windows: proof_only(
-      [Range { least: smallest, most: start - 1 }, Range { least: start, most: largest }]
-    ),
+    least,
+    windows: proof_only([Range { least, most: start - 1 }, Range { least: start, most: largest }]),
     entries: [Entry {}, Entry {}],
   }
 }
@@ -179,7 +183,7 @@ fn Bands.learn(edit self, formula: Formula, window: Range, place: Place, edit te
     and window.is_window()
     and @entries[place].known is :unknown
   claim @entries[place].known is not :unknown
-  claim @start == old @start and @windows == old @windows
+  claim @start == old @start and @least == old @least and @windows == old @windows
   claim if terms.have_been_sound() {
     (old terms).have_been_sound()
       and if (old self).are_right_for(formula) { @are_right_for(formula) }

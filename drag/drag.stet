@@ -1,7 +1,7 @@
 // Follows one edge as a designer moves it.
 import ../machine/numbers { Number }
 import ../machine/scene { Scene }
-import ../machine/script { Constant, are_values_of, have_distinct_names }
+import ../machine/script { Constant, are_values_of, have_distinct_names, least_of, meets_minimum }
 import ../machine/shapes { Shift, have_same_labels }
 import ../machine/trace { Trace }
 import ../machine/tracer { has_fixed_labels, is_true_along }
@@ -46,7 +46,7 @@ pub type Drag {
       and @handles == old @handles
   }
 
-// Whether the drag began in a layout with this scene, and these values and locks.
+// Whether the drag began in a layout with this scene, and these values, locks and minimums.
 pub spec fn began_in(drag: Drag, scene: Scene, constants: [Constant]) -> Bool {
   identical(drag.setting.scene, scene) and drag.constants == constants
 }
@@ -90,7 +90,8 @@ pub fn start(
     invariant are_solvers_for(solvers, handles, constants) and are_right_for(solvers, setting)
 
     handles.push(constants[formula.constant])
-    solvers.push(Solver.new(formula, setting))
+    least = least_of(constants[formula.constant])
+    solvers.push(Solver.new(formula, least, setting))
   }
 
   listing = Listing.new(drawing.shapes, except: grip.shape)
@@ -116,6 +117,11 @@ pub fn Drag.move_to(edit self, position: Int) -> Offers {
     @constants.any(
       each => each.name == offer.constant and each.value == offer.from and not each.is_locked
     )
+  }
+
+  // No edit takes a constant below the minimum that it had at the grab.
+  claim every offer in result.edits {
+    every each in @constants { each.name != offer.constant or meets_minimum(offer.to, each) }
   }
 
   claim every j in 0..result.edits.size {
@@ -145,6 +151,7 @@ pub fn Drag.move_to(edit self, position: Int) -> Offers {
     every place, constant in @constants {
       every value: Number {
         if not constant.is_locked
+            and meets_minimum(value, constant)
             and @setting.scene.keeps_path(place, value)
             and @setting.scene.rerun(place, value) is some(after)
             and after.get(@grip.shape) is some(dragged)
@@ -243,13 +250,20 @@ spec fn is_answered(
   position: Int,
 ) -> Bool {
   edits.any(
-    offer => offer.constant == handle.name and is_nearest(offer.to, formula, setting, position)
+    offer => offer.constant == handle.name
+      and is_nearest(offer.to, handle, formula, setting, position)
   ) or refusals.any(refusal => is_fair(refusal, handle, formula, setting, position))
 }
 
-spec fn is_nearest(value: Int, formula: Formula, setting: Setting, position: Int) -> Bool {
+spec fn is_nearest(
+  value: Int,
+  handle: Constant,
+  formula: Formula,
+  setting: Setting,
+  position: Int,
+) -> Bool {
   Number.of(value) is some(number)
-    and Verdict.lands(number).misses_nothing(formula, setting, position)
+    and Verdict.lands(number).misses_nothing(formula, least_of(handle), setting, position)
 }
 
 spec fn is_fair(
@@ -263,7 +277,8 @@ spec fn is_fair(
     and if handle.is_locked {
       refusal.reason is :locked
     } else {
-      Verdict.refused(refusal.reason, refusal.gave_up).misses_nothing(formula, setting, position)
+      Verdict.refused(refusal.reason, refusal.gave_up)
+        .misses_nothing(formula, least_of(handle), setting, position)
     }
 }
 
@@ -281,10 +296,11 @@ fn answer(
 ) -> Answer {
   proved require listing.before == setting.scene.drawing.shapes
   proved require listing.except == grip.shape and setting.grip == grip
+  proved require solver.least() == least_of(constant)
   claim if workspace.has_sound_bands() { (old workspace).has_sound_bands() }
   claim if workspace.is_trusted(setting) and (old solver).is_right_for(setting) {
     solver.is_right_for(setting) and match result {
-      :offered(offer) => is_nearest(offer.to, solver.formula, setting, position)
+      :offered(offer) => is_nearest(offer.to, constant, solver.formula, setting, position)
       :refused(refusal) => is_fair(refusal, constant, solver.formula, setting, position)
     }
   }
@@ -299,11 +315,12 @@ fn answer(
   }
 
   claim listing.before == old listing.before and listing.except == old listing.except
-  claim solver.formula == old solver.formula
+  claim solver.formula == old solver.formula and solver.least() == (old solver).least()
   claim if result is :offered(offer) {
     not constant.is_locked
       and offer.constant == constant.name
       and offer.from == constant.value
+      and meets_minimum(offer.to, constant)
       and offer.dragged.shape == grip.shape
       and offer.dragged.to.at(grip.edge) == position
   }

@@ -4,7 +4,7 @@
 // of its edges. A whole shape has its left, its top, its width and its height. That asks the same
 // as its four edges do, but a size has a shorter formula than a far edge, and its target never
 // moves.
-import ../machine/numbers { Number }
+import ../machine/numbers { Number, smallest }
 import ../machine/trace { Ancestry, NodeId, Trace }
 import ./band { Range }
 import ./bands { Bands }
@@ -56,7 +56,7 @@ pub fn Goals.new(trace: Trace, constants: [Number], locked: [Bool], grip: ShapeG
       edit handle =
         found.get_or_insert(constant, Handle { constant, start, is_locked: locked[constant] })
       handle.goals |= only(goal)
-      handle.curves.push(Curve { goal, formula, bands: Bands.new(start) })
+      handle.curves.push(Curve { goal, formula, bands: Bands.new(start, Number(smallest)) })
     }
   }
 

@@ -71,9 +71,10 @@ fn Linear.band(self, terms: [Band]) -> Band? {
 
 // Returns the values that the formula says would do, nearest first, and whether it gave up. It
 // stops at one more than may be tried.
-fn Formula.solve(self, start: Int, target: Int, effort: Effort) -> (List<Int>, Bool) {
+fn Formula.solve(self, constant: Constant, target: Int, effort: Effort) -> (List<Int>, Bool) {
+  (start, least) = (constant.value, constant.minimum else Number(smallest))
   var windows: List<Range> = [Range { least: start, most: largest }], found = List<Int>()
-  if start > smallest { windows.push(Range { least: smallest, most: start - 1 }) }
+  if start > least { windows.push(Range { least, most: start - 1 }) }
   for _ in 0..effort.max_windows {
     nearest = windows.find_min_by(each => (max(each.least - start, start - each.most), each.least))
     window = windows.swap_remove(nearest else break)
@@ -135,7 +136,7 @@ fn PlainDrag.verdict(self, formula: Formula, position: Int, effort: Effort) -> V
     return :refused(Refusal { constant: constant.name, reason: :locked })
   }
 
-  (values, gave_up) = formula.solve(constant.value, position, effort)
+  (values, gave_up) = formula.solve(constant, position, effort)
   var reasons = List<Reason>()
   for value in values {
     var constants = @constants.map(each => Number(each.value))

@@ -1,7 +1,8 @@
 // Finds the values of a constant that put an edge at a target, nearest to the present value first.
 //
-// It starts with every Number. A window of them is dropped if its band misses the target, narrowed
-// to where the band's lines cross it, and cut in half if that didn't gain much.
+// It starts with every Number that the constant may have. A window of them is dropped if its band
+// misses the target, narrowed to where the band's lines cross it, and cut in half if that didn't
+// gain much.
 import ../machine/numbers { Number, largest, smallest }
 import ./band { Range }
 import ./bands { Bands, Place, above, below }
@@ -62,7 +63,9 @@ pub spec fn Search.is_for(self, target: Int, bands: Bands) -> Bool {
 }
 
 spec fn have_places(windows: [Window], bands: Bands) -> Bool {
-  every window in windows { bands.is_place_of(window.place, window.range) }
+  every window in windows {
+    bands.least <= window.range.least and bands.is_place_of(window.place, window.range)
+  }
 }
 
 pub fn Search.new() -> Search { Search {} }
@@ -71,15 +74,15 @@ pub fn Search.new() -> Search { Search {} }
 pub fn Search.begin(edit self, bands: Bands, target: Int, max_windows: Size) {
   claim never panics
   claim @is_for(target, bands) and identical(@terms, old @terms)
-  claim every value: Number { @is_waiting(value) }
+  claim every value: Number { @is_waiting(value) == (value >= bands.least) }
 
-  start = bands.start
+  (start, least) = (bands.start, bands.least)
   (@start, @target, @windows_left) = (start, target, max_windows)
   @alike = Range { least: Int.min_value(), most: Int.max_value() }
   @lower.clear()
   @upper.clear()
-  if start > smallest {
-    @lower.push(Window { range: Range { least: smallest, most: start - 1 }, place: below })
+  if start > least {
+    @lower.push(Window { range: Range { least, most: start - 1 }, place: below })
   }
 
   @upper.push(Window { range: Range { least: start, most: largest }, place: above })
@@ -90,8 +93,10 @@ pub fn Search.next(edit self, formula: Formula, edit bands: Bands) -> Found {
   proved require @is_for(@target, bands)
   claim never panics
   claim terminates
+  claim if result is :value(found) { found >= bands.least }
   claim @is_for(old @target, bands)
     and bands.start == old bands.start
+    and bands.least == old bands.least
     and (old @alike).holds(@alike)
   claim if @terms.have_been_sound() { (old @terms).have_been_sound() }
 
@@ -121,6 +126,7 @@ pub fn Search.next(edit self, formula: Formula, edit bands: Bands) -> Found {
     invariant are_in_order(@lower, @upper, @start)
     invariant @is_for(old @target, bands)
       and bands.start == old bands.start
+      and bands.least == old bands.least
       and (old @alike).holds(@alike)
     invariant if @terms.have_been_sound() and (old bands).are_right_for(formula) {
       bands.are_right_for(formula) and every value: Number {

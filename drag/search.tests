@@ -15,7 +15,7 @@ fn formula_of(start: Number, build: fn(edit Script, Expr) -> Expr) -> Formula {
 
 // Lists up to four answers, and then how the search ended, if it did.
 fn answers(formula: Formula, start: Number, target: Int, max_windows: Size = 2000) -> Text {
-  var search = Search.new(), bands = Bands.new(start), found = List<Text>()
+  var search = Search.new(), bands = Bands.new(start, Number(smallest)), found = List<Text>()
   search.begin(bands, target, max_windows)
   while found.size < 4 {
     match search.next(formula, edit bands) {

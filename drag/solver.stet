@@ -53,11 +53,13 @@ pub spec fn Setting.would_do(self, formula: Formula, value: Number, position: In
     and @works(formula.constant, value, position)
 }
 
-// Whether a verdict misses nothing. A value is the nearest that would do, and a refusal means that
-// none would, unless it gave up. It never gives up on a line, given a little effort.
+// Whether a verdict misses nothing from `least` up. A value is the nearest that would do, and a
+// refusal means that none would, unless it gave up. It never gives up on a line, given a little
+// effort.
 pub spec fn Verdict.misses_nothing(
   self,
   formula: Formula,
+  least: Number,
   setting: Setting,
   position: Int,
 ) -> Bool {
@@ -65,10 +67,13 @@ pub spec fn Verdict.misses_nothing(
   match self {
     :lands(found) => every value: Number {
       value == found
+        or value < least
         or is_nearer(found, value, start)
         or not setting.would_do(formula, value, position)
     }
-    :refused(_, false) => every value: Number { not setting.would_do(formula, value, position) }
+    :refused(_, false) => every value: Number {
+      value < least or not setting.would_do(formula, value, position)
+    }
     :refused(_, true) => {
       not formula.is_line()
         or setting.effort.max_windows < enough_for_a_line
@@ -102,24 +107,30 @@ pub type Solver {
   settled: List<Settled> = [],
 }
   claim if @plan is some(plan) { plan.constant == @formula.constant }
+  claim every each in @settled {
+    if each.verdict is :lands(value) { value >= @bands.least }
+  }
 
-pub fn Solver.new(take formula: Formula, setting: Setting) -> Solver {
-  claim result.formula == formula and result.is_right_for(setting)
+// No value below `least` is ever looked at.
+pub fn Solver.new(take formula: Formula, least: Number, setting: Setting) -> Solver {
+  claim result.formula == formula and result.least() == least and result.is_right_for(setting)
 
   start = setting.scene.drawing.constants[formula.constant]
-  Solver { formula, bands: Bands.new(start) }
+  Solver { formula, bands: Bands.new(start, least) }
 }
+
+pub spec fn Solver.least(self) -> Number { @bands.least }
 
 // Whether all that the solver has kept is true.
 pub spec fn Solver.is_right_for(self, setting: Setting) -> Bool {
   setting.scene.drawing.constants.get(@formula.constant) == @bands.start
     and @bands.are_right_for(@formula)
-    and every each in @settled { each.misses_nothing(@formula, setting) }
+    and every each in @settled { each.misses_nothing(@formula, @least(), setting) }
 }
 
-spec fn Settled.misses_nothing(self, formula: Formula, setting: Setting) -> Bool {
+spec fn Settled.misses_nothing(self, formula: Formula, least: Number, setting: Setting) -> Bool {
   every position: Int {
-    if @positions.has(position) { @verdict.misses_nothing(formula, setting, position) }
+    if @positions.has(position) { @verdict.misses_nothing(formula, least, setting, position) }
   }
 }
 
@@ -130,7 +141,8 @@ pub fn Solver.solve(
   position: Int,
   edit workspace: Workspace,
 ) -> Verdict {
-  claim @formula == old @formula
+  claim @formula == old @formula and @least() == (old self).least()
+  claim if result is :lands(value) { value >= @least() }
   claim if workspace.replay.has_agreed(setting.scene) {
     (old workspace).replay.has_agreed(setting.scene)
       and if result is :lands(value) {
@@ -140,7 +152,7 @@ pub fn Solver.solve(
 
   claim if workspace.has_sound_bands() { (old workspace).has_sound_bands() }
   claim if workspace.is_trusted(setting) and (old self).is_right_for(setting) {
-    @is_right_for(setting) and result.misses_nothing(@formula, setting, position)
+    @is_right_for(setting) and result.misses_nothing(@formula, @least(), setting, position)
   }
 
   at = @settled.partition_point(each => each.positions.most < position)
@@ -156,6 +168,7 @@ pub fn Solver.solve(
   var positions = Range { least: position, most: position }
   verdict: Verdict = if @formula.is_line() and setting.effort.max_windows >= enough_for_a_line {
     value = @formula.crossing(position) else return :refused(:no_value, false)
+    if value < @bands.least { return :refused(:no_value, false) }
     if setting.effort.max_tries == 0 { return :refused(:no_value, true) }
     reason = @objection(setting, value, position, edit workspace) else return :lands(value)
     :refused(reason, false)
@@ -182,11 +195,15 @@ fn Solver.search(edit self, setting: Setting, position: Int, edit workspace: Wor
   }
 
   claim @settled == old @settled and @bands.start == old @bands.start
+  claim @least() == (old self).least()
+  claim if result is :lands(value) { value >= @least() }
   claim if workspace.has_sound_bands() { (old workspace).has_sound_bands() }
   claim if workspace.is_trusted(setting) and (old self).is_right_for(setting) {
     @bands.are_right_for(@formula)
       and Settled { positions: workspace.search.alike, verdict: result }.misses_nothing(
-        @formula, setting,
+        @formula,
+        @least(),
+        setting,
       )
   }
 
@@ -197,7 +214,9 @@ fn Solver.search(edit self, setting: Setting, position: Int, edit workspace: Wor
   loop {
     invariant if workspace.is_trusted(setting) and (old self).is_right_for(setting) {
       @bands.are_right_for(@formula) and every value: Number {
-        if @formula.edge_at(value) is some(edge) and workspace.search.alike.has(edge) {
+        if value >= @least()
+            and @formula.edge_at(value) is some(edge)
+            and workspace.search.alike.has(edge) {
           workspace.search.is_waiting(value) or not setting.works(@formula.constant, value, edge)
         }
       }

@@ -1,13 +1,20 @@
 // Builds a layout script, a call at a time.
 import ./code { Instruction, Loop, Position }
 import ./expr { Condition, Digest, Expr, Operand, Part, Step, Variable }
-import ./numbers { Number }
+import ./numbers { Number, smallest }
 
 // A named number that a drag may rewrite, unless it's locked. Only a layout gives it a minimum.
 pub data Constant { name: Text, value: Int, is_locked: Bool, minimum: Number? = none }
 
 pub spec fn meets_minimum(value: Int, constant: Constant) -> Bool {
   if constant.minimum is some(minimum) { value >= minimum }
+}
+
+// Returns the least value that a constant may have.
+pub fn least_of(constant: Constant) -> Number {
+  claim every value: Number { (value >= result) == meets_minimum(value, constant) }
+
+  constant.minimum else Number(smallest)
 }
 
 pub spec fn have_distinct_names(constants: [Constant]) -> Bool {

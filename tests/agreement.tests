@@ -2,8 +2,8 @@
 import dragscript { Edge, Edit, Fault, Layout, Number, Offers }
 import random { Rng }
 import ./generate { random_program }
-import ./helpers { all_drawn, as_drawn }
-import ./model { Drawn, Picture, Program, labels_of }
+import ./helpers { all_drawn, as_drawn, give_minimums }
+import ./model { Drawn, Picture, Program, is_allowed, labels_of }
 import ./trades { trading_program }
 import ./wild { wild_program }
 
@@ -24,6 +24,7 @@ data Move {
   program: Program,
   before: Picture,
   locked: List<Bool>,
+  minimums: List<Int?>,
   shape: Int,
   edge: Int,
   position: Int,
@@ -36,7 +37,12 @@ fn Move.rerun(self, constant: Int, value: Int) -> Picture? {
 }
 
 // Makes a few moves of a random edge, with some constants locked, and passes each one to `check`.
-fn random_moves(program: Program, edit rng: Rng, check: fn(Layout, Move, Offers)) {
+fn random_moves(
+  program: Program,
+  has_minimums: Bool,
+  edit rng: Rng,
+  check: fn(Layout, Move, Offers),
+) {
   before = model.draw(program.body, program.constants) else return
   var layout = Layout.new(program.script()), locked = List<Bool>()
   for i in 0..program.constants.size {
@@ -44,18 +50,26 @@ fn random_moves(program: Program, edit rng: Rng, check: fn(Layout, Move, Offers)
     if locked[i] { layout.lock("{i}") }
   }
 
+  var minimums = List<Int?>.filled(locked.size, none)
+  if has_minimums { minimums = give_minimums(edit layout, edit rng) }
+
   shape = rng.below(before.shapes.size)
   edge = rng.below(4)
   var drag = layout.grab(shape, Edge.all[edge])
   for _ in 0..3 {
     position = before.shapes[shape].edges[edge] + [-12, -5, -2, -1, 1, 2, 3, 8, 60][rng.below(9)]
-    check(layout, Move { program, before, locked, shape, edge, position }, drag.move_to(position))
+    check(
+      layout,
+      Move { program, before, locked, minimums, shape, edge, position },
+      drag.move_to(position),
+    )
   }
 }
 
 fn expect_kept_promise(layout: Layout, move: Move, offer: Edit) {
   constant = offer.constant.to_int() else panic("the model's constants are numbered")
   expect not move.locked[constant] and offer.from == move.program.constants[constant]
+  expect is_allowed(offer.to, move.minimums[constant])
 
   after = move.rerun(constant, offer.to)?.shapes else panic("an offered edit faults")
   expect labels_of(after) == labels_of(move.before.shapes)
@@ -79,6 +93,7 @@ test "every edit does just what it says when the model reruns it, and the gentle
   seed: Int,
 ) {
   var rng = random.new(seed)
+  has_minimums = each(false, true)
   for n in 0..8 {
     program = match n {
       0..=3 => random_program(edit rng)
@@ -86,7 +101,7 @@ test "every edit does just what it says when the model reruns it, and the gentle
       else => trading_program(edit rng)
     }
 
-    random_moves(program, edit rng, (layout, move, offers) => {
+    random_moves(program, has_minimums, edit rng, (layout, move, offers) => {
       for offer in offers.edits { expect_kept_promise(layout, move, offer) }
       expect offers.edits.map(offer => offer.others.size).is_sorted()
     })
@@ -99,6 +114,7 @@ fn Move.nearest_by_trial(self, constant: Int) -> Int? {
   for distance in 1..=40 {
     for change in [-distance, distance] {
       value = Number.of(@program.constants[constant] + change) else continue
+      if not is_allowed(value, @minimums[constant]) { continue }
       after = @rerun(constant, value) else continue
       if after.path == @before.path and after.shapes[@shape].edges[@edge] == @position {
         return change
@@ -120,7 +136,7 @@ test "no value that trial and error finds is missed without a word" (seed: Int) 
     else => trading_program(edit rng)
   }
 
-  random_moves(program, edit rng, (_, move, offers) => {
+  random_moves(program, each(false, true), edit rng, (_, move, offers) => {
     for constant, is_locked in move.locked {
       if is_locked { continue }
       change = move.nearest_by_trial(constant) else continue
@@ -135,8 +151,9 @@ test "no value that trial and error finds is missed without a word" (seed: Int) 
 // The tests above would pass if the search always gave up.
 test "the search seldom gives up" {
   var rng = random.new(1), edits = 0, given_up = 0
+  has_minimums = each(false, true)
   for _ in 0..300 {
-    random_moves(random_program(edit rng), edit rng, (_, _, offers) => {
+    random_moves(random_program(edit rng), has_minimums, edit rng, (_, _, offers) => {
       edits += offers.edits.size
       given_up += offers.refusals.count(refusal => refusal.gave_up)
     })

@@ -1,4 +1,5 @@
-import dragscript { Edge, Effort, Hold, Layout, Refusal, Script, Shape }
+import dragscript { Edge, Effort, Hold, Layout, Number, Refusal, Script, Shape }
+import random { Rng }
 import ./model { Drawn }
 
 // Lists each shape as its label, x, y, width and height.
@@ -15,6 +16,19 @@ pub fn as_drawn(layout: Layout, shape: Shape) -> Drawn {
 
 pub fn all_drawn(layout: Layout) -> List<Drawn> {
   layout.shapes().map(shape => as_drawn(layout, shape))
+}
+
+// Gives most constants a minimum, at or below their values, and returns what each was given.
+pub fn give_minimums(edit layout: Layout, edit rng: Rng) -> List<Int?> {
+  var minimums = List<Int?>()
+  for constant in copy layout.constants {
+    minimum = constant.value - [0, 0, 1, 2, 3, 9, 100_000][rng.below(7)]
+    is_given = rng.chance(0.7) and Number.of(minimum) is not none
+    if is_given { layout.set_minimum(constant.name, minimum) }
+    minimums.push(if is_given { minimum } else { none })
+  }
+
+  minimums
 }
 
 // Lists the edits in order, each with the other shapes that it shifts, and then the refusals.

@@ -1,5 +1,5 @@
-import dragscript { Fault, Layout, Number, Problem, Script, fixed }
-import ./helpers { captioned_photo, picture }
+import dragscript { Effort, Fault, Layout, Number, Problem, Script, fixed }
+import ./helpers { captioned_photo, offers, picture }
 
 // Shape 3 is the last tile, whose left edge is at 140.
 fn tiles() -> Layout {
@@ -92,6 +92,52 @@ test "if either of a pair is now below its minimum, neither changes" {
   layout.remove_minimum(name)
   layout.apply_shape_edit(offer)
   expect values(layout) == [20, 30, 90, 40]
+}
+
+test "an edge is offered a constant's minimum, and nothing below it" {
+  var layout = tiles()
+  layout.set_minimum("gap", 0)
+  expect offers(layout, 3, :left, 120) == ["gap=0 [2]", "margin=0 [0, 1, 2]"]
+  expect offers(layout, 3, :left, 110) == ["margin=-10 [0, 1, 2]", "gap: no_value"]
+
+  var earlier = layout.grab(3, :left)
+  layout.remove_minimum("gap")
+  expect earlier.move_to(110).edits.map(offer => offer.constant) == ["margin"]
+  expect offers(layout, 3, :left, 110) == ["gap=-5 [2]", "margin=-10 [0, 1, 2]"]
+}
+
+// A box at `x` mod 10, where `x` is 12.
+fn wrapped_box() -> Layout {
+  var script = Script.new()
+  script.draw("box", script.constant("x", 12).mod(10), 0, 5, 5)
+  Layout.new(script)
+}
+
+test "an edge is offered a farther value if the nearest is below the minimum" {
+  var layout = wrapped_box()
+  expect offers(layout, 0, :left, 9) == ["x=9 []"]
+  layout.set_minimum("x", 9)
+  expect offers(layout, 0, :left, 9) == ["x=9 []"]
+  layout.set_minimum("x", 10)
+  expect offers(layout, 0, :left, 9, each(Effort {}, Effort { max_tries: 1 })) == ["x=19 []"]
+}
+
+test "a value below the minimum is no reason for a refusal, or for giving up" {
+  var layout = captioned_photo()
+  expect offers(layout, 0, :right, 10) == ["x=-90 [1]", "w: faults"]
+  layout.set_minimum("w", 0)
+  effort = each(Effort {}, Effort { max_tries: 0 }, Effort { max_windows: 5 })
+  expect offers(layout, 0, :right, 10, effort).last() == "w: no_value"
+}
+
+test "a constant can be dragged to a minimum at either end of the numbers" {
+  var script = Script.new()
+  script.draw("dot", script.constant("x", 0), 0, 0, 0)
+  var layout = Layout.new(script)
+  end = each(-2_147_483_648, -2_147_483_647, 2_147_483_647)
+  layout.set_minimum("x", end)
+  expect offers(layout, 0, :left, end) == ["x={end} []"]
+  expect offers(layout, 0, :left, end - 1) == ["x: no_value"]
 }
 
 expect "{Problem.below_minimum("gap", 5)}" == "gap can't be below its minimum of 5"

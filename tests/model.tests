@@ -17,6 +17,8 @@ pub type Statement =
 
 pub data Program { constants: List<Int>, body: List<Statement> }
 
+pub fn is_allowed(value: Int, minimum: Int?) -> Bool { value >= (minimum else return true) }
+
 // The edges are the left, top, right and bottom.
 pub data Drawn { label: Text, edges: [Int; 4] }
 

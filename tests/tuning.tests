@@ -6,6 +6,7 @@ import ../drag/plain_drag { PlainDrag }
 import ../machine/numbers { Number }
 import ../machine/plain_run { Run, trace_run }
 import ./generate { random_program }
+import ./helpers { give_minimums }
 import ./patterns { random_script }
 import ./trades { trading_program }
 import ./wild { wild_program }
@@ -63,6 +64,7 @@ fn expect_same_drag(
 
 fn expect_same_drags(script: Script, edit rng: Rng) {
   var layout = Layout.new(script) catch _ { return }
+  if each(false, true) { _ = give_minimums(edit layout, edit rng) }
   for _ in 0..2 {
     shape = rng.below(layout.shapes().size)
     edge = Edge.all[rng.below(4)]

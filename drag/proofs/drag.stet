@@ -5,6 +5,7 @@ part of drag
 spec fn are_solvers_for(solvers: [Solver], handles: [Constant], constants: [Constant]) -> Bool {
   solvers.size == handles.size and every j in 0..solvers.size {
     constants.get(solvers[j].formula.constant) == handles[j]
+      and solvers[j].least() == least_of(handles[j])
       and every i in 0..j { solvers[i].formula.constant < solvers[j].formula.constant }
   }
 }
@@ -55,7 +56,10 @@ spec fn is_offer(offer: Edit, grip: Grip, position: Int, constants: [Constant]) 
   offer.dragged.shape == grip.shape
     and offer.dragged.to.at(grip.edge) == position
     and constants.any(
-      each => each.name == offer.constant and each.value == offer.from and not each.is_locked
+      each => each.name == offer.constant
+        and each.value == offer.from
+        and not each.is_locked
+        and meets_minimum(offer.to, each)
     )
 }
 

@@ -5,7 +5,7 @@
 // band has a say in that. In a pair, the lead has goals that its partner has no part in, and those
 // give the lead's values. Each of them then opens windows for the partner, which has to meet the
 // rest. All of the windows wait in one queue.
-import ../machine/numbers { Number, largest, smallest }
+import ../machine/numbers { Number, largest }
 import ../machine/scene { Assignment }
 import ./band { Range }
 import ./goals { GoalSet, Goals, Line, Shared }
@@ -26,13 +26,14 @@ fn comes_before(a: Window, b: Window) -> Bool { a.order < b.order }
 data Given { value: Number, shared: List<Shared>, is_vetted: Bool = false }
 
 // A position in the handles, and the goals that it has to meet by itself.
-data Party { handle: Int, constant: u32, start: Number, own: GoalSet }
+data Party { handle: Int, constant: u32, start: Number, least: Number, own: GoalSet }
 
 fn party(goals: Goals, handle: Int, own: GoalSet) -> Party {
   Party {
     handle,
     constant: goals.handles[handle].constant,
     start: goals.handles[handle].start,
+    least: goals.handles[handle].least,
     own,
   }
 }
@@ -78,18 +79,19 @@ fn Candidates.owner(self, given: Int?) -> Party {
   if given is none { @lead } else { @partner else panic("only a partner is given a value") }
 }
 
-// Adds windows for all of a constant's values but its present one, or for where a line crosses.
+// Adds windows for all of a constant's values but its present one, or for where a line crosses. No
+// window has a value below the constant's minimum.
 fn Candidates.open(edit self, given: Int?, line: Line?) {
-  start = @owner(given).start
+  Party { start, least, .. } = @owner(given)
   if line is some(Line { crossing }) {
-    if crossing is some(value) and value != start {
+    if crossing is some(value) and value != start and value >= least {
       @add(given, Range { least: value, most: value })
     }
 
     return
   }
 
-  if start > smallest { @add(given, Range { least: smallest, most: start - 1 }) }
+  if start > least { @add(given, Range { least, most: start - 1 }) }
   if start < largest { @add(given, Range { least: start + 1, most: largest }) }
 }
 

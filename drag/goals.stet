@@ -4,7 +4,8 @@
 // of its edges. A whole shape has its left, its top, its width and its height. That asks the same
 // as its four edges do, but a size has a shorter formula than a far edge, and its target never
 // moves.
-import ../machine/numbers { Number, smallest }
+import ../machine/numbers { Number }
+import ../machine/script { Constant, least_of }
 import ../machine/trace { Ancestry, NodeId, Trace }
 import ./band { Range }
 import ./bands { Bands }
@@ -21,11 +22,13 @@ data Goal { ancestry: Ancestry, present: Int, target: Int }
 // How one goal follows one constant, while the others keep their values.
 data Curve { goal: Int, formula: Formula, bands: Bands }
 
-// A constant that's in the traces of some `goals`. `start` is its present value. Its curves have
-// the shortest formula first, since that's the cheapest way to rule a window out.
+// A constant that's in the traces of some `goals`. `start` is its present value, and `least` is the
+// least that it may have. Its curves have the shortest formula first, since that's the cheapest way
+// to rule a window out.
 pub data Handle {
   constant: u32,
   start: Number,
+  least: Number,
   is_locked: Bool,
   goals: GoalSet = 0,
   curves: List<Curve> = [],
@@ -39,24 +42,31 @@ pub type Goals {
   terms: Terms = Terms.new(),
 }
 
-pub fn Goals.new(trace: Trace, constants: [Number], locked: [Bool], grip: ShapeGrip) -> Goals {
+pub fn Goals.new(trace: Trace, values: [Number], constants: [Constant], grip: ShapeGrip) -> Goals {
   edges = trace.edges[grip.shape]
   var roots: List<NodeId> = [edges[Int(grip.hold.across)], edges[Int(grip.hold.down)]]
   if grip.hold is :whole {
     roots.extend([size_in(trace, edges[2]), size_in(trace, edges[3])])
   }
 
+  locked = constants.map(each => each.is_locked)
   var found = Map<u32, Handle>(), goals = List<Goal>()
   for goal, root in roots {
-    ancestry = trace.ancestry(root, constants)
+    ancestry = trace.ancestry(root, values)
     present = Int(ancestry.values[ancestry.values.size - 1])
     goals.push(Goal { ancestry, present, target: present })
-    for formula in take formulas_for(trace, constants, locked, root) {
-      (constant, start) = (formula.constant, constants[formula.constant])
-      edit handle =
-        found.get_or_insert(constant, Handle { constant, start, is_locked: locked[constant] })
+    for formula in take formulas_for(trace, values, locked, root) {
+      (constant, start) = (formula.constant, values[formula.constant])
+      least = least_of(constants[constant])
+      edit handle = found.get_or_insert(constant, Handle {
+        constant,
+        start,
+        least,
+        is_locked: locked[constant],
+      })
+
       handle.goals |= only(goal)
-      handle.curves.push(Curve { goal, formula, bands: Bands.new(start, Number(smallest)) })
+      handle.curves.push(Curve { goal, formula, bands: Bands.new(start, least) })
     }
   }
 

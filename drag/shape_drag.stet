@@ -3,7 +3,7 @@
 // The picker isn't proved. It only proposes, and each edit is made from a replay of its own.
 import ../machine/numbers { Number }
 import ../machine/scene { Assignment, Scene }
-import ../machine/script { Constant, are_values_of, have_distinct_names }
+import ../machine/script { Constant, are_values_of, have_distinct_names, meets_minimum }
 import ../machine/shapes { Shape, Shift, have_same_labels }
 import ../machine/trace { Trace }
 import ./candidates { Values }
@@ -39,7 +39,7 @@ pub type ShapeDrag {
       and @constants == old @constants
   }
 
-// Whether the drag began in a layout with this scene, and these values and locks.
+// Whether the drag began in a layout with this scene, and these values, locks and minimums.
 pub spec fn began_in(drag: ShapeDrag, scene: Scene, constants: [Constant]) -> Bool {
   identical(drag.scene, scene) and drag.constants == constants
 }
@@ -60,7 +60,7 @@ pub fn start(
   claim result.grip == grip and result.max_edits == max_edits and result.effort == effort
   claim began_in(result, scene, constants) and result.replays_agree()
 
-  goals = Goals.new(trace, scene.drawing.constants, constants.map(each => each.is_locked), grip)
+  goals = Goals.new(trace, scene.drawing.constants, constants, grip)
   var handles = Map<u32, Constant>()
   for handle in goals.handles { handles[handle.constant] = constants[handle.constant] }
   ShapeDrag {
@@ -81,7 +81,7 @@ pub fn ShapeDrag.move_to(edit self, x: Int, y: Int) -> ShapeOffers {
   claim result.edits.size <= @max_edits
 
   // Each edit shows the held edges in place, by one unlocked constant or two, as they were
-  // declared.
+  // declared. It takes neither below the minimum that it had at the grab.
   claim every offer in result.edits { is_offer(offer, @grip, x, y, @constants) }
 
   // A rerun with all of an edit's values draws the same labels in the same order, and just what the
@@ -203,6 +203,10 @@ fn edit_of(
 fn change_of(assignment: Assignment, handles: Map<u32, Constant>) -> Change {
   handle = handle_at(handles, assignment.constant)
   if handle.is_locked { panic("a locked constant is never picked") }
+  if handle.minimum is some(minimum) and assignment.value < minimum {
+    panic("a value below a minimum is never picked")
+  }
+
   Change { constant: handle.name, from: handle.value, to: assignment.value }
 }
 
@@ -215,18 +219,19 @@ spec fn place_of(change: Change, constants: [Constant]) -> Int {
   constants.find_where(each => each.name == change.constant) else -1
 }
 
-spec fn is_unlocked(change: Change, constants: [Constant]) -> Bool {
+spec fn is_allowed(change: Change, constants: [Constant]) -> Bool {
   constants.get(place_of(change, constants)) is some(each)
     and each.value == change.from
     and not each.is_locked
+    and meets_minimum(change.to, each)
 }
 
 spec fn is_offer(offer: ShapeEdit, grip: ShapeGrip, x: Int, y: Int, constants: [Constant]) -> Bool {
   offer.dragged.shape == grip.shape
     and grip.is_in_place(offer.dragged.to, x, y)
-    and is_unlocked(offer.first, constants)
+    and is_allowed(offer.first, constants)
     and if offer.second is some(second) {
-      is_unlocked(second, constants)
+      is_allowed(second, constants)
         and place_of(offer.first, constants) < place_of(second, constants)
     }
 }

@@ -1,5 +1,5 @@
-import dragscript { Effort, Fault, Layout, Number, Problem, Script, fixed }
-import ./helpers { captioned_photo, offers, picture }
+import dragscript { Effort, Fault, Layout, Number, Problem, Refusal, Script, fixed }
+import ./helpers { captioned_photo, offers, picture, shape_offers }
 
 // Shape 3 is the last tile, whose left edge is at 140.
 fn tiles() -> Layout {
@@ -138,6 +138,51 @@ test "a constant can be dragged to a minimum at either end of the numbers" {
   layout.set_minimum("x", end)
   expect offers(layout, 0, :left, end) == ["x={end} []"]
   expect offers(layout, 0, :left, end - 1) == ["x: no_value"]
+}
+
+test "a corner is offered the best of the pairs that keep to their minimums" {
+  var script = Script.new()
+  (x, y) = (script.constant("x", 20), script.constant("y", 30))
+  (w, h) = (script.constant("w", 100), script.constant("h", 50))
+  script.draw("photo", x, y, w, h)
+  var layout = Layout.new(script)
+  layout.set_minimum("w", 95)
+  var drag = layout.grab_shape(0, :bottom_right, max_edits: 2)
+
+  // The drag keeps the minimums that there were at the grab.
+  if each(false, true) { layout.remove_minimum("w") }
+  answer = drag.move_to(110, 70)
+  found = answer.edits.map(offer => offer.changes().map(each => "{each.constant}={each.to}"))
+  expect found == [["x=10", "h=40"], ["x=10", "y=20"]]
+  expect answer.refusals == [Refusal { constant: "w", reason: :no_value }] and not answer.gave_up
+}
+
+test "a constant that would only do alone below its minimum is offered in a pair" {
+  var script = Script.new()
+  (margin, indent) = (script.constant("margin", 10), script.constant("indent", 30))
+  script.draw("logo", margin.plus(indent), margin.over(2), 20, 20)
+  var layout = Layout.new(script)
+  expect shape_offers(layout, 0, :whole, 38, 4) == ["margin=8 []", "indent: no_value"]
+
+  layout.set_minimum("margin", 9)
+  expect shape_offers(layout, 0, :whole, 38, 4) == ["margin=9 indent=29 []"]
+  layout.set_minimum("indent", 29)
+  expect shape_offers(layout, 0, :whole, 38, 4) == ["margin=9 indent=29 []"]
+  layout.set_minimum("indent", 30)
+  expect shape_offers(layout, 0, :whole, 38, 4) == ["margin: no_value", "indent: no_value"]
+}
+
+test "a whole shape is offered a farther value if the nearest is below the minimum" {
+  var layout = wrapped_box()
+  layout.set_minimum("x", 10)
+  expect shape_offers(layout, 0, :whole, 9, 0, Effort { max_tries: 1 }) == ["x=19 []"]
+}
+
+test "a value below the minimum is no reason for a corner's refusal" {
+  var layout = captioned_photo()
+  expect shape_offers(layout, 0, :top_right, 10, 30) == ["x=-90 [1]", "y: no_value", "w: faults"]
+  layout.set_minimum("w", 0)
+  expect shape_offers(layout, 0, :top_right, 10, 30) == ["x=-90 [1]", "y: no_value", "w: no_value"]
 }
 
 expect "{Problem.below_minimum("gap", 5)}" == "gap can't be below its minimum of 5"

@@ -2,8 +2,8 @@
 import dragscript { Edge, Effort, Hold, Layout, Number, ShapeEdit, ShapeOffers }
 import random { Rng }
 import ./generate { random_program }
-import ./helpers { all_drawn, as_drawn }
-import ./model { Drawn, Picture, Program, labels_of }
+import ./helpers { all_drawn, as_drawn, give_minimums }
+import ./model { Drawn, Picture, Program, is_allowed, labels_of }
 import ./trades { trading_program }
 import ./wild { wild_program }
 
@@ -13,6 +13,7 @@ data Move {
   program: Program,
   before: Picture,
   locked: List<Bool>,
+  minimums: List<Int?>,
   shape: Int,
   targets: [Int?; 4],
   traces: List<List<Int>>,
@@ -73,6 +74,7 @@ fn Move.cost(self, changes: Changes) -> List<Int> {
 // Makes a few moves of a random shape. Most are to where a change of two constants takes it.
 fn random_moves(
   program: Program,
+  has_minimums: Bool,
   effort: Effort,
   edit rng: Rng,
   check: fn(Layout, Move, ShapeOffers),
@@ -83,6 +85,9 @@ fn random_moves(
   for i, is_locked in locked {
     if is_locked { layout.lock("{i}") }
   }
+
+  var minimums = List<Int?>.filled(locked.size, none)
+  if has_minimums { minimums = give_minimums(edit layout, edit rng) }
 
   (shape, hold) = (rng.below(before.shapes.size), Hold.all[rng.below(5)])
   traces = Edge.all.map(edge => {
@@ -104,7 +109,7 @@ fn random_moves(
     offers = drag.move_to(x, y)
     expect short.move_to(x, y).edits == offers.edits.first_items(max_edits)
     targets = targets_for(hold, before.shapes[shape], x, y)
-    check(layout, Move { program, before, locked, shape, targets, traces }, offers)
+    check(layout, Move { program, before, locked, minimums, shape, targets, traces }, offers)
   }
 }
 
@@ -126,7 +131,8 @@ fn edges_apart(a: Drawn, b: Drawn) -> Int { up_to(4).count(edge => a.edges[edge]
 // Returns the edit's rank, as the ticket words it.
 fn expect_kept_promise(layout: Layout, move: Move, offer: ShapeEdit) -> List<Int> {
   changes = changes_of(offer)
-  for i, (constant, _) in changes {
+  for i, (constant, value) in changes {
+    expect is_allowed(value, move.minimums[constant])
     expect not move.locked[constant] and move.is_held_by(constant)
     expect offer.changes()[i].from == move.program.constants[constant]
   }
@@ -163,8 +169,10 @@ test "every edit does just what it says when the model reruns it, and they're in
   seed: Int,
 ) {
   var rng = random.new(seed)
+  has_minimums = each(false, true)
   for _ in 0..4 {
-    random_moves(any_program(edit rng), any_effort(edit rng), edit rng, (layout, move, offers) => {
+    (program, effort) = (any_program(edit rng), any_effort(edit rng))
+    random_moves(program, has_minimums, effort, edit rng, (layout, move, offers) => {
       expect offers.edits.map(offer => expect_kept_promise(layout, move, offer)).is_sorted()
 
       // No pair is there twice, or has a constant that's offered alone.
@@ -182,7 +190,8 @@ test "every edit does just what it says when the model reruns it, and they're in
 
 // Whether some values would do, with no loop or branch going another way.
 fn Move.would_do(self, changes: Changes) -> Bool {
-  rerun(@program, changes) is some(after)
+  changes.all(((constant, value)) => is_allowed(value, @minimums[constant]))
+    and rerun(@program, changes) is some(after)
     and after.path == @before.path
     and @is_in_place(after.shapes[@shape])
 }
@@ -210,7 +219,8 @@ fn Move.by_trial(self) -> List<Changes> {
 test "no values that trial and error finds are missed without a word" (seed: Int) {
   set_time_limit(120s)
   var rng = random.new(seed)
-  random_moves(any_program(edit rng), any_effort(edit rng), edit rng, (_, move, offers) => {
+  (program, effort) = (any_program(edit rng), any_effort(edit rng))
+  random_moves(program, each(false, true), effort, edit rng, (_, move, offers) => {
     offered = offers.edits.map(changes_of)
     for found in move.by_trial() {
       constants = found.map(each => each.0)
@@ -223,17 +233,38 @@ test "no values that trial and error finds are missed without a word" (seed: Int
   })
 }
 
+test "minimums take away only the edits that go below them" (seed: Int) {
+  var rng = random.new(seed)
+  free = Layout.new(any_program(edit rng).script()) catch _ { return }
+  var bounded = copy free
+  minimums = give_minimums(edit bounded, edit rng)
+  (shape, hold) = (rng.below(free.shapes().size), Hold.all[rng.below(5)])
+  var free_drag = free.grab_shape(shape, hold, 99), drag = bounded.grab_shape(shape, hold, 99)
+  for _ in 0..4 {
+    x = drag.grip.from.at(hold.across) + rng.between(-4, 4)
+    y = drag.grip.from.at(hold.down) + rng.between(-4, 4)
+    (all, rest) = (free_drag.move_to(x, y), drag.move_to(x, y))
+    if all.gave_up or rest.gave_up { continue }
+    for offer in all.edits {
+      expect rest.edits.has(offer)
+        == changes_of(offer).all(((constant, value)) => is_allowed(value, minimums[constant]))
+    }
+  }
+}
+
 // The tests above would pass if the search always gave up.
 test "the search finds many pairs, and seldom gives up" {
   set_time_limit(120s)
   var rng = random.new(1), moves = 0, pairs = 0, given_up = 0
+  has_minimums = each(false, true)
   for _ in 0..300 {
-    random_moves(random_program(edit rng), Effort {}, edit rng, (_, _, offers) => {
+    random_moves(random_program(edit rng), has_minimums, Effort {}, edit rng, (_, _, offers) => {
       moves += 1
       pairs += offers.edits.count(offer => offer.second is not none)
       given_up += Int(offers.gave_up)
     })
   }
 
-  expect pairs > 120 and given_up < moves / 20
+  // Some moves are to where only a value below its minimum would take the shape.
+  expect pairs > (if has_minimums { 80 } else { 120 }) and given_up < moves / 20
 }

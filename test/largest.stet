@@ -31,4 +31,15 @@ fn main() {
 
   layout.apply_shape_edit(moved.edits[0])
   if layout.shapes()[count - 1].top != 3 { panic("the shape isn't where it was put") }
+
+  layout.set_minimum("gap", 6)
+  if layout.shapes()[count - 1].left != 7 + 6 * (count - 1) { panic("the gap wasn't raised") }
+
+  // Only the start can take the last bar back to where a gap of 5 had it.
+  drag = layout.grab(count - 1, :left)
+  whole = layout.grab_shape(count - 1, :whole)
+  if drag.move_to(target + 7).edits.map(each => each.constant) != ["start"]
+      or whole.move_to(target + 7, 3).edits.map(each => each.first.constant) != ["start"] {
+    panic("wrong offers with a minimum")
+  }
 }

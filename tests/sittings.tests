@@ -3,7 +3,7 @@ import dragscript { Drag, Edge, Edit, Hold, Layout, ShapeDrag, ShapeEdit, Shift 
 import random { Rng }
 import ./generate { random_program }
 import ./helpers { all_drawn, as_drawn }
-import ./model { Drawn, Program, labels_of }
+import ./model { Drawn, Program, is_allowed, labels_of }
 import ./trades { trading_program }
 
 // `program` has the constants' present values. The drags and edits may be from long ago.
@@ -11,15 +11,17 @@ data Sitting {
   layout: Layout,
   program: Program,
   locked: List<Bool>,
+  minimums: List<Int?>,
   drags: List<Drag> = [],
   edits: List<Edit> = [],
   shape_drags: List<ShapeDrag> = [],
   shape_edits: List<ShapeEdit> = [],
 }
 
-// Returns none if the constant is locked, or the program would fault.
+// Returns none if the constant is locked, the value is below its minimum, or the program would
+// fault.
 fn Sitting.shapes_with(self, constant: Int, value: Int) -> List<Drawn>? {
-  if @locked[constant] { return none }
+  if @locked[constant] or not is_allowed(value, @minimums[constant]) { return none }
   var constants = copy @program.constants
   constants[constant] = value
   model.draw(@program.body, constants)?.shapes
@@ -31,6 +33,28 @@ fn Sitting.set(edit self, constant: Int, value: Int) {
   } else {
     @layout.set("{constant}", value)
     @program.constants[constant] = value
+  }
+}
+
+fn Sitting.set_minimum(edit self, constant: Int, minimum: Int) {
+  value = @program.constants[constant]
+  if value < minimum and @shapes_with(constant, minimum) is none {
+    expect @layout.set_minimum("{constant}", minimum) fails _
+  } else {
+    @layout.set_minimum("{constant}", minimum)
+    @minimums[constant] = minimum
+    @program.constants[constant] = max(value, minimum)
+  }
+}
+
+// A step by a designer who gives minimums and takes them off, while the others drag.
+fn Sitting.minimum_step(edit self, edit rng: Rng) {
+  constant = rng.below(@minimums.size)
+  if rng.chance(0.7) {
+    @set_minimum(constant, @program.constants[constant] + rng.between(-3, 3))
+  } else {
+    @layout.remove_minimum("{constant}")
+    @minimums[constant] = none
   }
 }
 
@@ -57,14 +81,14 @@ fn Sitting.apply(edit self, offer: Edit) {
 }
 
 fn Sitting.apply_shape_edit(edit self, offer: ShapeEdit) {
-  var constants = copy @program.constants, is_locked = false
+  var constants = copy @program.constants, is_refused = false
   for change in offer.changes() {
     constant = change.constant.to_int() else panic("the model's constants are numbered")
     constants[constant] = change.to
-    is_locked = is_locked or @locked[constant]
+    is_refused = is_refused or @locked[constant] or not is_allowed(change.to, @minimums[constant])
   }
 
-  if not is_locked
+  if not is_refused
       and @promised(offer.others + [offer.dragged]) is some(shapes)
       and model.draw(@program.body, constants)?.shapes == shapes {
     @layout.apply_shape_edit(offer)
@@ -126,12 +150,25 @@ test "a layout draws its constants after any steps, and takes just the edits tha
   var rng = random.new(seed)
   program = if each(true, false) { random_program(edit rng) } else { trading_program(edit rng) }
   layout = Layout.new(program.script()) catch _ { return }
-  var sitting = Sitting { layout, program, locked: program.constants.map(_ => false) }
+  var sitting = Sitting {
+    layout,
+    program,
+    locked: program.constants.map(_ => false),
+    minimums: List<Int?>.filled(program.constants.size, none),
+  }
+
+  has_minimums = each(false, true)
   for _ in 0..25 {
     sitting.step(edit rng)
     if rng.chance(0.5) { sitting.shape_step(edit rng) }
+    if has_minimums and rng.chance(0.3) { sitting.minimum_step(edit rng) }
     expect sitting.layout.constants.map(each => each.value) == sitting.program.constants
     expect sitting.layout.constants.map(each => each.is_locked) == sitting.locked
+    for i, constant in sitting.layout.constants {
+      expect sitting.layout.minimum(constant.name).map(least => Int(least)) == sitting.minimums[i]
+      expect is_allowed(constant.value, sitting.minimums[i])
+    }
+
     expect model.draw(program.body, sitting.program.constants)?.shapes == all_drawn(sitting.layout)
 
     afresh = Layout.new(sitting.program.script())

@@ -117,6 +117,8 @@ pub fn Layout.new(take source: Script) -> Layout fails Problem | Fault {
     result.constants == source.constants and identical(result.scene.script.value, source)
   }
 
+  claim if succeeds { result.constants.all(constant => constant.minimum is none) }
+
   // Any script that can be run is accepted.
   claim if have_distinct_names(source.constants)
       and values_of(source.constants) returns values
@@ -131,6 +133,7 @@ pub fn Layout.new(take source: Script) -> Layout fails Problem | Fault {
     }
 
     if names.has(constant.name) { fail Problem.duplicate_constant(constant.name) }
+    if constant.minimum is not none { panic("only a layout gives a constant a minimum") }
     names.add(constant.name)
   }
 
@@ -464,6 +467,8 @@ fn Layout.redrawn(self, name: Str, value: Int) -> Scene fails Problem | Fault {
     }
   }
 
+  claim if succeeds { @allows(result.drawing.constants) }
+
   var values = copy @scene.drawing.constants
   @assign(edit values, name, value)
   @scene.redrawn(values)
@@ -471,6 +476,8 @@ fn Layout.redrawn(self, name: Str, value: Int) -> Scene fails Problem | Fault {
 
 // Returns what the script would draw with all of an edit's changes.
 fn Layout.redrawn_by(self, offer: ShapeEdit) -> Scene fails Problem | Fault {
+  claim if succeeds { @allows(result.drawing.constants) }
+
   first = offer.first
   var values = copy @scene.drawing.constants
   @assign(edit values, first.constant, first.to)
@@ -493,13 +500,18 @@ fn Layout.assign(self, edit values: [Number], name: Str, value: Int) fails Probl
   values[position] = Number.of(value) else fail Fault.out_of_range
 }
 
+// Whether there's a value for each constant, and none is below its minimum.
+spec fn Layout.allows(self, values: [Number]) -> Bool {
+  values.size == @constants.size
+    and every i, constant in @constants { meets_minimum(values[i], constant) }
+}
+
 // Takes on a scene in which some constants have new values.
 fn Layout.change(edit self, take scene: Scene) {
   spec values = (old scene).drawing.constants
 
   proved require identical(scene.script, @scene.script)
-  proved require values.size == @constants.size
-  proved require every i, constant in @constants { meets_minimum(values[i], constant) }
+  proved require @allows(values)
 
   is_same_path = scene.drawing.path == @scene.drawing.path
   for i, edit constant in @constants { constant.value = scene.drawing.constants[i] }

@@ -49,7 +49,6 @@ pub type Script {
   internal deepest_stack: Size = 0,
   internal max_passes: Size,
 }
-  claim every constant in @constants { constant.minimum is none }
 
 // `max_passes` limits the passes that a run makes through all of its loops together. Without it, a
 // drag that tried a huge count would never come back.

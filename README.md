@@ -77,6 +77,7 @@ or its loops make more passes than `Script.new(max_passes)` allows. The default 
 | `shapes()`, `label(shape)`, `constants` | Say what's drawn, and from what. A shape's number is its place in `shapes()`. |
 | `explain(shape, edge)` | Lists the steps that led to an edge. |
 | `lock(name)`, `unlock(name)`, `set(name, value)` | Change a constant by hand. |
+| `set_minimum(name, minimum)`, `remove_minimum(name)`, `minimum(name)` | Give a constant a minimum, take it off, or read it. |
 | `grab(shape, edge, effort)` | Starts a `Drag`, which you can keep between events. |
 | `drag.move_to(position)` | Returns ranked `edits`, and `refusals` that say why the edge's other constants won't do. |
 | `preview(edit)` | Returns the shapes as they'd be, without running anything. |
@@ -104,7 +105,7 @@ A refusal's reason is the first of these that applies, to the nearest value that
 | Reason | What's wrong |
 |-|-|
 | `locked` | The constant is locked. |
-| `no_value` | No whole number was found that gives the position. |
+| `no_value` | No whole number was found that gives the position, at or above the constant's minimum. |
 | `faults` | The run would fail. |
 | `changes_shape_count` | There would be more shapes, or fewer. A fault after the first extra shape isn't looked for. |
 | `changes_labels` | Some place in the drawing order would have another label, even the dragged shape's. |
@@ -167,6 +168,26 @@ that puts every held edge in place.
 constants disturb the least alone go first. If any of the effort runs out, the move sets `gave_up`,
 and returns the best that it found. On the three banners of a dozen constants in tests/banners.tests,
 that's 7 moves in 4,375.
+
+## Minimums
+```stet
+// In the first example, a move to 110 would offer `gap = -5` first.
+layout.set_minimum("gap", 0)
+var drag = layout.grab(3, :left)
+offers = drag.move_to(110)  // It offers `margin = -10`, and refuses `gap` as `no_value`.
+```
+
+A constant starts with no minimum. `set_minimum` gives it one or replaces it, and `minimum(name)`
+returns it, or none. Each of `constants` has it too. The minimum itself is an allowed value.
+
+If the constant is below its new minimum, it's raised to it and the script is rerun, which may add or
+remove shapes. The call fails, and changes nothing, if there's no such constant, the minimum doesn't
+fit in 32 bits, or that rerun would fault. **It also fails, as `locked`, if it would have to raise a
+locked constant.**
+
+To any drag, values below a minimum don't exist, and it offers the best of the rest. `set`, `apply`
+and `apply_shape_edit` refuse one with `Problem.below_minimum(name, minimum)`. A drag sees the
+minimums as they were at the grab, and applying sees them as they are now.
 
 ## Speed
 A move reruns only the parts of the script that depend on each constant. Shapes that only slide
@@ -253,25 +274,31 @@ shortcut. Unless it says otherwise, each statement is about the calls that don't
 
 ### Layouts
 - A layout's shapes are always those of a rerun with its constants' present values. The compiled
-  code isn't proved. `Layout.new`, `apply` and `set` check it against a rerun on every call, and
-  panic if the two differ.
+  code isn't proved. Each call that runs the script checks it against a rerun, and
+  panics if the two differ.
 - Its trace always gives each of its edges, and goes on doing so for any values that keep the script
   to the same path. Those values all draw the same labels. Nothing in a layout is left over from
   earlier values.
 - No call changes a locked constant, and only `unlock` takes a lock off.
+- A constant is never below its minimum. Only `set_minimum` and `remove_minimum` change a minimum.
+  They change the one that they name, and no value, except to raise that constant to its new minimum.
+- `set_minimum` accepts a constant's minimum just if it fits, and the constant is already at or above
+  it, or could be `set` to it.
 - `apply` and `set` change the one constant that they name. `lock` and `unlock` change the one lock.
   `apply_shape_edit` makes each of its edit's changes, and no other. A call that fails changes
   nothing.
-- `set` accepts any value of an unlocked constant with which the script runs.
-- `apply` accepts an edit of an unlocked constant just if a rerun draws the same labels in the same
-  order, with each listed shape where the edit put it, and the rest as they were. That's checked on
-  every call. `preview` returns those same shapes.
+- `set` accepts any value of an unlocked constant with which the script runs, unless it's below the
+  minimum.
+- `apply` accepts an edit of an unlocked constant just if it keeps to the minimum, and a rerun draws
+  the same labels in the same order, with each listed shape where the edit put it, and the rest as
+  they were. That's checked on every call. `preview` returns those same shapes.
 - `apply_shape_edit` only accepts an edit if a rerun with all of its changes draws the same labels in
   the same order, and just what the edit says. That's checked on every call. `preview_shape_edit`
   returns those same shapes.
 
 ### Drags of an edge
 - A constant that was locked when the edge was grabbed is never offered, and none is offered twice.
+- No edit takes a constant below the minimum that it had at the grab.
 - Each edit shows the dragged edge at the requested position. That's checked on every call.
 - Edits are in order of how many other shapes they list, then of how many of the dragged shape's
   edges they move, then of the size of the change, and then of the constants.
@@ -285,9 +312,9 @@ A replay is how a move works out what one value would draw. If they do agree:
 
 The other is that the *bounds* which the search puts on a formula never leave out a true value. If
 both hold:
-- If an unlocked constant could take the edge to a new position, with no loop or branch going another
-  way, then it's offered at that value or a nearer one, or its refusal says `gave_up`. This covers
-  the bounds and the verdicts that are kept from move to move.
+- If an unlocked constant could take the edge to a new position, without going below its minimum and
+  with no loop or branch going another way, then it's offered at that value or a nearer one, or its
+  refusal says `gave_up`. This covers the bounds and the verdicts that are kept from move to move.
 - With the default effort, a move never gives up on a constant whose formula is a straight line.
   That sums and multiples of a constant are seen to be one is only tested.
 
@@ -295,6 +322,7 @@ both hold:
 These are checked on every call:
 - Each edit shows the held edges in place, and a whole shape at its old size.
 - Its constants were unlocked at the grab, and are in the order declared.
+- It takes neither below the minimum that it had at the grab.
 - Edits are in order of how many other shapes they list.
 
 There are no more edits than the caller asked for. And if each replay agrees with a rerun:
@@ -306,11 +334,11 @@ There are no more edits than the caller asked for. And if each replay agrees wit
 That says nothing of which edits are found, which is only tested.
 
 ### Panics
-`preview`, `preview_shape_edit`, `lock` and `unlock` can't panic. Nor can an edge's search of a
-formula (drag/search.stet), which always ends.
+`preview`, `preview_shape_edit`, `lock`, `unlock`, `minimum` and `remove_minimum` can't panic. Nor
+can an edge's search of a formula (drag/search.stet), which always ends.
 Nothing proves that for building, compiling, running, tracing or replaying a script, or for listing
-shifts. So `Layout.new`, `set`, `explain` and each way to grab, move and apply are only tested for
-panics.
+shifts. So `Layout.new`, `set`, `set_minimum`, `explain` and each way to grab, move and apply are
+only tested for panics.
 
 The package panics on purpose if you use a variable outside its block, or a constant that the script
 doesn't have. Using another script's variable, or asking for the label of another layout's shape, is
@@ -338,6 +366,10 @@ the caller's mistake. It may panic, or it may silently give the wrong variable o
   and what a move offers when the edge is already at the position. Every edit, refusal and fault is
   compared with those of a plain version that has no shortcuts (tests/tuning.tests). The two share
   their arithmetic and their bounds.
+- **That a value below a minimum plays no part in a refusal's reason,** and that the search for a
+  corner or a whole shape never proposes one. The comparisons with the interpreter and the plain
+  version run with minimums and without. Which problem a refused call gives is only tried on examples
+  (tests/minimums.tests).
 - **That the offers keep up.** A test limits how many of a proof sheet's shapes the replays compute,
   and another limits how large a script grows. Times are only measured by hand.
 - The words that `explain` returns.

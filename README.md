@@ -270,15 +270,19 @@ A shape that depends on 200 constants in 10,000 pairs takes 0.1 ms a move. With 
 
 ## What's proved
 A *rerun* here is a direct run of the script's own code (machine/run.stet), with no compiler and no
-shortcut. Unless it says otherwise, each statement is about the calls that don't panic.
+shortcut. That this code does what the calls that built the script asked for is only tested.
+
+Unless it says otherwise, each statement is about the calls that don't panic. Where a rule is *checked
+on every call*, the call tests its own answer, and fails or panics if it's wrong. Nothing is proved
+about how long a call takes.
 
 ### Layouts
 - A layout's shapes are always those of a rerun with its constants' present values. The compiled
   code isn't proved. Each call that runs the script checks it against a rerun, and
   panics if the two differ.
-- Its trace always gives each of its edges, and goes on doing so for any values that keep the script
-  to the same path. Those values all draw the same labels. Nothing in a layout is left over from
-  earlier values.
+- Its trace always gives each of its edges, and goes on doing so for any values with which no loop
+  or branch goes another way. Those values all draw the same labels. Nothing in a layout is left over
+  from earlier values.
 - No call changes a locked constant, and only `unlock` takes a lock off.
 - A constant is never below its minimum. Only `set_minimum` and `remove_minimum` change a minimum.
   They change the one that they name, and no value, except to raise that constant to its new minimum.
@@ -291,10 +295,12 @@ shortcut. Unless it says otherwise, each statement is about the calls that don't
   minimum.
 - `apply` accepts an edit of an unlocked constant just if it keeps to the minimum, and a rerun draws
   the same labels in the same order, with each listed shape where the edit put it, and the rest as
-  they were. That's checked on every call. `preview` returns those same shapes.
+  they were. That's checked on every call. It goes by the shapes alone, so an old edit may be
+  accepted, and overwrite a value that its constant was given since the grab.
 - `apply_shape_edit` only accepts an edit if a rerun with all of its changes draws the same labels in
-  the same order, and just what the edit says. That's checked on every call. `preview_shape_edit`
-  returns those same shapes.
+  the same order, and just what the edit says. That's checked on every call.
+- If an edit would be accepted, its preview has the shapes that applying it would draw. A preview
+  doesn't notice that an edit is stale, and may then show shapes that the script wouldn't draw.
 
 ### Drags of an edge
 - A constant that was locked when the edge was grabbed is never offered, and none is offered twice.
@@ -303,18 +309,18 @@ shortcut. Unless it says otherwise, each statement is about the calls that don't
 - Edits are in order of how many other shapes they list, then of how many of the dragged shape's
   edges they move, then of the size of the change, and then of the constants.
 
-The rest depends on two things that are only tested. One is that each *replay* agrees with a rerun.
-A replay is how a move works out what one value would draw. If they do agree:
+The rest depends on two things that are only tested. First, a move works out what a value would draw
+by a *replay*, which runs only the parts of the script that change. If each agrees with a rerun:
 - A rerun with an offered value draws the same labels in the same order, with the edge exactly where
   it was put. So `apply` accepts the edit, if the layout hasn't changed since the grab (proved.stet).
 - An edit lists exactly the other shapes that change, each once, and where they end up. So the order
-  above is by shapes that are really disturbed. This covers the shifts that are copied between edits.
+  above is by shapes that are really disturbed.
 
-The other is that the *bounds* which the search puts on a formula never leave out a true value. If
-both hold:
+Second, a move searches the *formula* that gives the edge from one constant, and uses *bounds* on it
+to rule out ranges of values. If the replays agree, and the bounds never rule out a value that works:
 - If an unlocked constant could take the edge to a new position, without going below its minimum and
   with no loop or branch going another way, then it's offered at that value or a nearer one, or its
-  refusal says `gave_up`. This covers the bounds and the verdicts that are kept from move to move.
+  refusal says `gave_up`. That holds however many moves the drag has made before.
 - With the default effort, a move never gives up on a constant whose formula is a straight line.
   That sums and multiples of a constant are seen to be one is only tested.
 

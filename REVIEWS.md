@@ -87,3 +87,86 @@ README.md and NOTES.md allow these, but they could hurt a designer. I saw each h
 
 Also, giving a minimum to each of 100,000 widths, among 200,000 constants, took 8 s. For a tenth as
 many it took 0.08 s.
+
+## 2027-01-08, at 26e8d29
+I found no wrong answer and no panic. I found three more kinds of script on which a drag is too slow,
+and a single box that can't be dragged diagonally. The code is as it was at the last review, so that
+one's bugs are still open.
+
+### What I tried
+- The reasons in refusals, for edges, corners and whole shapes. I made 5.4 million moves in random
+  scripts of seven or nine constants, some with minimums. A separate interpreter looked within 20 of
+  each constant for the nearest value that the trace allows, and ran it. It agreed in all 175,899
+  refusals that it could judge. Every edit applied, and `explain` always ended at the edge's position.
+- The package as another program gets it by `stet add`, and README.md's first example there.
+- JavaScript and Wasm builds. They gave the same checksum as the native one over 30,000 moves, and
+  ran test/longest_expression.stet.
+- Eight tasks that drag and edit copies of one layout at once. They got the same answers as in turn.
+- Timed drags of edges, corners and whole shapes in 17 layouts, such as tables, charts, calendars and
+  wrapped words, with 100 to 100,000 shapes. Times are from `stet build`, with the default effort.
+
+### Bugs
+**1. In a schedule, every move of a bar takes up to a second, because of the order of drawing.**
+
+`row` is 20, `top` 10 and `left` 100.
+```stet
+x = script.variable(left)
+for i in 0..n {
+  days = script.constant("days{i}", 5 + i % 7)
+  y = top.plus(row.times(i))
+  script.draw("name", 0, y, 90, row)
+  script.draw("bar", x, y, days, row)
+  script.assign(x, x.get().plus(days))
+}
+```
+Grab the last bar whole, and move it a pixel right and a pixel down, 120 times.
+
+The offers should keep up (rule 7 in NOTES.md). README.md says that a shape with 10,000 constants
+takes 1.5 ms a move, after a first move of a second. That holds if all of the names are drawn before
+the bars, which gives the same picture and as many edits and shifts. As written, it doesn't:
+
+| Bars | Median move | Whole drag | Median, names first | Whole drag, names first |
+|-:|-:|-:|-:|-:|
+| 1,000 | 11 ms | 1.3 s | 0.5 ms | 0.1 s |
+| 2,000 | 165 ms | 20 s | 0.7 ms | 0.2 s |
+| 5,000 | 944 ms | 113 s | 1.4 ms | 0.8 s |
+
+**2. A list with three constants lags, if they're in thousandths of a pixel.**
+
+`unit` is a plain 1000. `margin` and `h` are 20 × `unit`, and `pad` is 4 × `unit`.
+```stet
+y = script.variable(margin.over(unit))
+script.repeat(n, (edit s, _) => {
+  s.draw("row", margin.plus(pad).over(unit), y, 200, h.over(unit))
+  s.assign(y, y.get().plus(h.over(unit)).plus(pad.over(unit)))
+})
+```
+Grab the last row whole, and move it a pixel right and a pixel down, 20 times.
+
+It should keep up, by the same rule, and with a `unit` of 1 it does: 0.1 ms a move for 10,000 rows,
+and 1.1 ms for 100,000. With 1000, the median move took 134 ms and 0.9 s, and every move gave up.
+
+**3. A bar chart that's scaled to its tallest bar lags.** This may be the last review's first bug.
+
+`height` is 400, `w` 10 and `gap` 2, and `vi` is 100 + 37i mod 400. A variable `most` holds the `max`
+of 1 and every `vi`. Bar i is `vi` × `height` ÷ `most` high, stands on `height`, and is at
+(`w` + `gap`) × i. Grab the top of bar 3n/4 + 1, and move it down a pixel at a time.
+
+README.md says that an edge with 1,000 constants keeps up, and that one with 10,000 takes 80 ms a move
+and 1.2 GB. With 1,000 bars the median move took 74 ms. With 3,000 it took 0.6 s and 1.7 GB, after a
+first move of 5 s.
+
+### For the owner to decide
+README.md and NOTES.md allow these, but they could hurt a designer. I saw each happen.
+- **One box can't be dragged diagonally if its place is in fine units.** `x` is 20,000 and `y` is
+  30,000, and the only shape is at `x` ÷ 1000, `y` ÷ 1000. Moving it whole to (25, 30) or to (20, 35)
+  is offered. Moving it to (25, 35) gets no edit, though 25,000 with 35,000 would do. Of the 1,600
+  points within 20 pixels that need both constants, 1,560 get none. Each says `gave_up`, so rule 10
+  holds, but README.md gives no hint that so small a script could run out of effort. It's the same
+  for a divisor of 500, and fine for 400. A `max_windows` of 5,000 is enough for thousandths.
+- **A nearer value hides one that disturbs less.** `x` is 12, a box is at `x` mod 10, and another
+  shape is at (`x` ÷ 10) × 100. Moving the box's left edge to 9 offers only `x` = 9, which shifts the
+  other shape. `x` = 19 would shift nothing.
+- **A constant that only sets a loop's count is never mentioned.** `indent` is 2, and a cursor moves
+  20 on each of that many passes. Moving the shape at the cursor from 40 to 60 gets no edit and no
+  refusal, though `indent` = 3 would do.

@@ -1,7 +1,7 @@
 # Notes
 
 ## Open questions
-- Should a minimum raise a locked constant? The ticket says that a constant below its new minimum is raised, but rule 2 says that a locked one never changes. Here the call fails as `locked` and changes nothing, so unlock the constant first. A minimum at or below its value is accepted, and one can always be taken off.
+None.
 
 ## Rules that must always hold
 1. When I take an offered edit and rerun the script, the edge that I dragged is exactly where I put it.

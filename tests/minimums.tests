@@ -68,6 +68,16 @@ test "a locked constant takes any minimum that wouldn't raise it" {
   expect layout.minimum("gap") is none and layout.constants[1].is_locked
 }
 
+test "a minimum that would raise a locked constant fails, and leaves it with none" {
+  var script = Script.new()
+  script.draw("box", script.constant("x", 12, is_locked: true), 0, 5, 5)
+  var layout = Layout.new(script)
+  expect layout.set_minimum("x", 20) fails Problem.locked("x")
+  expect values(layout) == [12] and layout.minimum("x") is none
+  layout.set_minimum("x", 12)
+  expect layout.minimum("x") == 12
+}
+
 test "a minimum that's given after the grab stops the edit from being applied, but not offered" {
   var layout = tiles(), drag = layout.grab(3, :left)
   layout.set_minimum("gap", 5)

@@ -38,10 +38,15 @@ fn party(goals: Goals, handle: Int, own: GoalSet) -> Party {
   }
 }
 
-// `last_given` is that of the last candidate.
+// A handle in a pair, and the least change with which it meets the goals that it doesn't share.
+pub data Half { handle: Int, change: Int }
+
+// The partner has to change by at least `partner_change`. `last_given` is that of the last
+// candidate.
 pub type Candidates {
   lead: Party,
   partner: Party? = none,
+  partner_change: Int = 0,
   pub readonly windows_left: Int,
   givens: List<Given> = [],
   last_given: Int? = none,
@@ -61,11 +66,12 @@ pub fn Candidates.alone(
 }
 
 // Starts a search for values that change both of two handles, and meet all of their goals.
-pub fn Candidates.pair(goals: Goals, a: Int, b: Int, max_windows: Int) -> Candidates {
-  (of_a, of_b) = (goals.handles[a].goals, goals.handles[b].goals)
-  var lead = party(goals, a, of_a & ~of_b), partner = party(goals, b, of_b & ~of_a)
+pub fn Candidates.pair(goals: Goals, a: Half, b: Half, max_windows: Int) -> Candidates {
+  (of_a, of_b) = (goals.handles[a.handle].goals, goals.handles[b.handle].goals)
+  var lead = party(goals, a.handle, of_a & ~of_b), partner = party(goals, b.handle, of_b & ~of_a)
   if partner.fitness(goals) > lead.fitness(goals) { swap(edit lead, edit partner) }
-  var candidates = Candidates { lead, partner, windows_left: max_windows }
+  partner_change = if partner.handle == a.handle { a.change } else { b.change }
+  var candidates = Candidates { lead, partner, partner_change, windows_left: max_windows }
   candidates.open(none, goals.line(lead.handle, lead.own))
   candidates
 }
@@ -107,8 +113,9 @@ fn Candidates.add(edit self, given: Int?, range: Range) {
       Int(second?.value else first.value),
     )
   } else {
-    // A partner has to change too, so none of a pair's candidates can tie with this.
-    (change, nearest, 0)
+    // Counting the partner's change keeps the lead's farther values waiting, however many there
+    // are.
+    (change + @partner_change, Int.min_value(), nearest)
   }
 
   @waiting.push(Window { range, given, order }, comes_before)

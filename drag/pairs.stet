@@ -6,14 +6,13 @@
 // the pair of the ith and the jth would be the worst of i × j. So that's its place in the queue.
 //
 // The order is only a guess, since two changes may cancel. It never rules a pair out.
-import ./candidates { Candidates, Values }
+import ./candidates { Candidates, Half, Values }
 import ./goals { GoalSet, Goals }
 import ./picker { Move }
 import ./trials { Disturbance, Trials }
 
-// `a` and `b` are positions in the handles. `doubts` counts those that don't draw the same labels
-// alone, and so have no guess.
-pub data Pair { a: Int, b: Int, doubts: Int, place: Int }
+// `doubts` counts the halves that don't draw the same labels alone, and so have no guess.
+pub data Pair { a: Half, b: Half, doubts: Int, place: Int }
 
 // If `is_partial`, pairs that aren't in the list might do too.
 pub data Pairs { list: List<Pair> = [], is_partial: Bool = false }
@@ -53,7 +52,7 @@ fn Pairs.add(edit self, firsts: [Member], seconds: [Member], limit: Int) {
   for i, a in firsts {
     for j, b in seconds.first_items(limit / (i + 1)) {
       doubts = Int(a.is_in_doubt) + Int(b.is_in_doubt)
-      @list.push(Pair { a: a.handle, b: b.handle, doubts, place: (i + 1) * (j + 1) })
+      @list.push(Pair { a: a.half(), b: b.half(), doubts, place: (i + 1) * (j + 1) })
     }
   }
 }
@@ -68,6 +67,8 @@ fn is_searched(a: GoalSet, b: GoalSet, moving: GoalSet) -> Bool { ((a ^ b) & mov
 data Member { is_in_doubt: Bool, shapes: Int = 0, edges: Int = 0, change: Int, handle: Int }
 
 Member is Ordered
+
+fn Member.half(self) -> Half { Half { handle: @handle, change: @change } }
 
 // The handles that have a new value which meets some goals. The search gave up on `unsure` more.
 data Sifted { members: List<Member> = [], unsure: Int = 0 }

@@ -1,0 +1,40 @@
+// Scripts in which one shape's place comes from most of the drawing, and a way to time their drags.
+import dragscript { Edge, Layout, Script, fixed }
+
+// Columns that share the page by weight.
+pub fn columns(count: Int) -> Script {
+  var script = Script.new(), total = fixed(0)
+  page = script.constant("page", 40 * count)
+  weights = List.filled_by(count, i => script.constant("w{i}", 10 + i % 7))
+  for weight in weights { total = total.plus(weight) }
+  (sum, x) = (script.variable(total), script.variable(0))
+  for weight in weights {
+    width = page.times(weight).over(sum)
+    script.draw("col", x, 0, width, 10)
+    script.assign(x, x.get().plus(width))
+  }
+
+  script
+}
+
+pub data Times { median: Duration, slowest: Duration }
+
+pub fn Times.keeps_up(self) -> Bool { @median <= 16ms and @slowest <= 500ms }
+
+// Moves an edge right or down, a pixel at a time.
+pub fn time_edge(layout: Layout, shape: Int, edge: Edge, moves: Int) -> Times {
+  var drag = layout.grab(shape, edge)
+  time_moves(moves, pixels => _ = drag.move_to(drag.grip.from.at(edge) + pixels))
+}
+
+fn time_moves(moves: Int, move: fn(Int)) -> Times {
+  var times = List<Duration>()
+  for pixels in 1..=moves {
+    started = Clock.monotonic()
+    move(pixels)
+    times.push(Clock.monotonic() - started)
+  }
+
+  times.sort()
+  Times { median: times[moves / 2], slowest: times[moves - 1] }
+}

@@ -1,6 +1,8 @@
 import random
+import ../machine/expr { fixed }
 import ../machine/numbers { largest, smallest }
 import ../machine/run { run }
+import ../machine/script { Script }
 import ../machine/tracer { trace_along }
 import ../tests/generate { random_program }
 import ../tests/wild { wild_program, wild_value }
@@ -28,4 +30,48 @@ test "a formula's band leaves in each value that gives the edge" (seed: Int) {
       }
     }
   }
+}
+
+// Returns the most terms that any formula for the last shape's top works out, for a small window.
+fn most_terms(script: Script) -> Int {
+  constants = script.constants.map(constant => Number(constant.value))
+  trace = trace_along(script, run(script, constants).path)
+  root = trace.edges[trace.edges.size - 1][1]
+  var most = 0
+  for formula in formulas_for(trace, constants, constants.map(_ => false), root) {
+    var scratch = Terms.new()
+    start = constants[formula.constant]
+    _ = formula.band(Range { least: start, most: start + 9 }, edit scratch)
+    most = max(most, scratch.bands.size)
+  }
+
+  most
+}
+
+// A search looks at thousands of windows for each constant, so each has to be cheap.
+test "a window's work follows how many different sizes are added up, and not how many shapes" (
+  seed: Int,
+) {
+  var rng = random.new(seed), script = Script.new(), total = fixed(0)
+  page = script.constant("page", rng.between(500, 9_000))
+  gap = script.constant("gap", rng.below(9))
+  kinds = rng.between(1, 4)
+  weights = List.filled_by(100, i => script.constant("w{i}", 5 + rng.below(kinds)))
+  for weight in weights { total = total.plus(weight) }
+  (sum, y, way) = (script.variable(total), script.variable(gap), rng.below(5))
+  for weight in weights {
+    share = page.times(weight).over(sum)
+    size = match way {
+      0 => share
+      1 => share.max(gap).plus(gap)
+      2 => page.over(sum).times(weight).plus(page.mod(sum).min(weight))
+      3 => weight.times(page).over(1000).plus(gap.over(3))
+      else => share.times(2).minus(share.over(2))
+    }
+
+    script.draw("row", 0, y, 9, size)
+    script.assign(y, y.get().plus(size))
+  }
+
+  expect most_terms(script) <= 20
 }

@@ -92,6 +92,26 @@ pub fn Band.stretched(self, scale: Number, offset: Number) -> Band? {
   meet(range, @lines.times(F64(scale)).plus(Band.fixed(offset).lines))
 }
 
+// Stands for `scale` times the term at a position in some list.
+pub data Part { term: u32, scale: Number }
+
+// Returns the band of `offset` plus some parts, in which only the whole sum has to be a Number.
+pub fn Band.sum(offset: Number, parts: [Part], terms: [Band]) -> Band? {
+  require parts.all(part => part.term < terms.size)
+
+  var least = i128(offset), most = i128(offset), lines = Band.fixed(offset).lines
+  for done, Part { term, scale } in parts {
+    invariant -(done + 1) * (1 << 62) <= least <= most <= (done + 1) * (1 << 62)
+
+    range = spanning(terms[term].range.least * scale, terms[term].range.most * scale)
+    (least, most) = (least + range.least, most + range.most)
+    lines = lines.plus(terms[term].lines.times(F64(scale)))
+  }
+
+  if least > largest or most < smallest { return none }
+  meet(Range { least: Int(max(least, smallest)), most: Int(min(most, largest)) }, lines)
+}
+
 // Solves the lines for `target`, and returns the part of the window where the number may equal it.
 pub fn Band.narrow(self, window: Range, target: Int) -> Range? {
   require window.is_window()

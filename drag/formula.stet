@@ -5,17 +5,23 @@
 import ../machine/numbers { Number, Op }
 import ../machine/trace { Ancestry, Node, NodeId, Trace, can_evaluate, value_of }
 import ./band { Band, Range }
+import ./summary { Summary, summarize }
 
 part proofs/formula
 
 // Stands for `scale * term + offset`. Term 0 is the constant, and term n + 1 is step n's result.
-data Linear { term: u32, scale: Number, offset: Number }
+pub data Linear { term: u32, scale: Number, offset: Number }
 
-data Step { op: Op, left: Linear, right: Linear }
+pub data Step { op: Op, left: Linear, right: Linear }
 
 // A formula gives the edge's position wherever the trace does. It may also give one where a folded
-// step would overflow, which a replay finds.
-pub type Formula { pub readonly constant: NodeId, steps: List<Step>, answer: Linear }
+// step would overflow, which a replay finds. If it has a summary, its bands come from that.
+pub type Formula {
+  pub readonly constant: NodeId,
+  steps: List<Step>,
+  answer: Linear,
+  summary: Frozen<Summary>? = none,
+}
   claim use_earlier_terms(@steps) and @answer.term <= @steps.size
 
 // Returns a formula for each constant that the node came from, in the constants' order. A locked
@@ -62,7 +68,9 @@ pub fn formulas_for(
     forms.copy_from(unchanged)
     forms[at] = whole_term(0)
     steps = reduce(ancestry, at, edit forms)
-    formula = Formula { constant: id, steps, answer: forms[forms.size - 1] }
+    answer = forms[forms.size - 1]
+    summary = summarize(steps, answer).map(each => Frozen.of(each))
+    formula = Formula { constant: id, steps, answer, summary }
     proof follows_its_nodes(formula, ancestry, at, trace.nodes, constants)
     formulas.push(formula)
   }
@@ -279,6 +287,7 @@ inline fn Formula.bound(
   edit terms: List<Band>,
   edit values: List<Number>,
 ) -> Band? {
+  if @summary is some(summary) { return summary.band(Band.sweep(window), edit terms) }
   if window.width() == 0 {
     return Band.fixed(try @at(Number(window.least), edit values))
   }

@@ -5,14 +5,13 @@ import ../machine/plain_run { Run, rerun, trace_run }
 import ../machine/script { Constant, Script }
 import ../machine/shapes { Edge, Shift }
 import ./band { Band, Range }
+import ./formula { Linear, Step }
 import ./grip { Effort }
 import ./offers { Edit, Offers, Reason, Refusal }
+import ./summary { Summary, summarize }
 
-// Stands for `scale * term + offset`. Term 0 is the constant, and term n + 1 is step n's result.
-data Linear { term: Int, scale: Number, offset: Number }
-
-data Step { op: Op, left: Linear, right: Linear }
-data Formula { constant: Int, steps: List<Step>, answer: Linear }
+// The summary is the package's own, like the bands, since it decides when a search gives up.
+data Formula { constant: Int, steps: List<Step>, answer: Linear, summary: Summary? }
 
 fn formula_for(run: Run, ancestry: [Int], constant: Int) -> Formula {
   var forms = Map<Int, Linear>(), steps = List<Step>()
@@ -22,9 +21,9 @@ fn formula_for(run: Run, ancestry: [Int], constant: Int) -> Formula {
     if run.nodes[id] is :computed(op, left, right) {
       step = Step { op, left: forms[left], right: forms[right] }
       if step.left.scale != 0 or step.right.scale != 0 {
-        form = step.folded() else {
+        form = folded(step) else {
           steps.push(step)
-          Linear { term: steps.size, scale: 1, offset: 0 }
+          Linear { term: u32(steps.size), scale: 1, offset: 0 }
         }
       }
     }
@@ -32,15 +31,16 @@ fn formula_for(run: Run, ancestry: [Int], constant: Int) -> Formula {
     forms[id] = form
   }
 
-  Formula { constant, steps, answer: forms[ancestry[ancestry.size - 1]] }
+  answer = forms[ancestry[ancestry.size - 1]]
+  Formula { constant, steps, answer, summary: summarize(steps, answer) }
 }
 
-fn Step.folded(self) -> Linear? {
-  (a, b) = (@left, @right)
+fn folded(step: Step) -> Linear? {
+  (a, b) = (step.left, step.right)
   has_fixed_side = a.scale == 0 or b.scale == 0
   if not has_fixed_side and a.term != b.term { return none }
 
-  (scale, offset) = match @op {
+  (scale, offset) = match step.op {
     :add => (Int(a.scale) + b.scale, Int(a.offset) + b.offset)
     :subtract => (Int(a.scale) - b.scale, Int(a.offset) - b.offset)
     :multiply if has_fixed_side => {
@@ -55,18 +55,20 @@ fn Step.folded(self) -> Linear? {
 
 fn Formula.band(self, window: Range) -> Band? {
   var terms: List<Band> = [Band.sweep(window)]
+  if @summary is some(summary) { return summary.band(Band.sweep(window), edit terms) }
   for step in @steps {
-    left = try step.left.band(terms)
-    terms.push(try left.apply(step.op, try step.right.band(terms)))
+    left = try band_of(step.left, terms)
+    terms.push(try left.apply(step.op, try band_of(step.right, terms)))
   }
 
-  @answer.band(terms)
+  band_of(@answer, terms)
 }
 
-fn Linear.band(self, terms: [Band]) -> Band? {
-  if @scale == 0 { return Band.fixed(@offset) }
-  if @scale == 1 and @offset == 0 { return terms[@term] }
-  terms[@term].stretched(@scale, @offset)
+fn band_of(linear: Linear, terms: [Band]) -> Band? {
+  Linear { term, scale, offset } = linear
+  if scale == 0 { return Band.fixed(offset) }
+  if scale == 1 and offset == 0 { return terms[term] }
+  terms[term].stretched(scale, offset)
 }
 
 // Returns the values that the formula says would do, nearest first, and whether it gave up. It

@@ -1,0 +1,141 @@
+// Shortens a long formula, since a search has to bound it over thousands of windows.
+//
+// A step that comes up again is only kept once, and sums are multiplied out. So the widths of a
+// thousand columns with seven different weights come to seven quotients, each times a count.
+import ../machine/numbers { Number, Op }
+import ./band { Band, Part }
+import ./formula { Linear, Step }
+
+// Stands for `offset`, plus each part's `scale * term`. The parts are in order of their terms, and
+// no scale is zero. Term 0 is the constant, and term n + 1 is item n's result.
+data Sum { parts: List<Part> = [], offset: Number = 0 }
+
+// A step that isn't a sum or a multiple.
+data Item { op: Op, left: Sum, right: Sum }
+
+// A summary gives its formula's answer wherever that has one. It may also give one where a partial
+// sum would overflow, which a replay finds.
+pub type Summary { items: List<Item>, answer: Sum } where use_earlier_terms(items, answer)
+
+fn use_earlier_terms(items: [Item], answer: Sum) -> Bool {
+  for i, item in items {
+    if not item.left.is_within(i) or not item.right.is_within(i) { return false }
+  }
+
+  answer.is_within(items.size)
+}
+
+fn Sum.is_within(self, last_term: Int) -> Bool { @parts.all(part => part.term <= last_term) }
+
+// A formula with fewer steps is cheap enough as it is.
+const worth_summarizing = 16
+
+// One with more different steps than this is left as it is, before much time has gone into it.
+const most_items = 128
+
+// The formula has too many different steps, or a scale or an offset that isn't a Number.
+type TooLarge {}
+
+// Returns none unless the summary takes at most half of the formula's work.
+pub fn summarize(steps: [Step], answer: Linear) -> Summary? {
+  if steps.size < worth_summarizing or nests_too_deeply(steps) { return none }
+  var writer = Writer {}
+  summary = writer.finish(writer.read(steps, answer) catch _ { return none })
+  if summary.size() <= steps.size / 2 { summary } else { none }
+}
+
+// A `min` or a `max` of an earlier one is another item, so a long chain of them is quick to spot.
+fn nests_too_deeply(steps: [Step]) -> Bool {
+  var depths: List<Int> = [0]
+  for step in steps {
+    depth = max(depths[step.left.term], depths[step.right.term]) + Int(step.op is :min | :max)
+    if depth > most_items { return true }
+    depths.push(depth)
+  }
+
+  false
+}
+
+// Counts the operations that a band takes.
+fn Summary.size(self) -> Int {
+  @answer.additions() + @items.sum(item => 1 + item.left.additions() + item.right.additions())
+}
+
+fn Sum.additions(self) -> Int { max(@parts.size - 1, 0) }
+
+fn whole_term(term: u32) -> Sum { Sum { parts: [Part { term, scale: 1 }] } }
+
+fn fitted(n: Int) -> Number { Number.of(n) else fail TooLarge {} }
+
+// Adds a multiple of another sum.
+fn Sum.add(edit self, other: Sum, times: Number) {
+  if times == 0 { return }
+  @offset = fitted(@offset + Int(other.offset) * times)
+  for Part { term, scale } in other.parts {
+    at = @parts.partition_point(part => part.term < term)
+    if @parts.get(at)?.term != term { @parts.insert(at, Part { term, scale: 0 }) }
+    @parts[at].scale = fitted(@parts[at].scale + Int(scale) * times)
+    if @parts[at].scale == 0 { _ = @parts.remove(at) }
+  }
+}
+
+// `sums` has what each of a formula's terms comes to.
+fn sum_of(linear: Linear, sums: [Sum]) -> Sum {
+  var sum = Sum { offset: linear.offset }
+  sum.add(sums[linear.term], linear.scale)
+  sum
+}
+
+// Has each item so far, in order, with its term.
+type Writer { terms: Map<Item, u32> = Map() }
+
+// Returns the sum that a formula's answer comes to.
+fn Writer.read(edit self, steps: [Step], answer: Linear) -> Sum {
+  // A term's sum is dropped after its last use, so that a long chain takes little memory.
+  var last_uses = List.filled(steps.size + 1, 0), sums: List<Sum> = [whole_term(0)]
+  for i, step in steps {
+    (last_uses[step.left.term], last_uses[step.right.term]) = (i, i)
+  }
+
+  last_uses[answer.term] = steps.size
+  for i, step in steps {
+    sums.push(@apply(step.op, sum_of(step.left, sums), sum_of(step.right, sums)))
+    for term in [step.left.term, step.right.term] {
+      if last_uses[term] == i { sums[term] = Sum {} }
+    }
+  }
+
+  sum_of(answer, sums)
+}
+
+fn Writer.apply(edit self, op: Op, take left: Sum, take right: Sum) -> Sum {
+  if op is :add | :subtract {
+    left.add(right, if op is :add { 1 } else { -1 })
+    return left
+  }
+
+  term = @terms.get_or_insert(Item { op, left, right }, u32(@terms.size + 1))
+  if term > most_items { fail TooLarge {} }
+  whole_term(term)
+}
+
+fn Writer.finish(self, take answer: Sum) -> Summary { Summary { items: @terms.keys(), answer } }
+
+// Bounds the answer, given the constant's band. Returns none only if it faults all across that.
+// `terms` is scratch space.
+pub fn Summary.band(self, constant: Band, edit terms: List<Band>) -> Band? {
+  claim never panics
+
+  terms.clear()
+  terms.push(constant)
+  for item in @items {
+    left = try item.left.band(terms)
+    terms.push(try left.apply(item.op, try item.right.band(terms)))
+  }
+
+  @answer.band(terms)
+}
+
+inline fn Sum.band(self, terms: [Band]) -> Band? {
+  if @parts.is_empty() { Band.fixed(@offset) } else { Band.sum(@offset, @parts, terms) }
+}

@@ -1,6 +1,6 @@
 // Checks the answers and the times of drags that go a long way back through their scripts.
-import dragscript { Edit, Layout, Refusal }
-import ../bench/lag/drags { Times, columns, time_edge }
+import dragscript { Edit, Layout, Refusal, ShapeEdit }
+import ../bench/lag/drags { Times, columns, rows, time_edge, time_last }
 
 fn check_times(name: Str, times: Times) {
   if not times.keeps_up() {
@@ -10,6 +10,11 @@ fn check_times(name: Str, times: Times) {
 }
 
 fn in_words(offer: Edit) -> Text { "{offer.constant}={offer.to} shifts {offer.others.size}" }
+
+fn pair_in_words(offer: ShapeEdit) -> Text {
+  changes = offer.changes().map(each => "{each.constant}={each.to}")
+  "{changes.join(" ")} shifts {offer.others.size}"
+}
 
 fn check_columns() {
   layout = Layout.new(columns(1_000))
@@ -28,4 +33,18 @@ fn check_columns() {
   check_times("columns", time_edge(Layout.new(columns(100)), 99, :left, 120))
 }
 
-fn main() { check_columns() }
+fn check_rows() {
+  layout = Layout.new(rows(10_000, 1_000))
+  var drag = layout.grab_shape(9_999, :whole)
+  if drag.move_to(25, 239_997).edits.map(pair_in_words) != ["margin=21000 shifts 9999"] {
+    panic("wrong offers for a row")
+  }
+
+  check_times("rows", time_last(layout, 20))
+  check_times("more rows", time_last(Layout.new(rows(100_000, 1_000)), 20))
+}
+
+fn main() {
+  check_columns()
+  check_rows()
+}

@@ -17,6 +17,20 @@ pub fn columns(count: Int) -> Script {
   script
 }
 
+// A list whose constants have `unit` to a pixel.
+pub fn rows(count: Int, unit: Int) -> Script {
+  var script = Script.new()
+  margin = script.constant("margin", 20 * unit)
+  (h, pad) = (script.constant("h", 20 * unit), script.constant("pad", 4 * unit))
+  y = script.variable(margin.over(unit))
+  script.repeat(count, (edit s, _) => {
+    s.draw("row", margin.plus(pad).over(unit), y, 200, h.over(unit))
+    s.assign(y, y.get().plus(h.over(unit)).plus(pad.over(unit)))
+  })
+
+  script
+}
+
 pub data Times { median: Duration, slowest: Duration }
 
 pub fn Times.keeps_up(self) -> Bool { @median <= 16ms and @slowest <= 500ms }
@@ -25,6 +39,13 @@ pub fn Times.keeps_up(self) -> Bool { @median <= 16ms and @slowest <= 500ms }
 pub fn time_edge(layout: Layout, shape: Int, edge: Edge, moves: Int) -> Times {
   var drag = layout.grab(shape, edge)
   time_moves(moves, pixels => _ = drag.move_to(drag.grip.from.at(edge) + pixels))
+}
+
+// Moves the last shape whole, a pixel right and a pixel down at a time.
+pub fn time_last(layout: Layout, moves: Int) -> Times {
+  var drag = layout.grab_shape(layout.shapes().size - 1, :whole)
+  from = drag.grip.from
+  time_moves(moves, pixels => _ = drag.move_to(from.left + pixels, from.top + pixels))
 }
 
 fn time_moves(moves: Int, move: fn(Int)) -> Times {

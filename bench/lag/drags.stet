@@ -1,5 +1,5 @@
 // Scripts in which one shape's place comes from most of the drawing, and a way to time their drags.
-import dragscript { Edge, Layout, Script, fixed }
+import dragscript { Edge, Hold, Layout, Script, fixed }
 
 // Columns that share the page by weight.
 pub fn columns(count: Int) -> Script {
@@ -41,11 +41,11 @@ pub fn time_edge(layout: Layout, shape: Int, edge: Edge, moves: Int) -> Times {
   time_moves(moves, pixels => _ = drag.move_to(drag.grip.from.at(edge) + pixels))
 }
 
-// Moves the last shape whole, a pixel right and a pixel down at a time.
-pub fn time_last(layout: Layout, moves: Int) -> Times {
-  var drag = layout.grab_shape(layout.shapes().size - 1, :whole)
-  from = drag.grip.from
-  time_moves(moves, pixels => _ = drag.move_to(from.left + pixels, from.top + pixels))
+// Moves the last shape or one of its corners, by a step across and a step down at a time.
+pub fn time_last(layout: Layout, moves: Int, hold: Hold = :whole, step: (Int, Int) = (1, 1)) -> Times {
+  var drag = layout.grab_shape(layout.shapes().size - 1, hold)
+  (x, y) = (drag.grip.from.at(hold.across), drag.grip.from.at(hold.down))
+  time_moves(moves, steps => _ = drag.move_to(x + steps * step.0, y + steps * step.1))
 }
 
 fn time_moves(moves: Int, move: fn(Int)) -> Times {

@@ -145,7 +145,7 @@ pub fn Candidates.next(edit self, edit goals: Goals) -> Found {
       value = Number(range.least)
       @last_given = given
       if given is not none or @partner is none { return :values(@values(given, value)) }
-      @give(goals, value)
+      @give(edit goals, value)
     } else if rest.width() <= range.width() / 2 {
       @add(given, rest)
     } else {
@@ -174,11 +174,15 @@ pub fn Candidates.vet_lead(edit self, is_hopeless: fn(Assignment, u32) -> Bool) 
   }
 }
 
+// A lead that has more values than this is likely to have a great many.
+const few_values = 2
+
 // Opens the partner's windows for one value of the lead.
-fn Candidates.give(edit self, goals: Goals, value: Number) {
+fn Candidates.give(edit self, edit goals: Goals, value: Number) {
   given = @givens.size
   partner = @owner(given)
-  shared = goals.shared(partner.handle, @lead.handle, value) else return
+  shared = goals.shared(partner.handle, @lead.handle, value, is_one_of_many: given >= few_values)
+    else return
   line = goals.line(partner.handle, partner.own, shared)
   @givens.push(Given { value, shared })
   @open(given, line)

@@ -5,7 +5,7 @@
 import ../machine/numbers { Number, Op }
 import ../machine/trace { Ancestry, Node, NodeId, Trace, can_evaluate, value_of }
 import ./band { Band, Range }
-import ./summary { Summary, summarize }
+import ./summary { Outline, Summary, outline, summarize }
 
 part proofs/formula
 
@@ -174,6 +174,32 @@ pub fn formula_given(
   }
 
   Formula { constant, steps, answer: forms[forms.size - 1] }
+}
+
+// Returns an outline of an ancestry's formula for two of its constants, if that's much shorter than
+// the ancestry.
+pub fn outline_for(ancestry: Ancestry, constant: NodeId, given: NodeId) -> Outline? {
+  var forms = ancestry.values.map(offset => Linear { term: 0, scale: 0, offset })
+  var steps = List<Step>()
+  forms[ancestry.ids.partition_point(id => id < constant)] = whole_term(0)
+  forms[ancestry.ids.partition_point(id => id < given)] = whole_term(1)
+  for link in ancestry.links {
+    step = Step { op: link.op, left: forms[link.left], right: forms[link.right] }
+    if step.left.scale == 0 and step.right.scale == 0 { continue }
+    forms[link.at] = step.folded() else {
+      steps.push(step)
+      whole_term(u32(steps.size + 1))
+    }
+  }
+
+  outline(steps, forms[forms.size - 1], inputs: 2, work: ancestry.links.size)
+}
+
+// Returns the formula whose answer is a multiple of its constant, plus an offset.
+pub fn straight(constant: NodeId, line: Linear) -> Formula {
+  require line.term == 0
+
+  Formula { constant, steps: [], answer: line }
 }
 
 fn whole_term(term: u32) -> Linear { Linear { term, scale: 1, offset: 0 } }

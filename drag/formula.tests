@@ -5,6 +5,7 @@ import ../machine/run { run }
 import ../machine/script { Script }
 import ../machine/tracer { trace_along }
 import ../tests/generate { random_program }
+import ../tests/patterns { random_script }
 import ../tests/wild { wild_program, wild_value }
 
 // The proof that the search misses nothing takes this for granted.
@@ -74,4 +75,42 @@ test "a window's work follows how many different sizes are added up, and not how
   }
 
   expect most_terms(script) <= 20
+}
+
+// What an ancestry's own node comes to with other values of the constants, unless that faults.
+fn node_at(ancestry: Ancestry, constants: [Number]) -> Number? {
+  var values = copy ancestry.values
+  for at, id in ancestry.ids {
+    if id < constants.size { values[at] = constants[id] }
+  }
+
+  for link in ancestry.links {
+    values[link.at] = try link.op.apply(values[link.left], values[link.right])
+  }
+
+  values.last()
+}
+
+test "an outline for two constants gives what their trace does" (seed: Int) {
+  var rng = random.new(seed), terms = List<Band>()
+  script = if rng.chance(0.7) { random_script(edit rng) } else { wild_program(edit rng).script() }
+  starts = script.constants.map(constant => Number(constant.value))
+  trace = trace_along(script, (run(script, starts) catch _ { return }).path)
+  for _ in 0..12 {
+    ancestry = trace.ancestry(trace.edges[rng.below(trace.edges.size)][rng.below(4)], starts)
+    used = ancestry.ids.filter(id => id < starts.size)
+    if used.size < 2 { continue }
+    pair = rng.sample(used, 2)
+    found = outline_for(ancestry, pair[0], pair[1]) else continue
+    for _ in 0..6 {
+      var constants = copy starts
+      for id in pair { constants[id] = Number(wild_value(starts[id], edit rng)) }
+      edge = node_at(ancestry, constants) else continue
+      summary = found.given(constants[pair[1]]) else continue
+      value = constants[pair[0]]
+      band = try summary.band(Band.fixed(value), edit terms)
+      expect band.range == Range { least: edge, most: edge }
+      if summary.line() is some(line) { expect straight(pair[0], line).crossing(edge) == value }
+    }
+  }
 }

@@ -7,10 +7,11 @@
 import ../machine/numbers { Number }
 import ../machine/script { Constant, least_of }
 import ../machine/trace { Ancestry, NodeId, Trace }
-import ./band { Range }
+import ./band { Band, Range }
 import ./bands { Bands }
-import ./formula { Formula, Terms, formula_given, formulas_for }
+import ./formula { Formula, Terms, formula_given, formulas_for, outline_for, straight }
 import ./grip { ShapeGrip }
+import ./summary { Outline, Summary }
 
 // Has a bit for each goal.
 pub type GoalSet = u8
@@ -35,11 +36,15 @@ pub data Handle {
 }
 
 // The handles are in the constants' order. `moving` has the goals that aren't at their targets.
+// `outlines` has those that have been asked for, by their goals and constants. The rest is scratch
+// space.
 pub type Goals {
   pub readonly handles: List<Handle>,
   pub readonly moving: GoalSet = 0,
   goals: List<Goal>,
+  outlines: Map<(Int, u32, u32), Outline?> = Map(),
   terms: Terms = Terms.new(),
+  bands: List<Band> = [],
 }
 
 pub fn Goals.new(trace: Trace, values: [Number], constants: [Constant], grip: ShapeGrip) -> Goals {
@@ -93,17 +98,44 @@ pub fn Goals.aim(edit self, x: Int, y: Int) {
 }
 
 // How a goal follows one constant of a pair, once the other has a new value.
-pub data Shared { formula: Formula, target: Int }
+pub data Shared { form: Form, target: Int }
+
+pub type Form = formula(Formula) | summary(Summary)
 
 // Returns the goals that two handles share, as formulas of the first, when the other has a value.
 // It's none if one of them would fault, whatever the first is.
-pub fn Goals.shared(self, handle: Int, other: Int, value: Number) -> List<Shared>? {
+//
+// If the value `is_one_of_many`, it pays to outline each goal, and not go through its whole trace.
+pub fn Goals.shared(
+  edit self,
+  handle: Int,
+  other: Int,
+  value: Number,
+  is_one_of_many: Bool,
+) -> List<Shared>? {
   (own, given) = (@handles[handle], @handles[other])
   var shared = List<Shared>()
   for number, goal in @goals {
     if (own.goals & given.goals & only(number)) == 0 { continue }
-    formula = try formula_given(goal.ancestry, own.constant, given.constant, value)
-    shared.push(Shared { formula, target: goal.target })
+    var summary: Summary? = none
+    if is_one_of_many {
+      outline = @outlines.get_or_insert_by((number, own.constant, given.constant), () => {
+        outline_for(goal.ancestry, own.constant, given.constant)
+      })
+
+      if outline is some(found) { summary = found.given(value) }
+    }
+
+    form: Form = match take summary {
+      none => :formula(try formula_given(goal.ancestry, own.constant, given.constant, value))
+      some(found) => if found.line() is some(line) {
+        :formula(straight(own.constant, line))
+      } else {
+        :summary(found)
+      }
+    }
+
+    shared.push(Shared { form, target: goal.target })
   }
 
   shared
@@ -121,8 +153,13 @@ pub fn Goals.line(self, handle: Int, wanted: GoalSet, shared: [Shared] = []) -> 
     }
   }
 
-  line = try shared.first_where(each => each.formula.is_line())
-  Line { crossing: line.formula.crossing(line.target) }
+  for each in shared {
+    if each.form is :formula(formula) and formula.is_line() {
+      return Line { crossing: formula.crossing(each.target) }
+    }
+  }
+
+  none
 }
 
 // Returns the part of a window where a handle's constant may meet each of its goals that's
@@ -149,7 +186,11 @@ pub fn Goals.narrow(
   }
 
   for each in shared {
-    band = try each.formula.band(window, edit @terms)
+    band = match each.form {
+      :formula(formula) => try formula.band(window, edit @terms)
+      :summary(summary) => try summary.band(Band.sweep(window), edit @bands)
+    }
+
     rest = try rest.overlap(try band.narrow(window, each.target))
   }
 

@@ -83,6 +83,11 @@ fn Move.add_pairs(self, free: [Int], edit found: Picks, edit goals: Goals, edit 
       var candidates = Candidates.pair(goals, pair.a, pair.b, windows), unused_tries = tries
       match @solve(edit candidates, edit unused_tries, edit goals, edit trials) {
         :lands(pick) => found.picks.push(pick)
+        // If it had all of its windows and found nothing to try, another turn would go the same
+        // way.
+        :refused(_, true) if windows == @effort.max_windows and unused_tries == tries => {
+          found.gave_up = true
+        }
         :refused(_, gave_up) => if gave_up { pairs.list.push(pair) }
       }
 

@@ -33,20 +33,59 @@ const worth_summarizing = 16
 // One with more different steps than this is left as it is, before much time has gone into it.
 const most_items = 128
 
-// The formula has too many different steps, or a scale or an offset that isn't a Number.
+// The formula has too many different steps, or a scale, an offset or a fixed step that doesn't come
+// to a Number.
 type TooLarge {}
 
 // Returns none unless the summary takes at most half of the formula's work.
 pub fn summarize(steps: [Step], answer: Linear) -> Summary? {
-  if steps.size < worth_summarizing or nests_too_deeply(steps) { return none }
-  var writer = Writer {}
-  summary = writer.finish(writer.read(steps, answer) catch _ { return none })
-  if summary.size() <= steps.size / 2 { summary } else { none }
+  Outline { items, sum } = take (try outline(steps, answer, inputs: 1, work: steps.size))
+  Summary { items, answer: sum }
+}
+
+// The items and the answer of a formula, which may be of two constants. Those are then terms 0 and
+// 1, and term n + 2 is the result of step or item n.
+pub type Outline { items: List<Item>, sum: Sum }
+
+// `inputs` counts the constants. Returns none unless the outline would save half of some work.
+pub fn outline(steps: [Step], answer: Linear, inputs: Size, work: Int) -> Outline? {
+  if work < worth_summarizing or nests_too_deeply(steps, inputs) { return none }
+  var writer = Writer { inputs }
+  found = writer.finish(writer.read(steps, answer) catch _ { return none })
+  if found.size() <= work / 2 { found } else { none }
+}
+
+// Returns the summary for the first of two constants, when the second has a value. It's none if a
+// number faults or doesn't fit, and then only the trace can tell what that means.
+pub fn Outline.given(self, value: Number) -> Summary? {
+  var writer = Writer { inputs: 1 }, sums: List<Sum> = [whole_term(0), Sum { offset: value }]
+  answer = {
+    for item in @items {
+      sums.push(writer.apply(item.op, item.left.in_terms_of(sums), item.right.in_terms_of(sums)))
+    }
+
+    @sum.in_terms_of(sums)
+  } catch _ {
+    return none
+  }
+
+  Outline { items, sum } = take writer.finish(answer)
+  Summary { items, answer: sum }
+}
+
+// Returns the answer, if that's just a multiple of the constant plus an offset.
+pub fn Summary.line(self) -> Linear? {
+  [part] = @answer.parts else return none
+  if @items.is_empty() {
+    Linear { term: 0, scale: part.scale, offset: @answer.offset }
+  } else {
+    none
+  }
 }
 
 // A `min` or a `max` of an earlier one is another item, so a long chain of them is quick to spot.
-fn nests_too_deeply(steps: [Step]) -> Bool {
-  var depths: List<Int> = [0]
+fn nests_too_deeply(steps: [Step], inputs: Size) -> Bool {
+  var depths = List.filled(inputs, 0)
   for step in steps {
     depth = max(depths[step.left.term], depths[step.right.term]) + Int(step.op is :min | :max)
     if depth > most_items { return true }
@@ -57,8 +96,8 @@ fn nests_too_deeply(steps: [Step]) -> Bool {
 }
 
 // Counts the operations that a band takes.
-fn Summary.size(self) -> Int {
-  @answer.additions() + @items.sum(item => 1 + item.left.additions() + item.right.additions())
+fn Outline.size(self) -> Int {
+  @sum.additions() + @items.sum(item => 1 + item.left.additions() + item.right.additions())
 }
 
 fn Sum.additions(self) -> Int { max(@parts.size - 1, 0) }
@@ -86,13 +125,20 @@ fn sum_of(linear: Linear, sums: [Sum]) -> Sum {
   sum
 }
 
-// Has each item so far, in order, with its term.
-type Writer { terms: Map<Item, u32> = Map() }
+fn Sum.in_terms_of(self, sums: [Sum]) -> Sum {
+  var sum = Sum { offset: @offset }
+  for part in @parts { sum.add(sums[part.term], part.scale) }
+  sum
+}
+
+// `terms` has each item so far, in order, with its term. Those come after the `inputs`.
+type Writer { inputs: Size, terms: Map<Item, u32> = Map() }
 
 // Returns the sum that a formula's answer comes to.
 fn Writer.read(edit self, steps: [Step], answer: Linear) -> Sum {
   // A term's sum is dropped after its last use, so that a long chain takes little memory.
-  var last_uses = List.filled(steps.size + 1, 0), sums: List<Sum> = [whole_term(0)]
+  var last_uses = List.filled(@inputs + steps.size, 0)
+  var sums = List.filled_by(@inputs, term => whole_term(u32(term)))
   for i, step in steps {
     (last_uses[step.left.term], last_uses[step.right.term]) = (i, i)
   }
@@ -114,12 +160,27 @@ fn Writer.apply(edit self, op: Op, take left: Sum, take right: Sum) -> Sum {
     return left
   }
 
-  term = @terms.get_or_insert(Item { op, left, right }, u32(@terms.size + 1))
-  if term > most_items { fail TooLarge {} }
+  if left.parts.is_empty() and right.parts.is_empty() {
+    return Sum { offset: op.apply(left.offset, right.offset) else fail TooLarge {} }
+  }
+
+  if op is :multiply and (left.parts.is_empty() or right.parts.is_empty()) {
+    var product = Sum {}
+    if left.parts.is_empty() {
+      product.add(right, left.offset)
+    } else {
+      product.add(left, right.offset)
+    }
+
+    return product
+  }
+
+  term = @terms.get_or_insert(Item { op, left, right }, u32(@inputs + @terms.size))
+  if @terms.size > most_items { fail TooLarge {} }
   whole_term(term)
 }
 
-fn Writer.finish(self, take answer: Sum) -> Summary { Summary { items: @terms.keys(), answer } }
+fn Writer.finish(self, take sum: Sum) -> Outline { Outline { items: @terms.keys(), sum } }
 
 // Bounds the answer, given the constant's band. Returns none only if it faults all across that.
 // `terms` is scratch space.
@@ -137,5 +198,10 @@ pub fn Summary.band(self, constant: Band, edit terms: List<Band>) -> Band? {
 }
 
 inline fn Sum.band(self, terms: [Band]) -> Band? {
-  if @parts.is_empty() { Band.fixed(@offset) } else { Band.sum(@offset, @parts, terms) }
+  match @parts {
+    [] => Band.fixed(@offset)
+    [Part { term, scale: 1 }] if @offset == 0 => terms[term]
+    [Part { term, scale }] => terms[term].stretched(scale, @offset)
+    else => Band.sum(@offset, @parts, terms)
+  }
 }

@@ -42,7 +42,12 @@ pub fn time_edge(layout: Layout, shape: Int, edge: Edge, moves: Int) -> Times {
 }
 
 // Moves the last shape or one of its corners, by a step across and a step down at a time.
-pub fn time_last(layout: Layout, moves: Int, hold: Hold = :whole, step: (Int, Int) = (1, 1)) -> Times {
+pub fn time_last(
+  layout: Layout,
+  moves: Int,
+  hold: Hold = :whole,
+  step: (Int, Int) = (1, 1),
+) -> Times {
   var drag = layout.grab_shape(layout.shapes().size - 1, hold)
   (x, y) = (drag.grip.from.at(hold.across), drag.grip.from.at(hold.down))
   time_moves(moves, steps => _ = drag.move_to(x + steps * step.0, y + steps * step.1))

@@ -1,6 +1,6 @@
 // Checks the answers and the times of drags that go a long way back through their scripts.
 import dragscript { Edit, Hold, Layout, Refusal, Script, ShapeEdit }
-import ../bench/lag/drags { Times, columns, rows, time_edge, time_last }
+import ../bench/lag/drags { Times, columns, rows, tiles, time_edge, time_last }
 
 fn check_times(name: Str, times: Times) {
   if not times.keeps_up() {
@@ -73,7 +73,19 @@ fn check_units() {
   }
 }
 
+fn check_tiles() {
+  layout = Layout.new(tiles(10_000))
+  var drag = layout.grab(7_500, :bottom)
+  if not drag.move_to(40_561).edits.map(in_words).has("top=11 shifts 9999") {
+    panic("wrong offers for a tile")
+  }
+
+  check_times("tiles", time_edge(Layout.new(tiles(1_000)), 750, :bottom, 11))
+  check_times("more tiles", time_edge(layout, 7_500, :bottom, 11))
+}
+
 fn main() {
+  check_tiles()
   check_columns()
   check_units()
   check_rows()

@@ -31,6 +31,23 @@ pub fn rows(count: Int, unit: Int) -> Script {
   script
 }
 
+// Tiles that wrap by a remainder.
+pub fn tiles(count: Int) -> Script {
+  var script = Script.new()
+  (margin, gap) = (script.constant("margin", 20), script.constant("gap", 4))
+  top = script.constant("top", 10)
+  (size, row) = (script.constant("size", 50), script.constant("row", 540))
+  (x, y) = (script.variable(margin), script.variable(top))
+  script.repeat(count, (edit s, _) => {
+    s.draw("tile", x, y, size, size)
+    next = x.get().plus(size).plus(gap)
+    s.assign(y, y.get().plus(next.over(row).times(size.plus(gap))))
+    s.assign(x, next.mod(row))
+  })
+
+  script
+}
+
 pub data Times { median: Duration, slowest: Duration }
 
 pub fn Times.keeps_up(self) -> Bool { @median <= 16ms and @slowest <= 500ms }

@@ -114,3 +114,28 @@ test "an outline for two constants gives what their trace does" (seed: Int) {
     }
   }
 }
+
+test "a window's work doesn't grow with the tiles that wrap by a remainder" (seed: Int) {
+  var rng = random.new(seed), script = Script.new()
+  (margin, gap) = (script.constant("margin", rng.below(30)), script.constant("gap", rng.below(9)))
+  size = script.constant("size", rng.between(5, 60))
+  row = script.constant("row", rng.between(100, 900)).minus(margin.times(rng.below(3)))
+  (x, y) = (script.variable(margin), script.variable(script.constant("top", 10)))
+  (is_uneven, is_indented, way) = (rng.chance(0.5), rng.chance(0.5), rng.below(3))
+  script.repeat(200, (edit s, i) => {
+    width = if is_uneven { size.plus(i.times(7).mod(23)) } else { size }
+    s.draw("tile", x, y, width, size)
+    indent = if is_indented { margin } else { fixed(0) }
+    next = x.get().minus(indent).plus(width).plus(gap)
+    drop = match way {
+      0 => next.over(row).times(size.plus(gap))
+      1 => size.times(next.over(row)).plus(gap.times(next.over(row)))
+      else => next.over(row).times(40)
+    }
+
+    s.assign(y, y.get().plus(drop))
+    s.assign(x, indent.plus(next.mod(row)))
+  })
+
+  expect most_terms(script) <= 20
+}

@@ -15,7 +15,8 @@ pub data Linear { term: u32, scale: Number, offset: Number }
 pub data Step { op: Op, left: Linear, right: Linear }
 
 // A formula gives the edge's position wherever the trace does. It may also give one where a folded
-// step would overflow, which a replay finds. If it has a summary, its bands come from that.
+// step would overflow, which a replay finds. If it has a summary, its bands come from that,
+// wherever that's sure.
 pub type Formula {
   pub readonly constant: NodeId,
   steps: List<Step>,
@@ -313,7 +314,10 @@ inline fn Formula.bound(
   edit terms: List<Band>,
   edit values: List<Number>,
 ) -> Band? {
-  if @summary is some(summary) { return summary.band(Band.sweep(window), edit terms) }
+  if @summary is some(summary) {
+    { return summary.band(Band.sweep(window), edit terms) } catch _ {}
+  }
+
   if window.width() == 0 {
     return Band.fixed(try @at(Number(window.least), edit values))
   }

@@ -5,6 +5,7 @@
 // as its four edges do, but a size has a shorter formula than a far edge, and its target never
 // moves.
 import ../machine/numbers { Number }
+import ../machine/scene { Assignment }
 import ../machine/script { Constant, least_of }
 import ../machine/trace { Ancestry, NodeId, Trace }
 import ./band { Band, Range }
@@ -98,7 +99,7 @@ pub fn Goals.aim(edit self, x: Int, y: Int) {
 }
 
 // How a goal follows one constant of a pair, once the other has a new value.
-pub data Shared { form: Form, target: Int }
+pub data Shared { form: Form, goal: Int, given: Assignment }
 
 pub type Form = formula(Formula) | summary(Summary)
 
@@ -135,7 +136,11 @@ pub fn Goals.shared(
       }
     }
 
-    shared.push(Shared { form, target: goal.target })
+    shared.push(Shared {
+      form,
+      goal: number,
+      given: Assignment { constant: given.constant, value },
+    })
   }
 
   shared
@@ -155,7 +160,7 @@ pub fn Goals.line(self, handle: Int, wanted: GoalSet, shared: [Shared] = []) -> 
 
   for each in shared {
     if each.form is :formula(formula) and formula.is_line() {
-      return Line { crossing: formula.crossing(each.target) }
+      return Line { crossing: formula.crossing(@goals[each.goal].target) }
     }
   }
 
@@ -185,13 +190,17 @@ pub fn Goals.narrow(
     )
   }
 
-  for each in shared {
-    band = match each.form {
+  for Shared { form, goal, given } in shared {
+    band = match form {
       :formula(formula) => try formula.band(window, edit @terms)
-      :summary(summary) => try summary.band(Band.sweep(window), edit @bands)
+      :summary(summary) => try (summary.band(Band.sweep(window), edit @bands) catch _ {
+        constant = @handles[handle].constant
+        formula = try formula_given(@goals[goal].ancestry, constant, given.constant, given.value)
+        formula.band(window, edit @terms)
+      })
     }
 
-    rest = try rest.overlap(try band.narrow(window, each.target))
+    rest = try rest.overlap(try band.narrow(window, @goals[goal].target))
   }
 
   rest

@@ -54,8 +54,12 @@ fn folded(step: Step) -> Linear? {
 }
 
 fn Formula.band(self, window: Range) -> Band? {
-  var terms: List<Band> = [Band.sweep(window)]
-  if @summary is some(summary) { return summary.band(Band.sweep(window), edit terms) }
+  var terms = List<Band>()
+  if @summary is some(summary) {
+    { return summary.band(Band.sweep(window), edit terms) } catch _ {}
+  }
+
+  terms = [Band.sweep(window)]
   for step in @steps {
     left = try band_of(step.left, terms)
     terms.push(try left.apply(step.op, try band_of(step.right, terms)))

@@ -2,7 +2,10 @@
 //
 // A step that comes up again is only kept once, and sums are multiplied out. So the widths of a
 // thousand columns with seven different weights come to seven quotients, each times a count.
-import ../machine/numbers { Number, Op }
+//
+// A cursor that wraps by a remainder is unwrapped, so a row of tiles comes to one remainder of its
+// whole length, and one quotient.
+import ../machine/numbers { Number, Op, largest, smallest }
 import ./band { Band, Part }
 import ./formula { Linear, Step }
 
@@ -11,7 +14,10 @@ import ./formula { Linear, Step }
 data Sum { parts: List<Part> = [], offset: Number = 0 }
 
 // A step that isn't a sum or a multiple.
-data Item { op: Op, left: Sum, right: Sum }
+data Work { op: Op, left: Sum, right: Sum }
+
+// One that `is_made_up` isn't in the formula, so it's no fault of the script's if it overflows.
+data Item { work: Work, is_made_up: Bool }
 
 // A summary gives its formula's answer wherever that has one. It may also give one where a partial
 // sum would overflow, which a replay finds.
@@ -19,7 +25,7 @@ pub type Summary { items: List<Item>, answer: Sum } where use_earlier_terms(item
 
 fn use_earlier_terms(items: [Item], answer: Sum) -> Bool {
   for i, item in items {
-    if not item.left.is_within(i) or not item.right.is_within(i) { return false }
+    if not item.work.left.is_within(i) or not item.work.right.is_within(i) { return false }
   }
 
   answer.is_within(items.size)
@@ -30,7 +36,8 @@ fn Sum.is_within(self, last_term: Int) -> Bool { @parts.all(part => part.term <=
 // A formula with fewer steps is cheap enough as it is.
 const worth_summarizing = 16
 
-// One with more different steps than this is left as it is, before much time has gone into it.
+// One with more different steps than this, or a longer sum, is left as it is, before much time has
+// gone into it.
 const most_items = 128
 
 // The formula has too many different steps, or a scale, an offset or a fixed step that doesn't come
@@ -60,8 +67,9 @@ pub fn outline(steps: [Step], answer: Linear, inputs: Size, work: Int) -> Outlin
 pub fn Outline.given(self, value: Number) -> Summary? {
   var writer = Writer { inputs: 1 }, sums: List<Sum> = [whole_term(0), Sum { offset: value }]
   answer = {
-    for item in @items {
-      sums.push(writer.apply(item.op, item.left.in_terms_of(sums), item.right.in_terms_of(sums)))
+    for Item { work, is_made_up } in @items {
+      (left, right) = (work.left.in_terms_of(sums), work.right.in_terms_of(sums))
+      sums.push(writer.add(Work { op: work.op, left, right }, is_made_up))
     }
 
     @sum.in_terms_of(sums)
@@ -97,7 +105,8 @@ fn nests_too_deeply(steps: [Step], inputs: Size) -> Bool {
 
 // Counts the operations that a band takes.
 fn Outline.size(self) -> Int {
-  @sum.additions() + @items.sum(item => 1 + item.left.additions() + item.right.additions())
+  @sum.additions()
+    + @items.sum(item => 1 + item.work.left.additions() + item.work.right.additions())
 }
 
 fn Sum.additions(self) -> Int { max(@parts.size - 1, 0) }
@@ -116,6 +125,8 @@ fn Sum.add(edit self, other: Sum, times: Number) {
     @parts[at].scale = fitted(@parts[at].scale + Int(scale) * times)
     if @parts[at].scale == 0 { _ = @parts.remove(at) }
   }
+
+  if @parts.size > most_items { fail TooLarge {} }
 }
 
 // `sums` has what each of a formula's terms comes to.
@@ -131,8 +142,9 @@ fn Sum.in_terms_of(self, sums: [Sum]) -> Sum {
   sum
 }
 
-// `terms` has each item so far, in order, with its term. Those come after the `inputs`.
-type Writer { inputs: Size, terms: Map<Item, u32> = Map() }
+// `items` has each so far, in order, and whether it's made up. `originals` counts those that
+// aren't. Their terms come after the `inputs`.
+type Writer { inputs: Size, items: Map<Work, Bool> = Map(), originals: Int = 0 }
 
 // Returns the sum that a formula's answer comes to.
 fn Writer.read(edit self, steps: [Step], answer: Linear) -> Sum {
@@ -160,6 +172,64 @@ fn Writer.apply(edit self, op: Op, take left: Sum, take right: Sum) -> Sum {
     return left
   }
 
+  if op.is_division() and @unwrapped(op, left, right) is some(found) { return found }
+  if op is :multiply and @has_wraps(left) {
+    return @spread(left, term => Work { op, left: term, right })
+  }
+
+  if op is :multiply and @has_wraps(right) {
+    return @spread(right, term => Work { op, left, right: term })
+  }
+
+  @add(Work { op, left, right }, is_made_up: false)
+}
+
+// Divides a sum that has a remainder by the same divisor in it, if this one has. That uses
+//   (a mod d + b) mod d = (a + b) mod d
+//   (a mod d + b) / d = (a + b) / d - a / d
+// so when a row's quotients are added up, all but the last cancel.
+fn Writer.unwrapped(edit self, op: Op, dividend: Sum, divisor: Sum) -> Sum? {
+  rest = try dividend.parts.first_where(part => {
+    part.scale == 1
+      and @item(part.term) is some(work)
+      and work.op is :remainder
+      and work.right == divisor
+  })
+
+  before = copy (try @item(rest.term)).left
+  var whole = copy dividend
+  whole.add(whole_term(rest.term), -1)
+  whole.add(before, 1)
+  var found = @add(Work { op, left: whole, right: divisor }, is_made_up: true)
+  if op is :divide {
+    found.add(@add(Work { op, left: before, right: divisor }, is_made_up: true), -1)
+  }
+
+  found
+}
+
+fn Writer.item(self, term: u32) -> read Work? {
+  if term < @inputs { none } else { @items.key_at(term - @inputs) }
+}
+
+// Whether a sum has a quotient that came of unwrapping.
+fn Writer.has_wraps(self, sum: Sum) -> Bool {
+  sum.parts.any(part => @item(part.term)?.op == :divide and @items.value_at(part.term - @inputs))
+}
+
+// Multiplies each part of a sum separately, so that the products cancel as the quotients would.
+fn Writer.spread(edit self, sum: Sum, product: fn(Sum) -> Work) -> Sum {
+  var total = @add(product(Sum { offset: sum.offset }), is_made_up: true)
+  for part in sum.parts {
+    total.add(@add(product(whole_term(part.term)), is_made_up: true), part.scale)
+  }
+
+  total
+}
+
+// Returns what some work comes to, which is an item's term unless it can be folded.
+fn Writer.add(edit self, take work: Work, is_made_up: Bool) -> Sum {
+  Work { op, left, right } = work
   if left.parts.is_empty() and right.parts.is_empty() {
     return Sum { offset: op.apply(left.offset, right.offset) else fail TooLarge {} }
   }
@@ -175,26 +245,70 @@ fn Writer.apply(edit self, op: Op, take left: Sum, take right: Sum) -> Sum {
     return product
   }
 
-  term = @terms.get_or_insert(Item { op, left, right }, u32(@inputs + @terms.size))
-  if @terms.size > most_items { fail TooLarge {} }
-  whole_term(term)
+  at = @items.position_or_insert(work, true)
+  if not is_made_up and replace(edit @items.value_at(at), false) { @originals += 1 }
+  if @originals > most_items { fail TooLarge {} }
+  whole_term(u32(@inputs + at))
 }
 
-fn Writer.finish(self, take sum: Sum) -> Outline { Outline { items: @terms.keys(), sum } }
+// Keeps the items that a sum needs, and numbers them afresh.
+fn Writer.finish(self, sum: Sum) -> Outline {
+  var is_needed = List.filled(@inputs + @items.size, false)
+  sum.mark(edit is_needed)
+  for at in reverse 0..@items.size {
+    if not is_needed[@inputs + at] { continue }
+    @items.key_at(at).left.mark(edit is_needed)
+    @items.key_at(at).right.mark(edit is_needed)
+  }
+
+  var items = List<Item>(), terms = List.filled_by(@inputs, term => u32(term))
+  for Work { op, left, right }, is_made_up in @items {
+    term = u32(@inputs + items.size)
+    if is_needed[terms.size] {
+      work = Work { op, left: left.renumbered(terms), right: right.renumbered(terms) }
+      items.push(Item { work, is_made_up })
+    }
+
+    terms.push(term)
+  }
+
+  Outline { items, sum: sum.renumbered(terms) }
+}
+
+fn Sum.mark(self, edit is_needed: [Bool]) {
+  for part in @parts { is_needed[part.term] = true }
+}
+
+fn Sum.renumbered(self, terms: [u32]) -> Sum {
+  Sum { parts: @parts.map(part => Part { ..part, term: terms[part.term] }), offset: @offset }
+}
+
+// A made-up item may overflow somewhere in the window, so only the formula can give its band.
+pub type Unsure {}
 
 // Bounds the answer, given the constant's band. Returns none only if it faults all across that.
 // `terms` is scratch space.
-pub fn Summary.band(self, constant: Band, edit terms: List<Band>) -> Band? {
+pub fn Summary.band(self, constant: Band, edit terms: List<Band>) -> Band? fails Unsure {
   claim never panics
 
   terms.clear()
   terms.push(constant)
-  for item in @items {
-    left = try item.left.band(terms)
-    terms.push(try left.apply(item.op, try item.right.band(terms)))
+  for Item { work, is_made_up } in @items {
+    (left, right) = (work.left.band(terms), work.right.band(terms))
+    found = if left is some(a) and right is some(b) { a.apply(work.op, b) } else { none }
+    if is_made_up and not (is_whole(left) and is_whole(right) and is_whole(found)) {
+      fail Unsure {}
+    }
+
+    terms.push(try found)
   }
 
   @answer.band(terms)
+}
+
+// A band leaves out the values that aren't Numbers. If it has had to, it reaches their end.
+fn is_whole(band: Band?) -> Bool {
+  band is some(each) and smallest < each.range.least and each.range.most < largest
 }
 
 inline fn Sum.band(self, terms: [Band]) -> Band? {

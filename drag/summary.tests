@@ -20,8 +20,28 @@ fn Draft.push(edit self, op: Op, left: Linear, right: Linear) -> Linear {
   Linear { term: u32(@steps.size), scale: 1, offset: 0 }
 }
 
+// Wraps a cursor by a remainder, and adds up its quotients, each perhaps times a height.
+fn any_wrapping(edit rng: Rng) -> (List<Step>, Linear) {
+  var draft = Draft { wildness: [0.0, 0.1, 0.3][rng.below(3)] }
+  [start, stride, divisor, height] =
+    List.filled_by(4, _ => draft.any_of(0, edit rng)) else panic("there are four")
+  var x = start, y = draft.any_of(0, edit rng)
+  for _ in 0..rng.between(10, 60) {
+    next = draft.push(:add, x, if rng.chance(0.9) { stride } else { draft.any_of(0, edit rng) })
+    row = if rng.chance(0.98) { divisor } else { draft.any_of(0, edit rng) }
+    var wraps = draft.push(:divide, next, row)
+    if rng.chance(0.05) { wraps = draft.any_of(wraps.term, edit rng) }
+    (a, b) = if rng.chance(0.95) { (wraps, height) } else { (height, wraps) }
+    y = draft.push(:add, y, draft.push(:multiply, a, b))
+    x = draft.push(:remainder, next, row)
+    if rng.chance(0.02) { x = draft.any_of(x.term, edit rng) }
+  }
+
+  (draft.steps, if rng.chance(0.8) { y } else { x })
+}
+
 // Adds up sizes, of which there are a few kinds, and now and then does something else to the sum.
-fn any_formula(edit rng: Rng) -> (List<Step>, Linear) {
+fn any_sum(edit rng: Rng) -> (List<Step>, Linear) {
   var draft = Draft { wildness: [0.0, 0.0, 0.1, 0.3][rng.below(4)] }
   kinds = List.filled_by(rng.between(1, 3), _ => Step {
     op: Op.all[rng.below(7)],
@@ -58,13 +78,14 @@ fn answer_at(steps: [Step], answer: Linear, constant: Number) -> Number? {
 
 test "a summary gives its formula's answer at a value, and leaves it in for a window" (seed: Int) {
   var rng = random.new(seed), terms = List<Band>()
+  is_sum = each(true, false)
   for _ in 0..5 {
-    (steps, answer) = any_formula(edit rng)
+    (steps, answer) = if is_sum { any_sum(edit rng) } else { any_wrapping(edit rng) }
     summary = summarize(steps, answer) else continue
     for _ in 0..10 {
       value = wild_value(0, edit rng)
       edge = answer_at(steps, answer, Number(value)) else continue
-      exact = try summary.band(Band.fixed(Number(value)), edit terms)
+      exact = try (summary.band(Band.fixed(Number(value)), edit terms) catch _ { continue })
       expect exact.range == Range { least: edge, most: edge }
 
       window = Range {
@@ -72,7 +93,7 @@ test "a summary gives its formula's answer at a value, and leaves it in for a wi
         most: min(value + wild_value(0, edit rng).abs(), largest),
       }
 
-      band = try summary.band(Band.sweep(window), edit terms)
+      band = try (summary.band(Band.sweep(window), edit terms) catch _ { continue })
       expect (try band.narrow(window, edge)).has(value)
     }
   }

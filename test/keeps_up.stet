@@ -1,6 +1,6 @@
 // Checks the answers and the times of drags that go a long way back through their scripts.
 import dragscript { Edit, Hold, Layout, Refusal, Script, ShapeEdit }
-import ../bench/lag/drags { Times, columns, rows, tiles, time_edge, time_last }
+import ../bench/lag/drags { Times, columns, rows, schedule, tiles, time_edge, time_last }
 
 fn check_times(name: Str, times: Times) {
   if not times.keeps_up() {
@@ -84,7 +84,22 @@ fn check_tiles() {
   check_times("more tiles", time_edge(layout, 7_500, :bottom, 11))
 }
 
+fn check_schedule() {
+  for has_names_first in [false, true] {
+    layout = Layout.new(schedule(5_000, has_names_first))
+    var drag = layout.grab_shape(9_999, :whole)
+    found = drag.move_to(40_090, 99_991).edits.map(pair_in_words)
+    best = ["top=11 days4998=6 shifts 9999", "top=11 days4997=12 shifts 9999"]
+    if found.size != 8 or found[0] != best[0] or found[1] != best[1] {
+      panic("wrong offers for a bar")
+    }
+
+    check_times("schedule", time_last(layout, 20))
+  }
+}
+
 fn main() {
+  check_schedule()
   check_tiles()
   check_columns()
   check_units()

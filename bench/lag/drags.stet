@@ -48,6 +48,26 @@ pub fn tiles(count: Int) -> Script {
   script
 }
 
+// A schedule, in which each task's name is drawn just before its bar, unless all the names come first.
+pub fn schedule(count: Int, has_names_first: Bool = false) -> Script {
+  var script = Script.new()
+  (row, top) = (script.constant("row", 20), script.constant("top", 10))
+  x = script.variable(script.constant("left", 100))
+  if has_names_first {
+    for i in 0..count { script.draw("name", 0, top.plus(row.times(i)), 90, row) }
+  }
+
+  for i in 0..count {
+    days = script.constant("days{i}", 5 + i % 7)
+    y = top.plus(row.times(i))
+    if not has_names_first { script.draw("name", 0, y, 90, row) }
+    script.draw("bar", x, y, days, row)
+    script.assign(x, x.get().plus(days))
+  }
+
+  script
+}
+
 pub data Times { median: Duration, slowest: Duration }
 
 pub fn Times.keeps_up(self) -> Bool { @median <= 16ms and @slowest <= 500ms }

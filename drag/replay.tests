@@ -302,3 +302,45 @@ test "a division that a branch keeps from being by zero doesn't cost a rerun" {
   script.when(count.greater_than(0), (edit s) => _ = s.variable(fixed(600).over(count)))
   expect shapes_computed(script) == 0
 }
+
+// Rows of a few shapes, of which some follow a cursor and the rest stay put, in any order.
+fn mixed_rows(count: Int, edit rng: Rng) -> Script {
+  var script = Script.new()
+  (x, top) = (script.variable(script.constant("left", 0)), script.constant("top", 0))
+  (is_stretched, unit) = (rng.chance(0.3), [1, 1, 10][rng.below(3)])
+  for i in 0..count {
+    days = script.constant("days{i}", rng.between(1, 9) * unit).over(unit)
+    for _ in 0..rng.between(1, 4) {
+      if rng.chance(0.5) {
+        script.draw("name", 0, top.plus(i), 90, 1)
+      } else if is_stretched {
+        script.draw("bar", 0, top.plus(i), x, 1)
+      } else {
+        script.draw("bar", x, top.plus(i), days, 1)
+      }
+    }
+
+    script.assign(x, x.get().plus(days))
+  }
+
+  script
+}
+
+// A move may replay each of thousands of constants, so a replay can't afford a step for each shape.
+test "shapes that slide alike take few pieces, whatever is drawn between them" (seed: Int) {
+  var rng = random.new(seed), replay = Replay.new(), planner = Planner.new()
+  scene = scene_of(mixed_rows(100, edit rng))
+  for constant in [0, rng.between(2, 50)] {
+    plan = planner.plan(scene.program.value, scene.drawing.value, u32(constant))
+    expect replay.outcome(scene, plan, scene.drawing.constants[constant] + 10) is :draws
+    expect plan.tasks.size <= 10 and replay.pieces.size <= 10
+  }
+}
+
+test "a replay of rows that partly slide has the plain rerun's outcome" (seed: Int) {
+  var rng = random.new(seed)
+  expect_plain_outcomes(mixed_rows(rng.between(2, 70), edit rng), edit rng, (from, edit dice) => {
+    reach = [1, 12, 12, 300, 1 << 30][dice.below(5)]
+    from + dice.between(-reach, reach)
+  })
+}

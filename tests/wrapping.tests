@@ -1,7 +1,7 @@
 // Drags tiles that wrap by a remainder.
-import dragscript { Layout }
+import dragscript { Layout, Script }
 import ../bench/lag/drags { tiles }
-import ./helpers { offers }
+import ./helpers { offers, shape_offers }
 
 test "a tile's bottom edge is moved by each constant that can, and the search settles the rest" {
   var drag = Layout.new(tiles(100)).grab(99, :bottom)
@@ -18,4 +18,20 @@ test "a value is found though the row would be too long for a Number, if it were
   layout.set("gap", 99_999_950)
   expect layout.shapes()[99].top == 900_000_010
   expect offers(layout, 99, :top, 900_000_019).any(line => line.starts_with("gap=99999951 "))
+}
+
+test "so is a pair, among many values of its other constant" {
+  var script = Script.new()
+  (left, gap) = (script.constant("left", 0), script.constant("gap", 100_000_000))
+  (x, y) = (script.variable(0), script.variable(0))
+  script.repeat(99, (edit s, _) => {
+    next = x.get().plus(gap)
+    s.assign(y, y.get().plus(next.over(1_000_000_000).times(gap)))
+    s.assign(x, next.mod(1_000_000_000))
+  })
+
+  // The dot moves down 9 for each 1 of the gap, so only the sixth value of `left` will do.
+  script.draw("dot", left.over(10), y.get().plus(left), 0, 0)
+  expect shape_offers(Layout.new(script), 0, :whole, 1, 900_000_024).first()
+    == "left=15 gap=100000001 []"
 }

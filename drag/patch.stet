@@ -9,15 +9,29 @@ import ./shifts { is_slid_run, no_shifts, shifts_between, shifts_join, slid_run_
 part proofs/patch
 
 pub type Change =
-  | slid(Offset)       // The offset isn't zero.
-  | slid_by_site(u32)  // The sites' offsets begin at this position in the patch's.
-  | redrawn(u32)       // The shapes begin at this position in the patch's.
+  | slid(Offset)             // The offset isn't zero.
+  | slid_where(Offset, u32)  // Only marked shapes slide. Their marks begin here in the patch's.
+  | slid_by_site(u32)        // The sites' offsets begin at this position in the patch's.
+  | redrawn(u32)             // The shapes begin at this position in the patch's.
   | repeated(Repeat)
 
 pub data Piece { shapes: Span, change: Change }
 
 // The pieces are in drawing order, and a shape that's in none of them stays as it is.
-pub data Patch { drawing: read Drawing, pieces: [Piece], offsets: [Offset], redrawn: [Shape] }
+pub data Patch {
+  drawing: read Drawing,
+  pieces: [Piece],
+  offsets: [Offset],
+  marks: [u64],
+  redrawn: [Shape],
+}
+
+// Marks have a bit for each shape of a piece, from the lowest bit of the first word.
+pub inline fn is_marked(marks: [u64], at: u32, along: Int) -> Bool {
+  along >= 0 and marks.get(at + along / 64) is some(word) and ((word >> (along % 64)) & 1) == 1
+}
+
+pub fn words_for(shapes: Span) -> Int { Int(shapes.size()).ceil_div(64) }
 
 // Whether the patch turns its drawing's shapes into these.
 pub spec fn Patch.gives(self, after: [Shape]) -> Bool {
@@ -45,6 +59,7 @@ pub spec fn Patch.says(self, piece: Piece, shape: Int, to: Shape) -> Bool {
   along = shape - piece.shapes.start
   match piece.change {
     :slid(offset) => is_slid(to, before, offset, 1)
+    :slid_where(offset, at) => is_slid(to, before, offset, Int(is_marked(@marks, at, along)))
     :slid_by_site(at) => {
       @drawing.sites.get(shape) is some(site)
         and @offsets.get(at + site) is some(offset)
@@ -72,6 +87,9 @@ pub fn Patch.shape(self, shape: u32) -> Shape {
 
   match piece.change {
     :slid(offset) => slid(before, offset)
+    :slid_where(offset, at) => {
+      if is_marked(@marks, at, shape - piece.shapes.start) { slid(before, offset) } else { before }
+    }
     :slid_by_site(at) => slid(before, @offsets[at + @drawing.sites[shape]])
     :repeated(repeat) => {
       (at, size) = (Int(shape - piece.shapes.start), Int(repeat.period.size()))
@@ -87,7 +105,7 @@ pub fn Patch.keeps_labels(self) -> Bool {
   @pieces.all(piece => {
     labels = @drawing.labels[piece.shapes.start..piece.shapes.end]
     match piece.change {
-      :slid(_) | :slid_by_site(_) => true
+      :slid(_) | :slid_where(_, _) | :slid_by_site(_) => true
       :redrawn(at) => have_labels(@redrawn[at..][..labels.size], labels)
 
       // The first repeat has to match, and the old labels have to go on repeating as it does.
@@ -163,6 +181,9 @@ fn Patch.add_shifts(self, edit shifts: List<Shift>, piece: Piece, span: Span) {
   before = @drawing.shapes[..]
   match piece.change {
     :slid(offset) => add_slid(edit shifts, before, span, offset)
+    :slid_where(offset, at) => {
+      add_slid_where(edit shifts, before, span, offset, @marks, at, piece.shapes.start)
+    }
     :slid_by_site(at) => add_slid_by_site(edit shifts, before, span, @drawing.sites, @offsets[at..])
     :repeated(repeat) => {
       period = @redrawn[repeat.period.start..repeat.period.end]
@@ -194,6 +215,31 @@ fn add_slid(edit shifts: List<Shift>, before: [Shape], span: Span, offset: Offse
     }
   } else {
     for i, shape in before[span.start..span.end] {
+      shifts.push(Shift { shape: u32(span.start + i), to: slid(shape, offset) })
+    }
+  }
+}
+
+// The marks begin with that of the shape at `first`.
+fn add_slid_where(
+  edit shifts: List<Shift>,
+  before: [Shape],
+  span: Span,
+  offset: Offset,
+  marks: [u64],
+  at: u32,
+  first: u32,
+) {
+  require span.start <= span.end <= before.size, offset != [0; 4]
+  claim (old shifts).is_prefix_of(shifts)
+  claim every after: List<Shape> {
+    if are_slid_where(after, before, span, offset, marks, at, first) {
+      adds(old shifts, shifts, before, after, span.start, span.end)
+    }
+  }
+
+  for i, shape in before[span.start..span.end] {
+    if is_marked(marks, at, span.start + i - first) {
       shifts.push(Shift { shape: u32(span.start + i), to: slid(shape, offset) })
     }
   }

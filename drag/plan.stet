@@ -9,13 +9,15 @@ import ../machine/program { Compute, Draw, Follow, Operation, Program, Register,
 import ../machine/slide {
   Moving, Offset, add_offsets_by_site, change_of, offset_of, reach_of, slide_through,
 }
+import ./patch { words_for }
 
 // Runs a span of the plan's code, which draws `shapes` again. The operations that it came from are
 // all before the shape at `before`.
 pub data Redraw { code: Span, shapes: Span, before: u32 }
 
-// The shapes move by `offset` for each 1 that the leader does.
-pub data Slide { shapes: Span, leader: Register, offset: Offset }
+// The shapes move by `offset` for each 1 that the leader does. If only some of them do, it has
+// `marks`, which is where theirs begin in the plan's.
+pub data Slide { shapes: Span, leader: Register, offset: Offset, marks: u32? = none }
 
 // The same for a block whose shapes don't all move alike. It has a span of the plan's offsets, with
 // one for each site.
@@ -34,6 +36,7 @@ pub data Plan {
   tasks: List<Task> = [],
   code: List<Operation> = [],
   offsets: List<Offset> = [],
+  marks: List<u64> = [],
   leaders: List<Leader> = [],
   written: List<Register> = [],
 }
@@ -224,14 +227,40 @@ fn Plan.widen(edit self, leader: u32, reach: Int) {
 fn Plan.add_slide(edit self, shapes: Span, leader: u32, offset: Offset) {
   @widen(leader, reach_of(offset))
   slide = Slide { shapes, leader: @leaders[leader].register, offset }
-  if edit @tasks.last() is some(:slide(last))
-      and last.shapes.end == shapes.start
-      and last.leader == slide.leader
-      and last.offset == offset {
-    last.shapes.end = shapes.end
-  } else {
-    @tasks.push(:slide(slide))
+  if not @join(slide) { @tasks.push(:slide(slide)) }
+}
+
+// A run of this many shapes is worth a task of its own, whether they slide or stay put.
+const long_run = 24
+
+// Adds a slide to the last task, if that's like it. Short runs are joined across the shapes that
+// stay put between them, so that the order of drawing doesn't cost a task for each.
+fn Plan.join(edit self, slide: Slide) -> Bool {
+  edit task = @tasks.last() else return false
+  :slide(last) = edit task else return false
+  if last.leader != slide.leader or last.offset != slide.offset { return false }
+  gap = slide.shapes.start - last.shapes.end
+  if last.marks is none and gap == 0 {
+    last.shapes.end = slide.shapes.end
+    return true
   }
+
+  if gap >= long_run or slide.shapes.size() >= long_run { return false }
+  at = last.marks else {
+    if last.shapes.size() >= long_run { return false }
+    @marks.push((u64(1) << last.shapes.size()) - 1)
+    u32(@marks.size - 1)
+  }
+
+  // A full word of marks shows that a long run has begun.
+  if @marks.last() == u64.max_value() { return false }
+  (last.shapes.end, last.marks) = (slide.shapes.end, at)
+  @marks.grow_to(at + words_for(last.shapes), 0)
+  for along in slide.shapes.start - last.shapes.start..last.shapes.size() {
+    @marks[at + along / 64] |= u64(1) << (along % 64)
+  }
+
+  true
 }
 
 // `shape` is the next that the script draws, which may be by this operation.

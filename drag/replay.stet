@@ -14,7 +14,7 @@ import ../machine/shapes { Shape, have_same_labels }
 import ../machine/slide {
   Offset, add_offsets_by_site, if_narrow, is_slid, scaled, shrinks, slide_through,
 }
-import ./patch { Patch, Piece }
+import ./patch { Patch, Piece, is_marked, words_for }
 import ./plan { Plan, Redraw, Slide, SlideBySite }
 
 // If the script `draws` the same labels as before, the replay's patch says what its shapes are.
@@ -32,6 +32,7 @@ pub type Replay {
   watcher: Watcher = Watcher {},
   pieces: List<Piece> = [],
   offsets: List<Offset> = [],
+  marks: List<u64> = [],
   extra_shapes: Int = 0,
   extra_passes: Int = 0,
   is_misaligned: Bool = false,
@@ -42,7 +43,7 @@ pub type Replay {
 pub fn Replay.new() -> Replay { Replay {} }
 
 pub fn Replay.patch(self, drawing: Drawing) -> Patch {
-  Patch { drawing, pieces: @pieces, offsets: @offsets, redrawn: @sheet.shapes }
+  Patch { drawing, pieces: @pieces, offsets: @offsets, marks: @marks, redrawn: @sheet.shapes }
 }
 
 // `value` is for the plan's constant, and `also` is for its partner.
@@ -71,6 +72,7 @@ pub fn Replay.outcome(
   @sheet.is_in_doubt = false
   @pieces.clear()
   @offsets.clear()
+  @marks.clear()
   (@extra_shapes, @extra_passes, @is_misaligned, @may_change_labels) = (0, 0, false, false)
   @registers[plan.constant] = value
   if also is some(second) { @registers[second.constant] = second.value }
@@ -92,6 +94,7 @@ data Replayed {
   outcome: Outcome,
   pieces: List<Piece>,
   offsets: List<Offset>,
+  marks: List<u64>,
   redrawn: List<Shape>,
 }
 
@@ -109,6 +112,7 @@ spec fn Replay.replayed(
     outcome,
     pieces: @pieces,
     offsets: @offsets,
+    marks: @marks,
     redrawn: @sheet.shapes,
   }
 }
@@ -121,6 +125,7 @@ pub spec fn Replay.has_agreed(self, scene: Scene) -> Bool {
       drawing: scene.drawing.value,
       pieces: each.pieces,
       offsets: each.offsets,
+      marks: each.marks,
       redrawn: each.redrawn,
     }
 
@@ -160,7 +165,7 @@ fn Replay.follow(edit self, program: Program, drawing: Drawing, plan: Plan) -> O
   for task in plan.tasks {
     stop = match task {
       :redraw(redraw) => @redraw(program, plan, redraw)
-      :slide(slide) => @slide(drawing, slide)
+      :slide(slide) => @slide(drawing, plan, slide)
       :slide_by_site(slide) => @slide_by_site(drawing, plan, slide)
       :block(number) => @redo_block(program, drawing, number)
     }
@@ -212,9 +217,31 @@ inline fn Replay.change_in(self, drawing: Drawing, register: Register) -> Int {
   Int(@registers[register]) - drawing.registers[register]
 }
 
-fn Replay.slide(edit self, drawing: Drawing, slide: Slide) -> Stop? {
+fn Replay.slide(edit self, drawing: Drawing, plan: Plan, slide: Slide) -> Stop? {
   offset = scaled(slide.offset, @change_in(drawing, slide.leader)) else return :unsure
-  @add_slid(drawing, slide.shapes, offset)
+  at = slide.marks else return @add_slid(drawing, slide.shapes, offset)
+  @add_slid_where(drawing, slide.shapes, offset, plan.marks[at..][..words_for(slide.shapes)])
+}
+
+fn Replay.add_slid_where(
+  edit self,
+  drawing: Drawing,
+  shapes: Span,
+  offset: Offset,
+  marks: [u64],
+) -> Stop? {
+  if offset == [0; 4] { return none }
+  if shrinks(offset) {
+    for along, shape in drawing.shapes[shapes.start..shapes.end] {
+      if is_marked(marks, 0, along) and turns_inside_out(shape, offset) {
+        return :faults_before(shapes.end)
+      }
+    }
+  }
+
+  @pieces.push(Piece { shapes, change: :slid_where(offset, u32(@marks.size)) })
+  @marks.extend(marks)
+  none
 }
 
 fn Replay.slide_by_site(edit self, drawing: Drawing, plan: Plan, slide: SlideBySite) -> Stop? {

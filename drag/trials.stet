@@ -2,8 +2,10 @@
 import ../machine/drawing { Drawing }
 import ../machine/scene { Scene }
 import ../machine/shapes { Shift }
+import ../machine/slide { Offset }
 import ./candidates { Values }
 import ./offers { moved_edges }
+import ./patch { Patch, Piece, is_marked, words_for }
 import ./plan { Plan, Planner }
 import ./replay { Outcome, Replay }
 
@@ -39,6 +41,7 @@ pub fn Trials.outcome(edit self, scene: Scene, values: Values) -> Outcome {
 
     made = @planner.plan(scene.program.value, scene.drawing.value, key.0, key.1)
     @kept += made.tasks.size + made.code.size + made.offsets.size + made.written.size
+    @kept += made.marks.size / 4
     @plans[key] = made
   }
 
@@ -56,8 +59,7 @@ pub fn Trials.disturbance(edit self, drawing: Drawing, except: u32) -> Disturban
   patch = @replay.patch(drawing)
   var total = Disturbance {}
   for piece in patch.pieces {
-    if piece.change is :slid(offset) {
-      shapes = Int(piece.shapes.size()) - Int(piece.shapes.has(except))
+    if sliding_in(patch, piece, except) is some((shapes, offset)) {
       total.shapes += shapes
       total.edges += shapes * offset.count(by => by != 0)
       continue
@@ -70,4 +72,20 @@ pub fn Trials.disturbance(edit self, drawing: Drawing, except: u32) -> Disturban
   }
 
   total
+}
+
+// Returns how many of a piece's shapes slide, but for one, and how far, if they slide together.
+inline fn sliding_in(patch: Patch, piece: Piece, except: u32) -> (Int, Offset)? {
+  shapes = piece.shapes
+  match piece.change {
+    :slid(offset) => (Int(shapes.size()) - Int(shapes.has(except)), offset)
+    :slid_where(offset, at) => {
+      marked = patch.marks[at..][..words_for(shapes)].sum(word => Int(word.count_ones()))
+      (
+        marked - Int(shapes.has(except) and is_marked(patch.marks, at, except - shapes.start)),
+        offset,
+      )
+    }
+    else => none
+  }
 }

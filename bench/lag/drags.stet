@@ -48,7 +48,8 @@ pub fn tiles(count: Int) -> Script {
   script
 }
 
-// A schedule, in which each task's name is drawn just before its bar, unless all the names come first.
+// A schedule, in which each task's name is drawn just before its bar, unless all the names come
+// first.
 pub fn schedule(count: Int, has_names_first: Bool = false) -> Script {
   var script = Script.new()
   (row, top) = (script.constant("row", 20), script.constant("top", 10))

@@ -26,6 +26,22 @@ spec fn adds_slid(was: [Shift], now: [Shift], before: [Shape], span: Span, offse
     }
 }
 
+spec fn are_slid_where(
+  after: [Shape],
+  before: [Shape],
+  span: Span,
+  offset: Offset,
+  marks: [u64],
+  at: u32,
+  first: u32,
+) -> Bool {
+  every shape in span.start..span.end {
+    after.get(shape) is some(to)
+      and before.get(shape) is some(from)
+      and is_slid(to, from, offset, Int(is_marked(marks, at, shape - first)))
+  }
+}
+
 spec fn are_slid_by_site(
   after: [Shape],
   before: [Shape],

@@ -9,7 +9,7 @@ import ../machine/program { Compute, Draw, Follow, Operation, Program, Register,
 import ../machine/slide {
   Moving, Offset, add_offsets_by_site, change_of, offset_of, reach_of, slide_through,
 }
-import ./patch { words_for }
+import ./patch { is_marked, words_for }
 
 // Runs a span of the plan's code, which draws `shapes` again. The operations that it came from are
 // all before the shape at `before`.
@@ -45,9 +45,29 @@ pub data Plan {
 // the plan has already put the new value in it.
 data Role { leader: u32 = 0, is_set: Bool = false }
 
-// `scales` and `roles` have an item for each register, and between plans, every scale is zero.
-pub type Planner { scales: List<Number> = [], roles: List<Role> = [], moving: List<Register> = [] }
+// The start of a unit, from which on only one register that moves is read.
+data Junction { unit: Int, register: Register, scale: Number }
 
+// The slides that ended an earlier plan. Any plan that comes to one of its junctions ends the same
+// way, as those for the widths in a row do. Nothing in it moves further than `reach`.
+data Ending {
+  junctions: List<Junction> = [],
+  slides: List<Slide> = [],
+  marks: List<u64> = [],
+  reach: Int = 0,
+}
+
+// `scales` and `roles` have an item for each register, and between plans, every scale is zero.
+// `junctions` has those since which the plan has only had slides added.
+pub type Planner {
+  scales: List<Number> = [],
+  roles: List<Role> = [],
+  moving: List<Register> = [],
+  junctions: List<Junction> = [],
+  ending: Ending = Ending {},
+}
+
+// Use it with only one drawing.
 pub fn Planner.new() -> Planner { Planner {} }
 
 pub fn Planner.plan(
@@ -68,11 +88,19 @@ pub fn Planner.plan(
     @lead(edit plan, second)
   }
 
-  var last = 0, seen = 0
+  // Of the registers that move, `longest` is read until the unit `last`, and the rest until
+  // `others`.
+  var longest = constant, last = 0, others = 0, seen = 0
   while number < program.units.size {
-    for register in @moving[seen..] { last = max(last, Int(program.last_readers[register])) }
+    for register in @moving[seen..] {
+      until = Int(program.last_readers[register])
+      others = max(others, min(until, last))
+      if until > last { (longest, last) = (register, until) }
+    }
+
     seen = @moving.size
     if number > last { break }
+    if number > others and @joins_ending(edit plan, drawing, number, longest) { break }
 
     if program.units[number].is_block {
       @add_block(edit plan, program, drawing, number)
@@ -83,10 +111,50 @@ pub fn Planner.plan(
     number += 1
   }
 
+  @keep_ending(plan, drawing)
   for register in @moving { @scales[register] = 0 }
   @moving.clear()
   plan.leaders.retain(leader => leader.reach > 0)
   plan
+}
+
+// Ends a plan as the earlier one ended, if that had this junction too.
+fn Planner.joins_ending(
+  edit self,
+  edit plan: Plan,
+  drawing: Drawing,
+  unit: Int,
+  register: Register,
+) -> Bool {
+  junction = Junction { unit, register, scale: @scales[register] }
+  if @ending.junctions.get(@ending.junctions.partition_point(each => each.unit < unit))
+      != junction {
+    @junctions.push(junction)
+    return false
+  }
+
+  (leader, first) = (@roles[register].leader, drawing.marks[unit].shapes)
+  plan.widen(leader, @ending.reach)
+  for slide in @ending.slides[@ending.slides.partition_point(each => each.shapes.end <= first)..] {
+    plan.add_rest_of(slide, @ending.marks, first, leader)
+  }
+
+  @junctions.clear()
+  true
+}
+
+// Keeps the ending of a plan, if it has junctions of its own.
+fn Planner.keep_ending(edit self, plan: Plan, drawing: Drawing) {
+  first = @junctions.first() else return
+  start = drawing.marks[first.unit].shapes
+  slides = plan.tasks.filter_map(task => if task is :slide(each) and each.shapes.end > start {
+    each
+  } else {
+    none
+  })
+
+  reach = plan.leaders[@roles[first.register].leader].reach
+  @ending = Ending { junctions: @junctions.take(), slides, marks: plan.marks, reach }
 }
 
 fn Planner.add_stretch(
@@ -112,6 +180,7 @@ fn Planner.add_stretch(
     }
 
     if not is_planned {
+      @junctions.clear()
       operation.each_read(register => @set(edit plan, drawing, register, shape))
       plan.add_operation(operation, shape)
       operation.each_written(register => @lead(edit plan, register))
@@ -137,6 +206,7 @@ fn Planner.add_block(edit self, edit plan: Plan, program: Program, drawing: Draw
     if sliding.offset is some(offset) {
       plan.add_slide(shapes, leader, offset)
     } else {
+      @junctions.clear()
       start = u32(plan.offsets.size)
       add_offsets_by_site(edit plan.offsets, code, @scales)
       offsets = Span { start, end: u32(plan.offsets.size) }
@@ -154,6 +224,7 @@ fn Planner.add_block(edit self, edit plan: Plan, program: Program, drawing: Draw
     return
   }
 
+  @junctions.clear()
   for register in program.list(unit.inputs) { @set(edit plan, drawing, register, first) }
   plan.tasks.push(:block(u32(number)))
   for register in program.list(unit.outputs) { @lead(edit plan, register) }
@@ -228,6 +299,32 @@ fn Plan.add_slide(edit self, shapes: Span, leader: u32, offset: Offset) {
   @widen(leader, reach_of(offset))
   slide = Slide { shapes, leader: @leaders[leader].register, offset }
   if not @join(slide) { @tasks.push(:slide(slide)) }
+}
+
+// Adds the part of another plan's slide that's from the shape at `first` on.
+fn Plan.add_rest_of(edit self, slide: Slide, marks: [u64], first: u32, leader: u32) {
+  Slide { shapes, offset, .. } = slide
+  var rest = Span { ..shapes, start: max(shapes.start, first) }
+  at = slide.marks else return @add_slide(rest, leader, offset)
+
+  // The marks are taken one by one, until whole words of them can be copied.
+  while rest.size() > 0 and (rest.start - shapes.start) % 64 != 0 {
+    if is_marked(marks, at, rest.start - shapes.start) {
+      @add_slide(Span { ..rest, end: rest.start + 1 }, leader, offset)
+    }
+
+    rest.start += 1
+  }
+
+  if rest.size() == 0 { return }
+  @tasks.push(:slide(Slide {
+    shapes: rest,
+    leader: @leaders[leader].register,
+    offset,
+    marks: u32(@marks.size),
+  }))
+
+  @marks.extend(marks[at + (rest.start - shapes.start) / 64..][..words_for(rest)])
 }
 
 // A run of this many shapes is worth a task of its own, whether they slide or stay put.

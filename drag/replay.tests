@@ -326,6 +326,32 @@ fn mixed_rows(count: Int, edit rng: Rng) -> Script {
   script
 }
 
+// Rows whose constants move a cursor by different multiples, and whose cursor has other uses.
+fn scaled_rows(edit rng: Rng) -> Script {
+  var script = Script.new()
+  (x, kept) = (script.variable(0), script.variable(0))
+  for i in 0..60 {
+    script.assign(x, x.get().plus(script.constant("w{i}", 5).times([1, 1, 1, 2][rng.below(4)])))
+    match rng.below(40) {
+      0 => script.draw("half", x.get().over(2), i, 1, 1)
+      1 => script.assign(kept, x)
+      2 => script.draw("kept", kept, i, 1, 1)
+      3 => _ = script.variable(x.get().times(1_000))
+      4 => script.repeat(rng.below(30), (edit s, j) => s.draw("dot", x, j, 1, 1))
+      5 => script.repeat(
+        3,
+        (edit s, j) => for left in [x.get(), j] { s.draw("dot", left, j, 1, 1) },
+      )
+      6..=20 => script.draw("name", 0, i, 1, 1)
+      else => {}
+    }
+
+    script.draw("bar", x, i, 1, 1)
+  }
+
+  script
+}
+
 // A move may replay each of thousands of constants, so a replay can't afford a step for each shape.
 test "shapes that slide alike take few pieces, whatever is drawn between them" (seed: Int) {
   var rng = random.new(seed), replay = Replay.new(), planner = Planner.new()
@@ -334,6 +360,22 @@ test "shapes that slide alike take few pieces, whatever is drawn between them" (
     plan = planner.plan(scene.program.value, scene.drawing.value, u32(constant))
     expect replay.outcome(scene, plan, scene.drawing.constants[constant] + 10) is :draws
     expect plan.tasks.size <= 10 and replay.pieces.size <= 10
+  }
+}
+
+test "a plan that ends as an earlier one did has the plain rerun's outcome" (seed: Int) {
+  var rng = random.new(seed), replay = Replay.new(), planner = Planner.new()
+  scene = scene_of(if each(true, false) { mixed_rows(60, edit rng) } else { scaled_rows(edit rng) })
+  for constant, value in scene.drawing.constants {
+    if rng.chance(0.6) { continue }
+    plan = planner.plan(scene.program.value, scene.drawing.value, u32(constant))
+    change = [1, 10, -10, -200, 3_000_000, 900_000_000][rng.below(6)]
+    replay.expect_plain_outcome(
+      scene,
+      plan,
+      Number(value + change),
+      u32(rng.below(scene.drawing.shapes.size)),
+    )
   }
 }
 

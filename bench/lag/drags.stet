@@ -1,11 +1,11 @@
 // Scripts in which one shape's place comes from most of the drawing, and a way to time their drags.
 import dragscript { Edge, Hold, Layout, Script, fixed }
 
-// Columns that share the page by weight.
-pub fn columns(count: Int) -> Script {
+// Columns that share the page by weight. The weights have `kinds` different values.
+pub fn columns(count: Int, kinds: Int = 7) -> Script {
   var script = Script.new(), total = fixed(0)
   page = script.constant("page", 40 * count)
-  weights = List.filled_by(count, i => script.constant("w{i}", 10 + i % 7))
+  weights = List.filled_by(count, i => script.constant("w{i}", 10 + i % kinds))
   for weight in weights { total = total.plus(weight) }
   (sum, x) = (script.variable(total), script.variable(0))
   for weight in weights {
@@ -69,14 +69,35 @@ pub fn schedule(count: Int, has_names_first: Bool = false) -> Script {
   script
 }
 
-pub data Times { median: Duration, slowest: Duration }
+// A bar chart that's scaled to its tallest bar.
+pub fn chart(count: Int) -> Script {
+  var script = Script.new()
+  height = script.constant("height", 400)
+  (w, gap) = (script.constant("w", 10), script.constant("gap", 2))
+  values = List.filled_by(count, i => script.constant("v{i}", 100 + 37 * i % 400))
+  most = script.variable(1)
+  for value in values { script.assign(most, most.get().max(value)) }
+  for i, value in values {
+    tall = value.times(height).over(most)
+    script.draw("bar", w.plus(gap).times(i), height.minus(tall), w, tall)
+  }
+
+  script
+}
+
+pub data Times { grab: Duration, median: Duration, slowest: Duration }
 
 pub fn Times.keeps_up(self) -> Bool { @median <= 16ms and @slowest <= 500ms }
 
 // Moves an edge right or down, a pixel at a time.
 pub fn time_edge(layout: Layout, shape: Int, edge: Edge, moves: Int) -> Times {
+  started = Clock.monotonic()
   var drag = layout.grab(shape, edge)
-  time_moves(moves, pixels => _ = drag.move_to(drag.grip.from.at(edge) + pixels))
+  time_moves(
+    Clock.monotonic() - started,
+    moves,
+    pixels => _ = drag.move_to(drag.grip.from.at(edge) + pixels),
+  )
 }
 
 // Moves the last shape or one of its corners, by a step across and a step down at a time.
@@ -86,12 +107,17 @@ pub fn time_last(
   hold: Hold = :whole,
   step: (Int, Int) = (1, 1),
 ) -> Times {
+  started = Clock.monotonic()
   var drag = layout.grab_shape(layout.shapes().size - 1, hold)
   (x, y) = (drag.grip.from.at(hold.across), drag.grip.from.at(hold.down))
-  time_moves(moves, steps => _ = drag.move_to(x + steps * step.0, y + steps * step.1))
+  time_moves(
+    Clock.monotonic() - started,
+    moves,
+    steps => _ = drag.move_to(x + steps * step.0, y + steps * step.1),
+  )
 }
 
-fn time_moves(moves: Int, move: fn(Int)) -> Times {
+fn time_moves(grab: Duration, moves: Int, move: fn(Int)) -> Times {
   var times = List<Duration>()
   for pixels in 1..=moves {
     started = Clock.monotonic()
@@ -100,5 +126,5 @@ fn time_moves(moves: Int, move: fn(Int)) -> Times {
   }
 
   times.sort()
-  Times { median: times[moves / 2], slowest: times[moves - 1] }
+  Times { grab, median: times[moves / 2], slowest: times[moves - 1] }
 }

@@ -327,8 +327,11 @@ fn Plan.add_rest_of(edit self, slide: Slide, marks: [u64], first: u32, leader: u
   @marks.extend(marks[at + (rest.start - shapes.start) / 64..][..words_for(rest)])
 }
 
-// A run of this many shapes is worth a task of its own, whether they slide or stay put.
+// A run of this many shapes that slide is worth a task of its own.
 const long_run = 24
+
+// It's quicker to start another task than to pass over the marks of this many that stay put.
+const long_gap = 12
 
 // Adds a slide to the last task, if that's like it. Short runs are joined across the shapes that
 // stay put between them, so that the order of drawing doesn't cost a task for each.
@@ -342,7 +345,7 @@ fn Plan.join(edit self, slide: Slide) -> Bool {
     return true
   }
 
-  if gap >= long_run or slide.shapes.size() >= long_run { return false }
+  if gap >= long_gap or slide.shapes.size() >= long_run { return false }
   at = last.marks else {
     if last.shapes.size() >= long_run { return false }
     @marks.push((u64(1) << last.shapes.size()) - 1)

@@ -169,6 +169,11 @@ constants disturb the least alone go first. If any of the effort runs out, the m
 and returns the best that it found. On the three banners of a dozen constants in tests/banners.tests,
 that's 7 moves in 4,375.
 
+Constants can be in fractions of a pixel. If each held edge that has to move is a constant of its own
+over a fixed number, such as `x / 1000` and `y / 65536`, the pair's nearest values are found however
+large the divisors are. If the script refuses those values, each further one takes a try. A fine unit
+may still make a move give up where both constants are in one held edge.
+
 ## Minimums
 ```stet
 // In the first example, a move to 110 would offer `gap = -5` first.
@@ -190,6 +195,10 @@ and `apply_shape_edit` refuse one with `Problem.below_minimum(name, minimum)`. A
 minimums as they were at the grab, and applying sees them as they are now.
 
 ## Speed
+A drag *keeps up* if its median move takes at most 16 ms, and none takes over half a second. That's
+only promised for the scripts and sizes that are measured here, with the default effort. **A move that
+lists a million shifts or more may fall behind.**
+
 A move reruns only the parts of the script that depend on each constant. Shapes that only slide
 aren't computed again, and nor are the passes of a loop that repeat earlier ones. So much of a move's
 time goes into writing the shifts that it returns, at 24 bytes each.
@@ -222,9 +231,33 @@ These are times for one move, from bench/main.stet.
 | A row in which the edge depends on a constant from every shape | 1 ms | too slow |
 
 The last gives an edit for each shape, so its time grows with the square of their number, unless
-their constants are locked. An edge may depend on any number of unlocked constants: 1,000 keep up
-with a hand, and 10,000 take 80 ms a move and 1.2 GB. A drag's first move is slower than the rest:
-about 20 ms for the row of 1,000, and half a second if each shape adds a `max`.
+their constants are locked. A row of 10,000 takes 80 ms a move and 1.2 GB. That row only adds its
+constants up. If each shape also takes a `max`, a row of 1,000 takes 20 ms a move, and falls behind.
+
+bench/lag/main.stet times drags of 120 moves, a pixel at a time, in scripts where the dragged shape's
+place comes from most of the drawing. The slowest move is usually the first.
+
+| Script | Size | Grab | Median move | Slowest | Keeps up |
+|-|-:|-:|-:|-:|-|
+| Tiles that wrap by a remainder, by an edge | 10,000 | 30 ms | 0.04 ms | 0.1 s | Yes |
+| | 100,000 | 0.4 s | 0.3 ms | 1.3 s | No |
+| Columns that share the page by seven different weights, by an edge | 100 | 3 ms | 3 ms | 75 ms | Yes |
+| | 300 | 20 ms | 6 ms | 85 ms | Yes |
+| | 1,000 | 0.2 s | 45 ms | 0.3 s | No |
+| The same, with every weight different | 50 | 1 ms | 7 ms | 45 ms | Yes |
+| | 100 | 10 ms | 4 ms | 0.46 s | Barely |
+| A chart that's scaled to its tallest bar, by an edge | 300 | 2 ms | 4 ms | 20 ms | Yes |
+| | 1,000 | 7 ms | 50 ms | 0.2 s | No |
+| A list in thousandths of a pixel, by its last row | 100,000 | 13 ms | 3 ms | 20 ms | Yes |
+| A schedule, by its last bar, right or down and right | 5,000 | 80 ms | 1.3 ms | 30 ms | Yes |
+| The same, up and left, until no earlier bar can be short enough | 1,000 | 4 ms | 0.3 ms | 9 ms | Yes |
+| | 5,000 | 80 ms | 50 ms | 90 ms | No |
+
+The schedule keeps up whether each name is drawn beside its bar or all of them come first. A diagonal
+drag of the bar in the middle of 5,000 takes 90 ms a move.
+
+A search shortens an edge's trace if that has up to 128 *different* steps, however often they're
+repeated. With more, as when a `min` or a `max` runs through every shape, each window takes them all.
 
 `Layout.new` takes 15 to 130 ms for 100,000 shapes. `apply` and `set` only trace the script again if a
 loop's count or a branch has changed. A trace takes 12 bytes a node, and 16 for each shape.
@@ -263,10 +296,10 @@ branch.
 
 The wall falls behind a hand if it's one of those two kinds and the banners also follow one another.
 Uneven cards then take 20 ms a move, and the other parts take twice as long as above. With no branch,
-99% of the wall's moves are within 11 ms, but the slowest took 0.7 s.
+99% of the wall's moves are within 11 ms, and the slowest took 70 ms.
 
 A shape that depends on 200 constants in 10,000 pairs takes 0.1 ms a move. With 10,000 constants it's
-1.5 ms, after a first move of a second.
+1.5 ms, after a grab of 0.3 s and a first move of 30 ms.
 
 ## What's proved
 A *rerun* here is a direct run of the script's own code (machine/run.stet), with no compiler and no
@@ -358,7 +391,9 @@ the caller's mistake. It may panic, or it may silently give the wrong variable o
   It's tried on random scripts, some of which trade one shape for another, with one constant changed
   and with two. With one, it's also tried at each limit that stops a shortcut (drag/replay.tests).
 - **That the bounds are sound** (drag/band.tests and drag/formula.tests). The whole-number ranges of
-  products and quotients are proved. The rest is in floats, or is combined with them.
+  products and quotients are proved. The rest is in floats, or is combined with them. A long
+  formula's bounds come from a shorter *summary* of it, and that the two agree is part of this
+  (drag/summary.tests).
 - **That a rerun does what the calls that built the script asked for.** It's compared with an
   interpreter that shares no code with the package (tests/agreement.tests). So are offered edits, and
   layouts that several designers change at once (tests/sittings.tests). That takes in long expressions
@@ -367,15 +402,17 @@ the caller's mistake. It may panic, or it may silently give the wrong variable o
   least total change, unless the list is full of better edits or the move gave up. So are the rest of
   the ranking, and which constants are refused. They're compared with trial and error in that
   interpreter (tests/shape_agreement.tests). The refusals' reasons, and which pairs go first when
-  there are too many, are only tried on examples.
+  there are too many, are only tried on examples. That a divisor doesn't make a pair's search give up
+  is tried with divisors of every size (tests/fine_units.tests).
 - **That an edge's search seldom gives up** on a formula that isn't a line, the reasons in refusals,
   and what a move offers when the edge is already at the position. Every edit, refusal and fault is
   compared with those of a plain version that has no shortcuts (tests/tuning.tests). The two share
-  their arithmetic and their bounds.
+  their arithmetic and their bounds, summaries included.
 - **That a value below a minimum plays no part in a refusal's reason,** and that the search for a
   corner or a whole shape never proposes one. The comparisons with the interpreter and the plain
   version run with minimums and without. Which problem a refused call gives is only tried on examples
   (tests/minimums.tests).
-- **That the offers keep up.** A test limits how many of a proof sheet's shapes the replays compute,
-  and another limits how large a script grows. Times are only measured by hand.
+- **That the offers keep up.** test/keeps_up.stet times the tiles, the columns, the list and the
+  schedule. Other tests limit how many of a proof sheet's shapes the replays compute, how much work a
+  window or a plan takes, and how large a script grows. The other times are only measured by hand.
 - The words that `explain` returns.

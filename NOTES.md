@@ -1,23 +1,16 @@
 # Notes
 
-## Open questions
-- Does rule 13 cover a pair whose nearest values the script refuses, as when they'd turn another shape inside out, though farther ones within the same pixel would do? Only a rerun can tell which, so here each refused value uses a try, and the move may give up and say so.
-
 ## Rules that must always hold
-1. When I take an offered edit and rerun the script, the edge that I dragged is exactly where I put it.
+1. When I take an offered edit and rerun the script, the edge, corner or shape that I dragged is exactly where I put it, and a shape that I moved whole keeps its size.
 2. A constant that I locked never changes.
 3. The edits that disturb fewer other shapes come first.
 4. I'm never offered an edit that adds or removes a shape: a rerun draws the same labels in the same order.
 5. An edit lists exactly the other shapes that it shifts, and where they end up.
-6. If changing one constant would do for an edge, with no loop or branch going another way, I'm offered it, or told that the search gave up.
+6. If one constant would do, with no loop or branch going another way, I'm offered it, or told that the search gave up. For a corner or a whole shape, that takes in a searched pair too, and I may get a full list of better edits instead. A value below the minimum that its constant had when I grabbed wouldn't do, and is never offered. Any search that stops before it has settled the question says that it gave up.
 7. The offers keep up with my hand, within the limits that README.md gives.
-8. When I take an offered edit and rerun the script, the corner or shape is exactly where I put it, and a shape that I moved whole keeps its size.
-9. An edit is made whole or not at all.
-10. If one constant or a searched pair would do for a corner or a whole shape, with no loop or branch going another way, I'm offered it, or a full list of better edits, or told that the search gave up.
-11. A constant is never below its minimum.
-12. I'm never offered an edit that would take a constant below the minimum that it had when I grabbed. So in rules 6 and 10, such a value wouldn't do.
-13. If each held edge that has to move is set by a constant of its own, divided by a fixed number, and that pair would do, the size of the divisor never makes the search give up.
-14. If a search stops before it has settled the question, I'm told that it gave up.
+8. An edit is made whole or not at all.
+9. A constant is never below its minimum.
+10. If each held edge that has to move is set by a constant of its own, divided by a fixed number, and the script accepts that pair's nearest values, the size of the divisor never makes the search give up. Each value that the script refuses uses a try, so then the move may give up, and says so.
 
 ## Other rules
 - Each constant gets at most one edit, which has the working value that's nearest to its present one. Of two that are equally near, the lower wins.

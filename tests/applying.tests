@@ -1,5 +1,5 @@
 import dragscript { Edit, Layout, Problem, Script, Shift }
-import ./helpers { banner, picture }
+import ./helpers { banner, offers, photo, picture }
 
 // Drags the title's left edge from 110 to 115, and picks the edit of the gap.
 fn wider_gap(layout: Layout) -> Edit {
@@ -46,6 +46,15 @@ test "of two drags at once, the second is refused if the first has spoiled its e
   before = copy layout
   expect layout.apply(offer) fails Problem.stale_edit
   expect layout.constants == before.constants and layout.shapes() == before.shapes()
+}
+
+test "an old edit that still draws what it says overwrites a newer value" {
+  var layout = photo(), drag = layout.grab(0, :left)
+  expect offers(layout, 0, :left, 25) == ["x=25 []"]
+  offer = drag.move_to(25).edits[0]
+  layout.set("x", 40)
+  layout.apply(offer)
+  expect layout.constants[0].value == 25
 }
 
 test "an edit is refused if the number of shapes has changed under it" {

@@ -133,3 +133,34 @@ test "if the nearest value won't do, the next is tried, as far as the effort all
   expect offers(layout, 0, :left, 0, Effort { max_tries: 7 }) == ["n: changes_shape_count, gave up"]
   expect offers(layout, 0, :left, 0, Effort { max_windows: 1 }) == ["n: no_value, gave up"]
 }
+
+test "a drag doesn't look down a branch that the script didn't take" {
+  var script = Script.new()
+  w = script.constant("w", 90)
+  script.either(
+    w.less_than(100),
+    (edit s) => s.draw("box", w, 0, 5, 5),
+    (edit s) => s.draw("box", w.plus(10), 0, 5, 5),
+  )
+  layout = Layout.new(script)
+  expect offers(layout, 0, :left, 99) == ["w=99 []"]
+  expect offers(layout, 0, :left, 120) == ["w: misses"]
+}
+
+test "bars that shrink together, between names that stay put, go as far as no width" {
+  var script = Script.new()
+  cursor = script.variable(script.constant("start", 10))
+  for i in 0..3 {
+    script.draw("name", 0, 10 * i, 90, 10)
+    script.draw("bar", 100, 10 * i, cursor, 10)
+    script.assign(cursor, cursor.get().plus(5))
+  }
+
+  layout = Layout.new(script)
+  expect layout.shapes()[5].right == 120
+  expect offers(layout, 5, :right, 110) == ["start=0 [1, 3]"]
+  expect offers(layout, 5, :right, 109) == ["start: faults"]
+
+  var drag = layout.grab(5, :right)
+  expect drag.move_to(110).edits[0].others[0].to.width() == 0
+}

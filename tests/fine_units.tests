@@ -87,3 +87,22 @@ test "a corner has each of its pairs without giving up, whatever the units of it
   offers = drag.move_to(100 + rng.between(1, 40), 100 - rng.between(1, 40))
   expect offers.edits.size == 4 and not offers.gave_up
 }
+
+test "each value that the script refuses uses a try, so a move in fine units may give up" {
+  var script = Script.new()
+  (x, y) = (script.constant("x", 20_500), script.constant("y", 30_000))
+  script.draw("box", x.over(1000), y.over(1000), 10, 10)
+  script.draw("rule", 0, 0, x.mod(1000).minus(500), 1)
+  layout = Layout.new(script)
+  expect shape_offers(layout, 0, :whole, 15, 35) == ["x=15999 y=35000 [1]"]
+  expect shape_offers(layout, 0, :whole, 25, 35) == ["x: no_value", "y: no_value", "gave up"]
+}
+
+test "a margin in whole pixels pairs with either of two constants in thousandths" {
+  var script = Script.new()
+  (x, y) = (script.constant("x", 20_000), script.constant("y", 30_000))
+  margin = script.constant("margin", 5)
+  script.draw("box", margin.plus(x.over(1000)), margin.plus(y.over(1000)), 10, 10)
+  expect shape_offers(Layout.new(script), 0, :whole, 30, 47)
+    == ["x=13999 margin=17 []", "y=37000 margin=10 []", "x=25000 y=42000 []"]
+}

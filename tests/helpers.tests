@@ -87,6 +87,13 @@ pub fn banner() -> Layout {
   Layout.new(script)
 }
 
+pub fn photo() -> Layout {
+  var script = Script.new()
+  (x, y) = (script.constant("x", 20), script.constant("y", 30))
+  script.draw("photo", x, y, script.constant("w", 100), script.constant("h", 50))
+  Layout.new(script)
+}
+
 pub fn captioned_photo() -> Layout {
   var script = Script.new()
   (x, y) = (script.constant("x", 20), script.constant("y", 30))

@@ -1,5 +1,5 @@
 // A drag moves and resizes what's on a banner, and never changes what's on it.
-import dragscript { Edit, Layout, Problem, Script, Shift, fixed }
+import dragscript { Edit, Effort, Layout, Problem, Script, Shift, fixed }
 import ./helpers { offers, picture }
 
 // A badge above a row of three tiles. If the row is too high for it, a ribbon follows the row.
@@ -101,7 +101,7 @@ test "an edit that changes a label is stale, even if it says so" {
   expect picture(layout) == ["page 0,0 320x100", "wordmark 10,10 120x40"]
 }
 
-test "a value that changes a label is passed over for a farther one" {
+test "a value that changes a label uses a try, and is passed over for a farther one" {
   var script = Script.new()
   n = script.constant("n", 2)
   script.draw("bar", n.times(n), 0, 10, 10)
@@ -110,7 +110,9 @@ test "a value that changes a label is passed over for a farther one" {
     (edit s) => s.draw("seal", 0, 50, 10, 10),
     (edit s) => s.draw("badge", 0, 50, 10, 10),
   )
-  expect offers(Layout.new(script), 0, :left, 25) == ["n=-5 []"]
+  layout = Layout.new(script)
+  expect offers(layout, 0, :left, 25, Effort { max_tries: 1 }) == ["n: changes_labels, gave up"]
+  expect offers(layout, 0, :left, 25, each(Effort { max_tries: 2 }, Effort {})) == ["n=-5 []"]
 }
 
 test "one loop may gain a tile that another loses" {

@@ -1,5 +1,5 @@
 import dragscript { Effort, Fault, Layout, Number, Problem, Refusal, Script, fixed }
-import ./helpers { captioned_photo, offers, picture, shape_offers }
+import ./helpers { captioned_photo, offers, photo, picture, shape_offers }
 
 // Shape 3 is the last tile, whose left edge is at 140.
 fn tiles() -> Layout {
@@ -104,6 +104,18 @@ test "if either of a pair is now below its minimum, neither changes" {
   expect values(layout) == [20, 30, 90, 40]
 }
 
+test "a pair's changes are checked in order, for a minimum and for a lock" {
+  var layout = photo(), drag = layout.grab_shape(0, :bottom_right)
+  offer = drag.move_to(110, 70).edits[0]
+  expect offer.changes().map(each => (each.constant, each.to)) == [("w", 90), ("h", 40)]
+  layout.set_minimum("w", 95)
+  layout.lock("h")
+  expect layout.apply_shape_edit(offer) fails Problem.below_minimum("w", 95)
+  layout.remove_minimum("w")
+  expect layout.apply_shape_edit(offer) fails Problem.locked("h")
+  expect values(layout) == [20, 30, 100, 50]
+}
+
 test "an edge is offered a constant's minimum, and nothing below it" {
   var layout = tiles()
   layout.set_minimum("gap", 0)
@@ -151,11 +163,7 @@ test "a constant can be dragged to a minimum at either end of the numbers" {
 }
 
 test "a corner is offered the best of the pairs that keep to their minimums" {
-  var script = Script.new()
-  (x, y) = (script.constant("x", 20), script.constant("y", 30))
-  (w, h) = (script.constant("w", 100), script.constant("h", 50))
-  script.draw("photo", x, y, w, h)
-  var layout = Layout.new(script)
+  var layout = photo()
   layout.set_minimum("w", 95)
   var drag = layout.grab_shape(0, :bottom_right, max_edits: 2)
 

@@ -1,6 +1,6 @@
 // Drags corners and whole shapes.
-import dragscript { Effort, Hold, Layout, Problem, Script, fixed }
-import ./helpers { captioned_photo, logo_and_headline, shape_offers }
+import dragscript { Effort, Hold, Layout, Problem, Refusal, Script, fixed }
+import ./helpers { captioned_photo, logo_and_headline, photo, shape_offers }
 
 test "a shape that's moved along one axis keeps its size" {
   expect shape_offers(captioned_photo(), 0, :whole, 25, 30)
@@ -35,6 +35,13 @@ test "a constant that would do, but is cut from the list, isn't refused" {
   offers = drag.move_to(130, 30)
   expect offers.edits.map(each => each.first.constant) == ["w"]
   expect offers.refusals.map(each => each.constant) == ["y"]
+}
+
+test "a caller who asks for no edits still gets the refusals" {
+  var drag = photo().grab_shape(0, :top_right, max_edits: 0)
+  offers = drag.move_to(130, 30)
+  expect offers.edits.is_empty() and not offers.gave_up
+  expect offers.refusals == [Refusal { constant: "y", reason: :no_value }]
 }
 
 test "the nearest value that meets every held edge wins, and the lower of two" {

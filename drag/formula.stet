@@ -5,25 +5,30 @@
 import ../machine/numbers { Number, Op }
 import ../machine/trace { Ancestry, Node, NodeId, Trace, can_evaluate, value_of }
 import ./band { Band, Range }
-import ./summary { Outline, Summary, outline, summarize }
+import ./summary { Summary, summarize }
 
 part proofs/formula
 
-// Stands for `scale * term + offset`. Term 0 is the constant, and term n + 1 is step n's result.
+// Stands for `scale * term + offset`, where the term is one of a reduction's.
 pub data Linear { term: u32, scale: Number, offset: Number }
 
 pub data Step { op: Op, left: Linear, right: Linear }
+
+// The steps of a trace that couldn't be folded, and the answer that they lead to. Its terms are
+// numbered from 0: first its `inputs`, which are the constants that vary, and then each step's
+// result.
+pub data Reduction { inputs: u32 = 1, steps: List<Step> = [], answer: Linear }
 
 // A formula gives the edge's position wherever the trace does. It may also give one where a folded
 // step would overflow, which a replay finds. If it has a summary, its bands come from that,
 // wherever that's sure.
 pub type Formula {
   pub readonly constant: NodeId,
-  steps: List<Step>,
-  answer: Linear,
+  reduction: Reduction,
   summary: Frozen<Summary>? = none,
 }
-  claim use_earlier_terms(@steps) and @answer.term <= @steps.size
+  claim @reduction.is_of_one_constant()
+  claim if @summary is some(summary) { summary.inputs == 1 }
 
 // Returns a formula for each constant that the node came from, in the constants' order. A locked
 // constant can only have its present value, so its formula is just the node's.
@@ -44,7 +49,7 @@ pub fn formulas_for(
   }
 
   ancestry = trace.ancestry(root, constants)
-  unchanged = ancestry.values.map(offset => Linear { term: 0, scale: 0, offset })
+  unchanged = ancestry.values.map(fixed_form)
   var formulas = List<Formula>(), forms = copy unchanged
   for at, id in ancestry.ids {
     invariant formulas.size == at and every i in 0..at { formulas[i].constant == ancestry.ids[i] }
@@ -62,16 +67,14 @@ pub fn formulas_for(
     if id >= constants.size { break }
     if trace.nodes[id].source is not :constant { panic("a trace begins with its constants") }
     if locked[id] {
-      formulas.push(Formula { constant: id, steps: [], answer: unchanged[unchanged.size - 1] })
+      formulas.push(straight(id, unchanged[unchanged.size - 1]))
       continue
     }
 
     forms.copy_from(unchanged)
-    forms[at] = whole_term(0)
-    steps = reduce(ancestry, at, edit forms)
-    answer = forms[forms.size - 1]
-    summary = summarize(steps, answer).map(each => Frozen.of(each))
-    formula = Formula { constant: id, steps, answer, summary }
+    reduction = reduce(ancestry, at, :stays, edit forms) else panic("only a new value can fault")
+    summary = summarize(reduction, work: reduction.steps.size).map(each => Frozen.of(each))
+    formula = Formula { constant: id, reduction, summary }
     proof follows_its_nodes(formula, ancestry, at, trace.nodes, constants)
     formulas.push(formula)
   }
@@ -118,36 +121,72 @@ pub spec fn is_unused(constant: Int, nodes: [Node], constants: [Number], root: N
   }
 }
 
-// Gives each node that varies its form, and returns the steps that couldn't be folded. The constant
-// is at `at` in the ancestry.
-fn reduce(ancestry: Ancestry, at: Int, edit forms: [Linear]) -> List<Step> {
+// What becomes of a second constant, which is given by its position in the ancestry.
+type Partner = stays | varies(Int) | becomes(Int, Number)
+
+// Folds an ancestry as far as it can be, while the constant at `at` varies. `forms` has to start
+// with each node fixed at its value. Returns none if the partner's new value faults, whatever the
+// constant is.
+inline fn reduce(
+  ancestry: Ancestry,
+  at: Int,
+  partner: Partner,
+  edit forms: [Linear],
+) -> Reduction? {
   proved require ancestry.is_linked() and forms.size == ancestry.values.size == ancestry.ids.size
-  proved require 0 <= at < forms.size and allows(ancestry, at, ancestry.values)
-  proved require every k, form in forms { form == first_form(ancestry, at, k) }
-  claim use_earlier_terms(result) and every form in forms { form.term <= result.size }
-  claim every values: List<Number> {
-    if allows(ancestry, at, values) { are_forms_of(values, forms, result, at, forms.size) }
+  proved require every k, form in forms { form == fixed_form(ancestry.values[k]) }
+  proved require if partner is :stays {
+    0 <= at < forms.size and allows(ancestry, at, ancestry.values)
   }
 
-  var steps = List<Step>()
+  claim if partner is not :varies(_) and result is some(found) { found.is_of_one_constant() }
+  claim if partner is :stays {
+    result is some(found) and every values: List<Number> {
+      if allows(ancestry, at, values) { found.answer_at(values[at]) == values.last() }
+    }
+  }
+
+  var inputs: u32 = 1, steps = List<Step>()
+  forms[at] = whole_term(0)
+  match partner {
+    :stays => {}
+    :varies(other) => (forms[other], inputs) = (whole_term(1), 2)
+    :becomes(other, value) => forms[other].offset = value
+  }
+
   for done, link in ancestry.links {
     spec next = ancestry.links.get(done)?.at else forms.size
 
-    invariant use_earlier_terms(steps) and every form in forms { form.term <= steps.size }
-    invariant every k in next..forms.size { forms[k] == first_form(ancestry, at, k) }
+    invariant if inputs == 1 {
+      use_earlier_terms(steps) and every form in forms { form.term <= steps.size }
+    }
+
+    invariant if partner is :stays {
+      every k in next..forms.size { forms[k] == first_form(ancestry, at, k) }
+    }
+
     invariant every values: List<Number> {
-      if allows(ancestry, at, values) { are_forms_of(values, forms, steps, at, next) }
+      if partner is :stays and allows(ancestry, at, values) {
+        are_forms_of(values, forms, steps, at, next)
+      }
     }
 
     step = Step { op: link.op, left: forms[link.left], right: forms[link.right] }
-    if step.left.scale == 0 and step.right.scale == 0 { continue }
-    forms[link.at] = step.folded() else {
-      steps.push(step)
-      whole_term(u32(steps.size))
+    if step.left.scale != 0 or step.right.scale != 0 {
+      forms[link.at] = step.folded() else {
+        steps.push(step)
+        whole_term(u32(inputs + steps.size - 1))
+      }
+    } else if partner is :becomes(_, _) {
+      forms[link.at].offset = try step.op.apply(step.left.offset, step.right.offset)
     }
   }
 
-  steps
+  Reduction { inputs, steps, answer: forms[forms.size - 1] }
+}
+
+fn place_in(ancestry: Ancestry, constant: NodeId) -> Int {
+  ancestry.ids.partition_point(id => id < constant)
 }
 
 // Returns an ancestry's formula for one of its constants, when another is `given` a new value. It's
@@ -158,50 +197,29 @@ pub fn formula_given(
   given: NodeId,
   value: Number,
 ) -> Formula? {
-  var forms = ancestry.values.map(offset => Linear { term: 0, scale: 0, offset })
-  var steps = List<Step>()
-  forms[ancestry.ids.partition_point(id => id < given)].offset = value
-  forms[ancestry.ids.partition_point(id => id < constant)] = whole_term(0)
-  for link in ancestry.links {
-    step = Step { op: link.op, left: forms[link.left], right: forms[link.right] }
-    forms[link.at] = if step.left.scale == 0 and step.right.scale == 0 {
-      Linear { term: 0, scale: 0, offset: try step.op.apply(step.left.offset, step.right.offset) }
-    } else {
-      step.folded() else {
-        steps.push(step)
-        whole_term(u32(steps.size))
-      }
-    }
-  }
-
-  Formula { constant, steps, answer: forms[forms.size - 1] }
+  var forms = ancestry.values.map(fixed_form)
+  partner = Partner.becomes(place_in(ancestry, given), value)
+  reduction = try reduce(ancestry, place_in(ancestry, constant), partner, edit forms)
+  Formula { constant, reduction }
 }
 
-// Returns an outline of an ancestry's formula for two of its constants, if that's much shorter than
-// the ancestry.
-pub fn outline_for(ancestry: Ancestry, constant: NodeId, given: NodeId) -> Outline? {
-  var forms = ancestry.values.map(offset => Linear { term: 0, scale: 0, offset })
-  var steps = List<Step>()
-  forms[ancestry.ids.partition_point(id => id < constant)] = whole_term(0)
-  forms[ancestry.ids.partition_point(id => id < given)] = whole_term(1)
-  for link in ancestry.links {
-    step = Step { op: link.op, left: forms[link.left], right: forms[link.right] }
-    if step.left.scale == 0 and step.right.scale == 0 { continue }
-    forms[link.at] = step.folded() else {
-      steps.push(step)
-      whole_term(u32(steps.size + 1))
-    }
-  }
-
-  outline(steps, forms[forms.size - 1], inputs: 2, work: ancestry.links.size)
+// Returns a summary of an ancestry for two of its constants, if that's much shorter than the
+// ancestry.
+pub fn summary_for_pair(ancestry: Ancestry, constant: NodeId, given: NodeId) -> Summary? {
+  var forms = ancestry.values.map(fixed_form)
+  partner = Partner.varies(place_in(ancestry, given))
+  reduction = try reduce(ancestry, place_in(ancestry, constant), partner, edit forms)
+  summarize(reduction, work: ancestry.links.size)
 }
 
 // Returns the formula whose answer is a multiple of its constant, plus an offset.
 pub fn straight(constant: NodeId, line: Linear) -> Formula {
   require line.term == 0
 
-  Formula { constant, steps: [], answer: line }
+  Formula { constant, reduction: Reduction { answer: line } }
 }
+
+fn fixed_form(value: Number) -> Linear { Linear { term: 0, scale: 0, offset: value } }
 
 fn whole_term(term: u32) -> Linear { Linear { term, scale: 1, offset: 0 } }
 
@@ -233,13 +251,15 @@ inline fn Step.folded(self) -> Linear? {
   Linear { term, scale: try Number.of(scale), offset: try Number.of(offset) }
 }
 
-pub fn Formula.size(self) -> Size { @steps.size }
+pub fn Formula.size(self) -> Size { @reduction.steps.size }
 
 // Whether the answer is a multiple of the constant, plus an offset, and does depend on it.
-pub fn Formula.is_line(self) -> Bool { @steps.is_empty() and @answer.scale != 0 }
+pub fn Formula.is_line(self) -> Bool { @size() == 0 and @reduction.answer.scale != 0 }
 
 // Where the formula puts the edge if its constant has a value, unless it faults.
-pub spec fn Formula.edge_at(self, value: Number) -> Number? {
+pub spec fn Formula.edge_at(self, value: Number) -> Number? { @reduction.answer_at(value) }
+
+spec fn Reduction.answer_at(self, value: Number) -> Number? {
   @answer.of(try terms_of(@steps, value))
 }
 
@@ -263,9 +283,10 @@ pub fn Formula.crossing(self, target: Int) -> Number? {
     if @edge_at(value) is some(edge) and edge == target { result == value }
   }
 
-  distance = Int(try Number.of(target)) - @answer.offset
-  if @answer.scale == 1 { return Number.of(distance) }
-  if distance % @answer.scale == 0 { Number.of(distance / @answer.scale) } else { none }
+  Linear { scale, offset, .. } = @reduction.answer
+  distance = Int(try Number.of(target)) - offset
+  if scale == 1 { return Number.of(distance) }
+  if distance % scale == 0 { Number.of(distance / scale) } else { none }
 }
 
 // Scratch space for a formula's terms. `history` has each band that has been worked out in it.
@@ -318,6 +339,15 @@ inline fn Formula.bound(
     { return summary.band(Band.sweep(window), edit terms) } catch _ {}
   }
 
+  @reduction.band(window, edit terms, edit values)
+}
+
+inline fn Reduction.band(
+  self,
+  window: Range,
+  edit terms: List<Band>,
+  edit values: List<Number>,
+) -> Band? {
   if window.width() == 0 {
     return Band.fixed(try @at(Number(window.least), edit values))
   }
@@ -332,8 +362,8 @@ inline fn Formula.bound(
   @answer.band(terms)
 }
 
-fn Formula.at(self, value: Number, edit terms: List<Number>) -> Number? {
-  claim result == @edge_at(value)
+fn Reduction.at(self, value: Number, edit terms: List<Number>) -> Number? {
+  claim result == @answer_at(value)
 
   terms.clear()
   terms.push(value)

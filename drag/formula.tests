@@ -20,7 +20,7 @@ test "a formula's band leaves in each value that gives the edge" (seed: Int) {
     for formula in formulas_for(trace, constants, constants.map(_ => false), root) {
       for _ in 0..6 {
         value = wild_value(constants[formula.constant], edit rng)
-        edge = formula.at(Number(value), edit terms) else continue
+        edge = formula.reduction.at(Number(value), edit terms) else continue
         window = Range {
           least: max(value - wild_value(0, edit rng).abs() * rng.below(2), smallest),
           most: min(value + wild_value(0, edit rng).abs() * rng.below(2), largest),
@@ -91,7 +91,7 @@ fn node_at(ancestry: Ancestry, constants: [Number]) -> Number? {
   values.last()
 }
 
-test "an outline for two constants gives what their trace does" (seed: Int) {
+test "a summary for two constants gives what their trace does" (seed: Int) {
   var rng = random.new(seed), terms = List<Band>()
   script = if rng.chance(0.7) { random_script(edit rng) } else { wild_program(edit rng).script() }
   starts = script.constants.map(constant => Number(constant.value))
@@ -101,7 +101,7 @@ test "an outline for two constants gives what their trace does" (seed: Int) {
     used = ancestry.ids.filter(id => id < starts.size)
     if used.size < 2 { continue }
     pair = rng.sample(used, 2)
-    found = outline_for(ancestry, pair[0], pair[1]) else continue
+    found = summary_for_pair(ancestry, pair[0], pair[1]) else continue
     for _ in 0..6 {
       var constants = copy starts
       for id in pair { constants[id] = Number(wild_value(starts[id], edit rng)) }

@@ -10,9 +10,9 @@ import ../machine/script { Constant, least_of }
 import ../machine/trace { Ancestry, NodeId, Trace }
 import ./band { Band, Range }
 import ./bands { Bands }
-import ./formula { Formula, Terms, formula_given, formulas_for, outline_for, straight }
+import ./formula { Formula, Terms, formula_given, formulas_for, straight, summary_for_pair }
 import ./grip { ShapeGrip }
-import ./summary { Outline, Summary }
+import ./summary { Summary }
 
 // Has a bit for each goal.
 pub type GoalSet = u8
@@ -37,13 +37,13 @@ pub data Handle {
 }
 
 // The handles are in the constants' order. `moving` has the goals that aren't at their targets.
-// `outlines` has those that have been asked for, by their goals and constants. The rest is scratch
+// `summaries` has those that have been asked for, by their goals and constants. The rest is scratch
 // space.
 pub type Goals {
   pub readonly handles: List<Handle>,
   pub readonly moving: GoalSet = 0,
   goals: List<Goal>,
-  outlines: Map<(Int, u32, u32), Outline?> = Map(),
+  summaries: Map<(Int, u32, u32), Summary?> = Map(),
   terms: Terms = Terms.new(),
   bands: List<Band> = [],
 }
@@ -106,7 +106,8 @@ pub type Form = formula(Formula) | summary(Summary)
 // Returns the goals that two handles share, as formulas of the first, when the other has a value.
 // It's none if one of them would fault, whatever the first is.
 //
-// If the value `is_one_of_many`, it pays to outline each goal, and not go through its whole trace.
+// If the value `is_one_of_many`, it pays to summarize each goal, and not go through its whole
+// trace.
 pub fn Goals.shared(
   edit self,
   handle: Int,
@@ -120,11 +121,11 @@ pub fn Goals.shared(
     if (own.goals & given.goals & only(number)) == 0 { continue }
     var summary: Summary? = none
     if is_one_of_many {
-      outline = @outlines.get_or_insert_by((number, own.constant, given.constant), () => {
-        outline_for(goal.ancestry, own.constant, given.constant)
+      of_both = @summaries.get_or_insert_by((number, own.constant, given.constant), () => {
+        summary_for_pair(goal.ancestry, own.constant, given.constant)
       })
 
-      if outline is some(found) { summary = found.given(value) }
+      if of_both is some(found) { summary = found.given(value) }
     }
 
     form: Form = match take summary {

@@ -5,7 +5,7 @@ import ../machine/plain_run { Run, rerun, trace_run }
 import ../machine/script { Constant, Script }
 import ../machine/shapes { Edge, Shift }
 import ./band { Band, Range }
-import ./formula { Linear, Step }
+import ./formula { Linear, Reduction, Step }
 import ./grip { Effort }
 import ./offers { Edit, Offers, Reason, Refusal }
 import ./summary { Summary, summarize }
@@ -32,7 +32,8 @@ fn formula_for(run: Run, ancestry: [Int], constant: Int) -> Formula {
   }
 
   answer = forms[ancestry[ancestry.size - 1]]
-  Formula { constant, steps, answer, summary: summarize(steps, answer) }
+  summary = summarize(Reduction { steps, answer }, work: steps.size)
+  Formula { constant, steps, answer, summary }
 }
 
 fn folded(step: Step) -> Linear? {

@@ -7,10 +7,10 @@
 // whole length, and one quotient.
 import ../machine/numbers { Number, Op, largest, smallest }
 import ./band { Band, Part }
-import ./formula { Linear, Step }
+import ./formula { Linear, Reduction }
 
 // Stands for `offset`, plus each part's `scale * term`. The parts are in order of their terms, and
-// no scale is zero. Term 0 is the constant, and term n + 1 is item n's result.
+// no scale is zero.
 data Sum { parts: List<Part> = [], offset: Number = 0 }
 
 // A step that isn't a sum or a multiple.
@@ -19,19 +19,21 @@ data Work { op: Op, left: Sum, right: Sum }
 // One that `is_made_up` isn't in the formula, so it's no fault of the script's if it overflows.
 data Item { work: Work, is_made_up: Bool }
 
-// A summary gives its formula's answer wherever that has one. It may also give one where a partial
-// sum would overflow, which a replay finds.
-pub type Summary { items: List<Item>, answer: Sum } where use_earlier_terms(items, answer)
+// A summary gives its reduction's answer wherever that has one. It may also give one where a
+// partial sum would overflow, which a replay finds. Its terms are numbered as a reduction's are,
+// with items for steps.
+pub type Summary { pub readonly inputs: u32, items: List<Item>, answer: Sum }
+  where use_earlier_terms(inputs, items, answer)
 
-fn use_earlier_terms(items: [Item], answer: Sum) -> Bool {
-  for i, item in items {
-    if not item.work.left.is_within(i) or not item.work.right.is_within(i) { return false }
+fn use_earlier_terms(inputs: u32, items: [Item], answer: Sum) -> Bool {
+  for i, Item { work, .. } in items {
+    if not work.left.is_within(inputs + i) or not work.right.is_within(inputs + i) { return false }
   }
 
-  answer.is_within(items.size)
+  answer.is_within(inputs + items.size)
 }
 
-fn Sum.is_within(self, last_term: Int) -> Bool { @parts.all(part => part.term <= last_term) }
+fn Sum.is_within(self, terms: Int) -> Bool { @parts.all(part => part.term < terms) }
 
 // A formula with fewer steps is cheap enough as it is.
 const worth_summarizing = 16
@@ -44,27 +46,20 @@ const most_items = 128
 // to a Number.
 type TooLarge {}
 
-// Returns none unless the summary takes at most half of the formula's work.
-pub fn summarize(steps: [Step], answer: Linear) -> Summary? {
-  Outline { items, sum } = take (try outline(steps, answer, inputs: 1, work: steps.size))
-  Summary { items, answer: sum }
-}
-
-// The items and the answer of a formula, which may be of two constants. Those are then terms 0 and
-// 1, and term n + 2 is the result of step or item n.
-pub type Outline { items: List<Item>, sum: Sum }
-
-// `inputs` counts the constants. Returns none unless the outline would save half of some work.
-pub fn outline(steps: [Step], answer: Linear, inputs: Size, work: Int) -> Outline? {
-  if work < worth_summarizing or nests_too_deeply(steps, inputs) { return none }
-  var writer = Writer { inputs }
-  found = writer.finish(writer.read(steps, answer) catch _ { return none })
+// Returns none unless the summary would save half of the `work`, which counts the steps that it
+// would stand in for.
+pub fn summarize(reduction: Reduction, work: Int) -> Summary? {
+  if work < worth_summarizing or nests_too_deeply(reduction) { return none }
+  var writer = Writer { inputs: reduction.inputs }
+  found = writer.finish(writer.read(reduction) catch _ { return none })
   if found.size() <= work / 2 { found } else { none }
 }
 
 // Returns the summary for the first of two constants, when the second has a value. It's none if a
 // number faults or doesn't fit, and then only the trace can tell what that means.
-pub fn Outline.given(self, value: Number) -> Summary? {
+pub fn Summary.given(self, value: Number) -> Summary? {
+  require @inputs == 2
+
   var writer = Writer { inputs: 1 }, sums: List<Sum> = [whole_term(0), Sum { offset: value }]
   answer = {
     for Item { work, is_made_up } in @items {
@@ -72,17 +67,18 @@ pub fn Outline.given(self, value: Number) -> Summary? {
       sums.push(writer.add(Work { op: work.op, left, right }, is_made_up))
     }
 
-    @sum.in_terms_of(sums)
+    @answer.in_terms_of(sums)
   } catch _ {
     return none
   }
 
-  Outline { items, sum } = take writer.finish(answer)
-  Summary { items, answer: sum }
+  writer.finish(answer)
 }
 
 // Returns the answer, if that's just a multiple of the constant plus an offset.
 pub fn Summary.line(self) -> Linear? {
+  require @inputs == 1
+
   [part] = @answer.parts else return none
   if @items.is_empty() {
     Linear { term: 0, scale: part.scale, offset: @answer.offset }
@@ -92,9 +88,9 @@ pub fn Summary.line(self) -> Linear? {
 }
 
 // A `min` or a `max` of an earlier one is another item, so a long chain of them is quick to spot.
-fn nests_too_deeply(steps: [Step], inputs: Size) -> Bool {
-  var depths = List.filled(inputs, 0)
-  for step in steps {
+fn nests_too_deeply(reduction: Reduction) -> Bool {
+  var depths = List.filled(reduction.inputs, 0)
+  for step in reduction.steps {
     depth = max(depths[step.left.term], depths[step.right.term]) + Int(step.op is :min | :max)
     if depth > most_items { return true }
     depths.push(depth)
@@ -104,8 +100,8 @@ fn nests_too_deeply(steps: [Step], inputs: Size) -> Bool {
 }
 
 // Counts the operations that a band takes.
-fn Outline.size(self) -> Int {
-  @sum.additions()
+fn Summary.size(self) -> Int {
+  @answer.additions()
     + @items.sum(item => 1 + item.work.left.additions() + item.work.right.additions())
 }
 
@@ -144,10 +140,12 @@ fn Sum.in_terms_of(self, sums: [Sum]) -> Sum {
 
 // `items` has each so far, in order, and whether it's made up. `originals` counts those that
 // aren't. Their terms come after the `inputs`.
-type Writer { inputs: Size, items: Map<Work, Bool> = Map(), originals: Int = 0 }
+type Writer { inputs: u32, items: Map<Work, Bool> = Map(), originals: Int = 0 }
 
-// Returns the sum that a formula's answer comes to.
-fn Writer.read(edit self, steps: [Step], answer: Linear) -> Sum {
+// Returns the sum that a reduction's answer comes to.
+fn Writer.read(edit self, reduction: Reduction) -> Sum {
+  Reduction { steps, answer, .. } = reduction
+
   // A term's sum is dropped after its last use, so that a long chain takes little memory.
   var last_uses = List.filled(@inputs + steps.size, 0)
   var sums = List.filled_by(@inputs, term => whole_term(u32(term)))
@@ -252,7 +250,7 @@ fn Writer.add(edit self, take work: Work, is_made_up: Bool) -> Sum {
 }
 
 // Keeps the items that a sum needs, and numbers them afresh.
-fn Writer.finish(self, sum: Sum) -> Outline {
+fn Writer.finish(self, sum: Sum) -> Summary {
   var is_needed = List.filled(@inputs + @items.size, false)
   sum.mark(edit is_needed)
   for at in reverse 0..@items.size {
@@ -272,7 +270,7 @@ fn Writer.finish(self, sum: Sum) -> Outline {
     terms.push(term)
   }
 
-  Outline { items, sum: sum.renumbered(terms) }
+  Summary { inputs: @inputs, items, answer: sum.renumbered(terms) }
 }
 
 fn Sum.mark(self, edit is_needed: [Bool]) {
@@ -289,6 +287,7 @@ pub type Unsure {}
 // Bounds the answer, given the constant's band. Returns none only if it faults all across that.
 // `terms` is scratch space.
 pub fn Summary.band(self, constant: Band, edit terms: List<Band>) -> Band? fails Unsure {
+  require @inputs == 1
   claim never panics
 
   terms.clear()

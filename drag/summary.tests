@@ -2,6 +2,7 @@ import random { Rng }
 import ../machine/numbers { largest, smallest }
 import ../tests/wild { wild_value }
 import ./band { Range }
+import ./formula { Step }
 
 // Builds a formula. Its numbers are small, but for a few that may be of any size.
 data Draft { steps: List<Step> = [], wildness: F64 }
@@ -81,7 +82,7 @@ test "a summary gives its formula's answer at a value, and leaves it in for a wi
   is_sum = each(true, false)
   for _ in 0..5 {
     (steps, answer) = if is_sum { any_sum(edit rng) } else { any_wrapping(edit rng) }
-    summary = summarize(steps, answer) else continue
+    summary = summarize(Reduction { steps, answer }, work: steps.size) else continue
     for _ in 0..10 {
       value = wild_value(0, edit rng)
       edge = answer_at(steps, answer, Number(value)) else continue
@@ -108,7 +109,7 @@ test "a sum may fit though its multiples don't" {
     sum = draft.push(:subtract, sum, draft.push(:max, two, x))
   }
 
-  summary = try summarize(draft.steps, sum)
+  summary = try summarize(Reduction { steps: draft.steps, answer: sum }, work: draft.steps.size)
   expect (try summary.band(Band.fixed(2_000_000_000), edit terms)).range
     == Range { least: 2, most: 2 }
 }

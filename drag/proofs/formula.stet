@@ -5,10 +5,14 @@ spec fn use_earlier_terms(steps: [Step]) -> Bool {
   every i, step in steps { step.left.term <= i and step.right.term <= i }
 }
 
+spec fn Reduction.is_of_one_constant(self) -> Bool {
+  @inputs == 1 and use_earlier_terms(@steps) and @answer.term <= @steps.size
+}
+
 spec fn first_form(ancestry: Ancestry, at: Int, k: Int) -> Linear {
   require 0 <= k < ancestry.values.size
 
-  if k == at { whole_term(0) } else { Linear { term: 0, scale: 0, offset: ancestry.values[k] } }
+  if k == at { whole_term(0) } else { fixed_form(ancestry.values[k]) }
 }
 
 // Whether an ancestry's nodes could have these values, if only the constant at `at` were changed.

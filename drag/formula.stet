@@ -3,6 +3,7 @@
 // Sums and multiples are folded as they're met. So a cursor that has been advanced by `gap` ten
 // thousand times becomes `10000 * gap + start`, and costs no more to solve than one step would.
 import ../machine/numbers { Number, Op }
+import ../machine/scene { Assignment }
 import ../machine/trace { Ancestry, Node, NodeId, Trace, can_evaluate, value_of }
 import ./band { Band, Range }
 import ./summary { Summary, summarize }
@@ -22,13 +23,18 @@ pub data Reduction { inputs: u32 = 1, steps: List<Step> = [], answer: Linear }
 // A formula gives the edge's position wherever the trace does. It may also give one where a folded
 // step would overflow, which a replay finds. If it has a summary, its bands come from that,
 // wherever that's sure.
-pub type Formula {
-  pub readonly constant: NodeId,
-  reduction: Reduction,
-  summary: Frozen<Summary>? = none,
-}
-  claim @reduction.is_of_one_constant()
+pub type Formula { pub readonly constant: NodeId, body: Body, summary: Frozen<Summary>? = none }
+  claim if @body is :reduced(reduction) { reduction.is_of_one_constant() }
   claim if @summary is some(summary) { summary.inputs == 1 }
+
+// A pair has a formula for each value of its other constant. If those have summaries, few of them
+// ever need their steps, so the walk through the trace is put off.
+type Body = reduced(Reduction) | put_off(Walk)
+
+// A walk in which the constant at `at` varies, and the one at `given` has a new value.
+type Walk { ancestry: Frozen<Ancestry>, at: Size, given: Size, value: Number }
+  where max(at, given) < ancestry.values.size
+  claim @ancestry.is_linked()
 
 // Returns a formula for each constant that the node came from, in the constants' order. A locked
 // constant can only have its present value, so its formula is just the node's.
@@ -74,7 +80,7 @@ pub fn formulas_for(
     forms.copy_from(unchanged)
     reduction = reduce(ancestry, at, :stays, edit forms) else panic("only a new value can fault")
     summary = summarize(reduction, work: reduction.steps.size).map(each => Frozen.of(each))
-    formula = Formula { constant: id, reduction, summary }
+    formula = Formula { constant: id, body: :reduced(reduction), summary }
     proof follows_its_nodes(formula, ancestry, at, trace.nodes, constants)
     formulas.push(formula)
   }
@@ -133,7 +139,7 @@ inline fn reduce(
   partner: Partner,
   edit forms: [Linear],
 ) -> Reduction? {
-  proved require ancestry.is_linked() and forms.size == ancestry.values.size == ancestry.ids.size
+  proved require ancestry.is_linked() and forms.size == ancestry.values.size
   proved require every k, form in forms { form == fixed_form(ancestry.values[k]) }
   proved require if partner is :stays {
     0 <= at < forms.size and allows(ancestry, at, ancestry.values)
@@ -157,6 +163,7 @@ inline fn reduce(
   for done, link in ancestry.links {
     spec next = ancestry.links.get(done)?.at else forms.size
 
+    invariant steps.size < next
     invariant if inputs == 1 {
       use_earlier_terms(steps) and every form in forms { form.term <= steps.size }
     }
@@ -185,27 +192,45 @@ inline fn reduce(
   Reduction { inputs, steps, answer: forms[forms.size - 1] }
 }
 
-fn place_in(ancestry: Ancestry, constant: NodeId) -> Int {
+fn Walk.reduce(self) -> Reduction? {
+  claim if result is some(found) { found.is_of_one_constant() }
+
+  var forms = @ancestry.values.map(fixed_form)
+  reduce(@ancestry.value, @at, :becomes(@given, @value), edit forms)
+}
+
+fn place_in(ancestry: Ancestry, constant: NodeId) -> Size {
   ancestry.ids.partition_point(id => id < constant)
 }
 
-// Returns an ancestry's formula for one of its constants, when another is `given` a new value. It's
-// none if that faults, whatever the constant is.
+// Returns an ancestry's formula for one of its constants, when another is `given` a new value. It
+// may be none if that faults, whatever the constant is. A summary `of_both` saves the walk.
 pub fn formula_given(
-  ancestry: Ancestry,
+  ancestry: Frozen<Ancestry>,
   constant: NodeId,
-  given: NodeId,
-  value: Number,
+  given: Assignment,
+  of_both: read Summary? = none,
 ) -> Formula? {
-  var forms = ancestry.values.map(fixed_form)
-  partner = Partner.becomes(place_in(ancestry, given), value)
-  reduction = try reduce(ancestry, place_in(ancestry, constant), partner, edit forms)
-  Formula { constant, reduction }
+  proved require ancestry.is_linked()
+
+  walk = Walk {
+    ancestry,
+    at: place_in(ancestry.value, constant),
+    given: place_in(ancestry.value, given.constant),
+    value: given.value,
+  }
+
+  summary = of_both?.given(given.value)
+    else return Formula { constant, body: :reduced(try walk.reduce()) }
+  if summary.line() is some(line) { return straight(constant, line) }
+  Formula { constant, body: :put_off(walk), summary: Frozen.of(summary) }
 }
 
 // Returns a summary of an ancestry for two of its constants, if that's much shorter than the
 // ancestry.
 pub fn summary_for_pair(ancestry: Ancestry, constant: NodeId, given: NodeId) -> Summary? {
+  proved require ancestry.is_linked()
+
   var forms = ancestry.values.map(fixed_form)
   partner = Partner.varies(place_in(ancestry, given))
   reduction = try reduce(ancestry, place_in(ancestry, constant), partner, edit forms)
@@ -213,10 +238,10 @@ pub fn summary_for_pair(ancestry: Ancestry, constant: NodeId, given: NodeId) -> 
 }
 
 // Returns the formula whose answer is a multiple of its constant, plus an offset.
-pub fn straight(constant: NodeId, line: Linear) -> Formula {
+fn straight(constant: NodeId, line: Linear) -> Formula {
   require line.term == 0
 
-  Formula { constant, reduction: Reduction { answer: line } }
+  Formula { constant, body: :reduced(Reduction { answer: line }) }
 }
 
 fn fixed_form(value: Number) -> Linear { Linear { term: 0, scale: 0, offset: value } }
@@ -251,13 +276,29 @@ inline fn Step.folded(self) -> Linear? {
   Linear { term, scale: try Number.of(scale), offset: try Number.of(offset) }
 }
 
-pub fn Formula.size(self) -> Size { @reduction.steps.size }
+// Counts its steps, or the most that it may have if they've been put off.
+pub fn Formula.size(self) -> Size {
+  match @body {
+    :reduced(reduction) => reduction.steps.size
+    :put_off(walk) => walk.ancestry.links.size
+  }
+}
 
 // Whether the answer is a multiple of the constant, plus an offset, and does depend on it.
-pub fn Formula.is_line(self) -> Bool { @size() == 0 and @reduction.answer.scale != 0 }
+pub fn Formula.is_line(self) -> Bool { @line() is not none }
+
+inline fn Formula.line(self) -> Linear? {
+  :reduced(Reduction { steps, answer, .. }) = @body else return none
+  if steps.is_empty() and answer.scale != 0 { answer } else { none }
+}
 
 // Where the formula puts the edge if its constant has a value, unless it faults.
-pub spec fn Formula.edge_at(self, value: Number) -> Number? { @reduction.answer_at(value) }
+pub spec fn Formula.edge_at(self, value: Number) -> Number? {
+  match @body {
+    :reduced(reduction) => reduction.answer_at(value)
+    :put_off(walk) => (try walk.reduce()).answer_at(value)
+  }
+}
 
 spec fn Reduction.answer_at(self, value: Number) -> Number? {
   @answer.of(try terms_of(@steps, value))
@@ -283,7 +324,7 @@ pub fn Formula.crossing(self, target: Int) -> Number? {
     if @edge_at(value) is some(edge) and edge == target { result == value }
   }
 
-  Linear { scale, offset, .. } = @reduction.answer
+  Linear { scale, offset, .. } = try @line()
   distance = Int(try Number.of(target)) - offset
   if scale == 1 { return Number.of(distance) }
   if distance % scale == 0 { Number.of(distance / scale) } else { none }
@@ -339,7 +380,10 @@ inline fn Formula.bound(
     { return summary.band(Band.sweep(window), edit terms) } catch _ {}
   }
 
-  @reduction.band(window, edit terms, edit values)
+  match @body {
+    :reduced(reduction) => reduction.band(window, edit terms, edit values)
+    :put_off(walk) => (try walk.reduce()).band(window, edit terms, edit values)
+  }
 }
 
 inline fn Reduction.band(

@@ -18,9 +18,10 @@ test "a formula's band leaves in each value that gives the edge" (seed: Int) {
   for _ in 0..4 {
     root = trace.edges[rng.below(trace.edges.size)][rng.below(4)]
     for formula in formulas_for(trace, constants, constants.map(_ => false), root) {
+      :reduced(reduction) = formula.body else panic("only a pair's steps are put off")
       for _ in 0..6 {
         value = wild_value(constants[formula.constant], edit rng)
-        edge = formula.reduction.at(Number(value), edit terms) else continue
+        edge = reduction.at(Number(value), edit terms) else continue
         window = Range {
           least: max(value - wild_value(0, edit rng).abs() * rng.below(2), smallest),
           most: min(value + wild_value(0, edit rng).abs() * rng.below(2), largest),

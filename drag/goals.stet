@@ -8,9 +8,9 @@ import ../machine/numbers { Number }
 import ../machine/scene { Assignment }
 import ../machine/script { Constant, least_of }
 import ../machine/trace { Ancestry, NodeId, Trace }
-import ./band { Band, Range }
+import ./band { Range }
 import ./bands { Bands }
-import ./formula { Formula, Terms, formula_given, formulas_for, straight, summary_for_pair }
+import ./formula { Formula, Terms, formula_given, formulas_for, summary_for_pair }
 import ./grip { ShapeGrip }
 import ./summary { Summary }
 
@@ -19,7 +19,8 @@ pub type GoalSet = u8
 
 fn only(goal: Int) -> GoalSet { GoalSet(1 << goal) }
 
-data Goal { ancestry: Ancestry, present: Int, target: Int }
+type Goal { ancestry: Frozen<Ancestry>, present: Int, target: Int }
+  claim @ancestry.is_linked()
 
 // How one goal follows one constant, while the others keep their values.
 data Curve { goal: Int, formula: Formula, bands: Bands }
@@ -37,7 +38,7 @@ pub data Handle {
 }
 
 // The handles are in the constants' order. `moving` has the goals that aren't at their targets.
-// `summaries` has those that have been asked for, by their goals and constants. The rest is scratch
+// `summaries` has those that pairs have asked for, by their goals and constants. `terms` is scratch
 // space.
 pub type Goals {
   pub readonly handles: List<Handle>,
@@ -45,7 +46,6 @@ pub type Goals {
   goals: List<Goal>,
   summaries: Map<(Int, u32, u32), Summary?> = Map(),
   terms: Terms = Terms.new(),
-  bands: List<Band> = [],
 }
 
 pub fn Goals.new(trace: Trace, values: [Number], constants: [Constant], grip: ShapeGrip) -> Goals {
@@ -58,7 +58,7 @@ pub fn Goals.new(trace: Trace, values: [Number], constants: [Constant], grip: Sh
   locked = constants.map(each => each.is_locked)
   var found = Map<u32, Handle>(), goals = List<Goal>()
   for goal, root in roots {
-    ancestry = trace.ancestry(root, values)
+    ancestry = Frozen.of(trace.ancestry(root, values))
     present = Int(ancestry.values[ancestry.values.size - 1])
     goals.push(Goal { ancestry, present, target: present })
     for formula in take formulas_for(trace, values, locked, root) {
@@ -99,9 +99,7 @@ pub fn Goals.aim(edit self, x: Int, y: Int) {
 }
 
 // How a goal follows one constant of a pair, once the other has a new value.
-pub data Shared { form: Form, goal: Int, given: Assignment }
-
-pub type Form = formula(Formula) | summary(Summary)
+pub data Shared { goal: Int, formula: Formula }
 
 // Returns the goals that two handles share, as formulas of the first, when the other has a value.
 // It's none if one of them would fault, whatever the first is.
@@ -115,33 +113,22 @@ pub fn Goals.shared(
   value: Number,
   is_one_of_many: Bool,
 ) -> List<Shared>? {
-  (own, given) = (@handles[handle], @handles[other])
+  (own, partner) = (@handles[handle], @handles[other])
+  given = Assignment { constant: partner.constant, value }
   var shared = List<Shared>()
-  for number, goal in @goals {
-    if (own.goals & given.goals & only(number)) == 0 { continue }
-    var summary: Summary? = none
-    if is_one_of_many {
+  for number, Goal { ancestry, .. } in @goals {
+    if (own.goals & partner.goals & only(number)) == 0 { continue }
+    formula = if is_one_of_many {
       of_both = @summaries.get_or_insert_by((number, own.constant, given.constant), () => {
-        summary_for_pair(goal.ancestry, own.constant, given.constant)
+        summary_for_pair(ancestry.value, own.constant, given.constant)
       })
 
-      if of_both is some(found) { summary = found.given(value) }
+      formula_given(ancestry, own.constant, given, of_both)
+    } else {
+      formula_given(ancestry, own.constant, given)
     }
 
-    form: Form = match take summary {
-      none => :formula(try formula_given(goal.ancestry, own.constant, given.constant, value))
-      some(found) => if found.line() is some(line) {
-        :formula(straight(own.constant, line))
-      } else {
-        :summary(found)
-      }
-    }
-
-    shared.push(Shared {
-      form,
-      goal: number,
-      given: Assignment { constant: given.constant, value },
-    })
+    shared.push(Shared { goal: number, formula: try formula })
   }
 
   shared
@@ -159,9 +146,9 @@ pub fn Goals.line(self, handle: Int, wanted: GoalSet, shared: [Shared] = []) -> 
     }
   }
 
-  for each in shared {
-    if each.form is :formula(formula) and formula.is_line() {
-      return Line { crossing: formula.crossing(@goals[each.goal].target) }
+  for Shared { goal, formula } in shared {
+    if formula.is_line() {
+      return Line { crossing: formula.crossing(@goals[goal].target) }
     }
   }
 
@@ -191,16 +178,8 @@ pub fn Goals.narrow(
     )
   }
 
-  for Shared { form, goal, given } in shared {
-    band = match form {
-      :formula(formula) => try formula.band(window, edit @terms)
-      :summary(summary) => try (summary.band(Band.sweep(window), edit @bands) catch _ {
-        constant = @handles[handle].constant
-        formula = try formula_given(@goals[goal].ancestry, constant, given.constant, given.value)
-        formula.band(window, edit @terms)
-      })
-    }
-
+  for Shared { goal, formula } in shared {
+    band = try formula.band(window, edit @terms)
     rest = try rest.overlap(try band.narrow(window, @goals[goal].target))
   }
 

@@ -78,7 +78,6 @@ pub data Ancestry { ids: List<NodeId> = [], values: List<Number> = [], links: Li
 // Whether the values are those of the nodes, and each computed node has a link to its operands.
 pub spec fn Ancestry.is_of(self, nodes: [Node], constants: [Number]) -> Bool {
   is_rising(@ids)
-    and @values.size == @ids.size
     and @is_linked()
     and (every at, id in @ids {
       id < nodes.size
@@ -91,9 +90,9 @@ pub spec fn Ancestry.is_of(self, nodes: [Node], constants: [Number]) -> Bool {
     }
 }
 
-// Whether the links are in order, each after its operands.
+// Whether each node has a value, and the links are in order, each after its operands.
 pub spec fn Ancestry.is_linked(self) -> Bool {
-  every j, link in @links {
+  @values.size == @ids.size and every j, link in @links {
     max(link.left, link.right) < link.at < @ids.size and every i in 0..j { @links[i].at < link.at }
   }
 }

@@ -4,15 +4,16 @@ import ../machine/program { Span }
 import ../machine/repeats { Repeat }
 import ../machine/shapes { Shape, Shift }
 import ../machine/slide { Offset, is_slid, scaled, slid }
+import ./masks { Mask, MaskId, Masks }
 import ./shifts { is_slid_run, no_shifts, shifts_between, shifts_join, slid_run_is_shifts }
 
 part proofs/patch
 
 pub type Change =
-  | slid(Offset)             // The offset isn't zero.
-  | slid_where(Offset, u32)  // Only marked shapes slide. Their marks begin here in the patch's.
-  | slid_by_site(u32)        // The sites' offsets begin at this position in the patch's.
-  | redrawn(u32)             // The shapes begin at this position in the patch's.
+  | slid(Offset)                // The offset isn't zero.
+  | slid_where(Offset, MaskId)  // Only the shapes in one of the patch's masks slide.
+  | slid_by_site(u32)           // The sites' offsets begin at this position in the patch's.
+  | redrawn(u32)                // The shapes begin at this position in the patch's.
   | repeated(Repeat)
 
 pub data Piece { shapes: Span, change: Change }
@@ -22,16 +23,9 @@ pub data Patch {
   drawing: read Drawing,
   pieces: [Piece],
   offsets: [Offset],
-  marks: [u64],
+  masks: read Masks,
   redrawn: [Shape],
 }
-
-// Marks have a bit for each shape of a piece, from the lowest bit of the first word.
-pub inline fn is_marked(marks: [u64], at: u32, along: Int) -> Bool {
-  along >= 0 and marks.get(at + along / 64) is some(word) and ((word >> (along % 64)) & 1) == 1
-}
-
-pub fn words_for(shapes: Span) -> Int { Int(shapes.size()).ceil_div(64) }
 
 // Whether the patch turns its drawing's shapes into these.
 pub spec fn Patch.gives(self, after: [Shape]) -> Bool {
@@ -59,7 +53,9 @@ pub spec fn Patch.says(self, piece: Piece, shape: Int, to: Shape) -> Bool {
   along = shape - piece.shapes.start
   match piece.change {
     :slid(offset) => is_slid(to, before, offset, 1)
-    :slid_where(offset, at) => is_slid(to, before, offset, Int(is_marked(@marks, at, along)))
+    :slid_where(offset, id) => {
+      is_slid(to, before, offset, Int(@masks.get(id, piece.shapes).has(shape)))
+    }
     :slid_by_site(at) => {
       @drawing.sites.get(shape) is some(site)
         and @offsets.get(at + site) is some(offset)
@@ -87,8 +83,8 @@ pub fn Patch.shape(self, shape: u32) -> Shape {
 
   match piece.change {
     :slid(offset) => slid(before, offset)
-    :slid_where(offset, at) => {
-      if is_marked(@marks, at, shape - piece.shapes.start) { slid(before, offset) } else { before }
+    :slid_where(offset, id) => {
+      if @masks.get(id, piece.shapes).has(shape) { slid(before, offset) } else { before }
     }
     :slid_by_site(at) => slid(before, @offsets[at + @drawing.sites[shape]])
     :repeated(repeat) => {
@@ -181,8 +177,8 @@ fn Patch.add_shifts(self, edit shifts: List<Shift>, piece: Piece, span: Span) {
   before = @drawing.shapes[..]
   match piece.change {
     :slid(offset) => add_slid(edit shifts, before, span, offset)
-    :slid_where(offset, at) => {
-      add_slid_where(edit shifts, before, span, offset, @marks, at, piece.shapes.start)
+    :slid_where(offset, id) => {
+      add_slid_where(edit shifts, before, span, offset, @masks.get(id, piece.shapes))
     }
     :slid_by_site(at) => add_slid_by_site(edit shifts, before, span, @drawing.sites, @offsets[at..])
     :repeated(repeat) => {
@@ -220,26 +216,23 @@ fn add_slid(edit shifts: List<Shift>, before: [Shape], span: Span, offset: Offse
   }
 }
 
-// The marks begin with that of the shape at `first`.
 fn add_slid_where(
   edit shifts: List<Shift>,
   before: [Shape],
   span: Span,
   offset: Offset,
-  marks: [u64],
-  at: u32,
-  first: u32,
+  mask: Mask,
 ) {
   require span.start <= span.end <= before.size, offset != [0; 4]
   claim (old shifts).is_prefix_of(shifts)
   claim every after: List<Shape> {
-    if are_slid_where(after, before, span, offset, marks, at, first) {
+    if are_slid_where(after, before, span, offset, mask) {
       adds(old shifts, shifts, before, after, span.start, span.end)
     }
   }
 
   for i, shape in before[span.start..span.end] {
-    if is_marked(marks, at, span.start + i - first) {
+    if mask.has(span.start + i) {
       shifts.push(Shift { shape: u32(span.start + i), to: slid(shape, offset) })
     }
   }

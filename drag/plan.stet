@@ -9,15 +9,15 @@ import ../machine/program { Compute, Draw, Follow, Operation, Program, Register,
 import ../machine/slide {
   Moving, Offset, add_offsets_by_site, change_of, offset_of, reach_of, slide_through,
 }
-import ./patch { is_marked, words_for }
+import ./masks { MaskId, Masks }
 
 // Runs a span of the plan's code, which draws `shapes` again. The operations that it came from are
 // all before the shape at `before`.
 pub data Redraw { code: Span, shapes: Span, before: u32 }
 
 // The shapes move by `offset` for each 1 that the leader does. If only some of them do, it has
-// `marks`, which is where theirs begin in the plan's.
-pub data Slide { shapes: Span, leader: Register, offset: Offset, marks: u32? = none }
+// one of the plan's masks.
+pub data Slide { shapes: Span, leader: Register, offset: Offset, mask: MaskId? = none }
 
 // The same for a block whose shapes don't all move alike. It has a span of the plan's offsets, with
 // one for each site.
@@ -36,7 +36,7 @@ pub data Plan {
   tasks: List<Task> = [],
   code: List<Operation> = [],
   offsets: List<Offset> = [],
-  marks: List<u64> = [],
+  masks: Masks = Masks.new(),
   leaders: List<Leader> = [],
   written: List<Register> = [],
 }
@@ -53,7 +53,7 @@ data Junction { unit: Int, register: Register, scale: Number }
 data Ending {
   junctions: List<Junction> = [],
   slides: List<Slide> = [],
-  marks: List<u64> = [],
+  masks: Masks = Masks.new(),
   reach: Int = 0,
 }
 
@@ -136,7 +136,7 @@ fn Planner.joins_ending(
   (leader, first) = (@roles[register].leader, drawing.marks[unit].shapes)
   plan.widen(leader, @ending.reach)
   for slide in @ending.slides[@ending.slides.partition_point(each => each.shapes.end <= first)..] {
-    plan.add_rest_of(slide, @ending.marks, first, leader)
+    plan.add_rest_of(slide, @ending.masks, first, leader)
   }
 
   @junctions.clear()
@@ -154,7 +154,7 @@ fn Planner.keep_ending(edit self, plan: Plan, drawing: Drawing) {
   })
 
   reach = plan.leaders[@roles[first.register].leader].reach
-  @ending = Ending { junctions: @junctions.take(), slides, marks: plan.marks, reach }
+  @ending = Ending { junctions: @junctions.take(), slides, masks: plan.masks, reach }
 }
 
 fn Planner.add_stretch(
@@ -302,35 +302,33 @@ fn Plan.add_slide(edit self, shapes: Span, leader: u32, offset: Offset) {
 }
 
 // Adds the part of another plan's slide that's from the shape at `first` on.
-fn Plan.add_rest_of(edit self, slide: Slide, marks: [u64], first: u32, leader: u32) {
+fn Plan.add_rest_of(edit self, slide: Slide, masks: Masks, first: u32, leader: u32) {
   Slide { shapes, offset, .. } = slide
-  var rest = Span { ..shapes, start: max(shapes.start, first) }
-  at = slide.marks else return @add_slide(rest, leader, offset)
+  start = max(shapes.start, first)
+  id = slide.mask else return @add_slide(Span { ..shapes, start }, leader, offset)
 
-  // The marks are taken one by one, until whole words of them can be copied.
-  while rest.size() > 0 and (rest.start - shapes.start) % 64 != 0 {
-    if is_marked(marks, at, rest.start - shapes.start) {
-      @add_slide(Span { ..rest, end: rest.start + 1 }, leader, offset)
+  // The shapes are taken one by one, as far as a place from which the mask can be copied.
+  mask = masks.get(id, shapes)
+  cut = mask.next_cut(start)
+  for shape in start..cut {
+    if mask.has(shape) {
+      @add_slide(Span { start: shape, end: shape + 1 }, leader, offset)
     }
-
-    rest.start += 1
   }
 
-  if rest.size() == 0 { return }
+  if cut == shapes.end { return }
   @tasks.push(:slide(Slide {
-    shapes: rest,
+    shapes: Span { ..shapes, start: cut },
     leader: @leaders[leader].register,
     offset,
-    marks: u32(@marks.size),
+    mask: @masks.add_copy(mask.after(cut)),
   }))
-
-  @marks.extend(marks[at + (rest.start - shapes.start) / 64..][..words_for(rest)])
 }
 
 // A run of this many shapes that slide is worth a task of its own.
 const long_run = 24
 
-// It's quicker to start another task than to pass over the marks of this many that stay put.
+// It's quicker to start another task than to pass over this many shapes that stay put, in a mask.
 const long_gap = 12
 
 // Adds a slide to the last task, if that's like it. Short runs are joined across the shapes that
@@ -340,26 +338,20 @@ fn Plan.join(edit self, slide: Slide) -> Bool {
   :slide(last) = edit task else return false
   if last.leader != slide.leader or last.offset != slide.offset { return false }
   gap = slide.shapes.start - last.shapes.end
-  if last.marks is none and gap == 0 {
+  if last.mask is none and gap == 0 {
     last.shapes.end = slide.shapes.end
     return true
   }
 
   if gap >= long_gap or slide.shapes.size() >= long_run { return false }
-  at = last.marks else {
+  id = last.mask else {
     if last.shapes.size() >= long_run { return false }
-    @marks.push((u64(1) << last.shapes.size()) - 1)
-    u32(@marks.size - 1)
+    @masks.add_full(last.shapes)
   }
 
-  // A full word of marks shows that a long run has begun.
-  if @marks.last() == u64.max_value() { return false }
-  (last.shapes.end, last.marks) = (slide.shapes.end, at)
-  @marks.grow_to(at + words_for(last.shapes), 0)
-  for along in slide.shapes.start - last.shapes.start..last.shapes.size() {
-    @marks[at + along / 64] |= u64(1) << (along % 64)
-  }
-
+  if @masks.end_in_long_run() { return false }
+  (last.shapes.end, last.mask) = (slide.shapes.end, id)
+  @masks.extend_last(id, last.shapes.start, slide.shapes)
   true
 }
 

@@ -14,7 +14,8 @@ import ../machine/shapes { Shape, have_same_labels }
 import ../machine/slide {
   Offset, add_offsets_by_site, if_narrow, is_slid, scaled, shrinks, slide_through,
 }
-import ./patch { Patch, Piece, is_marked, words_for }
+import ./masks { Mask, Masks }
+import ./patch { Change, Patch, Piece }
 import ./plan { Plan, Redraw, Slide, SlideBySite }
 
 // If the script `draws` the same labels as before, the replay's patch says what its shapes are.
@@ -32,7 +33,7 @@ pub type Replay {
   watcher: Watcher = Watcher {},
   pieces: List<Piece> = [],
   offsets: List<Offset> = [],
-  marks: List<u64> = [],
+  masks: Masks = Masks.new(),
   extra_shapes: Int = 0,
   extra_passes: Int = 0,
   is_misaligned: Bool = false,
@@ -43,7 +44,7 @@ pub type Replay {
 pub fn Replay.new() -> Replay { Replay {} }
 
 pub fn Replay.patch(self, drawing: Drawing) -> Patch {
-  Patch { drawing, pieces: @pieces, offsets: @offsets, marks: @marks, redrawn: @sheet.shapes }
+  Patch { drawing, pieces: @pieces, offsets: @offsets, masks: @masks, redrawn: @sheet.shapes }
 }
 
 // `value` is for the plan's constant, and `also` is for its partner.
@@ -72,7 +73,7 @@ pub fn Replay.outcome(
   @sheet.is_in_doubt = false
   @pieces.clear()
   @offsets.clear()
-  @marks.clear()
+  @masks.clear()
   (@extra_shapes, @extra_passes, @is_misaligned, @may_change_labels) = (0, 0, false, false)
   @registers[plan.constant] = value
   if also is some(second) { @registers[second.constant] = second.value }
@@ -94,7 +95,7 @@ data Replayed {
   outcome: Outcome,
   pieces: List<Piece>,
   offsets: List<Offset>,
-  marks: List<u64>,
+  masks: Masks,
   redrawn: List<Shape>,
 }
 
@@ -112,7 +113,7 @@ spec fn Replay.replayed(
     outcome,
     pieces: @pieces,
     offsets: @offsets,
-    marks: @marks,
+    masks: @masks,
     redrawn: @sheet.shapes,
   }
 }
@@ -125,7 +126,7 @@ pub spec fn Replay.has_agreed(self, scene: Scene) -> Bool {
       drawing: scene.drawing.value,
       pieces: each.pieces,
       offsets: each.offsets,
-      marks: each.marks,
+      masks: each.masks,
       redrawn: each.redrawn,
     }
 
@@ -219,29 +220,8 @@ inline fn Replay.change_in(self, drawing: Drawing, register: Register) -> Int {
 
 fn Replay.slide(edit self, drawing: Drawing, plan: Plan, slide: Slide) -> Stop? {
   offset = scaled(slide.offset, @change_in(drawing, slide.leader)) else return :unsure
-  at = slide.marks else return @add_slid(drawing, slide.shapes, offset)
-  @add_slid_where(drawing, slide.shapes, offset, plan.marks[at..][..words_for(slide.shapes)])
-}
-
-fn Replay.add_slid_where(
-  edit self,
-  drawing: Drawing,
-  shapes: Span,
-  offset: Offset,
-  marks: [u64],
-) -> Stop? {
-  if offset == [0; 4] { return none }
-  if shrinks(offset) {
-    for along, shape in drawing.shapes[shapes.start..shapes.end] {
-      if is_marked(marks, 0, along) and turns_inside_out(shape, offset) {
-        return :faults_before(shapes.end)
-      }
-    }
-  }
-
-  @pieces.push(Piece { shapes, change: :slid_where(offset, u32(@marks.size)) })
-  @marks.extend(marks)
-  none
+  id = slide.mask else return @add_slid(drawing, slide.shapes, offset)
+  @add_slid(drawing, slide.shapes, offset, plan.masks.get(id, slide.shapes))
 }
 
 fn Replay.slide_by_site(edit self, drawing: Drawing, plan: Plan, slide: SlideBySite) -> Stop? {
@@ -265,14 +245,30 @@ inline fn turns_inside_out(shape: Shape, offset: Offset) -> Bool {
   shape.width() + offset[2] < offset[0] or shape.height() + offset[3] < offset[1]
 }
 
-fn Replay.add_slid(edit self, drawing: Drawing, shapes: Span, offset: Offset) -> Stop? {
+// With no mask, all of the shapes slide.
+inline fn Replay.add_slid(
+  edit self,
+  drawing: Drawing,
+  shapes: Span,
+  offset: Offset,
+  mask: Mask? = none,
+) -> Stop? {
   if offset == [0; 4] or shapes.start == shapes.end { return none }
-  if shrinks(offset)
-      and drawing.shapes[shapes.start..shapes.end].any(shape => turns_inside_out(shape, offset)) {
-    return :faults_before(shapes.end)
+  if shrinks(offset) {
+    for i, shape in drawing.shapes[shapes.start..shapes.end] {
+      if (mask?.has(shapes.start + i) else true) and turns_inside_out(shape, offset) {
+        return :faults_before(shapes.end)
+      }
+    }
   }
 
-  @pieces.push(Piece { shapes, change: :slid(offset) })
+  change: Change = if mask is some(only) {
+    :slid_where(offset, @masks.add_copy(only))
+  } else {
+    :slid(offset)
+  }
+
+  @pieces.push(Piece { shapes, change })
   none
 }
 

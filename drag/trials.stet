@@ -5,7 +5,7 @@ import ../machine/shapes { Shift }
 import ../machine/slide { Offset }
 import ./candidates { Values }
 import ./offers { moved_edges }
-import ./patch { Patch, Piece, is_marked, words_for }
+import ./patch { Patch, Piece }
 import ./plan { Plan, Planner }
 import ./replay { Outcome, Replay }
 
@@ -41,7 +41,7 @@ pub fn Trials.outcome(edit self, scene: Scene, values: Values) -> Outcome {
 
     made = @planner.plan(scene.program.value, scene.drawing.value, key.0, key.1)
     @kept += made.tasks.size + made.code.size + made.offsets.size + made.written.size
-    @kept += made.marks.size / 4
+    @kept += made.masks.size() / 4
     @plans[key] = made
   }
 
@@ -79,12 +79,9 @@ inline fn sliding_in(patch: Patch, piece: Piece, except: u32) -> (Int, Offset)? 
   shapes = piece.shapes
   match piece.change {
     :slid(offset) => (Int(shapes.size()) - Int(shapes.has(except)), offset)
-    :slid_where(offset, at) => {
-      marked = patch.marks[at..][..words_for(shapes)].sum(word => Int(word.count_ones()))
-      (
-        marked - Int(shapes.has(except) and is_marked(patch.marks, at, except - shapes.start)),
-        offset,
-      )
+    :slid_where(offset, id) => {
+      mask = patch.masks.get(id, shapes)
+      (mask.count() - Int(shapes.has(except) and mask.has(except)), offset)
     }
     else => none
   }

@@ -31,14 +31,12 @@ spec fn are_slid_where(
   before: [Shape],
   span: Span,
   offset: Offset,
-  marks: [u64],
-  at: u32,
-  first: u32,
+  mask: Mask,
 ) -> Bool {
   every shape in span.start..span.end {
     after.get(shape) is some(to)
       and before.get(shape) is some(from)
-      and is_slid(to, from, offset, Int(is_marked(marks, at, shape - first)))
+      and is_slid(to, from, offset, Int(mask.has(shape)))
   }
 }
 

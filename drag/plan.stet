@@ -9,6 +9,7 @@ import ../machine/program { Compute, Draw, Follow, Operation, Program, Register,
 import ../machine/slide {
   Moving, Offset, add_offsets_by_site, change_of, offset_of, reach_of, slide_through,
 }
+import ./endings { Ending, Junction, Lifetimes, Trail }
 import ./masks { MaskId, Masks }
 
 // Runs a span of the plan's code, which draws `shapes` again. The operations that it came from are
@@ -45,26 +46,14 @@ pub data Plan {
 // the plan has already put the new value in it.
 data Role { leader: u32 = 0, is_set: Bool = false }
 
-// The start of a unit, from which on only one register that moves is read.
-data Junction { unit: Int, register: Register, scale: Number }
-
-// The slides that ended an earlier plan. Any plan that comes to one of its junctions ends the same
-// way, as those for the widths in a row do. Nothing in it moves further than `reach`.
-data Ending {
-  junctions: List<Junction> = [],
-  slides: List<Slide> = [],
-  masks: Masks = Masks.new(),
-  reach: Int = 0,
-}
-
 // `scales` and `roles` have an item for each register, and between plans, every scale is zero.
-// `junctions` has those since which the plan has only had slides added.
+// `ending` is that of the last plan that had one of its own.
 pub type Planner {
   scales: List<Number> = [],
   roles: List<Role> = [],
   moving: List<Register> = [],
-  junctions: List<Junction> = [],
-  ending: Ending = Ending {},
+  lifetimes: Lifetimes = Lifetimes.new(),
+  ending: Ending? = none,
 }
 
 // Use it with only one drawing.
@@ -81,80 +70,45 @@ pub fn Planner.plan(
 
   @scales.grow_to(program.registers.size, 0)
   @roles.grow_to(program.registers.size, Role {})
-  var plan = Plan { constant, partner }, number = Int(program.first_readers[constant])
-  @lead(edit plan, constant)
+  var plan = Plan { constant, partner }, first = Int(program.first_readers[constant])
+  @lead(edit plan, program, constant)
   if partner is some(second) {
-    number = min(number, Int(program.first_readers[second]))
-    @lead(edit plan, second)
+    first = min(first, Int(program.first_readers[second]))
+    @lead(edit plan, program, second)
   }
 
-  // Of the registers that move, `longest` is read until the unit `last`, and the rest until
-  // `others`.
-  var longest = constant, last = 0, others = 0, seen = 0
-  while number < program.units.size {
-    for register in @moving[seen..] {
-      until = Int(program.last_readers[register])
-      others = max(others, min(until, last))
-      if until > last { (longest, last) = (register, until) }
-    }
-
-    seen = @moving.size
-    if number > last { break }
-    if number > others and @joins_ending(edit plan, drawing, number, longest) { break }
-
-    if program.units[number].is_block {
-      @add_block(edit plan, program, drawing, number)
-    } else {
-      @add_stretch(edit plan, program, drawing, number)
-    }
-
-    number += 1
-  }
-
-  @keep_ending(plan, drawing)
+  @add_units(edit plan, program, drawing, first)
   for register in @moving { @scales[register] = 0 }
   @moving.clear()
+  @lifetimes = Lifetimes.new()
   plan.leaders.retain(leader => leader.reach > 0)
   plan
 }
 
-// Ends a plan as the earlier one ended, if that had this junction too.
-fn Planner.joins_ending(
-  edit self,
-  edit plan: Plan,
-  drawing: Drawing,
-  unit: Int,
-  register: Register,
-) -> Bool {
-  junction = Junction { unit, register, scale: @scales[register] }
-  if @ending.junctions.get(@ending.junctions.partition_point(each => each.unit < unit))
-      != junction {
-    @junctions.push(junction)
-    return false
+// Plans the units from `first` on, until nothing that moves is read, or the rest is known from an
+// earlier plan.
+fn Planner.add_units(edit self, edit plan: Plan, program: Program, drawing: Drawing, first: Int) {
+  var trail = Trail.new()
+  for unit in first..program.units.size {
+    if @lifetimes.are_over(unit) { break }
+    if @lifetimes.survivor(unit) is some(register) {
+      junction = Junction { unit, register, scale: @scales[register] }
+      leader = @roles[register].leader
+      if @ending is some(ending) and ending.has(junction) {
+        return ending.add_to(edit plan, drawing, junction, leader)
+      }
+
+      trail.pass(plan, junction, leader)
+    }
+
+    if program.units[unit].is_block {
+      @add_block(edit plan, program, drawing, unit)
+    } else {
+      @add_stretch(edit plan, program, drawing, unit)
+    }
   }
 
-  (leader, first) = (@roles[register].leader, drawing.marks[unit].shapes)
-  plan.widen(leader, @ending.reach)
-  for slide in @ending.slides[@ending.slides.partition_point(each => each.shapes.end <= first)..] {
-    plan.add_rest_of(slide, @ending.masks, first, leader)
-  }
-
-  @junctions.clear()
-  true
-}
-
-// Keeps the ending of a plan, if it has junctions of its own.
-fn Planner.keep_ending(edit self, plan: Plan, drawing: Drawing) {
-  first = @junctions.first() else return
-  start = drawing.marks[first.unit].shapes
-  slides = plan.tasks.filter_map(task => if task is :slide(each) and each.shapes.end > start {
-    each
-  } else {
-    none
-  })
-
-  reach = plan.leaders[@roles[first.register].leader].reach
-  @ending = Ending { junctions: @junctions.take(), slides, masks: plan.masks, reach }
+  if trail.ending(plan, drawing) is some(ending) { @ending = ending }
 }
 
 fn Planner.add_stretch(
@@ -172,7 +126,7 @@ fn Planner.add_stretch(
     is_planned = match leaders {
       :nobody => true
       :one(leader) if mark.wide.is_empty() => match operation {
-        :add(step) | :compute(step) => @add_follower(edit plan, drawing, step, leader)
+        :add(step) | :compute(step) => @add_follower(edit plan, program, drawing, step, leader)
         :draw(draw) => @add_slide(edit plan, draw, shape, leader)
         else => false
       }
@@ -180,10 +134,9 @@ fn Planner.add_stretch(
     }
 
     if not is_planned {
-      @junctions.clear()
       operation.each_read(register => @set(edit plan, drawing, register, shape))
       plan.add_operation(operation, shape)
-      operation.each_written(register => @lead(edit plan, register))
+      operation.each_written(register => @lead(edit plan, program, register))
     }
 
     shape += u32(Int(operation is :draw(_)))
@@ -206,7 +159,6 @@ fn Planner.add_block(edit self, edit plan: Plan, program: Program, drawing: Draw
     if sliding.offset is some(offset) {
       plan.add_slide(shapes, leader, offset)
     } else {
-      @junctions.clear()
       start = u32(plan.offsets.size)
       add_offsets_by_site(edit plan.offsets, code, @scales)
       offsets = Span { start, end: u32(plan.offsets.size) }
@@ -218,16 +170,15 @@ fn Planner.add_block(edit self, edit plan: Plan, program: Program, drawing: Draw
     }
 
     for register in program.list(unit.outputs) {
-      @follow(register, Role { leader }, @scales[register])
+      @follow(program, register, Role { leader }, @scales[register])
     }
 
     return
   }
 
-  @junctions.clear()
   for register in program.list(unit.inputs) { @set(edit plan, drawing, register, first) }
   plan.tasks.push(:block(u32(number)))
-  for register in program.list(unit.outputs) { @lead(edit plan, register) }
+  for register in program.list(unit.outputs) { @lead(edit plan, program, register) }
 }
 
 // Whom some registers follow.
@@ -239,23 +190,25 @@ inline fn Planner.with_leader(self, leaders: Leaders, register: Register) -> Lea
   if leaders is :nobody or leaders == leader { leader } else { :several }
 }
 
-fn Planner.lead(edit self, edit plan: Plan, register: Register) {
-  @follow(register, Role { leader: u32(plan.leaders.size), is_set: true }, 1)
+fn Planner.lead(edit self, edit plan: Plan, program: Program, register: Register) {
+  @follow(program, register, Role { leader: u32(plan.leaders.size), is_set: true }, 1)
   plan.leaders.push(Leader { register })
   plan.written.push(register)
 }
 
-fn Planner.follow(edit self, register: Register, role: Role, scale: Number) {
+fn Planner.follow(edit self, program: Program, register: Register, role: Role, scale: Number) {
   if scale == 0 { return }
   @scales[register] = scale
   @roles[register] = role
   @moving.push(register)
+  @lifetimes.add(register, program.last_readers[register])
 }
 
 // Returns false if the result doesn't follow the leader.
 fn Planner.add_follower(
   edit self,
   edit plan: Plan,
+  program: Program,
   drawing: Drawing,
   step: Compute,
   leader: u32,
@@ -264,7 +217,7 @@ fn Planner.add_follower(
   right = Moving { change: @scales[step.right], value: drawing.registers[step.right] }
   scale = change_of(step.op, left, right) else return false
   plan.widen(leader, Int(scale).abs())
-  @follow(step.to, Role { leader }, scale)
+  @follow(program, step.to, Role { leader }, scale)
   true
 }
 
@@ -291,7 +244,16 @@ fn Planner.set(edit self, edit plan: Plan, drawing: Drawing, register: Register,
   plan.written.push(register)
 }
 
-fn Plan.widen(edit self, leader: u32, reach: Int) {
+// How far a plan has come. An operation may join the last task, so the code is counted too.
+pub data Extent { tasks: Size = 0, code: Size = 0 }
+
+pub fn Plan.extent(self) -> Extent { Extent { tasks: @tasks.size, code: @code.size } }
+
+pub fn Plan.has_only_slides_since(self, extent: Extent) -> Bool {
+  @code.size == extent.code and @tasks[extent.tasks..].all(task => task is :slide(_))
+}
+
+pub fn Plan.widen(edit self, leader: u32, reach: Int) {
   @leaders[leader].reach = max(@leaders[leader].reach, reach)
 }
 
@@ -302,7 +264,7 @@ fn Plan.add_slide(edit self, shapes: Span, leader: u32, offset: Offset) {
 }
 
 // Adds the part of another plan's slide that's from the shape at `first` on.
-fn Plan.add_rest_of(edit self, slide: Slide, masks: Masks, first: u32, leader: u32) {
+pub fn Plan.add_rest_of(edit self, slide: Slide, masks: Masks, first: u32, leader: u32) {
   Slide { shapes, offset, .. } = slide
   start = max(shapes.start, first)
   id = slide.mask else return @add_slide(Span { ..shapes, start }, leader, offset)

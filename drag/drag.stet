@@ -11,7 +11,8 @@ import ./listing { Listing }
 import ./offers { Edit, Offers, Refusal, rank }
 import ./search { is_nearer }
 import ./shifts { shifts_are_exact, shifts_between }
-import ./solver { Setting, Solver, Verdict, Workspace }
+import ./solver { Setting, Solver, Workspace, misses_nothing }
+import ./verdict { Verdict }
 
 part proofs/drag
 
@@ -263,7 +264,7 @@ spec fn is_nearest(
   position: Int,
 ) -> Bool {
   Number.of(value) is some(number)
-    and Verdict.lands(number).misses_nothing(formula, least_of(handle), setting, position)
+    and misses_nothing(:lands(number), formula, least_of(handle), setting, position)
 }
 
 spec fn is_fair(
@@ -277,8 +278,9 @@ spec fn is_fair(
     and if handle.is_locked {
       refusal.reason is :locked
     } else {
-      Verdict.refused(refusal.reason, refusal.gave_up)
-        .misses_nothing(formula, least_of(handle), setting, position)
+      reason = refusal.reason
+      verdict: Verdict<Number> = if refusal.gave_up { :gave_up(reason) } else { :refused(reason) }
+      misses_nothing(verdict, formula, least_of(handle), setting, position)
     }
 }
 
@@ -330,7 +332,8 @@ fn answer(
   }
 
   match solver.solve(setting, position, edit workspace) {
-    :refused(reason, gave_up) => :refused(Refusal { constant: constant.name, reason, gave_up })
+    :refused(reason) => :refused(Refusal { constant: constant.name, reason })
+    :gave_up(reason) => :refused(Refusal { constant: constant.name, reason, gave_up: true })
     :lands(value) => {
       patch = workspace.replay.patch(setting.scene.drawing.value)
       dragged = Shift { shape: grip.shape, to: patch.shape(grip.shape) }

@@ -4,12 +4,14 @@
 import ../machine/hopeless { is_hopeless }
 import ../machine/numbers { Number }
 import ../machine/scene { Assignment, Scene }
+import ../machine/shapes { Shape }
 import ./candidates { Candidates, Values }
 import ./goals { Goals }
 import ./grip { Effort, ShapeGrip }
 import ./offers { Reason, moved_edges }
 import ./pairs { choose_pairs }
 import ./trials { Trials }
+import ./verdict { Verdict, objection_to }
 
 // One move of a drag.
 pub data Move { scene: read Scene, grip: ShapeGrip, effort: Effort, x: Int, y: Int }
@@ -36,19 +38,24 @@ pub data Unfit { constant: u32, reason: Reason, gave_up: Bool }
 // Each handle has a pick of its own, or is unfit. The other picks are pairs of unfit handles.
 pub data Picks { picks: List<Pick> = [], unfit: List<Unfit> = [], gave_up: Bool = false }
 
-type Verdict = lands(Pick) | refused(Reason, Bool)
+fn Picks.add(edit self, verdict: Verdict<Pick>) {
+  match verdict {
+    :lands(pick) => @picks.push(pick)
+    :gave_up(_) => @gave_up = true
+    :refused(_) => {}
+  }
+}
 
 pub fn Move.picks(self, edit goals: Goals, edit trials: Trials) -> Picks {
   goals.aim(@x, @y)
   var found = Picks {}, free = List<Int>()
   for handle in 0..goals.handles.size {
-    match @solve_alone(handle, edit goals, edit trials) {
-      :lands(pick) => found.picks.push(pick)
-      :refused(reason, gave_up) => {
-        found.unfit.push(Unfit { constant: goals.handles[handle].constant, reason, gave_up })
-        found.gave_up = found.gave_up or gave_up
-        if reason is not :locked { free.push(handle) }
-      }
+    verdict = @solve_alone(handle, edit goals, edit trials)
+    found.add(verdict)
+    if verdict is :refused(reason) | :gave_up(reason) {
+      constant = goals.handles[handle].constant
+      found.unfit.push(Unfit { constant, reason, gave_up: verdict is :gave_up(_) })
+      if reason is not :locked { free.push(handle) }
     }
   }
 
@@ -85,10 +92,11 @@ fn Move.add_pairs(self, free: [Int], edit found: Picks, edit goals: Goals, edit 
         :lands(pick) => found.picks.push(pick)
         // If it had all of its windows and found nothing to try, another turn would go the same
         // way.
-        :refused(_, true) if windows == @effort.max_windows and unused_tries == tries => {
+        :gave_up(_) if windows == @effort.max_windows and unused_tries == tries => {
           found.gave_up = true
         }
-        :refused(_, gave_up) => if gave_up { pairs.list.push(pair) }
+        :gave_up(_) => pairs.list.push(pair)
+        :refused(_) => {}
       }
 
       windows_left -= windows - candidates.windows_left
@@ -113,15 +121,15 @@ fn Move.is_in_range(self) -> Bool {
     and Number.of(@y + height) is not none
 }
 
-fn Move.solve_alone(self, handle: Int, edit goals: Goals, edit trials: Trials) -> Verdict {
+fn Move.solve_alone(self, handle: Int, edit goals: Goals, edit trials: Trials) -> Verdict<Pick> {
   (constant, start, own) =
     (goals.handles[handle].constant, goals.handles[handle].start, goals.handles[handle].goals)
-  if goals.handles[handle].is_locked { return :refused(:locked, false) }
+  if goals.handles[handle].is_locked { return :refused(:locked) }
   if goals.moving == 0 {
     return @judge(Values { first: Assignment { constant, value: start } }, edit trials)
   }
 
-  if (goals.moving & ~own) != 0 or not @is_in_range() { return :refused(:no_value, false) }
+  if (goals.moving & ~own) != 0 or not @is_in_range() { return :refused(:no_value) }
   var candidates = Candidates.alone(goals, handle, own, @effort.max_windows)
   var tries_left = Int(@effort.max_tries)
   @solve(edit candidates, edit tries_left, edit goals, edit trials)
@@ -134,18 +142,18 @@ fn Move.solve(
   edit tries_left: Int,
   edit goals: Goals,
   edit trials: Trials,
-) -> Verdict {
+) -> Verdict<Pick> {
   var nearest: Reason? = none
   loop {
     values = match candidates.next(edit goals) {
-      :no_more => return :refused(nearest else :no_value, false)
+      :no_more => return :refused(nearest else :no_value)
       :values(found) if tries_left > 0 => found
-      :values(_) | :gave_up => return :refused(nearest else :no_value, true)
+      :values(_) | :gave_up => return :gave_up(nearest else :no_value)
     }
 
     tries_left -= 1
     verdict = @judge(values, edit trials)
-    :refused(reason, _) = verdict else return verdict
+    :refused(reason) = verdict else return verdict
     nearest = nearest else reason
 
     // A partner that's under a `min` or a `max` may have endless values that meet its goals. They
@@ -162,23 +170,16 @@ fn Move.is_hopeless(self, lead: Assignment, partner: u32) -> Bool {
   is_hopeless(@scene.script.value, constants, unknown: partner, @scene.drawing.labels)
 }
 
-fn Move.judge(self, values: Values, edit trials: Trials) -> Verdict {
-  match trials.outcome(@scene, values) {
-    :faults => return :refused(:faults, false)
-    :changes_shape_count => return :refused(:changes_shape_count, false)
-    :changes_labels => return :refused(:changes_labels, false)
-    :draws => {}
-  }
-
-  drawing = @scene.drawing.value
-  dragged = trials.replay.patch(drawing).shape(@grip.shape)
-  if not @grip.is_in_place(dragged, @x, @y) { return :refused(:misses, false) }
+fn Move.judge(self, values: Values, edit trials: Trials) -> Verdict<Pick> {
+  outcome = trials.outcome(@scene, values)
+  objection = objection_to(outcome, () => @grip.is_in_place(@dragged(trials), @x, @y))
+  if objection is some(reason) { return :refused(reason) }
 
   Values { first, second } = values
-  disturbed = trials.disturbance(drawing, except: @grip.shape)
+  disturbed = trials.disturbance(@scene.drawing.value, except: @grip.shape)
   rank = Rank {
     other_shapes: disturbed.shapes,
-    own_edges: moved_edges(dragged, @grip.from),
+    own_edges: moved_edges(@dragged(trials), @grip.from),
     is_pair: second is not none,
     other_edges: disturbed.edges,
     change: @size_of(first) + (second.map(each => @size_of(each)) else 0),
@@ -187,6 +188,11 @@ fn Move.judge(self, values: Values, edit trials: Trials) -> Verdict {
   }
 
   :lands(Pick { values, rank })
+}
+
+// Returns the dragged shape as the last replay has it.
+fn Move.dragged(self, trials: Trials) -> Shape {
+  trials.replay.patch(@scene.drawing.value).shape(@grip.shape)
 }
 
 pub fn Move.size_of(self, change: Assignment) -> Int {

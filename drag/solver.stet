@@ -13,9 +13,7 @@ import ./offers { Reason }
 import ./plan { Plan, Planner }
 import ./replay { Replay }
 import ./search { Search, enough_for_a_line, is_nearer }
-
-// If a value `lands`, it was the last that the workspace replayed.
-pub type Verdict = lands(Number) | refused(Reason, Bool)
+import ./verdict { Verdict, objection_to }
 
 // The default effort is enough that a line is never given up on.
 claim Effort {}.max_windows >= enough_for_a_line and Effort {}.max_tries > 0
@@ -54,27 +52,26 @@ pub spec fn Setting.would_do(self, formula: Formula, value: Number, position: In
 }
 
 // Whether a verdict misses nothing from `least` up. A value is the nearest that would do, and a
-// refusal means that none would, unless it gave up. It never gives up on a line, given a little
-// effort.
-pub spec fn Verdict.misses_nothing(
-  self,
+// refusal means that none would. It never gives up on a line, given a little effort.
+pub spec fn misses_nothing(
+  verdict: Verdict<Number>,
   formula: Formula,
   least: Number,
   setting: Setting,
   position: Int,
 ) -> Bool {
   start = setting.scene.drawing.constants.get(formula.constant) else return false
-  match self {
+  match verdict {
     :lands(found) => every value: Number {
       value == found
         or value < least
         or is_nearer(found, value, start)
         or not setting.would_do(formula, value, position)
     }
-    :refused(_, false) => every value: Number {
+    :refused(_) => every value: Number {
       value < least or not setting.would_do(formula, value, position)
     }
-    :refused(_, true) => {
+    :gave_up(_) => {
       not formula.is_line()
         or setting.effort.max_windows < enough_for_a_line
         or setting.effort.max_tries == 0
@@ -95,7 +92,7 @@ pub spec fn Workspace.shows(
     and @replay.patch(setting.scene.drawing.value).gives(after)
 }
 
-data Settled { positions: Range, verdict: Verdict }
+data Settled { positions: Range, verdict: Verdict<Number> }
 
 // What a drag has learned about one constant. A hand goes back over its tracks, so the verdicts
 // that took some work are kept, in order of position. The plan is made when the first value is
@@ -130,17 +127,18 @@ pub spec fn Solver.is_right_for(self, setting: Setting) -> Bool {
 
 spec fn Settled.misses_nothing(self, formula: Formula, least: Number, setting: Setting) -> Bool {
   every position: Int {
-    if @positions.has(position) { @verdict.misses_nothing(formula, least, setting, position) }
+    if @positions.has(position) { misses_nothing(@verdict, formula, least, setting, position) }
   }
 }
 
-// Pass the same setting on every call.
+// Pass the same setting on every call. If a value lands, it was the last that the workspace
+// replayed.
 pub fn Solver.solve(
   edit self,
   setting: Setting,
   position: Int,
   edit workspace: Workspace,
-) -> Verdict {
+) -> Verdict<Number> {
   claim @formula == old @formula and @least() == (old self).least()
   claim if result is :lands(value) { value >= @least() }
   claim if workspace.replay.has_agreed(setting.scene) {
@@ -152,7 +150,7 @@ pub fn Solver.solve(
 
   claim if workspace.has_sound_bands() { (old workspace).has_sound_bands() }
   claim if workspace.is_trusted(setting) and (old self).is_right_for(setting) {
-    @is_right_for(setting) and result.misses_nothing(@formula, @least(), setting, position)
+    @is_right_for(setting) and misses_nothing(result, @formula, @least(), setting, position)
   }
 
   at = @settled.partition_point(each => each.positions.most < position)
@@ -166,12 +164,13 @@ pub fn Solver.solve(
   }
 
   var positions = Range { least: position, most: position }
-  verdict: Verdict = if @formula.is_line() and setting.effort.max_windows >= enough_for_a_line {
-    value = @formula.crossing(position) else return :refused(:no_value, false)
-    if value < @bands.least { return :refused(:no_value, false) }
-    if setting.effort.max_tries == 0 { return :refused(:no_value, true) }
+  verdict: Verdict<Number> = if @formula.is_line()
+      and setting.effort.max_windows >= enough_for_a_line {
+    value = @formula.crossing(position) else return :refused(:no_value)
+    if value < @bands.least { return :refused(:no_value) }
+    if setting.effort.max_tries == 0 { return :gave_up(:no_value) }
     reason = @objection(setting, value, position, edit workspace) else return :lands(value)
-    :refused(reason, false)
+    :refused(reason)
   } else {
     found = @search(setting, position, edit workspace)
     positions = workspace.search.alike
@@ -184,7 +183,12 @@ pub fn Solver.solve(
 }
 
 // Tries the values that the trace says would do, nearest first, until one really does.
-fn Solver.search(edit self, setting: Setting, position: Int, edit workspace: Workspace) -> Verdict {
+fn Solver.search(
+  edit self,
+  setting: Setting,
+  position: Int,
+  edit workspace: Workspace,
+) -> Verdict<Number> {
   proved require not @formula.is_line() or setting.effort.max_windows < enough_for_a_line
   claim @formula == old @formula
   claim if workspace.replay.has_agreed(setting.scene) {
@@ -223,9 +227,9 @@ fn Solver.search(edit self, setting: Setting, position: Int, edit workspace: Wor
     }
 
     value = match workspace.search.next(@formula, edit @bands) {
-      :no_more => return :refused(nearest, false)
+      :no_more => return :refused(nearest)
       :value(found) if tries < setting.effort.max_tries => found
-      :value(_) | :gave_up => return :refused(nearest, true)
+      :value(_) | :gave_up => return :gave_up(nearest)
     }
 
     reason = @objection(setting, value, position, edit workspace) else return :lands(value)
@@ -259,13 +263,8 @@ fn Solver.objection(
   }
 
   some(plan) = @plan else panic("the plan has just been made")
-  match workspace.replay.outcome(scene, plan, value) {
-    :faults => :faults
-    :changes_shape_count => :changes_shape_count
-    :changes_labels => :changes_labels
-    :draws => {
-      dragged = workspace.replay.patch(scene.drawing.value).shape(grip.shape)
-      if dragged.at(grip.edge) == position { none } else { :misses }
-    }
-  }
+  outcome = workspace.replay.outcome(scene, plan, value)
+  objection_to(outcome, () => {
+    workspace.replay.patch(scene.drawing.value).shape(grip.shape).at(grip.edge) == position
+  })
 }

@@ -5,11 +5,12 @@ import ../machine/hopeless { is_hopeless }
 import ../machine/numbers { Number }
 import ../machine/scene { Assignment, Scene }
 import ../machine/shapes { Shape }
+import ./budget { Budget, Spent }
 import ./candidates { Candidates, Values }
 import ./goals { Goals }
 import ./grip { Effort, ShapeGrip }
 import ./offers { Reason, moved_edges }
-import ./pairs { choose_pairs }
+import ./pairs { Pair, choose_pairs }
 import ./trials { Trials }
 import ./verdict { Verdict, objection_to }
 
@@ -63,48 +64,49 @@ pub fn Move.picks(self, edit goals: Goals, edit trials: Trials) -> Picks {
   found
 }
 
-// A move's pairs share this many times the effort that one constant gets.
-const share_of_windows = 16
-const share_of_tries = 4
-
+// Each pair has a short turn first, so that a few hard ones can't starve the rest. Those that need
+// more then start again.
 fn Move.add_pairs(self, free: [Int], edit found: Picks, edit goals: Goals, edit trials: Trials) {
-  var windows_left = share_of_windows * @effort.max_windows
-  var tries_left = share_of_tries * @effort.max_tries
-  var pairs = choose_pairs(self, free, tries_left, edit goals, edit trials)
+  var budget = Budget.new(@effort), unsettled = List<Pair>()
+  pairs = choose_pairs(self, free, budget.most_pairs(), edit goals, edit trials)
+  if pairs.is_partial { found.gave_up = true }
 
-  // Each pair has a short turn first, so that a few hard ones can't starve the rest. Those that
-  // need more then start again.
-  short_turn = Effort {
-    max_windows: Size(min(windows_left.ceil_div(4 * max(pairs.list.size, 1)), @effort.max_windows)),
-    max_tries: 1,
-  }
-
-  for turn in [short_turn, @effort] {
-    for pair in pairs.list.take() {
-      (windows, tries) = (min(windows_left, turn.max_windows), min(tries_left, turn.max_tries))
-      if windows == 0 or tries == 0 {
-        found.gave_up = true
-        return
-      }
-
-      var candidates = Candidates.pair(goals, pair.a, pair.b, windows), unused_tries = tries
-      match @solve(edit candidates, edit unused_tries, edit goals, edit trials) {
-        :lands(pick) => found.picks.push(pick)
-        // If it had all of its windows and found nothing to try, another turn would go the same
-        // way.
-        :gave_up(_) if windows == @effort.max_windows and unused_tries == tries => {
-          found.gave_up = true
-        }
-        :gave_up(_) => pairs.list.push(pair)
-        :refused(_) => {}
-      }
-
-      windows_left -= windows - candidates.windows_left
-      tries_left -= tries - unused_tries
+  short_turn = budget.short_turn(pairs.list.size)
+  for pair in pairs.list {
+    (verdict, spent) = @solve_pair(pair, short_turn, edit budget, edit goals, edit trials)
+    if verdict is :gave_up(_) and budget.is_worth_a_full_turn(spent) {
+      unsettled.push(pair)
+    } else {
+      found.add(verdict)
     }
   }
 
-  if pairs.is_partial or not pairs.list.is_empty() { found.gave_up = true }
+  for pair in unsettled {
+    (verdict, _) = @solve_pair(pair, @effort, edit budget, edit goals, edit trials)
+    found.add(verdict)
+  }
+}
+
+// Searches a pair for one turn, which the budget pays for.
+fn Move.solve_pair(
+  self,
+  pair: Pair,
+  turn: Effort,
+  edit budget: Budget,
+  edit goals: Goals,
+  edit trials: Trials,
+) -> (Verdict<Pick>, Spent) {
+  allowed = budget.allowance(turn) else return (:gave_up(:no_value), Spent {})
+  var candidates = Candidates.pair(goals, pair.a, pair.b, allowed.max_windows)
+  var tries_left = Int(allowed.max_tries)
+  verdict = @solve(edit candidates, edit tries_left, edit goals, edit trials)
+  spent = Spent {
+    windows: allowed.max_windows - candidates.windows_left,
+    tries: allowed.max_tries - tries_left,
+  }
+
+  budget.spend(spent)
+  (verdict, spent)
 }
 
 // Whether each held edge would be at a Number.

@@ -16,13 +16,13 @@ import ./verdict { Verdict }
 
 part proofs/drag
 
-// A drag keeps the layout as it was when the edge was grabbed, and never changes it. Its handles
+// A drag keeps the layout as it was when the edge was grabbed, and never changes it. Its origins
 // are the constants that the edge came from, and it has a solver for each.
 pub type Drag {
   pub readonly grip: Grip,
   setting: Setting,
   constants: ProofOnly<List<Constant>>,
-  handles: List<Constant>,
+  origins: List<Constant>,
   solvers: List<Solver>,
   workspace: Workspace,
   listing: Listing,
@@ -32,19 +32,19 @@ pub type Drag {
   claim @listing.whole.is_empty()
   claim have_distinct_names(@constants)
   claim are_values_of(@setting.scene.drawing.constants, @constants)
-  claim are_solvers_for(@solvers, @handles, @constants)
+  claim are_solvers_for(@solvers, @origins, @constants)
   claim leave_none_out(@solvers.map(solver => solver.formula), @setting, @constants)
   claim if @workspace.is_trusted(@setting) { are_right_for(@solvers, @setting) }
   claim keeps_labels_on_its_path(@setting.scene)
 
   // A locked constant is never solved for, so it isn't worth a step.
-  claim every i, handle in @handles { not handle.is_locked or @solvers[i].formula.size() == 0 }
+  claim every i, origin in @origins { not origin.is_locked or @solvers[i].formula.size() == 0 }
 
   claim every pub method {
     @grip == old @grip
       and identical(@setting, old @setting)
       and @constants == old @constants
-      and @handles == old @handles
+      and @origins == old @origins
   }
 
 // Whether the drag began in a layout with this scene, and these values, locks and minimums.
@@ -81,16 +81,16 @@ pub fn start(
 
   setting = Setting { scene, grip, effort }
   drawing = setting.scene.drawing.value
-  var handles = List<Constant>(), solvers = List<Solver>()
+  var origins = List<Constant>(), solvers = List<Solver>()
   locked = constants.map(constant => constant.is_locked)
   formulas = formulas_for(trace, drawing.constants, locked, trace.edges[grip.shape][Int(grip.edge)])
   spec all = formulas
   prove leave_none_out(all, setting, constants)
   for done, formula in take formulas {
     invariant solvers.size == done and every i in 0..done { solvers[i].formula == all[i] }
-    invariant are_solvers_for(solvers, handles, constants) and are_right_for(solvers, setting)
+    invariant are_solvers_for(solvers, origins, constants) and are_right_for(solvers, setting)
 
-    handles.push(constants[formula.constant])
+    origins.push(constants[formula.constant])
     least = least_of(constants[formula.constant])
     solvers.push(Solver.new(formula, least, setting))
   }
@@ -100,7 +100,7 @@ pub fn start(
     grip,
     setting,
     constants: proof_only(constants),
-    handles,
+    origins,
     solvers,
     workspace: Workspace.new(),
     listing,
@@ -109,7 +109,7 @@ pub fn start(
 
 // Returns the edits that put the edge at a position, with at most one for each constant.
 pub fn Drag.move_to(edit self, position: Int) -> Offers {
-  claim result.edits.size + result.refusals.size == @handles.size
+  claim result.edits.size + result.refusals.size == @origins.size
   claim every offer in result.edits {
     offer.dragged.shape == @grip.shape and offer.dragged.to.at(@grip.edge) == position
   }
@@ -141,8 +141,8 @@ pub fn Drag.move_to(edit self, position: Int) -> Offers {
   // Each constant in the trace is offered at the nearest value that would do, unless it's locked,
   // there's no such value, or the search says that it gave up.
   claim if @replays_agree() and @bands_are_sound() {
-    every i, handle in @handles {
-      is_answered(handle, @solvers[i].formula, result.edits, result.refusals, @setting, position)
+    every i, origin in @origins {
+      is_answered(origin, @solvers[i].formula, result.edits, result.refusals, @setting, position)
     }
   }
 
@@ -167,10 +167,10 @@ pub fn Drag.move_to(edit self, position: Int) -> Offers {
   }
 
   var edits = List<Edit>(), refusals = List<Refusal>()
-  for i, handle in @handles {
-    invariant are_solvers_for(@solvers, @handles, @constants)
+  for i, origin in @origins {
+    invariant are_solvers_for(@solvers, @origins, @constants)
 
-    // Each handle so far has an answer, and each edit lands by an unlocked constant.
+    // Each origin so far has an answer, and each edit lands by an unlocked constant.
     invariant edits.size + refusals.size == i
     invariant every offer in edits { is_offer(offer, @grip, position, @constants) }
     invariant every offer in edits {
@@ -181,7 +181,7 @@ pub fn Drag.move_to(edit self, position: Int) -> Offers {
     invariant @listing.whole.size == edits.size
     invariant if @workspace.is_trusted(@setting) {
       are_right_for(@solvers, @setting) and every k in 0..i {
-        is_answered(@handles[k], @solvers[k].formula, edits, refusals, @setting, position)
+        is_answered(@origins[k], @solvers[k].formula, edits, refusals, @setting, position)
       }
     }
 
@@ -193,7 +193,7 @@ pub fn Drag.move_to(edit self, position: Int) -> Offers {
 
     match take answer(
       @setting,
-      handle,
+      origin,
       @grip,
       position,
       edit @solvers[i],
@@ -243,7 +243,7 @@ spec fn is_true(offer: Edit, setting: Setting, constants: [Constant]) -> Bool {
 }
 
 spec fn is_answered(
-  handle: Constant,
+  origin: Constant,
   formula: Formula,
   edits: [Edit],
   refusals: [Refusal],
@@ -251,36 +251,36 @@ spec fn is_answered(
   position: Int,
 ) -> Bool {
   edits.any(
-    offer => offer.constant == handle.name
-      and is_nearest(offer.to, handle, formula, setting, position)
-  ) or refusals.any(refusal => is_fair(refusal, handle, formula, setting, position))
+    offer => offer.constant == origin.name
+      and is_nearest(offer.to, origin, formula, setting, position)
+  ) or refusals.any(refusal => is_fair(refusal, origin, formula, setting, position))
 }
 
 spec fn is_nearest(
   value: Int,
-  handle: Constant,
+  origin: Constant,
   formula: Formula,
   setting: Setting,
   position: Int,
 ) -> Bool {
   Number.of(value) is some(number)
-    and misses_nothing(:lands(number), formula, least_of(handle), setting, position)
+    and misses_nothing(:lands(number), formula, least_of(origin), setting, position)
 }
 
 spec fn is_fair(
   refusal: Refusal,
-  handle: Constant,
+  origin: Constant,
   formula: Formula,
   setting: Setting,
   position: Int,
 ) -> Bool {
-  refusal.constant == handle.name
-    and if handle.is_locked {
+  refusal.constant == origin.name
+    and if origin.is_locked {
       refusal.reason is :locked
     } else {
       reason = refusal.reason
       verdict: Verdict<Number> = if refusal.gave_up { :gave_up(reason) } else { :refused(reason) }
-      misses_nothing(verdict, formula, least_of(handle), setting, position)
+      misses_nothing(verdict, formula, least_of(origin), setting, position)
     }
 }
 

@@ -132,7 +132,7 @@ pub fn Listing.add(edit self, patch: Patch) {
 }
 
 inline fn offset_if_long(piece: Piece) -> Offset? {
-  if piece.shapes.size() >= worth_copying and piece.change is :slid(offset) { offset } else { none }
+  if piece.shapes.size() >= worth_copying and piece.effect is :slid(offset) { offset } else { none }
 }
 
 // Returns where the shifts of some of a source's shapes are, in its list.
@@ -155,9 +155,9 @@ inline fn add_around(
   spec before = patch.drawing.shapes
 
   proved require piece.shapes.holds(part) and piece.shapes.end <= before.size
-  proved require piece.change is :slid(offset) and is_slid_run(copied, before, part, except, offset)
+  proved require piece.effect is :slid(offset) and is_slid_run(copied, before, part, except, offset)
   claim (old shifts).is_prefix_of(shifts)
-  claim piece.change is :slid(offset)
+  claim piece.effect is :slid(offset)
     and is_slid_run(shifts[old shifts.size..], before, piece.shapes, except, offset)
 
   patch.add_span(edit shifts, piece, Span { ..piece.shapes, end: part.start }, except)

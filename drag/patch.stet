@@ -9,14 +9,15 @@ import ./shifts { is_slid_run, no_shifts, shifts_between, shifts_join, slid_run_
 
 part proofs/patch
 
-pub type Change =
+// What becomes of the shapes of a piece.
+pub type Effect =
   | slid(Offset)                // The offset isn't zero.
   | slid_where(Offset, MaskId)  // Only the shapes in one of the patch's masks slide.
   | slid_by_site(u32)           // The sites' offsets begin at this position in the patch's.
   | redrawn(u32)                // The shapes begin at this position in the patch's.
   | repeated(Repeat)
 
-pub data Piece { shapes: Span, change: Change }
+pub data Piece { shapes: Span, effect: Effect }
 
 // The pieces are in drawing order, and a shape that's in none of them stays as it is.
 pub data Patch {
@@ -43,7 +44,7 @@ pub spec fn Patch.gives(self, after: [Shape]) -> Bool {
 pub spec fn Patch.is_right_about(self, piece: Piece, after: [Shape]) -> Bool {
   piece.shapes.start <= piece.shapes.end <= after.size
     and after.size == @drawing.shapes.size
-    and piece.change != :slid([0; 4])
+    and piece.effect != :slid([0; 4])
     and every shape in piece.shapes.start..piece.shapes.end { @says(piece, shape, after[shape]) }
 }
 
@@ -51,7 +52,7 @@ pub spec fn Patch.is_right_about(self, piece: Piece, after: [Shape]) -> Bool {
 pub spec fn Patch.says(self, piece: Piece, shape: Int, to: Shape) -> Bool {
   before = @drawing.shapes.get(shape) else return false
   along = shape - piece.shapes.start
-  match piece.change {
+  match piece.effect {
     :slid(offset) => is_slid(to, before, offset, 1)
     :slid_where(offset, id) => {
       is_slid(to, before, offset, Int(@masks.get(id, piece.shapes).has(shape)))
@@ -81,7 +82,7 @@ pub fn Patch.shape(self, shape: u32) -> Shape {
   piece = @pieces.get(@pieces.partition_point(each => each.shapes.end <= shape)) else return before
   if shape < piece.shapes.start { return before }
 
-  match piece.change {
+  match piece.effect {
     :slid(offset) => slid(before, offset)
     :slid_where(offset, id) => {
       if @masks.get(id, piece.shapes).has(shape) { slid(before, offset) } else { before }
@@ -100,7 +101,7 @@ pub fn Patch.shape(self, shape: u32) -> Shape {
 pub fn Patch.keeps_labels(self) -> Bool {
   @pieces.all(piece => {
     labels = @drawing.labels[piece.shapes.start..piece.shapes.end]
-    match piece.change {
+    match piece.effect {
       :slid(_) | :slid_where(_, _) | :slid_by_site(_) => true
       :redrawn(at) => have_labels(@redrawn[at..][..labels.size], labels)
 
@@ -138,7 +139,7 @@ pub inline fn Patch.add_span(
     }
   }
 
-  claim if piece.change is :slid(offset) and shapes.start <= shapes.end <= @drawing.shapes.size {
+  claim if piece.effect is :slid(offset) and shapes.start <= shapes.end <= @drawing.shapes.size {
     is_slid_run(shifts[old shifts.size..], @drawing.shapes, shapes, except, offset)
   }
 
@@ -170,12 +171,12 @@ fn Patch.add_shifts(self, edit shifts: List<Shift>, piece: Piece, span: Span) {
     }
   }
 
-  claim if piece.change is :slid(offset) {
+  claim if piece.effect is :slid(offset) {
     adds_slid(old shifts, shifts, @drawing.shapes, span, offset)
   }
 
   before = @drawing.shapes[..]
-  match piece.change {
+  match piece.effect {
     :slid(offset) => add_slid(edit shifts, before, span, offset)
     :slid_where(offset, id) => {
       add_slid_where(edit shifts, before, span, offset, @masks.get(id, piece.shapes))

@@ -15,7 +15,7 @@ import ../machine/slide {
   Offset, add_offsets_by_site, if_narrow, is_slid, scaled, shrinks, slide_through,
 }
 import ./masks { Mask, Masks }
-import ./patch { Change, Patch, Piece }
+import ./patch { Effect, Patch, Piece }
 import ./plan { Plan, Redraw, Slide, SlideBySite }
 
 // If the script `draws` the same labels as before, the replay's patch says what its shapes are.
@@ -151,7 +151,7 @@ fn Replay.rerun(edit self, scene: Scene) -> Outcome {
   ran = run(scene.script.value, constants, max_shapes: count) catch _ { return :faults }
   if ran.shapes.size != count { return :changes_shape_count }
   @sheet.shapes = take ran.shapes
-  @pieces = [Piece { shapes: Span { start: 0, end: u32(count) }, change: :redrawn(0) }]
+  @pieces = [Piece { shapes: Span { start: 0, end: u32(count) }, effect: :redrawn(0) }]
   @may_change_labels = true
   :draws
 }
@@ -206,11 +206,11 @@ fn Replay.redraw(edit self, program: Program, plan: Plan, redraw: Redraw) -> Sto
 fn Replay.add_redrawn(edit self, shapes: Span, at: u32) {
   if shapes.start == shapes.end { return }
   if edit @pieces.last() is some(last)
-      and last.change is :redrawn(_)
+      and last.effect is :redrawn(_)
       and last.shapes.end == shapes.start {
     last.shapes.end = shapes.end
   } else {
-    @pieces.push(Piece { shapes, change: :redrawn(at) })
+    @pieces.push(Piece { shapes, effect: :redrawn(at) })
   }
 }
 
@@ -262,13 +262,13 @@ inline fn Replay.add_slid(
     }
   }
 
-  change: Change = if mask is some(only) {
+  effect: Effect = if mask is some(only) {
     :slid_where(offset, @masks.add_copy(only))
   } else {
     :slid(offset)
   }
 
-  @pieces.push(Piece { shapes, change })
+  @pieces.push(Piece { shapes, effect })
   none
 }
 
@@ -283,7 +283,7 @@ fn Replay.add_slid_by_site(edit self, drawing: Drawing, shapes: Span, at: Int) -
     }
   }
 
-  @pieces.push(Piece { shapes, change: :slid_by_site(u32(at)) })
+  @pieces.push(Piece { shapes, effect: :slid_by_site(u32(at)) })
   none
 }
 
@@ -352,7 +352,7 @@ fn Replay.run_block(edit self, program: Program, drawing: Drawing, number: u32) 
     (rest.start, rest_at) = (start + skipped.count, skipped.repeat.period.end)
     @pieces.push(Piece {
       shapes: Span { start, end: rest.start },
-      change: :repeated(skipped.repeat),
+      effect: :repeated(skipped.repeat),
     })
   }
 

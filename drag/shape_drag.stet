@@ -18,7 +18,7 @@ import ./trials { Trials }
 
 part proofs/shape_drag
 
-// A drag keeps the layout as it was at the grab, and never changes it. Its handles are the
+// A drag keeps the layout as it was at the grab, and never changes it. Its origins are the
 // constants that the held edges came from, by their positions.
 pub type ShapeDrag {
   pub readonly grip: ShapeGrip,
@@ -26,12 +26,12 @@ pub type ShapeDrag {
   pub readonly effort: Effort,
   scene: Scene,
   constants: ProofOnly<List<Constant>>,
-  handles: Map<u32, Constant>,
+  origins: Map<u32, Constant>,
   goals: Goals,
   trials: Trials,
 }
   claim have_distinct_names(@constants) and are_values_of(@scene.drawing.constants, @constants)
-  claim are_among(@handles, @constants)
+  claim are_among(@origins, @constants)
   claim every pub method {
     @grip == old @grip
       and @max_edits == old @max_edits
@@ -61,15 +61,15 @@ pub fn start(
   claim began_in(result, scene, constants) and result.replays_agree()
 
   goals = Goals.new(trace, scene.drawing.constants, constants, grip)
-  var handles = Map<u32, Constant>()
-  for handle in goals.handles { handles[handle.constant] = constants[handle.constant] }
+  var origins = Map<u32, Constant>()
+  for handle in goals.handles { origins[handle.constant] = constants[handle.constant] }
   ShapeDrag {
     grip,
     max_edits,
     effort,
     scene,
     constants: proof_only(constants),
-    handles,
+    origins,
     goals,
     trials: Trials.new(),
   }
@@ -98,12 +98,12 @@ pub fn ShapeDrag.move_to(edit self, x: Int, y: Int) -> ShapeOffers {
   var found = move.picks(edit @goals, edit @trials)
   found.picks.sort_by(pick => pick.rank)
   found.picks.truncate(@max_edits)
-  edits = edits_of(found.picks, move, @handles, @constants, edit @trials)
+  edits = edits_of(found.picks, move, @origins, @constants, edit @trials)
 
   var offered = Set<u32>()
   for pick in found.picks { offered.extend([pick.rank.first, pick.rank.second]) }
   refusals = found.unfit.filter(each => not offered.has(each.constant)).map(each => Refusal {
-    constant: handle_at(@handles, each.constant).name,
+    constant: origin_at(@origins, each.constant).name,
     reason: each.reason,
     gave_up: each.gave_up,
   })
@@ -115,11 +115,11 @@ pub fn ShapeDrag.move_to(edit self, x: Int, y: Int) -> ShapeOffers {
 fn edits_of(
   picks: [Pick],
   move: Move,
-  handles: Map<u32, Constant>,
+  origins: Map<u32, Constant>,
   constants: ProofOnly<List<Constant>>,
   edit trials: Trials,
 ) -> List<ShapeEdit> {
-  proved require have_distinct_names(constants), are_among(handles, constants)
+  proved require have_distinct_names(constants), are_among(origins, constants)
   claim result.size == picks.size
     and every i, offer in result { offer.others.size == picks[i].rank.other_shapes }
   claim every offer in result { is_offer(offer, move.grip, move.x, move.y, constants) }
@@ -138,7 +138,7 @@ fn edits_of(
       }
     }
 
-    edits.push(edit_of(pick.values, move, handles, constants, edit trials, edit listing))
+    edits.push(edit_of(pick.values, move, origins, constants, edit trials, edit listing))
   }
 
   var lists = listing.finish()
@@ -166,12 +166,12 @@ fn edits_of(
 fn edit_of(
   values: Values,
   move: Move,
-  handles: Map<u32, Constant>,
+  origins: Map<u32, Constant>,
   constants: ProofOnly<List<Constant>>,
   edit trials: Trials,
   edit listing: Listing,
 ) -> ShapeEdit {
-  proved require have_distinct_names(constants), are_among(handles, constants)
+  proved require have_distinct_names(constants), are_among(origins, constants)
   proved require listing.before == move.scene.drawing.shapes and listing.except == move.grip.shape
   claim listing.before == old listing.before and listing.except == old listing.except
   claim (old listing.whole).is_prefix_of(listing.whole)
@@ -193,25 +193,25 @@ fn edit_of(
   if not grip.is_in_place(dragged.to, x, y) { panic("a pick lands as it did before") }
   listing.add(patch)
   ShapeEdit {
-    first: change_of(values.first, handles),
-    second: values.second.map(second => change_of(second, handles)),
+    first: change_of(values.first, origins),
+    second: values.second.map(second => change_of(second, origins)),
     dragged,
     others: [],
   }
 }
 
-fn change_of(assignment: Assignment, handles: Map<u32, Constant>) -> Change {
-  handle = handle_at(handles, assignment.constant)
-  if handle.is_locked { panic("a locked constant is never picked") }
-  if handle.minimum is some(minimum) and assignment.value < minimum {
+fn change_of(assignment: Assignment, origins: Map<u32, Constant>) -> Change {
+  origin = origin_at(origins, assignment.constant)
+  if origin.is_locked { panic("a locked constant is never picked") }
+  if origin.minimum is some(minimum) and assignment.value < minimum {
     panic("a value below a minimum is never picked")
   }
 
-  Change { constant: handle.name, from: handle.value, to: assignment.value }
+  Change { constant: origin.name, from: origin.value, to: assignment.value }
 }
 
-fn handle_at(handles: Map<u32, Constant>, position: u32) -> read Constant {
-  handles.get(position) else panic("each constant in the goals has a handle")
+fn origin_at(origins: Map<u32, Constant>, position: u32) -> read Constant {
+  origins.get(position) else panic("each constant in the goals is an origin")
 }
 
 // Where the constant that a change names was declared.

@@ -77,7 +77,7 @@ pub fn Trials.disturbance(edit self, drawing: Drawing, except: u32) -> Disturban
 // Returns how many of a piece's shapes slide, but for one, and how far, if they slide together.
 inline fn sliding_in(patch: Patch, piece: Piece, except: u32) -> (Int, Offset)? {
   shapes = piece.shapes
-  match piece.change {
+  match piece.effect {
     :slid(offset) => (Int(shapes.size()) - Int(shapes.has(except)), offset)
     :slid_where(offset, id) => {
       mask = patch.masks.get(id, shapes)

@@ -1,11 +1,11 @@
 // What a drag keeps true between moves, and in the middle of one.
 part of drag
 
-// Whether each solver is for its handle, and they're in the order of the constants.
-spec fn are_solvers_for(solvers: [Solver], handles: [Constant], constants: [Constant]) -> Bool {
-  solvers.size == handles.size and every j in 0..solvers.size {
-    constants.get(solvers[j].formula.constant) == handles[j]
-      and solvers[j].least() == least_of(handles[j])
+// Whether each solver is for its origin, and they're in the order of the constants.
+spec fn are_solvers_for(solvers: [Solver], origins: [Constant], constants: [Constant]) -> Bool {
+  solvers.size == origins.size and every j in 0..solvers.size {
+    constants.get(solvers[j].formula.constant) == origins[j]
+      and solvers[j].least() == least_of(origins[j])
       and every i in 0..j { solvers[i].formula.constant < solvers[j].formula.constant }
   }
 }

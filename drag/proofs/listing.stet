@@ -30,7 +30,7 @@ proof fn lists_next_piece(was: [Shift], now: [Shift], patch: Patch, number: Int,
   require 0 <= number < patch.pieces.size,
     has_listed(was, patch, number, except),
     was.is_prefix_of(now)
-  require (piece.change is :slid(offset)
+  require (piece.effect is :slid(offset)
       and is_slid_run(now[was.size..], before, piece.shapes, except, offset))
     or every after: List<Shape> {
       if patch.gives(after) {
@@ -49,7 +49,7 @@ proof fn lists_next_piece(was: [Shift], now: [Shift], patch: Patch, number: Int,
     no_shifts(before, after, end, piece.shapes.start, except)
     shifts_join(before, after, 0, end, piece.shapes.start, except)
     shifts_join(before, after, 0, piece.shapes.start, piece.shapes.end, except)
-    if piece.change is :slid(offset)
+    if piece.effect is :slid(offset)
         and is_slid_run(now[was.size..], before, piece.shapes, except, offset) {
       slid_run_is_shifts(now[was.size..], before, after, piece.shapes, except, offset)
     }

@@ -1,8 +1,8 @@
 // Why an edit is true, once it has its list of other shapes.
 part of shape_drag
 
-spec fn are_among(handles: Map<u32, Constant>, constants: [Constant]) -> Bool {
-  every position, handle in handles { constants.get(position) == handle }
+spec fn are_among(origins: Map<u32, Constant>, constants: [Constant]) -> Bool {
+  every position, origin in origins { constants.get(position) == origin }
 }
 
 // Whether an edit's changes are these values.

@@ -3,11 +3,11 @@ import ../bench/sheet/sheet { Counts, Style, proof_sheet }
 import ../machine/expr { Expr, fixed }
 import ../machine/numbers { Number, largest, smallest }
 import ../machine/plain_run
-import ../tests/generate { random_program }
 import ../machine/script { Script }
 import ../machine/shapes { Shift }
 import ../tests/model { Drawn, labels_of }
 import ../tests/patterns { random_script }
+import ../tests/programs { Kind }
 import ../tests/trades { trading_program }
 import ../tests/wild { wild_program, wild_value }
 import ./listing { Listing }
@@ -25,7 +25,7 @@ fn scene_of(script: Script) -> Scene {
 
 test "a replay agrees with the model's rerun, however many came before it" (seed: Int) {
   var rng = random.new(seed)
-  program = if each(true, false) { random_program(edit rng) } else { trading_program(edit rng) }
+  program = each(Kind.ordinary, Kind.trading).program(edit rng)
   before = model.draw(program.body, program.constants) else return
   source = program.script()
   scene = scene_of(source)

@@ -1,18 +1,12 @@
 import random
-import ../tests/generate { random_program }
 import ../tests/model { labels_of }
-import ../tests/trades { trading_program }
-import ../tests/wild { wild_program, wild_value }
+import ../tests/programs { Kind }
+import ../tests/wild { wild_value }
 import ./run { run }
 
 test "no value of the unknown constant saves a script that's hopeless" (seed: Int) {
   var rng = random.new(seed)
-  program = match each(0..3) {
-    0 => random_program(edit rng)
-    1 => wild_program(edit rng)
-    else => trading_program(edit rng)
-  }
-
+  program = each(Kind.all).program(edit rng)
   before = model.draw(program.body, program.constants) else return
   script = program.script()
   labels =

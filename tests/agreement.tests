@@ -4,7 +4,7 @@ import random { Rng }
 import ./generate { random_program }
 import ./helpers { all_drawn, as_drawn, give_minimums }
 import ./model { Drawn, Picture, Program, is_allowed, labels_of }
-import ./trades { trading_program }
+import ./programs { Kind, usual_mix }
 import ./wild { wild_program }
 
 test "a script draws what the model draws, and faults when it does" (seed: Int) {
@@ -94,13 +94,8 @@ test "every edit does just what it says when the model reruns it, and the gentle
 ) {
   var rng = random.new(seed)
   has_minimums = each(false, true)
-  for n in 0..8 {
-    program = match n {
-      0..=3 => random_program(edit rng)
-      4 | 5 => wild_program(edit rng)
-      else => trading_program(edit rng)
-    }
-
+  for kind in usual_mix + usual_mix {
+    program = kind.program(edit rng)
     random_moves(program, has_minimums, edit rng, (layout, move, offers) => {
       for offer in offers.edits { expect_kept_promise(layout, move, offer) }
       expect offers.edits.map(offer => offer.others.size).is_sorted()
@@ -130,12 +125,7 @@ fn nearness(change: Int) -> (Int, Int) { (change.abs(), change) }
 
 test "no value that trial and error finds is missed without a word" (seed: Int) {
   var rng = random.new(seed)
-  program = match each(0..3) {
-    0 => random_program(edit rng)
-    1 => wild_program(edit rng)
-    else => trading_program(edit rng)
-  }
-
+  program = each(Kind.all).program(edit rng)
   random_moves(program, each(false, true), edit rng, (_, move, offers) => {
     for constant, is_locked in move.locked {
       if is_locked { continue }

@@ -4,8 +4,7 @@ import random { Rng }
 import ./generate { random_program }
 import ./helpers { all_drawn, as_drawn, give_minimums }
 import ./model { Drawn, Picture, Program, is_allowed, labels_of }
-import ./trades { trading_program }
-import ./wild { wild_program }
+import ./programs { any_program }
 
 // One move, in the model's terms. `targets` has a position for each edge that's held, and `traces`
 // has the constants in each edge's trace.
@@ -110,14 +109,6 @@ fn random_moves(
     expect short.move_to(x, y).edits == offers.edits.first_items(max_edits)
     targets = targets_for(hold, before.shapes[shape], x, y)
     check(layout, Move { program, before, locked, minimums, shape, targets, traces }, offers)
-  }
-}
-
-fn any_program(edit rng: Rng) -> Program {
-  match rng.below(4) {
-    0 => wild_program(edit rng)
-    1 => trading_program(edit rng)
-    else => random_program(edit rng)
   }
 }
 

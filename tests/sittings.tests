@@ -1,10 +1,9 @@
 // Has several designers work on one layout at once, and compares it with the model after each step.
 import dragscript { Drag, Edge, Edit, Hold, Layout, ShapeDrag, ShapeEdit, Shift }
 import random { Rng }
-import ./generate { random_program }
 import ./helpers { all_drawn, as_drawn }
 import ./model { Drawn, Program, is_allowed, labels_of }
-import ./trades { trading_program }
+import ./programs { Kind }
 
 // `program` has the constants' present values. The drags and edits may be from long ago.
 data Sitting {
@@ -148,7 +147,7 @@ test "a layout draws its constants after any steps, and takes just the edits tha
   seed: Int,
 ) {
   var rng = random.new(seed)
-  program = if each(true, false) { random_program(edit rng) } else { trading_program(edit rng) }
+  program = each(Kind.ordinary, Kind.trading).program(edit rng)
   layout = Layout.new(program.script()) catch _ { return }
   var sitting = Sitting {
     layout,

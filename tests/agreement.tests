@@ -1,9 +1,10 @@
 // Compares the package with the plain model, on random programs.
-import dragscript { Edge, Edit, Fault, Layout, Number, Offers }
+import dragscript { Change, Edge, Edit, Fault, Layout, Offers, ShapeEdit }
 import random { Rng }
 import ./generate { random_program }
-import ./helpers { all_drawn, as_drawn, give_minimums }
-import ./model { Drawn, Picture, Program, is_allowed, labels_of }
+import ./helpers { all_drawn }
+import ./model { Program }
+import ./moves { Move, random_setup }
 import ./programs { Kind, usual_mix }
 import ./wild { wild_program }
 
@@ -19,74 +20,22 @@ test "a script draws what the model draws, and faults when it does" (seed: Int) 
   }
 }
 
-// One move of one edge, in the model's terms.
-data Move {
-  program: Program,
-  before: Picture,
-  locked: List<Bool>,
-  minimums: List<Int?>,
-  shape: Int,
-  edge: Int,
-  position: Int,
-}
-
-fn Move.rerun(self, constant: Int, value: Int) -> Picture? {
-  var constants = copy @program.constants
-  constants[constant] = value
-  model.draw(@program.body, constants)
-}
-
 // Makes a few moves of a random edge, with some constants locked, and passes each one to `check`.
-fn random_moves(
-  program: Program,
-  has_minimums: Bool,
-  edit rng: Rng,
-  check: fn(Layout, Move, Offers),
-) {
-  before = model.draw(program.body, program.constants) else return
-  var layout = Layout.new(program.script()), locked = List<Bool>()
-  for i in 0..program.constants.size {
-    locked.push(rng.chance(0.2))
-    if locked[i] { layout.lock("{i}") }
-  }
-
-  var minimums = List<Int?>.filled(locked.size, none)
-  if has_minimums { minimums = give_minimums(edit layout, edit rng) }
-
-  shape = rng.below(before.shapes.size)
-  edge = rng.below(4)
-  var drag = layout.grab(shape, Edge.all[edge])
+fn move_edges(program: Program, has_minimums: Bool, edit rng: Rng, check: fn(Move, Offers)) {
+  setup = random_setup(program, 0.2, has_minimums, edit rng) else return
+  (shape, edge) = (rng.below(setup.before.shapes.size), rng.below(4))
+  from = setup.before.shapes[shape].edges[edge]
+  var drag = setup.layout.grab(shape, Edge.all[edge]), targets: [Int?; 4] = [none, none, none, none]
   for _ in 0..3 {
-    position = before.shapes[shape].edges[edge] + [-12, -5, -2, -1, 1, 2, 3, 8, 60][rng.below(9)]
-    check(
-      layout,
-      Move { program, before, locked, minimums, shape, edge, position },
-      drag.move_to(position),
-    )
+    position = from + [-12, -5, -2, -1, 1, 2, 3, 8, 60][rng.below(9)]
+    targets[edge] = position
+    check(Move { setup, shape, targets }, drag.move_to(position))
   }
 }
 
-fn expect_kept_promise(layout: Layout, move: Move, offer: Edit) {
-  constant = offer.constant.to_int() else panic("the model's constants are numbered")
-  expect not move.locked[constant] and offer.from == move.program.constants[constant]
-  expect is_allowed(offer.to, move.minimums[constant])
-
-  after = move.rerun(constant, offer.to)?.shapes else panic("an offered edit faults")
-  expect labels_of(after) == labels_of(move.before.shapes)
-  expect after[move.shape].edges[move.edge] == move.position
-  expect offer.dragged.shape == move.shape
-    and as_drawn(layout, offer.dragged.to) == after[move.shape]
-
-  var disturbed = List<(Int, Drawn)>()
-  for i, shape in after {
-    if i != move.shape and shape != move.before.shapes[i] { disturbed.push((i, shape)) }
-  }
-
-  expect offer.others.map(shift => (Int(shift.shape), as_drawn(layout, shift.to))) == disturbed
-
-  var applied = copy layout
-  applied.apply(offer)
-  expect all_drawn(applied) == after
+fn as_shape_edit(offer: Edit) -> ShapeEdit {
+  Edit { constant, from, to, dragged, others } = offer
+  ShapeEdit { first: Change { constant, from, to }, dragged, others }
 }
 
 test "every edit does just what it says when the model reruns it, and the gentlest is first" (
@@ -96,8 +45,13 @@ test "every edit does just what it says when the model reruns it, and the gentle
   has_minimums = each(false, true)
   for kind in usual_mix + usual_mix {
     program = kind.program(edit rng)
-    random_moves(program, has_minimums, edit rng, (layout, move, offers) => {
-      for offer in offers.edits { expect_kept_promise(layout, move, offer) }
+    move_edges(program, has_minimums, edit rng, (move, offers) => {
+      for offer in offers.edits {
+        var applied = copy move.setup.layout
+        applied.apply(offer)
+        _ = move.expect_kept_promise(as_shape_edit(offer), applied)
+      }
+
       expect offers.edits.map(offer => offer.others.size).is_sorted()
     })
   }
@@ -105,13 +59,10 @@ test "every edit does just what it says when the model reruns it, and the gentle
 
 // Tries each value within 40 of the constant's own, and returns the change to the nearest that
 // puts the edge in place while the script keeps to its path.
-fn Move.nearest_by_trial(self, constant: Int) -> Int? {
+fn nearest_by_trial(move: Move, constant: Int) -> Int? {
   for distance in 1..=40 {
     for change in [-distance, distance] {
-      value = Number.of(@program.constants[constant] + change) else continue
-      if not is_allowed(value, @minimums[constant]) { continue }
-      after = @rerun(constant, value) else continue
-      if after.path == @before.path and after.shapes[@shape].edges[@edge] == @position {
+      if move.would_do([(constant, move.setup.program.constants[constant] + change)]) {
         return change
       }
     }
@@ -126,10 +77,10 @@ fn nearness(change: Int) -> (Int, Int) { (change.abs(), change) }
 test "no value that trial and error finds is missed without a word" (seed: Int) {
   var rng = random.new(seed)
   program = each(Kind.all).program(edit rng)
-  random_moves(program, each(false, true), edit rng, (_, move, offers) => {
-    for constant, is_locked in move.locked {
+  move_edges(program, each(false, true), edit rng, (move, offers) => {
+    for constant, is_locked in move.setup.locked {
       if is_locked { continue }
-      change = move.nearest_by_trial(constant) else continue
+      change = nearest_by_trial(move, constant) else continue
       name = "{constant}"
       expect offers.edits.any(
         offer => offer.constant == name and nearness(offer.to - offer.from) <= nearness(change)
@@ -143,7 +94,7 @@ test "the search seldom gives up" {
   var rng = random.new(1), edits = 0, given_up = 0
   has_minimums = each(false, true)
   for _ in 0..300 {
-    random_moves(random_program(edit rng), has_minimums, edit rng, (_, _, offers) => {
+    move_edges(random_program(edit rng), has_minimums, edit rng, (_, offers) => {
       edits += offers.edits.size
       given_up += offers.refusals.count(refusal => refusal.gave_up)
     })

@@ -118,6 +118,10 @@ pub fn Program.script(self) -> Script {
   script
 }
 
+pub fn number_of(constant: Str) -> Int {
+  constant.to_int() else panic("the model's constants are numbered")
+}
+
 type Local = variable(Variable) | pass(Expr)
 
 fn build_block(

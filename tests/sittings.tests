@@ -2,7 +2,7 @@
 import dragscript { Drag, Edge, Edit, Hold, Layout, ShapeDrag, ShapeEdit, Shift }
 import random { Rng }
 import ./helpers { all_drawn, as_drawn }
-import ./model { Drawn, Program, is_allowed, labels_of }
+import ./model { Drawn, Program, is_allowed, labels_of, number_of }
 import ./programs { Kind }
 
 // `program` has the constants' present values. The drags and edits may be from long ago.
@@ -69,7 +69,7 @@ fn Sitting.promised(self, shifts: [Shift]) -> List<Drawn>? {
 }
 
 fn Sitting.apply(edit self, offer: Edit) {
-  constant = offer.constant.to_int() else panic("the model's constants are numbered")
+  constant = number_of(offer.constant)
   if @promised(offer.others + [offer.dragged]) is some(shapes)
       and @shapes_with(constant, offer.to) == shapes {
     @layout.apply(offer)
@@ -82,7 +82,7 @@ fn Sitting.apply(edit self, offer: Edit) {
 fn Sitting.apply_shape_edit(edit self, offer: ShapeEdit) {
   var constants = copy @program.constants, is_refused = false
   for change in offer.changes() {
-    constant = change.constant.to_int() else panic("the model's constants are numbered")
+    constant = number_of(change.constant)
     constants[constant] = change.to
     is_refused = is_refused or @locked[constant] or not is_allowed(change.to, @minimums[constant])
   }

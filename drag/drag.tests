@@ -1,9 +1,10 @@
 import ../machine/script { Script }
 import ../machine/tracer { trace_along }
+import ../tests/helpers { numbers_of }
 
 // Grabs the last shape's top, and counts the steps of the formulas that the drag works out.
 fn steps_at_grab(script: Script) -> Int {
-  scene = Scene.new(script, script.constants.map(constant => Number(constant.value)))
+  scene = Scene.new(script, numbers_of(script.constants))
   last = scene.drawing.shapes.size - 1
   grip = Grip { shape: u32(last), edge: :top, from: scene.drawing.shapes[last] }
   drag = start(scene, trace_along(script, scene.drawing.path), script.constants, grip, Effort {})

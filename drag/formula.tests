@@ -5,6 +5,7 @@ import ../machine/run { run }
 import ../machine/script { Script }
 import ../machine/tracer { trace_along }
 import ../tests/generate { random_program }
+import ../tests/helpers { as_numbers, numbers_of }
 import ../tests/patterns { random_script }
 import ../tests/wild { wild_program, wild_value }
 
@@ -13,7 +14,7 @@ test "a formula's band leaves in each value that gives the edge" (seed: Int) {
   var rng = random.new(seed), scratch = Terms.new(), terms = List<Number>()
   program = if rng.chance(0.5) { random_program(edit rng) } else { wild_program(edit rng) }
   script = program.script()
-  constants = program.constants.map(value => Number(value))
+  constants = as_numbers(program.constants)
   trace = trace_along(script, (run(script, constants) catch _ { return }).path)
   for _ in 0..4 {
     root = trace.edges[rng.below(trace.edges.size)][rng.below(4)]
@@ -36,7 +37,7 @@ test "a formula's band leaves in each value that gives the edge" (seed: Int) {
 
 // Returns the most terms that any formula for the last shape's top works out, for a small window.
 fn most_terms(script: Script) -> Int {
-  constants = script.constants.map(constant => Number(constant.value))
+  constants = numbers_of(script.constants)
   trace = trace_along(script, run(script, constants).path)
   root = trace.edges[trace.edges.size - 1][1]
   var most = 0
@@ -95,7 +96,7 @@ fn node_at(ancestry: Ancestry, constants: [Number]) -> Number? {
 test "a summary for two constants gives what their trace does" (seed: Int) {
   var rng = random.new(seed), terms = List<Band>()
   script = if rng.chance(0.7) { random_script(edit rng) } else { wild_program(edit rng).script() }
-  starts = script.constants.map(constant => Number(constant.value))
+  starts = numbers_of(script.constants)
   trace = trace_along(script, (run(script, starts) catch _ { return }).path)
   for _ in 0..12 {
     ancestry = trace.ancestry(trace.edges[rng.below(trace.edges.size)][rng.below(4)], starts)

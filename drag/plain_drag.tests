@@ -4,6 +4,7 @@ import ../machine/numbers { Number, Op, largest, smallest }
 import ../machine/plain_run { Run, rerun, trace_run }
 import ../machine/script { Constant, Script }
 import ../machine/shapes { Edge, Shift }
+import ../tests/helpers { numbers_of }
 import ./band { Band, Range }
 import ./formula { Linear, Reduction, Step }
 import ./grip { Effort }
@@ -111,7 +112,7 @@ pub type PlainDrag {
 }
 
 pub fn PlainDrag.new(script: Script, constants: [Constant], shape: Int, edge: Edge) -> PlainDrag {
-  run = trace_run(script, constants.map(constant => Number(constant.value)))
+  run = trace_run(script, numbers_of(constants))
   ancestry = run.ancestry(run.edges[shape][Int(edge)])
   formulas = ancestry.filter(id => id < constants.size).map(id => formula_for(run, ancestry, id))
   PlainDrag { script, constants, run, shape, edge, formulas }
@@ -146,7 +147,7 @@ fn PlainDrag.verdict(self, formula: Formula, position: Int, effort: Effort) -> V
   (values, gave_up) = formula.solve(constant, position, effort)
   var reasons = List<Reason>()
   for value in values {
-    var constants = @constants.map(each => Number(each.value))
+    var constants = numbers_of(@constants)
     constants[formula.constant] = Number(value)
     after = rerun(@script, constants, @run.shapes.size) catch _ {
       reasons.push(:faults)

@@ -5,6 +5,7 @@ import ../machine/numbers { Number, largest, smallest }
 import ../machine/plain_run
 import ../machine/script { Script }
 import ../machine/shapes { Shift }
+import ../tests/helpers { numbers_of }
 import ../tests/model { Drawn, labels_of }
 import ../tests/patterns { random_script }
 import ../tests/programs { Kind }
@@ -19,9 +20,7 @@ fn Patch.all_shifts(self, except: u32) -> List<Shift> {
   listing.finish()[0]
 }
 
-fn scene_of(script: Script) -> Scene {
-  Scene.new(script, script.constants.map(constant => Number(constant.value)))
-}
+fn scene_of(script: Script) -> Scene { Scene.new(script, numbers_of(script.constants)) }
 
 test "a replay agrees with the model's rerun, however many came before it" (seed: Int) {
   var rng = random.new(seed)

@@ -1,4 +1,5 @@
 import random
+import ../tests/helpers { numbers_of }
 import ../tests/patterns { random_script }
 import ./compile { compile }
 import ./plain_run { rerun }
@@ -8,7 +9,7 @@ test "compiled code ends as the plain run does, unless it's in doubt" (seed: Int
   for _ in 0..4 {
     script = random_script(edit rng)
     program = compile(script)
-    constants = script.constants.map(constant => Number(constant.value))
+    constants = numbers_of(script.constants)
     max_shapes = rng.below(200)
     var registers = program.start(constants), journal = Journal {}
     var sheet = Sheet { max_shapes, passes_left: program.max_passes }

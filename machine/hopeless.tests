@@ -1,4 +1,5 @@
 import random
+import ../tests/helpers { as_numbers }
 import ../tests/model { labels_of }
 import ../tests/programs { Kind }
 import ../tests/wild { wild_value }
@@ -9,15 +10,12 @@ test "no value of the unknown constant saves a script that's hopeless" (seed: In
   program = each(Kind.all).program(edit rng)
   before = model.draw(program.body, program.constants) else return
   script = program.script()
-  labels =
-    run(script, program.constants.map(value => Number(value))).shapes.map(shape => shape.label)
+  labels = run(script, as_numbers(program.constants)).shapes.map(shape => shape.label)
   for _ in 0..10 {
     var constants = copy program.constants
     (changed, unknown) = (rng.below(constants.size), rng.below(constants.size))
     constants[changed] = wild_value(constants[changed], edit rng)
-    if not is_hopeless(script, constants.map(value => Number(value)), u32(unknown), labels) {
-      continue
-    }
+    if not is_hopeless(script, as_numbers(constants), u32(unknown), labels) { continue }
 
     for _ in 0..10 {
       after = model.draw(program.body, constants)

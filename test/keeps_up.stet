@@ -1,6 +1,7 @@
 // Checks the answers and the times of drags that go a long way back through their scripts.
 import dragscript { Edit, Hold, Layout, Refusal, Script, ShapeEdit }
 import ../bench/lag/drags { Times, columns, rows, schedule, tiles, time_edge, time_last }
+import ../tests/words { edit_words, shape_edit_words }
 
 fn check_times(name: Str, times: Times) {
   if not times.keeps_up() {
@@ -9,11 +10,10 @@ fn check_times(name: Str, times: Times) {
   }
 }
 
-fn in_words(offer: Edit) -> Text { "{offer.constant}={offer.to} shifts {offer.others.size}" }
+fn in_words(offer: Edit) -> Text { "{edit_words(offer)} shifts {offer.others.size}" }
 
 fn pair_in_words(offer: ShapeEdit) -> Text {
-  changes = offer.changes().map(each => "{each.constant}={each.to}")
-  "{changes.join(" ")} shifts {offer.others.size}"
+  "{shape_edit_words(offer)} shifts {offer.others.size}"
 }
 
 fn check_columns() {

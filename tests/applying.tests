@@ -1,5 +1,5 @@
 import dragscript { Edit, Layout, Problem, Script, Shift }
-import ./helpers { banner, offers, photo, picture }
+import ./helpers { banner, offers, photo, picture, values }
 
 // Drags the title's left edge from 110 to 115, and picks the edit of the gap.
 fn wider_gap(layout: Layout) -> Edit {
@@ -13,7 +13,7 @@ test "an edit that's applied draws what its preview showed" {
   shown = layout.preview(offer)
   layout.apply(offer)
   expect layout.shapes() == shown
-  expect layout.constants.map(constant => constant.value) == [20, 80, 15, 300]
+  expect values(layout) == [20, 80, 15, 300]
   expect picture(layout) == [
     "logo 20,20 80x80",
     "title 115,20 300x40",

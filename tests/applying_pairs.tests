@@ -1,7 +1,5 @@
 import dragscript { Change, Layout, Problem, Script, Shape, ShapeEdit, Shift }
-import ./helpers { captioned_photo, picture }
-
-fn values(layout: Layout) -> List<Int> { layout.constants.map(constant => constant.value) }
+import ./helpers { captioned_photo, picture, values }
 
 // Makes the photo 10 wider and 10 taller.
 fn larger_photo() -> ShapeEdit {

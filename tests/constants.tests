@@ -1,5 +1,5 @@
 import dragscript { Fault, Layout, Problem, Script }
-import ./helpers { picture }
+import ./helpers { picture, values }
 
 fn columns() -> Layout {
   var script = Script.new()
@@ -15,7 +15,7 @@ test "setting a constant reruns the script, and leaves a copy as it was" {
   before = copy layout
   layout.set("count", 3)
   expect picture(layout) == ["column 0,0 200x90", "column 200,0 200x90", "column 400,0 200x90"]
-  expect layout.constants.map(constant => constant.value) == [600, 3]
+  expect values(layout) == [600, 3]
   expect picture(before) == ["column 0,0 300x90", "column 300,0 300x90"]
 }
 

@@ -1,6 +1,16 @@
-import dragscript { Edge, Effort, Hold, Layout, Number, Refusal, Script, Shape }
+import dragscript { Constant, Edge, Effort, Hold, Layout, Number, Script, Shape }
 import random { Rng }
 import ./model { Drawn }
+import ./words { edit_words, refusal_words, shape_edit_words }
+
+pub fn values(layout: Layout) -> List<Int> { layout.constants.map(constant => constant.value) }
+
+pub fn as_numbers(ints: [Int]) -> List<Number> { ints.map(value => Number(value)) }
+
+// Returns the constants' values, as a run takes them.
+pub fn numbers_of(constants: [Constant]) -> List<Number> {
+  as_numbers(constants.map(constant => constant.value))
+}
 
 // Lists each shape as its label, x, y, width and height.
 pub fn picture(layout: Layout) -> List<Text> {
@@ -41,9 +51,8 @@ pub fn offers(
 ) -> List<Text> {
   var drag = layout.grab(shape, edge, effort)
   answer = drag.move_to(position)
-  edits =
-    answer.edits.map(each => "{each.constant}={each.to} {each.others.map(shift => shift.shape)}")
-  edits + answer.refusals.map(in_words)
+  edits = answer.edits.map(each => "{edit_words(each)} {each.others.map(shift => shift.shape)}")
+  edits + answer.refusals.map(refusal_words)
 }
 
 // The same for a corner or a whole shape, with a last line if the move gave up.
@@ -57,18 +66,11 @@ pub fn shape_offers(
 ) -> List<Text> {
   var drag = layout.grab_shape(shape, hold, effort: effort)
   answer = drag.move_to(x, y)
-  edits = answer.edits.map(each => {
-    changes = each.changes().map(change => "{change.constant}={change.to}")
-    "{changes.join(" ")} {each.others.map(shift => shift.shape)}"
-  })
-
-  var lines = edits + answer.refusals.map(in_words)
+  edits =
+    answer.edits.map(each => "{shape_edit_words(each)} {each.others.map(shift => shift.shape)}")
+  var lines = edits + answer.refusals.map(refusal_words)
   if answer.gave_up { lines.push("gave up") }
   lines
-}
-
-fn in_words(refusal: Refusal) -> Text {
-  "{refusal.constant}: {refusal.reason}{if refusal.gave_up { ", gave up" } else { "" }}"
 }
 
 // A logo, a title beside it, and three tiles below. Its shapes are numbered in that order.

@@ -1,6 +1,7 @@
 // A drag moves and resizes what's on a banner, and never changes what's on it.
 import dragscript { Edit, Effort, Layout, Problem, Script, Shift, fixed }
 import ./helpers { offers, picture }
+import ./words { refusal_words }
 
 // A badge above a row of three tiles. If the row is too high for it, a ribbon follows the row.
 fn badge_or_ribbon(has_nudge: Bool = false, has_ribbon: Bool = true) -> Layout {
@@ -25,7 +26,7 @@ test "a drag can go in and out of the positions that would trade a shape" {
   var drag = badge_or_ribbon().grab(1, :top)
   refused = drag.move_to(20)
   expect refused.edits.is_empty()
-  expect refused.refusals.map(each => "{each.constant}: {each.reason}") == ["top: changes_labels"]
+  expect refused.refusals.map(refusal_words) == ["top: changes_labels"]
   expect drag.move_to(30).edits.map(each => (each.to, each.others.map(shift => Int(shift.shape))))
     == [(30, [2, 3])]
   expect drag.move_to(20) == refused

@@ -1,5 +1,6 @@
 import dragscript { Effort, Fault, Layout, Number, Problem, Refusal, Script, fixed }
-import ./helpers { captioned_photo, offers, photo, picture, shape_offers }
+import ./helpers { captioned_photo, offers, photo, picture, shape_offers, values }
+import ./words { shape_edit_words }
 
 // Shape 3 is the last tile, whose left edge is at 140.
 fn tiles() -> Layout {
@@ -12,8 +13,6 @@ fn tiles() -> Layout {
 
   Layout.new(script)
 }
-
-fn values(layout: Layout) -> List<Int> { layout.constants.map(constant => constant.value) }
 
 test "a minimum raises a constant, which stays there, and leaves a copy as it was" {
   var layout = tiles()
@@ -107,7 +106,7 @@ test "if either of a pair is now below its minimum, neither changes" {
 test "a pair's changes are checked in order, for a minimum and for a lock" {
   var layout = photo(), drag = layout.grab_shape(0, :bottom_right)
   offer = drag.move_to(110, 70).edits[0]
-  expect offer.changes().map(each => (each.constant, each.to)) == [("w", 90), ("h", 40)]
+  expect shape_edit_words(offer) == "w=90 h=40"
   layout.set_minimum("w", 95)
   layout.lock("h")
   expect layout.apply_shape_edit(offer) fails Problem.below_minimum("w", 95)
@@ -170,8 +169,7 @@ test "a corner is offered the best of the pairs that keep to their minimums" {
   // The drag keeps the minimums that there were at the grab.
   if each(false, true) { layout.remove_minimum("w") }
   answer = drag.move_to(110, 70)
-  found = answer.edits.map(offer => offer.changes().map(each => "{each.constant}={each.to}"))
-  expect found == [["x=10", "h=40"], ["x=10", "y=20"]]
+  expect answer.edits.map(shape_edit_words) == ["x=10 h=40", "x=10 y=20"]
   expect answer.refusals == [Refusal { constant: "w", reason: :no_value }] and not answer.gave_up
 }
 

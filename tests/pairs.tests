@@ -1,6 +1,7 @@
 // Drags that take two constants.
 import dragscript { Effort, Expr, Layout, Problem, Script, fixed }
-import ./helpers { captioned_photo, logo_and_headline, picture, shape_offers }
+import ./helpers { captioned_photo, logo_and_headline, picture, shape_offers, values }
+import ./words { refusal_words, shape_edit_words }
 
 test "a photo is moved by its x and its y together" {
   var layout = captioned_photo(), drag = layout.grab_shape(0, :whole)
@@ -23,7 +24,7 @@ test "a caller who asks for two gets the best two, and a constant that's in neit
   var two = captioned_photo().grab_shape(0, :bottom_right, max_edits: 2)
   offers = two.move_to(130, 90)
   expect offers.edits == all.move_to(130, 90).edits[..2] and not offers.gave_up
-  expect offers.refusals.map(each => "{each.constant}: {each.reason}") == ["x: no_value"]
+  expect offers.refusals.map(refusal_words) == ["x: no_value"]
 }
 
 test "an offered pair is refused while it's locked or stale, and then draws its preview" {
@@ -35,7 +36,7 @@ test "an offered pair is refused while it's locked or stale, and then draws its 
   layout.unlock("h")
   layout.set("x", 21)
   expect layout.apply_shape_edit(offer) fails Problem.stale_edit
-  expect layout.constants.map(each => each.value) == [21, 30, 100, 50]
+  expect values(layout) == [21, 30, 100, 50]
 
   layout.set("x", 20)
   layout.apply_shape_edit(offer)
@@ -188,7 +189,7 @@ test "the best of ten thousand pairs are found, and with enough effort that's su
   offers = drag.move_to(995, 1007)
   expect offers.edits.size == 8 and offers.gave_up != is_sure
   for i, offer in offers.edits {
-    expect offer.changes().map(each => "{each.constant}={each.to}") == ["h99=17", "w{98 - i}=15"]
+    expect shape_edit_words(offer) == "h99=17 w{98 - i}=15"
     expect offer.others.map(shift => Int(shift.shape)) == List.filled_by(100, n => 99 + n)
   }
 }

@@ -1,7 +1,7 @@
 // Compares the package with the plain model, on programs that use long expressions many times.
 import dragscript { Expr, Fault, Layout, Script, fixed }
 import random { Rng }
-import ./helpers { all_drawn, picture }
+import ./helpers { all_drawn, picture, values }
 import ./model { Comparison, Program, Sign, Statement, Term }
 
 const constant_count = 2
@@ -76,8 +76,7 @@ test "a long expression has the model's value at every use, and so do its edits"
   for offer in drag.move_to(drag.grip.from.left + 6).edits {
     var applied = copy layout
     applied.apply(offer)
-    expect model.draw(program.body, applied.constants.map(each => each.value))?.shapes
-      == all_drawn(applied)
+    expect model.draw(program.body, values(applied))?.shapes == all_drawn(applied)
   }
 }
 

@@ -1,7 +1,7 @@
 // Has several designers work on one layout at once, and compares it with the model after each step.
 import dragscript { Drag, Edge, Edit, Hold, Layout, ShapeDrag, ShapeEdit, Shift }
 import random { Rng }
-import ./helpers { all_drawn, as_drawn }
+import ./helpers { all_drawn, as_drawn, values }
 import ./model { Drawn, Program, is_allowed, labels_of, number_of }
 import ./programs { Kind }
 
@@ -161,7 +161,7 @@ test "a layout draws its constants after any steps, and takes just the edits tha
     sitting.step(edit rng)
     if rng.chance(0.5) { sitting.shape_step(edit rng) }
     if has_minimums and rng.chance(0.3) { sitting.minimum_step(edit rng) }
-    expect sitting.layout.constants.map(each => each.value) == sitting.program.constants
+    expect values(sitting.layout) == sitting.program.constants
     expect sitting.layout.constants.map(each => each.is_locked) == sitting.locked
     for i, constant in sitting.layout.constants {
       expect sitting.layout.minimum(constant.name).map(least => Int(least)) == sitting.minimums[i]

@@ -3,17 +3,16 @@ import dragscript { Edge, Edit, Effort, Layout, Script }
 import random { Rng }
 import ../bench/sheet/sheet { Counts, Style, gesture, proof_sheet }
 import ../drag/plain_drag { PlainDrag }
-import ../machine/numbers { Number }
 import ../machine/plain_run { Run, trace_run }
 import ./generate { random_program }
-import ./helpers { give_minimums }
+import ./helpers { give_minimums, numbers_of }
 import ./patterns { random_script }
 import ./trades { trading_program }
 import ./wild { wild_program }
 
 // Says what went wrong, in place of the shapes.
 fn shapes_of_plain_run(script: Script) -> Text {
-  run = trace_run(script, script.constants.map(each => Number(each.value))) catch e { return "{e}" }
+  run = trace_run(script, numbers_of(script.constants)) catch e { return "{e}" }
   "{run.shapes}"
 }
 
@@ -56,7 +55,7 @@ fn expect_same_drag(
 
   if last.is_empty() { return }
   layout.apply(last[shape % last.size])
-  run = trace_run(script, layout.constants.map(constant => Number(constant.value)))
+  run = trace_run(script, numbers_of(layout.constants))
   expect layout.shapes() == run.shapes and layout.trace_size() == run.nodes.size
   expect layout.explain(shape, edge).map(line => "{line.words().last() else ""}")
     == run.explained(run.edges[shape][Int(edge)])

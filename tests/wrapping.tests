@@ -2,13 +2,13 @@
 import dragscript { Layout, Script }
 import ../bench/lag/drags { tiles }
 import ./helpers { offers, shape_offers }
+import ./words { edit_words }
 
 test "a tile's bottom edge is moved by each constant that can, and the search settles the rest" {
   var drag = Layout.new(tiles(100)).grab(99, :bottom)
   (near, next_row) = (drag.move_to(547), drag.move_to(600))
-  expect near.edits.map(each => "{each.constant}={each.to}") == ["top=11"]
-  expect next_row.edits.map(each => "{each.constant}={each.to}")
-    == ["row=536", "gap=-104", "top=64", "margin=54"]
+  expect near.edits.map(edit_words) == ["top=11"]
+  expect next_row.edits.map(edit_words) == ["row=536", "gap=-104", "top=64", "margin=54"]
   expect not (near.refusals + next_row.refusals).any(refusal => refusal.gave_up)
 }
 

@@ -199,8 +199,9 @@ fn Walk.reduce(self) -> Reduction? {
   reduce(@ancestry.value, @at, :becomes(@given, @value), edit forms)
 }
 
+// The ids are in order, so a constant's place is no greater than its id.
 fn place_in(ancestry: Ancestry, constant: NodeId) -> Size {
-  ancestry.ids.partition_point(id => id < constant)
+  ancestry.ids.first_items(constant).partition_point(id => id < constant)
 }
 
 // Returns an ancestry's formula for one of its constants, when another is `given` a new value. It

@@ -60,7 +60,10 @@ pub fn summarize(reduction: Reduction, work: Int) -> Summary? {
 pub fn Summary.given(self, value: Number) -> Summary? {
   require @inputs == 2
 
-  var writer = Writer { inputs: 1 }, sums: List<Sum> = [whole_term(0), Sum { offset: value }]
+  var writer = Writer { inputs: 1 }, sums = List<Sum>()
+  sums.reserve_exact(@inputs + @items.size)
+  sums.push(whole_term(0))
+  sums.push(Sum { offset: value })
   answer = {
     for Item { work, is_made_up } in @items {
       (left, right) = (work.left.in_terms_of(sums), work.right.in_terms_of(sums))
@@ -259,15 +262,13 @@ fn Writer.finish(self, sum: Sum) -> Summary {
     @items.key_at(at).right.mark(edit is_needed)
   }
 
-  var items = List<Item>(), terms = List.filled_by(@inputs, term => u32(term))
-  for Work { op, left, right }, is_made_up in @items {
-    term = u32(@inputs + items.size)
-    if is_needed[terms.size] {
-      work = Work { op, left: left.renumbered(terms), right: right.renumbered(terms) }
-      items.push(Item { work, is_made_up })
-    }
-
-    terms.push(term)
+  var items = List<Item>(), terms = List.filled_by(is_needed.size, term => u32(term))
+  for at in 0..@items.size {
+    if not is_needed[@inputs + at] { continue }
+    terms[@inputs + at] = u32(@inputs + items.size)
+    Work { op, left, right } = @items.key_at(at)
+    work = Work { op, left: left.renumbered(terms), right: right.renumbered(terms) }
+    items.push(Item { work, is_made_up: @items.value_at(at) })
   }
 
   Summary { inputs: @inputs, items, answer: sum.renumbered(terms) }

@@ -1,7 +1,9 @@
 // Times a drag in five kinds of script, at several sizes. Give it the numbers of shapes to try.
 import dragscript { Edge, Layout, Script, fixed }
+import ./table { Table }
 
 const moves = 60
+const results = Table { name_width: 10, cell_width: 10 }
 
 // Every cell depends on the same four constants, so each edit shifts most of the drawing.
 fn grid(count: Int) -> Script {
@@ -109,15 +111,13 @@ fn time_drag(name: Str, take script: Script, step: Int) {
     edits / moves,
     shifts / moves,
   ]
-  print_row(name, columns.map(n => "{n}"))
-}
-
-fn print_row(name: Str, columns: [Text]) {
-  Console.print(name.pad_end(10) + columns.map(column => column.pad_start(10)).join(""))
+  results.print_row(name, columns.map(n => "{n}"))
 }
 
 fn main() {
-  print_row("script", ["shapes", "nodes", "run us", "grab us", "move us", "edits", "shifts"])
+  results.print_row("script", [
+    "shapes", "nodes", "run us", "grab us", "move us", "edits", "shifts",
+  ])
   for argument in Env.args() {
     count = argument.to_int() else panic("each argument is a number of shapes")
     time_drag("grid", grid(count), 90)

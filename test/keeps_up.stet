@@ -1,6 +1,6 @@
 // Checks the answers and the times of drags that go a long way back through their scripts.
-import dragscript { Edit, Hold, Layout, Refusal, Script, ShapeEdit }
-import ../bench/lag/drags { Times, columns, rows, schedule, tiles, time_edge, time_last }
+import dragscript { Edit, Hold, Layout, Refusal, ShapeEdit }
+import ../bench/lag/drags { Pitch, Times, columns, rows, schedule, tiles, time_edge, time_last }
 import ../tests/words { edit_words, shape_edit_words }
 
 fn check_times(name: Str, times: Times) {
@@ -47,26 +47,11 @@ fn check_rows() {
 // However a list rounds its constants to pixels, and however it's held, the unit mustn't matter.
 fn check_units() {
   for unit in [7, 1_000, 65_536] {
-    for way in 0..3 {
-      var script = Script.new()
-      (h, pad) = (script.constant("h", 20 * unit), script.constant("pad", 4 * unit))
-      y = script.variable(0)
-      script.repeat(10_000, (edit s, i) => {
-        height = if way == 2 { h.plus(i.mod(3).times(unit / 2)) } else { h }
-        s.draw("row", pad.over(unit), y, 200, height.over(unit))
-        pitch = if way == 0 {
-          h.over(unit).plus(pad.over(unit))
-        } else {
-          height.plus(pad).over(unit)
-        }
-
-        s.assign(y, y.get().plus(pitch))
-      })
-
-      layout = Layout.new(script)
+    for pitch in Pitch.all {
+      layout = Layout.new(rows(10_000, unit, pitch, has_margin: false))
       for hold in Hold.all {
         for step in [(1, 1), (-1, 0)] {
-          check_times("list {way} in {unit}ths by {hold}", time_last(layout, 5, hold, step))
+          check_times("list {pitch} in {unit}ths by {hold}", time_last(layout, 5, hold, step))
         }
       }
     }

@@ -17,15 +17,30 @@ pub fn columns(count: Int, kinds: Int = 7) -> Script {
   script
 }
 
+// How a list gets from one row to the next, in whole pixels.
+pub type Pitch =
+  | rounded_apart     // A row's height and its padding are each rounded.
+  | rounded_together  // Their sum is rounded.
+  | uneven            // Their sum is rounded, and the rows differ in height by half pixels.
+
 // A list whose constants have `unit` to a pixel.
-pub fn rows(count: Int, unit: Int) -> Script {
+pub fn rows(
+  count: Int,
+  unit: Int,
+  pitch: Pitch = :rounded_apart,
+  has_margin: Bool = true,
+) -> Script {
   var script = Script.new()
-  margin = script.constant("margin", 20 * unit)
+  margin = if has_margin { script.constant("margin", 20 * unit) } else { fixed(0) }
   (h, pad) = (script.constant("h", 20 * unit), script.constant("pad", 4 * unit))
   y = script.variable(margin.over(unit))
-  script.repeat(count, (edit s, _) => {
-    s.draw("row", margin.plus(pad).over(unit), y, 200, h.over(unit))
-    s.assign(y, y.get().plus(h.over(unit)).plus(pad.over(unit)))
+  script.repeat(count, (edit s, i) => {
+    height = if pitch is :uneven { h.plus(i.mod(3).times(unit / 2)) } else { h }
+    s.draw("row", margin.plus(pad).over(unit), y, 200, height.over(unit))
+    s.assign(y, match pitch {
+      :rounded_apart => y.get().plus(height.over(unit)).plus(pad.over(unit))
+      :rounded_together | :uneven => y.get().plus(height.plus(pad).over(unit))
+    })
   })
 
   script

@@ -1,20 +1,19 @@
 // Times drags that go a long way back through their scripts, a pixel at a time.
 import dragscript { Layout }
+import ../table { Table }
 import ./drags { Times, chart, columns, rows, schedule, tiles, time_edge, time_last }
 
-fn print_row(name: Str, cells: [Text]) {
-  Console.print(name.pad_end(24) + cells.map(cell => cell.pad_start(11)).join(""))
-}
+const results = Table { name_width: 24, cell_width: 11 }
 
 fn report(name: Str, count: Int, times: Times) {
   in_ms = [times.grab, times.median, times.slowest].map(
     time => "{(time.float_seconds() * 1000.0).to_fixed(2)}"
   )
-  print_row("{name} {count}", in_ms + [if times.keeps_up() { "yes" } else { "no" }])
+  results.print_row("{name} {count}", in_ms + [if times.keeps_up() { "yes" } else { "no" }])
 }
 
 fn main() {
-  print_row("script", ["grab ms", "median ms", "worst ms", "keeps up"])
+  results.print_row("script", ["grab ms", "median ms", "worst ms", "keeps up"])
   for count in [1_000, 10_000, 100_000] {
     report("tiles", count, time_edge(Layout.new(tiles(count)), count * 3 / 4, :bottom, 120))
   }

@@ -6,9 +6,11 @@
 import dragscript { Effort, Layout, ShapeEdit }
 import random
 import ../sheet/sheet { Style, parts, proof_sheet, shape_gesture }
+import ../table { Table }
 
 const drags = 240
 const moves = 120
+const results = Table { name_width: 6, cell_width: 10 }
 
 data Tally {
   grabs: List<Duration> = [],
@@ -70,19 +72,15 @@ fn share(count: Int, total: Int) -> Text {
   if total == 0 { "-" } else { "{(100.0 * F64(count) / F64(total)).to_fixed(1)}%" }
 }
 
-fn print_row(name: Str, columns: [Text]) {
-  Console.print(name.pad_end(6) + columns.map(column => column.pad_start(10)).join(""))
-}
-
 fn main() {
   words = Env.args().map(word => "{word}")
-  print_row("part", [
+  results.print_row("part", [
     "grab ms", "first ms", "median ms", "99% ms", "worst ms", "offered", "gave up", "same best",
     "same list",
   ])
   for n, tally in sit(Style.of(words), words.has("compare")) {
     count = tally.first_moves.size + tally.moves.size
-    print_row(parts[n][0], [
+    results.print_row(parts[n][0], [
       percentile(tally.grabs, 100),
       percentile(tally.first_moves, 100),
       percentile(tally.moves, 50),

@@ -234,7 +234,7 @@ The last gives an edit for each shape, so its time grows with the square of thei
 their constants are locked. A row of 10,000 takes 80 ms a move and 1.2 GB. That row only adds its
 constants up. If each shape also takes a `max`, a row of 1,000 takes 20 ms a move, and falls behind.
 
-bench/lag/main.stet times drags of 120 moves, a pixel at a time, in scripts where the dragged shape's
+bench/long_traces/main.stet times drags of 120 moves, a pixel at a time, in scripts where the dragged shape's
 place comes from most of the drawing. The slowest move is usually the first.
 
 | Script | Size | Grab | Median move | Slowest | Keeps up |
@@ -406,7 +406,7 @@ the caller's mistake. It may panic, or it may silently give the wrong variable o
   is tried with divisors of every size (tests/fine_units.tests).
 - **That an edge's search seldom gives up** on a formula that isn't a line, the reasons in refusals,
   and what a move offers when the edge is already at the position. Every edit, refusal and fault is
-  compared with those of a plain version that has no shortcuts (tests/tuning.tests). The two share
+  compared with those of a plain version that has no shortcuts (tests/plain_agreement.tests). The two share
   their arithmetic and their bounds, summaries included.
 - **That a value below a minimum plays no part in a refusal's reason,** and that the search for a
   corner or a whole shape never proposes one. The comparisons with the interpreter and the plain

@@ -46,14 +46,15 @@ pub spec fn are_all_changes(dragged: Shift, others: [Shift], before: [Shape]) ->
 // `changes_shape_count` come before `changes_labels`, which comes before `misses`.
 pub type Reason =
   | locked
-  | no_value  // No whole number was found that gives the position.
+  | no_value  // No whole number at or above the minimum was found that puts what's held in place.
   | changes_shape_count
-  | faults  // The script would stop with a Fault.
-  | misses  // The script would take another path, and the dragged edge wouldn't be at the position.
+  | faults          // The script would stop with a Fault.
+  | misses          // The script would take another path, and a held edge wouldn't be in its place.
   | changes_labels  // It would draw as many shapes as before, but another label in some place.
 
-// Says why a constant in the edge's trace has no edit. If `gave_up` is true, the drag's Effort ran
-// out first, and a value that works may yet exist.
+// Says why a constant in the trace of a held edge has no edit. For a corner or a whole shape, the
+// reason is about changing that constant alone. If `gave_up` is true, the drag's Effort ran out
+// first, and a value that works may yet exist.
 pub data Refusal { constant: Text, reason: Reason, gave_up: Bool = false }
 
 // Each constant in the edge's trace is in one of the lists. The best edit is first.

@@ -1,4 +1,4 @@
-// The plain version of a drag, which the tuned one has to match in every answer, down to when it
+// The plain version of a drag, which the package has to match in every answer, down to when it
 // gives up. It searches afresh on each move, and reruns the whole script for each value.
 import ../machine/numbers { Number, Op, largest, smallest }
 import ../machine/plain_run { Run, rerun, trace_run }

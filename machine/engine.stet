@@ -1,4 +1,4 @@
-// Runs a Program, Register, without tracing it.
+// Runs a script's compiled code, without tracing it.
 import ./numbers { Number, narrow }
 import ./program {
   NextPass, Operation, Program, Register, marked_gap, next_look, pass_count, pass_number,

@@ -1,4 +1,4 @@
-// The plain version of a run, which the tuned one is compared with. It shares only the script's
+// The plain version of a run, which the fast one is compared with. It shares only the script's
 // code and the arithmetic with the package.
 import ./numbers { Number, Op }
 import ./run { Fault }

@@ -1,6 +1,8 @@
 // Checks the answers and the times of drags that go a long way back through their scripts.
 import dragscript { Edit, Hold, Layout, Refusal, ShapeEdit }
-import ../bench/lag/drags { Pitch, Times, columns, rows, schedule, tiles, time_edge, time_last }
+import ../bench/long_traces/drags {
+  Pitch, Times, columns, rows, schedule, tiles, time_edge, time_last,
+}
 import ../tests/words { edit_words, shape_edit_words }
 
 fn check_times(name: Str, times: Times) {

@@ -1,6 +1,6 @@
 // Drags tiles that wrap by a remainder.
 import dragscript { Layout, Script }
-import ../bench/lag/drags { tiles }
+import ../bench/long_traces/drags { tiles }
 import ./helpers { offers, shape_offers }
 import ./words { edit_words }
 
@@ -20,7 +20,7 @@ test "a value is found though the row would be too long for a Number, if it were
   expect offers(layout, 99, :top, 900_000_019).any(line => line.starts_with("gap=99999951 "))
 }
 
-test "so is a pair, among many values of its other constant" {
+test "a pair is found among many values of its lead, though the row would be too long unwrapped" {
   var script = Script.new()
   (left, gap) = (script.constant("left", 0), script.constant("gap", 100_000_000))
   (x, y) = (script.variable(0), script.variable(0))

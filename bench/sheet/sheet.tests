@@ -1,4 +1,4 @@
-test "the sheet is as large as its ticket says" {
+test "the sheet has 10,000 shapes and 300 constants, of which a tenth are locked" {
   layout = Layout.new(proof_sheet())
   expect layout.shapes().size == 10_000
   expect layout.constants.size == 300

@@ -1,4 +1,4 @@
-// Compares the tuned package with its plain version, answer for answer.
+// Compares the package with its plain version, which has no shortcuts, answer for answer.
 import dragscript { Edge, Edit, Effort, Layout, Script }
 import random { Rng }
 import ../bench/sheet/sheet { Counts, Style, gesture, proof_sheet }

@@ -128,6 +128,8 @@ pub fn Search.next(edit self, formula: Formula, edit bands: Bands) -> Found {
       and bands.start == old bands.start
       and bands.least == old bands.least
       and (old @alike).holds(@alike)
+
+    // A value that would do stays in a window until it's returned.
     invariant if @terms.have_been_sound() and (old bands).are_right_for(formula) {
       bands.are_right_for(formula) and every value: Number {
         if (old self).is_waiting(value)

@@ -93,6 +93,7 @@ pub inline fn change_of(op: Op, left: Moving, right: Moving) -> Number? {
           Int(each.slid_left).floor_mod(divisor) == Int(each.left).floor_mod(divisor)
         }
       } by {
+        // The number has moved by whole divisors.
         same_remainder(each.left, each.times * (a / divisor), divisor)
       }
 
